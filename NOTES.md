@@ -1,0 +1,45 @@
+# Notes
+
+## Open questions about the spec
+- **Is an edited message unread again?** The spec doesn't say. Here it is, since a reader who saw "Friday" would otherwise never learn that it became "Monday".
+- **What happens to a summary that goes stale while it's being written?** Here it can't be published until its writer has confirmed that they've read the edits. What they typed stays in the form.
+- **Does "a question for the reader always appears in full" cover a question that they've already read?** Here it covers any that's unread or unanswered, so marking yourself caught up doesn't put a question away.
+- **What's a word in a language without spaces?** Each Chinese or Japanese character counts as one. Other such scripts, like Thai, are counted by their spaces, so they seem shorter than they are.
+- **Can a message be deleted?** The spec only has editing, so no. An edit doesn't erase the earlier wording either, which the project's members may still be shown.
+
+## Rules that must always hold
+
+### Who may do what
+| | Client | Staff | Admin |
+|-|-|-|-|
+| Read a project's threads, start one, write, ask and answer | if a member | if a member | if a member |
+| Edit a message | their own | their own | their own |
+| Write, revise and withdraw summaries, and see who is behind | no | if a member | if a member |
+| See every project's name and members, create one, choose its members | no | yes | yes |
+| Invite and disable people | no | clients | anyone else |
+| Give roles | no | no | yes |
+
+- Nobody gets an account without an invitation.
+- Only a project's members can read or write in it. A client can't tell that another project exists.
+- Nobody writes in someone else's name, and only its author can edit a message.
+- A question is for another member of the project.
+
+### Catching up
+- Every message that I haven't read is either shown to me or covered by a current summary.
+- A question for me is always shown in full, even if a summary covers it.
+- No other mix of summaries and messages would do that in fewer words.
+- Marking myself caught up covers only what my screen had. Whatever was written or edited since stays unread.
+- Nobody else can mark me caught up.
+
+### Summaries
+- Editing a message makes every summary of it stale, including one that's still being written.
+- A stale summary is never shown in a catch-up, and never becomes current again. It can only be replaced.
+
+## Other rules
+- My own messages are never unread. Writing one doesn't mark the others as read.
+- Someone who joins a project has all of its messages to catch up on.
+- A summary is only picked if it saves words, and it may also cover messages that I've read.
+- Saving a message unchanged isn't an edit. Changing whom it asks is one, and so is changing it back.
+- A question is answered once the person who was asked replies to it.
+- Any of a project's staff can revise or withdraw a colleague's summary. A revision is in the reviser's name.
+- A message or a summary has up to 10,000 characters, and a title or a name up to 100.
