@@ -4,6 +4,7 @@ import server/two_worlds
 import ./account { joined, signed_in }
 import ./main { play }
 import ./people { invited }
+import ./projects { add_to_project }
 
 // This fails if a user can see or change what's another's, or use what's only for staff. It finds
 // each export by itself, so it also covers those that are added later.
@@ -44,11 +45,19 @@ fn set_up_users(name: Str) -> Customer {
   expect signed_out.post("/_calls/sign_out", "").status() == 204
   ((clerk, _), (leaver, leaver_id)) =
     (invited("clerk-{name}", :staff), invited("left-{name}", :staff))
+  project = clerk.send(Server.projects.create("{name}'s project"))
+  for member in [copy user, copy leaver, copy admin] { add_to_project(clerk, project, member) }
   Customer {
     people: [user],
     staff: [copy admin, copy clerk],  // They may see every user's data.
-    staff_only: ["/_calls/people/*", "/_calls/projects/create"],
-    refused: [(signed_out, "/_calls/account/my_name"), (clerk, only_for_admins)],
+    staff_only: [
+      "/_calls/people/*",
+      "/_calls/projects/create",
+      "/_calls/projects/rename",
+      "/_calls/projects/add_member",
+      "/_calls/projects/remove_member",
+    ],
+    refused: [(signed_out, "/_calls/account/me"), (clerk, only_for_admins)],
     leavers: [(leaver, admin.new_call(Server.people.set_disabled(leaver_id, true)))],
   }
 }

@@ -10,6 +10,7 @@ import server/password_reset
 import ./account
 import ./account { UserName }
 import ./account_mail
+import ./projects
 import ./roles
 import ./roles { Role }
 import ./state { database, State }
@@ -26,7 +27,7 @@ pub fn add_first_admin() {
   )
 }
 
-pub data Person {
+pub data Account {
   key id: Text,
   name: Text,
   email: Text,
@@ -36,8 +37,8 @@ pub data Person {
   may_change: Bool,
 }
 
-export query list(staff: Staff) -> List<Person> {
-  database.members().list().items.map(member => Person {
+export query list(staff: Staff) -> List<Account> {
+  database.members().list().items.map(member => Account {
     id: member.id,
     name: account.name_of(database.state(), member.id),
     email: member.name,
@@ -72,6 +73,7 @@ Invitation is backend.Change {
 export mutation withdraw(staff: Staff, edit db: State, edit tx: Tx, id: Text) {
   members.withdraw_invitation(edit tx, id, members.as_staff(staff), database)
   db.names.remove(id)
+  projects.remove_from_all(edit db, id)
 }
 
 export mutation set_role(staff: Staff, edit _db: State, edit tx: Tx, id: Text, role: Role) {

@@ -1,14 +1,42 @@
 // Projects, and who their members are.
+import calls { Edit }
 import server/backend { Staff, Tx, User }
 import ./access
+import ./account
+import ./account { Person }
 import ./state { Project, State }
 
 pub type Title = state.Title
 
 pub data ProjectLink { key id: Text, name: Text }
 
+pub data ProjectDetails {
+  key id: Text,
+  name: Title,
+  members: List<Person>,
+  is_member: Bool,
+  may_manage: Bool,
+}
+
 export query mine(user: User, db: State) -> List<ProjectLink> {
   access.own_projects(db, user).map(((id, project)) => ProjectLink { id, name: project.name })
+}
+
+export query all(user: User, db: State) -> List<ProjectDetails> {
+  access.visible_project_ids(db, user).map(id => details(db, user, id))
+}
+
+export query one(user: User, db: State, id: Text) -> ProjectDetails { details(db, user, id) }
+
+fn details(db: State, user: User, id: Str) -> ProjectDetails {
+  project = access.project(db, user, id)
+  ProjectDetails {
+    id,
+    name: project.name,
+    members: project.member_ids.map(member_id => account.person(db, member_id)),
+    is_member: db.is_member(id, user.id),
+    may_manage: access.is_staff(user),
+  }
 }
 
 // Returns the project's id. Whoever creates it is its first member.
@@ -16,4 +44,31 @@ export mutation create(staff: Staff, edit db: State, edit tx: Tx, name: Title) -
   id = tx.new_id()
   db.projects.insert(id, Project { name, member_ids: [staff.id] })
   id
+}
+
+export mutation rename(staff: Staff, edit db: State, id: Text, name: Edit<Title>) -> Title {
+  var project = access.project(db, User.of_staff(staff), id)
+  project.name = name.over(project.name)
+  db.projects.put(id, project)
+  project.name
+}
+
+export mutation add_member(staff: Staff, edit db: State, id: Text, person_id: Text) {
+  var project = access.project(db, User.of_staff(staff), id)
+  if not db.names.has(person_id) { fail calls.invalid("That person no longer has an account.") }
+  if not project.member_ids.has(person_id) { project.member_ids.push(person_id) }
+  db.projects.put(id, project)
+}
+
+// What they wrote stays, and so does their place in each thread, in case they come back.
+export mutation remove_member(staff: Staff, edit db: State, id: Text, person_id: Text) {
+  var project = access.project(db, User.of_staff(staff), id)
+  project.member_ids.retain(member_id => member_id != person_id)
+  db.projects.put(id, project)
+}
+
+pub fn remove_from_all(edit db: State, person_id: Str) {
+  for id in db.projects.all_with_key(it => it.member, person_id).keys() {
+    _ = db.projects.update(id, project => project.member_ids.retain(it => it != person_id))
+  }
 }

@@ -30,6 +30,10 @@ pub type State {
 
 pub State is store.Tables
 
+pub fn State.is_member(self, project_id: Str, person_id: Str) -> Bool {
+  @projects.get(project_id) is some(project) and project.member_ids.has(person_id)
+}
+
 pub const database = saved_state.Database<State>.new()
 
 // Users sign in with an email address that they've shown is theirs. Their session is in a cookie.
