@@ -2,8 +2,10 @@
 // test the user themselves.
 import calls
 import server/backend { User }
+import server/private_rows { Private, Reader }
 import ./roles { Role }
-import ./state { Project, State }
+import ./rows { Body, Message, Project, Thread }
+import ./state { State }
 
 pub fn is_staff(user: User) -> Bool { user.role >= Role.staff.rank() }
 
@@ -24,5 +26,48 @@ pub fn project(db: State, user: User, id: Str) -> Project {
     return found
   }
 
-  fail calls.not_found("There's no such project, or you aren't a member of it.")
+  fail calls.not_found(no_such_project)
+}
+
+pub fn check_member(db: State, user: User, project_id: Str) {
+  if not db.is_member(project_id, user.id) { fail calls.not_found(no_such_project) }
+}
+
+const no_such_project = "There's no such project, or you aren't a member of it."
+
+// ## Threads
+
+// A member's leave to use one thread. Nothing else can open the text of what's written there.
+pub check Visit {
+  pub readonly user_id: Text,
+  pub readonly is_staff: Bool,
+  pub readonly thread_id: Text,
+  pub readonly thread: Thread,
+  reader: Reader,
+}
+
+pub fn visit(db: State, user: User, thread_id: Str) -> Visit {
+  claim succeeds
+    == (db.threads.get(thread_id) is some(asked_for)
+      and db.projects.get(asked_for.project_id) is some(its_project)
+      and its_project.member_ids.has(user.id))
+  claim if succeeds { result.reader.owner == db.threads.get(thread_id)?.project_id }
+
+  if db.threads.get(thread_id) is some(thread) and db.is_member(thread.project_id, user.id) {
+    reader = private_rows.read_as(thread.project_id)
+    return Visit { user_id: user.id, is_staff: is_staff(user), thread_id, thread, reader }
+  }
+
+  fail calls.not_found("There's no such thread, or you aren't a member of its project.")
+}
+
+pub fn Visit.read(self, text: Private<Body>) -> Body {
+  text.read(@reader) else panic("that was written in another project")
+}
+
+pub fn Visit.seal(self, text: Body) -> Private<Body> { Private(@thread.project_id, text) }
+
+// The messages from `first` through `last`.
+pub fn Visit.stretch(self, db: State, first: Int, last: Int) -> List<Message> {
+  db.messages.all().from((@thread_id, first)).through((@thread_id, last)).values()
 }

@@ -5,6 +5,9 @@ import ./account { joined, signed_in }
 import ./main { play }
 import ./people { invited }
 import ./projects { add_to_project }
+import ./team { Team, saying }
+import ./messages
+import ./threads
 
 // This fails if a user can see or change what's another's, or use what's only for staff. It finds
 // each export by itself, so it also covers those that are added later.
@@ -16,9 +19,8 @@ test "each route keeps users apart" with scenarios {
   ])
 }
 
-// The test above lets a `:shared` route send anything. This one plays a scene twice, changing only
-// a secret, and fails if any route then sends an outsider something different. Copy it for each
-// thing that your app hides, such as a private title or a bid.
+// These play a scene twice, changing only a secret, and fail if any route then sends an outsider
+// something different.
 test "only staff can tell what a member's email address is" with scenarios {
   set_time_limit(5m)
   two_worlds.run(play, worlds => {
@@ -28,6 +30,18 @@ test "only staff can tell what a member's email address is" with scenarios {
       outsiders: [bo, anonymous()],
       () => admin.post_call(Server.people.invite("Ann", "ann@example.com", :client)),
       () => admin.post_call(Server.people.invite("Ann", "amy@example.com", :client)),
+    )
+  })
+}
+
+test "nobody outside a project can tell that a message was written in it" with scenarios {
+  set_time_limit(5m)
+  two_worlds.run(play, worlds => {
+    (team, (mal, _)) = (Team(), invited("Mal"))
+    _ = worlds.secretly(
+      owner: team.kenji,
+      outsiders: [mal, anonymous()],
+      () => team.kenji.post_call(Server.messages.post(team.thread, none, saying("Budget cut"))),
     )
   })
 }
@@ -47,6 +61,7 @@ fn set_up_users(name: Str) -> Customer {
     (invited("clerk-{name}", :staff), invited("left-{name}", :staff))
   project = clerk.send(Server.projects.create("{name}'s project"))
   for member in [copy user, copy leaver, copy admin] { add_to_project(clerk, project, member) }
+  _ = user.send(Server.threads.start(project, "{name}'s thread", saying("Hello from {name}")))
   Customer {
     people: [user],
     staff: [copy admin, copy clerk],  // They may see every user's data.

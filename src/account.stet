@@ -5,9 +5,10 @@ import ../share/joining { anyone_may_join }
 import ./access
 import ./account_mail
 import ./roles { Role }
+import ./rows
 import ./state { database, State }
 
-pub type UserName = state.UserName
+pub type UserName = rows.UserName
 
 // Someone as the other members of a project see them.
 pub data Person { key id: Text, name: Text }

@@ -4,9 +4,8 @@ import server/backend { Staff, Tx, User }
 import ./access
 import ./account
 import ./account { Person }
-import ./state { Project, State }
-
-pub type Title = state.Title
+import ./rows { Project, Title }
+import ./state { State }
 
 pub data ProjectLink { key id: Text, name: Text }
 

@@ -4,15 +4,8 @@ import server/members
 import server/saved_state
 import server/store
 import ./roles { Role }
-
-// A form shows the message that follows each `where`.
-pub type UserName = Text
-  where not it.is_blank() and it.char_count() <= 100, "Enter a name of up to 100 characters."
-
-pub type Title = Text
-  where not it.is_blank() and it.char_count() <= 100, "Enter a title of up to 100 characters."
-
-pub data Project { name: Title, member_ids: List<Text> }
+import ./rows { Message, Project, Thread, UserName, Version }
+import ./rules
 
 pub data ProjectIndexes { member: store.Index<Text> }
 
@@ -22,10 +15,18 @@ pub ProjectIndexes is store.Indexes<Text, Project> {
   }
 }
 
+pub data ThreadIndexes { project: store.Index<Text> }
+
+pub ThreadIndexes is store.Indexes<Text, Thread> {
+  fn add_keys(edit self, _id: Text, thread: Thread) { @project.add(thread.project_id) }
+}
+
 pub type State {
   // By user id. Show these to others, and not email addresses.
   pub names: store.Table<Text, UserName> = store.Table(),
   pub projects: store.Table<Text, Project, store.InMemory, ProjectIndexes> = store.Table(),
+  pub threads: store.Table<Text, Thread, store.InMemory, ThreadIndexes> = store.Table(),
+  pub messages: store.Table<(Text, Int), Message> = store.Table(),  // by thread and number
 }
 
 pub State is store.Tables
@@ -33,6 +34,8 @@ pub State is store.Tables
 pub fn State.is_member(self, project_id: Str, person_id: Str) -> Bool {
   @projects.get(project_id) is some(project) and project.member_ids.has(person_id)
 }
+
+pub fn State.version_of(self, thread_id: Str) -> Version { @threads.get(thread_id)?.version else 0 }
 
 pub const database = saved_state.Database<State>.new()
 
@@ -56,7 +59,7 @@ pub State is saved_state.Stored {
   // nothing is saved.
   fn rules(before: State, after: State, edit tx: saved_state.Tx) {
     // A new table won't compile until it's listed here.
-    State { names, projects } = after
+    State { names, projects, threads: _, messages: _ } = after
     is_staff = tx.role >= Role.staff.rank()
 
     only_own_name = names.all_changes(before.names, (member_id, _, _) => member_id == tx.user_id)
@@ -65,5 +68,29 @@ pub State is saved_state.Stored {
     staff_run_projects = projects.all_changes(before.projects, (_, _, _) => is_staff)
     kept_projects = tx.keeps_rule("only staff can change a project", staff_run_projects)
     proved require kept_projects
+
+    kept_members = tx.keeps_rule(
+      "only a project's members write in it",
+      rules.only_members_write(before, after, tx.user_id),
+    )
+    proved require kept_members
+
+    kept_authors = tx.keeps_rule(
+      "only its author writes or edits a message",
+      rules.only_authors_change_messages(before, after, tx.user_id),
+    )
+    proved require kept_authors
+
+    kept_questions = tx.keeps_rule(
+      "a question is for another member",
+      rules.questions_are_for_other_members(before, after),
+    )
+    proved require kept_questions
+
+    kept_versions = tx.keeps_rule(
+      "a new or edited message is newer than all that came before",
+      rules.changed_messages_get_new_versions(before, after),
+    )
+    proved require kept_versions
   }
 }

@@ -1,25 +1,87 @@
 // These tests break each rule in `State.rules` on purpose. The mutations never do, so nothing else
-// would notice if a rule were weakened or removed. The same works for a rule that you add.
+// would notice if a rule were weakened or removed.
+import server/private_rows { Private }
 
-// Returns whether the rules let `user_id` make this edit, starting from a State in which Ann is in
-// one project.
-fn is_allowed(user_id: Str, role: Int = 0, make_edit: fn(edit State)) -> Bool {
-  var before = State {}
-  before.projects.insert("p", Project { name: "Website", member_ids: ["ann"] })
-  var after = copy before, tx = saved_state.fake_tx(user_id, Moment.epoch(), role)
+// Maya and Tom are staff in Kenji's project, and Sam is staff who isn't in it. Its thread has one
+// message, from Kenji.
+fn starting_state() -> State {
+  var db = State {}
+  db.projects.insert("p", Project { name: "Website", member_ids: ["maya", "tom", "kenji"] })
+  db.threads.insert("t", Thread { project_id: "p", title: "Launch", active_at: Moment.epoch() })
+  write(edit db, 1, "kenji")
+  db
+}
+
+// Adds a message or replaces one, as a mutation would.
+fn write(edit db: State, number: Size, author_id: Str, asked_id: Text? = none) {
+  _ = db.threads.update("t", thread => { thread.version += 1 })
+  db.messages.put(("t", number), Message {
+    number,
+    author_id,
+    is_from_staff: false,
+    written_at: Moment.epoch(),
+    reply_to: none,
+    asked_id,
+    text: Private<rows.Body>("p", "Hello"),
+    words: 1,
+    version: db.version_of("t"),
+  })
+}
+
+// Returns the name of the rule that `user_id` would break by this edit, or "" if it's allowed.
+fn broken_by(user_id: Str, make_edit: fn(edit State)) -> Text {
+  before = starting_state()
+  role = if user_id == "kenji" { Role.client } else { Role.staff }
+  var after = copy before, tx = saved_state.fake_tx(user_id, Moment.epoch(), role.rank())
   make_edit(edit after)
   saved_state.run_rules(before, after, edit tx)
-  tx.broken_rule is none  // It's an Error, whose text() is the rule's message, or else its name.
+  if tx.broken_rule is some(rule) { "{rule.text()}" } else { "" }
 }
 
 test "only staff can set someone else's name" {
-  expect is_allowed("ann", current => current.names.put("ann", "Ann"))
-  expect not is_allowed("bo", current => current.names.put("ann", "Ann"))
-  expect is_allowed("bo", Role.staff.rank(), current => current.names.put("ann", "Ann"))
+  expect broken_by(each("kenji", "maya"), db => db.names.put("kenji", "Ken")) == ""
+  expect broken_by("kenji", db => db.names.put("maya", "M")).contains("someone else's name")
 }
 
 test "only staff can change a project" {
-  joined = Project { name: "Website", member_ids: ["ann", "bo"] }
-  expect not is_allowed(each("ann", "bo"), current => current.projects.put(each("p", "q"), joined))
-  expect is_allowed("bo", Role.staff.rank(), current => current.projects.put("p", joined))
+  project = Project { name: "Website", member_ids: ["kenji", "mal"] }
+  expect broken_by("sam", db => db.projects.put("p", project)) == ""
+  expect broken_by("kenji", db => db.projects.put(each("p", "q"), project)).contains("only staff")
+}
+
+test "only a project's members write in it" {
+  expect broken_by("tom", db => write(edit db, 2, "tom")) == ""
+  expect broken_by("sam", db => write(edit db, 2, "sam")).contains("only a project's members")
+
+  moves_thread = broken_by("tom", db => {
+    db.projects.put("q", Project { name: "Other", member_ids: ["tom"] })
+    _ = db.threads.update("t", thread => { thread.project_id = "q" })
+  })
+
+  expect moves_thread.contains("only a project's members")
+}
+
+test "only its author writes or edits a message" {
+  expect broken_by("kenji", db => write(edit db, 1, "kenji")) == ""
+  expect broken_by("tom", db => write(edit db, 2, "kenji")).contains("only its author")
+  expect broken_by("tom", db => write(edit db, 1, each("tom", "kenji"))).contains("only its author")
+  expect broken_by("kenji", db => db.messages.remove(("t", 1))).contains("only its author")
+}
+
+test "a question is for another member" {
+  expect broken_by("tom", db => write(edit db, 2, "tom", "kenji")) == ""
+  expect broken_by("tom", db => write(edit db, 2, "tom", Text(each("tom", "sam"))))
+    .contains("another member")
+}
+
+test "a message can't change without a new version, and versions never go back" {
+  quiet_edit = broken_by("kenji", db => {
+    _ = db.messages.update(("t", 1), it => { it.words = 9 })
+  })
+
+  going_back = broken_by("kenji", db => {
+    _ = db.threads.update("t", it => { it.version = 0 })
+  })
+
+  expect quiet_edit.contains("is newer than") and going_back.contains("is newer than")
 }

@@ -1,0 +1,94 @@
+// Reading and writing a thread's messages.
+import calls
+import server/backend { Tx, User }
+import ../share/words { word_count }
+import ./access
+import ./access { Visit }
+import ./account
+import ./account { Person }
+import ./rows { Body, Message }
+import ./state { State }
+
+// What its author chooses about a message.
+pub data Wording { text: Body, asked_id: Text? = none }
+
+pub data ShownMessage {
+  key number: Int,
+  author: Person,
+  is_from_staff: Bool,
+  written_at: Moment,
+  text: Body,
+  words: Int,
+  reply_to: Int?,
+  asked: Person?,
+}
+
+pub fn shown(db: State, visit: Visit, message: Message) -> ShownMessage {
+  ShownMessage {
+    number: message.number,
+    author: account.person(db, message.author_id),
+    is_from_staff: message.is_from_staff,
+    written_at: message.written_at,
+    text: visit.read(message.text),
+    words: message.words,
+    reply_to: message.reply_to,
+    asked: message.asked_id.map(id => account.person(db, id)),
+  }
+}
+
+// The messages from `first` through `last`.
+export query stretch(
+  user: User,
+  db: State,
+  thread_id: Text,
+  first: Size,
+  last: Size,
+) -> List<ShownMessage> {
+  visit = access.visit(db, user, thread_id)
+  visit.stretch(db, first, last).map(message => shown(db, visit, message))
+}
+
+export mutation post(
+  user: User,
+  edit db: State,
+  edit tx: Tx,
+  thread_id: Text,
+  reply_to: Size?,
+  wording: Wording,
+) {
+  append(edit db, access.visit(db, user, thread_id), tx.now, reply_to, wording)
+}
+
+pub fn append(edit db: State, visit: Visit, now: Moment, reply_to: Size?, wording: Wording) {
+  var thread = copy visit.thread
+  if reply_to is some(number) and not (1 <= number <= thread.message_count) {
+    fail calls.invalid("The message that you're replying to isn't in this thread.")
+  }
+
+  check_asked(db, visit, wording.asked_id)
+  thread.message_count += 1
+  thread.version += 1
+  thread.active_at = now
+  message = Message {
+    number: thread.message_count,
+    author_id: visit.user_id,
+    is_from_staff: visit.is_staff,
+    written_at: now,
+    reply_to,
+    asked_id: wording.asked_id,
+    text: visit.seal(wording.text),
+    words: word_count(wording.text),
+    version: thread.version,
+  }
+
+  db.messages.insert((visit.thread_id, message.number), message)
+  db.threads.put(visit.thread_id, thread)
+}
+
+fn check_asked(db: State, visit: Visit, asked_id: Text?) {
+  id = asked_id else return
+  if id == visit.user_id { fail calls.invalid("You can't put a question to yourself.") }
+  if not db.is_member(visit.thread.project_id, id) {
+    fail calls.invalid("The person you're asking isn't a member of this project.")
+  }
+}

@@ -1,0 +1,40 @@
+// The rows that the server saves. state.stet has their tables.
+import server/private_rows { Private }
+import ../share/words { word_count }
+
+// A form shows the message that follows each `where`.
+pub type UserName = Text
+  where not it.is_blank() and it.char_count() <= 100, "Enter a name of up to 100 characters."
+
+pub type Title = Text
+  where not it.is_blank() and it.char_count() <= 100, "Enter a title of up to 100 characters."
+
+pub type Body = Text
+  where it.char_count() <= 10_000 and word_count(it) > 0,
+    "Write something, in up to 10,000 characters."
+
+// A point in a thread's history. A thread's version goes up by one whenever a message is written or
+// edited, so versions say what came first even if two things happen at the same moment.
+pub type Version = Size
+
+pub data Project { name: Title, member_ids: List<Text> }
+
+pub data Thread {
+  project_id: Text,
+  title: Title,
+  message_count: Size = 0,
+  version: Version = 0,
+  active_at: Moment,
+}
+
+pub data Message {
+  number: Size,  // A thread's messages are numbered from 1, with no gaps.
+  author_id: Text,
+  is_from_staff: Bool,
+  written_at: Moment,
+  reply_to: Size?,
+  asked_id: Text?,      // whom it's a question for
+  text: Private<Body>,  // Its owner is the project.
+  words: Size,
+  version: Version,  // the thread's, when this was written or last edited
+}

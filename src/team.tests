@@ -1,0 +1,41 @@
+// The people and the thread that most scenes begin with.
+import server/scenarios { TestClient }
+import ./messages { Wording }
+import ./people { invited }
+import ./projects
+import ./rows { Body }
+import ./threads
+
+// Maya and Tom are staff, and Kenji is their client.
+pub data Team {
+  maya: TestClient,
+  tom: TestClient,
+  kenji: TestClient,
+  maya_id: Text,
+  tom_id: Text,
+  kenji_id: Text,
+  project: Text,
+  thread: Text,
+}
+
+// Their thread is called "Launch", and Maya has written its first message.
+pub fn Team.new(first_message: Str = "Hello") -> Team {
+  ((maya, maya_id), (tom, tom_id)) = (invited("Maya", :staff), invited("Tom", :staff))
+  (kenji, kenji_id) = invited("Kenji")
+  project = maya.send(Server.projects.create("Website"))
+  for id in [copy tom_id, copy kenji_id] { maya.send(Server.projects.add_member(project, id)) }
+  thread = maya.send(Server.threads.start(project, "Launch", saying(first_message)))
+  Team { maya, tom, kenji, maya_id, tom_id, kenji_id, project, thread }
+}
+
+pub fn body(text: Str) -> Body { Body.of(text) else panic("that can't be a message") }
+
+pub fn saying(text: Str, to: Text? = none) -> Wording { Wording { text: body(text), asked_id: to } }
+
+pub fn Team.post(self, author: TestClient, text: Str, to: Text? = none) {
+  author.send(Server.messages.post(@thread, none, saying(text, to)))
+}
+
+pub fn Team.texts(self) -> List<Text> {
+  @maya.send(Server.messages.stretch(@thread, 1, 1_000)).map(message => Text(message.text))
+}
