@@ -28,6 +28,30 @@ h1, h2, h3 { overflow-wrap: anywhere }
 .members .name { flex: 1; overflow-wrap: anywhere }
 .offered { --gap: 0 }
 
+/* Lists of threads */
+.threads { display: grid; gap: .625rem; margin: 0; padding: 0; list-style: none }
+.threads > li { display: flex; flex-wrap: wrap; gap: .5rem 1.5rem; align-items: center; justify-content: space-between; padding: .875rem 1.125rem }
+.threads h3 { font-size: 1rem }
+
+/* A thread */
+.crumb { display: inline-flex; align-items: center; color: var(--muted-foreground); font-size: .875rem; text-decoration: none }
+.reading { display: grid; grid-template-columns: minmax(0, 1fr); gap: .75rem; max-width: 48rem }
+.message { display: grid; grid-template-columns: auto minmax(0, 1fr); gap: .75rem; padding: .75rem 1rem .375rem; border: 1px solid transparent; border-radius: var(--radius); scroll-margin-top: 5rem }
+.message:target { background: var(--accent) }
+.message.asks-me { border-color: color-mix(in oklab, var(--warning) 45%, transparent); background: color-mix(in oklab, var(--warning) 7%, var(--card)) }
+.message .content { display: grid; grid-template-columns: minmax(0, 1fr); gap: .25rem }
+.message header { display: flex; flex-wrap: wrap; gap: .125rem .5rem; align-items: center }
+.message header a { color: inherit }
+.message footer { --gap: .125rem; margin-inline-start: -.5rem; color: var(--muted-foreground) }
+.text { margin: 0; font-size: 1rem; line-height: 1.55; white-space: pre-wrap; overflow-wrap: anywhere }
+
+/* Writing */
+.composer { gap: .625rem; max-width: none }
+.composer textarea { width: 100%; min-height: 4.5rem }
+.composer select { width: auto; max-width: 100% }
+.message .composer { margin-block: .375rem .625rem }
+dialog.roomy { width: 40rem }
+
 /* Signing in */
 .sign-in { width: 100%; max-width: 24rem; margin-inline: auto }
 .signed-out { visibility: hidden }

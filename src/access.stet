@@ -37,6 +37,12 @@ const no_such_project = "There's no such project, or you aren't a member of it."
 
 // ## Threads
 
+// The threads in a project that the user may visit.
+pub fn thread_ids(db: State, user: User, project_id: Str) -> List<Text> {
+  if not db.is_member(project_id, user.id) { return [] }
+  db.threads.all_with_key(it => it.project, project_id).keys()
+}
+
 // A member's leave to use one thread. Nothing else can open the text of what's written there.
 pub check Visit {
   pub readonly user_id: Text,

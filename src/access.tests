@@ -5,7 +5,7 @@ import ./account { joined, signed_in }
 import ./main { play }
 import ./people { invited }
 import ./projects { add_to_project }
-import ./team { Team, saying }
+import ./team { Team, opening, saying }
 import ./messages
 import ./threads
 
@@ -61,7 +61,7 @@ fn set_up_users(name: Str) -> Customer {
     (invited("clerk-{name}", :staff), invited("left-{name}", :staff))
   project = clerk.send(Server.projects.create("{name}'s project"))
   for member in [copy user, copy leaver, copy admin] { add_to_project(clerk, project, member) }
-  _ = user.send(Server.threads.start(project, "{name}'s thread", saying("Hello from {name}")))
+  _ = user.send(Server.threads.start(project, opening("{name}'s thread", "Hello from {name}")))
   Customer {
     people: [user],
     staff: [copy admin, copy clerk],  // They may see every user's data.

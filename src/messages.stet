@@ -21,7 +21,13 @@ pub data ShownMessage {
   words: Int,
   reply_to: Int?,
   asked: Person?,
+  is_for_me: Bool,
 }
+
+// `earlier` and `later` are where the pages on either side begin, if there are any.
+pub data MessagePage { messages: List<ShownMessage>, earlier: Int?, later: Int? }
+
+const page_size = 100
 
 pub fn shown(db: State, visit: Visit, message: Message) -> ShownMessage {
   ShownMessage {
@@ -33,6 +39,20 @@ pub fn shown(db: State, visit: Visit, message: Message) -> ShownMessage {
     words: message.words,
     reply_to: message.reply_to,
     asked: message.asked_id.map(id => account.person(db, id)),
+    is_for_me: message.asked_id == visit.user_id,
+  }
+}
+
+// The page that begins at `from`, or else the latest messages.
+export query page(user: User, db: State, thread_id: Text, from: Size?) -> MessagePage {
+  visit = access.visit(db, user, thread_id)
+  count = visit.thread.message_count
+  first = max(1, min(from else count, count - page_size + 1))
+  last = first + page_size - 1
+  MessagePage {
+    messages: visit.stretch(db, first, last).map(message => shown(db, visit, message)),
+    earlier: if first > 1 { max(1, first - page_size) } else { none },
+    later: if last < count { last + 1 } else { none },
   }
 }
 

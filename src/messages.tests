@@ -1,8 +1,9 @@
 import tasks
-import server/scenarios { anonymous, kill, start }
+import test_tabs { css }
+import server/scenarios { anonymous, becomes_true, kill, start, wait }
 import ./main { play }
 import ./people { invited }
-import ./team { Team, saying }
+import ./team { Team, opening, saying }
 import ./projects
 import ./threads
 
@@ -41,7 +42,7 @@ test "a stranger, other staff and someone who was removed can neither read nor w
       expect outsider.send(Server.messages.stretch(team.thread, 1, 1)) fails e
         and e.kind is :not_found
       expect team.post(outsider, "Hi") fails e and e.kind is :not_found
-      expect outsider.send(Server.threads.start(team.project, "Hi", saying("Hi"))) fails e
+      expect outsider.send(Server.threads.start(team.project, opening("Hi", "Hi"))) fails e
         and e.kind is :not_found
     }
 
@@ -69,5 +70,61 @@ test "a message is saved once, even if it's sent again after the server is kille
     start([])
     team.post(same_call, "Thanks")
     expect team.texts() == ["Hello", "Thanks"]
+  })
+}
+
+// ## Through the page
+
+test "a client starts a thread with a question, and sees the reply arrive" with test_tabs {
+  play(() => {
+    team = Team()
+    client = team.kenji.open_tab("/projects/{team.project}")
+    client.click("New thread")
+    client.type("Title", "Logo")
+    client.type("First message", "Can it be blue?")
+    client.type("First message is a question for", "Question for Tom")
+    expect client.is_visible("4 words")
+    client.click("Start thread")
+    expect client.texts(css(".message .question")) == ["Question for Tom"]
+
+    office = team.tom.open_tab("/projects/{team.project}")
+    expect office.texts(css(".threads h3")) == ["Logo", "Launch"]
+    office.visit(client.address())
+    expect office.texts(css(".message .question")) == ["Question for you"]
+    office.click("Reply to #1")
+    office.type("Your reply", "It can.")
+    office.click("Send reply")
+    expect becomes_true(5s, () => client.texts(css(".text")) == ["Can it be blue?", "It can."])
+    expect client.is_visible("reply to #1")
+  })
+}
+
+test "a message is sent once whatever the network does, and a blank one isn't" with test_tabs {
+  play(() => {
+    team = Team()
+    tab = team.kenji.open_tab("/threads/{team.thread}/all")
+    tab.type("Your message", " ")
+    tab.click("Send")
+    expect tab.is_visible("Write something, in up to 10,000 characters.")
+    tab.type("Your message", "Thanks")
+    tab.set_network(each(:lost_request(1), :lost_reply(1), :repeat(5s)))
+    tab.click("Send")
+    wait(45s)
+    expect team.texts() == ["Hello", "Thanks"] and tab.value("Your message") == ""
+  })
+}
+
+test "a long thread is shown a hundred messages at a time" with test_tabs {
+  set_time_limit(2m)
+  play(() => {
+    team = Team("1")
+    for number in 2..=205 { team.post(team.maya, "{number}") }
+    tab = team.kenji.open_tab("/threads/{team.thread}/all")
+    for (link, first) in [("Earlier", 6), ("Earlier", 1), ("Later", 101), ("Later", 106)] {
+      tab.click("{link} messages")
+      expect tab.texts(css(".text")) == List.filled_by(100, i => Text("{first + i}"))
+    }
+
+    expect not tab.is_visible("Later messages")
   })
 }

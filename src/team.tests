@@ -3,8 +3,8 @@ import server/scenarios { TestClient }
 import ./messages { Wording }
 import ./people { invited }
 import ./projects
-import ./rows { Body }
-import ./threads
+import ./rows { Body, Title }
+import ./threads { Opening }
 
 // Maya and Tom are staff, and Kenji is their client.
 pub data Team {
@@ -24,13 +24,17 @@ pub fn Team.new(first_message: Str = "Hello") -> Team {
   (kenji, kenji_id) = invited("Kenji")
   project = maya.send(Server.projects.create("Website"))
   for id in [copy tom_id, copy kenji_id] { maya.send(Server.projects.add_member(project, id)) }
-  thread = maya.send(Server.threads.start(project, "Launch", saying(first_message)))
+  thread = maya.send(Server.threads.start(project, opening("Launch", first_message)))
   Team { maya, tom, kenji, maya_id, tom_id, kenji_id, project, thread }
 }
 
 pub fn body(text: Str) -> Body { Body.of(text) else panic("that can't be a message") }
 
 pub fn saying(text: Str, to: Text? = none) -> Wording { Wording { text: body(text), asked_id: to } }
+
+pub fn opening(title: Str, text: Str) -> Opening {
+  Opening { title: Title.of(title) else panic("that can't be a title"), wording: saying(text) }
+}
 
 pub fn Team.post(self, author: TestClient, text: Str, to: Text? = none) {
   author.send(Server.messages.post(@thread, none, saying(text, to)))

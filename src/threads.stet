@@ -9,6 +9,8 @@ import ./projects { ProjectLink }
 import ./rows { Thread, Title }
 import ./state { State }
 
+pub data Opening { title: Title, wording: Wording }
+
 pub data ThreadDetails {
   key id: Text,
   title: Text,
@@ -35,12 +37,11 @@ export mutation start(
   edit db: State,
   edit tx: Tx,
   project_id: Text,
-  title: Title,
-  wording: Wording,
+  opening: Opening,
 ) -> Text {
   access.check_member(db, user, project_id)
   id = tx.new_id()
-  db.threads.insert(id, Thread { project_id, title, active_at: tx.now })
-  messages.append(edit db, access.visit(db, user, id), tx.now, none, wording)
+  db.threads.insert(id, Thread { project_id, title: opening.title, active_at: tx.now })
+  messages.append(edit db, access.visit(db, user, id), tx.now, none, opening.wording)
   id
 }

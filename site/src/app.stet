@@ -5,6 +5,7 @@ import site
 import ./layout { Lobby }
 import ./account_screen
 import ./home_screen
+import ./messages_screen
 import ./people_screen
 import ./project_screen
 import ./projects_screen

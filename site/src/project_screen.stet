@@ -1,17 +1,22 @@
-// One project.
+// One project's threads and members.
 import editing { Draft }
 import icons { Icon }
 import widgets/dialog
 import ../../src/account
+import ../../src/inbox
 import ../../src/projects { ProjectDetails }
+import ./composer { NewThreadDialog }
 import ./layout { Field }
 import ./members { Members }
 import ./shell { Shell }
+import ./thread_list { ThreadList }
 
 view ProjectScreen(id: Text) at "/projects/{id}" in Shell {
   live me = await Server.account.me()
   live project = await Server.projects.one(id)
+  live threads = await Server.inbox.in_project(id)
   var is_renaming = false
+  var is_starting = false
 
   <title>{@project.name}</title>
   <header>
@@ -20,6 +25,12 @@ view ProjectScreen(id: Text) at "/projects/{id}" in Shell {
       <button class="ghost" on.click={@is_renaming = true}>
         <Icon name={icons.pencil}/>
         "Rename"
+      </button>
+    }
+    if @project.is_member {
+      <button class="primary" on.click={@is_starting = true}>
+        <Icon name={icons.plus}/>
+        "New thread"
       </button>
     }
   </header>
@@ -31,9 +42,20 @@ view ProjectScreen(id: Text) at "/projects/{id}" in Shell {
           "Join this project"
         </button>
       </div>
+    } else if @threads.is_empty() {
+      <p class="empty">"There are no threads yet. Start one for each thing there is to discuss."</p>
+    } else {
+      <ThreadList threads={@threads}/>
     }
     <Members project={@project}/>
   </div>
+  if @is_starting {
+    <NewThreadDialog
+      project_id={id}
+      others={@project.members.filter(member => member.id != @me.id)}
+      on.close={@is_starting = false}
+    />
+  }
   if @is_renaming {
     <RenameDialog project={@project} on.close={@is_renaming = false}/>
   }

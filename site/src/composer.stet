@@ -1,0 +1,126 @@
+// The forms in which a message is written.
+import drafts
+import editing { Draft }
+import icons { Icon }
+import router
+import widgets/dialog
+import ../../share/words { word_count }
+import ../../src/account { Person }
+import ../../src/messages { ShownMessage, Wording }
+import ../../src/threads { Opening, ThreadDetails }
+import ./layout { Field }
+import ./phrases
+
+pub view Composer(thread: ThreadDetails, on.sent) {
+  var draft = Draft<Wording>.blank()
+
+  <form
+    class="card composer"
+    edits={edit @draft}
+    key={thread.id}
+    on.submit={
+      await Server.messages.post(thread.id, none, form)
+      form.reset()
+      await on.sent()
+    }
+  >
+    <WordingFields label="Your message" wording={edit @draft} others={thread.others}>
+      <button class="primary"><Icon name={icons.send}/>"Send"</button>
+    </WordingFields>
+    <drafts.Autosave name="message"/>
+  </form>
+}
+
+pub view ReplyForm(thread: ThreadDetails, message: ShownMessage, on.close) {
+  var draft = Draft<Wording>.blank()
+
+  <form
+    class="composer"
+    edits={edit @draft}
+    key={message.number}
+    on.submit={
+      await Server.messages.post(thread.id, Size.of(message.number), form)
+      form.reset()
+      await on.close()
+    }
+  >
+    <WordingFields label="Your reply" wording={edit @draft} others={thread.others} autofocus>
+      <button
+        type="button"
+        class="ghost"
+        on.click={
+          form.reset()
+          on.close()
+        }
+      >
+        "Cancel"
+      </button>
+      <button class="primary">"Send reply"</button>
+    </WordingFields>
+    <drafts.Autosave name="reply to {message.number}"/>
+  </form>
+}
+
+pub view NewThreadDialog(project_id: Text, others: [Person], on.close) {
+  var draft = Draft<Opening>.blank()
+
+  <dialog.AlertDialog aria-label="New thread" class="roomy" on.close={on.close()}>
+    <form
+      class="composer"
+      edits={edit @draft}
+      key={project_id}
+      on.submit={
+        id = await Server.threads.start(project_id, form)
+        router.push("/threads/{id}/all")
+      }
+    >
+      <h2>"New thread"</h2>
+      <Field label="Title" value={edit @draft.title} required autofocus autocomplete="off"/>
+      <WordingFields label="First message" wording={edit @draft.wording} others={others}>
+        <button
+          type="button"
+          class="ghost"
+          on.click={
+            form.reset()
+            on.close()
+          }
+        >
+          "Cancel"
+        </button>
+        <button class="primary">"Start thread"</button>
+      </WordingFields>
+      <drafts.Autosave name="new thread"/>
+    </form>
+  </dialog.AlertDialog>
+}
+
+// `children` are the form's buttons.
+view WordingFields(
+  label: Str,
+  edit wording: Draft<Wording>,
+  others: [Person],
+  children: view(),
+  ...textarea,
+) {
+  live words = word_count(@wording.text.text())
+
+  <div>
+    <textarea
+      aria-label={label}
+      placeholder={label}
+      value={edit @wording.text}
+      required
+      ...
+    ></textarea>
+  </div>
+  <div class="row">
+    <select aria-label="{label} is a question for" value={edit @wording.asked_id}>
+      <option value="">"Not a question"</option>
+      for person in others {
+        <option value={person.id}>"Question for {person.name}"</option>
+      }
+    </select>
+    if @words > 0 { <small class="muted">{phrases.words(@words)}</small> }
+    <div class="row end">children()</div>
+  </div>
+}

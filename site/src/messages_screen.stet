@@ -1,0 +1,28 @@
+// All of a thread's messages, a page at a time.
+import router
+import ../../src/messages { MessagePage }
+import ../../src/threads
+import ./composer { Composer }
+import ./message_card { MessageCard }
+import ./thread_layout { ThreadLayout }
+
+view MessagesScreen(id: Text, from: Size? = none) at "/threads/{id}/all" in ThreadLayout {
+  live thread = await Server.threads.one(id)
+  live page = await Server.messages.page(id, from)
+
+  <div class="reading">
+    if @page.earlier is some(earlier) {
+      <a class="button" href="/threads/{id}/all?from={earlier}">"Earlier messages"</a>
+    }
+    for message in @page.messages {
+      <MessageCard id="message-{message.number}" thread={@thread} message={message}/>
+    }
+    if @page.later is some(later) {
+      <a class="button" href="/threads/{id}/all?from={later}">"Later messages"</a>
+    }
+    <Composer
+      thread={@thread}
+      on.sent={if @page.later is not none { router.push("/threads/{id}/all") }}
+    />
+  </div>
+}

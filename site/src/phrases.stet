@@ -1,0 +1,11 @@
+// Counts and ranges, worded in the same way on every screen.
+
+pub fn words(count: Int) -> Text { counted(count, "word", "words") }
+
+pub fn messages(count: Int) -> Text { counted(count, "message", "messages") }
+
+pub fn counted(count: Int, one: Str, many: Str) -> Text {
+  "{count.with_commas()} {if count == 1 { one } else { many }}"
+}
+
+expect words(1) == "1 word" and words(1200) == "1,200 words"
