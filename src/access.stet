@@ -77,3 +77,11 @@ pub fn Visit.seal(self, text: Body) -> Private<Body> { Private(@thread.project_i
 pub fn Visit.stretch(self, db: State, first: Int, last: Int) -> List<Message> {
   db.messages.all().from((@thread_id, first)).through((@thread_id, last)).values()
 }
+
+pub fn Visit.may_edit(self, message: Message) -> Bool { message.author_id == @user_id }
+
+pub fn Visit.message_to_edit(self, db: State, number: Int) -> Message {
+  message = db.messages.get((@thread_id, number)) else fail calls.not_found()
+  if not @may_edit(message) { fail calls.forbidden("Only its author can edit a message.") }
+  message
+}

@@ -1,5 +1,5 @@
 // Reading and writing a thread's messages.
-import calls
+import calls { Edit }
 import server/backend { Tx, User }
 import ../share/words { word_count }
 import ./access
@@ -13,15 +13,17 @@ import ./state { State }
 pub data Wording { text: Body, asked_id: Text? = none }
 
 pub data ShownMessage {
-  key number: Int,
+  key number: Size,
   author: Person,
   is_from_staff: Bool,
   written_at: Moment,
+  edited_at: Moment?,
   text: Body,
   words: Int,
   reply_to: Int?,
   asked: Person?,
   is_for_me: Bool,
+  may_edit: Bool,
 }
 
 // `earlier` and `later` are where the pages on either side begin, if there are any.
@@ -35,11 +37,13 @@ pub fn shown(db: State, visit: Visit, message: Message) -> ShownMessage {
     author: account.person(db, message.author_id),
     is_from_staff: message.is_from_staff,
     written_at: message.written_at,
+    edited_at: message.edited_at,
     text: visit.read(message.text),
     words: message.words,
     reply_to: message.reply_to,
     asked: message.asked_id.map(id => account.person(db, id)),
     is_for_me: message.asked_id == visit.user_id,
+    may_edit: visit.may_edit(message),
   }
 }
 
@@ -103,6 +107,36 @@ pub fn append(edit db: State, visit: Visit, now: Moment, reply_to: Size?, wordin
 
   db.messages.insert((visit.thread_id, message.number), message)
   db.threads.put(visit.thread_id, thread)
+}
+
+// The message gets a new version, which is all that it takes to make its summaries stale, and to
+// make it unread again.
+export mutation reword(
+  user: User,
+  edit db: State,
+  edit tx: Tx,
+  thread_id: Text,
+  number: Size,
+  change: Edit<Wording>,
+) -> Wording {
+  visit = access.visit(db, user, thread_id)
+  var message = visit.message_to_edit(db, number)
+  saved = Wording { text: visit.read(message.text), asked_id: message.asked_id }
+  wording = change.over(saved)
+  if wording == saved { return wording }
+  if wording.asked_id != saved.asked_id { check_asked(db, visit, wording.asked_id) }
+
+  var thread = copy visit.thread
+  thread.version += 1
+  thread.active_at = tx.now
+  message.text = visit.seal(wording.text)
+  message.words = word_count(wording.text)
+  message.asked_id = wording.asked_id
+  message.edited_at = tx.now
+  message.version = thread.version
+  db.messages.put((thread_id, number), message)
+  db.threads.put(thread_id, thread)
+  wording
 }
 
 fn check_asked(db: State, visit: Visit, asked_id: Text?) {

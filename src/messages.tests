@@ -1,3 +1,4 @@
+import calls { Edit }
 import tasks
 import test_tabs { css }
 import server/scenarios { anonymous, becomes_true, kill, start, wait }
@@ -73,6 +74,27 @@ test "a message is saved once, even if it's sent again after the server is kille
   })
 }
 
+test "only its author can edit a message, and not from a screen that's out of date" {
+  play(() => {
+    team = Team("Friday")
+    expect team.reword(team.tom, 1, "Never") fails e
+      and e.message == "Only its author can edit a message."
+    expect not team.tom.send(Server.messages.stretch(team.thread, 1, 1))[0].may_edit
+
+    team.reword(team.maya, 1, "Monday")
+    late = Server.messages.reword(team.thread, 1, Edit.of(saying("Friday"), saying("Sunday")))
+    expect team.maya.send(late) fails e and e.code == "changed_elsewhere"
+    expect team.texts() == ["Monday"]
+  })
+}
+
+test "an edit can't put a question to someone outside the project" {
+  play(() => {
+    team = Team()
+    expect team.reword(team.maya, 1, "Hello?", to: invited("Mal").1) fails e and e.kind is :invalid
+  })
+}
+
 // ## Through the page
 
 test "a client starts a thread with a question, and sees the reply arrive" with test_tabs {
@@ -126,5 +148,26 @@ test "a long thread is shown a hundred messages at a time" with test_tabs {
     }
 
     expect not tab.is_visible("Later messages")
+  })
+}
+
+test "an author edits their question, even after the person asked has left" with test_tabs {
+  play(() => {
+    team = Team()
+    team.post(team.tom, "Is Firday good?", to: team.kenji_id)
+    team.maya.send(Server.projects.remove_member(team.project, team.kenji_id))
+    tab = team.tom.open_tab("/threads/{team.thread}/all")
+    expect not tab.is_visible("Edit #1")
+
+    tab.click("Edit #2")
+    tab.click("Save edit")
+    expect not tab.has_text(css("main"), "edited")
+
+    tab.click("Edit #2")
+    tab.type("Edited message", "Is Friday good?")
+    tab.click("Save edit")
+    expect tab.texts(css(".text")) == ["Hello", "Is Friday good?"]
+    expect tab.has_text(css("main"), "edited")
+    expect tab.texts(css(".message .question")) == ["Question for Kenji"]
   })
 }

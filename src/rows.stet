@@ -32,6 +32,7 @@ pub data Message {
   author_id: Text,
   is_from_staff: Bool,
   written_at: Moment,
+  edited_at: Moment? = none,
   reply_to: Size?,
   asked_id: Text?,      // whom it's a question for
   text: Private<Body>,  // Its owner is the project.

@@ -1,4 +1,5 @@
 // The people and the thread that most scenes begin with.
+import calls { Edit }
 import server/scenarios { TestClient }
 import ./messages { Wording }
 import ./people { invited }
@@ -38,6 +39,12 @@ pub fn opening(title: Str, text: Str) -> Opening {
 
 pub fn Team.post(self, author: TestClient, text: Str, to: Text? = none) {
   author.send(Server.messages.post(@thread, none, saying(text, to)))
+}
+
+pub fn Team.reword(self, author: TestClient, number: Size, text: Str, to: Text? = none) {
+  saved = copy @maya.send(Server.messages.stretch(@thread, number, number))[0]
+  was = Wording { text: saved.text, asked_id: saved.asked?.id }
+  _ = author.send(Server.messages.reword(@thread, number, Edit.of(was, saying(text, to))))
 }
 
 pub fn Team.texts(self) -> List<Text> {

@@ -39,7 +39,7 @@ pub view ReplyForm(thread: ThreadDetails, message: ShownMessage, on.close) {
     edits={edit @draft}
     key={message.number}
     on.submit={
-      await Server.messages.post(thread.id, Size.of(message.number), form)
+      await Server.messages.post(thread.id, message.number, form)
       form.reset()
       await on.close()
     }
@@ -58,6 +58,34 @@ pub view ReplyForm(thread: ThreadDetails, message: ShownMessage, on.close) {
       <button class="primary">"Send reply"</button>
     </WordingFields>
     <drafts.Autosave name="reply to {message.number}"/>
+  </form>
+}
+
+pub view EditForm(thread: ThreadDetails, message: ShownMessage, on.close) {
+  var draft = Draft.of(Wording { text: message.text, asked_id: message.asked?.id })
+
+  // The person who was asked stays on offer, even if they've left the project.
+  live others = match message.asked {
+    some(asked) if not thread.others.has(asked) => thread.others + [asked]
+    else => thread.others
+  }
+
+  <form
+    class="composer"
+    edits={edit @draft}
+    key={message.number}
+    on.submit={
+      await Server.messages.reword(thread.id, message.number, form)
+      await on.close()
+    }
+  >
+    <WordingFields label="Edited message" wording={edit @draft} others={@others} autofocus>
+      <button type="button" class="ghost" on.click={on.close()}>"Cancel"</button>
+      <button class="primary">"Save edit"</button>
+    </WordingFields>
+    <small class="muted">
+      "An edit makes every summary of this message stale. People who've read it will be shown what changed."
+    </small>
   </form>
 }
 
