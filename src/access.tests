@@ -1,3 +1,4 @@
+import calls { Edit }
 import server/access_test { Customer }
 import server/scenarios { anonymous }
 import server/two_worlds
@@ -61,7 +62,9 @@ fn set_up_users(name: Str) -> Customer {
     (invited("clerk-{name}", :staff), invited("left-{name}", :staff))
   project = clerk.send(Server.projects.create("{name}'s project"))
   for member in [copy user, copy leaver, copy admin] { add_to_project(clerk, project, member) }
-  _ = user.send(Server.threads.start(project, opening("{name}'s thread", "Hello from {name}")))
+  thread = user.send(Server.threads.start(project, opening("{name}'s thread", "Hello from {name}")))
+  rewording = Edit.of(saying("Hello from {name}"), saying("Greetings from {name}"))
+  _ = user.send(Server.messages.reword(thread, 1, rewording))
   Customer {
     people: [user],
     staff: [copy admin, copy clerk],  // They may see every user's data.

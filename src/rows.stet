@@ -39,3 +39,26 @@ pub data Message {
   words: Size,
   version: Version,  // the thread's, when this was written or last edited
 }
+
+// What a summary is of: the messages from `first` through `last`, as they were at version `as_of`.
+pub data Basis { first: Size, last: Size, as_of: Version } where 1 <= first <= last
+
+pub fn Basis.covers(self, number: Int) -> Bool { @first <= number <= @last }
+
+pub fn Basis.is_outdated_by(self, message: Message) -> Bool {
+  @covers(message.number) and message.version > @as_of
+}
+
+// Nothing marks a summary as stale, so no edit can miss one. It follows from the versions.
+pub fn Basis.is_current(self, messages: [Message]) -> Bool {
+  not messages.any(message => @is_outdated_by(message))
+}
+
+pub data Summary {
+  id: Text,
+  author_id: Text,
+  basis: Basis,
+  published_at: Moment,
+  text: Private<Body>,
+  words: Size,
+}
