@@ -62,3 +62,9 @@ pub data Summary {
   text: Private<Body>,
   words: Size,
 }
+
+// How far one person has got in one thread.
+pub data Place {
+  caught_up_to: Version = 0,
+  answered: List<Size> = [],  // the numbers of the questions for them that they've dealt with
+}
