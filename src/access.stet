@@ -4,7 +4,7 @@ import calls
 import server/backend { User }
 import server/private_rows { Private, Reader }
 import ./roles { Role }
-import ./rows { Body, Message, Project, Thread }
+import ./rows { Body, Message, Project, Summary, SummaryDraft, Thread }
 import ./state { State }
 
 pub fn is_staff(user: User) -> Bool { user.role >= Role.staff.rank() }
@@ -73,6 +73,10 @@ pub fn Visit.read(self, text: Private<Body>) -> Body {
 
 pub fn Visit.seal(self, text: Body) -> Private<Body> { Private(@thread.project_id, text) }
 
+pub fn Visit.messages(self, db: State) -> List<Message> {
+  db.messages.all().under(@thread_id).values()
+}
+
 // The messages from `first` through `last`.
 pub fn Visit.stretch(self, db: State, first: Int, last: Int) -> List<Message> {
   db.messages.all().from((@thread_id, first)).through((@thread_id, last)).values()
@@ -84,4 +88,17 @@ pub fn Visit.message_to_edit(self, db: State, number: Int) -> Message {
   message = db.messages.get((@thread_id, number)) else fail calls.not_found()
   if not @may_edit(message) { fail calls.forbidden("Only its author can edit a message.") }
   message
+}
+
+// ## Summaries
+
+pub fn Visit.summaries(self, db: State) -> List<Summary> {
+  db.summaries.all().under(@thread_id).values()
+}
+
+pub fn Visit.summary(self, db: State, id: Str) -> Summary? { db.summaries.get((@thread_id, id)) }
+
+pub fn Visit.own_draft(self, db: State, id: Str) -> SummaryDraft {
+  if db.drafts.get((@thread_id, id)) is some(draft) and draft.author_id == @user_id { return draft }
+  fail calls.not_found("That draft has been published or discarded, or isn't yours.")
 }

@@ -69,6 +69,8 @@ fn set_up_users(name: Str) -> Customer {
     people: [user],
     staff: [copy admin, copy clerk],  // They may see every user's data.
     staff_only: [
+      "/_calls/drafting/*",
+      "/_calls/summaries/*",
       "/_calls/people/*",
       "/_calls/projects/create",
       "/_calls/projects/rename",

@@ -1,4 +1,5 @@
 // The rows that the server saves. state.stet has their tables.
+import calls
 import server/private_rows { Private }
 import ../share/words { word_count }
 
@@ -25,6 +26,13 @@ pub data Thread {
   message_count: Size = 0,
   version: Version = 0,
   active_at: Moment,
+}
+
+// A version comes from a screen, which may be behind the thread but can't be ahead of it.
+pub fn Thread.check_has_reached(self, version: Version) {
+  if version > @version {
+    fail calls.invalid("This page is out of step. Reload it, and try again.")
+  }
 }
 
 pub data Message {
@@ -54,6 +62,16 @@ pub fn Basis.is_current(self, messages: [Message]) -> Bool {
   not messages.any(message => @is_outdated_by(message))
 }
 
+// A summary that's still being written. Its text stays on the writer's device until it's published.
+pub data SummaryDraft {
+  id: Text,
+  author_id: Text,
+  basis: Basis,
+  begun_at: Moment,
+  replaces: Text?,  // the id of the summary that it revises
+}
+
+// It has the id of the draft that it came from.
 pub data Summary {
   id: Text,
   author_id: Text,

@@ -4,7 +4,7 @@ import server/members
 import server/saved_state
 import server/store
 import ./roles { Role }
-import ./rows { Message, Project, Thread, UserName, Version }
+import ./rows { Message, Project, Summary, SummaryDraft, Thread, UserName, Version }
 import ./rules
 
 pub data ProjectIndexes { member: store.Index<Text> }
@@ -26,7 +26,9 @@ pub type State {
   pub names: store.Table<Text, UserName> = store.Table(),
   pub projects: store.Table<Text, Project, store.InMemory, ProjectIndexes> = store.Table(),
   pub threads: store.Table<Text, Thread, store.InMemory, ThreadIndexes> = store.Table(),
-  pub messages: store.Table<(Text, Int), Message> = store.Table(),  // by thread and number
+  pub messages: store.Table<(Text, Int), Message> = store.Table(),      // by thread and number
+  pub drafts: store.Table<(Text, Text), SummaryDraft> = store.Table(),  // by thread and id
+  pub summaries: store.Table<(Text, Text), Summary> = store.Table(),    // by thread and id
 }
 
 pub State is store.Tables
@@ -59,7 +61,7 @@ pub State is saved_state.Stored {
   // nothing is saved.
   fn rules(before: State, after: State, edit tx: saved_state.Tx) {
     // A new table won't compile until it's listed here.
-    State { names, projects, threads: _, messages: _ } = after
+    State { names, projects, threads: _, messages: _, drafts: _, summaries: _ } = after
     is_staff = tx.role >= Role.staff.rank()
 
     only_own_name = names.all_changes(before.names, (member_id, _, _) => member_id == tx.user_id)

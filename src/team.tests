@@ -5,7 +5,9 @@ import ./messages { Wording }
 import ./people { invited }
 import ./projects
 import ./rows { Body, Title }
+import ./summaries { ShownSummary }
 import ./threads { Opening }
+import ./drafting
 
 // Maya and Tom are staff, and Kenji is their client.
 pub data Team {
@@ -50,3 +52,11 @@ pub fn Team.reword(self, author: TestClient, number: Size, text: Str, to: Text? 
 pub fn Team.texts(self) -> List<Text> {
   @maya.send(Server.messages.stretch(@thread, 1, 1_000)).map(message => Text(message.text))
 }
+
+pub fn Team.summarize(self, writer: TestClient, first: Size, last: Size, text: Str) {
+  version = writer.send(Server.threads.one(@thread)).version
+  draft = writer.send(Server.drafting.begin(@thread, first, last, version))
+  writer.send(Server.drafting.publish(@thread, draft, body(text)))
+}
+
+pub fn Team.summaries(self) -> List<ShownSummary> { @maya.send(Server.summaries.list(@thread)) }

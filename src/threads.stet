@@ -16,6 +16,7 @@ pub data ThreadDetails {
   title: Text,
   project: ProjectLink,
   message_count: Size,
+  version: Size,
   others: List<Person>,  // the members whom the user can ask
 }
 
@@ -27,6 +28,7 @@ export query one(user: User, db: State, id: Text) -> ThreadDetails {
     title: thread.title,
     project: ProjectLink { id: thread.project_id, name: project.name },
     message_count: thread.message_count,
+    version: thread.version,
     others: project.member_ids.filter(it => it != user.id).map(it => account.person(db, it)),
   }
 }

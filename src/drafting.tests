@@ -1,0 +1,143 @@
+import calls { Seen }
+import tasks
+import server/scenarios { kill, start }
+import ./main { play }
+import ./people { invited }
+import ./summaries
+import ./team { Team }
+
+with scenarios
+
+// Kenji has written messages 2 and 3.
+fn team_of_three_messages() -> Team {
+  team = Team("Shall we launch this week?")
+  team.post(team.kenji, "Friday suits us.")
+  team.post(team.kenji, "The morning is best.")
+  team
+}
+
+// For each summary, the messages whose edits have made it stale.
+fn staleness(team: Team) -> List<List<Size>> { team.summaries().map(summary => summary.edited) }
+
+test "an edit makes every summary of that message stale, and no other" {
+  play(() => {
+    team = team_of_three_messages()
+    for (first, last) in [(1, 1), (1, 2), (1, 3), (2, 3), (3, 3)] {
+      team.summarize(team.maya, first, last, "Friday")
+    }
+
+    team.reword(team.kenji, 2, "Friday suits us.")
+    team.post(team.tom, "Noted.")
+    expect staleness(team) == [[], [], [], [], []]
+
+    team.reword(team.kenji, 2, "Monday suits us.")
+    expect staleness(team) == [[], [2], [2], [2], []]
+
+    team.reword(team.kenji, 2, "Friday suits us.")
+    expect staleness(team) == [[], [2], [2], [2], []]
+  })
+}
+
+test "an edit makes a draft stale, even across a restart, until its writer has read the edit" {
+  play(() => {
+    team = team_of_three_messages()
+    draft = team.maya.send(Server.drafting.begin(team.thread, 1, 3, 3))
+    team.reword(team.kenji, 2, "Monday suits us.")
+    kill()
+    start([])
+    publishing = Server.drafting.publish(team.thread, draft, "Monday")
+    expect team.maya.send(publishing) fails e and e.message.contains("has been edited")
+
+    // She confirms the first edit just after Kenji makes a second.
+    team.reword(team.kenji, 3, "The evening is best.")
+    team.maya.send(Server.drafting.accept_edits(team.thread, draft, Seen.of(4)))
+    expect team.maya.send(publishing) fails e and e.message.contains("has been edited")
+
+    team.maya.send(Server.drafting.accept_edits(team.thread, draft, Seen.of(5)))
+    team.maya.send(publishing)
+    expect staleness(team) == [[]]
+  })
+}
+
+test "a draft that's begun from a screen that missed an edit is stale from the start" {
+  play(() => {
+    team = team_of_three_messages()
+    team.reword(team.kenji, 2, "Monday suits us.")
+    draft = team.maya.send(Server.drafting.begin(team.thread, 1, 3, 3))
+    expect team.maya.send(Server.drafting.publish(team.thread, draft, "Friday")) fails _
+  })
+}
+
+test "when an edit races with publishing, the summary is never left current" {
+  play(() => {
+    simulate(only: [], () => {
+      team = team_of_three_messages()
+      draft = team.maya.send(Server.drafting.begin(team.thread, 1, 3, 3))
+      was_published = tasks.map_index(2, i => {
+        if i == 0 {
+          team.reword(team.kenji, 2, "Monday suits us.")
+          return false
+        }
+
+        _ = team.texts()
+        team.maya.post_call(Server.drafting.publish(team.thread, draft, "Friday")).status() == 200
+      })[1]
+
+      expect if was_published { staleness(team) == [[2]] } else { staleness(team).is_empty() }
+    })
+  })
+}
+
+test "a colleague replaces a stale summary, but only after reading the edit" {
+  play(() => {
+    team = team_of_three_messages()
+    team.summarize(team.maya, 1, 3, "Friday")
+    stale_id = copy team.summaries()[0].id
+    team.reword(team.kenji, 2, "Monday suits us.")
+    draft = team.tom.send(Server.drafting.revise(team.thread, stale_id))
+    expect team.tom.send(Server.drafting.publish(team.thread, draft, "Friday")) fails _
+
+    team.tom.send(Server.drafting.accept_edits(team.thread, draft, Seen.of(4)))
+    expect staleness(team) == [[2]]
+    team.tom.send(Server.drafting.publish(team.thread, draft, "Monday"))
+    [summary] = team.summaries() else never
+    expect summary.author.name == "Tom" and summary.text == "Monday" and summary.edited.is_empty()
+    expect team.maya.send(Server.summaries.withdraw(team.thread, stale_id)) fails e
+      and e.message == "That summary has already been revised or withdrawn."
+  })
+}
+
+test "nobody can summarize messages or vouch for edits that don't exist yet" {
+  play(() => {
+    team = team_of_three_messages()
+    for (first, last, as_of) in [(0, 2, 3), (3, 2, 3), (1, 4, 3), (1, 3, 4)] {
+      beginning = Server.drafting.begin(team.thread, first, last, as_of)
+      expect team.maya.send(beginning) fails e and e.kind is :invalid
+    }
+
+    draft = team.maya.send(Server.drafting.begin(team.thread, 1, 3, 3))
+    expect team.maya.send(Server.drafting.accept_edits(team.thread, draft, Seen.of(4))) fails e
+      and e.kind is :invalid
+  })
+}
+
+test "summaries are for the project's staff, and a draft is for its writer" {
+  play(() => {
+    team = team_of_three_messages()
+    team.summarize(team.maya, 1, 2, "Friday")
+    (thread, summary) = (copy team.thread, copy team.summaries()[0].id)
+    for other in [copy team.kenji, invited("Sam", :staff).0] {
+      expect other.send(Server.drafting.begin(thread, 1, 3, 3)) fails _
+      expect other.send(Server.drafting.revise(thread, summary)) fails _
+      expect other.send(Server.summaries.withdraw(thread, summary)) fails _
+      expect other.send(Server.summaries.list(thread)) fails _
+    }
+
+    draft = team.maya.send(Server.drafting.begin(thread, 1, 3, 3))
+    expect team.tom.send(Server.drafting.publish(thread, draft, "Mine")) fails e
+      and e.kind is :not_found
+    expect team.tom.send(Server.drafting.discard(thread, draft)) fails e and e.kind is :not_found
+    expect team.tom.send(Server.drafting.accept_edits(thread, draft, Seen.of(3))) fails e
+      and e.kind is :not_found
+  })
+}

@@ -1,0 +1,56 @@
+// A thread's published summaries. drafting.stet has how they're written.
+import calls
+import server/backend { Staff, User }
+import ./access
+import ./access { Visit }
+import ./account
+import ./account { Person }
+import ./rows { Message, Summary }
+import ./state { State }
+
+pub data ShownSummary {
+  key id: Text,
+  author: Person,
+  first: Size,
+  last: Size,
+  published_at: Moment,
+  text: Text,
+  words: Int,
+  words_replaced: Int,
+  edited: List<Size>,  // the messages whose edits have made it stale, if any
+}
+
+// `messages` are all of the thread's.
+pub fn shown(db: State, visit: Visit, messages: [Message], summary: Summary) -> ShownSummary {
+  basis = summary.basis
+  covered = messages[basis.first - 1..basis.last]
+  ShownSummary {
+    id: summary.id,
+    author: account.person(db, summary.author_id),
+    first: basis.first,
+    last: basis.last,
+    published_at: summary.published_at,
+    text: visit.read(summary.text),
+    words: summary.words,
+    words_replaced: covered.sum(message => message.words),
+    edited: covered.filter(message => basis.is_outdated_by(message)).map(message => message.number),
+  }
+}
+
+// In the order of their stretches.
+export query list(staff: Staff, db: State, thread_id: Text) -> List<ShownSummary> {
+  visit = access.visit(db, User.of_staff(staff), thread_id)
+  messages = visit.messages(db)
+  listed = visit.summaries(db).map(summary => shown(db, visit, messages, summary))
+  listed.sorted_by(summary => (summary.first, summary.last))
+}
+
+// A published summary never changes, so its id is enough to say what the person saw.
+export mutation withdraw(staff: Staff, edit db: State, thread_id: Text, summary_id: Text) {
+  visit = access.visit(db, User.of_staff(staff), thread_id)
+  if visit.summary(db, summary_id) is none {
+    fail calls.invalid("That summary has already been revised or withdrawn.")
+  }
+
+  db.summaries.remove((thread_id, summary_id))
+}
