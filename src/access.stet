@@ -92,6 +92,14 @@ pub fn Visit.message_to_edit(self, db: State, number: Int) -> Message {
 
 // ## Summaries
 
+pub fn staff_visit(db: State, user: User, thread_id: Str) -> Visit {
+  if not is_staff(user) {
+    fail calls.forbidden("Only the agency's staff work on summaries.")
+  }
+
+  visit(db, user, thread_id)
+}
+
 pub fn Visit.summaries(self, db: State) -> List<Summary> {
   db.summaries.all().under(@thread_id).values()
 }

@@ -1,7 +1,7 @@
 // Writing a summary. It begins as a draft, which records the version of the thread that its writer
 // had seen. An edit after that makes the draft stale, just as it would a published summary.
 import calls { Seen }
-import server/backend { Staff, Tx, User }
+import server/backend { Tx, User }
 import ../share/words { word_count }
 import ./access
 import ./access { Visit }
@@ -11,7 +11,7 @@ import ./state { State }
 // Returns the draft's id. `as_of` is the version that the writer's screen showed, which may be
 // behind the thread's.
 export mutation begin(
-  staff: Staff,
+  user: User,
   edit db: State,
   edit tx: Tx,
   thread_id: Text,
@@ -19,7 +19,7 @@ export mutation begin(
   last: Size,
   as_of: Version,
 ) -> Text {
-  visit = access.visit(db, User.of_staff(staff), thread_id)
+  visit = access.staff_visit(db, user, thread_id)
   visit.thread.check_has_reached(as_of)
   if not (1 <= first <= last <= visit.thread.message_count) {
     fail calls.invalid("Choose a stretch of this thread's messages.")
@@ -30,13 +30,13 @@ export mutation begin(
 
 // Returns the id of a draft that will replace this summary. It's as stale as the summary is.
 export mutation revise(
-  staff: Staff,
+  user: User,
   edit db: State,
   edit tx: Tx,
   thread_id: Text,
   summary_id: Text,
 ) -> Text {
-  visit = access.visit(db, User.of_staff(staff), thread_id)
+  visit = access.staff_visit(db, user, thread_id)
   summary = visit.summary(db, summary_id)
     else fail calls.invalid("That summary has been revised or withdrawn.")
   add_draft(edit db, edit tx, visit, summary.basis, summary.id)
@@ -51,13 +51,13 @@ fn add_draft(edit db: State, edit tx: Tx, visit: Visit, basis: Basis, replaces: 
 
 // The writer has read the edits up to version `seen`. Any later one leaves the draft stale.
 export mutation accept_edits(
-  staff: Staff,
+  user: User,
   edit db: State,
   thread_id: Text,
   draft_id: Text,
   seen: Seen<Version>,
 ) {
-  visit = access.visit(db, User.of_staff(staff), thread_id)
+  visit = access.staff_visit(db, user, thread_id)
   var draft = visit.own_draft(db, draft_id)
   visit.thread.check_has_reached(seen.value)
   draft.basis = Basis { ..draft.basis, as_of: max(draft.basis.as_of, seen.value) }
@@ -65,14 +65,14 @@ export mutation accept_edits(
 }
 
 export mutation publish(
-  staff: Staff,
+  user: User,
   edit db: State,
   edit tx: Tx,
   thread_id: Text,
   draft_id: Text,
   text: Body,
 ) {
-  visit = access.visit(db, User.of_staff(staff), thread_id)
+  visit = access.staff_visit(db, user, thread_id)
   draft = visit.own_draft(db, draft_id)
   if not draft.basis.is_current(visit.stretch(db, draft.basis.first, draft.basis.last)) {
     fail calls.invalid("Not published, because a message has been edited. Check the edit first.")
@@ -87,12 +87,12 @@ export mutation publish(
     words: word_count(text),
   }
 
-  if draft.replaces is some(old_id) { db.summaries.remove((thread_id, old_id)) }
   db.summaries.insert((thread_id, draft_id), summary)
+  if draft.replaces is some(old_id) { db.summaries.remove((thread_id, old_id)) }
   db.drafts.remove((thread_id, draft_id))
 }
 
-export mutation discard(staff: Staff, edit db: State, thread_id: Text, draft_id: Text) {
-  _ = access.visit(db, User.of_staff(staff), thread_id).own_draft(db, draft_id)
+export mutation discard(user: User, edit db: State, thread_id: Text, draft_id: Text) {
+  _ = access.staff_visit(db, user, thread_id).own_draft(db, draft_id)
   db.drafts.remove((thread_id, draft_id))
 }

@@ -9,9 +9,10 @@ pub fn only_members_write(before: State, after: State, user_id: Str) -> Bool {
       and (old_thread is none or old_thread?.project_id == thread.project_id)
   })
 
-  in_own_projects and after.messages.all_changes(before.messages, ((thread_id, _), _, _) => {
-    after.threads.get(thread_id) is some(thread) and before.is_member(thread.project_id, user_id)
-  })
+  in_own_projects
+    and after.messages.all_changes(before.messages, (key, _, _) => after.admits(key.0, user_id))
+    and after.drafts.all_changes(before.drafts, (key, _, _) => after.admits(key.0, user_id))
+    and after.summaries.all_changes(before.summaries, (key, _, _) => after.admits(key.0, user_id))
 }
 
 pub fn only_authors_change_messages(before: State, after: State, user_id: Str) -> Bool {
@@ -32,12 +33,69 @@ pub fn questions_are_for_other_members(before: State, after: State) -> Bool {
 
 // This is what makes an edit stand out from all that anyone had read or summarized before it.
 pub fn changed_messages_get_new_versions(before: State, after: State) -> Bool {
-  only_forward = after.threads.all_changes(before.threads, (id, _, _) => {
-    before.version_of(id) <= after.version_of(id)
-  })
-
-  only_forward and after.messages.all_changes(before.messages, ((thread_id, _), _, new_message) => {
+  after.messages.all_changes(before.messages, ((thread_id, _), _, new_message) => {
     message = new_message else return false
     before.version_of(thread_id) < message.version <= after.version_of(thread_id)
   })
+}
+
+pub fn only_writers_change_drafts(before: State, after: State, user_id: Str) -> Bool {
+  after.drafts.all_old_rows(before.drafts, draft => draft.author_id == user_id)
+    and after.drafts.all_new_values(before.drafts, draft => draft.author_id, id => id == user_id)
+}
+
+// So a summary carries the version that its writer had seen, and can't be made current later.
+pub fn summaries_come_from_drafts(before: State, after: State, user_id: Str) -> Bool {
+  after.summaries.all_changes(before.summaries, (key, old_summary, new_summary) => {
+    summary = new_summary else return true
+    draft = before.drafts.get(key) else return false
+    old_summary is none
+      and summary.basis == draft.basis
+      and summary.author_id == user_id
+      and draft.author_id == user_id
+  })
+}
+
+// ## About all the rows
+
+pub fn versions_never_go_back(before: State, after: State) -> Bool {
+  after.threads.all_changes(before.threads, (id, _, _) => {
+    before.version_of(id) <= after.version_of(id)
+  })
+}
+
+pub fn nothing_is_ahead_of_its_thread(before: State, after: State) -> Bool {
+  drafts_follow = after.drafts.all_changes(before.drafts, (key, _, draft) => {
+    (draft?.basis.as_of else 0) <= after.version_of(key.0)
+  })
+
+  summaries_follow = after.summaries.all_changes(before.summaries, (key, _, summary) => {
+    (summary?.basis.as_of else 0) <= after.version_of(key.0)
+  })
+
+  drafts_follow and summaries_follow
+}
+
+// What the two rules above keep true.
+pub spec fn is_valid(db: State) -> Bool {
+  (every key: (Text, Text) {
+    if db.drafts.row(key) is some(draft) { draft.basis.as_of <= db.version_of(key.0) }
+  })
+    and (every key: (Text, Text) {
+      if db.summaries.row(key) is some(summary) { summary.basis.as_of <= db.version_of(key.0) }
+    })
+}
+
+pub proof fn new_state_is_valid() { claim is_valid(State {}) }
+
+// The spec's rule, which follows from the ones above. A message that has just changed is newer than
+// every summary and draft that was already there, so those that cover it are stale.
+pub spec fn edits_make_stale(before: State, after: State) -> Bool {
+  every thread_id: Text, number: Int, id: Text {
+    if after.messages.row((thread_id, number)) is some(message)
+        and before.messages.row((thread_id, number)) != some(message) {
+      (if before.summaries.row((thread_id, id)) is some(it) { it.basis.as_of < message.version })
+        and (if before.drafts.row((thread_id, id)) is some(it) { it.basis.as_of < message.version })
+    }
+  }
 }

@@ -37,6 +37,10 @@ pub fn State.is_member(self, project_id: Str, person_id: Str) -> Bool {
   @projects.get(project_id) is some(project) and project.member_ids.has(person_id)
 }
 
+pub fn State.admits(self, thread_id: Str, person_id: Str) -> Bool {
+  @threads.get(thread_id) is some(thread) and @is_member(thread.project_id, person_id)
+}
+
 pub fn State.version_of(self, thread_id: Str) -> Version { @threads.get(thread_id)?.version else 0 }
 
 pub const database = saved_state.Database<State>.new()
@@ -61,7 +65,7 @@ pub State is saved_state.Stored {
   // nothing is saved.
   fn rules(before: State, after: State, edit tx: saved_state.Tx) {
     // A new table won't compile until it's listed here.
-    State { names, projects, threads: _, messages: _, drafts: _, summaries: _ } = after
+    State { names, projects, threads: _, messages: _, drafts, summaries } = after
     is_staff = tx.role >= Role.staff.rank()
 
     only_own_name = names.all_changes(before.names, (member_id, _, _) => member_id == tx.user_id)
@@ -94,5 +98,41 @@ pub State is saved_state.Stored {
       rules.changed_messages_get_new_versions(before, after),
     )
     proved require kept_versions
+
+    staff_summarize = drafts.all_changes(before.drafts, (_, _, _) => is_staff)
+      and summaries.all_changes(before.summaries, (_, _, _) => is_staff)
+    kept_staff = tx.keeps_rule("only staff write or withdraw summaries", staff_summarize)
+    proved require kept_staff
+
+    kept_drafts = tx.keeps_rule(
+      "only its writer changes a draft",
+      rules.only_writers_change_drafts(before, after, tx.user_id),
+    )
+    proved require kept_drafts
+
+    kept_summaries = tx.keeps_rule(
+      "a summary comes from its writer's draft, and never changes",
+      rules.summaries_come_from_drafts(before, after, tx.user_id),
+    )
+    proved require kept_summaries
+
+    if not tx.skips_proof {
+      proved require if rules.is_valid(before) { rules.edits_make_stale(before, after) }
+    }
+  }
+
+  // These are also tested on the saved rows when a new release starts.
+  fn invariants(before: State, after: State, edit checks: saved_state.Checks) {
+    kept_order =
+      checks.keeps_rule("versions never go back", rules.versions_never_go_back(before, after))
+    proved require kept_order
+
+    none_ahead = rules.nothing_is_ahead_of_its_thread(before, after)
+    checks.guard_rule("no summary or draft is ahead of its thread", none_ahead)
+
+    // So every state that's saved is valid, which the last proof in `rules` relies on.
+    proved require if rules.is_valid(before) and none_ahead and checks.have_passed() {
+      rules.is_valid(after)
+    }
   }
 }

@@ -1,15 +1,34 @@
 // These tests break each rule in `State.rules` on purpose. The mutations never do, so nothing else
 // would notice if a rule were weakened or removed.
 import server/private_rows { Private }
+import ./rows { Basis }
 
 // Maya and Tom are staff in Kenji's project, and Sam is staff who isn't in it. Its thread has one
-// message, from Kenji.
+// message, from Kenji. Maya has published a summary of it, and is drafting another.
 fn starting_state() -> State {
   var db = State {}
   db.projects.insert("p", Project { name: "Website", member_ids: ["maya", "tom", "kenji"] })
   db.threads.insert("t", Thread { project_id: "p", title: "Launch", active_at: Moment.epoch() })
   write(edit db, 1, "kenji")
+  db.summaries.insert(("t", "published"), summary_by("maya"))
+  db.drafts.insert(("t", "begun"), draft_by("maya"))
   db
+}
+
+fn draft_by(author_id: Str, as_of: Version = 1) -> SummaryDraft {
+  basis = Basis { first: 1, last: 1, as_of }
+  SummaryDraft { id: "", author_id, basis, begun_at: Moment.epoch(), replaces: none }
+}
+
+fn summary_by(author_id: Str, as_of: Version = 1) -> Summary {
+  Summary {
+    id: "",
+    author_id,
+    basis: Basis { first: 1, last: 1, as_of },
+    published_at: Moment.epoch(),
+    text: Private<rows.Body>("p", "Hi"),
+    words: 1,
+  }
 }
 
 // Adds a message or replaces one, as a mutation would.
@@ -83,5 +102,34 @@ test "a message can't change without a new version, and versions never go back" 
     _ = db.threads.update("t", it => { it.version = 0 })
   })
 
-  expect quiet_edit.contains("is newer than") and going_back.contains("is newer than")
+  expect quiet_edit.contains("is newer than") and going_back.contains("never go back")
+}
+
+test "only a project's staff write or withdraw summaries" {
+  expect broken_by("tom", db => db.summaries.remove(("t", "published"))) == ""
+  expect broken_by("kenji", db => db.summaries.remove(("t", "published"))).contains("only staff")
+  expect broken_by("sam", db => db.summaries.remove(("t", "published"))).contains("members")
+  expect broken_by("tom", db => db.drafts.put(("t", "new"), draft_by("tom"))) == ""
+  expect broken_by("kenji", db => db.drafts.put(("t", "new"), draft_by("kenji"))).contains("staff")
+  expect broken_by("sam", db => db.drafts.put(("t", "new"), draft_by("sam"))).contains("members")
+}
+
+test "only its writer changes a draft" {
+  expect broken_by("tom", db => db.drafts.remove(("t", "begun"))).contains("only its writer")
+  expect broken_by("tom", db => db.drafts.put(("t", "new"), draft_by("maya"))).contains("writer")
+}
+
+test "a summary comes from its writer's draft, and never changes" {
+  expect broken_by("maya", db => db.summaries.put(("t", "begun"), summary_by("maya"))) == ""
+  for (user_id, id, as_of) in [
+    ("maya", "new", 1), ("maya", "published", 0), ("maya", "begun", 0), ("tom", "begun", 1),
+  ] {
+    expect broken_by(user_id, db => db.summaries.put(("t", id), summary_by(user_id, as_of)))
+      .contains("comes from its writer's draft")
+  }
+}
+
+test "a draft can't be ahead of its thread" {
+  expect broken_by("maya", db => db.drafts.put(("t", "begun"), draft_by("maya", as_of: 2)))
+    .contains("ahead of its thread")
 }

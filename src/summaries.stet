@@ -1,6 +1,6 @@
 // A thread's published summaries. drafting.stet has how they're written.
 import calls
-import server/backend { Staff, User }
+import server/backend { User }
 import ./access
 import ./access { Visit }
 import ./account
@@ -38,16 +38,16 @@ pub fn shown(db: State, visit: Visit, messages: [Message], summary: Summary) -> 
 }
 
 // In the order of their stretches.
-export query list(staff: Staff, db: State, thread_id: Text) -> List<ShownSummary> {
-  visit = access.visit(db, User.of_staff(staff), thread_id)
+export query list(user: User, db: State, thread_id: Text) -> List<ShownSummary> {
+  visit = access.staff_visit(db, user, thread_id)
   messages = visit.messages(db)
   listed = visit.summaries(db).map(summary => shown(db, visit, messages, summary))
   listed.sorted_by(summary => (summary.first, summary.last))
 }
 
 // A published summary never changes, so its id is enough to say what the person saw.
-export mutation withdraw(staff: Staff, edit db: State, thread_id: Text, summary_id: Text) {
-  visit = access.visit(db, User.of_staff(staff), thread_id)
+export mutation withdraw(user: User, edit db: State, thread_id: Text, summary_id: Text) {
+  visit = access.staff_visit(db, user, thread_id)
   if visit.summary(db, summary_id) is none {
     fail calls.invalid("That summary has already been revised or withdrawn.")
   }
