@@ -2,7 +2,8 @@
 // test the user themselves.
 import calls
 import server/backend { User }
-import server/private_rows { Private, Reader }
+import server/private_rows { Private }
+import ./plan { Reader }
 import ./roles { Role }
 import ./rows { Body, Message, Project, Summary, SummaryDraft, Thread }
 import ./state { State }
@@ -45,11 +46,11 @@ pub fn thread_ids(db: State, user: User, project_id: Str) -> List<Text> {
 
 // A member's leave to use one thread. Nothing else can open the text of what's written there.
 pub check Visit {
-  pub readonly user_id: Text,
+  pub readonly reader: Reader,
   pub readonly is_staff: Bool,
   pub readonly thread_id: Text,
   pub readonly thread: Thread,
-  reader: Reader,
+  opener: private_rows.Reader,
 }
 
 pub fn visit(db: State, user: User, thread_id: Str) -> Visit {
@@ -57,18 +58,23 @@ pub fn visit(db: State, user: User, thread_id: Str) -> Visit {
     == (db.threads.get(thread_id) is some(asked_for)
       and db.projects.get(asked_for.project_id) is some(its_project)
       and its_project.member_ids.has(user.id))
-  claim if succeeds { result.reader.owner == db.threads.get(thread_id)?.project_id }
+  claim if succeeds { result.opener.owner == db.threads.get(thread_id)?.project_id }
 
   if db.threads.get(thread_id) is some(thread) and db.is_member(thread.project_id, user.id) {
-    reader = private_rows.read_as(thread.project_id)
-    return Visit { user_id: user.id, is_staff: is_staff(user), thread_id, thread, reader }
+    return Visit {
+      reader: Reader { id: user.id, place: db.place_of(thread_id, user.id) },
+      is_staff: is_staff(user),
+      thread_id,
+      thread,
+      opener: private_rows.read_as(thread.project_id),
+    }
   }
 
   fail calls.not_found("There's no such thread, or you aren't a member of its project.")
 }
 
 pub fn Visit.read(self, text: Private<Body>) -> Body {
-  text.read(@reader) else panic("that was written in another project")
+  text.read(@opener) else panic("that was written in another project")
 }
 
 pub fn Visit.seal(self, text: Body) -> Private<Body> { Private(@thread.project_id, text) }
@@ -82,7 +88,11 @@ pub fn Visit.stretch(self, db: State, first: Int, last: Int) -> List<Message> {
   db.messages.all().from((@thread_id, first)).through((@thread_id, last)).values()
 }
 
-pub fn Visit.may_edit(self, message: Message) -> Bool { message.author_id == @user_id }
+pub fn Visit.is_asked(self, db: State, number: Int) -> Bool {
+  db.messages.get((@thread_id, number))?.asked_id == @reader.id
+}
+
+pub fn Visit.may_edit(self, message: Message) -> Bool { message.author_id == @reader.id }
 
 pub fn Visit.message_to_edit(self, db: State, number: Int) -> Message {
   message = db.messages.get((@thread_id, number)) else fail calls.not_found()
@@ -107,6 +117,9 @@ pub fn Visit.summaries(self, db: State) -> List<Summary> {
 pub fn Visit.summary(self, db: State, id: Str) -> Summary? { db.summaries.get((@thread_id, id)) }
 
 pub fn Visit.own_draft(self, db: State, id: Str) -> SummaryDraft {
-  if db.drafts.get((@thread_id, id)) is some(draft) and draft.author_id == @user_id { return draft }
+  if db.drafts.get((@thread_id, id)) is some(draft) and draft.author_id == @reader.id {
+    return draft
+  }
+
   fail calls.not_found("That draft has been published or discarded, or isn't yours.")
 }

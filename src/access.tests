@@ -65,6 +65,9 @@ fn set_up_users(name: Str) -> Customer {
   thread = user.send(Server.threads.start(project, opening("{name}'s thread", "Hello from {name}")))
   rewording = Edit.of(saying("Hello from {name}"), saying("Greetings from {name}"))
   _ = user.send(Server.messages.reword(thread, 1, rewording))
+  user_id = user.send(Server.account.me()).id
+  admin.send(Server.messages.post(thread, none, saying("Is {name} there?", to: user_id)))
+  user.send(Server.messages.mark_answered(thread, 2))
   Customer {
     people: [user],
     staff: [copy admin, copy clerk],  // They may see every user's data.

@@ -44,7 +44,7 @@ export mutation revise(
 
 fn add_draft(edit db: State, edit tx: Tx, visit: Visit, basis: Basis, replaces: Text?) -> Text {
   id = tx.new_id()
-  draft = SummaryDraft { id, author_id: visit.user_id, basis, begun_at: tx.now, replaces }
+  draft = SummaryDraft { id, author_id: visit.reader.id, basis, begun_at: tx.now, replaces }
   db.drafts.insert((visit.thread_id, id), draft)
   id
 }
@@ -80,7 +80,7 @@ export mutation publish(
 
   summary = Summary {
     id: draft_id,
-    author_id: visit.user_id,
+    author_id: visit.reader.id,
     basis: draft.basis,
     published_at: tx.now,
     text: visit.seal(text),

@@ -23,6 +23,8 @@ pub data ShownMessage {
   reply_to: Int?,
   asked: Person?,
   is_for_me: Bool,
+  is_answered: Bool,
+  is_unread: Bool,
   may_edit: Bool,
 }
 
@@ -42,7 +44,10 @@ pub fn shown(db: State, visit: Visit, message: Message) -> ShownMessage {
     words: message.words,
     reply_to: message.reply_to,
     asked: message.asked_id.map(id => account.person(db, id)),
-    is_for_me: message.asked_id == visit.user_id,
+    is_for_me: message.asked_id == visit.reader.id,
+    is_answered: message.asked_id is some(id)
+      and db.place_of(visit.thread_id, id).answered.has(message.number),
+    is_unread: visit.reader.has_missed(message),
     may_edit: visit.may_edit(message),
   }
 }
@@ -80,7 +85,22 @@ export mutation post(
   reply_to: Size?,
   wording: Wording,
 ) {
-  append(edit db, access.visit(db, user, thread_id), tx.now, reply_to, wording)
+  visit = access.visit(db, user, thread_id)
+  append(edit db, visit, tx.now, reply_to, wording)
+  if reply_to is some(number) and visit.is_asked(db, number) { note_answer(edit db, visit, number) }
+}
+
+// For a question that was answered in some other way, such as on a call.
+export mutation mark_answered(user: User, edit db: State, thread_id: Text, number: Size) {
+  visit = access.visit(db, user, thread_id)
+  if not visit.is_asked(db, number) { fail calls.forbidden("That isn't a question for you.") }
+  note_answer(edit db, visit, number)
+}
+
+fn note_answer(edit db: State, visit: Visit, number: Size) {
+  var place = copy visit.reader.place
+  if not place.answered.has(number) { place.answered.push(number) }
+  db.places.put((visit.thread_id, visit.reader.id), place)
 }
 
 pub fn append(edit db: State, visit: Visit, now: Moment, reply_to: Size?, wording: Wording) {
@@ -95,7 +115,7 @@ pub fn append(edit db: State, visit: Visit, now: Moment, reply_to: Size?, wordin
   thread.active_at = now
   message = Message {
     number: thread.message_count,
-    author_id: visit.user_id,
+    author_id: visit.reader.id,
     is_from_staff: visit.is_staff,
     written_at: now,
     reply_to,
@@ -141,7 +161,7 @@ export mutation reword(
 
 fn check_asked(db: State, visit: Visit, asked_id: Text?) {
   id = asked_id else return
-  if id == visit.user_id { fail calls.invalid("You can't put a question to yourself.") }
+  if id == visit.reader.id { fail calls.invalid("You can't put a question to yourself.") }
   if not db.is_member(visit.thread.project_id, id) {
     fail calls.invalid("The person you're asking isn't a member of this project.")
   }

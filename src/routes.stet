@@ -3,6 +3,7 @@ import server/backend
 import server/http
 import ./account
 import ./account_mail
+import ./catch_up
 import ./drafting
 import ./inbox
 import ./messages
@@ -23,6 +24,7 @@ pub fn config() -> http.Config {
 // A file's add_routes serves its queries and mutations.
 pub fn add(edit router: backend.Router) {
   account.add_routes(edit router)
+  catch_up.add_routes(edit router)
   drafting.add_routes(edit router)
   inbox.add_routes(edit router)
   messages.add_routes(edit router)

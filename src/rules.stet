@@ -13,6 +13,7 @@ pub fn only_members_write(before: State, after: State, user_id: Str) -> Bool {
     and after.messages.all_changes(before.messages, (key, _, _) => after.admits(key.0, user_id))
     and after.drafts.all_changes(before.drafts, (key, _, _) => after.admits(key.0, user_id))
     and after.summaries.all_changes(before.summaries, (key, _, _) => after.admits(key.0, user_id))
+    and after.places.all_changes(before.places, (key, _, _) => after.admits(key.0, user_id))
 }
 
 pub fn only_authors_change_messages(before: State, after: State, user_id: Str) -> Bool {
@@ -73,29 +74,34 @@ pub fn nothing_is_ahead_of_its_thread(before: State, after: State) -> Bool {
     (summary?.basis.as_of else 0) <= after.version_of(key.0)
   })
 
-  drafts_follow and summaries_follow
+  readers_follow = after.places.all_changes(before.places, (key, _, place) => {
+    (place?.caught_up_to else 0) <= after.version_of(key.0)
+  })
+
+  drafts_follow and summaries_follow and readers_follow
 }
 
 // What the two rules above keep true.
 pub spec fn is_valid(db: State) -> Bool {
-  (every key: (Text, Text) {
-    if db.drafts.row(key) is some(draft) { draft.basis.as_of <= db.version_of(key.0) }
-  })
-    and (every key: (Text, Text) {
-      if db.summaries.row(key) is some(summary) { summary.basis.as_of <= db.version_of(key.0) }
-    })
+  every key: (Text, Text) { latest_seen(db, key) <= db.version_of(key.0) }
 }
 
 pub proof fn new_state_is_valid() { claim is_valid(State {}) }
 
 // The spec's rule, which follows from the ones above. A message that has just changed is newer than
-// every summary and draft that was already there, so those that cover it are stale.
-pub spec fn edits_make_stale(before: State, after: State) -> Bool {
+// all that was already there. So the summaries and drafts of it are stale, and nobody has read it.
+pub spec fn edits_outdate_everything(before: State, after: State) -> Bool {
   every thread_id: Text, number: Int, id: Text {
-    if after.messages.row((thread_id, number)) is some(message)
-        and before.messages.row((thread_id, number)) != some(message) {
-      (if before.summaries.row((thread_id, id)) is some(it) { it.basis.as_of < message.version })
-        and (if before.drafts.row((thread_id, id)) is some(it) { it.basis.as_of < message.version })
+    if after.messages.row((thread_id, number)) is some(message) {
+      before.messages.row((thread_id, number)) == some(message)
+        or latest_seen(before, (thread_id, id)) < message.version
     }
   }
+}
+
+// The latest version that a summary, a draft or a reader with this key has taken in.
+spec fn latest_seen(db: State, key: (Text, Text)) -> Int {
+  summarized = db.summaries.row(key)?.basis.as_of else 0
+  drafted = db.drafts.row(key)?.basis.as_of else 0
+  max(max(summarized, drafted), db.places.row(key)?.caught_up_to else 0)
 }

@@ -4,7 +4,7 @@ import server/members
 import server/saved_state
 import server/store
 import ./roles { Role }
-import ./rows { Message, Project, Summary, SummaryDraft, Thread, UserName, Version }
+import ./rows { Message, Place, Project, Summary, SummaryDraft, Thread, UserName, Version }
 import ./rules
 
 pub data ProjectIndexes { member: store.Index<Text> }
@@ -29,6 +29,7 @@ pub type State {
   pub messages: store.Table<(Text, Int), Message> = store.Table(),      // by thread and number
   pub drafts: store.Table<(Text, Text), SummaryDraft> = store.Table(),  // by thread and id
   pub summaries: store.Table<(Text, Text), Summary> = store.Table(),    // by thread and id
+  pub places: store.Table<(Text, Text), Place> = store.Table(),         // by thread and reader
 }
 
 pub State is store.Tables
@@ -42,6 +43,10 @@ pub fn State.admits(self, thread_id: Str, person_id: Str) -> Bool {
 }
 
 pub fn State.version_of(self, thread_id: Str) -> Version { @threads.get(thread_id)?.version else 0 }
+
+pub fn State.place_of(self, thread_id: Str, person_id: Str) -> Place {
+  @places.get((thread_id, person_id)) else Place {}
+}
 
 pub const database = saved_state.Database<State>.new()
 
@@ -65,7 +70,7 @@ pub State is saved_state.Stored {
   // nothing is saved.
   fn rules(before: State, after: State, edit tx: saved_state.Tx) {
     // A new table won't compile until it's listed here.
-    State { names, projects, threads: _, messages: _, drafts, summaries } = after
+    State { names, projects, threads: _, messages: _, drafts, summaries, places } = after
     is_staff = tx.role >= Role.staff.rank()
 
     only_own_name = names.all_changes(before.names, (member_id, _, _) => member_id == tx.user_id)
@@ -116,8 +121,12 @@ pub State is saved_state.Stored {
     )
     proved require kept_summaries
 
+    only_own_place = places.all_changes(before.places, (key, _, _) => key.1 == tx.user_id)
+    kept_places = tx.keeps_rule("nobody marks someone else caught up", only_own_place)
+    proved require kept_places
+
     if not tx.skips_proof {
-      proved require if rules.is_valid(before) { rules.edits_make_stale(before, after) }
+      proved require if rules.is_valid(before) { rules.edits_outdate_everything(before, after) }
     }
   }
 
@@ -128,7 +137,7 @@ pub State is saved_state.Stored {
     proved require kept_order
 
     none_ahead = rules.nothing_is_ahead_of_its_thread(before, after)
-    checks.guard_rule("no summary or draft is ahead of its thread", none_ahead)
+    checks.guard_rule("no summary, draft or reader is ahead of its thread", none_ahead)
 
     // So every state that's saved is valid, which the last proof in `rules` relies on.
     proved require if rules.is_valid(before) and none_ahead and checks.have_passed() {

@@ -133,3 +133,11 @@ test "a draft can't be ahead of its thread" {
   expect broken_by("maya", db => db.drafts.put(("t", "begun"), draft_by("maya", as_of: 2)))
     .contains("ahead of its thread")
 }
+
+test "a reader moves only their own place, and not past the thread" {
+  (read_all, ahead) = (Place { caught_up_to: 1 }, Place { caught_up_to: 2 })
+  expect broken_by("tom", db => db.places.put(("t", "tom"), read_all)) == ""
+  expect broken_by("tom", db => db.places.put(("t", "maya"), read_all)).contains("someone else")
+  expect broken_by("sam", db => db.places.put(("t", "sam"), read_all)).contains("members")
+  expect broken_by("tom", db => db.places.put(("t", "tom"), ahead)).contains("ahead of its thread")
+}

@@ -1,5 +1,5 @@
 // The people and the thread that most scenes begin with.
-import calls { Edit }
+import calls { Edit, Seen }
 import server/scenarios { TestClient }
 import ./messages { Wording }
 import ./people { invited }
@@ -8,6 +8,7 @@ import ./rows { Body, Title }
 import ./summaries { ShownSummary }
 import ./threads { Opening }
 import ./drafting
+import ./catch_up
 
 // Maya and Tom are staff, and Kenji is their client.
 pub data Team {
@@ -60,3 +61,8 @@ pub fn Team.summarize(self, writer: TestClient, first: Size, last: Size, text: S
 }
 
 pub fn Team.summaries(self) -> List<ShownSummary> { @maya.send(Server.summaries.list(@thread)) }
+
+pub fn Team.catch_up(self, reader: TestClient) {
+  seen = Seen.of(reader.send(Server.catch_up.open(@thread)).newest)
+  reader.send(Server.catch_up.finish(@thread, seen))
+}

@@ -1,0 +1,111 @@
+import calls { Seen }
+import server/scenarios { TestClient, kill, start }
+import ./main { play }
+import ./messages
+import ./team { Team, saying }
+
+with scenarios
+
+fn filler(words: Size) -> Text { "word ".repeat(words) }
+
+// Messages 1 to 6 have ten words each, and the fourth is a question for Kenji.
+fn busy_team() -> Team {
+  team = Team(filler(10))
+  for number in 2..=6 {
+    team.post(team.tom, filler(10), to: if number == 4 { team.kenji_id } else { none })
+  }
+
+  team
+}
+
+fn outline(team: Team, reader: TestClient) -> List<Text> {
+  reader.send(Server.catch_up.open(team.thread)).entries.map(entry => match entry.reading {
+    :message(message) => Text("{message.number}")
+    :summary(summary) => Text("{summary.first}-{summary.last}")
+  })
+}
+
+test "each reader gets their own shortest mix, in the thread's order" {
+  play(() => {
+    team = busy_team()
+    team.summarize(team.maya, 1, 2, filler(9))
+    team.summarize(team.maya, 4, 6, filler(8))
+    team.summarize(team.tom, 1, 6, filler(30))
+    expect outline(team, team.kenji) == ["1-2", "3", "4-6", "4"]
+    expect team.kenji.send(Server.catch_up.open(team.thread)).backlog
+      == Backlog { unread: 6, questions: 1, words_in_full: 60, words_to_read: 37 }
+
+    // Maya wrote the first message, and Tom all the others.
+    expect outline(team, team.maya) == ["1-2", "3", "4-6"]
+    expect outline(team, team.tom) == ["1-2"]
+  })
+}
+
+test "an edit takes a summary out of the mix, and is unread for those who'd caught up" {
+  play(() => {
+    team = busy_team()
+    team.summarize(team.maya, 1, 6, filler(5))
+    team.catch_up(team.maya)
+    team.reword(team.tom, 2, "Changed")
+    expect outline(team, team.kenji) == ["1", "2", "3", "4", "5", "6"]
+    expect outline(team, team.maya) == ["2"]
+  })
+}
+
+test "catching up covers only what the screen had, and lasts through a restart" {
+  play(() => {
+    team = busy_team()
+    seen = team.maya.send(Server.catch_up.open(team.thread)).newest
+    team.post(team.kenji, "One more thing")
+    team.reword(team.tom, 2, "Changed")
+    team.maya.send(Server.catch_up.finish(team.thread, Seen.of(seen)))
+    kill()
+    start([])
+    expect outline(team, team.maya) == ["2", "7"]
+    expect outline(team, team.kenji).size == 6
+  })
+}
+
+test "a late request can't move a reader back, and none can move them ahead of the thread" {
+  play(() => {
+    team = busy_team()
+    team.maya.send(Server.catch_up.go_back(team.thread, 6))
+    expect outline(team, team.maya).size == 5
+    team.catch_up(team.maya)
+    team.maya.send(Server.catch_up.finish(team.thread, Seen.of(2)))
+    expect outline(team, team.maya).is_empty()
+    expect team.maya.send(Server.catch_up.finish(team.thread, Seen.of(7))) fails e
+      and e.kind is :invalid
+  })
+}
+
+test "a question stays until the person who was asked replies to it, or says it's answered" {
+  play(() => {
+    team = busy_team()
+    team.catch_up(team.kenji)
+    team.maya.send(Server.messages.post(team.thread, 4, saying("I think so")))
+    team.post(team.kenji, "Good morning")
+    team.catch_up(team.kenji)
+    expect outline(team, team.kenji) == ["4"]
+    expect team.maya.send(Server.messages.mark_answered(team.thread, 4)) fails e
+      and e.message == "That isn't a question for you."
+
+    if each(true, false) {
+      team.kenji.send(Server.messages.post(team.thread, 4, saying("Yes")))
+    } else {
+      team.kenji.send(Server.messages.mark_answered(team.thread, 4))
+    }
+
+    expect outline(team, team.kenji).is_empty()
+    expect team.tom.send(Server.messages.stretch(team.thread, 4, 4))[0].is_answered
+  })
+}
+
+test "a message that an edit turns into a question is shown in full, even under a summary" {
+  play(() => {
+    team = busy_team()
+    team.reword(team.tom, 2, filler(10), to: team.maya_id)
+    team.summarize(team.tom, 1, 6, filler(5))
+    expect outline(team, team.maya) == ["1-6", "2"]
+  })
+}
