@@ -45,6 +45,25 @@ h1, h2, h3 { overflow-wrap: anywhere }
 .message footer { --gap: .125rem; margin-inline-start: -.5rem; color: var(--muted-foreground) }
 .text { margin: 0; font-size: 1rem; line-height: 1.55; white-space: pre-wrap; overflow-wrap: anywhere }
 
+.message.unread > :first-child { outline: 2px solid var(--primary); outline-offset: 2px }
+
+/* A summary */
+.summary { display: grid; grid-template-columns: minmax(0, 1fr); gap: .375rem; padding: .875rem 1rem .5rem; border: 1px solid color-mix(in oklab, var(--primary) 25%, transparent); border-radius: var(--radius); background: color-mix(in oklab, var(--primary) 6%, var(--card)); scroll-margin-top: 5rem }
+.summary > header { display: flex; flex-wrap: wrap; gap: .125rem .625rem; align-items: center }
+.summary > header strong { display: inline-flex; gap: .375rem; align-items: center; color: var(--primary-text) }
+.summary > footer { --gap: .125rem; margin-inline-start: -.5rem; color: var(--muted-foreground) }
+.opener[aria-expanded=true] svg { rotate: 90deg }
+.originals { display: grid; grid-template-columns: minmax(0, 1fr); gap: .25rem; margin-block-end: .5rem; padding: .25rem; border: 1px solid var(--border); border-radius: var(--radius); background: var(--background) }
+
+/* Catching up */
+.overview { display: grid; gap: .5rem; margin-block: .25rem .75rem }
+.overview h2 { display: flex; gap: .5rem; align-items: center; font-size: 1.25rem }
+.overview.done svg { color: var(--success) }
+.saving { display: flex; align-items: center; justify-content: space-between; height: 1.5rem; overflow: hidden; border-radius: .375rem; background: repeating-linear-gradient(120deg, var(--muted) 0 6px, transparent 6px 9px); white-space: nowrap }
+.saving > span { align-self: stretch; border-radius: .375rem; background: linear-gradient(90deg, var(--primary), #e8935a) }
+.saving > small { padding-inline: .625rem; font-weight: 600 }
+.finish { display: flex; justify-content: center; padding-block: 1.25rem; border-block-start: 1px solid var(--border) }
+
 /* Writing */
 .composer { gap: .625rem; max-width: none }
 .composer textarea { width: 100%; min-height: 4.5rem }

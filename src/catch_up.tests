@@ -1,5 +1,6 @@
 import calls { Seen }
-import server/scenarios { TestClient, kill, start }
+import test_tabs { css }
+import server/scenarios { TestClient, becomes_true, kill, start }
 import ./main { play }
 import ./messages
 import ./team { Team, saying }
@@ -107,5 +108,84 @@ test "a message that an edit turns into a question is shown in full, even under 
     team.reword(team.tom, 2, filler(10), to: team.maya_id)
     team.summarize(team.tom, 1, 6, filler(5))
     expect outline(team, team.maya) == ["1-6", "2"]
+  })
+}
+
+// ## Through the page
+
+test "a client reads a summary, opens it, answers a question and is caught up" with test_tabs {
+  play(() => {
+    team = Team("Shall we launch the new site this week?")
+    team.post(team.tom, "The checkout still needs two more days of testing.")
+    team.post(team.tom, "Is Friday good?", to: team.kenji_id)
+    team.post(team.maya, "I'll book the hosting.")
+    team.summarize(team.maya, 1, 3, "Launch after testing.")
+
+    tab = team.kenji.open_tab("/threads/{team.thread}")
+    expect tab.is_visible("You missed 4 messages")
+    expect tab.texts(css(".overview p"))
+      == ["Read 10 words instead of 24. 1 question for you, in full."]
+    expect tab.is_visible("58% shorter")
+      and tab.attribute(css(".saving span"), "style")?.contains("42%") == true
+    expect tab.texts(css(".text"))
+      == ["Launch after testing.", "Is Friday good?", "I'll book the hosting."]
+
+    expect tab.is_visible("Replaces 3 messages (20 words)")
+    tab.click("What the summary of #1–3 replaces")
+    expect tab.texts(css(".originals .text")) == team.texts()[..3]
+
+    tab.click("I'm caught up")
+    expect tab.is_visible("You're caught up")
+      and tab.is_visible("You still have 1 question to answer.")
+    expect tab.texts(css(".text")) == ["Is Friday good?"]
+    tab.click("Answer #3")
+    tab.type("Your reply", "It is.")
+    tab.click("Send reply")
+    expect tab.count(css(".text")) == 0 and tab.is_visible("Your reply has been sent.")
+  })
+}
+
+test "a summary that goes stale while it's being read gives way to the messages" with test_tabs {
+  play(() => {
+    team = Team("We will launch on Friday morning.")
+    team.summarize(team.tom, 1, 1, "Friday")
+    tab = team.kenji.open_tab("/threads/{team.thread}")
+    expect tab.texts(css(".text")) == ["Friday"]
+    team.reword(team.maya, 1, "We will launch on Monday.")
+    expect becomes_true(5s, () => tab.texts(css(".text")) == ["We will launch on Monday."])
+    expect tab.is_visible("That's 5 words, and no summary would make it shorter.")
+  })
+}
+
+test "a message that arrives during a catch-up isn't marked as read unnoticed" with test_tabs {
+  play(() => {
+    team = Team()
+    tab = team.kenji.open_tab("/threads/{team.thread}")
+    team.post(team.tom, "One more thing")
+    expect becomes_true(5s, () => tab.is_visible("Just in"))
+    tab.click("I'm caught up")
+    expect tab.has_text(css("body"), "Something new came in while you were reading.")
+    expect outline(team, team.kenji) == ["1", "2"]
+
+    // This press is slow to arrive, and another message overtakes it.
+    tab.set_network(:late_request(2s))
+    tab.click("I'm caught up")
+    team.post(team.tom, "And another")
+    expect becomes_true(10s, () => tab.texts(css(".text")) == ["And another"])
+  })
+}
+
+test "a reader undoes being caught up, back to where they were" with test_tabs {
+  play(() => {
+    team = Team()
+    team.catch_up(team.kenji)
+    team.post(team.tom, "News")
+    tab = team.kenji.open_tab("/threads/{team.thread}")
+    tab.click("I'm caught up")
+    tab.click("Undo")
+    expect tab.texts(css(".text")) == ["News"]
+    tab.click("All messages")
+    expect tab.texts(css(".text")) == ["Hello", "News"]
+    expect tab.texts(css(".unread .text")) == ["News"]
   })
 }

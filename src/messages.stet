@@ -20,6 +20,7 @@ pub data ShownMessage {
   edited_at: Moment?,
   text: Body,
   words: Int,
+  version: Size,
   reply_to: Int?,
   asked: Person?,
   is_for_me: Bool,
@@ -42,6 +43,7 @@ pub fn shown(db: State, visit: Visit, message: Message) -> ShownMessage {
     edited_at: message.edited_at,
     text: visit.read(message.text),
     words: message.words,
+    version: message.version,
     reply_to: message.reply_to,
     asked: message.asked_id.map(id => account.person(db, id)),
     is_for_me: message.asked_id == visit.reader.id,

@@ -113,7 +113,7 @@ test "a client starts a thread with a question, and sees the reply arrive" with 
     expect office.texts(css(".threads h3")) == ["Logo", "Launch"]
     office.visit(client.address())
     expect office.texts(css(".message .question")) == ["Question for you"]
-    office.click("Reply to #1")
+    office.click("Answer #1")
     office.type("Your reply", "It can.")
     office.click("Send reply")
     expect becomes_true(5s, () => client.texts(css(".text")) == ["Can it be blue?", "It can."])

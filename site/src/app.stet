@@ -4,6 +4,7 @@ import calls { CallError }
 import site
 import ./layout { Lobby }
 import ./account_screen
+import ./catch_up_screen
 import ./home_screen
 import ./messages_screen
 import ./people_screen

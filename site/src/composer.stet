@@ -4,6 +4,7 @@ import editing { Draft }
 import icons { Icon }
 import router
 import widgets/dialog
+import widgets/toasts
 import ../../share/words { word_count }
 import ../../src/account { Person }
 import ../../src/messages { ShownMessage, Wording }
@@ -41,6 +42,7 @@ pub view ReplyForm(thread: ThreadDetails, message: ShownMessage, on.close) {
     on.submit={
       await Server.messages.post(thread.id, message.number, form)
       form.reset()
+      toasts.show("Your reply has been sent.", kind: :success)
       await on.close()
     }
   >

@@ -9,16 +9,29 @@ import ./composer { EditForm, ReplyForm }
 type Activity = reading | replying | editing
 
 // `children` are any further buttons.
-pub view MessageCard(thread: ThreadDetails, message: ShownMessage, children: view(), ...article) {
+pub view MessageCard(
+  thread: ThreadDetails,
+  message: ShownMessage,
+  is_just_in: Bool = false,
+  children: view(),
+  ...article,
+) {
   var activity = Activity.reading
 
-  <article class="message" class.asks-me={message.is_for_me} data-number={message.number} ...>
+  <article
+    class="message"
+    class.asks-me={awaits_my_answer(message)}
+    class.unread={message.is_unread}
+    ...
+  >
     <Avatar name={message.author.name}/>
     <div class="content">
-      <Byline thread_id={thread.id} message={message}/>
+      <Byline thread_id={thread.id} message={message} is_just_in={is_just_in}/>
       if @activity is not :editing { <p class="text">{message.text}</p> }
       match @activity {
-        :reading => <Buttons message={message} on.begin={@activity = value}>children()</Buttons>
+        :reading => <Buttons thread_id={thread.id} message={message} on.begin={@activity = value}>
+          children()
+        </Buttons>
         :replying => <ReplyForm thread={thread} message={message} on.close={@activity = :reading}/>
         :editing => <EditForm thread={thread} message={message} on.close={@activity = :reading}/>
       }
@@ -26,18 +39,32 @@ pub view MessageCard(thread: ThreadDetails, message: ShownMessage, children: vie
   </article>
 }
 
-view Buttons(message: ShownMessage, on.begin: Activity, children: view()) {
+fn awaits_my_answer(message: ShownMessage) -> Bool { message.is_for_me and not message.is_answered }
+
+view Buttons(thread_id: Text, message: ShownMessage, on.begin: Activity, children: view()) {
+  live number = message.number
+
   <footer class="row">
-    <button
-      class="ghost small"
-      aria-label="Reply to #{message.number}"
-      on.click={on.begin(:replying)}
-    >
-      <Icon name={icons.reply}/>
-      "Reply"
-    </button>
+    if awaits_my_answer(message) {
+      <button class="small" aria-label="Answer #{@number}" on.click={on.begin(:replying)}>
+        <Icon name={icons.reply}/>
+        "Answer"
+      </button>
+      <button
+        class="ghost small"
+        aria-label="Mark #{@number} as answered"
+        on.click={await Server.messages.mark_answered(thread_id, @number)}
+      >
+        "Mark as answered"
+      </button>
+    } else {
+      <button class="ghost small" aria-label="Reply to #{@number}" on.click={on.begin(:replying)}>
+        <Icon name={icons.reply}/>
+        "Reply"
+      </button>
+    }
     if message.may_edit {
-      <button class="ghost small" aria-label="Edit #{message.number}" on.click={on.begin(:editing)}>
+      <button class="ghost small" aria-label="Edit #{@number}" on.click={on.begin(:editing)}>
         <Icon name={icons.pencil}/>
         "Edit"
       </button>
@@ -46,7 +73,7 @@ view Buttons(message: ShownMessage, on.begin: Activity, children: view()) {
   </footer>
 }
 
-view Byline(thread_id: Str, message: ShownMessage) {
+view Byline(thread_id: Str, message: ShownMessage, is_just_in: Bool) {
   <header>
     <strong>{message.author.name}</strong>
     if not message.is_from_staff { <span class="badge">"Client"</span> }
@@ -61,11 +88,13 @@ view Byline(thread_id: Str, message: ShownMessage) {
       }
     </small>
     if message.asked is some(asked) {
-      <span class="badge question" class.warning={message.is_for_me}>
+      <span class="badge question" class.warning={awaits_my_answer(message)}>
         <Icon name={icons.message_circle_question_mark}/>
         if message.is_for_me { "Question for you" } else { "Question for {asked.name}" }
       </span>
     }
+    if message.is_answered { <span class="badge success">"Answered"</span> }
+    if is_just_in { <span class="badge primary">"Just in"</span> }
   </header>
 }
 

@@ -4,8 +4,15 @@ pub fn words(count: Int) -> Text { counted(count, "word", "words") }
 
 pub fn messages(count: Int) -> Text { counted(count, "message", "messages") }
 
+pub fn questions(count: Int) -> Text { counted(count, "question", "questions") }
+
+pub fn stretch(first: Int, last: Int) -> Text {
+  if first == last { "#{first}" } else { "#{first}–{last}" }
+}
+
 pub fn counted(count: Int, one: Str, many: Str) -> Text {
   "{count.with_commas()} {if count == 1 { one } else { many }}"
 }
 
 expect words(1) == "1 word" and words(1200) == "1,200 words"
+expect stretch(3, 3) == "#3" and stretch(3, 12) == "#3–12"

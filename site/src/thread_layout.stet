@@ -1,10 +1,18 @@
 // What's at the top of each of a thread's screens.
 import icons { Icon }
+import router
+import widgets/tabs
 import ../../src/threads
 import ./shell { Shell }
 
+table Tab      | label: Str {
+  catch_up     | "Catch up"
+  all_messages | "All messages"
+}
+
 pub view ThreadLayout(id: Text, children: view()) at "/threads/{id}" in Shell {
   live thread = await Server.threads.one(id)
+  live selected = if router.segments().get(2) == "all" { Tab.all_messages } else { Tab.catch_up }
 
   <title>{@thread.title}</title>
   <header>
@@ -16,5 +24,21 @@ pub view ThreadLayout(id: Text, children: view()) at "/threads/{id}" in Shell {
       <h1>{@thread.title}</h1>
     </div>
   </header>
-  children()
+  <tabs.Tabs
+    id="thread"
+    aria-label="Views of this thread"
+    items={Tab.all}
+    selected={@selected}
+    on.select={router.push(address(id, value))}
+  >
+    view label(tab) { {tab.label} }
+  </tabs.Tabs>
+  <tabs.Panel id="thread">children()</tabs.Panel>
+}
+
+fn address(id: Str, tab: Tab) -> Href {
+  match tab {
+    :catch_up => "/threads/{id}"
+    :all_messages => "/threads/{id}/all"
+  }
 }

@@ -1,0 +1,54 @@
+// One summary, which opens to show the messages that it replaces.
+import icons { Icon }
+import locale
+import ../../src/messages
+import ../../src/summaries { ShownSummary }
+import ../../src/threads { ThreadDetails }
+import ./message_card { MessageCard }
+import ./phrases
+
+// `children` are any further buttons.
+pub view SummaryCard(thread: ThreadDetails, summary: ShownSummary, children: view(), ...article) {
+  var is_open = false
+  live stretch = phrases.stretch(summary.first, summary.last)
+  live originals = phrases.messages(summary.last - summary.first + 1)
+
+  <article class="summary" class.stale={not summary.edited.is_empty()} ...>
+    <header>
+      <strong><Icon name={icons.layers}/>"Summary of {@stretch}"</strong>
+      <small class="muted">
+        "{summary.author.name} · {locale.date_time(summary.published_at)}"
+      </small>
+    </header>
+    <p class="text">{summary.text}</p>
+    <footer class="row">
+      <button
+        class="ghost small opener"
+        aria-label="What the summary of {@stretch} replaces"
+        aria-expanded={@is_open}
+        on.click={@is_open = not @is_open}
+      >
+        <Icon name={icons.chevron_right}/>
+        "Replaces {@originals} ({phrases.words(summary.words_replaced)})"
+      </button>
+      children()
+    </footer>
+    if @is_open {
+      <Originals thread={thread} first={summary.first} last={summary.last}/>
+    }
+  </article>
+}
+
+view Originals(thread: ThreadDetails, first: Size, last: Size) {
+  live originals = Server.messages.stretch(thread.id, first, last)
+
+  <div class="originals">
+    if @originals is some(loaded) {
+      for message in loaded { <MessageCard thread={thread} message={message}/> }
+    } else if @originals.failure is some(failure) {
+      <p class="alert danger">{failure.message}</p>
+    } else {
+      <span class="spinner" role="status" aria-label="Loading"></span>
+    }
+  </div>
+}
