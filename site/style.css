@@ -71,6 +71,17 @@ h1, h2, h3 { overflow-wrap: anywhere }
 .message .composer { margin-block: .375rem .625rem }
 dialog.roomy { width: 40rem }
 
+/* Summarizing */
+.message.selected { border-color: color-mix(in oklab, var(--primary) 35%, transparent); background: color-mix(in oklab, var(--primary) 7%, var(--card)) }
+.message.changed { border-color: var(--warning) }
+.selection-bar { position: sticky; bottom: 1rem; padding: .625rem 1rem; box-shadow: 0 6px 24px #0003 }
+.desk { display: grid; gap: 1.5rem; align-items: start }
+.notepad textarea { min-height: 10rem }
+@media (min-width: 64rem) {
+  .desk { grid-template-columns: minmax(0, 1fr) 24rem }
+  .notepad { position: sticky; top: 1rem; max-height: calc(100dvh - 2rem); overflow: auto }
+}
+
 /* Signing in */
 .sign-in { width: 100%; max-width: 24rem; margin-inline: auto }
 .signed-out { visibility: hidden }

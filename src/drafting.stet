@@ -5,8 +5,38 @@ import server/backend { Tx, User }
 import ../share/words { word_count }
 import ./access
 import ./access { Visit }
+import ./messages
+import ./messages { ShownMessage }
 import ./rows { Basis, Body, Summary, SummaryDraft, Version }
 import ./state { State }
+
+pub type SummaryText = Body
+
+pub data OpenDraft {
+  key id: Text,
+  first: Size,
+  last: Size,
+  messages: List<ShownMessage>,
+  edited: List<Size>,    // the messages whose edits have made it stale, if any
+  newest: Version,       // of its messages
+  starting_text: Body?,  // that of the summary which it revises
+}
+
+export query open(user: User, db: State, thread_id: Text, draft_id: Text) -> OpenDraft {
+  visit = access.staff_visit(db, user, thread_id)
+  draft = visit.own_draft(db, draft_id)
+  covered = visit.stretch(db, draft.basis.first, draft.basis.last)
+  replaced = if draft.replaces is some(id) { visit.summary(db, id) } else { none }
+  OpenDraft {
+    id: draft_id,
+    first: draft.basis.first,
+    last: draft.basis.last,
+    messages: covered.map(message => messages.shown(db, visit, message)),
+    edited: draft.basis.edited_among(covered),
+    newest: covered.map(message => message.version).max() else draft.basis.as_of,
+    starting_text: replaced.map(summary => visit.read(summary.text)),
+  }
+}
 
 // Returns the draft's id. `as_of` is the version that the writer's screen showed, which may be
 // behind the thread's.

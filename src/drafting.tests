@@ -1,6 +1,7 @@
 import calls { Seen }
 import tasks
-import server/scenarios { kill, start }
+import test_tabs { BrowserTab, css }
+import server/scenarios { becomes_true, kill, start }
 import ./main { play }
 import ./people { invited }
 import ./summaries
@@ -139,5 +140,77 @@ test "summaries are for the project's staff, and a draft is for its writer" {
     expect team.tom.send(Server.drafting.discard(thread, draft)) fails e and e.kind is :not_found
     expect team.tom.send(Server.drafting.accept_edits(thread, draft, Seen.of(3))) fails e
       and e.kind is :not_found
+  })
+}
+
+// ## Through the page
+
+// Maya selects the messages from the last to the first, and writes about them.
+fn begin_writing(team: Team) -> BrowserTab {
+  tab = team.maya.open_tab("/threads/{team.thread}/all")
+  tab.click("Summarize from #3")
+  tab.click("Summarize to #2")
+  expect tab.texts(css(".selected .text")) == ["Friday suits us.", "The morning is best."]
+  tab.click("Write summary")
+  tab.type("Summary", "Friday morning")
+  tab
+}
+
+test "staff select a stretch, summarize it and publish, but a client isn't offered that"
+    with test_tabs {
+  play(() => {
+    team = team_of_three_messages()
+    tab = begin_writing(team)
+    expect tab.texts(css(".text")) == ["Friday suits us.", "The morning is best."]
+    expect tab.texts(css(".length")) == ["2 words in place of 7"]
+    tab.type("Summary", "They would like Friday, in the morning.")
+    expect tab.texts(css(".length")) == ["7 words in place of 7, so it wouldn't save anyone's time"]
+    tab.click("Publish")
+    expect tab.is_visible("Your summary has been published.")
+    expect not tab.address().contains("drafts")
+    expect team.summaries().map(it => (it.first, it.last, it.words)) == [(2, 3, 7)]
+    expect not team.kenji.open_tab("/threads/{team.thread}/all").is_visible("Summarize from #1")
+  })
+}
+
+test "an edit stops a writer, and reloading keeps their text but doesn't clear the warning"
+    with test_tabs {
+  play(() => {
+    team = team_of_three_messages()
+    tab = begin_writing(team)
+    team.reword(team.kenji, 2, "Monday suits us.")
+    expect becomes_true(5s, () => tab.is_disabled("Publish"))
+    tab.reload()
+    expect tab.value("Summary") == "Friday morning" and tab.is_disabled("Publish")
+    expect tab.has_text(css(".notepad"), "#2 has been edited since it was begun.")
+
+    tab.type("Summary", "Monday morning")
+    tab.click("I've read the edits")
+    tab.click("Publish")
+    expect team.summaries()[0].text == "Monday morning" and staleness(team) == [[]]
+  })
+}
+
+test "an edit that overtakes Publish is explained, and the text stays" with test_tabs {
+  play(() => {
+    team = team_of_three_messages()
+    tab = begin_writing(team)
+    tab.set_network(:late_request(2s))
+    tab.click("Publish")
+    team.reword(team.kenji, 2, "Monday suits us.")
+    expect becomes_true(10s, () => tab.has_text(css(".notepad"), "Not published, because"))
+    expect tab.value("Summary") == "Friday morning" and team.summaries().is_empty()
+  })
+}
+
+test "a writer discards their draft" with test_tabs {
+  play(() => {
+    tab = begin_writing(team_of_three_messages())
+    address = tab.address()
+    tab.click("Discard")
+    tab.click("Discard it")
+    expect not tab.address().contains("drafts")
+    tab.visit(address)
+    expect tab.is_visible("That draft has been published or discarded, or isn't yours.")
   })
 }

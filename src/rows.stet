@@ -57,6 +57,10 @@ pub fn Basis.is_outdated_by(self, message: Message) -> Bool {
   @covers(message.number) and message.version > @as_of
 }
 
+pub fn Basis.edited_among(self, messages: [Message]) -> List<Size> {
+  messages.filter(message => @is_outdated_by(message)).map(message => message.number)
+}
+
 // Nothing marks a summary as stale, so no edit can miss one. It follows from the versions.
 pub fn Basis.is_current(self, messages: [Message]) -> Bool {
   not messages.any(message => @is_outdated_by(message))

@@ -33,7 +33,7 @@ pub fn shown(db: State, visit: Visit, messages: [Message], summary: Summary) -> 
     text: visit.read(summary.text),
     words: summary.words,
     words_replaced: covered.sum(message => message.words),
-    edited: covered.filter(message => basis.is_outdated_by(message)).map(message => message.number),
+    edited: basis.edited_among(covered),
   }
 }
 

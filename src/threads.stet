@@ -17,11 +17,13 @@ pub data ThreadDetails {
   project: ProjectLink,
   message_count: Size,
   version: Size,
+  may_summarize: Bool,
   others: List<Person>,  // the members whom the user can ask
 }
 
 export query one(user: User, db: State, id: Text) -> ThreadDetails {
-  thread = access.visit(db, user, id).thread
+  visit = access.visit(db, user, id)
+  thread = visit.thread
   project = access.project(db, user, thread.project_id)
   ThreadDetails {
     id,
@@ -29,6 +31,7 @@ export query one(user: User, db: State, id: Text) -> ThreadDetails {
     project: ProjectLink { id: thread.project_id, name: project.name },
     message_count: thread.message_count,
     version: thread.version,
+    may_summarize: visit.is_staff,
     others: project.member_ids.filter(it => it != user.id).map(it => account.person(db, it)),
   }
 }

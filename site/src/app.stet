@@ -5,6 +5,7 @@ import site
 import ./layout { Lobby }
 import ./account_screen
 import ./catch_up_screen
+import ./draft_screen
 import ./home_screen
 import ./messages_screen
 import ./people_screen

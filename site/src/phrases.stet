@@ -1,4 +1,5 @@
 // Counts and ranges, worded in the same way on every screen.
+import locale
 
 pub fn words(count: Int) -> Text { counted(count, "word", "words") }
 
@@ -8,6 +9,11 @@ pub fn questions(count: Int) -> Text { counted(count, "question", "questions") }
 
 pub fn stretch(first: Int, last: Int) -> Text {
   if first == last { "#{first}" } else { "#{first}–{last}" }
+}
+
+pub fn were_edited(numbers: [Size]) -> Text {
+  verb = if numbers.size == 1 { "has" } else { "have" }
+  "{locale.list(numbers.map(number => Text("#{number}")))} {verb} been edited"
 }
 
 pub fn counted(count: Int, one: Str, many: Str) -> Text {

@@ -1,0 +1,120 @@
+// Writing a summary, beside the messages that it's of.
+import calls
+import drafts
+import editing { Draft }
+import router
+import widgets/dialog
+import widgets/toasts
+import ../../share/words { word_count }
+import ../../src/drafting { OpenDraft, SummaryText }
+import ../../src/threads
+import ./message_card { MessageCard }
+import ./phrases
+import ./thread_layout { ThreadLayout }
+
+view DraftScreen(id: Text, draft_id: Text) at "/threads/{id}/drafts/{draft_id}" in ThreadLayout {
+  live thread = await Server.threads.one(id)
+  live draft = await Server.drafting.open(id, draft_id)
+
+  <div class="desk">
+    <div class="reading">
+      for message in @draft.messages {
+        <MessageCard
+          id="message-{message.number}"
+          class.changed={@draft.edited.has(message.number)}
+          thread={@thread}
+          message={message}
+        />
+      }
+    </div>
+    <div class="card stack notepad">
+      <h2>"Your summary of {phrases.stretch(@draft.first, @draft.last)}"</h2>
+      <EditWarning thread_id={id} draft={@draft}/>
+      <SummaryForm thread_id={id} draft={@draft}/>
+    </div>
+  </div>
+}
+
+view EditWarning(thread_id: Text, draft: OpenDraft) {
+  live decision = calls.deciding_on(draft.newest)
+
+  if not draft.edited.is_empty() {
+    <div class="alert warning stack" role="alert">
+      <p>
+        <strong>"This summary is stale. "</strong>
+        "{phrases.were_edited(draft.edited)} since it was begun. Check that it's still right before you publish it."
+      </p>
+      <div class="row">
+        <button
+          class="small"
+          on.click={await Server.drafting.accept_edits(thread_id, draft.id, @decision.seen)}
+        >
+          "I've read the edits"
+        </button>
+        <button class="ghost small" on.click={Window.scroll_into_view("message-{draft.edited[0]}")}>
+          "Show me"
+        </button>
+      </div>
+    </div>
+  }
+}
+
+view SummaryForm(thread_id: Text, draft: OpenDraft) {
+  var text = Draft<SummaryText>.blank()
+    .preset((edit new) => if draft.starting_text is some(start) { new.set(start) })
+
+  <form
+    class="composer"
+    edits={edit @text}
+    key={draft.id}
+    on.submit={
+      await Server.drafting.publish(thread_id, draft.id, form)
+      toasts.show("Your summary has been published.", kind: :success)
+      router.replace("/threads/{thread_id}/all")
+    }
+  >
+    <div>
+      <textarea
+        aria-label="Summary"
+        placeholder="What was decided, and what's still open?"
+        value={edit @text}
+        required
+      ></textarea>
+    </div>
+    <Length words={word_count(@text.text())} draft={draft}/>
+    <drafts.Autosave name="summary"/>
+    <footer>
+      <button
+        type="button"
+        class="ghost"
+        on.click={
+          if await dialog.confirm(
+            "Discard this draft?",
+            accept: "Discard it",
+            is_destructive: true,
+          ) {
+            form.reset()
+            await Server.drafting.discard(thread_id, draft.id)
+            router.replace("/threads/{thread_id}/all")
+          }
+        }
+      >
+        "Discard"
+      </button>
+      <button class="primary" disabled={not draft.edited.is_empty()}>"Publish"</button>
+    </footer>
+  </form>
+}
+
+view Length(words: Int, draft: OpenDraft) {
+  live replaced = draft.messages.sum(message => message.words)
+  live questions = draft.messages.count(message => message.asked is not none)
+
+  <small class="length" class.danger={words >= @replaced}>
+    "{phrases.words(words)} in place of {@replaced.with_commas()}"
+    if words >= @replaced { ", so it wouldn't save anyone's time" }
+  </small>
+  if @questions > 0 {
+    <small class="muted">"A question is still shown in full to the person who was asked."</small>
+  }
+}
