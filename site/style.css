@@ -82,6 +82,20 @@ dialog.roomy { width: 40rem }
   .notepad { position: sticky; top: 1rem; max-height: calc(100dvh - 2rem); overflow: auto }
 }
 
+/* Coverage */
+.reading > h2 { margin-block-start: 1rem }
+.summary.stale { border-style: dashed; border-color: var(--warning); background: none }
+.summary.stale > .text, .summary.stale > header strong { color: var(--muted-foreground) }
+.coverage-map { display: grid; gap: .25rem; margin: 0 }
+.lane { position: relative; height: 1.625rem }
+.bar { position: absolute; inset-block: 0; min-width: 3px; overflow: hidden; border-radius: .375rem; font-size: .75rem; font-weight: 600; line-height: 1.5rem; text-align: center; white-space: nowrap }
+.swatch { display: inline-block; width: .75rem; height: .75rem; margin-inline-end: .375rem; border-radius: .1875rem; vertical-align: -.0625rem }
+:is(.bar, .swatch).current { border: 1px solid var(--card); background: var(--primary); color: var(--primary-foreground) }
+:is(.bar, .swatch).stale { border: 1px dashed var(--warning); background: color-mix(in oklab, var(--warning) 15%, var(--card)) }
+:is(.bar, .swatch).draft { border: 1px dashed var(--muted-foreground) }
+.axis { display: flex; justify-content: space-between; border-block-start: 1px solid var(--border); color: var(--muted-foreground) }
+.coverage-map figcaption { justify-content: center; text-transform: capitalize }
+
 /* Signing in */
 .sign-in { width: 100%; max-width: 24rem; margin-inline: auto }
 .signed-out { visibility: hidden }

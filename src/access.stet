@@ -116,10 +116,14 @@ pub fn Visit.summaries(self, db: State) -> List<Summary> {
 
 pub fn Visit.summary(self, db: State, id: Str) -> Summary? { db.summaries.get((@thread_id, id)) }
 
+pub fn Visit.drafts(self, db: State) -> List<SummaryDraft> {
+  db.drafts.all().under(@thread_id).values()
+}
+
+pub fn Visit.is_writer_of(self, draft: SummaryDraft) -> Bool { draft.author_id == @reader.id }
+
 pub fn Visit.own_draft(self, db: State, id: Str) -> SummaryDraft {
-  if db.drafts.get((@thread_id, id)) is some(draft) and draft.author_id == @reader.id {
-    return draft
-  }
+  if db.drafts.get((@thread_id, id)) is some(draft) and @is_writer_of(draft) { return draft }
 
   fail calls.not_found("That draft has been published or discarded, or isn't yours.")
 }

@@ -72,6 +72,7 @@ fn set_up_users(name: Str) -> Customer {
     people: [user],
     staff: [copy admin, copy clerk],  // They may see every user's data.
     staff_only: [
+      "/_calls/coverage/*",
       "/_calls/drafting/*",
       "/_calls/summaries/*",
       "/_calls/people/*",

@@ -6,6 +6,7 @@ import ./main { play }
 import ./people { invited }
 import ./summaries
 import ./team { Team }
+import ./coverage
 
 with scenarios
 
@@ -131,7 +132,7 @@ test "summaries are for the project's staff, and a draft is for its writer" {
       expect other.send(Server.drafting.begin(thread, 1, 3, 3)) fails _
       expect other.send(Server.drafting.revise(thread, summary)) fails _
       expect other.send(Server.summaries.withdraw(thread, summary)) fails _
-      expect other.send(Server.summaries.list(thread)) fails _
+      expect other.send(Server.coverage.of_thread(thread)) fails _
     }
 
     draft = team.maya.send(Server.drafting.begin(thread, 1, 3, 3))

@@ -4,6 +4,7 @@ import server/http
 import ./account
 import ./account_mail
 import ./catch_up
+import ./coverage
 import ./drafting
 import ./inbox
 import ./messages
@@ -25,6 +26,7 @@ pub fn config() -> http.Config {
 pub fn add(edit router: backend.Router) {
   account.add_routes(edit router)
   catch_up.add_routes(edit router)
+  coverage.add_routes(edit router)
   drafting.add_routes(edit router)
   inbox.add_routes(edit router)
   messages.add_routes(edit router)

@@ -37,14 +37,6 @@ pub fn shown(db: State, visit: Visit, messages: [Message], summary: Summary) -> 
   }
 }
 
-// In the order of their stretches.
-export query list(user: User, db: State, thread_id: Text) -> List<ShownSummary> {
-  visit = access.staff_visit(db, user, thread_id)
-  messages = visit.messages(db)
-  listed = visit.summaries(db).map(summary => shown(db, visit, messages, summary))
-  listed.sorted_by(summary => (summary.first, summary.last))
-}
-
 // A published summary never changes, so its id is enough to say what the person saw.
 export mutation withdraw(user: User, edit db: State, thread_id: Text, summary_id: Text) {
   visit = access.staff_visit(db, user, thread_id)

@@ -9,6 +9,7 @@ import ./summaries { ShownSummary }
 import ./threads { Opening }
 import ./drafting
 import ./catch_up
+import ./coverage
 
 // Maya and Tom are staff, and Kenji is their client.
 pub data Team {
@@ -60,7 +61,9 @@ pub fn Team.summarize(self, writer: TestClient, first: Size, last: Size, text: S
   writer.send(Server.drafting.publish(@thread, draft, body(text)))
 }
 
-pub fn Team.summaries(self) -> List<ShownSummary> { @maya.send(Server.summaries.list(@thread)) }
+pub fn Team.summaries(self) -> List<ShownSummary> {
+  @maya.send(Server.coverage.of_thread(@thread)).summaries
+}
 
 pub fn Team.catch_up(self, reader: TestClient) {
   seen = Seen.of(reader.send(Server.catch_up.open(@thread)).newest)

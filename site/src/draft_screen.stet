@@ -2,6 +2,7 @@
 import calls
 import drafts
 import editing { Draft }
+import icons { Icon }
 import router
 import widgets/dialog
 import widgets/toasts
@@ -10,12 +11,22 @@ import ../../src/drafting { OpenDraft, SummaryText }
 import ../../src/threads
 import ./message_card { MessageCard }
 import ./phrases
-import ./thread_layout { ThreadLayout }
+import ./shell { Shell }
 
-view DraftScreen(id: Text, draft_id: Text) at "/threads/{id}/drafts/{draft_id}" in ThreadLayout {
+view DraftScreen(id: Text, draft_id: Text) at "/threads/{id}/drafts/{draft_id}" in Shell {
   live thread = await Server.threads.one(id)
   live draft = await Server.drafting.open(id, draft_id)
 
+  <title>"Summarizing {@thread.title}"</title>
+  <header>
+    <div>
+      <a class="crumb" href="/threads/{id}/summaries">
+        <Icon name={icons.chevron_left}/>
+        {@thread.title}
+      </a>
+      <h1>"Summarize {phrases.stretch(@draft.first, @draft.last)}"</h1>
+    </div>
+  </header>
   <div class="desk">
     <div class="reading">
       for message in @draft.messages {
@@ -28,7 +39,7 @@ view DraftScreen(id: Text, draft_id: Text) at "/threads/{id}/drafts/{draft_id}" 
       }
     </div>
     <div class="card stack notepad">
-      <h2>"Your summary of {phrases.stretch(@draft.first, @draft.last)}"</h2>
+      <h2>"Your summary"</h2>
       <EditWarning thread_id={id} draft={@draft}/>
       <SummaryForm thread_id={id} draft={@draft}/>
     </div>
@@ -70,7 +81,7 @@ view SummaryForm(thread_id: Text, draft: OpenDraft) {
     on.submit={
       await Server.drafting.publish(thread_id, draft.id, form)
       toasts.show("Your summary has been published.", kind: :success)
-      router.replace("/threads/{thread_id}/all")
+      router.replace("/threads/{thread_id}/summaries")
     }
   >
     <div>
@@ -95,7 +106,7 @@ view SummaryForm(thread_id: Text, draft: OpenDraft) {
           ) {
             form.reset()
             await Server.drafting.discard(thread_id, draft.id)
-            router.replace("/threads/{thread_id}/all")
+            router.replace("/threads/{thread_id}/summaries")
           }
         }
       >

@@ -20,6 +20,12 @@ pub view SummaryCard(thread: ThreadDetails, summary: ShownSummary, children: vie
         "{summary.author.name} · {locale.date_time(summary.published_at)}"
       </small>
     </header>
+    if not summary.edited.is_empty() {
+      <p class="row why-stale">
+        <span class="badge warning">"Stale"</span>
+        <small>"{phrases.were_edited(summary.edited)}, so readers aren't shown this."</small>
+      </p>
+    }
     <p class="text">{summary.text}</p>
     <footer class="row">
       <button

@@ -8,11 +8,16 @@ import ./shell { Shell }
 table Tab      | label: Str {
   catch_up     | "Catch up"
   all_messages | "All messages"
+  summaries    | "Summaries"
 }
 
 pub view ThreadLayout(id: Text, children: view()) at "/threads/{id}" in Shell {
   live thread = await Server.threads.one(id)
-  live selected = if router.segments().get(2) == "all" { Tab.all_messages } else { Tab.catch_up }
+  live selected = match router.segments().get(2) {
+    some("all") => Tab.all_messages
+    some("summaries") => Tab.summaries
+    else => Tab.catch_up
+  }
 
   <title>{@thread.title}</title>
   <header>
@@ -27,7 +32,7 @@ pub view ThreadLayout(id: Text, children: view()) at "/threads/{id}" in Shell {
   <tabs.Tabs
     id="thread"
     aria-label="Views of this thread"
-    items={Tab.all}
+    items={Tab.all.filter(tab => tab is not :summaries or @thread.may_summarize)}
     selected={@selected}
     on.select={router.push(address(id, value))}
   >
@@ -40,5 +45,6 @@ fn address(id: Str, tab: Tab) -> Href {
   match tab {
     :catch_up => "/threads/{id}"
     :all_messages => "/threads/{id}/all"
+    :summaries => "/threads/{id}/summaries"
   }
 }

@@ -1,0 +1,118 @@
+// The staff's view of a thread: what's summarized, what has gone stale and what's left to do.
+import icons { Icon }
+import router
+import widgets/dialog
+import widgets/relative_time { RelativeTime }
+import ../../src/coverage { Gap, ListedDraft }
+import ../../src/drafting
+import ../../src/summaries { ShownSummary }
+import ../../src/threads { ThreadDetails }
+import ./coverage_map { CoverageMap }
+import ./phrases
+import ./selecting { begin_summary }
+import ./summary_card { SummaryCard }
+import ./thread_layout { ThreadLayout }
+
+view SummariesScreen(id: Text) at "/threads/{id}/summaries" in ThreadLayout {
+  live thread = await Server.threads.one(id)
+  live found = await Server.coverage.of_thread(id)
+
+  <div class="reading">
+    if not (@found.summaries.is_empty() and @found.drafts.is_empty()) {
+      <CoverageMap message_count={@thread.message_count} coverage={@found}/>
+    }
+    if not (@found.drafts.is_empty() and @found.gaps.is_empty()) {
+      <h2>"Still to do"</h2>
+      <ul class="list to-do">
+        for draft in @found.drafts { <DraftRow thread_id={id} draft={draft}/> }
+        for gap in @found.gaps { <GapRow thread={@thread} gap={gap}/> }
+      </ul>
+    }
+    <h2>"Published"</h2>
+    if @found.summaries.is_empty() {
+      <p class="empty">"There are no summaries yet. To choose any stretch, go to All messages."</p>
+    }
+    for summary in @found.summaries {
+      <SummaryCard thread={@thread} summary={summary}>
+        <SummaryButtons thread_id={id} summary={summary}/>
+      </SummaryCard>
+    }
+  </div>
+}
+
+view DraftRow(thread_id: Text, draft: ListedDraft) {
+  live stretch = phrases.stretch(draft.first, draft.last)
+
+  <li>
+    <div>
+      <span class="task">
+        if draft.is_mine {
+          "Your draft of {@stretch}"
+        } else {
+          "{draft.author.name} is summarizing {@stretch}"
+        }
+      </span>
+      <small>"Begun " <RelativeTime at={draft.begun_at} is_past={true}/></small>
+    </div>
+    if draft.is_stale { <span class="badge warning">"Stale"</span> }
+    if draft.is_mine {
+      <a
+        class="button"
+        href="/threads/{thread_id}/drafts/{draft.id}"
+        aria-label="Continue {@stretch}"
+      >
+        "Continue"
+      </a>
+    }
+  </li>
+}
+
+view GapRow(thread: ThreadDetails, gap: Gap) {
+  live stretch = phrases.stretch(gap.first, gap.last)
+
+  <li>
+    <div>
+      <span class="task">"No current summary of {@stretch}"</span>
+      <small>"{phrases.messages(gap.last - gap.first + 1)}, {phrases.words(gap.words)}"</small>
+    </div>
+    <button
+      aria-label="Summarize {@stretch}"
+      on.click={await begin_summary(thread, gap.first, gap.last)}
+    >
+      <Icon name={icons.layers}/>
+      "Summarize"
+    </button>
+  </li>
+}
+
+view SummaryButtons(thread_id: Text, summary: ShownSummary) {
+  live name = "the summary of {phrases.stretch(summary.first, summary.last)}"
+
+  <button
+    class="small end"
+    class.ghost={summary.edited.is_empty()}
+    aria-label="Revise {@name}"
+    on.click={
+      draft_id = await Server.drafting.revise(thread_id, summary.id)
+      router.push("/threads/{thread_id}/drafts/{draft_id}")
+    }
+  >
+    "Revise"
+  </button>
+  <button
+    class="ghost small"
+    aria-label="Withdraw {@name}"
+    on.click={
+      if await dialog.confirm(
+        "Withdraw {@name}?",
+        detail: "It will be deleted. Readers will get other summaries, or the messages themselves.",
+        accept: "Withdraw it",
+        is_destructive: true,
+      ) {
+        await Server.summaries.withdraw(thread_id, summary.id)
+      }
+    }
+  >
+    "Withdraw"
+  </button>
+}
