@@ -33,6 +33,13 @@ h1, h2, h3 { overflow-wrap: anywhere }
 .threads > li { display: flex; flex-wrap: wrap; gap: .5rem 1.5rem; align-items: center; justify-content: space-between; padding: .875rem 1.125rem }
 .threads h3 { font-size: 1rem }
 
+.threads > .message { display: grid; align-items: start; justify-content: normal; gap: .75rem }
+.threads.quiet h3 { font-weight: 500 }
+
+/* The inbox */
+.dawn { display: grid; gap: .375rem; padding: 1.75rem 1.5rem; border-radius: calc(var(--radius) * 1.5); background: radial-gradient(circle at 92% 135%, #ffd9a0 0 4.5rem, #f59e5b99 4.6rem, transparent 20rem), linear-gradient(105deg, #2c2775, #4f46b8 60%, #8a4f9e); color: #fff }
+.dawn p { max-width: 40rem; font-size: 1.0625rem }
+
 /* A thread */
 .crumb { display: inline-flex; align-items: center; color: var(--muted-foreground); font-size: .875rem; text-decoration: none }
 .reading { display: grid; grid-template-columns: minmax(0, 1fr); gap: .75rem; max-width: 48rem }

@@ -1,24 +1,72 @@
-// Lists of threads.
+// Lists of threads, with how much the user has to catch up on in each.
 import server/backend { User }
 import ./access
 import ./access { Visit }
+import ./catch_up { Backlog }
+import ./messages
+import ./messages { ShownMessage }
+import ./plan
 import ./state { State }
 
-pub data ListedThread { key id: Text, title: Text, message_count: Int, active_at: Moment }
-
-// The most recently active come first. It's empty for staff who haven't joined the project.
-export query in_project(user: User, db: State, project_id: Text) -> List<ListedThread> {
-  _ = access.project(db, user, project_id)
-  var found = access.thread_ids(db, user, project_id).map(id => listed(access.visit(db, user, id)))
-  found.sort_by(thread => -thread.active_at.ms())
-  found
+pub data ListedThread {
+  key id: Text,
+  title: Text,
+  project_name: Text,
+  message_count: Int,
+  active_at: Moment,
+  backlog: Backlog,
+  stale_summaries: Int,  // always 0 for a client
 }
 
-fn listed(visit: Visit) -> ListedThread {
+pub data OpenQuestion { thread_id: Text, thread_title: Text, message: ShownMessage }
+
+// `questions` has the oldest first, and `threads` the most recently active.
+pub data Inbox { questions: List<OpenQuestion>, threads: List<ListedThread> }
+
+export query open(user: User, db: State) -> Inbox {
+  var inbox = Inbox { questions: [], threads: [] }
+  for (project_id, project) in access.own_projects(db, user) {
+    for thread_id in access.thread_ids(db, user, project_id) {
+      visit = access.visit(db, user, thread_id)
+      inbox.threads.push(listed(db, visit, project.name))
+      inbox.questions.append(open_questions(db, visit))
+    }
+  }
+
+  inbox.questions.sort_by(question => question.message.written_at)
+  inbox.threads.sort_by(thread => -thread.active_at.ms())
+  inbox
+}
+
+// It's empty for staff who haven't joined the project.
+export query in_project(user: User, db: State, project_id: Text) -> List<ListedThread> {
+  name = access.project(db, user, project_id).name
+  ids = access.thread_ids(db, user, project_id)
+  found = ids.map(id => listed(db, access.visit(db, user, id), name))
+  found.sorted_by(thread => -thread.active_at.ms())
+}
+
+fn listed(db: State, visit: Visit, project_name: Str) -> ListedThread {
+  (all_messages, summaries) = (visit.messages(db), visit.summaries(db))
+  shortest = plan.shortest(visit.reader, all_messages, summaries)
   ListedThread {
     id: visit.thread_id,
     title: visit.thread.title,
+    project_name,
     message_count: visit.thread.message_count,
     active_at: visit.thread.active_at,
+    backlog: Backlog(visit.reader, all_messages, shortest),
+    stale_summaries: summaries.count(
+      it => visit.is_staff and not it.basis.is_current(all_messages)
+    ),
   }
+}
+
+fn open_questions(db: State, visit: Visit) -> List<OpenQuestion> {
+  asked = visit.messages(db).filter(message => visit.reader.is_asked_by(message))
+  asked.map(message => OpenQuestion {
+    thread_id: visit.thread_id,
+    thread_title: visit.thread.title,
+    message: messages.shown(db, visit, message),
+  })
 }

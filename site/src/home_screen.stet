@@ -1,4 +1,75 @@
-// The first screen.
+// The inbox, which has all that's waiting for someone across their projects.
+import avatar { Avatar }
+import widgets/relative_time { RelativeTime }
+import ../../src/account
+import ../../src/inbox { ListedThread, OpenQuestion }
+import ./phrases
 import ./shell { Shell }
+import ./thread_list { ThreadList }
 
-view HomeScreen() at "/" in Shell { <h1>"Inbox"</h1> }
+const quiet_threads_shown = 8
+
+view HomeScreen() at "/" in Shell {
+  live me = await Server.account.me()
+  live waiting = await Server.inbox.open()
+  live behind = @waiting.threads.filter(thread => thread.backlog.unread > 0)
+  live quiet = @waiting.threads.filter(thread => thread.backlog.unread == 0)
+
+  <title>"Inbox"</title>
+  <div class="dawn">
+    <h1>"Hello, {@me.name}"</h1>
+    <p>{headline(@behind)}</p>
+  </div>
+  if @waiting.threads.is_empty() {
+    <div class="empty">
+      <p>"Your projects' threads will be listed here."</p>
+      <a class="button" href="/projects">"Go to your projects"</a>
+    </div>
+  }
+  if not @waiting.questions.is_empty() {
+    <h2>"Questions for you"</h2>
+    <ul class="threads questions">
+      for question in @waiting.questions key (question.thread_id, question.message.number) {
+        <QuestionRow question={question}/>
+      }
+    </ul>
+  }
+  if not @behind.is_empty() {
+    <h2>"To catch up on"</h2>
+    <ThreadList class="behind" threads={@behind} shows_project={true}/>
+  }
+  if not @quiet.is_empty() {
+    <h2>"Recently read"</h2>
+    <ThreadList
+      class="quiet"
+      threads={@quiet[..min(quiet_threads_shown, @quiet.size)]}
+      shows_project={true}
+    />
+  }
+}
+
+fn headline(behind: [ListedThread]) -> Text {
+  if behind.is_empty() { return "You're caught up on everything." }
+  unread = phrases.messages(behind.sum(thread => thread.backlog.unread))
+  missed = "You missed {unread} in {phrases.counted(behind.size, "thread", "threads")}."
+  to_read = behind.sum(thread => thread.backlog.words_to_read)
+  in_full = behind.sum(thread => thread.backlog.words_in_full)
+  if to_read == in_full { return "{missed} That's {phrases.words(to_read)}." }
+  "{missed} Catch up in {phrases.words(to_read)} instead of {in_full.with_commas()}."
+}
+
+view QuestionRow(question: OpenQuestion) {
+  live message = question.message
+
+  <li class="message asks-me">
+    <Avatar name={@message.author.name}/>
+    <div class="content">
+      <a class="cover" href="/threads/{question.thread_id}">
+        <strong>{@message.author.name}</strong>
+        " in {question.thread_title}"
+        <small class="muted">" · " <RelativeTime at={@message.written_at} is_past={true}/></small>
+      </a>
+      <p class="text">{@message.text}</p>
+    </div>
+  </li>
+}

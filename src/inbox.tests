@@ -1,0 +1,62 @@
+import test_tabs { css }
+import server/scenarios { becomes_true, wait }
+import ./main { play }
+import ./people { invited }
+import ./team { Team, opening }
+import ./projects
+import ./threads
+
+with scenarios, test_tabs
+
+test "the inbox adds up what a client missed, across their own projects only" {
+  play(() => {
+    team = Team("Shall we launch the new site this week?")
+    team.post(team.tom, "Is Friday good?", to: team.kenji_id)
+    team.post(team.tom, "Can you book it?", to: team.maya_id)
+    team.summarize(team.maya, 1, 3, "Launching soon.")
+    for (name, is_kenjis) in [("Packaging", true), ("Another client", false)] {
+      wait(1m)
+      project = team.maya.send(Server.projects.create(opening(name, "-").title))
+      if is_kenjis {
+        team.maya.send(Server.projects.add_member(project, team.kenji_id))
+      }
+
+      _ = team.maya.send(
+        Server.threads.start(project, opening("{name} news", "The boxes are here."))
+      )
+    }
+
+    tab = team.kenji.open_tab("/")
+    expect tab.is_visible("You missed 4 messages in 2 threads. Catch up in 9 words instead of 19.")
+    expect tab.texts(css(".questions .text")) == ["Is Friday good?"]
+    expect tab.texts(css(".behind h3")) == ["Packaging news", "Launch"]
+    expect tab.texts(css(".behind .badge")) == ["1 unread", "1 question for you", "3 unread"]
+    expect tab.texts(css(".to-read")) == ["4 words", "5 words instead of 15"]
+
+    tab.click("Launch")
+    tab.click("I'm caught up")
+    tab.click("Back to your inbox")
+    expect tab.is_visible("You missed 1 message in 1 thread. That's 4 words.")
+    expect tab.texts(css(".quiet h3")) == ["Launch"] and tab.count(css(".questions li")) == 1
+  })
+}
+
+test "staff are told of a stale summary, and clients aren't" {
+  play(() => {
+    team = Team()
+    team.summarize(team.tom, 1, 1, "Hi")
+    (office, client) = (team.tom.open_tab("/"), team.kenji.open_tab("/"))
+    expect office.texts(css(".needs .badge")) == ["1 unread"]
+    team.reword(team.maya, 1, "Good morning")
+    expect becomes_true(5s, () => office.is_visible("1 stale summary"))
+    expect client.texts(css(".needs .badge")) == ["1 unread"]
+  })
+}
+
+test "a newcomer's inbox is empty" {
+  play(() => {
+    tab = invited("Ingrid").0.open_tab("/")
+    expect tab.is_visible("You're caught up on everything.")
+      and tab.is_visible("Go to your projects")
+  })
+}
