@@ -3,15 +3,21 @@
 /* The build works out the page's colors from this one. */
 @palette { color: #4f46b8; gray: warm }
 
+/* Questions and stale summaries are amber, which the palette only has as a color for text. */
+:root { --amber: #f5a524 }
+
 /* The frame */
 .shell > main { max-width: 68rem }
-.brand svg { color: var(--warning) }
-.project-link { display: block; padding-inline-start: 2.25rem; overflow: hidden; text-overflow: ellipsis; white-space: nowrap }
+.brand svg { color: #ffd9a0 }
+.project-link { padding-inline-start: 2.125rem }
+.project-link > span { overflow: hidden; text-overflow: ellipsis; white-space: nowrap }
 .me { flex-wrap: nowrap; justify-content: space-between }
 .me > a { display: flex; gap: .5rem; align-items: center; min-width: 0; color: inherit; text-decoration: none }
 .with-aside { display: grid; gap: 2rem; align-items: start }
 @media (min-width: 64rem) { .with-aside { grid-template-columns: minmax(0, 1fr) 17rem } }
 h1, h2, h3 { overflow-wrap: anywhere }
+.crumb + h1 { margin-block: .25rem 0 }
+:is(.dawn, .overview, .summary, .threads) :is(h1, h2, h3, header, p) { margin-block: 0 }
 
 /* A link that makes its whole card or row clickable */
 :has(> * > .cover) { position: relative }
@@ -45,20 +51,21 @@ h1, h2, h3 { overflow-wrap: anywhere }
 .reading { display: grid; grid-template-columns: minmax(0, 1fr); gap: .75rem; max-width: 48rem }
 .message { display: grid; grid-template-columns: auto minmax(0, 1fr); gap: .75rem; padding: .75rem 1rem .375rem; border: 1px solid transparent; border-radius: var(--radius); scroll-margin-top: 5rem }
 .message:target { background: var(--accent) }
-.message.asks-me { border-color: color-mix(in oklab, var(--warning) 45%, transparent); background: color-mix(in oklab, var(--warning) 7%, var(--card)) }
+.message.asks-me { border-color: color-mix(in oklab, var(--amber) 70%, transparent); background: color-mix(in oklab, var(--amber) 9%, var(--card)) }
 .message .content { display: grid; grid-template-columns: minmax(0, 1fr); gap: .25rem }
 .message header { display: flex; flex-wrap: wrap; gap: .125rem .5rem; align-items: center }
 .message header a { color: inherit }
-.message footer { --gap: .125rem; margin-inline-start: -.5rem; color: var(--muted-foreground) }
+.message footer { --gap: .125rem; margin-inline-start: -.5rem }
+.message.asks-me footer { --gap: .375rem; margin-block: .25rem .375rem; margin-inline-start: 0 }
+:is(.message, .summary) footer .ghost { color: var(--muted-foreground) }
 .text { margin: 0; font-size: 1rem; line-height: 1.55; white-space: pre-wrap; overflow-wrap: anywhere }
-
-.message.unread > :first-child { outline: 2px solid var(--primary); outline-offset: 2px }
+.unread-dot { width: .5rem; height: .5rem; border-radius: 50%; background: var(--primary) }
 
 /* A summary */
 .summary { display: grid; grid-template-columns: minmax(0, 1fr); gap: .375rem; padding: .875rem 1rem .5rem; border: 1px solid color-mix(in oklab, var(--primary) 25%, transparent); border-radius: var(--radius); background: color-mix(in oklab, var(--primary) 6%, var(--card)); scroll-margin-top: 5rem }
 .summary > header { display: flex; flex-wrap: wrap; gap: .125rem .625rem; align-items: center }
 .summary > header strong { display: inline-flex; gap: .375rem; align-items: center; color: var(--primary-text) }
-.summary > footer { --gap: .125rem; margin-inline-start: -.5rem; color: var(--muted-foreground) }
+.summary > footer { --gap: .125rem; margin-inline-start: -.5rem }
 .opener[aria-expanded=true] svg { rotate: 90deg }
 .originals { display: grid; grid-template-columns: minmax(0, 1fr); gap: .25rem; margin-block-end: .5rem; padding: .25rem; border: 1px solid var(--border); border-radius: var(--radius); background: var(--background) }
 
@@ -66,9 +73,9 @@ h1, h2, h3 { overflow-wrap: anywhere }
 .overview { display: grid; gap: .5rem; margin-block: .25rem .75rem }
 .overview h2 { display: flex; gap: .5rem; align-items: center; font-size: 1.25rem }
 .overview.done svg { color: var(--success) }
-.saving { display: flex; align-items: center; justify-content: space-between; height: 1.5rem; overflow: hidden; border-radius: .375rem; background: repeating-linear-gradient(120deg, var(--muted) 0 6px, transparent 6px 9px); white-space: nowrap }
-.saving > span { align-self: stretch; border-radius: .375rem; background: linear-gradient(90deg, var(--primary), #e8935a) }
-.saving > small { padding-inline: .625rem; font-weight: 600 }
+.saving { display: flex; gap: .75rem; align-items: center; white-space: nowrap }
+.saving .track { flex: 1; height: .75rem; border-radius: 1rem; background: var(--border) }
+.saving .kept { height: 100%; border-radius: inherit; background: linear-gradient(90deg, var(--primary), var(--amber)) }
 .finish { display: flex; justify-content: center; padding-block: 1.25rem; border-block-start: 1px solid var(--border) }
 
 /* Writing */
@@ -80,7 +87,7 @@ dialog.roomy { width: 40rem }
 
 /* Summarizing */
 .message.selected { border-color: color-mix(in oklab, var(--primary) 35%, transparent); background: color-mix(in oklab, var(--primary) 7%, var(--card)) }
-.message.changed { border-color: var(--warning) }
+.message.changed { border-color: var(--amber) }
 .selection-bar { position: sticky; bottom: 1rem; padding: .625rem 1rem; box-shadow: 0 6px 24px #0003 }
 .desk { display: grid; gap: 1.5rem; align-items: start }
 .notepad textarea { min-height: 10rem }
@@ -90,6 +97,7 @@ dialog.roomy { width: 40rem }
 }
 
 /* Coverage */
+.to-do > li { align-items: center }
 .reading > h2 { margin-block-start: 1rem }
 .summary.stale { border-style: dashed; border-color: var(--warning); background: none }
 .summary.stale > .text, .summary.stale > header strong { color: var(--muted-foreground) }
@@ -98,7 +106,7 @@ dialog.roomy { width: 40rem }
 .bar { position: absolute; inset-block: 0; min-width: 3px; overflow: hidden; border-radius: .375rem; font-size: .75rem; font-weight: 600; line-height: 1.5rem; text-align: center; white-space: nowrap }
 .swatch { display: inline-block; width: .75rem; height: .75rem; margin-inline-end: .375rem; border-radius: .1875rem; vertical-align: -.0625rem }
 :is(.bar, .swatch).current { border: 1px solid var(--card); background: var(--primary); color: var(--primary-foreground) }
-:is(.bar, .swatch).stale { border: 1px dashed var(--warning); background: color-mix(in oklab, var(--warning) 15%, var(--card)) }
+:is(.bar, .swatch).stale { border: 1px dashed var(--warning); background: color-mix(in oklab, var(--amber) 22%, var(--card)) }
 :is(.bar, .swatch).draft { border: 1px dashed var(--muted-foreground) }
 .axis { display: flex; justify-content: space-between; border-block-start: 1px solid var(--border); color: var(--muted-foreground) }
 .coverage-map figcaption { justify-content: center; text-transform: capitalize }

@@ -68,6 +68,7 @@ fn set_up_users(name: Str) -> Customer {
   user_id = user.send(Server.account.me()).id
   admin.send(Server.messages.post(thread, none, saying("Is {name} there?", to: user_id)))
   user.send(Server.messages.mark_answered(thread, 2))
+  user.send(Server.messages.post(thread, 2, saying("Yes, {name} is here")))
   Customer {
     people: [user],
     staff: [copy admin, copy clerk],  // They may see every user's data.

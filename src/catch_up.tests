@@ -126,7 +126,7 @@ test "a client reads a summary, opens it, answers a question and is caught up" w
     expect tab.texts(css(".overview p"))
       == ["Read 10 words instead of 24. 1 question for you, in full."]
     expect tab.is_visible("58% shorter")
-      and tab.attribute(css(".saving span"), "style")?.contains("42%") == true
+      and tab.attribute(css(".saving .kept"), "style")?.contains("42%") == true
     expect tab.texts(css(".text"))
       == ["Launch after testing.", "Is Friday good?", "I'll book the hosting."]
 

@@ -42,9 +42,9 @@ view Overview(backlog: Backlog) {
     </p>
     if @is_shorter {
       percent = (100 * backlog.words_to_read).ceil_div(backlog.words_in_full)
-      <div class="saving" aria-hidden="true">
-        <span style.width="{percent}%"></span>
-        <small>"{100 - percent}% shorter"</small>
+      <div class="saving">
+        <div class="track"><div class="kept" style.width="{percent}%"></div></div>
+        <strong>"{100 - percent}% shorter"</strong>
       </div>
     }
   </div>

@@ -75,6 +75,9 @@ view Buttons(thread_id: Text, message: ShownMessage, on.begin: Activity, childre
 
 view Byline(thread_id: Str, message: ShownMessage, is_just_in: Bool) {
   <header>
+    if message.is_unread {
+      <span class="unread-dot" role="img" aria-label="Unread" title="Unread"></span>
+    }
     <strong>{message.author.name}</strong>
     if not message.is_from_staff { <span class="badge">"Client"</span> }
     <small class="muted">

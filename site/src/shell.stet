@@ -31,7 +31,7 @@ pub view Shell(children: view()) in Layout {
             href="/projects/{project.id}"
             aria-current={if @path.last() == project.id { "page" }}
           >
-            {project.name}
+            <span>{project.name}</span>
           </a>
         }
         if @me.is_staff {
