@@ -59,6 +59,8 @@ h1, h2, h3 { overflow-wrap: anywhere }
 .message.asks-me footer { --gap: .375rem; margin-block: .25rem .375rem; margin-inline-start: 0 }
 :is(.message, .summary) footer .ghost { color: var(--muted-foreground) }
 .text { margin: 0; font-size: 1rem; line-height: 1.55; white-space: pre-wrap; overflow-wrap: anywhere }
+.changes { padding: .375rem .75rem; border: 0; border-inline-start: 3px solid var(--amber); font-size: .875rem }
+.changes summary { padding: 0; color: var(--warning); font-weight: 600 }
 .unread-dot { width: .5rem; height: .5rem; border-radius: 50%; background: var(--primary) }
 
 /* A summary */

@@ -5,7 +5,7 @@ import server/backend { User }
 import server/private_rows { Private }
 import ./plan { Reader }
 import ./roles { Role }
-import ./rows { Body, Message, Project, Summary, SummaryDraft, Thread }
+import ./rows { Body, Message, Project, Summary, SummaryDraft, Thread, Version }
 import ./state { State }
 
 pub fn is_staff(user: User) -> Bool { user.role >= Role.staff.rank() }
@@ -86,6 +86,16 @@ pub fn Visit.messages(self, db: State) -> List<Message> {
 // The messages from `first` through `last`.
 pub fn Visit.stretch(self, db: State, first: Int, last: Int) -> List<Message> {
   db.messages.all().from((@thread_id, first)).through((@thread_id, last)).values()
+}
+
+// What a message said at an earlier version of the thread, if it was there and has changed since.
+pub fn Visit.text_at(self, db: State, message: Message, version: Version) -> Body? {
+  if message.version <= version { return none }
+  (thread_id, number) = (@thread_id, message.number)
+  earlier =
+    db.earlier_texts.all().from((thread_id, number, 0)).through((thread_id, number, version))
+  text = @read(try earlier.reversed().limit(1).values().first())
+  if text == @read(message.text) { none } else { text }
 }
 
 pub fn Visit.is_asked(self, db: State, number: Int) -> Bool {

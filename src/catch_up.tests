@@ -189,3 +189,23 @@ test "a reader undoes being caught up, back to where they were" with test_tabs {
     expect tab.texts(css(".unread .text")) == ["News"]
   })
 }
+
+test "a reader can compare an edited message with the wording that they read" with test_tabs {
+  play(() => {
+    team = Team("We launch on Thursday.")
+    team.reword(team.maya, 1, "We launch on Friday.")
+    team.catch_up(team.kenji)
+    team.reword(team.maya, 1, "We launch on Sunday.")
+    team.reword(team.maya, 1, "We launch on Monday.")
+
+    tab = team.kenji.open_tab("/threads/{team.thread}")
+    expect tab.texts(css(".text")) == ["We launch on Monday."]
+    tab.click("What changed")
+    expect tab.has_text(css("del"), "Friday") and tab.has_text(css("ins"), "Monday")
+
+    // Tom never read it, and Maya wrote it.
+    for other in [copy team.tom, copy team.maya] {
+      expect other.send(Server.messages.stretch(team.thread, 1, 1))[0].text_before is none
+    }
+  })
+}

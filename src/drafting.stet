@@ -31,7 +31,10 @@ export query open(user: User, db: State, thread_id: Text, draft_id: Text) -> Ope
     id: draft_id,
     first: draft.basis.first,
     last: draft.basis.last,
-    messages: covered.map(message => messages.shown(db, visit, message)),
+    messages: covered.map(message => ShownMessage {
+      ..messages.shown(db, visit, message),
+      text_before: visit.text_at(db, message, draft.basis.as_of),
+    }),
     edited: draft.basis.edited_among(covered),
     newest: covered.map(message => message.version).max() else draft.basis.as_of,
     starting_text: replaced.map(summary => visit.read(summary.text)),

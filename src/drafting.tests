@@ -184,6 +184,9 @@ test "an edit stops a writer, and reloading keeps their text but doesn't clear t
     tab.reload()
     expect tab.value("Summary") == "Friday morning" and tab.is_disabled("Publish")
     expect tab.has_text(css(".notepad"), "#2 has been edited since it was begun.")
+    tab.click("What changed")
+    expect tab.has_text(css(".changed del"), "Friday")
+      and tab.has_text(css(".changed ins"), "Monday")
 
     tab.type("Summary", "Monday morning")
     tab.click("I've read the edits")

@@ -19,6 +19,7 @@ pub data ShownMessage {
   written_at: Moment,
   edited_at: Moment?,
   text: Body,
+  text_before: Body?,  // what the person last saw of it, if it has been edited since
   words: Int,
   version: Size,
   reply_to: Int?,
@@ -35,6 +36,8 @@ pub data MessagePage { messages: List<ShownMessage>, earlier: Int?, later: Int? 
 const page_size = 100
 
 pub fn shown(db: State, visit: Visit, message: Message) -> ShownMessage {
+  is_unread = visit.reader.has_missed(message)
+  last_seen = if is_unread { visit.reader.place.caught_up_to } else { message.version }
   ShownMessage {
     number: message.number,
     author: account.person(db, message.author_id),
@@ -42,6 +45,7 @@ pub fn shown(db: State, visit: Visit, message: Message) -> ShownMessage {
     written_at: message.written_at,
     edited_at: message.edited_at,
     text: visit.read(message.text),
+    text_before: visit.text_at(db, message, last_seen),
     words: message.words,
     version: message.version,
     reply_to: message.reply_to,
@@ -49,7 +53,7 @@ pub fn shown(db: State, visit: Visit, message: Message) -> ShownMessage {
     is_for_me: message.asked_id == visit.reader.id,
     is_answered: message.asked_id is some(id)
       and db.place_of(visit.thread_id, id).answered.has(message.number),
-    is_unread: visit.reader.has_missed(message),
+    is_unread,
     may_edit: visit.may_edit(message),
   }
 }
@@ -148,6 +152,7 @@ export mutation reword(
   if wording == saved { return wording }
   if wording.asked_id != saved.asked_id { check_asked(db, visit, wording.asked_id) }
 
+  db.earlier_texts.put((thread_id, number, message.version), message.text)
   var thread = copy visit.thread
   thread.version += 1
   thread.active_at = tx.now

@@ -22,6 +22,13 @@ pub fn only_authors_change_messages(before: State, after: State, user_id: Str) -
   })
 }
 
+pub fn earlier_texts_are_true(before: State, after: State) -> Bool {
+  after.earlier_texts.all_changes(before.earlier_texts, ((thread_id, number, version), _, text) => {
+    message = before.messages.get((thread_id, number)) else return false
+    message.version == version and text == message.text
+  })
+}
+
 pub fn questions_are_for_other_members(before: State, after: State) -> Bool {
   after.messages.all_changes(before.messages, ((thread_id, _), old_message, new_message) => {
     message = new_message else return true

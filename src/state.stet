@@ -1,10 +1,11 @@
 // What the server saves, and the rules that it follows. Rows are held in memory, and each change is
 // synced to a log on disk before the reply is sent.
 import server/members
+import server/private_rows { Private }
 import server/saved_state
 import server/store
 import ./roles { Role }
-import ./rows { Message, Place, Project, Summary, SummaryDraft, Thread, UserName, Version }
+import ./rows { Body, Message, Place, Project, Summary, SummaryDraft, Thread, UserName, Version }
 import ./rules
 
 pub data ProjectIndexes { member: store.Index<Text> }
@@ -26,7 +27,10 @@ pub type State {
   pub names: store.Table<Text, UserName> = store.Table(),
   pub projects: store.Table<Text, Project, store.InMemory, ProjectIndexes> = store.Table(),
   pub threads: store.Table<Text, Thread, store.InMemory, ThreadIndexes> = store.Table(),
-  pub messages: store.Table<(Text, Int), Message> = store.Table(),      // by thread and number
+  pub messages: store.Table<(Text, Int), Message> = store.Table(),  // by thread and number
+
+  // What each message said before an edit, by thread, number and the version that it had then.
+  pub earlier_texts: store.Table<(Text, Int, Int), Private<Body>> = store.Table(),
   pub drafts: store.Table<(Text, Text), SummaryDraft> = store.Table(),  // by thread and id
   pub summaries: store.Table<(Text, Text), Summary> = store.Table(),    // by thread and id
   pub places: store.Table<(Text, Text), Place> = store.Table(),         // by thread and reader
@@ -70,7 +74,17 @@ pub State is saved_state.Stored {
   // nothing is saved.
   fn rules(before: State, after: State, edit tx: saved_state.Tx) {
     // A new table won't compile until it's listed here.
-    State { names, projects, threads: _, messages: _, drafts, summaries, places } = after
+    State {
+      names,
+      projects,
+      threads: _,
+      messages: _,
+      earlier_texts: _,
+      drafts,
+      summaries,
+      places,
+    } = after
+
     is_staff = tx.role >= Role.staff.rank()
 
     only_own_name = names.all_changes(before.names, (member_id, _, _) => member_id == tx.user_id)
@@ -91,6 +105,12 @@ pub State is saved_state.Stored {
       rules.only_authors_change_messages(before, after, tx.user_id),
     )
     proved require kept_authors
+
+    kept_history = tx.keeps_rule(
+      "an earlier text is what the message really said",
+      rules.earlier_texts_are_true(before, after),
+    )
+    proved require kept_history
 
     kept_questions = tx.keeps_rule(
       "a question is for another member",

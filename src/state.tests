@@ -1,6 +1,5 @@
 // These tests break each rule in `State.rules` on purpose. The mutations never do, so nothing else
 // would notice if a rule were weakened or removed.
-import server/private_rows { Private }
 import ./rows { Basis }
 
 // Maya and Tom are staff in Kenji's project, and Sam is staff who isn't in it. Its thread has one
@@ -26,7 +25,7 @@ fn summary_by(author_id: Str, as_of: Version = 1) -> Summary {
     author_id,
     basis: Basis { first: 1, last: 1, as_of },
     published_at: Moment.epoch(),
-    text: Private<rows.Body>("p", "Hi"),
+    text: Private<Body>("p", "Hi"),
     words: 1,
   }
 }
@@ -41,7 +40,7 @@ fn write(edit db: State, number: Size, author_id: Str, asked_id: Text? = none) {
     written_at: Moment.epoch(),
     reply_to: none,
     asked_id,
-    text: Private<rows.Body>("p", "Hello"),
+    text: Private<Body>("p", "Hello"),
     words: 1,
     version: db.version_of("t"),
   })
@@ -140,4 +139,12 @@ test "a reader moves only their own place, and not past the thread" {
   expect broken_by("tom", db => db.places.put(("t", "maya"), read_all)).contains("someone else")
   expect broken_by("sam", db => db.places.put(("t", "sam"), read_all)).contains("members")
   expect broken_by("tom", db => db.places.put(("t", "tom"), ahead)).contains("ahead of its thread")
+}
+
+test "an earlier text is what the message really said" {
+  (real, made_up) = (Private<Body>("p", "Hello"), Private<Body>("p", "Goodbye"))
+  expect broken_by("kenji", db => db.earlier_texts.put(("t", 1, 1), real)) == ""
+  expect broken_by("kenji", db => db.earlier_texts.put(("t", 1, 1), made_up))
+    .contains("really said")
+  expect broken_by("kenji", db => db.earlier_texts.put(("t", 1, 0), real)).contains("really said")
 }

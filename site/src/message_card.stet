@@ -2,6 +2,8 @@
 import avatar { Avatar }
 import icons { Icon }
 import locale
+import extra/diff_view
+import extra/prose_diff
 import ../../src/messages { ShownMessage }
 import ../../src/threads { ThreadDetails }
 import ./composer { EditForm, ReplyForm }
@@ -27,7 +29,7 @@ pub view MessageCard(
     <Avatar name={message.author.name}/>
     <div class="content">
       <Byline thread_id={thread.id} message={message} is_just_in={is_just_in}/>
-      if @activity is not :editing { <p class="text">{message.text}</p> }
+      if @activity is not :editing { <MessageText message={message}/> }
       match @activity {
         :reading => <Buttons thread_id={thread.id} message={message} on.begin={@activity = value}>
           children()
@@ -37,6 +39,20 @@ pub view MessageCard(
       }
     </div>
   </article>
+}
+
+// Someone who saw an earlier wording gets the message as it is now, and can then compare the two.
+view MessageText(message: ShownMessage) {
+  <p class="text">{message.text}</p>
+  if message.text_before is some(before) {
+    <details class="changes">
+      <summary>"What changed"</summary>
+      <diff_view.Prose
+        before={prose_diff.from_text(before)}
+        after={prose_diff.from_text(message.text)}
+      />
+    </details>
+  }
 }
 
 fn awaits_my_answer(message: ShownMessage) -> Bool { message.is_for_me and not message.is_answered }
