@@ -137,3 +137,10 @@ pub fn Visit.own_draft(self, db: State, id: Str) -> SummaryDraft {
 
   fail calls.not_found("That draft has been published or discarded, or isn't yours.")
 }
+
+// Only staff may see how far the others have read.
+pub fn Visit.all_readers(self, db: State) -> List<Reader> {
+  if not @is_staff { return [@reader] }
+  member_ids = db.projects.get(@thread.project_id)?.member_ids else []
+  member_ids.map(id => Reader { id, place: db.place_of(@thread_id, id) })
+}

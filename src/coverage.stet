@@ -3,6 +3,8 @@ import server/backend { Now, User }
 import ./access
 import ./account
 import ./account { Person }
+import ./catch_up { Backlog }
+import ./plan
 import ./rows { Basis, Message }
 import ./state { State }
 import ./summaries
@@ -21,7 +23,14 @@ pub data ListedDraft {
 // A run of messages that no current summary covers.
 pub data Gap { key first: Size, last: Size, words: Int }
 
-pub data Coverage { summaries: List<ShownSummary>, drafts: List<ListedDraft>, gaps: List<Gap> }
+pub data MemberBacklog { member: Person, backlog: Backlog }
+
+pub data Coverage {
+  summaries: List<ShownSummary>,
+  drafts: List<ListedDraft>,
+  gaps: List<Gap>,
+  readers: List<MemberBacklog>,
+}
 
 // After this long, a colleague's draft shouldn't put anyone off summarizing the same messages.
 const draft_patience = 24h
@@ -44,6 +53,10 @@ export query of_thread(user: User, now: Now, db: State, thread_id: Text) -> Cove
     summaries: shown.sorted_by(summary => (summary.first, summary.last)),
     drafts: drafts.filter(draft => draft.is_mine or now - draft.begun_at < draft_patience),
     gaps: gaps(messages, published.map(it => it.basis).filter(it => it.is_current(messages))),
+    readers: visit.all_readers(db).map(reader => MemberBacklog {
+      member: account.person(db, reader.id),
+      backlog: Backlog(reader, messages, plan.shortest(reader, messages, published)),
+    }),
   }
 }
 

@@ -86,3 +86,15 @@ test "a client has no Summaries tab, and is told why if they try its address" {
     expect tab.is_visible("Only the agency's staff work on summaries.")
   })
 }
+
+test "staff see how much each member has to read, with the most first" {
+  play(() => {
+    team = long_thread()
+    team.catch_up(team.maya)
+    team.post(team.maya, "Is that all right?", to: team.kenji_id)
+    team.summarize(team.maya, 1, 9, "All is well")
+    tab = team.tom.open_tab("/threads/{team.thread}/summaries")
+    expect tab.texts(css("tbody td, tbody th")).chunks(5).map(cells => cells.join(" "))
+      == ["Kenji 11 1 34 10", "Tom 2 0 7 7", "Maya 0 0 0 0"]
+  })
+}

@@ -9,6 +9,7 @@ import ../../src/summaries { ShownSummary }
 import ../../src/threads { ThreadDetails }
 import ./coverage_map { CoverageMap }
 import ./phrases
+import ./readers_table { ReadersTable }
 import ./selecting { begin_summary }
 import ./summary_card { SummaryCard }
 import ./thread_layout { ThreadLayout }
@@ -28,6 +29,8 @@ view SummariesScreen(id: Text) at "/threads/{id}/summaries" in ThreadLayout {
         for gap in @found.gaps { <GapRow thread={@thread} gap={gap}/> }
       </ul>
     }
+    <h2>"Who has what to read"</h2>
+    <ReadersTable readers={@found.readers}/>
     <h2>"Published"</h2>
     if @found.summaries.is_empty() {
       <p class="empty">"There are no summaries yet. To choose any stretch, go to All messages."</p>

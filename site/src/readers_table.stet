@@ -1,0 +1,44 @@
+// How much each member has to read in a thread, so that staff can tell when a summary would help.
+import fields
+import extra/data_table
+import ../../src/coverage { MemberBacklog }
+
+data ReaderRow {
+  id: Text,
+  name: Text,
+  unread: Int,
+  questions: Int,
+  words_in_full: Int,
+  words_to_read: Int,
+}
+
+ReaderRow is fields.Fields
+
+pub view ReadersTable(readers: [MemberBacklog]) {
+  live rows = readers.map(reader => ReaderRow {
+    id: reader.member.id,
+    name: reader.member.name,
+    unread: reader.backlog.unread,
+    questions: reader.backlog.questions,
+    words_in_full: reader.backlog.words_in_full,
+    words_to_read: reader.backlog.words_to_read,
+  })
+
+  live columns = [
+    data_table.column("name", "Member"),
+    data_table.column("unread", "Unread"),
+    data_table.column("questions", "To answer"),
+    data_table.column("words_in_full", "Words in full"),
+    data_table.column("words_to_read", "With summaries"),
+  ]
+
+  live table = data_table.table(
+    @rows,
+    row => row.id,
+    @columns,
+    default_sort: "-words_to_read",
+    is_paged: false,
+  )
+
+  <data_table.Table table={@table} label="What each member has to read"/>
+}
