@@ -32,6 +32,7 @@ h1, h2, h3 { overflow-wrap: anywhere }
 .members ul { display: grid; gap: .5rem; margin: 0; padding: 0; list-style: none }
 .members li { display: flex; gap: .5rem; align-items: center }
 .members .name { flex: 1; overflow-wrap: anywhere }
+.who { flex-wrap: nowrap }
 .offered { --gap: 0 }
 
 /* Lists of threads */
@@ -114,6 +115,7 @@ dialog.roomy { width: 40rem }
 .coverage-map figcaption { justify-content: center; text-transform: capitalize }
 
 /* Signing in */
+.welcome { width: 100%; max-width: 24rem; margin: 6vh auto 0; padding-block-end: 3.5rem }
 .sign-in { width: 100%; max-width: 24rem; margin-inline: auto }
 .signed-out { visibility: hidden }
 .sign-in-again { width: 26rem; border: 0; background: none; box-shadow: none }

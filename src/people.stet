@@ -4,6 +4,7 @@
 //
 // Nothing here sets a password or an address, since whoever can do that can sign in as anyone, and
 // read what's private to them. People choose their own passwords, by a link that's mailed to them.
+import fields
 import server/backend { After, Staff, Tx }
 import server/members
 import server/password_reset
@@ -27,15 +28,18 @@ pub fn add_first_admin() {
   )
 }
 
+pub type Status = active | invited | disabled
+
 pub data Account {
   key id: Text,
   name: Text,
   email: Text,
   role: Role,
-  is_invited: Bool,
-  is_disabled: Bool,
+  status: Status,
   may_change: Bool,
 }
+
+pub Account is fields.Fields
 
 export query list(staff: Staff) -> List<Account> {
   database.members().list().items.map(member => Account {
@@ -43,8 +47,7 @@ export query list(staff: Staff) -> List<Account> {
     name: account.name_of(database.state(), member.id),
     email: member.name,
     role: roles.with_rank(member.role),
-    is_invited: member.invited,
-    is_disabled: member.disabled,
+    status: if member.disabled { :disabled } else if member.invited { :invited } else { :active },
     may_change: member.role < staff.role
       or (member.role == staff.role and staff.role >= Role.admin.rank() and member.id != staff.id),
   })

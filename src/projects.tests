@@ -61,7 +61,7 @@ test "nobody is a member twice, or after their invitation is withdrawn" {
     admin = signed_in("admin")
     project = admin.send(Server.projects.create("Website"))
     admin.send(Server.people.invite("Ingrid", "ingrid@example.com", :client))
-    ingrid = admin.send(Server.people.list()).first_where(it => it.is_invited) else never
+    ingrid = admin.send(Server.people.list()).first_where(it => it.status is :invited) else never
     for _ in 0..2 { admin.send(Server.projects.add_member(project, ingrid.id)) }
     expect admin.send(Server.projects.one(project)).members.size == 2
 

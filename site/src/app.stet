@@ -1,5 +1,4 @@
-// The page. Each screen is a view with an address. To add one, write it in a file of its own and
-// import that file here.
+// The page. Each screen is a view with an address, in one of the files that are imported here.
 import calls { CallError }
 import site
 import ./layout { Lobby }
@@ -15,7 +14,6 @@ import ./reset_screens
 import ./sign_in { SignInForm }
 import ./summaries_screen
 
-// The page's settings, which an ordinary app leaves as they are.
 const config = site.Config {}
 
 // This takes a screen's place if there's no such address, or if a query that the screen awaits is
@@ -23,9 +21,15 @@ const config = site.Config {}
 view ErrorPage(error: CallError) at else in Lobby {
   // If a session has just ended, the layout is already offering a sign-in.
   if error.kind is :signed_out and not Server.session_ended {
+    <div class="dawn welcome">
+      <h1>"Catch Up"</h1>
+      <p>"Everything you missed in your projects overnight, in the fewest words."</p>
+    </div>
     <SignInForm/>
   } else {
-    <h1>{error.message}</h1>
-    <a href="/">"Go to your inbox"</a>
+    <div class="empty">
+      <h1>{error.message}</h1>
+      <a class="button" href="/">"Go to your inbox"</a>
+    </div>
   }
 }

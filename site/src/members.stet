@@ -47,7 +47,7 @@ view MemberPicker(project: ProjectDetails) {
   var typed = ""
   live everyone = Server.people.list()
   live offered = (@everyone else []).filter(account => {
-    not account.is_disabled
+    account.status is not :disabled
       and not project.members.any(member => member.id == account.id)
       and text_search.contains("{account.name} {account.email}", @typed)
   })
