@@ -209,3 +209,15 @@ test "a reader can compare an edited message with the wording that they read" wi
     }
   })
 }
+
+test "a question can have a reply open both in the catch-up and under its summary" with test_tabs {
+  play(() => {
+    team = busy_team()
+    team.summarize(team.maya, 1, 6, filler(5))
+    tab = team.kenji.open_tab("/threads/{team.thread}")
+    tab.click("Answer #4")
+    tab.click("What the summary of #1–6 replaces")
+    tab.click("Answer #4")
+    expect tab.count(css("textarea")) == 2
+  })
+}

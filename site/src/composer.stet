@@ -32,7 +32,8 @@ pub view Composer(thread: ThreadDetails, on.sent) {
   </form>
 }
 
-pub view ReplyForm(thread: ThreadDetails, message: ShownMessage, on.close) {
+// A message may be on the screen more than once, so `place` tells its forms' drafts apart.
+pub view ReplyForm(thread: ThreadDetails, message: ShownMessage, place: Str, on.close) {
   var draft = Draft<Wording>.blank()
 
   <form
@@ -59,7 +60,7 @@ pub view ReplyForm(thread: ThreadDetails, message: ShownMessage, on.close) {
       </button>
       <button class="primary">"Send reply"</button>
     </WordingFields>
-    <drafts.Autosave name="reply to {message.number}"/>
+    <drafts.Autosave name="reply to {message.number} in {place}"/>
   </form>
 }
 

@@ -10,10 +10,11 @@ import ./composer { EditForm, ReplyForm }
 
 type Activity = reading | replying | editing
 
-// `children` are any further buttons.
+// `place` is the id of the summary that it's drawn inside, if any. `children` are any further buttons.
 pub view MessageCard(
   thread: ThreadDetails,
   message: ShownMessage,
+  place: Str = "the thread",
   is_just_in: Bool = false,
   children: view(),
   ...article,
@@ -34,7 +35,7 @@ pub view MessageCard(
         :reading => <Buttons thread_id={thread.id} message={message} on.begin={@activity = value}>
           children()
         </Buttons>
-        :replying => <ReplyForm thread={thread} message={message} on.close={@activity = :reading}/>
+        :replying => <ReplyForm thread={thread} message={message} place={place} on.close={@activity = :reading}/>
         :editing => <EditForm thread={thread} message={message} on.close={@activity = :reading}/>
       }
     </div>

@@ -40,17 +40,17 @@ pub view SummaryCard(thread: ThreadDetails, summary: ShownSummary, children: vie
       children()
     </footer>
     if @is_open {
-      <Originals thread={thread} first={summary.first} last={summary.last}/>
+      <Originals thread={thread} summary={summary}/>
     }
   </article>
 }
 
-view Originals(thread: ThreadDetails, first: Size, last: Size) {
-  live originals = Server.messages.stretch(thread.id, first, last)
+view Originals(thread: ThreadDetails, summary: ShownSummary) {
+  live originals = Server.messages.stretch(thread.id, summary.first, summary.last)
 
   <div class="originals">
     if @originals is some(loaded) {
-      for message in loaded { <MessageCard thread={thread} message={message}/> }
+      for message in loaded { <MessageCard thread={thread} message={message} place={summary.id}/> }
     } else if @originals.failure is some(failure) {
       <p class="alert danger">{failure.message}</p>
     } else {
