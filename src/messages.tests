@@ -171,3 +171,13 @@ test "an author edits their question, even after the person asked has left" with
     expect tab.texts(css(".message .question")) == ["Question for Kenji"]
   })
 }
+
+test "a web address is a link, and markup is only text" with test_tabs {
+  play(() => {
+    text = "<b>See</b> https://staging.example/shop, not javascript:alert(1)"
+    team = Team(text)
+    tab = team.kenji.open_tab("/threads/{team.thread}")
+    expect tab.texts(css(".text")) == [text]
+    expect tab.attribute(css(".text a"), "href") == "https://staging.example/shop"
+  })
+}

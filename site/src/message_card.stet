@@ -7,10 +7,12 @@ import extra/prose_diff
 import ../../src/messages { ShownMessage }
 import ../../src/threads { ThreadDetails }
 import ./composer { EditForm, ReplyForm }
+import ./linked_text { LinkedText }
 
 type Activity = reading | replying | editing
 
-// `place` is the id of the summary that it's drawn inside, if any. `children` are any further buttons.
+// `place` is the id of the summary that it's drawn inside, if any. `children` are any further
+// buttons.
 pub view MessageCard(
   thread: ThreadDetails,
   message: ShownMessage,
@@ -35,7 +37,12 @@ pub view MessageCard(
         :reading => <Buttons thread_id={thread.id} message={message} on.begin={@activity = value}>
           children()
         </Buttons>
-        :replying => <ReplyForm thread={thread} message={message} place={place} on.close={@activity = :reading}/>
+        :replying => <ReplyForm
+          thread={thread}
+          message={message}
+          place={place}
+          on.close={@activity = :reading}
+        />
         :editing => <EditForm thread={thread} message={message} on.close={@activity = :reading}/>
       }
     </div>
@@ -44,7 +51,7 @@ pub view MessageCard(
 
 // Someone who saw an earlier wording gets the message as it is now, and can then compare the two.
 view MessageText(message: ShownMessage) {
-  <p class="text">{message.text}</p>
+  <LinkedText text={message.text}/>
   if message.text_before is some(before) {
     <details class="changes">
       <summary>"What changed"</summary>

@@ -4,6 +4,7 @@ import locale
 import ../../src/messages
 import ../../src/summaries { ShownSummary }
 import ../../src/threads { ThreadDetails }
+import ./linked_text { LinkedText }
 import ./message_card { MessageCard }
 import ./phrases
 
@@ -26,7 +27,7 @@ pub view SummaryCard(thread: ThreadDetails, summary: ShownSummary, children: vie
         <small>"{phrases.were_edited(summary.edited)}, so readers aren't shown this."</small>
       </p>
     }
-    <p class="text">{summary.text}</p>
+    <LinkedText text={summary.text}/>
     <footer class="row">
       <button
         class="ghost small opener"
@@ -50,7 +51,9 @@ view Originals(thread: ThreadDetails, summary: ShownSummary) {
 
   <div class="originals">
     if @originals is some(loaded) {
-      for message in loaded { <MessageCard thread={thread} message={message} place={summary.id}/> }
+      for message in loaded {
+        <MessageCard thread={thread} message={message} place={summary.id}/>
+      }
     } else if @originals.failure is some(failure) {
       <p class="alert danger">{failure.message}</p>
     } else {
