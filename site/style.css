@@ -44,11 +44,12 @@ h1, h2, h3 { overflow-wrap: anywhere }
 .threads.quiet h3 { font-weight: 500 }
 
 /* The inbox */
-.dawn { display: grid; gap: .375rem; padding: 1.75rem 1.5rem; border-radius: calc(var(--radius) * 1.5); background: radial-gradient(circle at 92% 135%, #ffd9a0 0 4.5rem, #f59e5b99 4.6rem, transparent 20rem), linear-gradient(105deg, #2c2775, #4f46b8 60%, #8a4f9e); color: #fff }
+.dawn { display: grid; gap: .375rem; padding: 1.75rem 1.5rem; border-radius: calc(var(--radius) * 1.5); background: radial-gradient(circle at right 4rem bottom -2.25rem, #ffd9a0 0 3.75rem, #f59e5b99 3.8rem, transparent min(20rem, 40vw)), linear-gradient(105deg, #2c2775, #4f46b8 60%, #8a4f9e); color: #fff }
 .dawn p { max-width: 40rem; font-size: 1.0625rem }
 
 /* A thread */
 .crumb { display: inline-flex; align-items: center; color: var(--muted-foreground); font-size: .875rem; text-decoration: none }
+[role=tablist] { max-width: 48rem }
 .reading { display: grid; grid-template-columns: minmax(0, 1fr); gap: .75rem; max-width: 48rem }
 .message { display: grid; grid-template-columns: auto minmax(0, 1fr); gap: .75rem; padding: .75rem 1rem .375rem; border: 1px solid transparent; border-radius: var(--radius); scroll-margin-top: 5rem }
 .message:target { background: var(--accent) }
@@ -62,6 +63,7 @@ h1, h2, h3 { overflow-wrap: anywhere }
 .text { margin: 0; font-size: 1rem; line-height: 1.55; white-space: pre-wrap; overflow-wrap: anywhere }
 .changes { padding: .375rem .75rem; border: 0; border-inline-start: 3px solid var(--amber); font-size: .875rem }
 .changes summary { padding: 0; color: var(--warning); font-weight: 600 }
+.unread-hint { margin: 0; font-size: .875rem; text-align: center }
 .unread-dot { width: .5rem; height: .5rem; border-radius: 50%; background: var(--primary) }
 
 /* A summary */
@@ -87,14 +89,17 @@ h1, h2, h3 { overflow-wrap: anywhere }
 .composer select { width: auto; max-width: 100% }
 .message .composer { margin-block: .375rem .625rem }
 dialog.roomy { width: 40rem }
+dialog .composer { gap: 1rem }
+dialog .composer textarea { min-height: 8rem }
 
 /* Summarizing */
 .message.selected { border-color: color-mix(in oklab, var(--primary) 35%, transparent); background: color-mix(in oklab, var(--primary) 7%, var(--card)) }
 .message.changed { border-color: var(--amber) }
-.selection-bar { position: sticky; bottom: 1rem; padding: .625rem 1rem; box-shadow: 0 6px 24px #0003 }
+.selection-bar { position: sticky; bottom: 4.5rem; padding: .625rem 1rem; box-shadow: 0 6px 24px #0003 }
 .desk { display: grid; gap: 1.5rem; align-items: start }
 .notepad textarea { min-height: 10rem }
 @media (min-width: 64rem) {
+  .selection-bar { bottom: 1rem }
   .desk { grid-template-columns: minmax(0, 1fr) 24rem }
   .notepad { position: sticky; top: 1rem; max-height: calc(100dvh - 2rem); overflow: auto }
 }
@@ -115,7 +120,7 @@ dialog.roomy { width: 40rem }
 .coverage-map figcaption { justify-content: center; text-transform: capitalize }
 
 /* Signing in */
-.welcome { width: 100%; max-width: 24rem; margin: 6vh auto 0; padding-block-end: 3.5rem }
+.welcome { width: 100%; max-width: 24rem; margin: 6vh auto .75rem; padding-block-end: 3.5rem }
 .sign-in { width: 100%; max-width: 24rem; margin-inline: auto }
 .signed-out { visibility: hidden }
 .sign-in-again { width: 26rem; border: 0; background: none; box-shadow: none }

@@ -31,6 +31,13 @@ view MessagesScreen(id: Text, from: Size? = none) at "/threads/{id}/all" in Thre
     if @page.later is some(later) {
       <a class="button" href="/threads/{id}/all?from={later}">"Later messages"</a>
     }
+    if @page.messages.any(message => message.is_unread) {
+      <p class="muted unread-hint">
+        "Messages with a dot stay unread until you "
+        <a href="/threads/{id}">"catch up"</a>
+        "."
+      </p>
+    }
     <Composer
       thread={@thread}
       on.sent={if @page.later is not none { router.push("/threads/{id}/all") }}
