@@ -1,0 +1,123 @@
+#!/usr/bin/env python3
+"""Runs the built server with a very long thread, and checks a client's catch-up on it.
+
+The fewest words are worked out here in another way, from the end of the thread backward.
+"""
+import http.client
+import json
+import os
+import random
+import re
+import subprocess
+import time
+
+MESSAGES, SUMMARIES, EDITS = 3000, 300, 20
+PORT = int(os.environ["PORT"])
+PASSWORD = "a-long-password"
+
+
+class Person:
+    def __init__(self):
+        self.connection = http.client.HTTPConnection("127.0.0.1", PORT, timeout=60)
+        self.headers = {"content-type": "application/json"}
+
+    def call(self, export, **arguments):
+        self.connection.request("POST", f"/_calls/{export}", json.dumps(arguments), self.headers)
+        reply = self.connection.getresponse()
+        body = reply.read()
+        assert reply.status == 200, (export, reply.status, body)
+        if cookies := reply.headers.get_all("set-cookie"):
+            self.headers["cookie"] = "; ".join(cookie.split(";")[0] for cookie in cookies)
+        return json.loads(body)
+
+
+def signed_in(email):
+    person = Person()
+    person.call("account/sign_in", email=email, password=PASSWORD)
+    return person
+
+
+def wait_for_log(pattern):
+    for _ in range(600):
+        with open("server.log") as log:
+            if found := re.search(pattern, log.read()):
+                return found
+        time.sleep(0.1)
+    raise TimeoutError(pattern)
+
+
+def invite_client(admin):
+    admin.call("people/invite", name="Kenji", email="kenji@example.com", role="client")
+    code = wait_for_log(r"/reset#([\w-]+)").group(1)
+    Person().call("reset/set_password", code=code, password=PASSWORD)
+    return signed_in("kenji@example.com")
+
+
+def wording(words):
+    return {"text": "word " * words}
+
+
+def fill_thread(admin, project, rng):
+    """Returns its id, each message's words, and the (first, last, words) of its current summaries."""
+    # The first message is as long as one can be.
+    lengths = [2000] + [rng.randint(1, 120) for _ in range(MESSAGES - 1)]
+    opening = {"title": "Long", "wording": wording(lengths[0])}
+    thread = admin.call("threads/start", project_id=project, opening=opening)
+    for words in lengths[1:]:
+        admin.call("messages/post", thread_id=thread, wording=wording(words))
+
+    summaries = []
+    for _ in range(SUMMARIES):
+        first, words = rng.randint(1, MESSAGES), rng.randint(20, 600)
+        last = min(MESSAGES, first + rng.randint(0, 50))
+        draft = admin.call("drafting/begin", thread_id=thread, first=first, last=last, as_of=MESSAGES)
+        admin.call("drafting/publish", thread_id=thread, draft_id=draft, text="gist " * words)
+        summaries.append((first, last, words))
+
+    for number in rng.sample(range(2, MESSAGES + 1), EDITS):
+        change = {"was": wording(lengths[number - 1]), "now": wording(lengths[number - 1] + 1)}
+        admin.call("messages/reword", thread_id=thread, number=number, change=change)
+        lengths[number - 1] += 1
+        summaries = [it for it in summaries if not it[0] <= number <= it[1]]
+
+    return thread, lengths, summaries
+
+
+def fewest_words(lengths, summaries):
+    from_here = {len(lengths) + 1: 0}
+    for number in range(len(lengths), 0, -1):
+        ways = [words + from_here[last + 1] for first, last, words in summaries if first <= number <= last]
+        from_here[number] = min(ways + [lengths[number - 1] + from_here[number + 1]])
+    return from_here[1]
+
+
+def timed(person, export, **arguments):
+    began = time.monotonic()
+    result = person.call(export, **arguments)
+    print(f"{export}: {1000 * (time.monotonic() - began):.0f} ms")
+    return result
+
+
+def check():
+    wait_for_log("ready")
+    admin = signed_in("admin@example.com")
+    client = invite_client(admin)
+    project = admin.call("projects/create", name="Website")
+    admin.call("projects/add_member", id=project, person_id=client.call("account/me")["id"])
+    thread, lengths, summaries = fill_thread(admin, project, random.Random(1))
+
+    backlog = timed(client, "catch_up/open", thread_id=thread)["backlog"]
+    assert backlog["unread"] == MESSAGES and backlog["words_in_full"] == sum(lengths), backlog
+    assert backlog["words_to_read"] == fewest_words(lengths, summaries), backlog
+    assert timed(client, "inbox/open")["threads"][0]["backlog"] == backlog
+    assert timed(admin, "coverage/of_thread", thread_id=thread)["readers"][1]["backlog"] == backlog
+
+
+settings = {"ADMIN_EMAIL": "admin@example.com", "ADMIN_PASSWORD": PASSWORD, "SMTP": "log"}
+with open("server.log", "w") as log:
+    server = subprocess.Popen([os.environ["PROGRAM"]], env=os.environ | settings, stdout=log, stderr=log)
+    try:
+        check()
+    finally:
+        server.terminate()
+        server.wait()
