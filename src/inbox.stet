@@ -6,6 +6,7 @@ import ./catch_up { Backlog }
 import ./messages
 import ./messages { ShownMessage }
 import ./plan
+import ./rows { Message }
 import ./state { State }
 
 pub data ListedThread {
@@ -28,8 +29,9 @@ export query open(user: User, db: State) -> Inbox {
   for (project_id, project) in access.own_projects(db, user) {
     for thread_id in access.thread_ids(db, user, project_id) {
       visit = access.visit(db, user, thread_id)
-      inbox.threads.push(listed(db, visit, project.name))
-      inbox.questions.append(open_questions(db, visit))
+      all_messages = visit.messages(db)
+      inbox.threads.push(listed(db, visit, all_messages, project.name))
+      inbox.questions.append(open_questions(db, visit, all_messages))
     }
   }
 
@@ -41,13 +43,16 @@ export query open(user: User, db: State) -> Inbox {
 // It's empty for staff who haven't joined the project.
 export query in_project(user: User, db: State, project_id: Text) -> List<ListedThread> {
   name = access.project(db, user, project_id).name
-  ids = access.thread_ids(db, user, project_id)
-  found = ids.map(id => listed(db, access.visit(db, user, id), name))
+  found = access.thread_ids(db, user, project_id).map(id => {
+    visit = access.visit(db, user, id)
+    listed(db, visit, visit.messages(db), name)
+  })
+
   found.sorted_by(thread => -thread.active_at.ms())
 }
 
-fn listed(db: State, visit: Visit, project_name: Str) -> ListedThread {
-  (all_messages, summaries) = (visit.messages(db), visit.summaries(db))
+fn listed(db: State, visit: Visit, all_messages: [Message], project_name: Str) -> ListedThread {
+  summaries = visit.summaries(db)
   shortest = plan.shortest(visit.reader, all_messages, summaries)
   ListedThread {
     id: visit.thread_id,
@@ -62,8 +67,8 @@ fn listed(db: State, visit: Visit, project_name: Str) -> ListedThread {
   }
 }
 
-fn open_questions(db: State, visit: Visit) -> List<OpenQuestion> {
-  asked = visit.messages(db).filter(message => visit.reader.is_asked_by(message))
+fn open_questions(db: State, visit: Visit, all_messages: [Message]) -> List<OpenQuestion> {
+  asked = all_messages.filter(message => visit.reader.is_asked_by(message))
   asked.map(message => OpenQuestion {
     thread_id: visit.thread_id,
     thread_title: visit.thread.title,
