@@ -1,4 +1,4 @@
-import calls { Edit }
+import calls { Edit, Seen }
 import server/access_test { Customer }
 import server/scenarios { anonymous }
 import server/two_worlds
@@ -9,6 +9,7 @@ import ./projects { add_to_project }
 import ./team { Team, opening, saying }
 import ./messages
 import ./threads
+import ./catch_up
 
 // This fails if a user can see or change what's another's, or use what's only for staff. It finds
 // each export by itself, so it also covers those that are added later.
@@ -25,10 +26,10 @@ test "each route keeps users apart" with scenarios {
 test "only staff can tell what a member's email address is" with scenarios {
   set_time_limit(5m)
   two_worlds.run(play, worlds => {
-    (admin, (bo, _)) = (signed_in("admin"), invited("bo"))
+    (admin, team) = (signed_in("admin"), Team())
     _ = worlds.secretly_either(
       owner: admin,
-      outsiders: [bo, anonymous()],
+      outsiders: [team.kenji, anonymous()],
       () => admin.post_call(Server.people.invite("Ann", "ann@example.com", :client)),
       () => admin.post_call(Server.people.invite("Ann", "amy@example.com", :client)),
     )
@@ -43,6 +44,18 @@ test "nobody outside a project can tell that a message was written in it" with s
       owner: team.kenji,
       outsiders: [mal, anonymous()],
       () => team.kenji.post_call(Server.messages.post(team.thread, none, saying("Budget cut"))),
+    )
+  })
+}
+
+test "a client can't tell how far anyone else has read" with scenarios {
+  set_time_limit(5m)
+  two_worlds.run(play, worlds => {
+    team = Team()
+    _ = worlds.secretly(
+      owner: team.tom,
+      outsiders: [team.kenji],
+      () => team.tom.post_call(Server.catch_up.finish(team.thread, Seen.of(1))),
     )
   })
 }
