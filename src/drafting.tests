@@ -207,6 +207,21 @@ test "an edit that overtakes Publish is explained, and the text stays" with test
   })
 }
 
+test "a second edit isn't accepted along with the one that the writer had read" with test_tabs {
+  play(() => {
+    team = team_of_three_messages()
+    tab = begin_writing(team)
+    team.reword(team.kenji, 2, "Monday suits us.")
+    expect becomes_true(5s, () => tab.is_disabled("Publish"))
+    team.reword(team.kenji, 3, "The evening is best.")
+    expect becomes_true(5s, () => tab.has_text(css(".notepad"), "#2 and #3 have been edited"))
+    tab.click("I've read the edits")
+    expect tab.is_disabled("Publish") and tab.has_text(css("body"), "has changed since")
+    tab.click("I've read the edits")
+    expect tab.is_enabled("Publish")
+  })
+}
+
 test "a writer discards their draft" with test_tabs {
   play(() => {
     tab = begin_writing(team_of_three_messages())

@@ -2,7 +2,7 @@ import test_tabs { css }
 import server/scenarios { becomes_true, wait }
 import ./main { play }
 import ./people { invited }
-import ./team { Team, opening }
+import ./team { Team, opening, saying }
 import ./projects
 import ./threads
 
@@ -38,6 +38,32 @@ test "the inbox adds up what a client missed, across their own projects only" {
     tab.click("Back to your inbox")
     expect tab.is_visible("You missed 1 message in 1 thread. That's 4 words.")
     expect tab.texts(css(".quiet h3")) == ["Launch"] and tab.count(css(".questions li")) == 1
+  })
+}
+
+test "the oldest question comes first, and so does the thread with the newest message" {
+  play(() => {
+    team = Team()
+    wait(1m)
+    logo = team.maya.send(Server.threads.start(team.project, opening("Logo", "Here it is.")))
+    for (thread, text) in [
+      (copy team.thread, "First?"),
+      (logo, "Second?"),
+      (copy team.thread, "Third?"),
+    ] {
+      wait(1m)
+      team.tom.send(Server.messages.post(thread, none, saying(text, to: team.kenji_id)))
+    }
+
+    tab = team.kenji.open_tab("/")
+    expect tab.texts(css(".questions .text")) == ["First?", "Second?", "Third?"]
+    expect tab.texts(css(".behind h3")) == ["Launch", "Logo"]
+
+    tab.click("Launch")
+    tab.click("Mark #2 as answered")
+    tab.click("I'm caught up")
+    tab.click("Inbox")
+    expect tab.texts(css(".questions .text")) == ["Second?", "Third?"]
   })
 }
 

@@ -1,7 +1,8 @@
 import calls { Edit }
 import tasks
-import test_tabs { css }
+import test_tabs { css, open_blank_tab }
 import server/scenarios { anonymous, becomes_true, kill, start, wait }
+import ./account { sign_in_by_form }
 import ./main { play }
 import ./people { invited }
 import ./team { Team, opening, saying }
@@ -113,11 +114,15 @@ test "a client starts a thread with a question, and sees the reply arrive" with 
     expect office.texts(css(".threads h3")) == ["Logo", "Launch"]
     office.visit(client.address())
     expect office.texts(css(".message .question")) == ["Question for you"]
+    expect office.texts(css("option"))
+      == ["Not a question", "Question for Maya", "Question for Kenji"]
     office.click("Answer #1")
     office.type("Your reply", "It can.")
     office.click("Send reply")
     expect becomes_true(5s, () => client.texts(css(".text")) == ["Can it be blue?", "It can."])
     expect client.is_visible("reply to #1")
+    expect office.texts(css(".message .badge")) == ["Client", "Question for you", "Answered"]
+    expect not office.is_visible("Answer #1")
   })
 }
 
@@ -148,6 +153,11 @@ test "a long thread is shown a hundred messages at a time" with test_tabs {
     }
 
     expect not tab.is_visible("Later messages")
+
+    team.maya.send(Server.messages.post(team.thread, 50, saying("About that")))
+    tab.visit("/threads/{team.thread}/all")
+    tab.click("reply to #50")
+    expect tab.texts(css("#message-50 .text")) == ["50"]
   })
 }
 
@@ -179,5 +189,16 @@ test "a web address is a link, and markup is only text" with test_tabs {
     tab = team.kenji.open_tab("/threads/{team.thread}")
     expect tab.texts(css(".text")) == [text]
     expect tab.attribute(css(".text a"), "href") == "https://staging.example/shop"
+  })
+}
+
+test "a message's time is shown in the reader's own zone" with test_tabs {
+  play(() => {
+    team = Team()
+    tab = open_blank_tab()
+    tab.set_time_zone("Asia/Tokyo")
+    tab.visit("/threads/{team.thread}/all")
+    sign_in_by_form(tab, "Kenji", "a-password")
+    expect tab.has_text(css(".message header"), "Mar 1, 2027, 6:00")
   })
 }
