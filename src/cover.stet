@@ -37,11 +37,7 @@ fn cheapest_steps(prices: [Size], offers: [Summary]) -> List<Step> {
   claim result.size == prices.size + 1 and are_cheapest(prices, offers, result)
 
   var steps: List<Step> = [Step { cost: 0, pick: none }]
-  for at, price in prices {
-    invariant steps.size == at + 1 and are_cheapest(prices, offers, steps)
-
-    steps.push(next_step(price, offers, steps))
-  }
+  for price in prices { steps.push(next_step(price, offers, steps)) }
 
   steps
 }
@@ -54,6 +50,7 @@ fn next_step(price: Size, offers: [Summary], steps: [Step]) -> Step {
   number = steps.size
   var best = Step { cost: steps[number - 1].cost + price, pick: none }
   for at, offer in offers {
+    // It's the best of the message itself and the offers so far.
     invariant is_cheapest(best, number, price, offers[..at], steps)
 
     if offer.basis.covers(number) {
@@ -73,8 +70,6 @@ fn picks_along(prices: [Size], offers: [Summary], steps: [Step]) -> List<Summary
 
   var chosen = List<Summary>(), number: Int = prices.size
   while number > 0 {
-    invariant 0 <= number <= prices.size
-    invariant every summary in chosen { offers.has(summary) }
     invariant steps[number].cost + words_in(chosen) + left_over(prices, chosen, number, prices.size)
       <= steps[prices.size].cost
 

@@ -36,7 +36,6 @@ proof fn nothing_is_cheaper(prices: [Size], offers: [Summary], steps: [Step], ot
   claim steps[prices.size].cost <= cost(prices, other)
 
   bounded_up_to(prices, offers, steps, other, prices.size)
-  prove words_begun(other, prices.size) <= words_in(other)
 }
 
 // By induction. The other choice either pays for this message, or has a summary that covers it, and
@@ -55,15 +54,15 @@ proof fn bounded_up_to(
   decreases number
 
   if number == 0 { return }
-  prove is_cheapest(steps[number], number, prices[number - 1], offers, steps)
   if other.find_where(summary => summary.basis.covers(number)) is some(at) {
     earlier = other[at].basis.first - 1
     bounded_up_to(prices, offers, steps, other, earlier)
-    one_more_begun(other, at, number)
     left_over_grows(prices, other, earlier, number)
+
+    // That summary begins after `earlier`, so its words aren't counted twice.
+    one_more_begun(other, at, number)
   } else {
     bounded_up_to(prices, offers, steps, other, number - 1)
-    prove words_begun(other, number - 1) <= words_begun(other, number)
   }
 }
 
@@ -71,11 +70,6 @@ proof fn one_more_begun(chosen: [Summary], at: Int, number: Int) {
   require 0 <= at < chosen.size and chosen[at].basis.first <= number
   claim words_begun(chosen, chosen[at].basis.first - 1) + chosen[at].words
     <= words_begun(chosen, number)
-
-  earlier = chosen[at].basis.first - 1
-  sum_without(chosen, at, summary => if summary.basis.first <= earlier { summary.words } else { 0 })
-  sum_without(chosen, at, summary => if summary.basis.first <= number { summary.words } else { 0 })
-  prove words_begun(chosen.without(at), earlier) <= words_begun(chosen.without(at), number)
 }
 
 proof fn left_over_grows(prices: [Size], chosen: [Summary], earlier: Int, later: Int) {

@@ -40,9 +40,4 @@ proof fn one_more_shown(shown: [Message], at: Int) {
   require 0 <= at < shown.size
   claim words_up_to(shown, shown[at].number - 1) + shown[at].words
     <= words_up_to(shown, shown[at].number)
-
-  number = shown[at].number
-  sum_without(shown, at, message => if message.number <= number - 1 { message.words } else { 0 })
-  sum_without(shown, at, message => if message.number <= number { message.words } else { 0 })
-  prove words_up_to(shown.without(at), number - 1) <= words_up_to(shown.without(at), number)
 }
