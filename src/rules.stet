@@ -13,6 +13,7 @@ pub fn only_members_write(before: State, after: State, user_id: Str) -> Bool {
     and after.messages.all_changes(before.messages, (key, _, _) => after.admits(key.0, user_id))
     and after.drafts.all_changes(before.drafts, (key, _, _) => after.admits(key.0, user_id))
     and after.summaries.all_changes(before.summaries, (key, _, _) => after.admits(key.0, user_id))
+    and after.earlier_texts.all_changes(before.earlier_texts, (key, _, _) => after.admits(key.0, user_id))
     and after.places.all_changes(before.places, (key, _, _) => after.admits(key.0, user_id))
 }
 
@@ -20,6 +21,19 @@ pub fn only_authors_change_messages(before: State, after: State, user_id: Str) -
   after.messages.all_changes(before.messages, (_, old_message, new_message) => {
     new_message?.author_id == user_id and (old_message is none or old_message?.author_id == user_id)
   })
+}
+
+// Otherwise another project's members could open it.
+pub fn text_is_sealed_for_its_project(before: State, after: State) -> Bool {
+  messages_are = after.messages.all_changes(before.messages, (key, _, message) => {
+    message is none or message?.text.owner == after.threads.get(key.0)?.project_id
+  })
+
+  summaries_are = after.summaries.all_changes(before.summaries, (key, _, summary) => {
+    summary is none or summary?.text.owner == after.threads.get(key.0)?.project_id
+  })
+
+  messages_are and summaries_are
 }
 
 pub fn earlier_texts_are_true(before: State, after: State) -> Bool {

@@ -106,6 +106,12 @@ pub State is saved_state.Stored {
     )
     proved require kept_authors
 
+    kept_seals = tx.keeps_rule(
+      "text is sealed for its own project",
+      rules.text_is_sealed_for_its_project(before, after),
+    )
+    proved require kept_seals
+
     kept_history = tx.keeps_rule(
       "an earlier text is what the message really said",
       rules.earlier_texts_are_true(before, after),

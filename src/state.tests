@@ -148,3 +148,15 @@ test "an earlier text is what the message really said" {
     .contains("really said")
   expect broken_by("kenji", db => db.earlier_texts.put(("t", 1, 0), real)).contains("really said")
 }
+
+test "text is sealed for its own project" {
+  misplaced = Private<Body>("q", "Hello")
+  in_message = broken_by("kenji", db => {
+    write(edit db, 2, "kenji")
+    _ = db.messages.update(("t", 2), message => { message.text = misplaced })
+  })
+
+  summary = Summary { ..summary_by("maya"), text: misplaced }
+  in_summary = broken_by("maya", db => db.summaries.put(("t", "begun"), summary))
+  expect in_message.contains("sealed for its own") and in_summary.contains("sealed for its own")
+}
