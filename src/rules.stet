@@ -13,7 +13,10 @@ pub fn only_members_write(before: State, after: State, user_id: Str) -> Bool {
     and after.messages.all_changes(before.messages, (key, _, _) => after.admits(key.0, user_id))
     and after.drafts.all_changes(before.drafts, (key, _, _) => after.admits(key.0, user_id))
     and after.summaries.all_changes(before.summaries, (key, _, _) => after.admits(key.0, user_id))
-    and after.earlier_texts.all_changes(before.earlier_texts, (key, _, _) => after.admits(key.0, user_id))
+    and after.earlier_texts.all_changes(
+      before.earlier_texts,
+      (key, _, _) => after.admits(key.0, user_id),
+    )
     and after.places.all_changes(before.places, (key, _, _) => after.admits(key.0, user_id))
 }
 

@@ -2,6 +2,7 @@
 import drafts
 import widgets/dialog
 import widgets/toasts
+import widgets/tooltips
 import ./sign_in { SignInAgain }
 
 // Goes around every screen.
@@ -15,6 +16,7 @@ pub view Layout(children: view()) {
     <drafts.UnsavedDrafts/>
     <dialog.ConfirmDialog/>
     <toasts.ToastList/>
+    <tooltips.Tooltips/>
   </div>
 
   // The last title wins, and the screen's may be private.

@@ -100,14 +100,14 @@ view Buttons(thread_id: Text, message: ShownMessage, on.begin: Activity, childre
 view Byline(thread_id: Str, message: ShownMessage, is_just_in: Bool) {
   <header>
     if message.is_unread {
-      <span class="unread-dot" role="img" aria-label="Unread" title="Unread"></span>
+      <span class="unread-dot" role="img" aria-label="Unread" data-tip="Unread"></span>
     }
     <strong>{message.author.name}</strong>
     if not message.is_from_staff { <span class="badge">"Client"</span> }
     <small class="muted">
       "#{message.number} · {locale.date_time(message.written_at)}"
       if message.edited_at is some(edited_at) {
-        <span title="Edited {locale.date_time(edited_at)}">" · edited"</span>
+        <span data-tip="Edited {locale.date_time(edited_at)}">" · edited"</span>
       }
       if message.reply_to is some(number) {
         " · "
