@@ -29,7 +29,7 @@
 - A question for me is always shown in full, even if a summary covers it.
 - No other mix of summaries and messages would do that in fewer words.
 - Marking myself caught up covers only what my screen had. Whatever was written or edited since stays unread.
-- Nobody else can mark me caught up.
+- Nobody else can mark me caught up, and only the project's staff can see how far I've read.
 
 ### Summaries
 - Editing a message makes every summary of it stale, including one that's still being written.
@@ -40,6 +40,9 @@
 - Someone who joins a project has all of its messages to catch up on.
 - A summary is only picked if it saves words, and it may also cover messages that I've read.
 - Saving a message unchanged isn't an edit. Changing whom it asks is one, and so is changing it back.
-- A question is answered once the person who was asked replies to it.
-- Any of a project's staff can revise or withdraw a colleague's summary. A revision is in the reviser's name.
+- A question is answered once the person who was asked replies to it, or marks it as answered. If it's edited after that, it's unread again but stays answered.
+- If something new arrives while I'm catching up, my first press of "I'm caught up" is stopped. I can undo being caught up for a few seconds.
+- The text of an unpublished summary is kept only on its writer's device. Colleagues see that it's being written, for its first day.
+- Someone whose account is disabled stays in their projects, and can be asked questions, until staff remove them.
+- Any of a project's staff can revise or withdraw a colleague's summary. A revision is in the reviser's name, and covers the same stretch.
 - A message or a summary has up to 10,000 characters, and a title or a name up to 100.
