@@ -41,7 +41,7 @@
 - A summary is only picked if it saves words, and it may also cover messages that I've read.
 - Saving a message unchanged isn't an edit. Changing whom it asks is one, and so is changing it back.
 - A question is answered once the person who was asked replies to it, or marks it as answered. If it's edited after that, it's unread again but stays answered.
-- If something new arrives while I'm catching up, my first press of "I'm caught up" is stopped. I can undo being caught up for a few seconds.
+- If something new arrives while I'm catching up, my first press of "I'm caught up" is stopped. I can undo being caught up until I leave that screen.
 - The text of an unpublished summary is kept only on its writer's device. Colleagues see that it's being written, for its first day.
 - Someone whose account is disabled stays in their projects, and can be asked questions, until staff remove them.
 - Any of a project's staff can revise or withdraw a colleague's summary. A revision is in the reviser's name, and covers the same stretch.

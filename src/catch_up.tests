@@ -175,6 +175,17 @@ test "a message that arrives during a catch-up isn't marked as read unnoticed" w
   })
 }
 
+test "leaving straight after catching up raises no doubt that it was saved" with test_tabs {
+  play(() => {
+    team = Team()
+    tab = team.kenji.open_tab("/threads/{team.thread}")
+    tab.click("I'm caught up")
+    tab.reload()
+    expect tab.is_visible("You're caught up")
+    expect not tab.has_text(css("body"), "may not have been saved")
+  })
+}
+
 test "a reader undoes being caught up, back to where they were" with test_tabs {
   play(() => {
     team = Team()

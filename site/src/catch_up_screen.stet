@@ -1,7 +1,6 @@
 // What a returning reader has missed in one thread, in as few words as possible.
 import calls { Seen }
 import icons { Icon }
-import widgets/toasts
 import ../../src/catch_up { Backlog, CatchUp }
 import ../../src/threads { ThreadDetails }
 import ./message_card { MessageCard }
@@ -12,15 +11,22 @@ import ./thread_layout { ThreadLayout }
 view CatchUpScreen(id: Text) at "/threads/{id}" in ThreadLayout {
   live thread = await Server.threads.one(id)
   live missed = await Server.catch_up.open(id)
+  var undo_to: Size? = none
 
   <div class="reading">
     if @missed.backlog.unread > 0 {
       <Overview backlog={@missed.backlog}/>
     } else {
-      <CaughtUp thread_id={id} questions={@missed.backlog.questions}/>
+      <CaughtUp thread_id={id} questions={@missed.backlog.questions} undo_to={@undo_to}/>
     }
     <Entries thread={@thread} missed={@missed}/>
-    if @missed.backlog.unread > 0 { <FinishButton thread_id={id} missed={@missed}/> }
+    if @missed.backlog.unread > 0 {
+      <FinishButton
+        thread_id={id}
+        newest={@missed.newest}
+        on.press={@undo_to = @missed.caught_up_to}
+      />
+    }
   </div>
 }
 
@@ -50,7 +56,8 @@ view Overview(backlog: Backlog) {
   </div>
 }
 
-view CaughtUp(thread_id: Str, questions: Int) {
+// `undo_to` is where the reader was, if they've just caught up.
+view CaughtUp(thread_id: Text, questions: Int, undo_to: Size?) {
   <div class="overview done">
     <h2><Icon name={icons.circle_check}/>"You're caught up"</h2>
     if questions > 0 {
@@ -59,6 +66,11 @@ view CaughtUp(thread_id: Str, questions: Int) {
     <div class="row">
       <a class="button" href="/">"Back to your inbox"</a>
       <a class="button ghost" href="/threads/{thread_id}/all">"Write a message"</a>
+      if undo_to is some(version) {
+        <button class="ghost" on.click={await Server.catch_up.go_back(thread_id, version)}>
+          "Undo"
+        </button>
+      }
     </div>
   </div>
 }
@@ -80,30 +92,26 @@ view Entries(thread: ThreadDetails, missed: CatchUp) {
 
 // If a message arrives while they're reading, their first press is stopped, so that it isn't marked
 // as read before they've noticed it.
-view FinishButton(thread_id: Text, missed: CatchUp) {
-  live decision = calls.deciding_on(missed.newest)
+view FinishButton(thread_id: Text, newest: Size, on.press) {
+  live decision = calls.deciding_on(newest)
 
   <div class="finish">
-    <button class="primary" on.click={await finish(thread_id, @decision.seen, missed.caught_up_to)}>
+    <button
+      class="primary"
+      on.click={
+        on.press()
+        await finish(thread_id, @decision.seen)
+      }
+    >
       <Icon name={icons.check_check}/>
       "I'm caught up"
     </button>
   </div>
 }
 
-fn finish(thread_id: Text, seen: Seen<Size>, was_caught_up_to: Size) {
+fn finish(thread_id: Text, seen: Seen<Size>) {
   await Server.catch_up.finish(thread_id, seen) catch error {
     if error.code != "changed_elsewhere" { fail error }
     fail calls.invalid("Something new came in while you were reading. Read it, and press again.")
-  }
-
-  offer_undo(thread_id, was_caught_up_to)
-}
-
-action offer_undo(thread_id: Text, version: Size) {
-  restart if running
-
-  if await toasts.show_with_button("Marked as read", "Undo", kind: :success) {
-    await Server.catch_up.go_back(thread_id, version)
   }
 }
