@@ -2,7 +2,7 @@
 
 A project discussion board for an agency and its overseas clients. Staff summarize any stretch of a thread, and each returning reader gets the mix of summaries and original messages that covers what they missed in the fewest words. SPEC.md is the brief, and NOTES.md has the rules and the open questions.
 
-    ADMIN_EMAIL=you@example.com ADMIN_PASSWORD=… stet run --watch    # at http://127.0.0.1:8081
+    ADMIN_EMAIL=you@example.com ADMIN_PASSWORD=… stet run    # at http://127.0.0.1:8080
 
 Sign in as that admin, invite people from People, and add them to a project. `stet run` prints each invitation's link in place of mailing it. It needs Node 22.15 or later. The tests also need Chromium and Python 3.
 

@@ -22,6 +22,7 @@
 }
 .with-aside { display: grid; gap: 2rem; align-items: start }
 @media (min-width: 64rem) { .with-aside { grid-template-columns: minmax(0, 1fr) 17rem } }
+.columns { align-items: start }
 h1, h2, h3 { overflow-wrap: anywhere }
 .crumb + h1 { margin-block: .25rem 0 }
 :is(.dawn, .overview, .summary, .threads) :is(h1, h2, h3, header, p) { margin-block: 0 }

@@ -33,13 +33,15 @@ pub view SelectionBar(thread: ThreadDetails, selection: Selection, on.cancel) {
         <span class="muted">" Now choose where it ends."</span>
       }
     </p>
-    <button class="ghost end" on.click={on.cancel()}>"Cancel"</button>
-    <button
-      class="primary"
-      on.click={await begin_summary(thread, selection.first(), selection.last())}
-    >
-      "Write summary"
-    </button>
+    <div class="row end">
+      <button class="ghost" on.click={on.cancel()}>"Cancel"</button>
+      <button
+        class="primary"
+        on.click={await begin_summary(thread, selection.first(), selection.last())}
+      >
+        "Write summary"
+      </button>
+    </div>
   </div>
 }
 

@@ -37,7 +37,7 @@ view SummariesScreen(id: Text) at "/threads/{id}/summaries" in ThreadLayout {
     }
     for summary in @found.summaries {
       <SummaryCard thread={@thread} summary={summary}>
-        <SummaryButtons thread_id={id} summary={summary}/>
+        <div class="row end"><SummaryButtons thread_id={id} summary={summary}/></div>
       </SummaryCard>
     }
   </div>
@@ -92,7 +92,7 @@ view SummaryButtons(thread_id: Text, summary: ShownSummary) {
   live name = "the summary of {phrases.stretch(summary.first, summary.last)}"
 
   <button
-    class="small end"
+    class="small"
     class.ghost={summary.edited.is_empty()}
     aria-label="Revise {@name}"
     on.click={
