@@ -35,7 +35,7 @@ The saved text of a project's messages and summaries can only be opened for one 
 - Counting words, loading a thread's rows for that function, and putting its answer in order on the screen.
 - That the page sends the version that the person saw, when they begin a summary, confirm an edit or mark themselves caught up. Also that a stale draft can't be published.
 - That outsiders learn nothing else, such as a thread's title, and that clients can't see how far others have read.
-- Accounts, and every screen and figure, including with lost replies, restarts and people acting at once.
+- Accounts, and the screens and their figures, including with lost replies, restarts and people acting at once.
 
 All the data is in memory. On our machine a catch-up on 3,000 messages and 300 summaries takes about 15 ms (test/long_thread.py). The inbox reads every message in a person's projects after each change, which took about 35 ms for 40,000.
 
