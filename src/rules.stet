@@ -1,5 +1,6 @@
 // The rules about how rows may change. Each compares the state before a change with the one after
 // it, and state.stet applies them to every change.
+import ./consistency { latest_seen }
 import ./state { State }
 
 pub fn only_members_write(before: State, after: State, user_id: Str) -> Bool {
@@ -81,37 +82,6 @@ pub fn summaries_come_from_drafts(before: State, after: State, user_id: Str) -> 
   })
 }
 
-// ## About all the rows
-
-pub fn versions_never_go_back(before: State, after: State) -> Bool {
-  after.threads.all_changes(before.threads, (id, _, _) => {
-    before.version_of(id) <= after.version_of(id)
-  })
-}
-
-pub fn nothing_is_ahead_of_its_thread(before: State, after: State) -> Bool {
-  drafts_follow = after.drafts.all_changes(before.drafts, (key, _, draft) => {
-    (draft?.basis.as_of else 0) <= after.version_of(key.0)
-  })
-
-  summaries_follow = after.summaries.all_changes(before.summaries, (key, _, summary) => {
-    (summary?.basis.as_of else 0) <= after.version_of(key.0)
-  })
-
-  readers_follow = after.places.all_changes(before.places, (key, _, place) => {
-    (place?.caught_up_to else 0) <= after.version_of(key.0)
-  })
-
-  drafts_follow and summaries_follow and readers_follow
-}
-
-// What the two rules above keep true.
-pub spec fn is_valid(db: State) -> Bool {
-  every key: (Text, Text) { latest_seen(db, key) <= db.version_of(key.0) }
-}
-
-pub proof fn new_state_is_valid() { claim is_valid(State {}) }
-
 // The spec's rule, which follows from the ones above. A message that has just changed is newer than
 // all that was already there. So the summaries and drafts of it are stale, and nobody has read it.
 pub spec fn edits_outdate_everything(before: State, after: State) -> Bool {
@@ -121,11 +91,4 @@ pub spec fn edits_outdate_everything(before: State, after: State) -> Bool {
         or latest_seen(before, (thread_id, id)) < message.version
     }
   }
-}
-
-// The latest version that a summary, a draft or a reader with this key has taken in.
-spec fn latest_seen(db: State, key: (Text, Text)) -> Int {
-  summarized = db.summaries.row(key)?.basis.as_of else 0
-  drafted = db.drafts.row(key)?.basis.as_of else 0
-  max(max(summarized, drafted), db.places.row(key)?.caught_up_to else 0)
 }

@@ -4,6 +4,7 @@ import server/members
 import server/private_rows { Private }
 import server/saved_state
 import server/store
+import ./consistency
 import ./roles { Role }
 import ./rows { Body, Message, Place, Project, Summary, SummaryDraft, Thread, UserName, Version }
 import ./rules
@@ -47,6 +48,10 @@ pub fn State.admits(self, thread_id: Str, person_id: Str) -> Bool {
 }
 
 pub fn State.version_of(self, thread_id: Str) -> Version { @threads.get(thread_id)?.version else 0 }
+
+pub fn State.count_of(self, thread_id: Str) -> Size {
+  @threads.get(thread_id)?.message_count else 0
+}
 
 pub fn State.place_of(self, thread_id: Str, person_id: Str) -> Place {
   @places.get((thread_id, person_id)) else Place {}
@@ -152,22 +157,36 @@ pub State is saved_state.Stored {
     proved require kept_places
 
     if not tx.skips_proof {
-      proved require if rules.is_valid(before) { rules.edits_outdate_everything(before, after) }
+      // Every change keeps the rows valid by itself, with no help from the guards below.
+      proved require if consistency.is_valid(before) { consistency.is_valid(after) }
+      proved require if consistency.is_valid(before) {
+        rules.edits_outdate_everything(before, after)
+      }
     }
   }
 
   // These are also tested on the saved rows when a new release starts.
   fn invariants(before: State, after: State, edit checks: saved_state.Checks) {
-    kept_order =
-      checks.keeps_rule("versions never go back", rules.versions_never_go_back(before, after))
+    in_order = consistency.versions_never_go_back(before, after)
+    kept_order = checks.keeps_rule("versions never go back", in_order)
     proved require kept_order
 
-    none_ahead = rules.nothing_is_ahead_of_its_thread(before, after)
-    checks.guard_rule("no summary, draft or reader is ahead of its thread", none_ahead)
+    none_ahead = consistency.nothing_is_ahead_of_its_thread(before, after)
+    checks.guard_rule("no message, summary, draft or reader is ahead of its thread", none_ahead)
 
-    // So every state that's saved is valid, which the last proof in `rules` relies on.
-    proved require if rules.is_valid(before) and none_ahead and checks.have_passed() {
-      rules.is_valid(after)
+    no_gaps = consistency.messages_have_no_gaps(before, after)
+    checks.guard_rule("a thread's messages are numbered from 1 to its count", no_gaps)
+
+    inside = consistency.stretches_are_inside_their_threads(before, after)
+    checks.guard_rule("a summary or a draft is of messages that exist", inside)
+
+    // So a release only starts on rows that are valid, which the proofs in `rules` rely on.
+    proved require if consistency.is_valid(before)
+        and none_ahead
+        and no_gaps
+        and inside
+        and checks.have_passed() {
+      consistency.is_valid(after)
     }
   }
 }

@@ -4,7 +4,7 @@ import ./rows { Basis }
 
 // Maya and Tom are staff in Kenji's project, and Sam is staff who isn't in it. Its thread has one
 // message, from Kenji. Maya has published a summary of it, and is drafting another.
-fn starting_state() -> State {
+pub fn starting_state() -> State {
   var db = State {}
   db.projects.insert("p", Project { name: "Website", member_ids: ["maya", "tom", "kenji"] })
   db.threads.insert("t", Thread { project_id: "p", title: "Launch", active_at: Moment.epoch() })
@@ -32,7 +32,11 @@ fn summary_by(author_id: Str, as_of: Version = 1) -> Summary {
 
 // Adds a message or replaces one, as a mutation would.
 fn write(edit db: State, number: Size, author_id: Str, asked_id: Text? = none) {
-  _ = db.threads.update("t", thread => { thread.version += 1 })
+  _ = db.threads.update("t", thread => {
+    thread.version += 1
+    thread.message_count = max(thread.message_count, number)
+  })
+
   db.messages.put(("t", number), Message {
     number,
     author_id,
@@ -159,4 +163,30 @@ test "text is sealed for its own project" {
   summary = Summary { ..summary_by("maya"), text: misplaced }
   in_summary = broken_by("maya", db => db.summaries.put(("t", "begun"), summary))
   expect in_message.contains("sealed for its own") and in_summary.contains("sealed for its own")
+}
+
+test "a thread's messages are numbered from 1 to its count" {
+  skips_one = broken_by("tom", db => write(edit db, each(0, 3), "tom"))
+  miscounts = broken_by("tom", db => {
+    _ = db.threads.update("t", thread => { thread.message_count = each(0, 2) })
+  })
+
+  leaves_uncounted = broken_by("tom", db => {
+    write(edit db, 2, "tom")
+    _ = db.threads.update("t", thread => { thread.message_count = 1 })
+  })
+
+  misnumbers = broken_by("tom", db => {
+    write(edit db, 2, "tom")
+    _ = db.messages.update(("t", 2), message => { message.number = 1 })
+  })
+
+  expect [skips_one, miscounts, leaves_uncounted, misnumbers].all(
+    it => it.contains("numbered from 1")
+  )
+}
+
+test "a draft is of messages that exist" {
+  too_long = SummaryDraft { ..draft_by("maya"), basis: Basis { first: 1, last: 2, as_of: 1 } }
+  expect broken_by("maya", db => db.drafts.put(("t", "new"), too_long)).contains("that exist")
 }

@@ -1,0 +1,102 @@
+// How the saved rows agree with one another. state.stet tests the rows that each change edits, and
+// all of them when a new release starts, so every state that's served is `is_valid`.
+import ./state { State }
+
+pub fn versions_never_go_back(before: State, after: State) -> Bool {
+  after.threads.all_changes(before.threads, (id, _, _) => {
+    before.version_of(id) <= after.version_of(id)
+  })
+}
+
+pub fn nothing_is_ahead_of_its_thread(before: State, after: State) -> Bool {
+  messages_follow = after.messages.all_changes(before.messages, (key, _, message) => {
+    (message?.version else 0) <= after.version_of(key.0)
+  })
+
+  drafts_follow = after.drafts.all_changes(before.drafts, (key, _, draft) => {
+    (draft?.basis.as_of else 0) <= after.version_of(key.0)
+  })
+
+  summaries_follow = after.summaries.all_changes(before.summaries, (key, _, summary) => {
+    (summary?.basis.as_of else 0) <= after.version_of(key.0)
+  })
+
+  readers_follow = after.places.all_changes(before.places, (key, _, place) => {
+    (place?.caught_up_to else 0) <= after.version_of(key.0)
+  })
+
+  messages_follow and drafts_follow and summaries_follow and readers_follow
+}
+
+pub fn messages_have_no_gaps(before: State, after: State) -> Bool {
+  are_counted = after.messages.all_changes(before.messages, ((thread_id, number), _, message) => {
+    message?.number == number and 1 <= number <= after.count_of(thread_id)
+  })
+
+  are_all_there = after.threads.all_changes(before.threads, (id, _, _) => {
+    old_count = before.count_of(id)
+    old_count <= after.count_of(id) and has_messages_after(after, id, old_count)
+  })
+
+  are_counted and are_all_there
+}
+
+fn has_messages_after(db: State, thread_id: Str, start: Size) -> Bool {
+  claim result == every number in start + 1..=db.count_of(thread_id) {
+    db.messages.row((thread_id, number)) is not none
+  }
+
+  every number in start + 1..=db.count_of(thread_id) { db.messages.has((thread_id, number)) }
+}
+
+pub fn stretches_are_inside_their_threads(before: State, after: State) -> Bool {
+  drafts_are = after.drafts.all_changes(before.drafts, (key, _, draft) => {
+    (draft?.basis.last else 0) <= after.count_of(key.0)
+  })
+
+  summaries_are = after.summaries.all_changes(before.summaries, (key, _, summary) => {
+    (summary?.basis.last else 0) <= after.count_of(key.0)
+  })
+
+  drafts_are and summaries_are
+}
+
+// ## What those keep true
+
+pub spec fn is_valid(db: State) -> Bool {
+  is_numbered(db) and has_real_stretches(db) and has_nothing_ahead(db)
+}
+
+pub proof fn new_state_is_valid() { claim is_valid(State {}) }
+
+// A thread's messages are numbered from 1 to its count, with no gaps.
+pub spec fn is_numbered(db: State) -> Bool {
+  every key: (Text, Int) {
+    match db.messages.row(key) {
+      some(message) => message.number == key.1 and 1 <= key.1 <= db.count_of(key.0)
+      none => not (1 <= key.1 <= db.count_of(key.0))
+    }
+  }
+}
+
+// A Basis begins at 1 or later, by its type.
+pub spec fn has_real_stretches(db: State) -> Bool {
+  every key: (Text, Text) {
+    (db.summaries.row(key)?.basis.last else 0) <= db.count_of(key.0)
+      and (db.drafts.row(key)?.basis.last else 0) <= db.count_of(key.0)
+  }
+}
+
+pub spec fn has_nothing_ahead(db: State) -> Bool {
+  (every key: (Text, Text) { latest_seen(db, key) <= db.version_of(key.0) })
+    and (every key: (Text, Int) {
+      (db.messages.row(key)?.version else 0) <= db.version_of(key.0)
+    })
+}
+
+// The latest version that a summary, a draft or a reader with this key has taken in.
+pub spec fn latest_seen(db: State, key: (Text, Text)) -> Int {
+  summarized = db.summaries.row(key)?.basis.as_of else 0
+  drafted = db.drafts.row(key)?.basis.as_of else 0
+  max(max(summarized, drafted), db.places.row(key)?.caught_up_to else 0)
+}
