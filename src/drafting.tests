@@ -6,6 +6,7 @@ import ./main { play }
 import ./people { invited }
 import ./summaries
 import ./team { Team }
+import ./catch_up
 import ./coverage
 
 with scenarios
@@ -58,6 +59,18 @@ test "an edit makes a draft stale, even across a restart, until its writer has r
     team.maya.send(Server.drafting.accept_edits(team.thread, draft, Seen.of(5)))
     team.maya.send(publishing)
     expect staleness(team) == [[]]
+  })
+}
+
+test "a writer's own edit makes their draft stale, and doesn't catch them up" {
+  play(() => {
+    team = team_of_three_messages()
+    draft = team.maya.send(Server.drafting.begin(team.thread, 1, 3, 3))
+    team.reword(team.maya, 1, "Shall we launch next week?")
+    expect team.maya.send(Server.drafting.open(team.thread, draft)).edited == [1]
+    expect team.maya.send(Server.drafting.publish(team.thread, draft, "This Friday")) fails e
+      and e.message.contains("has been edited")
+    expect team.maya.send(Server.catch_up.open(team.thread)).backlog.unread == 2
   })
 }
 

@@ -65,6 +65,28 @@ pub fn changed_messages_get_new_versions(before: State, after: State) -> Bool {
   })
 }
 
+// Otherwise an edit could leave the editor's own draft current, or a post mark others as read.
+pub fn writing_moves_nobody_forward(before: State, after: State) -> Bool {
+  drafts_stay = after.drafts.all_changes(before.drafts, (key, was, now) => {
+    (now?.basis.as_of else 0) <= (was?.basis.as_of else 0) or is_quiet(before, after, key.0)
+  })
+
+  summaries_stay = after.summaries.all_changes(before.summaries, (key, _, now) => {
+    now is none or is_quiet(before, after, key.0)
+  })
+
+  readers_stay = after.places.all_changes(before.places, (key, was, now) => {
+    (now?.caught_up_to else 0) <= (was?.caught_up_to else 0) or is_quiet(before, after, key.0)
+  })
+
+  drafts_stay and summaries_stay and readers_stay
+}
+
+// Whether the change writes and edits nothing in this thread.
+fn is_quiet(before: State, after: State, thread_id: Str) -> Bool {
+  after.version_of(thread_id) == before.version_of(thread_id)
+}
+
 pub fn only_writers_change_drafts(before: State, after: State, user_id: Str) -> Bool {
   after.drafts.all_old_rows(before.drafts, draft => draft.author_id == user_id)
     and after.drafts.all_new_values(before.drafts, draft => draft.author_id, id => id == user_id)
@@ -82,13 +104,33 @@ pub fn summaries_come_from_drafts(before: State, after: State, user_id: Str) -> 
   })
 }
 
-// The spec's rule, which follows from the ones above. A message that has just changed is newer than
-// all that was already there. So the summaries and drafts of it are stale, and nobody has read it.
+// ## The spec's rules, which follow from the ones above
+
+// A message that has just changed is newer than every summary, draft and place in its thread, both
+// as they were and as the change leaves them. So the summaries and drafts of it are stale, even its
+// author's own, and nobody has read it.
 pub spec fn edits_outdate_everything(before: State, after: State) -> Bool {
   every thread_id: Text, number: Int, id: Text {
     if after.messages.row((thread_id, number)) is some(message) {
       before.messages.row((thread_id, number)) == some(message)
-        or latest_seen(before, (thread_id, id)) < message.version
+        or (latest_seen(before, (thread_id, id)) < message.version
+          and latest_seen(after, (thread_id, id)) < message.version)
     }
   }
+}
+
+pub spec fn stale_summaries_stay_stale(before: State, after: State) -> Bool {
+  every thread_id: Text, id: Text, number: Int {
+    if has_outdated(before, thread_id, number, id) {
+      after.summaries.row((thread_id, id)) is none or has_outdated(after, thread_id, number, id)
+    }
+  }
+}
+
+// Whether this message is one of the summary's, and is newer than it.
+spec fn has_outdated(db: State, thread_id: Text, number: Int, summary_id: Text) -> Bool {
+  db.summaries.row((thread_id, summary_id)) is some(summary)
+    and db.messages.row((thread_id, number)) is some(message)
+    and summary.basis.first <= number <= summary.basis.last
+    and summary.basis.as_of < message.version
 }

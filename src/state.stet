@@ -135,6 +135,12 @@ pub State is saved_state.Stored {
     )
     proved require kept_versions
 
+    kept_still = tx.keeps_rule(
+      "writing or editing a message moves no draft, summary or reader forward",
+      rules.writing_moves_nobody_forward(before, after),
+    )
+    proved require kept_still
+
     staff_summarize = drafts.all_changes(before.drafts, (_, _, _) => is_staff)
       and summaries.all_changes(before.summaries, (_, _, _) => is_staff)
     kept_staff = tx.keeps_rule("only staff write or withdraw summaries", staff_summarize)
@@ -161,6 +167,7 @@ pub State is saved_state.Stored {
       proved require if consistency.is_valid(before) { consistency.is_valid(after) }
       proved require if consistency.is_valid(before) {
         rules.edits_outdate_everything(before, after)
+          and rules.stale_summaries_stay_stale(before, after)
       }
     }
   }

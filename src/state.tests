@@ -108,6 +108,25 @@ test "a message can't change without a new version, and versions never go back" 
   expect quiet_edit.contains("is newer than") and going_back.contains("never go back")
 }
 
+test "writing or editing a message moves no draft, summary or reader forward" {
+  with_own_draft = broken_by("maya", db => {
+    write(edit db, 2, "maya")
+    db.drafts.put(("t", each("begun", "new")), draft_by("maya", as_of: 2))
+  })
+
+  with_summary = broken_by("maya", db => {
+    write(edit db, 2, "maya")
+    db.summaries.put(("t", "begun"), summary_by("maya"))
+  })
+
+  with_own_place = broken_by("kenji", db => {
+    write(edit db, 1, "kenji")
+    db.places.put(("t", "kenji"), Place { caught_up_to: each(1, 2) })
+  })
+
+  expect [with_own_draft, with_summary, with_own_place].all(it => it.contains("moves no draft"))
+}
+
 test "only a project's staff write or withdraw summaries" {
   expect broken_by("tom", db => db.summaries.remove(("t", "published"))) == ""
   expect broken_by("kenji", db => db.summaries.remove(("t", "published"))).contains("only staff")
