@@ -3,6 +3,7 @@
 import calls
 import server/backend { User }
 import server/private_rows { Private }
+import ./consistency
 import ./plan { Reader }
 import ./roles { Role }
 import ./rows { Body, Message, Project, Summary, SummaryDraft, Thread, Version }
@@ -85,6 +86,17 @@ pub fn Visit.messages(self, db: State) -> List<Message> {
 
 // The messages from `first` through `last`.
 pub fn Visit.stretch(self, db: State, first: Int, last: Int) -> List<Message> {
+  claim every number in first..=last {
+    if db.messages.row((@thread_id, number)) is some(message) { result.has(message) }
+  }
+
+  claim if consistency.is_numbered(db) {
+    every message in result {
+      first <= message.number <= last
+        and db.messages.row((@thread_id, message.number)) == some(message)
+    }
+  }
+
   db.messages.all().from((@thread_id, first)).through((@thread_id, last)).values()
 }
 

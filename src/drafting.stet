@@ -5,9 +5,11 @@ import server/backend { Tx, User }
 import ../share/words { word_count }
 import ./access
 import ./access { Visit }
+import ./consistency
 import ./messages
 import ./messages { ShownMessage }
 import ./rows { Basis, Body, Summary, SummaryDraft, Version }
+import ./rules
 import ./state { State }
 
 pub type SummaryText = Body
@@ -105,6 +107,16 @@ export mutation publish(
   draft_id: Text,
   text: Body,
 ) {
+  // Only a stale draft is refused to its writer.
+  claim if consistency.is_valid(old db) {
+    succeeds
+      == (access.is_staff(user)
+        and (old db).admits(thread_id, user.id)
+        and (old db).drafts.row((thread_id, draft_id)) is some(begun)
+        and begun.author_id == user.id
+        and rules.has_no_edits_since(old db, thread_id, begun.basis))
+  }
+
   visit = access.staff_visit(db, user, thread_id)
   draft = visit.own_draft(db, draft_id)
   if not draft.basis.is_current(visit.stretch(db, draft.basis.first, draft.basis.last)) {

@@ -1,6 +1,7 @@
 // The rules about how rows may change. Each compares the state before a change with the one after
 // it, and state.stet applies them to every change.
 import ./consistency { latest_seen }
+import ./rows { Basis }
 import ./state { State }
 
 pub fn only_members_write(before: State, after: State, user_id: Str) -> Bool {
@@ -102,6 +103,24 @@ pub fn summaries_come_from_drafts(before: State, after: State, user_id: Str) -> 
       and summary.author_id == user_id
       and draft.author_id == user_id
   })
+}
+
+pub fn summaries_are_published_current(before: State, after: State) -> Bool {
+  after.summaries.all_changes(before.summaries, (key, _, new_summary) => {
+    summary = new_summary else return true
+    has_no_edits_since(after, key.0, summary.basis)
+  })
+}
+
+// This looks up each message itself, so that it doesn't share a mistake with `publish`.
+pub fn has_no_edits_since(db: State, thread_id: Str, basis: Basis) -> Bool {
+  claim result == every number in basis.first..=basis.last {
+    (db.messages.row((thread_id, number))?.version else 0) <= basis.as_of
+  }
+
+  every number in basis.first..=basis.last {
+    (db.messages.get((thread_id, number))?.version else 0) <= basis.as_of
+  }
 }
 
 // ## The spec's rules, which follow from the ones above

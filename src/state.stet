@@ -158,6 +158,10 @@ pub State is saved_state.Stored {
     )
     proved require kept_summaries
 
+    // The proof of this one needs valid rows, so it's below.
+    are_current = rules.summaries_are_published_current(before, after)
+    tx.guard_rule("a stale draft can't be published", are_current)
+
     only_own_place = places.all_changes(before.places, (key, _, _) => key.1 == tx.user_id)
     kept_places = tx.keeps_rule("nobody marks someone else caught up", only_own_place)
     proved require kept_places
@@ -165,6 +169,7 @@ pub State is saved_state.Stored {
     if not tx.skips_proof {
       // Every change keeps the rows valid by itself, with no help from the guards below.
       proved require if consistency.is_valid(before) { consistency.is_valid(after) }
+      proved require if consistency.is_valid(before) { are_current }
       proved require if consistency.is_valid(before) {
         rules.edits_outdate_everything(before, after)
           and rules.stale_summaries_stay_stale(before, after)

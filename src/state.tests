@@ -52,7 +52,10 @@ fn write(edit db: State, number: Size, author_id: Str, asked_id: Text? = none) {
 
 // Returns the name of the rule that `user_id` would break by this edit, or "" if it's allowed.
 fn broken_by(user_id: Str, make_edit: fn(edit State)) -> Text {
-  before = starting_state()
+  broken_from(starting_state(), user_id, make_edit)
+}
+
+fn broken_from(before: State, user_id: Str, make_edit: fn(edit State)) -> Text {
   role = if user_id == "kenji" { Role.client } else { Role.staff }
   var after = copy before, tx = saved_state.fake_tx(user_id, Moment.epoch(), role.rank())
   make_edit(edit after)
@@ -149,6 +152,19 @@ test "a summary comes from its writer's draft, and never changes" {
     expect broken_by(user_id, db => db.summaries.put(("t", id), summary_by(user_id, as_of)))
       .contains("comes from its writer's draft")
   }
+}
+
+test "a stale draft can't be published, whichever of its messages was edited" {
+  var before = starting_state()
+  for number in 2..=5 { write(edit before, number, "kenji") }
+  basis = Basis { first: 2, last: 4, as_of: 5 }
+  before.drafts.put(("t", "begun"), SummaryDraft { ..draft_by("maya"), basis })
+  edited = each(1, 2, 3, 4, 5)
+  write(edit before, edited, "kenji")
+
+  summary = Summary { ..summary_by("maya"), basis }
+  broken = broken_from(before, "maya", db => db.summaries.put(("t", "begun"), summary))
+  expect if edited is 1 | 5 { broken == "" } else { broken.contains("a stale draft") }
 }
 
 test "a draft can't be ahead of its thread" {
