@@ -1,11 +1,12 @@
-import calls { Seen }
+import calls { Edit, Seen }
 import tasks
 import test_tabs { BrowserTab, css }
-import server/scenarios { becomes_true, kill, start }
+import server/scenarios { becomes_true, kill, start, wait }
 import ./main { play }
+import ./messages
 import ./people { invited }
 import ./summaries
-import ./team { Team }
+import ./team { Team, saying }
 import ./catch_up
 import ./coverage
 
@@ -83,23 +84,30 @@ test "a draft that's begun from a screen that missed an edit is stale from the s
   })
 }
 
+// The gate tries only a few orders of a whole server's tasks. So this runs the race again with each
+// head start, from well before the other call arrives until well after it has been saved.
 test "when an edit races with publishing, the summary is never left current" {
+  set_time_limit(2m)
   play(() => {
-    simulate(only: [], () => {
-      team = team_of_three_messages()
-      draft = team.maya.send(Server.drafting.begin(team.thread, 1, 3, 3))
-      was_published = tasks.map_index(2, i => {
-        if i == 0 {
-          team.reword(team.kenji, 2, "Monday suits us.")
-          return false
-        }
+    team = team_of_three_messages()
+    edit_delay = 1ms * each(0..=20)
+    draft = team.maya.send(Server.drafting.begin(team.thread, 1, 3, 3))
+    change = Edit.of(saying("Friday suits us."), saying("Monday suits us."))
+    (_, was_published) = simulate(
+      only: [],
+      () => tasks.all(
+        () => {
+          wait(edit_delay)
+          _ = team.kenji.send(Server.messages.reword(team.thread, 2, change))
+        },
+        () => {
+          wait(10ms)
+          team.maya.post_call(Server.drafting.publish(team.thread, draft, "Friday")).status() == 200
+        },
+      ),
+    )
 
-        _ = team.texts()
-        team.maya.post_call(Server.drafting.publish(team.thread, draft, "Friday")).status() == 200
-      })[1]
-
-      expect if was_published { staleness(team) == [[2]] } else { staleness(team).is_empty() }
-    })
+    if was_published { expect staleness(team) == [[2]] } else { expect staleness(team).is_empty() }
   })
 }
 

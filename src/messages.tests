@@ -53,13 +53,17 @@ test "a stranger, other staff and someone who was removed can neither read nor w
 }
 
 test "when three people write at once, every message is kept" {
+  set_time_limit(2m)
   play(() => {
-    simulate(only: [], () => {
-      team = Team()
-      writers = [copy team.maya, copy team.tom, copy team.kenji]
-      _ = tasks.map_index(3, i => team.post(writers[i], "From {i}"))
-      expect team.texts().sorted() == ["From 0", "From 1", "From 2", "Hello"]
-    })
+    team = Team()
+    writers = [copy team.maya, copy team.tom, copy team.kenji]
+    stagger = 1ms * each(0..=10)
+    _ = simulate(only: [], () => tasks.map_index(3, i => {
+      wait(stagger * i)
+      team.post(writers[i], "From {i}")
+    }))
+
+    expect team.texts().sorted() == ["From 0", "From 1", "From 2", "Hello"]
   })
 }
 
