@@ -1,5 +1,8 @@
 // How the saved rows agree with one another. state.stet tests the rows that each change edits, and
 // all of them when a new release starts, so every state that's served is `is_valid`.
+import server/private_rows { Private }
+import ../share/words { word_count, words_in }
+import ./rows { Body }
 import ./state { State }
 
 pub fn versions_never_go_back(before: State, after: State) -> Bool {
@@ -61,10 +64,32 @@ pub fn stretches_are_inside_their_threads(before: State, after: State) -> Bool {
   drafts_are and summaries_are
 }
 
+// The catch-up is chosen by these counts, without opening any text.
+pub fn word_counts_are_true(before: State, after: State) -> Bool {
+  messages_are = after.messages.all_changes(before.messages, (_, _, row) => {
+    message = row else return true
+    is_count_of(message.words, message.text)
+  })
+
+  summaries_are = after.summaries.all_changes(before.summaries, (_, _, row) => {
+    summary = row else return true
+    is_count_of(summary.words, summary.text)
+  })
+
+  messages_are and summaries_are
+}
+
+fn is_count_of(words: Size, text: Private<Body>) -> Bool {
+  claim result == (words == words_inside(text))
+  claim never panics
+
+  text.read(private_rows.read_as(text.owner)) is some(body) and words == word_count(body)
+}
+
 // ## What those keep true
 
 pub spec fn is_valid(db: State) -> Bool {
-  is_numbered(db) and has_real_stretches(db) and has_nothing_ahead(db)
+  is_numbered(db) and has_real_stretches(db) and has_nothing_ahead(db) and has_true_counts(db)
 }
 
 pub proof fn new_state_is_valid() { claim is_valid(State {}) }
@@ -92,6 +117,19 @@ pub spec fn has_nothing_ahead(db: State) -> Bool {
     and (every key: (Text, Int) {
       (db.messages.row(key)?.version else 0) <= db.version_of(key.0)
     })
+}
+
+pub spec fn has_true_counts(db: State) -> Bool {
+  (every key: (Text, Int) {
+    if db.messages.row(key) is some(message) { message.words == words_inside(message.text) }
+  })
+    and (every key: (Text, Text) {
+      if db.summaries.row(key) is some(summary) { summary.words == words_inside(summary.text) }
+    })
+}
+
+pub spec fn words_inside(text: Private<Body>) -> Int {
+  if text.read(private_rows.read_as(text.owner)) is some(body) { words_in(body) } else { 0 }
 }
 
 // The latest version that a summary, a draft or a reader with this key has taken in.

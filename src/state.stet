@@ -192,11 +192,16 @@ pub State is saved_state.Stored {
     inside = consistency.stretches_are_inside_their_threads(before, after)
     checks.guard_rule("a summary or a draft is of messages that exist", inside)
 
+    counted = consistency.word_counts_are_true(before, after)
+    kept_counts = checks.keeps_rule("a word count is that of its text", counted)
+    proved require kept_counts
+
     // So a release only starts on rows that are valid, which the proofs in `rules` rely on.
     proved require if consistency.is_valid(before)
         and none_ahead
         and no_gaps
         and inside
+        and counted
         and checks.have_passed() {
       consistency.is_valid(after)
     }

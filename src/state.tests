@@ -225,3 +225,14 @@ test "a draft is of messages that exist" {
   too_long = SummaryDraft { ..draft_by("maya"), basis: Basis { first: 1, last: 2, as_of: 1 } }
   expect broken_by("maya", db => db.drafts.put(("t", "new"), too_long)).contains("that exist")
 }
+
+test "a word count is that of its text" {
+  in_message = broken_by("kenji", db => {
+    write(edit db, 1, "kenji")
+    _ = db.messages.update(("t", 1), it => { it.text = Private<Body>("p", "Hello again") })
+  })
+
+  summary = Summary { ..summary_by("maya"), words: each(0, 2) }
+  in_summary = broken_by("maya", db => db.summaries.put(("t", "begun"), summary))
+  expect in_message.contains("word count") and in_summary.contains("word count")
+}
