@@ -91,6 +91,16 @@ export mutation post(
   reply_to: Size?,
   wording: Wording,
 ) {
+  // A reply answers the question that it's to, if that's for its writer, and no other.
+  claim if succeeds {
+    every number: Size {
+      has_answered(db, thread_id, user.id, number)
+        == (has_answered(old db, thread_id, user.id, number)
+          or (reply_to == number
+            and (old db).messages.row((thread_id, number))?.asked_id == user.id))
+    }
+  }
+
   visit = access.visit(db, user, thread_id)
   append(edit db, visit, tx.now, reply_to, wording)
   if reply_to is some(number) and visit.is_asked(db, number) { note_answer(edit db, visit, number) }
@@ -98,9 +108,23 @@ export mutation post(
 
 // For a question that was answered in some other way, such as on a call.
 export mutation mark_answered(user: User, edit db: State, thread_id: Text, number: Size) {
+  claim succeeds
+    == ((old db).admits(thread_id, user.id)
+      and (old db).messages.row((thread_id, number))?.asked_id == user.id)
+  claim if succeeds {
+    every other: Size {
+      has_answered(db, thread_id, user.id, other)
+        == (has_answered(old db, thread_id, user.id, other) or other == number)
+    }
+  }
+
   visit = access.visit(db, user, thread_id)
   if not visit.is_asked(db, number) { fail calls.forbidden("That isn't a question for you.") }
   note_answer(edit db, visit, number)
+}
+
+spec fn has_answered(db: State, thread_id: Text, person_id: Text, number: Size) -> Bool {
+  db.places.row((thread_id, person_id)) is some(place) and place.answered.has(number)
 }
 
 fn note_answer(edit db: State, visit: Visit, number: Size) {

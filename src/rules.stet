@@ -1,7 +1,7 @@
 // The rules about how rows may change. Each compares the state before a change with the one after
 // it, and state.stet applies them to every change.
 import ./consistency { latest_seen }
-import ./rows { Basis }
+import ./rows { Basis, Place }
 import ./state { State }
 
 pub fn only_members_write(before: State, after: State, user_id: Str) -> Bool {
@@ -56,6 +56,28 @@ pub fn questions_are_for_other_members(before: State, after: State) -> Bool {
     thread = after.threads.get(thread_id) else return false
     asked_id != message.author_id and after.is_member(thread.project_id, asked_id)
   })
+}
+
+// A question leaves the catch-up once it's answered, so a change may only add one answer, to a
+// question for that person. It has to be their reply, or else all that they did in the thread. So
+// catching up or writing something else answers nothing.
+pub fn answers_are_deliberate(before: State, after: State) -> Bool {
+  after.places.all_changes(before.places, ((thread_id, person_id), old_place, new_place) => {
+    (was, now) = (old_place else Place {}, new_place else Place {})
+    if now.answered == was.answered { return true }
+    number = now.answered.last() else return false
+    is_only_marked = is_quiet(before, after, thread_id) and now.caught_up_to == was.caught_up_to
+    now.answered == was.answered + [number]
+      and before.messages.get((thread_id, number))?.asked_id == person_id
+      and (is_only_marked or adds_reply(before, after, thread_id, number))
+  })
+}
+
+// Whether the change writes a message in reply to this one.
+fn adds_reply(before: State, after: State, thread_id: Str, number: Size) -> Bool {
+  next = (thread_id, before.count_of(thread_id) + 1)
+  after.count_of(thread_id) > before.count_of(thread_id)
+    and after.messages.get(next)?.reply_to == number
 }
 
 // This is what makes an edit stand out from all that anyone had read or summarized before it.

@@ -166,6 +166,12 @@ pub State is saved_state.Stored {
     kept_places = tx.keeps_rule("nobody marks someone else caught up", only_own_place)
     proved require kept_places
 
+    kept_answers = tx.keeps_rule(
+      "a question is only answered by a reply or a mark from the person asked",
+      rules.answers_are_deliberate(before, after),
+    )
+    proved require kept_answers
+
     if not tx.skips_proof {
       // Every change keeps the rows valid by itself, with no help from the guards below.
       proved require if consistency.is_valid(before) { consistency.is_valid(after) }

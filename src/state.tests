@@ -236,3 +236,46 @@ test "a word count is that of its text" {
   in_summary = broken_by("maya", db => db.summaries.put(("t", "begun"), summary))
   expect in_message.contains("word count") and in_summary.contains("word count")
 }
+
+// Messages 2 and 3 are Tom's questions for Kenji, who has answered the second. Message 4 is a
+// question for Maya.
+fn with_questions() -> State {
+  var db = starting_state()
+  for (number, asked_id) in [(2, "kenji"), (3, "kenji"), (4, "maya")] {
+    write(edit db, number, "tom", asked_id)
+  }
+
+  db.places.put(("t", "kenji"), Place { answered: [3] })
+  db
+}
+
+// Whether Kenji may make this his place, in a change that also does something else.
+fn may_answer(place: Place, also: fn(edit State)) -> Bool {
+  broken = broken_from(with_questions(), "kenji", db => {
+    also(edit db)
+    db.places.put(("t", "kenji"), place)
+  })
+
+  expect broken == "" or broken.contains("is only answered")
+  broken == ""
+}
+
+fn reply(edit db: State, reply_to: Size?) {
+  write(edit db, 5, "kenji")
+  _ = db.messages.update(("t", 5), message => { message.reply_to = reply_to })
+}
+
+test "a question is answered by a reply to it or by a mark, and not along with anything else" {
+  both = Place { answered: [3, 2] }
+  expect may_answer(both, _ => {}) and may_answer(both, db => reply(edit db, 2))
+  expect not may_answer(both, db => reply(edit db, each(none, 1, 3)))
+  expect not may_answer(both, db => write(edit db, 1, "kenji"))
+  expect not may_answer(Place { ..both, caught_up_to: 4 }, _ => {})
+}
+
+test "only a question for that person can be answered, and it stays answered" {
+  expect not may_answer(
+    Place { answered: each([3, 1], [3, 4], [3, 5], [3, 1, 2], [2], []) },
+    _ => {},
+  )
+}
