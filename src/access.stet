@@ -1,5 +1,7 @@
 // Who may see and do what. Queries and mutations get their rows from these functions, and don't
 // test the user themselves.
+part proofs/access
+
 import calls
 import server/backend { User }
 import server/private_rows { Private }
@@ -81,7 +83,31 @@ pub fn Visit.read(self, text: Private<Body>) -> Body {
 pub fn Visit.seal(self, text: Body) -> Private<Body> { Private(@thread.project_id, text) }
 
 pub fn Visit.messages(self, db: State) -> List<Message> {
-  db.messages.all().under(@thread_id).values()
+  claim if consistency.is_numbered(db) { result.size == db.count_of(@thread_id) }
+  claim if consistency.is_numbered(db) {
+    every at, message in result { db.messages.row((@thread_id, at + 1)) == some(message) }
+  }
+
+  // A proof knows the order of `to_list`, but not that of `values`.
+  rows = db.messages.all().under(@thread_id).to_list()
+  prove every at in 1..rows.size { rows[at - 1].0 < rows[at].0 }
+  prove every row in rows {
+    row.0.0 == @thread_id and db.messages.row(row.0) == some(row.1)
+  }
+
+  found = rows.map(row => row.1)
+  prove every number: Int {
+    if db.messages.row((@thread_id, number)) is some(message) { found.has(message) }
+  }
+
+  prove if consistency.is_numbered(db) {
+    found.size == db.count_of(@thread_id)
+      and every at, message in found { message.number == at + 1 }
+  } by {
+    counts_up(found, db.count_of(@thread_id))
+  }
+
+  found
 }
 
 // The messages from `first` through `last`.
@@ -133,6 +159,14 @@ pub fn staff_visit(db: State, user: User, thread_id: Str) -> Visit {
 }
 
 pub fn Visit.summaries(self, db: State) -> List<Summary> {
+  claim every id: Text {
+    if db.summaries.row((@thread_id, id)) is some(summary) { result.has(summary) }
+  }
+
+  claim if consistency.has_own_ids(db) {
+    every summary in result { db.summaries.row((@thread_id, summary.id)) == some(summary) }
+  }
+
   db.summaries.all().under(@thread_id).values()
 }
 

@@ -64,6 +64,11 @@ pub fn stretches_are_inside_their_threads(before: State, after: State) -> Bool {
   drafts_are and summaries_are
 }
 
+pub fn ids_match_keys(before: State, after: State) -> Bool {
+  after.drafts.all_changes(before.drafts, (key, _, draft) => draft is none or draft?.id == key.1)
+    and after.summaries.all_changes(before.summaries, (key, _, it) => it is none or it?.id == key.1)
+}
+
 // The catch-up is chosen by these counts, without opening any text.
 pub fn word_counts_are_true(before: State, after: State) -> Bool {
   messages_are = after.messages.all_changes(before.messages, (_, _, row) => {
@@ -89,7 +94,11 @@ fn is_count_of(words: Size, text: Private<Body>) -> Bool {
 // ## What those keep true
 
 pub spec fn is_valid(db: State) -> Bool {
-  is_numbered(db) and has_real_stretches(db) and has_nothing_ahead(db) and has_true_counts(db)
+  is_numbered(db)
+    and has_real_stretches(db)
+    and has_nothing_ahead(db)
+    and has_own_ids(db)
+    and has_true_counts(db)
 }
 
 pub proof fn new_state_is_valid() { claim is_valid(State {}) }
@@ -117,6 +126,13 @@ pub spec fn has_nothing_ahead(db: State) -> Bool {
     and (every key: (Text, Int) {
       (db.messages.row(key)?.version else 0) <= db.version_of(key.0)
     })
+}
+
+pub spec fn has_own_ids(db: State) -> Bool {
+  every key: (Text, Text) {
+    (if db.summaries.row(key) is some(summary) { summary.id == key.1 })
+      and (if db.drafts.row(key) is some(draft) { draft.id == key.1 })
+  }
 }
 
 pub spec fn has_true_counts(db: State) -> Bool {

@@ -198,6 +198,9 @@ pub State is saved_state.Stored {
     inside = consistency.stretches_are_inside_their_threads(before, after)
     checks.guard_rule("a summary or a draft is of messages that exist", inside)
 
+    own_ids = consistency.ids_match_keys(before, after)
+    checks.guard_rule("a summary or a draft is saved under its own id", own_ids)
+
     counted = consistency.word_counts_are_true(before, after)
     kept_counts = checks.keeps_rule("a word count is that of its text", counted)
     proved require kept_counts
@@ -207,6 +210,7 @@ pub State is saved_state.Stored {
         and none_ahead
         and no_gaps
         and inside
+        and own_ids
         and counted
         and checks.have_passed() {
       consistency.is_valid(after)

@@ -9,19 +9,19 @@ pub fn starting_state() -> State {
   db.projects.insert("p", Project { name: "Website", member_ids: ["maya", "tom", "kenji"] })
   db.threads.insert("t", Thread { project_id: "p", title: "Launch", active_at: Moment.epoch() })
   write(edit db, 1, "kenji")
-  db.summaries.insert(("t", "published"), summary_by("maya"))
+  db.summaries.insert(("t", "published"), Summary { ..summary_by("maya"), id: "published" })
   db.drafts.insert(("t", "begun"), draft_by("maya"))
   db
 }
 
 fn draft_by(author_id: Str, as_of: Version = 1) -> SummaryDraft {
   basis = Basis { first: 1, last: 1, as_of }
-  SummaryDraft { id: "", author_id, basis, begun_at: Moment.epoch(), replaces: none }
+  SummaryDraft { id: "begun", author_id, basis, begun_at: Moment.epoch(), replaces: none }
 }
 
 fn summary_by(author_id: Str, as_of: Version = 1) -> Summary {
   Summary {
-    id: "",
+    id: "begun",
     author_id,
     basis: Basis { first: 1, last: 1, as_of },
     published_at: Moment.epoch(),
@@ -134,7 +134,8 @@ test "only a project's staff write or withdraw summaries" {
   expect broken_by("tom", db => db.summaries.remove(("t", "published"))) == ""
   expect broken_by("kenji", db => db.summaries.remove(("t", "published"))).contains("only staff")
   expect broken_by("sam", db => db.summaries.remove(("t", "published"))).contains("members")
-  expect broken_by("tom", db => db.drafts.put(("t", "new"), draft_by("tom"))) == ""
+  toms_draft = SummaryDraft { ..draft_by("tom"), id: "new" }
+  expect broken_by("tom", db => db.drafts.put(("t", "new"), toms_draft)) == ""
   expect broken_by("kenji", db => db.drafts.put(("t", "new"), draft_by("kenji"))).contains("staff")
   expect broken_by("sam", db => db.drafts.put(("t", "new"), draft_by("sam"))).contains("members")
 }
@@ -224,6 +225,12 @@ test "a thread's messages are numbered from 1 to its count" {
 test "a draft is of messages that exist" {
   too_long = SummaryDraft { ..draft_by("maya"), basis: Basis { first: 1, last: 2, as_of: 1 } }
   expect broken_by("maya", db => db.drafts.put(("t", "new"), too_long)).contains("that exist")
+}
+
+test "a summary or a draft is saved under its own id" {
+  summary = Summary { ..summary_by("maya"), id: "other" }
+  expect broken_by("maya", db => db.summaries.put(("t", "begun"), summary)).contains("own id")
+  expect broken_by("maya", db => db.drafts.put(("t", "new"), draft_by("maya"))).contains("own id")
 }
 
 test "a word count is that of its text" {
