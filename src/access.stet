@@ -77,6 +77,8 @@ pub fn visit(db: State, user: User, thread_id: Str) -> Visit {
 }
 
 pub fn Visit.read(self, text: Private<Body>) -> Body {
+  claim consistency.text_inside(text) == result
+
   text.read(@opener) else panic("that was written in another project")
 }
 

@@ -1,12 +1,17 @@
 // What a returning reader is shown in a thread, and how they mark themselves caught up.
+part proofs/catch_up
+
 import calls { Seen }
 import server/backend { User }
+import ../share/words { words_in }
 import ./access
+import ./access { Visit }
+import ./consistency
 import ./messages
 import ./messages { ShownMessage }
 import ./plan
 import ./plan { Plan, Reader }
-import ./rows { Message, Place, Version }
+import ./rows { Message, Place, Summary, Version }
 import ./state { State }
 import ./summaries
 import ./summaries { ShownSummary }
@@ -31,28 +36,72 @@ pub data CatchUp {
 }
 
 export query open(user: User, db: State, thread_id: Text) -> CatchUp {
+  claim succeeds == db.admits(thread_id, user.id)
+
+  // It shows only saved messages and current summaries, whole, and they cover all that they must.
+  claim if succeeds and consistency.is_valid(db) {
+    (every entry in result.entries { is_real(entry, db, thread_id) })
+      and leaves_nothing_out(result.entries, db, thread_id, user.id)
+  }
+
+  // No other mix that did so would have fewer words in its text.
+  claim if succeeds and consistency.is_valid(db) {
+    every other: Plan {
+      if would_do(other, db, thread_id, user.id) {
+        result.entries.sum(length) <= full_length(other)
+      }
+    }
+  }
+
+  claim if succeeds { is_in_order(result.entries) }
+
   visit = access.visit(db, user, thread_id)
-  (reader, all_messages) = (visit.reader, visit.messages(db))
-  shortest = plan.shortest(reader, all_messages, visit.summaries(db))
+  (reader, all_messages, published) = (visit.reader, visit.messages(db), visit.summaries(db))
+  shortest = plan.shortest(reader, all_messages, published)
+  entries = entries_for(db, visit, all_messages, shortest)
+  prove if consistency.is_valid(db) { is_best(shortest, db, thread_id, user.id) } by {
+    best_of_the_rows(shortest, db, thread_id, reader, all_messages, published)
+  }
 
-  summarized = shortest.summaries.map(summary => Entry {
-    id: summary.id,
-    reading: :summary(summaries.shown(db, visit, all_messages, summary)),
-  })
-
-  originals = shortest.messages.map(message => Entry {
-    id: "{message.number}",
-    reading: :message(messages.shown(db, visit, message)),
-  })
+  prove if consistency.is_valid(db) {
+    (every entry in entries { is_real(entry, db, thread_id) })
+      and leaves_nothing_out(entries, db, thread_id, user.id)
+  } by {
+    presenting_loses_nothing(entries, shortest, db, thread_id, user.id)
+  }
 
   missed = all_messages.filter(message => reader.has_missed(message))
   CatchUp {
-    // The sort is stable, so a summary comes before a question that it begins with.
-    entries: (summarized + originals).sorted_by(first_number),
+    entries,
     backlog: Backlog(reader, all_messages, shortest),
     caught_up_to: reader.place.caught_up_to,
     newest: missed.map(message => message.version).max() else reader.place.caught_up_to,
   }
+}
+
+fn entries_for(db: State, visit: Visit, all_messages: [Message], chosen: Plan) -> List<Entry> {
+  claim presents(result, chosen) and result.sum(length) == full_length(chosen)
+  claim is_in_order(result)
+
+  summarized = chosen.summaries.map(summary => Entry {
+    id: summary.id,
+    reading: :summary(summaries.shown(db, visit, all_messages, summary)),
+  })
+
+  originals = chosen.messages.map(message => Entry {
+    id: "{message.number}",
+    reading: :message(messages.shown(db, visit, message)),
+  })
+
+  prove every at, entry in summarized { is_of_summary(entry, chosen.summaries[at]) }
+  prove every at, entry in originals { is_of_message(entry, chosen.messages[at]) }
+
+  spec unsorted = (summarized, originals)
+
+  // The sort is stable, so a summary comes before a question that it begins with.
+  entries = (summarized + originals).sorted_by(first_number)
+  proof sorting_loses_nothing(entries, unsorted.0, unsorted.1, chosen)
+  entries
 }
 
 fn first_number(entry: Entry) -> Int {
@@ -86,4 +135,97 @@ export mutation go_back(user: User, edit db: State, thread_id: Text, version: Ve
   place = access.visit(db, user, thread_id).reader.place
   caught_up_to = min(place.caught_up_to, version)
   db.places.put((thread_id, user.id), Place { ..place, caught_up_to })
+}
+
+// ## What the claims mean
+// These read the saved rows themselves, and share no helper with the code above.
+
+spec fn is_real(entry: Entry, db: State, thread_id: Text) -> Bool {
+  match entry.reading {
+    :message(shown) => db.messages.row((thread_id, shown.number)) is some(message)
+      and consistency.text_inside(message.text) == shown.text
+    :summary(shown) => db.summaries.row((thread_id, shown.id)) is some(summary)
+      and consistency.text_inside(summary.text) == shown.text
+      and (shown.first, shown.last) == (summary.basis.first, summary.basis.last)
+      and is_current(summary, db, thread_id)
+  }
+}
+
+spec fn is_current(summary: Summary, db: State, thread_id: Text) -> Bool {
+  every number in summary.basis.first..=summary.basis.last {
+    db.messages.row((thread_id, number)) is some(message) and message.version <= summary.basis.as_of
+  }
+}
+
+spec fn leaves_nothing_out(entries: [Entry], db: State, thread_id: Text, reader_id: Text) -> Bool {
+  every number: Int {
+    (if is_open_question(db, thread_id, number, reader_id) {
+      any entry in entries { shows(entry, number) }
+    })
+      and (if is_unread(db, thread_id, number, reader_id) {
+        any entry in entries { shows(entry, number) or summarizes(entry, number) }
+      })
+  }
+}
+
+spec fn shows(entry: Entry, number: Int) -> Bool {
+  entry.reading is :message(shown) and shown.number == number
+}
+
+spec fn summarizes(entry: Entry, number: Int) -> Bool {
+  entry.reading is :summary(shown) and shown.first <= number <= shown.last
+}
+
+spec fn is_unread(db: State, thread_id: Text, number: Int, reader_id: Text) -> Bool {
+  db.messages.row((thread_id, number)) is some(message)
+    and message.author_id != reader_id
+    and message.version > (db.places.row((thread_id, reader_id))?.caught_up_to else 0)
+}
+
+spec fn is_open_question(db: State, thread_id: Text, number: Int, reader_id: Text) -> Bool {
+  message = db.messages.row((thread_id, number)) else return false
+  is_answered =
+    db.places.row((thread_id, reader_id)) is some(place) and place.answered.has(message.number)
+  message.asked_id == reader_id and (is_unread(db, thread_id, number, reader_id) or not is_answered)
+}
+
+spec fn is_in_order(entries: [Entry]) -> Bool {
+  starts = entries.map(entry => match entry.reading {
+    :message(shown) => shown.number
+    :summary(shown) => shown.first
+  })
+
+  every at in 1..starts.size { starts[at - 1] <= starts[at] }
+}
+
+// Whether these saved rows would catch the reader up as well.
+spec fn would_do(other: Plan, db: State, thread_id: Text, reader_id: Text) -> Bool {
+  (every message in other.messages {
+    db.messages.row((thread_id, message.number)) == some(message)
+  })
+    and (every summary in other.summaries {
+      db.summaries.row((thread_id, summary.id)) == some(summary)
+        and is_current(summary, db, thread_id)
+    })
+    and every number: Int {
+      is_shown = any message in other.messages { message.number == number }
+      is_summarized = any summary in other.summaries {
+        summary.basis.first <= number <= summary.basis.last
+      }
+
+      (if is_open_question(db, thread_id, number, reader_id) { is_shown })
+        and (if is_unread(db, thread_id, number, reader_id) { is_shown or is_summarized })
+    }
+}
+
+spec fn length(entry: Entry) -> Int {
+  match entry.reading {
+    :message(shown) => words_in(shown.text)
+    :summary(shown) => words_in(shown.text)
+  }
+}
+
+spec fn full_length(other: Plan) -> Int {
+  other.summaries.sum(it => consistency.words_inside(it.text))
+    + other.messages.sum(it => consistency.words_inside(it.text))
 }

@@ -145,7 +145,11 @@ pub spec fn has_true_counts(db: State) -> Bool {
 }
 
 pub spec fn words_inside(text: Private<Body>) -> Int {
-  if text.read(private_rows.read_as(text.owner)) is some(body) { words_in(body) } else { 0 }
+  if text_inside(text) is some(body) { words_in(body) } else { 0 }
+}
+
+pub spec fn text_inside(text: Private<Body>) -> Body? {
+  text.read(private_rows.read_as(text.owner))
 }
 
 // The latest version that a summary, a draft or a reader with this key has taken in.

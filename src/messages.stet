@@ -6,6 +6,7 @@ import ./access
 import ./access { Visit }
 import ./account
 import ./account { Person }
+import ./consistency
 import ./rows { Body, Message }
 import ./state { State }
 
@@ -36,6 +37,8 @@ pub data MessagePage { messages: List<ShownMessage>, earlier: Int?, later: Int? 
 const page_size = 100
 
 pub fn shown(db: State, visit: Visit, message: Message) -> ShownMessage {
+  claim result.number == message.number and consistency.text_inside(message.text) == result.text
+
   is_unread = visit.reader.has_missed(message)
   last_seen = if is_unread { visit.reader.place.caught_up_to } else { message.version }
   ShownMessage {

@@ -69,7 +69,12 @@ fn is_shown(reader: Reader, chosen: [Summary], message: Message) -> Bool {
 // ## What the claims mean
 // These follow the spec's words, and share no helper with the code above.
 
-spec fn catches_up(plan: Plan, reader: Reader, messages: [Message], summaries: [Summary]) -> Bool {
+pub spec fn catches_up(
+  plan: Plan,
+  reader: Reader,
+  messages: [Message],
+  summaries: [Summary],
+) -> Bool {
   (every summary in plan.summaries { summaries.has(summary) and is_current(summary, messages) })
     and (every message in plan.messages { messages.has(message) })
     and (every message in messages { is_dealt_with(message, plan, reader) })
@@ -97,6 +102,6 @@ spec fn is_current(summary: Summary, messages: [Message]) -> Bool {
   }
 }
 
-spec fn length(plan: Plan) -> Int {
+pub spec fn length(plan: Plan) -> Int {
   plan.summaries.sum(summary => summary.words) + plan.messages.sum(message => message.words)
 }

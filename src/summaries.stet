@@ -5,6 +5,7 @@ import ./access
 import ./access { Visit }
 import ./account
 import ./account { Person }
+import ./consistency
 import ./rows { Message, Summary }
 import ./state { State }
 
@@ -22,6 +23,9 @@ pub data ShownSummary {
 
 // `messages` are all of the thread's.
 pub fn shown(db: State, visit: Visit, messages: [Message], summary: Summary) -> ShownSummary {
+  claim result.id == summary.id and consistency.text_inside(summary.text) == result.text
+  claim result.first == summary.basis.first and result.last == summary.basis.last
+
   basis = summary.basis
   covered = messages[basis.first - 1..basis.last]
   ShownSummary {

@@ -1,0 +1,161 @@
+// Why what's proved of plan.shortest is true of the entries that `open` sends, and the saved rows.
+part of catch_up
+
+// ## From the lists to the rows
+
+spec fn is_best(chosen: Plan, db: State, thread_id: Text, reader_id: Text) -> Bool {
+  would_do(chosen, db, thread_id, reader_id) and every other: Plan {
+    if would_do(other, db, thread_id, reader_id) { full_length(chosen) <= full_length(other) }
+  }
+}
+
+spec fn are_loaded(
+  db: State,
+  thread_id: Text,
+  reader: Reader,
+  thread: [Message],
+  published: [Summary],
+) -> Bool {
+  reader.place == db.place_of(thread_id, reader.id)
+    and thread.size == db.count_of(thread_id)
+    and (every at, message in thread { db.messages.row((thread_id, at + 1)) == some(message) })
+    and (every summary in published { db.summaries.row((thread_id, summary.id)) == some(summary) })
+    and every id: Text {
+      if db.summaries.row((thread_id, id)) is some(summary) { published.has(summary) }
+    }
+}
+
+proof fn best_of_the_rows(
+  chosen: Plan,
+  db: State,
+  thread_id: Text,
+  reader: Reader,
+  thread: [Message],
+  published: [Summary],
+) {
+  require consistency.is_valid(db) and are_loaded(db, thread_id, reader, thread, published)
+  require plan.catches_up(chosen, reader, thread, published)
+  require every other: Plan {
+    if plan.catches_up(other, reader, thread, published) {
+      plan.length(chosen) <= plan.length(other)
+    }
+  }
+
+  claim is_best(chosen, db, thread_id, reader.id)
+
+  true_of_the_rows(chosen, db, thread_id, reader, thread, published)
+  counts_are_true(chosen, db, thread_id, reader.id)
+  prove every other: Plan {
+    if would_do(other, db, thread_id, reader.id) { full_length(chosen) <= full_length(other) }
+  } by {
+    true_of_the_lists(other, db, thread_id, reader, thread, published)
+    counts_are_true(other, db, thread_id, reader.id)
+  }
+}
+
+proof fn true_of_the_rows(
+  mix: Plan,
+  db: State,
+  thread_id: Text,
+  reader: Reader,
+  thread: [Message],
+  published: [Summary],
+) {
+  require consistency.is_numbered(db) and consistency.has_real_stretches(db)
+  require are_loaded(db, thread_id, reader, thread, published)
+  require plan.catches_up(mix, reader, thread, published)
+  claim would_do(mix, db, thread_id, reader.id)
+
+  prove every number in 1..=thread.size {
+    db.messages.row((thread_id, number)) == some(thread[number - 1])
+  }
+
+  prove every summary in mix.summaries { is_current(summary, db, thread_id) }
+}
+
+proof fn true_of_the_lists(
+  mix: Plan,
+  db: State,
+  thread_id: Text,
+  reader: Reader,
+  thread: [Message],
+  published: [Summary],
+) {
+  require consistency.is_numbered(db) and are_loaded(db, thread_id, reader, thread, published)
+  require would_do(mix, db, thread_id, reader.id)
+  claim plan.catches_up(mix, reader, thread, published)
+
+  prove every message in mix.messages {
+    1 <= message.number <= thread.size and thread[message.number - 1] == message
+  }
+
+  prove every message in thread {
+    db.messages.row((thread_id, message.number)) == some(message)
+  }
+}
+
+proof fn counts_are_true(mix: Plan, db: State, thread_id: Text, reader_id: Text) {
+  require consistency.has_true_counts(db) and would_do(mix, db, thread_id, reader_id)
+  claim full_length(mix) == plan.length(mix)
+
+  prove every it in mix.messages { it.words == consistency.words_inside(it.text) }
+  prove every it in mix.summaries { it.words == consistency.words_inside(it.text) }
+}
+
+// ## From the plan to the entries
+
+spec fn presents(entries: [Entry], chosen: Plan) -> Bool {
+  (every summary in chosen.summaries {
+    any entry in entries { is_of_summary(entry, summary) }
+  })
+    and (every message in chosen.messages {
+      any entry in entries { is_of_message(entry, message) }
+    })
+    and every entry in entries {
+      (any summary in chosen.summaries { is_of_summary(entry, summary) })
+        or any message in chosen.messages { is_of_message(entry, message) }
+    }
+}
+
+spec fn is_of_summary(entry: Entry, summary: Summary) -> Bool {
+  entry.reading is :summary(shown)
+    and (shown.id, shown.first, shown.last) == (summary.id, summary.basis.first, summary.basis.last)
+    and consistency.text_inside(summary.text) == shown.text
+}
+
+spec fn is_of_message(entry: Entry, message: Message) -> Bool {
+  entry.reading is :message(shown)
+    and shown.number == message.number
+    and consistency.text_inside(message.text) == shown.text
+}
+
+proof fn sorting_loses_nothing(
+  entries: [Entry],
+  summarized: [Entry],
+  originals: [Entry],
+  chosen: Plan,
+) {
+  require is_permutation(entries, summarized + originals)
+  require summarized.size == chosen.summaries.size and originals.size == chosen.messages.size
+  require every at, entry in summarized { is_of_summary(entry, chosen.summaries[at]) }
+  require every at, entry in originals { is_of_message(entry, chosen.messages[at]) }
+  claim presents(entries, chosen) and entries.sum(length) == full_length(chosen)
+
+  prove every entry in summarized { entries.has(entry) }
+  prove every entry in originals { entries.has(entry) }
+  prove every entry in entries { summarized.has(entry) or originals.has(entry) }
+  prove summarized.map(length) == chosen.summaries.map(it => consistency.words_inside(it.text))
+  prove originals.map(length) == chosen.messages.map(it => consistency.words_inside(it.text))
+}
+
+proof fn presenting_loses_nothing(
+  entries: [Entry],
+  chosen: Plan,
+  db: State,
+  thread_id: Text,
+  reader_id: Text,
+) {
+  require presents(entries, chosen) and would_do(chosen, db, thread_id, reader_id)
+  claim every entry in entries { is_real(entry, db, thread_id) }
+  claim leaves_nothing_out(entries, db, thread_id, reader_id)
+}
