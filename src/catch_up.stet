@@ -12,6 +12,7 @@ import ./messages { ShownMessage }
 import ./plan
 import ./plan { Plan, Reader }
 import ./rows { Message, Place, Summary, Version }
+import ./rules
 import ./state { State }
 import ./summaries
 import ./summaries { ShownSummary }
@@ -55,6 +56,30 @@ export query open(user: User, db: State, thread_id: Text) -> CatchUp {
 
   claim if succeeds { is_in_order(result.entries) }
 
+  // Being caught up to `newest` leaves none of this unread. And whatever happens first, it marks
+  // nothing as read that these entries didn't show or summarize.
+  claim if succeeds and consistency.is_valid(db) {
+    (every number: Int {
+      if is_unread(db, thread_id, number, user.id) {
+        (db.messages.row((thread_id, number))?.version else 0) <= result.newest
+      }
+    })
+      and every later: State {
+        if rules.leads_to(db, later) {
+          marks_only_what_it_had(result, db, later, thread_id, user.id)
+        }
+      }
+  }
+
+  // The page says "You're caught up" if this count is 0.
+  claim if succeeds and consistency.is_valid(db) {
+    (result.backlog.unread > 0) == any number: Int { is_unread(db, thread_id, number, user.id) }
+  }
+
+  claim if succeeds and consistency.is_valid(db) {
+    result.backlog.words_to_read == result.entries.sum(length)
+  }
+
   visit = access.visit(db, user, thread_id)
   (reader, all_messages, published) = (visit.reader, visit.messages(db), visit.summaries(db))
   shortest = plan.shortest(reader, all_messages, published)
@@ -70,13 +95,34 @@ export query open(user: User, db: State, thread_id: Text) -> CatchUp {
     presenting_loses_nothing(entries, shortest, db, thread_id, user.id)
   }
 
-  missed = all_messages.filter(message => reader.has_missed(message))
+  prove if consistency.is_valid(db) { full_length(shortest) == plan.length(shortest) } by {
+    counts_are_true(shortest, db, thread_id, user.id)
+  }
+
+  prove if consistency.is_valid(db) { unread_are_missed(db, thread_id, reader, all_messages) } by {
+    loaded_are_unread(db, thread_id, reader, all_messages, published)
+  }
+
+  newest = newest_missed(reader, all_messages)
+  prove if consistency.is_valid(db) { newest <= db.version_of(thread_id) }
   CatchUp {
     entries,
     backlog: Backlog(reader, all_messages, shortest),
     caught_up_to: reader.place.caught_up_to,
-    newest: missed.map(message => message.version).max() else reader.place.caught_up_to,
+    newest,
   }
+}
+
+fn newest_missed(reader: Reader, all_messages: [Message]) -> Version {
+  claim every message in all_messages {
+    if reader.has_missed(message) { message.version <= result }
+  }
+
+  claim result == reader.place.caught_up_to
+    or any message in all_messages { message.version == result }
+
+  missed = all_messages.filter(message => reader.has_missed(message))
+  missed.map(message => message.version).max() else reader.place.caught_up_to
 }
 
 fn entries_for(db: State, visit: Visit, all_messages: [Message], chosen: Plan) -> List<Entry> {
@@ -112,6 +158,9 @@ fn first_number(entry: Entry) -> Int {
 }
 
 pub fn Backlog.new(reader: Reader, all_messages: [Message], shortest: Plan) -> Backlog {
+  claim result.words_to_read == plan.length(shortest)
+  claim (result.unread > 0) == any message in all_messages { reader.has_missed(message) }
+
   owed = all_messages.filter(it => reader.has_missed(it) or reader.is_asked_by(it))
   Backlog {
     unread: owed.count(message => reader.has_missed(message)),
@@ -123,6 +172,13 @@ pub fn Backlog.new(reader: Reader, all_messages: [Message], shortest: Plan) -> B
 
 // `seen` is the `newest` that the reader's screen had, so whatever came later stays unread.
 export mutation finish(user: User, edit db: State, thread_id: Text, seen: Seen<Version>) {
+  spec was = (old db).place_of(thread_id, user.id)
+  claim succeeds
+    == ((old db).admits(thread_id, user.id) and seen.value <= (old db).version_of(thread_id))
+  claim if succeeds {
+    only_moves(old db, db, (thread_id, user.id), max(was.caught_up_to, seen.value))
+  }
+
   visit = access.visit(db, user, thread_id)
   visit.thread.check_has_reached(seen.value)
   place = visit.reader.place
@@ -132,6 +188,12 @@ export mutation finish(user: User, edit db: State, thread_id: Text, seen: Seen<V
 
 // Undoes `finish`. It can only make more messages unread.
 export mutation go_back(user: User, edit db: State, thread_id: Text, version: Version) {
+  spec was = (old db).place_of(thread_id, user.id)
+  claim succeeds == (old db).admits(thread_id, user.id)
+  claim if succeeds {
+    only_moves(old db, db, (thread_id, user.id), min(was.caught_up_to, version))
+  }
+
   place = access.visit(db, user, thread_id).reader.place
   caught_up_to = min(place.caught_up_to, version)
   db.places.put((thread_id, user.id), Place { ..place, caught_up_to })
@@ -165,6 +227,25 @@ spec fn leaves_nothing_out(entries: [Entry], db: State, thread_id: Text, reader_
       and (if is_unread(db, thread_id, number, reader_id) {
         any entry in entries { shows(entry, number) or summarizes(entry, number) }
       })
+  }
+}
+
+// `screen` was made from `db`, and the reader marks themselves caught up in `later`.
+spec fn marks_only_what_it_had(
+  screen: CatchUp,
+  db: State,
+  later: State,
+  thread_id: Text,
+  reader_id: Text,
+) -> Bool {
+  from = db.places.row((thread_id, reader_id))?.caught_up_to else 0
+  every number: Int {
+    if later.messages.row((thread_id, number)) is some(message)
+        and message.author_id != reader_id
+        and from < message.version <= screen.newest {
+      db.messages.row((thread_id, number)) == some(message)
+        and any entry in screen.entries { shows(entry, number) or summarizes(entry, number) }
+    }
   }
 }
 
@@ -228,4 +309,13 @@ spec fn length(entry: Entry) -> Int {
 spec fn full_length(other: Plan) -> Int {
   other.summaries.sum(it => consistency.words_inside(it.text))
     + other.messages.sum(it => consistency.words_inside(it.text))
+}
+
+// Whether one reader is now caught up to `version`, with the same answers, and no other place
+// changed.
+spec fn only_moves(before: State, after: State, key: (Text, Text), version: Int) -> Bool {
+  after.places.differs_only_at(before.places, key)
+    and after.places.row(key) is some(place)
+    and place.caught_up_to == version
+    and place.answered == (before.places.row(key) else Place {}).answered
 }

@@ -160,6 +160,22 @@ pub spec fn edits_outdate_everything(before: State, after: State) -> Bool {
   }
 }
 
+// Whatever has been written or edited since `earlier` is newer than its thread was then. That's
+// proved of each change, and the lemma below carries it over any number of them.
+pub spec fn leads_to(earlier: State, later: State) -> Bool {
+  (every thread_id: Text { earlier.version_of(thread_id) <= later.version_of(thread_id) })
+    and every key: (Text, Int) {
+      if later.messages.row(key) is some(message) {
+        earlier.messages.row(key) == some(message) or earlier.version_of(key.0) < message.version
+      }
+    }
+}
+
+pub proof fn changes_add_up(first: State, second: State, third: State) {
+  claim leads_to(first, first)
+  claim if leads_to(first, second) and leads_to(second, third) { leads_to(first, third) }
+}
+
 pub spec fn stale_summaries_stay_stale(before: State, after: State) -> Bool {
   every thread_id: Text, id: Text, number: Int {
     if has_outdated(before, thread_id, number, id) {

@@ -176,6 +176,7 @@ pub State is saved_state.Stored {
       // Every change keeps the rows valid by itself, with no help from the guards below.
       proved require if consistency.is_valid(before) { consistency.is_valid(after) }
       proved require if consistency.is_valid(before) { are_current }
+      proved require rules.leads_to(before, after)
       proved require if consistency.is_valid(before) {
         rules.edits_outdate_everything(before, after)
           and rules.stale_summaries_stay_stale(before, after)

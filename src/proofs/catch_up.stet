@@ -102,6 +102,30 @@ proof fn counts_are_true(mix: Plan, db: State, thread_id: Text, reader_id: Text)
   prove every it in mix.summaries { it.words == consistency.words_inside(it.text) }
 }
 
+spec fn unread_are_missed(db: State, thread_id: Text, reader: Reader, thread: [Message]) -> Bool {
+  (every number: Int {
+    if is_unread(db, thread_id, number, reader.id) {
+      1 <= number <= thread.size
+        and reader.has_missed(thread[number - 1])
+        and db.messages.row((thread_id, number)) == some(thread[number - 1])
+    }
+  })
+    and every message in thread {
+      if reader.has_missed(message) { is_unread(db, thread_id, message.number, reader.id) }
+    }
+}
+
+proof fn loaded_are_unread(
+  db: State,
+  thread_id: Text,
+  reader: Reader,
+  thread: [Message],
+  published: [Summary],
+) {
+  require consistency.is_numbered(db) and are_loaded(db, thread_id, reader, thread, published)
+  claim unread_are_missed(db, thread_id, reader, thread)
+}
+
 // ## From the plan to the entries
 
 spec fn presents(entries: [Entry], chosen: Plan) -> Bool {
