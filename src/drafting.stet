@@ -25,6 +25,19 @@ pub data OpenDraft {
 }
 
 export query open(user: User, db: State, thread_id: Text, draft_id: Text) -> OpenDraft {
+  // Confirming `newest` vouches for no edit that comes later, and for none that isn't shown here.
+  claim if succeeds and consistency.is_valid(db) {
+    result.newest <= db.version_of(thread_id)
+      and db.drafts.row((thread_id, draft_id)) is some(begun)
+      and every number in begun.basis.first..=begun.basis.last {
+        db.messages.row((thread_id, number)) is some(saved)
+          and saved.version <= result.newest
+          and any shown in result.messages {
+            shown.number == number and consistency.text_inside(saved.text) == shown.text
+          }
+      }
+  }
+
   visit = access.staff_visit(db, user, thread_id)
   draft = visit.own_draft(db, draft_id)
   covered = visit.stretch(db, draft.basis.first, draft.basis.last)
@@ -54,6 +67,16 @@ export mutation begin(
   last: Size,
   as_of: Version,
 ) -> Text {
+  claim succeeds
+    == (access.is_staff(user)
+      and (old db).admits(thread_id, user.id)
+      and as_of <= (old db).version_of(thread_id)
+      and 1 <= first <= last <= (old db).count_of(thread_id))
+  claim if succeeds {
+    db.drafts.row((thread_id, result)) is some(draft)
+      and (draft.basis.first, draft.basis.last, draft.basis.as_of) == (first, last, as_of)
+  }
+
   visit = access.staff_visit(db, user, thread_id)
   visit.thread.check_has_reached(as_of)
   if not (1 <= first <= last <= visit.thread.message_count) {
@@ -71,6 +94,11 @@ export mutation revise(
   thread_id: Text,
   summary_id: Text,
 ) -> Text {
+  claim if succeeds {
+    db.drafts.row((thread_id, result)) is some(draft)
+      and (old db).summaries.row((thread_id, summary_id))?.basis == draft.basis
+  }
+
   visit = access.staff_visit(db, user, thread_id)
   summary = visit.summary(db, summary_id)
     else fail calls.invalid("That summary has been revised or withdrawn.")
@@ -92,6 +120,13 @@ export mutation accept_edits(
   draft_id: Text,
   seen: Seen<Version>,
 ) {
+  claim if succeeds {
+    db.drafts.differs_only_at(old db.drafts, (thread_id, draft_id))
+      and (old db).drafts.row((thread_id, draft_id)) is some(was)
+      and db.drafts.row((thread_id, draft_id))?.basis
+        == Basis { ..was.basis, as_of: max(was.basis.as_of, seen.value) }
+  }
+
   visit = access.staff_visit(db, user, thread_id)
   var draft = visit.own_draft(db, draft_id)
   visit.thread.check_has_reached(seen.value)
