@@ -8,6 +8,7 @@ import ./people { invited }
 import ./projects { add_to_project }
 import ./team { Team, opening, saying }
 import ./messages
+import ./projects
 import ./threads
 import ./catch_up
 
@@ -44,6 +45,18 @@ test "nobody outside a project can tell that a message was written in it" with s
       owner: team.kenji,
       outsiders: [mal, anonymous()],
       () => team.kenji.post_call(Server.messages.post(team.thread, none, saying("Budget cut"))),
+    )
+  })
+}
+
+test "a client can't tell that another project exists" with scenarios {
+  set_time_limit(5m)
+  two_worlds.run(play, worlds => {
+    team = Team()
+    _ = worlds.secretly(
+      owner: team.maya,
+      outsiders: [team.kenji, anonymous()],
+      () => team.maya.post_call(Server.projects.create("Merger")),
     )
   })
 }
