@@ -1,0 +1,253 @@
+// Runs generated steps on the server and on a plain model of NOTES.md, and compares the two after
+// each. The model has no versions: an edit goes round and marks what it has made unread or stale.
+import calls { Seen }
+import server/scenarios { TestClient, kill, start }
+import ./catch_up
+import ./drafting
+import ./main { play }
+import ./messages
+import ./summaries
+import ./team { Team, body, saying }
+import ./threads
+
+type Who = maya | tom | kenji
+
+// A Pick chooses among the messages, drafts or summaries that there are by then.
+type Pick = Int where 0 <= it <= 11
+type Words = Int where 1 <= it <= 9
+
+type Step =
+  | post(Who, Words, asked: Who?, reply_to: Pick?)
+  | reword(Pick, Words, asked: Who?)
+  | mark_answered(Who, Pick)
+  | open_catch_up(Who)
+  | finish(Who)
+  | begin(Pick, Pick)
+  | open_draft(Pick)
+  | accept_edits(Pick)
+  | publish(Pick, Words)
+  | revise(Pick)
+  | withdraw(Pick)
+
+data PlainMessage {
+  author: Who,
+  text: Text,
+  words: Int,
+  asked: Who?,
+  unread_by: List<Who>,
+  answered_by: List<Who> = [],
+}
+
+// What a screen had when it was opened, less whatever has been edited since.
+data Screen { newest: Size = 0, numbers: List<Int> = [] }
+
+// A summary or a draft. `edited` are the messages whose edits its writer hasn't confirmed.
+data Stretch {
+  id: Text,
+  first: Int,
+  last: Int,
+  edited: List<Int> = [],
+  words: Int = 0,
+  replaces: Text? = none,
+  screen: Screen = Screen {},
+}
+
+data Model {
+  messages: List<PlainMessage>,
+  drafts: List<Stretch> = [],
+  summaries: List<Stretch> = [],
+  screens: List<Screen>,
+}
+
+test "the server agrees with a model that has no versions" (steps: [Step; 40]) with scenarios {
+  set_time_limit(5m)
+  play(() => {
+    team = Team(filler(5))
+    var model = Model { messages: [written(:maya, 5, none)], screens: Who.all.map(_ => Screen {}) }
+    for words in [7, 8, 9] { model.post(team, :tom, words, none, none) }
+
+    for step in steps {
+      model.take_step(team, step)
+      model.compare(team)
+    }
+
+    kill()
+    start([])
+    model.compare(team)
+  })
+}
+
+fn Model.take_step(edit self, team: Team, step: Step) {
+  match step {
+    :post(who, words, asked, reply_to) =>
+      @post(team, who, words, asked, reply_to.map(pick => @number(pick)))
+    :reword(pick, words, asked) => @reword(team, @number(pick), words, asked)
+    :mark_answered(who, pick) => {
+      number = @number(pick)
+      reply = client(team, who).post_call(Server.messages.mark_answered(team.thread, number))
+      expect (reply.status() == 200) == (@messages[number - 1].asked == who)
+      @answer(who, number)
+    }
+    :open_catch_up(who) => {
+      newest = client(team, who).send(Server.catch_up.open(team.thread)).newest
+      @screens[Int(who)] = Screen { newest, numbers: @numbers() }
+    }
+    :finish(who) => {
+      screen = copy @screens[Int(who)]
+      client(team, who).send(Server.catch_up.finish(team.thread, Seen.of(screen.newest)))
+      for number in screen.numbers { @messages[number - 1].unread_by.retain(it => it != who) }
+    }
+    :begin(one, other) => {
+      (first, last) = (min(@number(one), @number(other)), max(@number(one), @number(other)))
+      version = team.maya.send(Server.threads.one(team.thread)).version
+      id = team.maya.send(Server.drafting.begin(team.thread, first, last, version))
+      @drafts.push(Stretch { id, first, last })
+    }
+    :open_draft(pick) => if choose(@drafts, pick) is some(at) {
+      opened = team.maya.send(Server.drafting.open(team.thread, @drafts[at].id))
+      expect opened.edited.map(it => Int(it)) == @drafts[at].edited.sorted()
+      @drafts[at].screen = Screen { newest: opened.newest, numbers: @numbers() }
+    }
+    :accept_edits(pick) => if choose(@drafts, pick) is some(at) {
+      Stretch { id, screen, .. } = copy @drafts[at]
+      team.maya.send(Server.drafting.accept_edits(team.thread, id, Seen.of(screen.newest)))
+      @drafts[at].edited.retain(number => not screen.numbers.has(number))
+    }
+    :publish(pick, words) => if choose(@drafts, pick) is some(at) { @publish(team, at, words) }
+    :revise(pick) => if choose(@summaries, pick) is some(at) {
+      Stretch { id: old_id, first, last, edited, .. } = copy @summaries[at]
+      id = team.maya.send(Server.drafting.revise(team.thread, old_id))
+      @drafts.push(Stretch { id, first, last, edited, replaces: old_id })
+    }
+    :withdraw(pick) => if choose(@summaries, pick) is some(at) {
+      team.tom.send(Server.summaries.withdraw(team.thread, @summaries.remove(at).id))
+    }
+  }
+}
+
+fn Model.post(edit self, team: Team, who: Who, words: Size, asked: Who?, reply_to: Size?) {
+  message = written(who, words, asked)
+  wording = saying(message.text, id_of(team, message.asked))
+  client(team, who).send(Server.messages.post(team.thread, reply_to, wording))
+  @messages.push(message)
+  if reply_to is some(number) { @answer(who, number) }
+}
+
+fn Model.answer(edit self, who: Who, number: Int) {
+  edit message = @messages[number - 1]
+  if message.asked == who { message.answered_by.push(who) }
+}
+
+fn Model.reword(edit self, team: Team, number: Size, words: Size, asked: Who?) {
+  was = copy @messages[number - 1]
+  now = PlainMessage { ..written(was.author, words, asked), answered_by: was.answered_by }
+  team.reword(client(team, now.author), number, now.text, id_of(team, now.asked))
+  if (now.text, now.asked) == (was.text, was.asked) { return }
+
+  @messages[number - 1] = now
+  for edit screen in @screens { screen.numbers.retain(it => it != number) }
+  for edit summary in @summaries { summary.note_edit(number) }
+  for edit draft in @drafts { draft.note_edit(number) }
+}
+
+fn Stretch.note_edit(edit self, number: Int) {
+  if @has(number) and not @edited.has(number) { @edited.push(number) }
+  @screen.numbers.retain(it => it != number)
+}
+
+fn Stretch.has(self, number: Int) -> Bool { @first <= number <= @last }
+
+fn Model.publish(edit self, team: Team, at: Int, words: Size) {
+  draft = copy @drafts[at]
+  reply = team.maya.post_call(Server.drafting.publish(team.thread, draft.id, body(filler(words))))
+  expect (reply.status() == 200) == draft.edited.is_empty()
+  if not draft.edited.is_empty() { return }
+  @drafts.remove(at)
+  @summaries.retain(summary => draft.replaces != summary.id)
+  @summaries.push(Stretch { ..draft, words })
+}
+
+// ## Comparing
+
+fn Model.compare(self, team: Team) {
+  expect team.summaries().map(it => (it.id, it.edited.map(number => Int(number)))).sorted()
+    == @summaries.map(it => (it.id, it.edited.sorted())).sorted()
+  for who in Who.all { @compare_catch_up(team, who) }
+}
+
+fn Model.compare_catch_up(self, team: Team, who: Who) {
+  missed = client(team, who).send(Server.catch_up.open(team.thread))
+  var chosen = List<Stretch>(), shown = List<Int>()
+  for entry in missed.entries {
+    match entry.reading {
+      :summary(summary) => chosen.append(@summaries.filter(it => it.id == summary.id))
+      :message(message) => {
+        expect message.text == @messages[message.number - 1].text
+        shown.push(message.number)
+      }
+    }
+  }
+
+  expect chosen.all(summary => summary.edited.is_empty())
+  expect shown == @to_show(who, chosen)
+  expect @length(who, chosen)
+    == @least_length(who, [], @summaries.filter(it => it.edited.is_empty()))
+  expect missed.backlog.words_to_read == @length(who, chosen)
+  expect missed.backlog.words_in_full == @length(who, [])
+  expect missed.backlog.unread == @messages.count(message => message.unread_by.has(who))
+  expect missed.backlog.questions == @messages.count(message => message.is_open_question_for(who))
+}
+
+fn PlainMessage.is_open_question_for(self, who: Who) -> Bool {
+  @asked == who and (@unread_by.has(who) or not @answered_by.has(who))
+}
+
+fn Model.to_show(self, who: Who, chosen: [Stretch]) -> List<Int> {
+  @numbers().filter(number => {
+    message = @messages[number - 1]
+    message.is_open_question_for(who)
+      or (message.unread_by.has(who) and not chosen.any(it => it.has(number)))
+  })
+}
+
+fn Model.length(self, who: Who, chosen: [Stretch]) -> Int {
+  chosen.sum(it => it.words) + @to_show(who, chosen).sum(number => @messages[number - 1].words)
+}
+
+// Tries every subset of `offers`.
+fn Model.least_length(self, who: Who, chosen: [Stretch], offers: [Stretch]) -> Int {
+  offer = offers.first() else return @length(who, chosen)
+  min(
+    @least_length(who, chosen, offers[1..]),
+    @least_length(who, chosen + [copy offer], offers[1..]),
+  )
+}
+
+// ## Helpers
+
+fn Model.numbers(self) -> List<Int> { List.filled_by(@messages.size, at => at + 1) }
+
+fn Model.number(self, pick: Pick) -> Size { 1 + pick % @messages.size }
+
+fn choose(among: [Stretch], pick: Pick) -> Int? {
+  if among.is_empty() { none } else { pick % among.size }
+}
+
+fn filler(words: Size) -> Text { "word ".repeat(words) }
+
+// Nobody can ask themselves, so that stands for a message that's no question.
+fn written(author: Who, words: Size, asked: Who?) -> PlainMessage {
+  PlainMessage {
+    author,
+    text: filler(words),
+    words,
+    asked: if asked == author { none } else { asked },
+    unread_by: Who.all.filter(who => who != author),
+  }
+}
+
+fn client(team: Team, who: Who) -> TestClient { copy [team.maya, team.tom, team.kenji][Int(who)] }
+
+fn id_of(team: Team, who: Who?) -> Text? {
+  copy [team.maya_id, team.tom_id, team.kenji_id][Int(try who)]
+}
