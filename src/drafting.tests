@@ -102,7 +102,12 @@ test "when an edit races with publishing, the summary is never left current" {
         },
         () => {
           wait(10ms)
-          team.maya.post_call(Server.drafting.publish(team.thread, draft, "Friday")).status() == 200
+          team.maya.send(Server.drafting.publish(team.thread, draft, "Friday")) catch refusal {
+            expect refusal.message.contains("has been edited")
+            return false
+          }
+
+          true
         },
       ),
     )

@@ -84,8 +84,13 @@ fn Model.take_step(edit self, team: Team, step: Step) {
     :reword(pick, words, asked) => @reword(team, @number(pick), words, asked)
     :mark_answered(who, pick) => {
       number = @number(pick)
-      reply = client(team, who).post_call(Server.messages.mark_answered(team.thread, number))
-      expect (reply.status() == 200) == (@messages[number - 1].asked == who)
+      marking = Server.messages.mark_answered(team.thread, number)
+      if @messages[number - 1].asked == who {
+        client(team, who).send(marking)
+      } else {
+        expect client(team, who).send(marking) fails e and e.kind is :forbidden
+      }
+
       @answer(who, number)
     }
     :open_catch_up(who) => {
@@ -159,9 +164,13 @@ fn Stretch.has(self, number: Int) -> Bool { @first <= number <= @last }
 
 fn Model.publish(edit self, team: Team, at: Int, words: Size) {
   draft = copy @drafts[at]
-  reply = team.maya.post_call(Server.drafting.publish(team.thread, draft.id, body(filler(words))))
-  expect (reply.status() == 200) == draft.edited.is_empty()
-  if not draft.edited.is_empty() { return }
+  publishing = Server.drafting.publish(team.thread, draft.id, body(filler(words)))
+  if not draft.edited.is_empty() {
+    expect team.maya.send(publishing) fails e and e.message.contains("has been edited")
+    return
+  }
+
+  team.maya.send(publishing)
   @drafts.remove(at)
   @summaries.retain(summary => draft.replaces != summary.id)
   @summaries.push(Stretch { ..draft, words })
