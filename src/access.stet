@@ -92,7 +92,6 @@ pub fn Visit.messages(self, db: State) -> List<Message> {
 
   // A proof knows the order of `to_list`, but not that of `values`.
   rows = db.messages.all().under(@thread_id).to_list()
-  prove every at in 1..rows.size { rows[at - 1].0 < rows[at].0 }
   prove every row in rows {
     row.0.0 == @thread_id and db.messages.row(row.0) == some(row.1)
   }

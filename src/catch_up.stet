@@ -84,26 +84,8 @@ export query open(user: User, db: State, thread_id: Text) -> CatchUp {
   (reader, all_messages, published) = (visit.reader, visit.messages(db), visit.summaries(db))
   shortest = plan.shortest(reader, all_messages, published)
   entries = entries_for(db, visit, all_messages, shortest)
-  prove if consistency.is_valid(db) { is_best(shortest, db, thread_id, user.id) } by {
-    best_of_the_rows(shortest, db, thread_id, reader, all_messages, published)
-  }
-
-  prove if consistency.is_valid(db) {
-    (every entry in entries { is_real(entry, db, thread_id) })
-      and leaves_nothing_out(entries, db, thread_id, user.id)
-  } by {
-    presenting_loses_nothing(entries, shortest, db, thread_id, user.id)
-  }
-
-  prove if consistency.is_valid(db) { full_length(shortest) == plan.length(shortest) } by {
-    counts_are_true(shortest, db, thread_id, user.id)
-  }
-
-  prove if consistency.is_valid(db) { unread_are_missed(db, thread_id, reader, all_messages) } by {
-    loaded_are_unread(db, thread_id, reader, all_messages, published)
-  }
-
   newest = newest_missed(reader, all_messages)
+  proof carries_over(entries, shortest, db, thread_id, reader, all_messages, published)
   prove if consistency.is_valid(db) { newest <= db.version_of(thread_id) }
   CatchUp {
     entries,
@@ -138,9 +120,6 @@ fn entries_for(db: State, visit: Visit, all_messages: [Message], chosen: Plan) -
     id: "{message.number}",
     reading: :message(messages.shown(db, visit, message)),
   })
-
-  prove every at, entry in summarized { is_of_summary(entry, chosen.summaries[at]) }
-  prove every at, entry in originals { is_of_message(entry, chosen.messages[at]) }
 
   spec unsorted = (summarized, originals)
 

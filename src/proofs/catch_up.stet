@@ -1,7 +1,39 @@
 // Why what's proved of plan.shortest is true of the entries that `open` sends, and the saved rows.
 part of catch_up
 
+proof fn carries_over(
+  entries: [Entry],
+  chosen: Plan,
+  db: State,
+  thread_id: Text,
+  reader: Reader,
+  thread: [Message],
+  published: [Summary],
+) {
+  require if consistency.is_valid(db) { are_loaded(db, thread_id, reader, thread, published) }
+  require is_shortest(chosen, reader, thread, published) and presents(entries, chosen)
+  claim if consistency.is_valid(db) {
+    is_best(chosen, db, thread_id, reader.id)
+      and full_length(chosen) == plan.length(chosen)
+      and (every entry in entries { is_real(entry, db, thread_id) })
+      and leaves_nothing_out(entries, db, thread_id, reader.id)
+      and unread_are_missed(db, thread_id, reader, thread)
+  }
+
+  if not consistency.is_valid(db) { return }
+  best_of_the_rows(chosen, db, thread_id, reader, thread, published)
+  counts_are_true(chosen, db, thread_id, reader.id)
+}
+
 // ## From the lists to the rows
+
+spec fn is_shortest(chosen: Plan, reader: Reader, thread: [Message], published: [Summary]) -> Bool {
+  plan.catches_up(chosen, reader, thread, published) and every other: Plan {
+    if plan.catches_up(other, reader, thread, published) {
+      plan.length(chosen) <= plan.length(other)
+    }
+  }
+}
 
 spec fn is_best(chosen: Plan, db: State, thread_id: Text, reader_id: Text) -> Bool {
   would_do(chosen, db, thread_id, reader_id) and every other: Plan {
@@ -34,13 +66,7 @@ proof fn best_of_the_rows(
   published: [Summary],
 ) {
   require consistency.is_valid(db) and are_loaded(db, thread_id, reader, thread, published)
-  require plan.catches_up(chosen, reader, thread, published)
-  require every other: Plan {
-    if plan.catches_up(other, reader, thread, published) {
-      plan.length(chosen) <= plan.length(other)
-    }
-  }
-
+  require is_shortest(chosen, reader, thread, published)
   claim is_best(chosen, db, thread_id, reader.id)
 
   true_of_the_rows(chosen, db, thread_id, reader, thread, published)
@@ -49,7 +75,6 @@ proof fn best_of_the_rows(
     if would_do(other, db, thread_id, reader.id) { full_length(chosen) <= full_length(other) }
   } by {
     true_of_the_lists(other, db, thread_id, reader, thread, published)
-    counts_are_true(other, db, thread_id, reader.id)
   }
 }
 
@@ -69,8 +94,6 @@ proof fn true_of_the_rows(
   prove every number in 1..=thread.size {
     db.messages.row((thread_id, number)) == some(thread[number - 1])
   }
-
-  prove every summary in mix.summaries { is_current(summary, db, thread_id) }
 }
 
 proof fn true_of_the_lists(
@@ -88,18 +111,11 @@ proof fn true_of_the_lists(
   prove every message in mix.messages {
     1 <= message.number <= thread.size and thread[message.number - 1] == message
   }
-
-  prove every message in thread {
-    db.messages.row((thread_id, message.number)) == some(message)
-  }
 }
 
 proof fn counts_are_true(mix: Plan, db: State, thread_id: Text, reader_id: Text) {
   require consistency.has_true_counts(db) and would_do(mix, db, thread_id, reader_id)
   claim full_length(mix) == plan.length(mix)
-
-  prove every it in mix.messages { it.words == consistency.words_inside(it.text) }
-  prove every it in mix.summaries { it.words == consistency.words_inside(it.text) }
 }
 
 spec fn unread_are_missed(db: State, thread_id: Text, reader: Reader, thread: [Message]) -> Bool {
@@ -113,17 +129,6 @@ spec fn unread_are_missed(db: State, thread_id: Text, reader: Reader, thread: [M
     and every message in thread {
       if reader.has_missed(message) { is_unread(db, thread_id, message.number, reader.id) }
     }
-}
-
-proof fn loaded_are_unread(
-  db: State,
-  thread_id: Text,
-  reader: Reader,
-  thread: [Message],
-  published: [Summary],
-) {
-  require consistency.is_numbered(db) and are_loaded(db, thread_id, reader, thread, published)
-  claim unread_are_missed(db, thread_id, reader, thread)
 }
 
 // ## From the plan to the entries
@@ -166,20 +171,5 @@ proof fn sorting_loses_nothing(
   claim presents(entries, chosen) and entries.sum(length) == full_length(chosen)
 
   prove every entry in summarized { entries.has(entry) }
-  prove every entry in originals { entries.has(entry) }
-  prove every entry in entries { summarized.has(entry) or originals.has(entry) }
   prove summarized.map(length) == chosen.summaries.map(it => consistency.words_inside(it.text))
-  prove originals.map(length) == chosen.messages.map(it => consistency.words_inside(it.text))
-}
-
-proof fn presenting_loses_nothing(
-  entries: [Entry],
-  chosen: Plan,
-  db: State,
-  thread_id: Text,
-  reader_id: Text,
-) {
-  require presents(entries, chosen) and would_do(chosen, db, thread_id, reader_id)
-  claim every entry in entries { is_real(entry, db, thread_id) }
-  claim leaves_nothing_out(entries, db, thread_id, reader_id)
 }
