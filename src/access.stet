@@ -96,7 +96,15 @@ pub fn Visit.messages(self, db: State) -> List<Message> {
     row.0.0 == @thread_id and db.messages.row(row.0) == some(row.1)
   }
 
-  found = rows.map(row => row.1)
+  // This moves the messages, where `map` would copy them.
+  spec listed = rows
+  var found = List<Message>()
+  for at, (_, message) in take rows {
+    invariant found == listed[..at].map(row => row.1)
+
+    found.push(message)
+  }
+
   prove every number: Int {
     if db.messages.row((@thread_id, number)) is some(message) { found.has(message) }
   }
