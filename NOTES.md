@@ -29,18 +29,24 @@
 - A question for me is always shown in full, even if a summary covers it.
 - No other mix of summaries and messages would do that in fewer words.
 - Marking myself caught up covers only what my screen had. Whatever was written or edited since stays unread.
+- A question only counts as answered once the person who was asked replies to it, or marks it as answered.
 - Nobody else can mark me caught up, and only the project's staff can see how far I've read.
 
 ### Summaries
-- Editing a message makes every summary of it stale, including one that's still being written.
+- Editing a message makes every summary of it stale, including one that's still being written, even by the editor.
+- A stale draft can't be published.
 - A stale summary is never shown in a catch-up, and never becomes current again. It can only be replaced.
+
+### Saved rows
+- A thread's messages are numbered from 1 with no gaps, and a summary or a draft is only of messages that exist.
+- A message's or a summary's word count is that of its text.
 
 ## Other rules
 - My own messages are never unread. Writing one doesn't mark the others as read.
 - Someone who joins a project has all of its messages to catch up on.
 - A summary is only picked if it saves words, and it may also cover messages that I've read.
 - Saving a message unchanged isn't an edit. Changing whom it asks is one, and so is changing it back.
-- A question is answered once the person who was asked replies to it, or marks it as answered. If it's edited after that, it's unread again but stays answered.
+- If a question is edited after it's answered, it's unread again but stays answered.
 - If something new arrives while I'm catching up, my first press of "I'm caught up" is stopped. I can undo being caught up until I leave that screen.
 - The text of an unpublished summary is kept only on its writer's device. Colleagues see that it's being written, for its first day.
 - Someone whose account is disabled stays in their projects, and can be asked questions, until staff remove them.

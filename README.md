@@ -12,32 +12,56 @@ Sign in as that admin, invite people from People, and add them to a project. `st
 ## How it works
 Each thread has a version, which goes up whenever a message is written or edited. A message, a summary, a draft and a reader's place each record one. A message is unread if it's newer than the reader's place, and a summary is stale if one of its messages is newer than it is.
 
-- src/rows.stet has the saved rows, and src/state.stet and src/rules.stet the rules for changing them.
-- src/plan.stet and src/cover.stet choose a catch-up. Their lemmas are in src/proofs/.
+- src/rows.stet has the saved rows, src/rules.stet how they may change, and src/consistency.stet how they agree with one another. src/state.stet applies those to every change.
+- src/plan.stet and src/cover.stet choose a catch-up, and src/catch_up.stet sends it. Their lemmas are in src/proofs/.
 - src/access.stet says who may see and do what. The page is in site/, and calls the exports in src/.
 
 ## What's proved
-Of the function that chooses a catch-up, given a thread's messages and summaries and the reader's place:
-- Every unread message is shown, or covered by a summary that's chosen.
-- No chosen summary is older than an edit to a message that it covers.
-- A question for the reader is shown in full while it's unread or unanswered.
-- No other mix that does all that has fewer words, going by the saved word counts.
+**Of the catch-up that the server sends** (`catch_up.open`), going by the saved rows:
+- A member always gets one, and nobody else does.
+- Every unread message is shown, or covered by a summary that's shown. A question for the reader is shown in full while it's unread or unanswered.
+- Each entry has the whole saved text of a message or a summary, and they're in the thread's order. No summary is older than an edit to a message that it covers.
+- No other mix that does all that has fewer words in its text. The total that's sent with it is right, and the count of unread messages is 0 only if there are none.
+- Being caught up to the version that it gives leaves none of it unread. That marks nothing else as read, whatever has been written or edited in between. Catching up and undoing it answer no question.
 
-Of every change that the server can make:
-- A message that's written or edited is newer than every summary, draft and reader's place that its thread already had. That's what makes them stale, or makes it unread. It rests on none of those being ahead of the thread, which is checked on every change.
+**Of the saved rows,** after every change. A release also tests these on the rows that it finds, and won't start if one is false:
+- A thread's messages are numbered from 1 to its count, with no gaps, and each summary or draft is of messages among them.
+- A message's or a summary's word count is that of its text.
+- No message, summary, draft or reader's place is ahead of its thread.
+
+**Of every change that the server can make,** including mutations that are added later:
+- A message that's written or edited is newer than every summary, draft and reader's place in its thread, its author's own included. That's what makes them stale, or makes it unread. The same change moves none of them forward.
+- A stale draft can't be published, so no order of an edit and publishing leaves the summary current. A stale summary stays stale.
 - A summary has the stretch, the version and the writer of its draft, and never changes once it's published.
+- Only the person who was asked can answer a question, and it then stays answered. They do so by replying to it, or by a change that neither writes in the thread nor moves their place.
 - Only a project's members write in it, and only staff change projects, drafts and summaries. Only its author edits a message, only its writer changes a draft, and nobody moves someone else's place.
 - A question is put to another member of the project, and an earlier wording is what the message really said.
 
-The saved text of a project's messages and summaries can only be opened for one of its members. The proofs take the store and the sign-in on trust.
+**Of today's mutations,** and not of any that's added later:
+- A draft begins at the version that the page sent, or at that of the summary which it revises. Confirming edits moves it no further than the version that was sent. Its writer, while they're staff in the project, can always publish one that's current.
+- A reply from the person asked answers that question and no other, and so does marking it as answered.
+
+**Of who can see what:**
+- Saved text can only be opened for a member of its project, or to check its word count.
+- Someone outside a project gets the same refusal from a query about one of its threads as if nothing had ever been saved. So does a client from a query about the project. src/privacy.stet lists those queries, and a new one has to be added there.
+- What a client gets from a thread's queries, other than the catch-up, doesn't depend on how far anyone else has read in it.
+
+The proofs stop at the server's exports, and take the store and the sign-in on trust. They say nothing of timing, or of a call that panics, runs out of room or is turned away by the server's own limits.
+
+## What's only checked as it runs
+- That only staff can set someone else's name is checked on every change.
 
 ## What's only tested
-- Counting words, loading a thread's rows for that function, and putting its answer in order on the screen.
-- That the page sends the version that the person saw, when they begin a summary, confirm an edit or mark themselves caught up. Also that a stale draft can't be published.
-- That outsiders learn nothing else, such as a thread's title, and that clients can't see how far others have read.
-- Accounts, and the screens and their figures, including with lost replies, restarts and people acting at once.
+- The page: that it draws the entries that it's sent, and sends back the version that the person saw when they begin a summary, confirm an edit or mark themselves caught up.
+- Which characters part words, and which are words by themselves. The counting is proved, given those.
+- That a message, an edit or a summary is saved with the text that was sent, and that a tie goes to the original messages.
+- The other figures, such as the words that a catch-up saves, and those in the inbox and the staff's view.
+- That outsiders learn nothing from lists, such as the inbox, or from mutations, and that a client's catch-up and inbox don't show how far others have read.
+- Accounts and the screens, including with lost replies, restarts and people acting at once.
 
-All the data is in memory. On our machine a catch-up on 3,000 messages and 300 summaries takes about 15 ms (test/long_thread.py). The inbox reads every message in a person's projects after each change, which took about 35 ms for 40,000.
+src/model.tests compares the server with a plain model that has no versions, on generated posts, edits, drafts and catch-ups.
+
+All the data is in memory. On our machine a catch-up on 3,000 messages and 300 summaries takes about 15 ms (test/long_thread.py). The inbox reads every message in a person's projects after each change, which took 35 to 65 ms for 40,000.
 
 ## Stet's parts
 It uses the starter's look, data_table, diff_view, tabs, dialog, menus, toasts, tooltips, combobox, relative_time, avatar and icons. We left two that might have fitted:
@@ -45,7 +69,7 @@ It uses the starter's look, data_table, diff_view, tabs, dialog, menus, toasts, 
 - panes, for the summary editor. The page scrolls past a form that stays in view, and the two stack on a phone.
 
 ## Putting it online
-Stet's pages are experimental. After a change to the saved types, run `stet accept` and commit what it writes.
+Stet's pages are experimental. After a change to the saved types, run `stet accept` and commit what it writes. A release that counts words differently has to upgrade the saved counts too, or it won't start.
 
 For a hosting service, run `stet release --verify --target x86_64-linux-gnu` and then `stet deploy docker`, which adds a Dockerfile and out/backup. Ship everything in out/, and give it these settings. `stet doc DEPLOY BACKUPS` has the rest.
 - HOST=0.0.0.0 serves other machines, and PORT is 8080 by default. HOSTS lists the names that people call it by, separated by commas, such as notes.example.com or a router's nas.lan or nas.fritz.box. The server refuses any other, apart from an address or a local name such as localhost.
