@@ -233,6 +233,24 @@ test "an edit that overtakes Publish is explained, and the text stays" with test
   })
 }
 
+test "confirming an edit in one tab doesn't vouch for text that another had sent before it"
+    with test_tabs {
+  play(() => {
+    team = team_of_three_messages()
+    tab = begin_writing(team)
+    other_tab = team.maya.open_tab(tab.address())
+    tab.set_network(:late_request(10s))
+    tab.click("Publish")
+    team.reword(team.kenji, 2, "Monday suits us.")
+    wait(1s)
+    other_tab.click("I've read the edits")
+    wait(20s)
+    expect team.summaries().is_empty()
+    expect tab.has_text(css(".notepad"), "Not published, because")
+    expect tab.value("Summary") == "Friday morning"
+  })
+}
+
 test "a second edit isn't accepted along with the one that the writer had read" with test_tabs {
   play(() => {
     team = team_of_three_messages()
