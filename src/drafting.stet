@@ -134,26 +134,40 @@ export mutation accept_edits(
   db.drafts.put((thread_id, draft_id), draft)
 }
 
+// `seen` is the `newest` that the screen had when it sent the text.
 export mutation publish(
   user: User,
   edit db: State,
   edit tx: Tx,
   thread_id: Text,
   draft_id: Text,
+  seen: Seen<Version>,
   text: Body,
 ) {
-  // Only a stale draft is refused to its writer.
+  // The harm to rule out: readers rely on text that was sent before an edit to its messages.
+  claim if succeeds
+      and consistency.is_valid(old db)
+      and db.summaries.row((thread_id, draft_id)) is some(saved) {
+    consistency.text_inside(saved.text) == text
+      and every number in saved.basis.first..=saved.basis.last {
+        (db.messages.row((thread_id, number))?.version else 0) <= seen.value
+      }
+  }
+
+  // Its writer is only refused if the draft or their screen has missed an edit.
   claim if consistency.is_valid(old db) {
     succeeds
       == (access.is_staff(user)
         and (old db).admits(thread_id, user.id)
         and (old db).drafts.row((thread_id, draft_id)) is some(begun)
         and begun.author_id == user.id
-        and rules.has_no_edits_since(old db, thread_id, begun.basis))
+        and rules.has_no_edits_since(old db, thread_id, begun.basis)
+        and rules.has_no_edits_since(old db, thread_id, Basis { ..begun.basis, as_of: seen.value }))
   }
 
   visit = access.staff_visit(db, user, thread_id)
   draft = visit.own_draft(db, draft_id)
+  _ = seen
   if not draft.basis.is_current(visit.stretch(db, draft.basis.first, draft.basis.last)) {
     fail calls.invalid("Not published, because a message has been edited. Check the edit first.")
   }

@@ -49,12 +49,13 @@ test "an edit makes a draft stale, even across a restart, until its writer has r
     team.reword(team.kenji, 2, "Monday suits us.")
     kill()
     start([])
-    publishing = Server.drafting.publish(team.thread, draft, "Monday")
-    expect team.maya.send(publishing) fails e and e.message.contains("has been edited")
+    expect team.maya.send(Server.drafting.publish(team.thread, draft, Seen.of(4), "Monday")) fails e
+      and e.message.contains("has been edited")
 
     // She confirms the first edit just after Kenji makes a second.
     team.reword(team.kenji, 3, "The evening is best.")
     team.maya.send(Server.drafting.accept_edits(team.thread, draft, Seen.of(4)))
+    publishing = Server.drafting.publish(team.thread, draft, Seen.of(5), "Monday")
     expect team.maya.send(publishing) fails e and e.message.contains("has been edited")
 
     team.maya.send(Server.drafting.accept_edits(team.thread, draft, Seen.of(5)))
@@ -69,8 +70,9 @@ test "a writer's own edit makes their draft stale, and doesn't catch them up" {
     draft = team.maya.send(Server.drafting.begin(team.thread, 1, 3, 3))
     team.reword(team.maya, 1, "Shall we launch next week?")
     expect team.maya.send(Server.drafting.open(team.thread, draft)).edited == [1]
-    expect team.maya.send(Server.drafting.publish(team.thread, draft, "This Friday")) fails e
-      and e.message.contains("has been edited")
+    expect team.maya.send(
+      Server.drafting.publish(team.thread, draft, Seen.of(4), "This Friday")
+    ) fails e and e.message.contains("has been edited")
     expect team.maya.send(Server.catch_up.open(team.thread)).backlog.unread == 2
   })
 }
@@ -80,7 +82,7 @@ test "a draft that's begun from a screen that missed an edit is stale from the s
     team = team_of_three_messages()
     team.reword(team.kenji, 2, "Monday suits us.")
     draft = team.maya.send(Server.drafting.begin(team.thread, 1, 3, 3))
-    expect team.maya.send(Server.drafting.publish(team.thread, draft, "Friday")) fails _
+    expect team.maya.send(Server.drafting.publish(team.thread, draft, Seen.of(4), "Friday")) fails _
   })
 }
 
@@ -93,6 +95,7 @@ test "when an edit races with publishing, the summary is never left current" {
     edit_delay = 1ms * each(0..=20)
     draft = team.maya.send(Server.drafting.begin(team.thread, 1, 3, 3))
     change = Edit.of(saying("Friday suits us."), saying("Monday suits us."))
+    publishing = Server.drafting.publish(team.thread, draft, Seen.of(3), "Friday")
     (_, was_published) = simulate(
       only: [],
       () => tasks.all(
@@ -102,7 +105,7 @@ test "when an edit races with publishing, the summary is never left current" {
         },
         () => {
           wait(10ms)
-          team.maya.send(Server.drafting.publish(team.thread, draft, "Friday")) catch refusal {
+          team.maya.send(publishing) catch refusal {
             expect refusal.message.contains("has been edited")
             return false
           }
@@ -123,11 +126,11 @@ test "a colleague replaces a stale summary, but only after reading the edit" {
     stale_id = copy team.summaries()[0].id
     team.reword(team.kenji, 2, "Monday suits us.")
     draft = team.tom.send(Server.drafting.revise(team.thread, stale_id))
-    expect team.tom.send(Server.drafting.publish(team.thread, draft, "Friday")) fails _
+    expect team.tom.send(Server.drafting.publish(team.thread, draft, Seen.of(4), "Friday")) fails _
 
     team.tom.send(Server.drafting.accept_edits(team.thread, draft, Seen.of(4)))
     expect staleness(team) == [[2]]
-    team.tom.send(Server.drafting.publish(team.thread, draft, "Monday"))
+    team.tom.send(Server.drafting.publish(team.thread, draft, Seen.of(4), "Monday"))
     [summary] = team.summaries() else never
     expect summary.author.name == "Tom" and summary.text == "Monday" and summary.edited.is_empty()
     expect team.maya.send(Server.summaries.withdraw(team.thread, stale_id)) fails e
@@ -162,7 +165,7 @@ test "summaries are for the project's staff, and a draft is for its writer" {
     }
 
     draft = team.maya.send(Server.drafting.begin(thread, 1, 3, 3))
-    expect team.tom.send(Server.drafting.publish(thread, draft, "Mine")) fails e
+    expect team.tom.send(Server.drafting.publish(thread, draft, Seen.of(3), "Mine")) fails e
       and e.kind is :not_found
     expect team.tom.send(Server.drafting.discard(thread, draft)) fails e and e.kind is :not_found
     expect team.tom.send(Server.drafting.accept_edits(thread, draft, Seen.of(3))) fails e

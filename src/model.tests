@@ -25,6 +25,7 @@ type Step =
   | begin(Pick, Pick)
   | open_draft(Pick)
   | accept_edits(Pick)
+  | accept_edits_in_another_tab(Pick)
   | publish(Pick, Words)
   | revise(Pick)
   | withdraw(Pick)
@@ -106,7 +107,12 @@ fn Model.take_step(edit self, team: Team, step: Step) {
       (first, last) = (min(@number(one), @number(other)), max(@number(one), @number(other)))
       version = team.maya.send(Server.threads.one(team.thread)).version
       id = team.maya.send(Server.drafting.begin(team.thread, first, last, version))
-      @drafts.push(Stretch { id, first, last })
+      @drafts.push(Stretch {
+        id,
+        first,
+        last,
+        screen: Screen { newest: version, numbers: @numbers() },
+      })
     }
     :open_draft(pick) => if choose(@drafts, pick) is some(at) {
       opened = team.maya.send(Server.drafting.open(team.thread, @drafts[at].id))
@@ -118,11 +124,19 @@ fn Model.take_step(edit self, team: Team, step: Step) {
       team.maya.send(Server.drafting.accept_edits(team.thread, id, Seen.of(screen.newest)))
       @drafts[at].edited.retain(number => not screen.numbers.has(number))
     }
+    :accept_edits_in_another_tab(pick) => if choose(@drafts, pick) is some(at) {
+      id = copy @drafts[at].id
+      newest = team.maya.send(Server.drafting.open(team.thread, id)).newest
+      team.maya.send(Server.drafting.accept_edits(team.thread, id, Seen.of(newest)))
+      @drafts[at].edited.clear()
+    }
     :publish(pick, words) => if choose(@drafts, pick) is some(at) { @publish(team, at, words) }
     :revise(pick) => if choose(@summaries, pick) is some(at) {
       Stretch { id: old_id, first, last, edited, .. } = copy @summaries[at]
       id = team.maya.send(Server.drafting.revise(team.thread, old_id))
-      @drafts.push(Stretch { id, first, last, edited, replaces: old_id })
+      newest = team.maya.send(Server.drafting.open(team.thread, id)).newest
+      screen = Screen { newest, numbers: @numbers() }
+      @drafts.push(Stretch { id, first, last, edited, replaces: old_id, screen })
     }
     :withdraw(pick) => if choose(@summaries, pick) is some(at) {
       team.tom.send(Server.summaries.withdraw(team.thread, @summaries.remove(at).id))
@@ -164,8 +178,10 @@ fn Stretch.has(self, number: Int) -> Bool { @first <= number <= @last }
 
 fn Model.publish(edit self, team: Team, at: Int, words: Size) {
   draft = copy @drafts[at]
-  publishing = Server.drafting.publish(team.thread, draft.id, body(filler(words)))
-  if not draft.edited.is_empty() {
+  seen = Seen.of(draft.screen.newest)
+  publishing = Server.drafting.publish(team.thread, draft.id, seen, body(filler(words)))
+  is_screen_behind = @numbers().any(it => draft.has(it) and not draft.screen.numbers.has(it))
+  if is_screen_behind or not draft.edited.is_empty() {
     expect team.maya.send(publishing) fails e and e.message.contains("has been edited")
     return
   }

@@ -71,7 +71,7 @@ def fill_thread(admin, project, rng):
         first, words = rng.randint(1, MESSAGES), rng.randint(20, 600)
         last = min(MESSAGES, first + rng.randint(0, 50))
         draft = admin.call("drafting/begin", thread_id=thread, first=first, last=last, as_of=MESSAGES)
-        admin.call("drafting/publish", thread_id=thread, draft_id=draft, text="gist " * words)
+        admin.call("drafting/publish", thread_id=thread, draft_id=draft, seen=MESSAGES, text="gist " * words)
         summaries.append((first, last, words))
 
     for number in rng.sample(range(2, MESSAGES + 1), EDITS):

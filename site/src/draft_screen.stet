@@ -1,5 +1,5 @@
 // Writing a summary, beside the messages that it's of.
-import calls
+import calls { Seen }
 import drafts
 import editing { Draft }
 import icons { Icon }
@@ -79,7 +79,8 @@ view SummaryForm(thread_id: Text, draft: OpenDraft) {
     edits={edit @text}
     key={draft.id}
     on.submit={
-      await Server.drafting.publish(thread_id, draft.id, form)
+      // allow(unchecked-edit): an edit disables Publish until the writer has confirmed it
+      await Server.drafting.publish(thread_id, draft.id, Seen.of(draft.newest), form)
       toasts.show("Your summary has been published.", kind: :success)
       router.replace("/threads/{thread_id}/summaries")
     }
