@@ -167,8 +167,10 @@ export mutation publish(
 
   visit = access.staff_visit(db, user, thread_id)
   draft = visit.own_draft(db, draft_id)
-  _ = seen
-  if not draft.basis.is_current(visit.stretch(db, draft.basis.first, draft.basis.last)) {
+
+  // An edit may have been confirmed in another tab since this text was sent.
+  written_from = Basis { ..draft.basis, as_of: min(draft.basis.as_of, seen.value) }
+  if not written_from.is_current(visit.stretch(db, draft.basis.first, draft.basis.last)) {
     fail calls.invalid("Not published, because a message has been edited. Check the edit first.")
   }
 
