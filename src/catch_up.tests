@@ -1,8 +1,9 @@
 import calls { Seen }
 import test_tabs { css }
-import server/scenarios { TestClient, becomes_true, kill, start }
+import server/scenarios { TestClient, becomes_true, kill, start, wait }
 import ./main { play }
 import ./messages
+import ./summaries
 import ./team { Team, saying }
 
 with scenarios
@@ -172,6 +173,36 @@ test "a message that arrives during a catch-up isn't marked as read unnoticed" w
     tab.click("I'm caught up")
     team.post(team.tom, "And another")
     expect becomes_true(10s, () => tab.texts(css(".text")) == ["And another"])
+  })
+}
+
+test "an edit that arrives while the reader is answering isn't marked as read unnoticed"
+    with test_tabs {
+  play(() => {
+    team = Team("We launch on Friday.")
+    team.post(team.tom, "Is that good?", to: team.kenji_id)
+    tab = team.kenji.open_tab("/threads/{team.thread}")
+    tab.set_network(:late_request(2s))
+    tab.click("Mark #2 as answered")
+    team.reword(team.maya, 1, "We launch on Monday.")
+    wait(5s)
+    tab.set_network(:ok)
+    tab.click("I'm caught up")
+    expect outline(team, team.kenji) == ["1", "2"]
+  })
+}
+
+test "a reader whose summary is withdrawn is told before its messages are marked as read"
+    with test_tabs {
+  play(() => {
+    team = Team("We launch on Friday.")
+    team.summarize(team.tom, 1, 1, "Thursday")
+    tab = team.kenji.open_tab("/threads/{team.thread}")
+    team.tom.send(Server.summaries.withdraw(team.thread, team.summaries()[0].id))
+    wait(5s)
+    tab.click("I'm caught up")
+    expect outline(team, team.kenji) == ["1"]
+    expect tab.is_visible("Just in")
   })
 }
 

@@ -269,6 +269,24 @@ test "a second edit isn't accepted along with the one that the writer had read" 
   })
 }
 
+test "nor is one that arrives while they're saving something else" with test_tabs {
+  play(() => {
+    team = team_of_three_messages()
+    tab = begin_writing(team)
+    team.reword(team.kenji, 2, "Monday suits us.")
+    wait(5s)
+    tab.click("Reply to #2")
+    tab.type("Your reply", "Noted.")
+    tab.set_network(:late_request(2s))
+    tab.click("Send reply")
+    team.reword(team.kenji, 3, "The evening is best.")
+    wait(5s)
+    tab.set_network(:ok)
+    tab.click("I've read the edits")
+    expect tab.is_disabled("Publish")
+  })
+}
+
 test "a writer discards their draft" with test_tabs {
   play(() => {
     tab = begin_writing(team_of_three_messages())
