@@ -1,6 +1,7 @@
 import calls { Seen }
 import test_tabs { css }
 import server/scenarios { TestClient, becomes_true, kill, start, wait }
+import ./drafting
 import ./main { play }
 import ./messages
 import ./summaries
@@ -204,6 +205,53 @@ test "a reader whose summary is withdrawn is told before its messages are marked
     expect outline(team, team.kenji) == ["1"]
     expect tab.is_visible("Just in")
   })
+}
+
+type Arrival = nothing | message | rewording | summary | revision | withdrawal
+type Timing = while_idle | before_answering | while_answering
+
+test "the first press is stopped just when the catch-up has gained something" with test_tabs {
+  set_time_limit(2m)
+  play(() => {
+    team = busy_team()
+    team.summarize(team.maya, 1, 2, filler(5))
+    tab = team.kenji.open_tab("/threads/{team.thread}")
+    (arrival, timing) = (each(Arrival.all), each(Timing.all))
+    if timing is :while_answering {
+      tab.set_network(:late_request(2s))
+      tab.click("Mark #4 as answered")
+    }
+
+    arrive(team, arrival)
+    wait(5s)
+    tab.set_network(:ok)
+    if timing is :before_answering { tab.click("Mark #4 as answered") }
+    expect (tab.count(css(".badge", text: "Just in")) > 0) == (arrival is not :nothing)
+
+    tab.click("I'm caught up")
+    if arrival is not :nothing {
+      expect tab.has_text(css("body"), "Something new came in while you were reading.")
+      expect team.kenji.send(Server.catch_up.open(team.thread)).caught_up_to == 0
+      tab.click("I'm caught up")
+    }
+
+    expect tab.is_visible("You're caught up")
+  })
+}
+
+fn arrive(team: Team, arrival: Arrival) {
+  summary_id = copy team.summaries()[0].id
+  match arrival {
+    :nothing => {}
+    :message => team.post(team.tom, "One more thing")
+    :rewording => team.reword(team.tom, 3, "Changed")
+    :summary => team.summarize(team.tom, 5, 6, "Short")
+    :revision => {
+      draft = team.tom.send(Server.drafting.revise(team.thread, summary_id))
+      team.tom.send(Server.drafting.publish(team.thread, draft, Seen.of(6), "Corrected"))
+    }
+    :withdrawal => team.tom.send(Server.summaries.withdraw(team.thread, summary_id))
+  }
 }
 
 test "leaving straight after catching up raises no doubt that it was saved" with test_tabs {
