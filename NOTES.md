@@ -47,7 +47,7 @@
 - A summary is only picked if it saves words, and it may also cover messages that I've read.
 - Saving a message unchanged isn't an edit. Changing whom it asks is one, and so is changing it back.
 - If a question is edited after it's answered, it's unread again but stays answered.
-- If something new arrives while I'm catching up, my first press of "I'm caught up" is stopped. I can undo being caught up until I leave that screen.
+- If my catch-up gains a message, an edit or a summary while it's open, that's marked "Just in", and my first press of "I'm caught up" is stopped. I can undo being caught up until I leave that screen.
 - The text of an unpublished summary is kept only on its writer's device. Colleagues see that it's being written, for its first day.
 - Someone whose account is disabled stays in their projects, and can be asked questions, until staff remove them.
 - Any of a project's staff can revise or withdraw a colleague's summary. A revision is in the reviser's name, and covers the same stretch.

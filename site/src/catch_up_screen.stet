@@ -1,9 +1,10 @@
 // What a returning reader has missed in one thread, in as few words as possible.
 import calls { Seen }
 import icons { Icon }
-import ../../src/catch_up { Backlog, CatchUp }
+import ../../src/catch_up { Backlog, CatchUp, Entry }
 import ../../src/threads { ThreadDetails }
 import ./message_card { MessageCard }
+import ./noticing { noticing, stamp_of }
 import ./phrases
 import ./summary_card { SummaryCard }
 import ./thread_layout { ThreadLayout }
@@ -21,11 +22,7 @@ view CatchUpScreen(id: Text) at "/threads/{id}" in ThreadLayout {
     }
     <Entries thread={@thread} missed={@missed}/>
     if @missed.backlog.unread > 0 {
-      <FinishButton
-        thread_id={id}
-        newest={@missed.newest}
-        on.press={@undo_to = @missed.caught_up_to}
-      />
+      <FinishButton thread_id={id} missed={@missed} on.press={@undo_to = @missed.caught_up_to}/>
     }
   </div>
 }
@@ -76,31 +73,38 @@ view CaughtUp(thread_id: Text, questions: Int, undo_to: Size?) {
 }
 
 view Entries(thread: ThreadDetails, missed: CatchUp) {
-  var newest_at_first = missed.newest
+  var at_first = Set.of(missed.entries.map(stamp))
 
   for entry in missed.entries {
+    is_just_in = not @at_first.has(stamp(entry))
     match entry.reading {
-      :summary(summary) => <SummaryCard thread={thread} summary={summary}/>
-      :message(message) => <MessageCard
-        thread={thread}
-        message={message}
-        is_just_in={message.is_unread and message.version > @newest_at_first}
-      />
+      :summary(summary) => <SummaryCard thread={thread} summary={summary} is_just_in={is_just_in}/>
+      :message(message) => <MessageCard thread={thread} message={message} is_just_in={is_just_in}/>
     }
   }
 }
 
-// If a message arrives while they're reading, their first press is stopped, so that it isn't marked
+// A published summary never changes, so its id will do.
+fn stamp(entry: Entry) -> Text {
+  match entry.reading {
+    :summary(summary) => summary.id
+    :message(message) => stamp_of(message)
+  }
+}
+
+// If an entry arrives while they're reading, their first press is stopped, so that it isn't marked
 // as read before they've noticed it.
-view FinishButton(thread_id: Text, newest: Size, on.press) {
-  live decision = calls.deciding_on(newest)
+view FinishButton(thread_id: Text, missed: CatchUp, on.press) {
+  live reader = noticing(missed.entries.map(stamp))
 
   <div class="finish">
     <button
       class="primary"
       on.click={
+        @reader.check_nothing_new(something_new)
         on.press()
-        await finish(thread_id, @decision.seen)
+        // allow(unchecked-edit): the check above takes the place of deciding_on
+        await Server.catch_up.finish(thread_id, Seen.of(missed.newest))
       }
     >
       <Icon name={icons.check_check}/>
@@ -109,9 +113,4 @@ view FinishButton(thread_id: Text, newest: Size, on.press) {
   </div>
 }
 
-fn finish(thread_id: Text, seen: Seen<Size>) {
-  await Server.catch_up.finish(thread_id, seen) catch error {
-    if error.code != "changed_elsewhere" { fail error }
-    fail calls.invalid("Something new came in while you were reading. Read it, and press again.")
-  }
-}
+const something_new = "Something new came in while you were reading. Read it, and press again."

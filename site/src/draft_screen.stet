@@ -10,6 +10,7 @@ import ../../share/words { word_count }
 import ../../src/drafting { OpenDraft, SummaryText }
 import ../../src/threads
 import ./message_card { MessageCard }
+import ./noticing { noticing, stamp_of }
 import ./phrases
 import ./shell { Shell }
 
@@ -40,35 +41,39 @@ view DraftScreen(id: Text, draft_id: Text) at "/threads/{id}/drafts/{draft_id}" 
     </div>
     <div class="card stack notepad">
       <h2>"Your summary"</h2>
-      <EditWarning thread_id={id} draft={@draft}/>
+      if not @draft.edited.is_empty() { <EditWarning thread_id={id} draft={@draft}/> }
       <SummaryForm thread_id={id} draft={@draft}/>
     </div>
   </div>
 }
 
 view EditWarning(thread_id: Text, draft: OpenDraft) {
-  live decision = calls.deciding_on(draft.newest)
+  live writer = noticing(draft.messages.map(stamp_of))
 
-  if not draft.edited.is_empty() {
-    <div class="alert warning stack" role="alert">
-      <p>
-        <strong>"This summary is stale. "</strong>
-        "{phrases.were_edited(draft.edited)} since it was begun. Check that it's still right before you publish it."
-      </p>
-      <div class="row">
-        <button
-          class="small"
-          on.click={await Server.drafting.accept_edits(thread_id, draft.id, @decision.seen)}
-        >
-          "I've read the edits"
-        </button>
-        <button class="ghost small" on.click={Window.scroll_into_view("message-{draft.edited[0]}")}>
-          "Show me"
-        </button>
-      </div>
+  <div class="alert warning stack" role="alert">
+    <p>
+      <strong>"This summary is stale. "</strong>
+      "{phrases.were_edited(draft.edited)} since it was begun. Check that it's still right before you publish it."
+    </p>
+    <div class="row">
+      <button
+        class="small"
+        on.click={
+          @writer.check_nothing_new(another_edit)
+          // allow(unchecked-edit): the check above takes the place of deciding_on
+          await Server.drafting.accept_edits(thread_id, draft.id, Seen.of(draft.newest))
+        }
+      >
+        "I've read the edits"
+      </button>
+      <button class="ghost small" on.click={Window.scroll_into_view("message-{draft.edited[0]}")}>
+        "Show me"
+      </button>
     </div>
-  }
+  </div>
 }
+
+const another_edit = "A message has changed since this warning appeared. Read it, and press again."
 
 view SummaryForm(thread_id: Text, draft: OpenDraft) {
   var text = Draft<SummaryText>.blank()

@@ -9,7 +9,13 @@ import ./message_card { MessageCard }
 import ./phrases
 
 // `children` are any further buttons.
-pub view SummaryCard(thread: ThreadDetails, summary: ShownSummary, children: view(), ...article) {
+pub view SummaryCard(
+  thread: ThreadDetails,
+  summary: ShownSummary,
+  is_just_in: Bool = false,
+  children: view(),
+  ...article,
+) {
   var is_open = false
   live stretch = phrases.stretch(summary.first, summary.last)
   live originals = phrases.messages(summary.last - summary.first + 1)
@@ -20,6 +26,7 @@ pub view SummaryCard(thread: ThreadDetails, summary: ShownSummary, children: vie
       <small class="muted">
         "{summary.author.name} · {locale.date_time(summary.published_at)}"
       </small>
+      if is_just_in { <span class="badge primary">"Just in"</span> }
     </header>
     if not summary.edited.is_empty() {
       <p class="row why-stale">
