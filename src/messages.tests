@@ -130,6 +130,30 @@ test "a client starts a thread with a question, and sees the reply arrive" with 
   })
 }
 
+test "a reply or a mark that an edit overtakes doesn't answer the new question" with test_tabs {
+  play(() => {
+    (team, is_reply) = (Team(), each(true, false))
+    team.post(team.tom, "Is Friday good?", to: team.kenji_id)
+    tab = team.kenji.open_tab("/threads/{team.thread}/all")
+    if is_reply {
+      tab.click("Answer #2")
+      tab.type("Your reply", "Yes")
+    }
+
+    tab.set_network(:late_request(2s))
+    tab.click(if is_reply { "Send reply" } else { "Mark #2 as answered" })
+    team.reword(team.tom, 2, "Do you approve 8,000 more?", to: team.kenji_id)
+    wait(5s)
+    expect not team.tom.send(Server.messages.stretch(team.thread, 2, 2))[0].is_answered
+    expect tab.is_visible("Answer #2")
+    if is_reply {
+      expect team.texts().last() == "Yes"
+    } else {
+      expect tab.has_text(css("body"), "That question has been edited.")
+    }
+  })
+}
+
 test "a message is sent once whatever the network does, and a blank one isn't" with test_tabs {
   play(() => {
     team = Team()
