@@ -7,7 +7,7 @@ import ./main { play }
 import ./people { invited }
 import ./projects { add_to_project }
 import ./team { Team, opening, saying }
-import ./messages
+import ./messages { SeenMessage }
 import ./projects
 import ./threads
 import ./catch_up
@@ -93,8 +93,9 @@ fn set_up_users(name: Str) -> Customer {
   _ = user.send(Server.messages.reword(thread, 1, rewording))
   user_id = user.send(Server.account.me()).id
   admin.send(Server.messages.post(thread, none, saying("Is {name} there?", to: user_id)))
-  user.send(Server.messages.mark_answered(thread, 2))
-  user.send(Server.messages.post(thread, 2, saying("Yes, {name} is here")))
+  question = SeenMessage { number: 2, version: 3 }
+  user.send(Server.messages.mark_answered(thread, question))
+  user.send(Server.messages.post(thread, question, saying("Yes, {name} is here")))
   Customer {
     people: [user],
     staff: [copy admin, copy clerk],  // They may see every user's data.

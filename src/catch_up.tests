@@ -86,17 +86,17 @@ test "a question stays until the person who was asked replies to it, or says it'
   play(() => {
     team = busy_team()
     team.catch_up(team.kenji)
-    team.maya.send(Server.messages.post(team.thread, 4, saying("I think so")))
+    team.maya.send(Server.messages.post(team.thread, team.seen(4), saying("I think so")))
     team.post(team.kenji, "Good morning")
     team.catch_up(team.kenji)
     expect outline(team, team.kenji) == ["4"]
-    expect team.maya.send(Server.messages.mark_answered(team.thread, 4)) fails e
+    expect team.maya.send(Server.messages.mark_answered(team.thread, team.seen(4))) fails e
       and e.message == "That isn't a question for you."
 
     if each(true, false) {
-      team.kenji.send(Server.messages.post(team.thread, 4, saying("Yes")))
+      team.kenji.send(Server.messages.post(team.thread, team.seen(4), saying("Yes")))
     } else {
-      team.kenji.send(Server.messages.mark_answered(team.thread, 4))
+      team.kenji.send(Server.messages.mark_answered(team.thread, team.seen(4)))
     }
 
     expect outline(team, team.kenji).is_empty()

@@ -7,11 +7,14 @@ import ./access { Visit }
 import ./account
 import ./account { Person }
 import ./consistency
-import ./rows { Body, Message }
+import ./rows { Body, Message, Version }
 import ./state { State }
 
 // What its author chooses about a message.
 pub data Wording { text: Body, asked_id: Text? = none }
+
+// A message as someone's screen had it, which may be from before an edit.
+pub data SeenMessage { number: Size, version: Version }
 
 pub data ShownMessage {
   key number: Size,
@@ -91,39 +94,48 @@ export mutation post(
   edit db: State,
   edit tx: Tx,
   thread_id: Text,
-  reply_to: Size?,
+  reply_to: SeenMessage?,
   wording: Wording,
 ) {
-  // A reply answers the question that it's to, if that's for its writer, and no other.
+  // A reply answers the question that it's to, if that's for its writer and is still as they saw
+  // it. It answers no other.
   claim if succeeds {
     every number: Size {
       has_answered(db, thread_id, user.id, number)
         == (has_answered(old db, thread_id, user.id, number)
-          or (reply_to == number
-            and (old db).messages.row((thread_id, number))?.asked_id == user.id))
+          or (reply_to is some(seen)
+            and seen.number == number
+            and still_asks(old db, thread_id, seen, user.id)))
     }
   }
 
   visit = access.visit(db, user, thread_id)
-  append(edit db, visit, tx.now, reply_to, wording)
-  if reply_to is some(number) and visit.is_asked(db, number) { note_answer(edit db, visit, number) }
+  append(edit db, visit, tx.now, reply_to?.number, wording)
+  if reply_to is some(seen) and visit.is_asked(db, seen.number) {
+    note_answer(edit db, visit, seen.number)
+  }
 }
 
 // For a question that was answered in some other way, such as on a call.
-export mutation mark_answered(user: User, edit db: State, thread_id: Text, number: Size) {
+export mutation mark_answered(user: User, edit db: State, thread_id: Text, seen: SeenMessage) {
   claim succeeds
-    == ((old db).admits(thread_id, user.id)
-      and (old db).messages.row((thread_id, number))?.asked_id == user.id)
+    == ((old db).admits(thread_id, user.id) and still_asks(old db, thread_id, seen, user.id))
   claim if succeeds {
     every other: Size {
       has_answered(db, thread_id, user.id, other)
-        == (has_answered(old db, thread_id, user.id, other) or other == number)
+        == (has_answered(old db, thread_id, user.id, other) or other == seen.number)
     }
   }
 
   visit = access.visit(db, user, thread_id)
-  if not visit.is_asked(db, number) { fail calls.forbidden("That isn't a question for you.") }
-  note_answer(edit db, visit, number)
+  if not visit.is_asked(db, seen.number) { fail calls.forbidden("That isn't a question for you.") }
+  note_answer(edit db, visit, seen.number)
+}
+
+spec fn still_asks(db: State, thread_id: Text, seen: SeenMessage, person_id: Text) -> Bool {
+  db.messages.row((thread_id, seen.number)) is some(message)
+    and message.asked_id == person_id
+    and message.version == seen.version
 }
 
 spec fn has_answered(db: State, thread_id: Text, person_id: Text, number: Size) -> Bool {

@@ -30,7 +30,8 @@ test "a question is for another member, and a reply is to a message that exists"
       and e.message == "The person you're asking isn't a member of this project."
     expect team.post(team.tom, "Well?", to: team.tom_id) fails e
       and e.message == "You can't put a question to yourself."
-    expect team.tom.send(Server.messages.post(team.thread, each(0, 2), saying("Yes"))) fails e
+    missing = SeenMessage { number: each(0, 2), version: 1 }
+    expect team.tom.send(Server.messages.post(team.thread, missing, saying("Yes"))) fails e
       and e.kind is :invalid
   })
 }
@@ -182,7 +183,7 @@ test "a long thread is shown a hundred messages at a time" with test_tabs {
 
     expect not tab.is_visible("Later messages")
 
-    team.maya.send(Server.messages.post(team.thread, 50, saying("About that")))
+    team.maya.send(Server.messages.post(team.thread, team.seen(50), saying("About that")))
     tab.visit("/threads/{team.thread}/all")
     tab.click("reply to #50")
     expect tab.texts(css("#message-50 .text")) == ["50"]

@@ -20,6 +20,7 @@ type Step =
   | post(Who, Words, asked: Who?, reply_to: Pick?)
   | reword(Pick, Words, asked: Who?)
   | mark_answered(Who, Pick)
+  | answer_too_late(Who, Pick, is_reply: Bool)
   | open_catch_up(Who)
   | finish(Who)
   | begin(Pick, Pick)
@@ -85,7 +86,7 @@ fn Model.take_step(edit self, team: Team, step: Step) {
     :reword(pick, words, asked) => @reword(team, @number(pick), words, asked)
     :mark_answered(who, pick) => {
       number = @number(pick)
-      marking = Server.messages.mark_answered(team.thread, number)
+      marking = Server.messages.mark_answered(team.thread, team.seen(number))
       if @messages[number - 1].asked == who {
         client(team, who).send(marking)
       } else {
@@ -94,6 +95,7 @@ fn Model.take_step(edit self, team: Team, step: Step) {
 
       @answer(who, number)
     }
+    :answer_too_late(who, pick, is_reply) => @answer_too_late(team, who, @number(pick), is_reply)
     :open_catch_up(who) => {
       newest = client(team, who).send(Server.catch_up.open(team.thread)).newest
       @screens[Int(who)] = Screen { newest, numbers: @numbers() }
@@ -147,7 +149,8 @@ fn Model.take_step(edit self, team: Team, step: Step) {
 fn Model.post(edit self, team: Team, who: Who, words: Size, asked: Who?, reply_to: Size?) {
   message = written(who, words, asked)
   wording = saying(message.text, id_of(team, message.asked))
-  client(team, who).send(Server.messages.post(team.thread, reply_to, wording))
+  seen = reply_to.map(number => team.seen(number))
+  client(team, who).send(Server.messages.post(team.thread, seen, wording))
   @messages.push(message)
   if reply_to is some(number) { @answer(who, number) }
 }
@@ -155,6 +158,20 @@ fn Model.post(edit self, team: Team, who: Who, words: Size, asked: Who?, reply_t
 fn Model.answer(edit self, who: Who, number: Int) {
   edit message = @messages[number - 1]
   if message.asked == who { message.answered_by.push(who) }
+}
+
+// An edit makes the message a new question for them, just before their reply or mark arrives.
+fn Model.answer_too_late(edit self, team: Team, who: Who, number: Size, is_reply: Bool) {
+  if @messages[number - 1].author == who { return }
+  seen = team.seen(number)
+  @reword(team, number, if @messages[number - 1].words == 1 { 2 } else { 1 }, who)
+  if is_reply {
+    client(team, who).send(Server.messages.post(team.thread, seen, saying(filler(1))))
+    @messages.push(written(who, 1, none))
+  } else {
+    expect client(team, who).send(Server.messages.mark_answered(team.thread, seen)) fails e
+      and e.message.contains("has been edited")
+  }
 }
 
 fn Model.reword(edit self, team: Team, number: Size, words: Size, asked: Who?) {
@@ -208,6 +225,7 @@ fn Model.compare_catch_up(self, team: Team, who: Who) {
       :summary(summary) => chosen.append(@summaries.filter(it => it.id == summary.id))
       :message(message) => {
         expect message.text == @messages[message.number - 1].text
+        expect message.is_answered == @messages[message.number - 1].is_answered()
         shown.push(message.number)
       }
     }
@@ -222,6 +240,8 @@ fn Model.compare_catch_up(self, team: Team, who: Who) {
   expect missed.backlog.unread == @messages.count(message => message.unread_by.has(who))
   expect missed.backlog.questions == @messages.count(message => message.is_open_question_for(who))
 }
+
+fn PlainMessage.is_answered(self) -> Bool { @asked is some(who) and @answered_by.has(who) }
 
 fn PlainMessage.is_open_question_for(self, who: Who) -> Bool {
   @asked == who and (@unread_by.has(who) or not @answered_by.has(who))

@@ -1,7 +1,7 @@
 // The people and the thread that most scenes begin with.
 import calls { Edit, Seen }
 import server/scenarios { TestClient }
-import ./messages { Wording }
+import ./messages { SeenMessage, Wording }
 import ./people { invited }
 import ./projects
 import ./rows { Body, Title }
@@ -49,6 +49,12 @@ pub fn Team.reword(self, author: TestClient, number: Size, text: Str, to: Text? 
   saved = copy @maya.send(Server.messages.stretch(@thread, number, number))[0]
   was = Wording { text: saved.text, asked_id: saved.asked?.id }
   _ = author.send(Server.messages.reword(@thread, number, Edit.of(was, saying(text, to))))
+}
+
+// A message as a screen that's up to date has it.
+pub fn Team.seen(self, number: Size) -> SeenMessage {
+  version = @maya.send(Server.messages.stretch(@thread, number, number))[0].version
+  SeenMessage { number, version }
 }
 
 pub fn Team.texts(self) -> List<Text> {

@@ -7,7 +7,7 @@ import widgets/dialog
 import widgets/toasts
 import ../../share/words { word_count }
 import ../../src/account { Person }
-import ../../src/messages { ShownMessage, Wording }
+import ../../src/messages { SeenMessage, ShownMessage, Wording }
 import ../../src/threads { Opening, ThreadDetails }
 import ./layout { Field }
 import ./phrases
@@ -41,7 +41,8 @@ pub view ReplyForm(thread: ThreadDetails, message: ShownMessage, place: Str, on.
     edits={edit @draft}
     key={message.number}
     on.submit={
-      await Server.messages.post(thread.id, message.number, form)
+      seen = SeenMessage { number: message.number, version: message.version }
+      await Server.messages.post(thread.id, seen, form)
       form.reset()
       toasts.show("Your reply has been sent.", kind: :success)
       await on.close()

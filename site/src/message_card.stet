@@ -4,7 +4,7 @@ import icons { Icon }
 import locale
 import extra/diff_view
 import extra/prose_diff
-import ../../src/messages { ShownMessage }
+import ../../src/messages { SeenMessage, ShownMessage }
 import ../../src/threads { ThreadDetails }
 import ./composer { EditForm, ReplyForm }
 import ./linked_text { LinkedText }
@@ -77,7 +77,10 @@ view Buttons(thread_id: Text, message: ShownMessage, on.begin: Activity, childre
       <button
         class="ghost small"
         aria-label="Mark #{@number} as answered"
-        on.click={await Server.messages.mark_answered(thread_id, @number)}
+        on.click={await Server.messages.mark_answered(thread_id, SeenMessage {
+          number: @number,
+          version: message.version,
+        })}
       >
         "Mark as answered"
       </button>
