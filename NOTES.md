@@ -29,7 +29,7 @@
 - A question for me is always shown in full, even if a summary covers it.
 - No other mix of summaries and messages would do that in fewer words.
 - Marking myself caught up covers only what my screen had. Whatever was written or edited since stays unread.
-- A question only counts as answered once the person who was asked replies to it, or marks it as answered.
+- A question only counts as answered once the person who was asked replies to it, or marks it as answered, from a screen that has its latest wording.
 - Nobody else can mark me caught up, and only the project's staff can see how far I've read.
 
 ### Summaries
@@ -46,6 +46,7 @@
 - Someone who joins a project has all of its messages to catch up on.
 - A summary is only picked if it saves words, and it may also cover messages that I've read.
 - Saving a message unchanged isn't an edit. Changing whom it asks is one, and so is changing it back.
+- A reply to a question that has just been edited is still sent, but doesn't answer it.
 - If a question is edited after it's answered, it's unread again but stays answered.
 - If my catch-up gains a message, an edit or a summary while it's open, that's marked "Just in", and my first press of "I'm caught up" is stopped. I can undo being caught up until I leave that screen.
 - The text of an unpublished summary is kept only on its writer's device. Colleagues see that it's being written, for its first day.

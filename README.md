@@ -38,8 +38,9 @@ Each thread has a version, which goes up whenever a message is written or edited
 - A question is put to another member of the project, and an earlier wording is what the message really said.
 
 **Of today's mutations,** and not of any that's added later:
-- A draft begins at the version that the page sent, or at that of the summary which it revises. Confirming edits moves it no further than the version that was sent. Its writer, while they're staff in the project, can always publish one that's current.
-- A reply from the person asked answers that question and no other, and so does marking it as answered.
+- A draft begins at the version that the page sent, or at that of the summary which it revises. Confirming edits moves it no further than the version that was sent. Its writer, while they're staff in the project, can always publish one that's current, from a screen that has its messages as they are.
+- A summary is published with the text that was sent, and never if one of its messages is newer than the version that was sent with that text.
+- A reply from the person asked answers that question and no other, and so does marking it as answered. Neither does if it has been edited since the version that the page sent.
 
 **Of who can see what:**
 - Saved text can only be opened for a member of its project, or to check its word count.

@@ -111,7 +111,7 @@ export mutation post(
 
   visit = access.visit(db, user, thread_id)
   append(edit db, visit, tx.now, reply_to?.number, wording)
-  if reply_to is some(seen) and visit.is_asked(db, seen.number) {
+  if reply_to is some(seen) and visit.is_asked(db, seen.number) and is_unchanged(db, visit, seen) {
     note_answer(edit db, visit, seen.number)
   }
 }
@@ -129,7 +129,15 @@ export mutation mark_answered(user: User, edit db: State, thread_id: Text, seen:
 
   visit = access.visit(db, user, thread_id)
   if not visit.is_asked(db, seen.number) { fail calls.forbidden("That isn't a question for you.") }
+  if not is_unchanged(db, visit, seen) {
+    fail calls.invalid("That question has been edited. Read it again before you mark it.")
+  }
+
   note_answer(edit db, visit, seen.number)
+}
+
+fn is_unchanged(db: State, visit: Visit, seen: SeenMessage) -> Bool {
+  db.messages.get((visit.thread_id, seen.number))?.version == seen.version
 }
 
 spec fn still_asks(db: State, thread_id: Text, seen: SeenMessage, person_id: Text) -> Bool {
