@@ -2,6 +2,7 @@
 """Runs the built server with a very long thread, and checks a client's catch-up on it.
 
 The fewest words are worked out here in another way, from the end of the thread backward.
+Then the client floods the thread, and the staff's screens still have to load.
 """
 import http.client
 import json
@@ -21,10 +22,13 @@ class Person:
         self.connection = http.client.HTTPConnection("127.0.0.1", PORT, timeout=60)
         self.headers = {"content-type": "application/json"}
 
-    def call(self, export, **arguments):
+    def send(self, export, **arguments):
         self.connection.request("POST", f"/_calls/{export}", json.dumps(arguments), self.headers)
         reply = self.connection.getresponse()
-        body = reply.read()
+        return reply, reply.read()
+
+    def call(self, export, **arguments):
+        reply, body = self.send(export, **arguments)
         assert reply.status == 200, (export, reply.status, body)
         if cookies := reply.headers.get_all("set-cookie"):
             self.headers["cookie"] = "; ".join(cookie.split(";")[0] for cookie in cookies)
@@ -98,6 +102,16 @@ def timed(person, export, **arguments):
     return result
 
 
+def flood(client, thread, asked_id):
+    """Asks the largest question that there can be, until it's refused or there are 160 MB of it."""
+    largest = {"text": "🙂" * 10_000, "asked_id": asked_id}
+    for _ in range(4000):
+        reply, body = client.send("messages/post", thread_id=thread, wording=largest)
+        if reply.status != 200:
+            assert reply.status == 400 and b"in one day" in body, (reply.status, body)
+            return
+
+
 def check():
     wait_for_log("ready")
     admin = signed_in("admin@example.com")
@@ -111,6 +125,12 @@ def check():
     assert backlog["words_to_read"] == fewest_words(lengths, summaries), backlog
     assert timed(client, "inbox/open")["threads"][0]["backlog"] == backlog
     assert timed(admin, "coverage/of_thread", thread_id=thread)["readers"][1]["backlog"] == backlog
+
+    flood(client, thread, admin.call("account/me")["id"])
+    timed(admin, "inbox/open")
+    timed(admin, "inbox/in_project", project_id=project)
+    timed(admin, "catch_up/open", thread_id=thread)
+    timed(admin, "coverage/of_thread", thread_id=thread)
 
 
 settings = {"ADMIN_EMAIL": "admin@example.com", "ADMIN_PASSWORD": PASSWORD, "SMTP": "log"}
