@@ -19,8 +19,12 @@ import ./routes
 import ./state { database }
 
 // Saved text can only be opened through access.visit, which lets in just a project's members.
-// The invariants also count its words, but they return nothing.
-claim never uses private_rows.read_as except [access.visit, state.State.invariants]
+// The rules also measure it, and the invariants count its words, but they return nothing.
+claim never uses private_rows.read_as except [
+  access.visit,
+  state.State.rules,
+  state.State.invariants,
+]
 
 fn main() {
   system.private_file_modes()  // so that this machine's other users can't read what it saves

@@ -1,5 +1,6 @@
 // The rows that the server saves. state.stet has their tables.
 import calls
+import time
 import server/private_rows { Private }
 import ../share/words { word_count }
 
@@ -90,3 +91,6 @@ pub data Place {
   caught_up_to: Version = 0,
   answered: List<Size> = [],  // the numbers of the questions for them that they've dealt with
 }
+
+// How much of their allowance someone used, on the last day that they wrote or edited a message.
+pub data Tally { day: time.Date, bytes: Int }

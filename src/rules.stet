@@ -1,7 +1,9 @@
 // The rules about how rows may change. Each compares the state before a change with the one after
 // it, and state.stet applies them to every change.
+import server/private_rows { Private }
+import ./allowance
 import ./consistency { latest_seen }
-import ./rows { Basis, Place }
+import ./rows { Basis, Body, Place }
 import ./state { State }
 
 pub fn only_members_write(before: State, after: State, user_id: Str) -> Bool {
@@ -143,6 +145,25 @@ pub fn has_no_edits_since(db: State, thread_id: Str, basis: Basis) -> Bool {
   every number in basis.first..=basis.last {
     (db.messages.get((thread_id, number))?.version else 0) <= basis.as_of
   }
+}
+
+// This measures what the change has saved, so a new way of writing can't forget to count itself.
+pub fn writing_is_within_the_allowance(
+  before: State,
+  after: State,
+  user_id: Str,
+  now: Moment,
+) -> Bool {
+  added = after.messages.total_change(before.messages, message => cost_of(message.text))
+    + after.earlier_texts.total_change(before.earlier_texts, cost_of)
+  used = allowance.used(after, user_id, now)
+  added <= used - allowance.used(before, user_id, now)
+    and (added == 0 or used <= allowance.bytes_per_day)
+    and after.tallies.all_changes(before.tallies, (person_id, _, _) => person_id == user_id)
+}
+
+fn cost_of(text: Private<Body>) -> Int {
+  allowance.cost(text.read(private_rows.read_as(text.owner)) else panic("its owner can open it"))
 }
 
 // ## The spec's rules, which follow from the ones above

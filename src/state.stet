@@ -6,7 +6,9 @@ import server/saved_state
 import server/store
 import ./consistency
 import ./roles { Role }
-import ./rows { Body, Message, Place, Project, Summary, SummaryDraft, Thread, UserName, Version }
+import ./rows {
+  Body, Message, Place, Project, Summary, SummaryDraft, Tally, Thread, UserName, Version,
+}
 import ./rules
 
 pub data ProjectIndexes { member: store.Index<Text> }
@@ -35,6 +37,7 @@ pub type State {
   pub drafts: store.Table<(Text, Text), SummaryDraft> = store.Table(),  // by thread and id
   pub summaries: store.Table<(Text, Text), Summary> = store.Table(),    // by thread and id
   pub places: store.Table<(Text, Text), Place> = store.Table(),         // by thread and reader
+  pub tallies: store.Table<Text, Tally> = store.Table(),                // by user id
 }
 
 pub State is store.Tables
@@ -88,6 +91,7 @@ pub State is saved_state.Stored {
       drafts,
       summaries,
       places,
+      tallies: _,
     } = after
 
     is_staff = tx.role >= Role.staff.rank()
@@ -171,6 +175,9 @@ pub State is saved_state.Stored {
       rules.answers_are_deliberate(before, after),
     )
     proved require kept_answers
+
+    is_allowed = rules.writing_is_within_the_allowance(before, after, tx.user_id, tx.now)
+    tx.guard_rule("messages and edits come out of their author's daily allowance", is_allowed)
 
     if not tx.skips_proof {
       // Every change keeps the rows valid by itself, with no help from the guards below.

@@ -1,5 +1,7 @@
 // These tests break each rule in `State.rules` on purpose. The mutations never do, so nothing else
 // would notice if a rule were weakened or removed.
+import time
+import ./allowance
 import ./rows { Basis }
 
 // Maya and Tom are staff in Kenji's project, and Sam is staff who isn't in it. Its thread has one
@@ -32,6 +34,7 @@ fn summary_by(author_id: Str, as_of: Version = 1) -> Summary {
 
 // Adds a message or replaces one, as a mutation would.
 fn write(edit db: State, number: Size, author_id: Str, asked_id: Text? = none) {
+  charge(edit db, author_id, 2_000)
   _ = db.threads.update("t", thread => {
     thread.version += 1
     thread.message_count = max(thread.message_count, number)
@@ -48,6 +51,11 @@ fn write(edit db: State, number: Size, author_id: Str, asked_id: Text? = none) {
     words: 1,
     version: db.version_of("t"),
   })
+}
+
+fn charge(edit db: State, person_id: Str, bytes: Int) {
+  used = allowance.used(db, person_id, Moment.epoch())
+  db.tallies.put(person_id, Tally { day: time.date(Moment.epoch()), bytes: used + bytes })
 }
 
 // Returns the name of the rule that `user_id` would break by this edit, or "" if it's allowed.
@@ -183,7 +191,12 @@ test "a reader moves only their own place, and not past the thread" {
 
 test "an earlier text is what the message really said" {
   (real, made_up) = (Private<Body>("p", "Hello"), Private<Body>("p", "Goodbye"))
-  expect broken_by("kenji", db => db.earlier_texts.put(("t", 1, 1), real)) == ""
+  keeps_real = broken_by("kenji", db => {
+    charge(edit db, "kenji", 2_000)
+    db.earlier_texts.put(("t", 1, 1), real)
+  })
+
+  expect keeps_real == ""
   expect broken_by("kenji", db => db.earlier_texts.put(("t", 1, 1), made_up))
     .contains("really said")
   expect broken_by("kenji", db => db.earlier_texts.put(("t", 1, 0), real)).contains("really said")
@@ -242,6 +255,27 @@ test "a word count is that of its text" {
   summary = Summary { ..summary_by("maya"), words: each(0, 2) }
   in_summary = broken_by("maya", db => db.summaries.put(("t", "begun"), summary))
   expect in_message.contains("word count") and in_summary.contains("word count")
+}
+
+// Whether Tom may write "Hello" with this much added to his tally, in a change that does more.
+fn may_write(charged: Int, also: fn(edit State)) -> Bool {
+  broken = broken_by("tom", db => {
+    write(edit db, 2, "tom")
+    db.tallies.remove("tom")
+    charge(edit db, "tom", charged)
+    also(edit db)
+  })
+
+  expect broken == "" or broken.contains("daily allowance")
+  broken == ""
+}
+
+test "messages and edits come out of their author's daily allowance" {
+  expect may_write(each(1_005, 5_000_000), _ => {})
+  expect not may_write(each(0, 1_004, 5_000_001), _ => {})
+  expect not may_write(1_005, db => charge(edit db, "kenji", 1))
+  expect not may_write(1_005, db => db.earlier_texts.put(("t", 1, 1), Private<Body>("p", "Hello")))
+  expect broken_by("kenji", db => db.tallies.remove("kenji")).contains("daily allowance")
 }
 
 // Messages 2 and 3 are Tom's questions for Kenji, who has answered the second. Message 4 is a
