@@ -52,4 +52,5 @@
 - The text of an unpublished summary is kept only on its writer's device. Colleagues see that it's being written, for its first day.
 - Someone whose account is disabled stays in their projects, and can be asked questions, until staff remove them.
 - Any of a project's staff can revise or withdraw a colleague's summary. A revision is in the reviser's name, and covers the same stretch.
+- Each person can write 5 MB of messages and edits in a day, which ends at midnight UTC. Each counts as its text and 1,000 bytes more, so that's about 3,800 ordinary messages, or 121 of the largest.
 - A message or a summary has up to 10,000 characters, and a title or a name up to 100.

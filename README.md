@@ -43,7 +43,7 @@ Each thread has a version, which goes up whenever a message is written or edited
 - A reply from the person asked answers that question and no other, and so does marking it as answered. Neither does if it has been edited since the version that the page sent.
 
 **Of who can see what:**
-- Saved text can only be opened for a member of its project, or to check its word count.
+- The text of a message or a summary can only be opened for a member of its project, or by the rules that check a change, which return nothing. Titles and names aren't sealed in that way.
 - Someone outside a project gets the same refusal from a query about one of its threads as if nothing had ever been saved. So does a client from a query about the project. src/privacy.stet lists those queries, and a new one has to be added there.
 - What a client gets from a thread's queries, other than the catch-up, doesn't depend on how far anyone else has read in it.
 
@@ -51,6 +51,7 @@ The proofs stop at the server's exports, and take the store and the sign-in on t
 
 ## What's only checked as it runs
 - That only staff can set someone else's name is checked on every change.
+- So is that each message and edit comes out of its author's daily allowance, in src/allowance.stet.
 
 ## What's only tested
 - The page: that it draws the entries that it's sent, and sends back the version that the person saw when they begin a summary, confirm an edit or mark themselves caught up.

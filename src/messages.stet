@@ -6,6 +6,7 @@ import ./access
 import ./access { Visit }
 import ./account
 import ./account { Person }
+import ./allowance
 import ./consistency
 import ./rows { Body, Message, Version }
 import ./state { State }
@@ -163,6 +164,7 @@ pub fn append(edit db: State, visit: Visit, now: Moment, reply_to: Size?, wordin
   }
 
   check_asked(db, visit, wording.asked_id)
+  allowance.spend(edit db, visit.reader.id, now, wording.text)
   thread.message_count += 1
   thread.version += 1
   thread.active_at = now
@@ -199,6 +201,7 @@ export mutation reword(
   if wording == saved { return wording }
   if wording.asked_id != saved.asked_id { check_asked(db, visit, wording.asked_id) }
 
+  allowance.spend(edit db, user.id, tx.now, wording.text)
   db.earlier_texts.put((thread_id, number, message.version), message.text)
   var thread = copy visit.thread
   thread.version += 1
@@ -208,6 +211,7 @@ export mutation reword(
   message.asked_id = wording.asked_id
   message.edited_at = tx.now
   message.version = thread.version
+  prove message.words == consistency.words_inside(message.text)
   db.messages.put((thread_id, number), message)
   db.threads.put(thread_id, thread)
   wording
