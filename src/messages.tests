@@ -170,6 +170,20 @@ test "a message is sent once whatever the network does, and a blank one isn't" w
   })
 }
 
+test "a full-width question mark is a message, as a plain one is" with test_tabs {
+  play(() => {
+    (team, text) = (Team(), each("?", "？", "。。。"))
+    tab = team.kenji.open_tab("/threads/{team.thread}/all")
+    tab.type("Your message", "\u{3000}")
+    tab.click("Send")
+    expect tab.is_visible("Write something, in up to 10,000 characters.")
+    tab.type("Your message", text)
+    tab.click("Send")
+    expect team.texts() == ["Hello", text]
+    expect team.maya.open_tab("/threads/{team.thread}").texts(css(".text")) == [text]
+  })
+}
+
 test "a long thread is shown a hundred messages at a time" with test_tabs {
   set_time_limit(2m)
   play(() => {
