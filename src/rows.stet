@@ -11,8 +11,10 @@ pub type UserName = Text
 pub type Title = Text
   where not it.is_blank() and it.char_count() <= 100, "Enter a title of up to 100 characters."
 
+// "？" has no words, but isn't blank. A few zero-width marks are the reverse, and saved rows may
+// have those.
 pub type Body = Text
-  where it.char_count() <= 10_000 and word_count(it) > 0,
+  where it.char_count() <= 10_000 and (not it.is_blank() or word_count(it) > 0),
     "Write something, in up to 10,000 characters."
 
 // A point in a thread's history. A thread's version goes up by one whenever a message is written or
