@@ -225,6 +225,16 @@ test "an author edits their question, even after the person asked has left" with
   })
 }
 
+test "the time of an edit can be seen without a mouse" with test_tabs {
+  play(() => {
+    team = Team()
+    wait(90m)
+    team.reword(team.maya, 1, "Good morning")
+    tab = team.kenji.open_tab("/threads/{team.thread}")
+    expect tab.has_text(css(".message header"), "edited Mar 1, 2027, 10:30")
+  })
+}
+
 test "a web address is a link, and markup is only text" with test_tabs {
   play(() => {
     text = "<b>See</b> https://staging.example/shop, not javascript:alert(1)"
