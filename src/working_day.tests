@@ -1,6 +1,7 @@
 // A realistic day in one project, which is also what to take screenshots of.
 import test_tabs { css }
 import server/scenarios { wait }
+import ./drafting
 import ./main { play }
 import ./people { invited }
 import ./projects
@@ -60,5 +61,30 @@ test "the client wakes up to two summaries, his question and the latest message"
     tab = team.kenji.open_tab("/")
     tab.click("Checkout and launch date")
     expect tab.texts(css(".text")) == [payments, shipping, discussion[5], discussion[8]]
+  })
+}
+
+// A tooltip may repeat an icon's label, but anything else in one has to be in reach of the Tab key.
+test "no screen keeps something in a tooltip that only a mouse can open" {
+  play(() => {
+    team = working_day()
+    team.reword(team.tom, 2, "I've been through both providers.")
+    draft = team.maya.send(Server.drafting.revise(team.thread, team.summaries()[0].id))
+    thread: Text = "/threads/{team.thread}"
+    tab = team.maya.open_tab("/")
+    for address in [
+      Text("/"),
+      "/projects",
+      "/projects/{team.project}",
+      "/people",
+      "/account",
+      copy thread,
+      "{thread}/all",
+      "{thread}/summaries",
+      "{thread}/drafts/{draft}",
+    ] {
+      tab.visit(address)
+      expect tab.texts(css("[data-tip]:not(a):not(button):not([tabindex]):not([role=img])")) == []
+    }
   })
 }
