@@ -109,9 +109,7 @@ view Byline(thread_id: Str, message: ShownMessage, is_just_in: Bool) {
     if not message.is_from_staff { <span class="badge">"Client"</span> }
     <small class="muted">
       "#{message.number} · {locale.date_time(message.written_at)}"
-      if message.edited_at is some(edited_at) {
-        <span data-tip="Edited {locale.date_time(edited_at)}">" · edited"</span>
-      }
+      if message.edited_at is some(edited_at) { " · edited {locale.date_time(edited_at)}" }
       if message.reply_to is some(number) {
         " · "
         <MessageLink thread_id={thread_id} number={number}>"reply to #{number}"</MessageLink>
