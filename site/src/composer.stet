@@ -88,7 +88,7 @@ pub view EditForm(thread: ThreadDetails, message: ShownMessage, on.close) {
       <button class="primary">"Save edit"</button>
     </WordingFields>
     <small class="muted">
-      "An edit makes every summary of this message stale. People who've read it will be shown what changed."
+      "An edit makes every summary of this message stale. People who've read it will be shown what changed, and the earlier wording isn't erased."
     </small>
   </form>
 }
