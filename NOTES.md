@@ -1,11 +1,17 @@
 # Notes
 
 ## Open questions about the spec
+The first four can do harm as they stand, so decide them before a release.
+- **Does an edit reopen a question that's been answered?** Here it doesn't. If "Is Friday good?" is answered and then becomes "Do you approve 8,000 more?", that's unread again, but everyone sees it as Answered, and it leaves the catch-up once it's read. The alternative is that any edit reopens it, even of a typo.
+- **Can a message be deleted, or an earlier wording erased?** The spec only has editing, so no. Any member can fetch every earlier wording by calling the server, even a client who joins after a price or a password was edited out. The alternative is to keep from each person the wordings from before they joined, or to let authors erase them.
+- **What if two people revise one summary?** Here both are published, with no warning, and readers get the shorter, even if the other was the correction. A revision also brings back a summary that was withdrawn meanwhile. The alternative is to stop the second writer and show them what happened.
+- **How much may one person write?** The spec has no limit, and ours is under Other rules. Someone who used all of it in one thread for about two weeks could still make its catch-up too large to load, and after a month its members' inboxes. Staff can disable them, but can't remove what they wrote.
+- **Is a reader told if a summary that they caught up by is later corrected or withdrawn?** Here they aren't. The alternative is that its messages become unread again.
+- **Can two people have the same name?** Here anyone can take any name, and it then shows on all that they've written. Only the Client badge tells a client's message from staff's.
 - **Is an edited message unread again?** The spec doesn't say. Here it is, since a reader who saw "Friday" would otherwise never learn that it became "Monday".
 - **What happens to a summary that goes stale while it's being written?** Here it can't be published until its writer has confirmed that they've read the edits. What they typed stays in the form.
 - **Does "a question for the reader always appears in full" cover a question that they've already read?** Here it covers any that's unread or unanswered, so marking yourself caught up doesn't put a question away.
-- **What's a word in a language without spaces?** Each Chinese or Japanese character counts as one. Other such scripts, like Thai, are counted by their spaces, so they seem shorter than they are.
-- **Can a message be deleted?** The spec only has editing, so no. An edit doesn't erase the earlier wording either, which the project's members may still be shown.
+- **What's a word in a language without spaces?** Each Chinese or Japanese character counts as one. Other such scripts, like Thai, are counted by their spaces, so a whole sentence may count as one word, and a summary of it is seldom picked.
 
 ## Rules that must always hold
 
@@ -34,7 +40,7 @@
 
 ### Summaries
 - Editing a message makes every summary of it stale, including one that's still being written, even by the editor.
-- A stale draft can't be published.
+- A stale draft can't be published, and nor can text that was sent from a screen that had missed an edit.
 - A stale summary is never shown in a catch-up, and never becomes current again. It can only be replaced.
 
 ### Saved rows
@@ -47,10 +53,9 @@
 - A summary is only picked if it saves words, and it may also cover messages that I've read.
 - Saving a message unchanged isn't an edit. Changing whom it asks is one, and so is changing it back.
 - A reply to a question that has just been edited is still sent, but doesn't answer it.
-- If a question is edited after it's answered, it's unread again but stays answered.
 - If my catch-up gains a message, an edit or a summary while it's open, that's marked "Just in", and my first press of "I'm caught up" is stopped. I can undo being caught up until I leave that screen.
 - The text of an unpublished summary is kept only on its writer's device. Colleagues see that it's being written, for its first day.
-- Someone whose account is disabled stays in their projects, and can be asked questions, until staff remove them.
+- Someone whose account is disabled stays in their projects, and can be asked questions, until staff remove them. Whoever asks isn't told.
 - Any of a project's staff can revise or withdraw a colleague's summary. A revision is in the reviser's name, and covers the same stretch.
 - Each person can write 5 MB of messages and edits in a day, which ends at midnight UTC. Each counts as its text and 1,000 bytes more, so that's about 3,800 ordinary messages, or 121 of the largest.
 - A message or a summary has up to 10,000 characters, and a title or a name up to 100.

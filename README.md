@@ -31,7 +31,7 @@ Each thread has a version, which goes up whenever a message is written or edited
 
 **Of every change that the server can make,** including mutations that are added later:
 - A message that's written or edited is newer than every summary, draft and reader's place in its thread, its author's own included. That's what makes them stale, or makes it unread. The same change moves none of them forward.
-- A stale draft can't be published, so no order of an edit and publishing leaves the summary current. A stale summary stays stale.
+- A stale draft can't be published. A stale summary stays stale.
 - A summary has the stretch, the version and the writer of its draft, and never changes once it's published.
 - Only the person who was asked can answer a question, and it then stays answered. They do so by replying to it, or by a change that neither writes in the thread nor moves their place.
 - Only a project's members write in it, and only staff change projects, drafts and summaries. Only its author edits a message, only its writer changes a draft, and nobody moves someone else's place.
@@ -39,7 +39,7 @@ Each thread has a version, which goes up whenever a message is written or edited
 
 **Of today's mutations,** and not of any that's added later:
 - A draft begins at the version that the page sent, or at that of the summary which it revises. Confirming edits moves it no further than the version that was sent. Its writer, while they're staff in the project, can always publish one that's current, from a screen that has its messages as they are.
-- A summary is published with the text that was sent, and never if one of its messages is newer than the version that was sent with that text.
+- A summary that's published has the text that was sent, and none of its messages is newer than the version that was sent with that text.
 - A reply from the person asked answers that question and no other, and so does marking it as answered. Neither does if it has been edited since the version that the page sent.
 
 **Of who can see what:**
@@ -54,9 +54,11 @@ The proofs stop at the server's exports, and take the store and the sign-in on t
 - So is that each message and edit comes out of its author's daily allowance, in src/allowance.stet.
 
 ## What's only tested
-- The page: that it draws the entries that it's sent, and sends back the version that the person saw when they begin a summary, confirm an edit or mark themselves caught up.
+- The page: that it draws the entries that it's sent, and sends back the version that the person saw when they begin or publish a summary, confirm an edit, answer a question or mark themselves caught up. So is stopping their first press after something new has come in.
+- The versions that the server gives the page for beginning a summary and for answering a question.
 - Which characters part words, and which are words by themselves. The counting is proved, given those.
-- That a message, an edit or a summary is saved with the text that was sent, and that a tie goes to the original messages.
+- That a message or an edit is accepted, and saved with the text that was sent. So are which summary a revision or a withdrawal removes, and that a tie goes to the original messages.
+- All that's shown beside a message's text: its author, whom it asks, whether it's answered and its earlier wording.
 - The other figures, such as the words that a catch-up saves, and those in the inbox and the staff's view.
 - That outsiders learn nothing from lists, such as the inbox, or from mutations, and that a client's catch-up and inbox don't show how far others have read.
 - Accounts and the screens, including with lost replies, restarts and people acting at once.
@@ -66,7 +68,8 @@ src/model.tests compares the server with a plain model that has no versions, on 
 All the data is in memory. On our machine a catch-up on 3,000 messages and 300 summaries takes about 15 ms (test/long_thread.py). The inbox reads every message in a person's projects after each change, which took 35 to 65 ms for 40,000.
 
 ## Stet's parts
-It uses the starter's look, data_table, diff_view, tabs, dialog, menus, toasts, tooltips, combobox, relative_time, avatar and icons. We left two that might have fitted:
+It uses the starter's look, data_table, diff_view, tabs, dialog, menus, toasts, tooltips, combobox, relative_time, avatar and icons. We left three that might have fitted:
+- calls.deciding_on, for "I'm caught up" and "I've read the edits". It lets through a change that arrives during the person's own save, so site/src/noticing.stet takes its place.
 - MultiSelect, for a project's members. Removing one asks first, and clients see the same list without its controls.
 - panes, for the summary editor. The page scrolls past a form that stays in view, and the two stack on a phone.
 
