@@ -46,7 +46,9 @@ test "of three messages that are sent at once, only those that fit are saved" {
   set_time_limit(2m)
   play(() => {
     team = nearly_spent()
-    were_saved = simulate(only: [], () => tasks.map_index(3, _ => {
+    stagger = 1ms * each(0..=5)
+    were_saved = simulate(only: [], () => tasks.map_index(3, i => {
+      wait(stagger * i)
       team.post(team.kenji, "🙂".repeat(4_000)) catch refusal {
         expect is_over(refusal)
         return false
