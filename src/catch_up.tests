@@ -5,7 +5,7 @@ import ./drafting
 import ./main { play }
 import ./messages
 import ./summaries
-import ./team { Team, saying }
+import ./team { Team, questions_in_inbox, saying }
 
 with scenarios
 
@@ -101,6 +101,50 @@ test "a question stays until the person who was asked replies to it, or says it'
 
     expect outline(team, team.kenji).is_empty()
     expect team.tom.send(Server.messages.stretch(team.thread, 4, 4))[0].is_answered
+  })
+}
+
+test "an edit reopens an answered question, until the new wording is answered" {
+  play(() => {
+    team = Team(filler(10))
+    team.post(team.tom, "Is Friday good?", to: team.kenji_id)
+    team.kenji.send(Server.messages.post(team.thread, team.seen(2), saying("Yes")))
+    team.reword(team.tom, 2, "Is Friday good?", to: team.kenji_id)
+    expect team.shown_to(team.tom, 2).is_answered
+
+    team.reword(team.tom, 2, "Do you approve 8,000 more?", to: team.kenji_id)
+    expect not team.shown_to(team.tom, 2).is_answered
+    expect not team.shown_to(team.kenji, 2).is_answered
+
+    team.summarize(team.maya, 1, 3, "Costs")
+    team.catch_up(team.kenji)
+    if each(false, true) {
+      kill()
+      start([])
+    }
+
+    expect questions_in_inbox(team.kenji) == ["Do you approve 8,000 more?"]
+    expect outline(team, team.kenji) == ["2"]
+
+    team.kenji.send(Server.messages.mark_answered(team.thread, team.seen(2)))
+    expect questions_in_inbox(team.kenji).is_empty() and outline(team, team.kenji).is_empty()
+  })
+}
+
+test "a question that's turned to someone else and back is open again" {
+  play(() => {
+    team = Team()
+    (ingrid, ingrid_id) = team.add_ingrid()
+    team.post(team.tom, "Is Friday good?", to: team.kenji_id)
+    team.kenji.send(Server.messages.mark_answered(team.thread, team.seen(2)))
+    team.reword(team.tom, 2, "Is Friday good?", to: ingrid_id)
+    ingrid.send(Server.messages.mark_answered(team.thread, team.seen(2)))
+    team.reword(team.tom, 2, "Is Friday good?", to: team.kenji_id)
+
+    team.catch_up(team.kenji)
+    expect not team.shown_to(team.tom, 2).is_answered
+    expect questions_in_inbox(team.kenji) == ["Is Friday good?"]
+    expect questions_in_inbox(ingrid).is_empty()
   })
 }
 

@@ -1,7 +1,7 @@
 // The people and the thread that most scenes begin with.
 import calls { Edit, Seen }
 import server/scenarios { TestClient }
-import ./messages { SeenMessage, Wording }
+import ./messages { SeenMessage, ShownMessage, Wording }
 import ./people { invited }
 import ./projects
 import ./rows { Body, Title }
@@ -10,6 +10,7 @@ import ./threads { Opening }
 import ./drafting
 import ./catch_up
 import ./coverage
+import ./inbox
 
 // Maya and Tom are staff, and Kenji is their client.
 pub data Team {
@@ -31,6 +32,13 @@ pub fn Team.new(first_message: Str = "Hello") -> Team {
   for id in [copy tom_id, copy kenji_id] { maya.send(Server.projects.add_member(project, id)) }
   thread = maya.send(Server.threads.start(project, opening("Launch", first_message)))
   Team { maya, tom, kenji, maya_id, tom_id, kenji_id, project, thread }
+}
+
+// Invites a second client, and adds her to the project. Also returns her id.
+pub fn Team.add_ingrid(self) -> (TestClient, Text) {
+  (ingrid, id) = invited("Ingrid")
+  @maya.send(Server.projects.add_member(@project, id))
+  (ingrid, id)
 }
 
 pub fn body(text: Str) -> Body { Body.of(text) else panic("that can't be a message") }
@@ -59,6 +67,14 @@ pub fn Team.seen(self, number: Size) -> SeenMessage {
 
 pub fn Team.texts(self) -> List<Text> {
   @maya.send(Server.messages.stretch(@thread, 1, 1_000)).map(message => Text(message.text))
+}
+
+pub fn Team.shown_to(self, reader: TestClient, number: Size) -> ShownMessage {
+  copy reader.send(Server.messages.stretch(@thread, number, number))[0]
+}
+
+pub fn questions_in_inbox(reader: TestClient) -> List<Text> {
+  reader.send(Server.inbox.open()).questions.map(question => Text(question.message.text))
 }
 
 pub fn Team.summarize(self, writer: TestClient, first: Size, last: Size, text: Str) {
