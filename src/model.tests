@@ -20,6 +20,7 @@ type Step =
   | post(Who, Words, asked: Who?, reply_to: Pick?)
   | reword(Pick, Words, asked: Who?)
   | mark_answered(Who, Pick)
+  | answer_then_edit(Pick, Words, asked: Who?)
   | answer_too_late(Who, Pick, is_reply: Bool)
   | open_catch_up(Who)
   | finish(Who)
@@ -67,6 +68,7 @@ test "the server agrees with a model that has no versions" (steps: [Step; 40]) w
     team = Team(filler(5))
     var model = Model { messages: [written(:maya, 5, none)], screens: Who.all.map(_ => Screen {}) }
     for words in [7, 8, 9] { model.post(team, :tom, words, none, none) }
+    model.post(team, :tom, 3, :kenji, none)
 
     for step in steps {
       model.take_step(team, step)
@@ -94,6 +96,11 @@ fn Model.take_step(edit self, team: Team, step: Step) {
       }
 
       @answer(who, number)
+    }
+    :answer_then_edit(pick, words, asked) => {
+      was_asked = @messages[@number(pick) - 1].asked
+      if was_asked is some(who) { @take_step(team, :mark_answered(who, pick)) }
+      @reword(team, @number(pick), words, asked else was_asked)
     }
     :answer_too_late(who, pick, is_reply) => @answer_too_late(team, who, @number(pick), is_reply)
     :open_catch_up(who) => {
@@ -176,7 +183,7 @@ fn Model.answer_too_late(edit self, team: Team, who: Who, number: Size, is_reply
 
 fn Model.reword(edit self, team: Team, number: Size, words: Size, asked: Who?) {
   was = copy @messages[number - 1]
-  now = PlainMessage { ..written(was.author, words, asked), answered_by: was.answered_by }
+  now = written(was.author, words, asked)
   team.reword(client(team, now.author), number, now.text, id_of(team, now.asked))
   if (now.text, now.asked) == (was.text, was.asked) { return }
 

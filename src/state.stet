@@ -176,6 +176,12 @@ pub State is saved_state.Stored {
     )
     proved require kept_answers
 
+    kept_open = tx.keeps_rule(
+      "an edit leaves a question unanswered",
+      rules.edited_questions_are_open(before, after),
+    )
+    proved require kept_open
+
     is_allowed = rules.writing_is_within_the_allowance(before, after, tx.user_id, tx.now)
     tx.guard_rule("messages and edits come out of their author's daily allowance", is_allowed)
 

@@ -320,3 +320,10 @@ test "only a question for that person can be answered, and it stays answered" {
     _ => {},
   )
 }
+
+test "an edit leaves a question unanswered, whomever it asked before" {
+  var before = with_questions()
+  if each(false, true) { write(edit before, 3, "tom", "maya") }
+  expect broken_from(before, "tom", db => write(edit db, 3, "tom", "kenji")).contains("unanswered")
+  expect broken_from(before, "tom", db => write(edit db, 2, "tom", "kenji")) == ""
+}
