@@ -1,8 +1,7 @@
 # Notes
 
 ## Open questions about the spec
-The first four can do harm as they stand, so decide them before a release.
-- **Does an edit reopen a question that's been answered?** Here it doesn't. If "Is Friday good?" is answered and then becomes "Do you approve 8,000 more?", that's unread again, but everyone sees it as Answered, and it leaves the catch-up once it's read. The alternative is that any edit reopens it, even of a typo.
+The first three can do harm as they stand, so decide them before a release.
 - **Can a message be deleted, or an earlier wording erased?** The spec only has editing, so no. Any member can fetch every earlier wording by calling the server, even a client who joins after a price or a password was edited out. The alternative is to keep from each person the wordings from before they joined, or to let authors erase them.
 - **What if two people revise one summary?** Here both are published, with no warning, and readers get the shorter, even if the other was the correction. A revision also brings back a summary that was withdrawn meanwhile. The alternative is to stop the second writer and show them what happened.
 - **How much may one person write?** The spec has no limit, and ours is under Other rules. Someone who used all of it in one thread for about two weeks could still make its catch-up too large to load, and after a month its members' inboxes. Staff can disable them, but can't remove what they wrote.
@@ -36,6 +35,7 @@ The first four can do harm as they stand, so decide them before a release.
 - No other mix of summaries and messages would do that in fewer words.
 - Marking myself caught up covers only what my screen had. Whatever was written or edited since stays unread.
 - A question only counts as answered once the person who was asked replies to it, or marks it as answered, from a screen that has its latest wording.
+- An answer is only to the wording that was answered. Any edit reopens the question, even a typo's, or changing whom it asks and changing it back.
 - Nobody else can mark me caught up, and only the project's staff can see how far I've read.
 
 ### Summaries
@@ -52,6 +52,7 @@ The first four can do harm as they stand, so decide them before a release.
 - Someone who joins a project has all of its messages to catch up on.
 - A summary is only picked if it saves words, and it may also cover messages that I've read.
 - Saving a message unchanged isn't an edit. Changing whom it asks is one, and so is changing it back.
+- The edit form of an answered question says that saving will ask it again.
 - A reply to a question that has just been edited is still sent, but doesn't answer it.
 - If my catch-up gains a message, an edit or a summary while it's open, that's marked "Just in", and my first press of "I'm caught up" is stopped. I can undo being caught up until I leave that screen.
 - The text of an unpublished summary is kept only on its writer's device. Colleagues see that it's being written, for its first day.

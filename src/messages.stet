@@ -8,7 +8,7 @@ import ./account
 import ./account { Person }
 import ./allowance
 import ./consistency
-import ./rows { Body, Message, Version }
+import ./rows { Body, Message, Place, Version }
 import ./state { State }
 
 // What its author chooses about a message.
@@ -214,7 +214,16 @@ export mutation reword(
   prove message.words == consistency.words_inside(message.text)
   db.messages.put((thread_id, number), message)
   db.threads.put(thread_id, thread)
+  if wording.asked_id is some(asked_id) { reopen(edit db, thread_id, asked_id, number) }
   wording
+}
+
+// Only the answer of the person who's asked counts. Anyone else's goes if it's turned back to them.
+fn reopen(edit db: State, thread_id: Str, asked_id: Str, number: Size) {
+  place = db.place_of(thread_id, asked_id)
+  if not place.answered.has(number) { return }
+  answered = place.answered.filter(it => it != number)
+  db.places.put((thread_id, asked_id), Place { ..place, answered })
 }
 
 fn check_asked(db: State, visit: Visit, asked_id: Text?) {

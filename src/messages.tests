@@ -94,6 +94,33 @@ test "only its author can edit a message, and not from a screen that's out of da
   })
 }
 
+test "when an edit races with an answer, the new wording is never left answered" {
+  set_time_limit(2m)
+  play(() => {
+    team = Team()
+    team.post(team.tom, "Is Friday good?", to: team.kenji_id)
+    (edit_delay, replying) =
+      (1ms * each(0..=20), Server.messages.post(team.thread, team.seen(2), saying("Yes")))
+    change = Edit.of(saying("Is Friday good?", team.kenji_id), saying("Monday?", team.kenji_id))
+    _ = simulate(
+      only: [],
+      () => tasks.all(
+        () => {
+          wait(edit_delay)
+          _ = team.tom.send(Server.messages.reword(team.thread, 2, change))
+        },
+        () => {
+          wait(10ms)
+          team.kenji.send(replying)
+        },
+      ),
+    )
+
+    expect team.texts() == ["Hello", "Monday?", "Yes"]
+    expect not team.shown_to(team.tom, 2).is_answered
+  })
+}
+
 test "an edit can't put a question to someone outside the project" {
   play(() => {
     team = Team()
@@ -222,6 +249,25 @@ test "an author edits their question, even after the person asked has left" with
     expect tab.texts(css(".text")) == ["Hello", "Is Friday good?"]
     expect tab.has_text(css("main"), "edited")
     expect tab.texts(css(".message .question")) == ["Question for Kenji"]
+  })
+}
+
+test "the edit form of an answered question says that saving will ask it again" with test_tabs {
+  play(() => {
+    team = Team()
+    team.post(team.tom, "Is Friday good?", to: team.kenji_id)
+    team.kenji.send(Server.messages.mark_answered(team.thread, team.seen(2)))
+    address: Text = "/threads/{team.thread}/all"
+    (office, client) = (team.tom.open_tab(address), team.kenji.open_tab(address))
+    office.click("Edit #2")
+    expect office.is_visible("This question has been answered. Saving an edit will ask it again.")
+    office.type("Edited message", "Do you approve 8,000 more?")
+    office.click("Save edit")
+    expect becomes_true(5s, () => client.is_visible("Answer #2"))
+    expect not office.is_visible("Answered") and not client.is_visible("Answered")
+
+    office.click("Edit #2")
+    expect not office.has_text(css("main"), "ask it again")
   })
 }
 

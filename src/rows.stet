@@ -91,7 +91,8 @@ pub data Summary {
 // How far one person has got in one thread.
 pub data Place {
   caught_up_to: Version = 0,
-  answered: List<Size> = [],  // the numbers of the questions for them that they've dealt with
+  // the questions that they've dealt with, until an edit asks them again
+  answered: List<Size> = [],
 }
 
 // How much of their allowance someone used, on the last day that they wrote or edited a message.

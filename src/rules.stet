@@ -60,13 +60,31 @@ pub fn questions_are_for_other_members(before: State, after: State) -> Bool {
   })
 }
 
+pub fn only_readers_move_their_places(before: State, after: State, user_id: Str) -> Bool {
+  after.places.all_changes(before.places, ((thread_id, person_id), was, now) => {
+    person_id == user_id
+      or only_reopens(before, after, thread_id, was else Place {}, now else Place {})
+  })
+}
+
+// Whether a place only loses its answer to a message that the change edits.
+fn only_reopens(before: State, after: State, thread_id: Str, was: Place, now: Place) -> Bool {
+  now.caught_up_to == was.caught_up_to and was.answered.any(number => {
+    after.messages.get((thread_id, number)) != before.messages.get((thread_id, number))
+      and now.answered == was.answered.filter(it => it != number)
+  })
+}
+
 // A question leaves the catch-up once it's answered, so a change may only add one answer, to a
 // question for that person. It has to be their reply, or else all that they did in the thread. So
-// catching up or writing something else answers nothing.
+// catching up or writing something else answers nothing. Only an edit takes an answer away.
 pub fn answers_are_deliberate(before: State, after: State) -> Bool {
   after.places.all_changes(before.places, ((thread_id, person_id), old_place, new_place) => {
     (was, now) = (old_place else Place {}, new_place else Place {})
-    if now.answered == was.answered { return true }
+    if now.answered == was.answered or only_reopens(before, after, thread_id, was, now) {
+      return true
+    }
+
     number = now.answered.last() else return false
     is_only_marked = is_quiet(before, after, thread_id) and now.caught_up_to == was.caught_up_to
     now.answered == was.answered + [number]

@@ -90,7 +90,7 @@ pub State is saved_state.Stored {
       earlier_texts: _,
       drafts,
       summaries,
-      places,
+      places: _,
       tallies: _,
     } = after
 
@@ -166,7 +166,7 @@ pub State is saved_state.Stored {
     are_current = rules.summaries_are_published_current(before, after)
     tx.guard_rule("a stale draft can't be published", are_current)
 
-    only_own_place = places.all_changes(before.places, (key, _, _) => key.1 == tx.user_id)
+    only_own_place = rules.only_readers_move_their_places(before, after, tx.user_id)
     kept_places = tx.keeps_rule("nobody marks someone else caught up", only_own_place)
     proved require kept_places
 

@@ -314,7 +314,7 @@ test "a question is answered by a reply to it or by a mark, and not along with a
   expect not may_answer(Place { ..both, caught_up_to: 4 }, _ => {})
 }
 
-test "only a question for that person can be answered, and it stays answered" {
+test "only a question for that person can be answered, and it stays so without an edit" {
   expect not may_answer(
     Place { answered: each([3, 1], [3, 4], [3, 5], [3, 1, 2], [2], []) },
     _ => {},
@@ -326,4 +326,30 @@ test "an edit leaves a question unanswered, whomever it asked before" {
   if each(false, true) { write(edit before, 3, "tom", "maya") }
   expect broken_from(before, "tom", db => write(edit db, 3, "tom", "kenji")).contains("unanswered")
   expect broken_from(before, "tom", db => write(edit db, 2, "tom", "kenji")) == ""
+}
+
+// Whether Tom may make this Kenji's place, as he edits one of his questions for him.
+fn may_reopen(edited: Size, place: Place) -> Bool {
+  broken = broken_from(with_questions(), "tom", db => {
+    write(edit db, edited, "tom", "kenji")
+    db.places.put(("t", "kenji"), place)
+  })
+
+  expect broken == "" or broken.contains("someone else")
+  broken == ""
+}
+
+test "an edit takes away the answer to that question, and changes nothing else in a place" {
+  expect may_reopen(3, Place { answered: [] })
+  expect not may_reopen(2, Place { answered: [] })
+  expect not may_reopen(3, Place { answered: [2] })
+
+  var before = with_questions()
+  before.places.put(("t", "kenji"), Place { caught_up_to: 4, answered: [3] })
+  moves_him_back = broken_from(before, "tom", db => {
+    write(edit db, 3, "tom", "kenji")
+    db.places.put(("t", "kenji"), Place {})
+  })
+
+  expect moves_him_back.contains("someone else")
 }

@@ -87,6 +87,9 @@ pub view EditForm(thread: ThreadDetails, message: ShownMessage, on.close) {
       <button type="button" class="ghost" on.click={on.close()}>"Cancel"</button>
       <button class="primary">"Save edit"</button>
     </WordingFields>
+    if message.is_answered {
+      <small>"This question has been answered. Saving an edit will ask it again."</small>
+    }
     <small class="muted">
       "An edit makes every summary of this message stale. People who've read it will be shown what changed, and the earlier wording isn't erased."
     </small>
