@@ -1,12 +1,12 @@
 import calls { Edit, Seen }
 import tasks
 import test_tabs { BrowserTab, css }
-import server/scenarios { becomes_true, kill, start, wait }
+import server/scenarios { TestClient, becomes_true, kill, start, wait }
 import ./main { play }
 import ./messages
 import ./people { invited }
 import ./summaries
-import ./team { Team, saying }
+import ./team { Team, body, saying }
 import ./catch_up
 import ./coverage
 
@@ -170,6 +170,57 @@ test "summaries are for the project's staff, and a draft is for its writer" {
     expect team.tom.send(Server.drafting.discard(thread, draft)) fails e and e.kind is :not_found
     expect team.tom.send(Server.drafting.accept_edits(thread, draft, Seen.of(3))) fails e
       and e.kind is :not_found
+  })
+}
+
+// ## Revisions that clash
+
+const long_message = "We looked at both dates with the printer, and the launch is now on Monday."
+
+// Maya has summarized her message wrongly.
+fn team_with_a_summary() -> Team {
+  team = Team(long_message)
+  team.summarize(team.maya, 1, 1, "Launch is on Friday.")
+  team
+}
+
+// Returns the id of a draft that revises the thread's first summary.
+fn begin_revising(team: Team, writer: TestClient) -> Text {
+  writer.send(Server.drafting.revise(team.thread, team.summaries()[0].id))
+}
+
+// Sends the text from a screen that's up to date.
+fn publish_draft(team: Team, writer: TestClient, draft_id: Str, text: Str) {
+  draft = writer.send(Server.drafting.open(team.thread, draft_id))
+  writer.send(Server.drafting.publish(team.thread, draft_id, Seen.of(draft.newest), body(text)))
+}
+
+fn published(team: Team) -> List<Text> {
+  team.summaries().map(it => Text("{it.author.name}: {it.text}"))
+}
+
+fn kenjis_words(team: Team) -> Int {
+  team.kenji.send(Server.catch_up.open(team.thread)).backlog.words_to_read
+}
+
+test "a revision is refused if its summary has been replaced, even by the same person" {
+  play(() => {
+    team = team_with_a_summary()
+    writer = if each(true, false) { team.tom } else { team.maya }
+    (first, second) = (begin_revising(team, team.maya), begin_revising(team, writer))
+    publish_draft(team, team.maya, first, "Launch is on Monday, not Friday.")
+    expect publish_draft(team, writer, second, "Launch on Friday.") fails e and e.kind is :invalid
+    expect published(team) == ["Maya: Launch is on Monday, not Friday."] and kenjis_words(team) == 6
+  })
+}
+
+test "a revision doesn't bring back a summary that was withdrawn" {
+  play(() => {
+    team = team_with_a_summary()
+    draft = begin_revising(team, team.tom)
+    team.maya.send(Server.summaries.withdraw(team.thread, team.summaries()[0].id))
+    expect publish_draft(team, team.tom, draft, "Launch on Friday.") fails e and e.kind is :invalid
+    expect published(team).is_empty() and kenjis_words(team) == 15
   })
 }
 
