@@ -155,6 +155,15 @@ pub fn summaries_come_from_drafts(before: State, after: State, user_id: Str) -> 
   })
 }
 
+// A draft names the summary that its writer has seen. If that has gone, they've missed something.
+pub fn revisions_replace_what_was_seen(before: State, after: State) -> Bool {
+  after.summaries.all_changes(before.summaries, (key, _, summary) => {
+    if summary is none { return true }
+    seen_id = before.drafts.get(key)?.replaces else return true
+    before.summaries.has((key.0, seen_id)) and not after.summaries.has((key.0, seen_id))
+  })
+}
+
 pub fn summaries_are_published_current(before: State, after: State) -> Bool {
   after.summaries.all_changes(before.summaries, (key, _, new_summary) => {
     summary = new_summary else return true

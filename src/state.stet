@@ -162,6 +162,12 @@ pub State is saved_state.Stored {
     )
     proved require kept_summaries
 
+    kept_revisions = tx.keeps_rule(
+      "a revision takes the place of the summary that its writer saw",
+      rules.revisions_replace_what_was_seen(before, after),
+    )
+    proved require kept_revisions
+
     // The proof of this one needs valid rows, so it's below.
     are_current = rules.summaries_are_published_current(before, after)
     tx.guard_rule("a stale draft can't be published", are_current)

@@ -163,6 +163,25 @@ test "a summary comes from its writer's draft, and never changes" {
   }
 }
 
+// Whether Maya may publish her draft as a revision of one summary, while she removes another.
+fn may_revise(seen_id: Str, removed_id: Str) -> Bool {
+  var before = starting_state()
+  before.drafts.put(("t", "begun"), SummaryDraft { ..draft_by("maya"), replaces: Text(seen_id) })
+  broken = broken_from(before, "maya", db => {
+    db.summaries.remove(("t", removed_id))
+    db.summaries.put(("t", "begun"), summary_by("maya"))
+  })
+
+  expect broken == "" or broken.contains("takes the place of")
+  broken == ""
+}
+
+test "a revision takes the place of the summary that its writer saw" {
+  expect may_revise("published", "published")
+  expect not may_revise("published", "gone")
+  expect not may_revise("gone", each("gone", "published"))
+}
+
 test "a stale draft can't be published, whichever of its messages was edited" {
   var before = starting_state()
   for number in 2..=5 { write(edit before, number, "kenji") }
