@@ -1,9 +1,8 @@
 # Notes
 
 ## Open questions about the spec
-The first three can do harm as they stand, so decide them before a release.
+The first two can do harm as they stand, so decide them before a release.
 - **Can a message be deleted, or an earlier wording erased?** The spec only has editing, so no. Any member can fetch every earlier wording by calling the server, even a client who joins after a price or a password was edited out. The alternative is to keep from each person the wordings from before they joined, or to let authors erase them.
-- **What if two people revise one summary?** Here both are published, with no warning, and readers get the shorter, even if the other was the correction. A revision also brings back a summary that was withdrawn meanwhile. The alternative is to stop the second writer and show them what happened.
 - **How much may one person write?** The spec has no limit, and ours is under Other rules. Someone who used all of it in one thread for about two weeks could still make its catch-up too large to load, and after a month its members' inboxes. Staff can disable them, but can't remove what they wrote.
 - **Is a reader told if a summary that they caught up by is later corrected or withdrawn?** Here they aren't. The alternative is that its messages become unread again.
 - **Can two people have the same name?** Here anyone can take any name, and it then shows on all that they've written. Only the Client badge tells a client's message from staff's.
@@ -42,6 +41,8 @@ The first three can do harm as they stand, so decide them before a release.
 - Editing a message makes every summary of it stale, including one that's still being written, even by the editor.
 - A stale draft can't be published, and nor can text that was sent from a screen that had missed an edit.
 - A stale summary is never shown in a catch-up, and never becomes current again. It can only be replaced.
+- A revision is never published over a replacement or a withdrawal that its writer hasn't seen, even their own. Nor is text that was sent from a screen that had missed one.
+- Confirming a replacement or a withdrawal confirms no edit to a message, nor the reverse.
 
 ### Saved rows
 - A thread's messages are numbered from 1 with no gaps, and a summary or a draft is only of messages that exist.
@@ -58,5 +59,8 @@ The first three can do harm as they stand, so decide them before a release.
 - The text of an unpublished summary is kept only on its writer's device. Colleagues see that it's being written, for its first day.
 - Someone whose account is disabled stays in their projects, and can be asked questions, until staff remove them. Whoever asks isn't told.
 - Any of a project's staff can revise or withdraw a colleague's summary. A revision is in the reviser's name, and covers the same stretch.
+- If the summary that I'm revising is replaced or withdrawn, my form keeps its text, and I'm shown the latest replacement and its writer, or told of the withdrawal. Once I've confirmed that, mine takes the place of that replacement, or stands as a new summary.
+- Summaries that were begun separately may overlap freely. So may revisions of a withdrawn summary, since each stands as a new one.
+- If an older release replaced the summary that a draft revises, it counts as withdrawn.
 - Each person can write 5 MB of messages and edits in a day, which ends at midnight UTC. Each counts as its text and 1,000 bytes more, so that's about 3,800 ordinary messages, or 121 of the largest.
 - A message or a summary has up to 10,000 characters, and a title or a name up to 100.

@@ -181,6 +181,13 @@ pub fn Visit.summaries(self, db: State) -> List<Summary> {
 
 pub fn Visit.summary(self, db: State, id: Str) -> Summary? { db.summaries.get((@thread_id, id)) }
 
+// The summary that a draft revises, or else its latest replacement. None if that was withdrawn.
+pub fn Visit.summary_to_replace(self, db: State, draft: SummaryDraft) -> Summary? {
+  id = try draft.replaces
+  if @summary(db, id) is some(summary) { return summary }
+  @summaries(db).first_where(summary => summary.replaced_ids.has(id))
+}
+
 pub fn Visit.drafts(self, db: State) -> List<SummaryDraft> {
   db.drafts.all().under(@thread_id).values()
 }

@@ -292,7 +292,9 @@ fn arrive(team: Team, arrival: Arrival) {
     :summary => team.summarize(team.tom, 5, 6, "Short")
     :revision => {
       draft = team.tom.send(Server.drafting.revise(team.thread, summary_id))
-      team.tom.send(Server.drafting.publish(team.thread, draft, Seen.of(6), "Corrected"))
+      team.tom.send(
+        Server.drafting.publish(team.thread, draft, Seen.of(6), summary_id, "Corrected")
+      )
     }
     :withdrawal => team.tom.send(Server.summaries.withdraw(team.thread, summary_id))
   }

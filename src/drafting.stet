@@ -1,10 +1,13 @@
 // Writing a summary. It begins as a draft, which records the version of the thread that its writer
 // had seen. An edit after that makes the draft stale, just as it would a published summary.
+// A revision's draft also records the summary that they had seen, and waits for them if that goes.
 import calls { Seen }
 import server/backend { Tx, User }
 import ../share/words { word_count }
 import ./access
 import ./access { Visit }
+import ./account
+import ./account { Person }
 import ./consistency
 import ./messages
 import ./messages { ShownMessage }
@@ -14,6 +17,11 @@ import ./state { State }
 
 pub type SummaryText = Body
 
+pub data Replacement { id: Text, author: Person, text: Body }
+
+// What has become of the summary that a draft revises.
+pub type Clash = replaced(Replacement) | withdrawn
+
 pub data OpenDraft {
   key id: Text,
   first: Size,
@@ -21,7 +29,9 @@ pub data OpenDraft {
   messages: List<ShownMessage>,
   edited: List<Size>,    // the messages whose edits have made it stale, if any
   newest: Version,       // of its messages
-  starting_text: Body?,  // that of the summary which it revises
+  starting_text: Body?,  // that of the summary which it began from
+  replaces: Text?,       // the id of the summary that its writer means to replace
+  clash: Clash?,         // until its writer has confirmed it
 }
 
 export query open(user: User, db: State, thread_id: Text, draft_id: Text) -> OpenDraft {
@@ -41,7 +51,10 @@ export query open(user: User, db: State, thread_id: Text, draft_id: Text) -> Ope
   visit = access.staff_visit(db, user, thread_id)
   draft = visit.own_draft(db, draft_id)
   covered = visit.stretch(db, draft.basis.first, draft.basis.last)
-  replaced = if draft.replaces is some(id) { visit.summary(db, id) } else { none }
+  replaced = visit.summary_to_replace(db, draft)
+
+  // A revision that an older release saved has no starting text of its own.
+  starting_text = if draft.starting_text is none { replaced?.text } else { draft.starting_text }
   OpenDraft {
     id: draft_id,
     first: draft.basis.first,
@@ -52,8 +65,16 @@ export query open(user: User, db: State, thread_id: Text, draft_id: Text) -> Ope
     }),
     edited: draft.basis.edited_among(covered),
     newest: covered.map(message => message.version).max() else draft.basis.as_of,
-    starting_text: replaced.map(summary => visit.read(summary.text)),
+    starting_text: starting_text.map(text => visit.read(text)),
+    replaces: draft.replaces,
+    clash: if replaced?.id == draft.replaces { none } else { clash_with(db, visit, replaced) },
   }
+}
+
+fn clash_with(db: State, visit: Visit, replacement: Summary?) -> Clash {
+  summary = replacement else return :withdrawn
+  author = account.person(db, summary.author_id)
+  :replaced(Replacement { id: summary.id, author, text: visit.read(summary.text) })
 }
 
 // Returns the draft's id. `as_of` is the version that the writer's screen showed, which may be
@@ -102,12 +123,20 @@ export mutation revise(
   visit = access.staff_visit(db, user, thread_id)
   summary = visit.summary(db, summary_id)
     else fail calls.invalid("That summary has been revised or withdrawn.")
-  add_draft(edit db, edit tx, visit, summary.basis, summary.id)
+  add_draft(edit db, edit tx, visit, summary.basis, summary)
 }
 
-fn add_draft(edit db: State, edit tx: Tx, visit: Visit, basis: Basis, replaces: Text?) -> Text {
+fn add_draft(edit db: State, edit tx: Tx, visit: Visit, basis: Basis, revised: Summary?) -> Text {
   id = tx.new_id()
-  draft = SummaryDraft { id, author_id: visit.reader.id, basis, begun_at: tx.now, replaces }
+  draft = SummaryDraft {
+    id,
+    author_id: visit.reader.id,
+    basis,
+    begun_at: tx.now,
+    replaces: revised?.id,
+    starting_text: revised.map(summary => visit.seal(visit.read(summary.text))),
+  }
+
   db.drafts.insert((visit.thread_id, id), draft)
   id
 }
@@ -134,7 +163,26 @@ export mutation accept_edits(
   db.drafts.put((thread_id, draft_id), draft)
 }
 
-// `seen` is the `newest` that the screen had when it sent the text.
+// The writer has read the replacement whose id is `seen`, or if that's none, knows of the
+// withdrawal.
+export mutation accept_clash(
+  user: User,
+  edit db: State,
+  thread_id: Text,
+  draft_id: Text,
+  seen: Seen<Text?>,
+) {
+  visit = access.staff_visit(db, user, thread_id)
+  var draft = visit.own_draft(db, draft_id)
+  if seen.value != visit.summary_to_replace(db, draft)?.id {
+    fail calls.invalid("That summary has changed again. See what happened, and press again.")
+  }
+
+  draft.replaces = seen.value
+  db.drafts.put((thread_id, draft_id), draft)
+}
+
+// `seen` and `replaces` are the `newest` and `replaces` that the screen had when it sent the text.
 export mutation publish(
   user: User,
   edit db: State,
@@ -142,6 +190,7 @@ export mutation publish(
   thread_id: Text,
   draft_id: Text,
   seen: Seen<Version>,
+  replaces: Text?,
   text: Body,
 ) {
   // The harm to rule out: readers rely on text that was sent before an edit to its messages.
@@ -154,13 +203,16 @@ export mutation publish(
       }
   }
 
-  // Its writer is only refused if the draft or their screen has missed an edit.
+  // Its writer is only refused if the draft or their screen has missed an edit, a replacement or a
+  // withdrawal.
   claim if consistency.is_valid(old db) {
     succeeds
       == (access.is_staff(user)
         and (old db).admits(thread_id, user.id)
         and (old db).drafts.row((thread_id, draft_id)) is some(begun)
         and begun.author_id == user.id
+        and begun.replaces == replaces
+        and (if replaces is some(id) { (old db).summaries.row((thread_id, id)) is not none })
         and rules.has_no_edits_since(old db, thread_id, begun.basis)
         and rules.has_no_edits_since(old db, thread_id, Basis { ..begun.basis, as_of: seen.value }))
   }
@@ -174,6 +226,14 @@ export mutation publish(
     fail calls.invalid("Not published, because a message has been edited. Check the edit first.")
   }
 
+  // So may a replacement or a withdrawal.
+  replaced = visit.summary_to_replace(db, draft)
+  if replaces != draft.replaces or replaced?.id != draft.replaces {
+    fail calls.invalid(
+      "Not published, because the summary has been replaced or withdrawn. Check that first."
+    )
+  }
+
   summary = Summary {
     id: draft_id,
     author_id: visit.reader.id,
@@ -181,6 +241,7 @@ export mutation publish(
     published_at: tx.now,
     text: visit.seal(text),
     words: word_count(text),
+    replaced_ids: replaced.map(it => it.replaced_ids + [it.id]) else [],
   }
 
   db.summaries.insert((thread_id, draft_id), summary)

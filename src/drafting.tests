@@ -49,13 +49,14 @@ test "an edit makes a draft stale, even across a restart, until its writer has r
     team.reword(team.kenji, 2, "Monday suits us.")
     kill()
     start([])
-    expect team.maya.send(Server.drafting.publish(team.thread, draft, Seen.of(4), "Monday")) fails e
-      and e.message.contains("has been edited")
+    expect team.maya.send(
+      Server.drafting.publish(team.thread, draft, Seen.of(4), none, "Monday")
+    ) fails e and e.message.contains("has been edited")
 
     // She confirms the first edit just after Kenji makes a second.
     team.reword(team.kenji, 3, "The evening is best.")
     team.maya.send(Server.drafting.accept_edits(team.thread, draft, Seen.of(4)))
-    publishing = Server.drafting.publish(team.thread, draft, Seen.of(5), "Monday")
+    publishing = Server.drafting.publish(team.thread, draft, Seen.of(5), none, "Monday")
     expect team.maya.send(publishing) fails e and e.message.contains("has been edited")
 
     team.maya.send(Server.drafting.accept_edits(team.thread, draft, Seen.of(5)))
@@ -71,7 +72,7 @@ test "a writer's own edit makes their draft stale, and doesn't catch them up" {
     team.reword(team.maya, 1, "Shall we launch next week?")
     expect team.maya.send(Server.drafting.open(team.thread, draft)).edited == [1]
     expect team.maya.send(
-      Server.drafting.publish(team.thread, draft, Seen.of(4), "This Friday")
+      Server.drafting.publish(team.thread, draft, Seen.of(4), none, "This Friday")
     ) fails e and e.message.contains("has been edited")
     expect team.maya.send(Server.catch_up.open(team.thread)).backlog.unread == 2
   })
@@ -82,7 +83,9 @@ test "a draft that's begun from a screen that missed an edit is stale from the s
     team = team_of_three_messages()
     team.reword(team.kenji, 2, "Monday suits us.")
     draft = team.maya.send(Server.drafting.begin(team.thread, 1, 3, 3))
-    expect team.maya.send(Server.drafting.publish(team.thread, draft, Seen.of(4), "Friday")) fails _
+    expect team.maya.send(
+      Server.drafting.publish(team.thread, draft, Seen.of(4), none, "Friday")
+    ) fails _
   })
 }
 
@@ -95,7 +98,7 @@ test "when an edit races with publishing, the summary is never left current" {
     edit_delay = 1ms * each(0..=20)
     draft = team.maya.send(Server.drafting.begin(team.thread, 1, 3, 3))
     change = Edit.of(saying("Friday suits us."), saying("Monday suits us."))
-    publishing = Server.drafting.publish(team.thread, draft, Seen.of(3), "Friday")
+    publishing = Server.drafting.publish(team.thread, draft, Seen.of(3), none, "Friday")
     (_, was_published) = simulate(
       only: [],
       () => tasks.all(
@@ -126,11 +129,13 @@ test "a colleague replaces a stale summary, but only after reading the edit" {
     stale_id = copy team.summaries()[0].id
     team.reword(team.kenji, 2, "Monday suits us.")
     draft = team.tom.send(Server.drafting.revise(team.thread, stale_id))
-    expect team.tom.send(Server.drafting.publish(team.thread, draft, Seen.of(4), "Friday")) fails _
+    expect team.tom.send(
+      Server.drafting.publish(team.thread, draft, Seen.of(4), stale_id, "Friday")
+    ) fails _
 
     team.tom.send(Server.drafting.accept_edits(team.thread, draft, Seen.of(4)))
     expect staleness(team) == [[2]]
-    team.tom.send(Server.drafting.publish(team.thread, draft, Seen.of(4), "Monday"))
+    team.tom.send(Server.drafting.publish(team.thread, draft, Seen.of(4), stale_id, "Monday"))
     [summary] = team.summaries() else never
     expect summary.author.name == "Tom" and summary.text == "Monday" and summary.edited.is_empty()
     expect team.maya.send(Server.summaries.withdraw(team.thread, stale_id)) fails e
@@ -165,7 +170,9 @@ test "summaries are for the project's staff, and a draft is for its writer" {
     }
 
     draft = team.maya.send(Server.drafting.begin(thread, 1, 3, 3))
-    expect team.tom.send(Server.drafting.publish(thread, draft, Seen.of(3), "Mine")) fails e
+    expect team.tom.send(Server.drafting.publish(thread, draft, Seen.of(3), none, "Mine")) fails e
+      and e.kind is :not_found
+    expect team.tom.send(Server.drafting.accept_clash(thread, draft, Seen.of(none))) fails e
       and e.kind is :not_found
     expect team.tom.send(Server.drafting.discard(thread, draft)) fails e and e.kind is :not_found
     expect team.tom.send(Server.drafting.accept_edits(thread, draft, Seen.of(3))) fails e
@@ -192,7 +199,29 @@ fn begin_revising(team: Team, writer: TestClient) -> Text {
 // Sends the text from a screen that's up to date.
 fn publish_draft(team: Team, writer: TestClient, draft_id: Str, text: Str) {
   draft = writer.send(Server.drafting.open(team.thread, draft_id))
-  writer.send(Server.drafting.publish(team.thread, draft_id, Seen.of(draft.newest), body(text)))
+  writer.send(
+    Server.drafting.publish(
+      team.thread,
+      draft_id,
+      Seen.of(draft.newest),
+      draft.replaces,
+      body(text),
+    )
+  )
+}
+
+fn clash_of(team: Team, draft_id: Str) -> Clash? {
+  team.tom.send(Server.drafting.open(team.thread, draft_id)).clash
+}
+
+// Tom confirms what a screen showed him, and that may be behind.
+fn confirm(team: Team, draft_id: Str, shown: Clash?) {
+  seen: Text? = if shown is some(:replaced(replacement)) { replacement.id } else { none }
+  team.tom.send(Server.drafting.accept_clash(team.thread, draft_id, Seen.of(seen)))
+}
+
+fn revise_as_maya(team: Team, text: Str) {
+  publish_draft(team, team.maya, begin_revising(team, team.maya), text)
 }
 
 fn published(team: Team) -> List<Text> {
@@ -221,6 +250,113 @@ test "a revision doesn't bring back a summary that was withdrawn" {
     team.maya.send(Server.summaries.withdraw(team.thread, team.summaries()[0].id))
     expect publish_draft(team, team.tom, draft, "Launch on Friday.") fails e and e.kind is :invalid
     expect published(team).is_empty() and kenjis_words(team) == 15
+  })
+}
+
+test "a writer is shown the latest replacement, and once they've confirmed it, theirs takes its place" {
+  play(() => {
+    team = team_with_a_summary()
+    draft = begin_revising(team, team.tom)
+    for _ in 0..each(0, 2) { revise_as_maya(team, "Launch is on Sunday.") }
+    revise_as_maya(team, "Launch is on Monday, not Friday.")
+    kill()
+    start([])
+    expect clash_of(team, draft) is some(:replaced(shown))
+      and (shown.author.name, shown.text) == ("Maya", "Launch is on Monday, not Friday.")
+
+    confirm(team, draft, clash_of(team, draft))
+    publish_draft(team, team.tom, draft, "Launch on Monday.")
+    expect published(team) == ["Tom: Launch on Monday."] and kenjis_words(team) == 3
+  })
+}
+
+test "a further replacement or a withdrawal stops them again, until they've seen that one" {
+  play(() => {
+    (team, is_withdrawn) = (team_with_a_summary(), each(false, true))
+    draft = begin_revising(team, team.tom)
+    revise_as_maya(team, "Launch is on Monday, not Friday.")
+    first_clash = clash_of(team, draft)
+    confirm(team, draft, first_clash)
+    if is_withdrawn {
+      team.maya.send(Server.summaries.withdraw(team.thread, team.summaries()[0].id))
+      expect clash_of(team, draft) is some(:withdrawn)
+    } else {
+      revise_as_maya(team, "Launch is on Monday at noon.")
+      expect clash_of(team, draft) is some(:replaced(shown))
+        and shown.text == "Launch is on Monday at noon."
+      expect confirm(team, draft, Clash.withdrawn) fails e and e.kind is :invalid
+    }
+
+    expect publish_draft(team, team.tom, draft, "Monday") fails e and e.kind is :invalid
+    expect confirm(team, draft, first_clash) fails e and e.kind is :invalid
+    expect publish_draft(team, team.tom, draft, "Monday") fails e and e.kind is :invalid
+
+    confirm(team, draft, clash_of(team, draft))
+    publish_draft(team, team.tom, draft, "Monday")
+    expect published(team) == ["Tom: Monday"]
+  })
+}
+
+test "confirming an edit doesn't confirm a withdrawal, nor the reverse" {
+  play(() => {
+    (team, is_edit_first) = (team_with_a_summary(), each(true, false))
+    draft = begin_revising(team, team.tom)
+    team.maya.send(Server.summaries.withdraw(team.thread, team.summaries()[0].id))
+    team.reword(team.maya, 1, "The launch is now on Tuesday.")
+    accepting_edit = Server.drafting.accept_edits(team.thread, draft, Seen.of(2))
+    if is_edit_first {
+      team.tom.send(accepting_edit)
+    } else {
+      confirm(team, draft, Clash.withdrawn)
+    }
+
+    expect publish_draft(team, team.tom, draft, "Tuesday") fails e
+      and e.message.contains(if is_edit_first { "withdrawn" } else { "edited" })
+    expect published(team).is_empty() and kenjis_words(team) == 6
+
+    if is_edit_first {
+      confirm(team, draft, Clash.withdrawn)
+    } else {
+      team.tom.send(accepting_edit)
+    }
+
+    publish_draft(team, team.tom, draft, "Tuesday")
+    expect published(team) == ["Tom: Tuesday"] and staleness(team) == [[]]
+  })
+}
+
+test "a summary that was begun separately is no replacement, even of the same messages" {
+  play(() => {
+    team = team_with_a_summary()
+    draft = begin_revising(team, team.tom)
+    team.maya.send(Server.summaries.withdraw(team.thread, team.summaries()[0].id))
+    team.summarize(team.maya, 1, 1, "Monday")
+    expect clash_of(team, draft) is some(:withdrawn)
+    confirm(team, draft, Clash.withdrawn)
+    publish_draft(team, team.tom, draft, "On Monday")
+    expect published(team).sorted() == ["Maya: Monday", "Tom: On Monday"]
+  })
+}
+
+test "when two revisions race, just one is published" {
+  set_time_limit(2m)
+  play(() => {
+    team = team_with_a_summary()
+    (writers, delays) = ([copy team.maya, copy team.tom], [1ms * each(0..=20), 10ms])
+    (old_id, drafts) = (copy team.summaries()[0].id, writers.map(it => begin_revising(team, it)))
+    were_published = simulate(only: [], () => tasks.map_index(2, i => {
+      wait(delays[i])
+      publishing = Server.drafting.publish(team.thread, drafts[i], Seen.of(1), old_id, "Monday")
+      writers[i].send(publishing) catch refusal {
+        expect refusal.message.contains("has been replaced")
+        return false
+      }
+
+      true
+    }))
+
+    expect were_published[0] != were_published[1]
+    expect published(team) == [if were_published[0] { "Maya: Monday" } else { "Tom: Monday" }]
   })
 }
 
@@ -335,6 +471,85 @@ test "nor is one that arrives while they're saving something else" with test_tab
     tab.set_network(:ok)
     tab.click("I've read the edits")
     expect tab.is_disabled("Publish")
+  })
+}
+
+fn open_revision(team: Team) -> BrowserTab {
+  team.tom.open_tab("/threads/{team.thread}/drafts/{begin_revising(team, team.tom)}")
+}
+
+test "a correction stops a reviser, who's shown it and keeps their text through a reload"
+    with test_tabs {
+  play(() => {
+    team = team_with_a_summary()
+    tab = open_revision(team)
+    tab.type("Summary", "Launch on Friday.")
+    tab.set_network(:late_request(2s))
+    tab.click("Publish")
+    revise_as_maya(team, "Launch is on Monday, not Friday.")
+    expect becomes_true(10s, () => tab.has_text(css(".notepad"), "Not published, because"))
+    tab.set_network(:ok)
+    wait(5s)
+    if each(false, true) { tab.reload() }
+    expect tab.value("Summary") == "Launch on Friday." and tab.is_disabled("Publish")
+    expect tab.has_text(css(".clash"), "Maya has replaced this summary.")
+    expect tab.texts(css(".clash .text")) == ["Launch is on Monday, not Friday."]
+
+    tab.click("I've read the replacement")
+    expect tab.value("Summary") == "Launch on Friday." and tab.count(css(".clash")) == 0
+    tab.type("Summary", "Launch on Monday.")
+    tab.click("Publish")
+    expect published(team) == ["Tom: Launch on Monday."]
+  })
+}
+
+test "a reviser confirms a withdrawal and an edit separately, and their form stays as it was"
+    with test_tabs {
+  play(() => {
+    team = team_with_a_summary()
+    tab = open_revision(team)
+    team.maya.send(Server.summaries.withdraw(team.thread, team.summaries()[0].id))
+    team.reword(team.maya, 1, "The launch is on Friday after all.")
+    wait(5s)
+    tab.click("I've read the edits")
+    expect tab.is_disabled("Publish") and tab.has_text(css(".clash"), "has been withdrawn.")
+    tab.click("I've seen that it's withdrawn")
+    tab.click("Publish")
+    expect published(team) == ["Tom: Launch is on Friday."] and staleness(team) == [[]]
+  })
+}
+
+test "a second replacement isn't confirmed along with the one that the writer had read"
+    with test_tabs {
+  play(() => {
+    team = team_with_a_summary()
+    tab = open_revision(team)
+    for text in ["Launch is on Monday, not Friday.", "Launch is on Monday at noon."] {
+      revise_as_maya(team, text)
+      expect becomes_true(5s, () => tab.texts(css(".clash .text")) == [text])
+    }
+
+    tab.click("I've read the replacement")
+    expect tab.is_disabled("Publish") and tab.has_text(css("body"), "has changed again")
+    tab.click("I've read the replacement")
+    expect tab.is_enabled("Publish")
+  })
+}
+
+test "confirming a replacement in one tab doesn't vouch for text that another had sent before it"
+    with test_tabs {
+  play(() => {
+    team = team_with_a_summary()
+    tab = open_revision(team)
+    other_tab = team.tom.open_tab(tab.address())
+    tab.set_network(:late_request(10s))
+    tab.click("Publish")
+    revise_as_maya(team, "Launch is on Monday, not Friday.")
+    wait(1s)
+    other_tab.click("I've read the replacement")
+    wait(20s)
+    expect published(team) == ["Maya: Launch is on Monday, not Friday."]
+    expect tab.has_text(css(".notepad"), "Not published, because")
   })
 }
 

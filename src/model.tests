@@ -31,6 +31,9 @@ type Step =
   | publish(Pick, Words)
   | revise(Pick)
   | withdraw(Pick)
+  | revise_too_late(Pick, correction: Words?)
+  | accept_clash(Pick)
+  | accept_clash_in_another_tab(Pick)
 
 data PlainMessage {
   author: Who,
@@ -44,6 +47,9 @@ data PlainMessage {
 // What a screen had when it was opened, less whatever has been edited since.
 data Screen { newest: Size = 0, numbers: List<Int> = [] }
 
+// The summary that publishing a draft would remove, and whether its writer has yet to confirm that.
+data Target { id: Text? = none, is_unconfirmed: Bool = false }
+
 // A summary or a draft. `edited` are the messages whose edits its writer hasn't confirmed.
 data Stretch {
   id: Text,
@@ -51,8 +57,10 @@ data Stretch {
   last: Int,
   edited: List<Int> = [],
   words: Int = 0,
-  replaces: Text? = none,
+  target: Target = Target {},
   screen: Screen = Screen {},
+  target_on_screen: Target = Target {},
+  replaces_on_screen: Text? = none,
 }
 
 data Model {
@@ -69,6 +77,7 @@ test "the server agrees with a model that has no versions" (steps: [Step; 40]) w
     var model = Model { messages: [written(:maya, 5, none)], screens: Who.all.map(_ => Screen {}) }
     for words in [7, 8, 9] { model.post(team, :tom, words, none, none) }
     model.post(team, :tom, 3, :kenji, none)
+    for step in [Step.begin(1, 2), :publish(0, 9)] { model.take_step(team, step) }
 
     for step in steps {
       model.take_step(team, step)
@@ -123,11 +132,7 @@ fn Model.take_step(edit self, team: Team, step: Step) {
         screen: Screen { newest: version, numbers: @numbers() },
       })
     }
-    :open_draft(pick) => if choose(@drafts, pick) is some(at) {
-      opened = team.maya.send(Server.drafting.open(team.thread, @drafts[at].id))
-      expect opened.edited.map(it => Int(it)) == @drafts[at].edited.sorted()
-      @drafts[at].screen = Screen { newest: opened.newest, numbers: @numbers() }
-    }
+    :open_draft(pick) => if choose(@drafts, pick) is some(at) { @open_draft(team, at) }
     :accept_edits(pick) => if choose(@drafts, pick) is some(at) {
       Stretch { id, screen, .. } = copy @drafts[at]
       team.maya.send(Server.drafting.accept_edits(team.thread, id, Seen.of(screen.newest)))
@@ -143,12 +148,26 @@ fn Model.take_step(edit self, team: Team, step: Step) {
     :revise(pick) => if choose(@summaries, pick) is some(at) {
       Stretch { id: old_id, first, last, edited, .. } = copy @summaries[at]
       id = team.maya.send(Server.drafting.revise(team.thread, old_id))
-      newest = team.maya.send(Server.drafting.open(team.thread, id)).newest
-      screen = Screen { newest, numbers: @numbers() }
-      @drafts.push(Stretch { id, first, last, edited, replaces: old_id, screen })
+      @drafts.push(Stretch { id, first, last, edited, target: Target { id: old_id } })
+      @open_draft(team, @drafts.size - 1)
     }
     :withdraw(pick) => if choose(@summaries, pick) is some(at) {
-      team.tom.send(Server.summaries.withdraw(team.thread, @summaries.remove(at).id))
+      id = copy @summaries[at].id
+      team.tom.send(Server.summaries.withdraw(team.thread, id))
+      @remove_summary(id, none)
+    }
+    // A revision is begun, and its summary is then corrected or withdrawn.
+    :revise_too_late(pick, correction) => if not @summaries.is_empty() {
+      @take_step(team, :revise(pick))
+      words = correction else return @take_step(team, :withdraw(pick))
+      @take_step(team, :revise(pick))
+      @publish(team, @drafts.size - 1, words)
+    }
+    :accept_clash(pick) => if choose(@drafts, pick) is some(at) {
+      if @accept_clash(team, at, copy @drafts[at].target_on_screen.id) { @open_draft(team, at) }
+    }
+    :accept_clash_in_another_tab(pick) => if choose(@drafts, pick) is some(at) {
+      _ = @accept_clash(team, at, copy @drafts[at].target.id)
     }
   }
 }
@@ -200,19 +219,67 @@ fn Stretch.note_edit(edit self, number: Int) {
 
 fn Stretch.has(self, number: Int) -> Bool { @first <= number <= @last }
 
+fn Model.open_draft(edit self, team: Team, at: Int) {
+  opened = team.maya.send(Server.drafting.open(team.thread, @drafts[at].id))
+  expect opened.edited.map(it => Int(it)) == @drafts[at].edited.sorted()
+  expect @drafts[at].target == match opened.clash {
+    none => Target { id: opened.replaces }
+    some(:replaced(replacement)) => Target { id: replacement.id, is_unconfirmed: true }
+    some(:withdrawn) => Target { is_unconfirmed: true }
+  }
+
+  @drafts[at].screen = Screen { newest: opened.newest, numbers: @numbers() }
+  @drafts[at].target_on_screen = @drafts[at].target
+  @drafts[at].replaces_on_screen = opened.replaces
+}
+
+// Returns whether the server accepted it.
+fn Model.accept_clash(edit self, team: Team, at: Int, seen_id: Text?) -> Bool {
+  accepting = Server.drafting.accept_clash(team.thread, @drafts[at].id, Seen.of(seen_id))
+  if seen_id != @drafts[at].target.id {
+    expect team.maya.send(accepting) fails e and e.message.contains("has changed again")
+    return false
+  }
+
+  team.maya.send(accepting)
+  @drafts[at].target.is_unconfirmed = false
+  true
+}
+
+// Takes a summary away, and tells each draft of it what has taken its place.
+fn Model.remove_summary(edit self, id: Str, replacement_id: Text?) {
+  @summaries.retain(summary => summary.id != id)
+  for edit draft in @drafts {
+    if draft.target.id == id {
+      draft.target = Target { id: replacement_id, is_unconfirmed: true }
+    }
+  }
+}
+
 fn Model.publish(edit self, team: Team, at: Int, words: Size) {
   draft = copy @drafts[at]
   seen = Seen.of(draft.screen.newest)
-  publishing = Server.drafting.publish(team.thread, draft.id, seen, body(filler(words)))
+  publishing = Server.drafting.publish(
+    team.thread,
+    draft.id,
+    seen,
+    draft.replaces_on_screen,
+    body(filler(words)),
+  )
   is_screen_behind = @numbers().any(it => draft.has(it) and not draft.screen.numbers.has(it))
   if is_screen_behind or not draft.edited.is_empty() {
     expect team.maya.send(publishing) fails e and e.message.contains("has been edited")
     return
   }
 
+  if draft.target.is_unconfirmed or draft.target_on_screen != draft.target {
+    expect team.maya.send(publishing) fails e and e.message.contains("replaced or withdrawn")
+    return
+  }
+
   team.maya.send(publishing)
   @drafts.remove(at)
-  @summaries.retain(summary => draft.replaces != summary.id)
+  if draft.target.id is some(id) { @remove_summary(id, draft.id) }
   @summaries.push(Stretch { ..draft, words })
 }
 

@@ -75,7 +75,11 @@ pub data SummaryDraft {
   author_id: Text,
   basis: Basis,
   begun_at: Moment,
-  replaces: Text?,  // the id of the summary that it revises
+  replaces: Text?,  // the id of the summary that it revises, as far as its writer knows
+
+  // The text that a revision began with. The form only puts back what was typed if this is the
+  // same.
+  starting_text: Private<Body>? = none,
 }
 
 // It has the id of the draft that it came from.
@@ -86,6 +90,7 @@ pub data Summary {
   published_at: Moment,
   text: Private<Body>,
   words: Size,
+  replaced_ids: List<Text> = [],  // the summary that it revised, and all that that one had replaced
 }
 
 // How far one person has got in one thread.

@@ -40,7 +40,12 @@ pub fn text_is_sealed_for_its_project(before: State, after: State) -> Bool {
     summary is none or summary?.text.owner == after.threads.get(key.0)?.project_id
   })
 
-  messages_are and summaries_are
+  drafts_are = after.drafts.all_changes(before.drafts, (key, was, now) => {
+    text = now?.starting_text else return true
+    was?.starting_text == text or text.owner == after.threads.get(key.0)?.project_id
+  })
+
+  messages_are and summaries_are and drafts_are
 }
 
 pub fn earlier_texts_are_true(before: State, after: State) -> Bool {

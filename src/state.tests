@@ -230,7 +230,9 @@ test "text is sealed for its own project" {
 
   summary = Summary { ..summary_by("maya"), text: misplaced }
   in_summary = broken_by("maya", db => db.summaries.put(("t", "begun"), summary))
-  expect in_message.contains("sealed for its own") and in_summary.contains("sealed for its own")
+  draft = SummaryDraft { ..draft_by("maya"), starting_text: misplaced }
+  in_draft = broken_by("maya", db => db.drafts.put(("t", "begun"), draft))
+  expect [in_message, in_summary, in_draft].all(it => it.contains("sealed for its own"))
 }
 
 test "a thread's messages are numbered from 1 to its count" {

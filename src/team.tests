@@ -80,7 +80,7 @@ pub fn questions_in_inbox(reader: TestClient) -> List<Text> {
 pub fn Team.summarize(self, writer: TestClient, first: Size, last: Size, text: Str) {
   version = writer.send(Server.threads.one(@thread)).version
   draft = writer.send(Server.drafting.begin(@thread, first, last, version))
-  writer.send(Server.drafting.publish(@thread, draft, Seen.of(version), body(text)))
+  writer.send(Server.drafting.publish(@thread, draft, Seen.of(version), none, body(text)))
 }
 
 pub fn Team.summaries(self) -> List<ShownSummary> {

@@ -7,8 +7,9 @@ import router
 import widgets/dialog
 import widgets/toasts
 import ../../share/words { word_count }
-import ../../src/drafting { OpenDraft, SummaryText }
+import ../../src/drafting { Clash, OpenDraft, SummaryText }
 import ../../src/threads
+import ./linked_text { LinkedText }
 import ./message_card { MessageCard }
 import ./noticing { noticing, stamp_of }
 import ./phrases
@@ -42,6 +43,9 @@ view DraftScreen(id: Text, draft_id: Text) at "/threads/{id}/drafts/{draft_id}" 
     <div class="card stack notepad">
       <h2>"Your summary"</h2>
       if not @draft.edited.is_empty() { <EditWarning thread_id={id} draft={@draft}/> }
+      if @draft.clash is some(clash) {
+        <ClashWarning thread_id={id} draft_id={draft_id} clash={clash}/>
+      }
       <SummaryForm thread_id={id} draft={@draft}/>
     </div>
   </div>
@@ -75,6 +79,46 @@ view EditWarning(thread_id: Text, draft: OpenDraft) {
 
 const another_edit = "A message has changed since this warning appeared. Read it, and press again."
 
+view ClashWarning(thread_id: Text, draft_id: Text, clash: Clash) {
+  live replacement_id: Text? = if clash is :replaced(replacement) { replacement.id } else { none }
+  live writer = noticing([@replacement_id else "withdrawn"])
+
+  <div class="alert warning stack clash" role="alert">
+    match clash {
+      :replaced(replacement) => {
+        <p>
+          <strong>"{replacement.author.name} has replaced this summary. "</strong>
+          "If you publish, yours will take the place of this one:"
+        </p>
+        <blockquote><LinkedText text={replacement.text}/></blockquote>
+      }
+      :withdrawn => <p>
+        <strong>"This summary has been withdrawn. "</strong>
+        "If you publish, yours will stand as a new summary."
+      </p>
+    }
+    <div class="row">
+      <button
+        class="small"
+        on.click={
+          @writer.check_nothing_new(another_clash)
+          // allow(unchecked-edit): the check above takes the place of deciding_on
+          await Server.drafting.accept_clash(thread_id, draft_id, Seen.of(@replacement_id))
+        }
+      >
+        if clash is :withdrawn {
+          "I've seen that it's withdrawn"
+        } else {
+          "I've read the replacement"
+        }
+      </button>
+    </div>
+  </div>
+}
+
+const another_clash =
+  "The summary has changed again since this warning appeared. Read it, and press again."
+
 view SummaryForm(thread_id: Text, draft: OpenDraft) {
   var text = Draft<SummaryText>.blank()
     .preset((edit new) => if draft.starting_text is some(start) { new.set(start) })
@@ -85,7 +129,13 @@ view SummaryForm(thread_id: Text, draft: OpenDraft) {
     key={draft.id}
     on.submit={
       // allow(unchecked-edit): an edit disables Publish until the writer has confirmed it
-      await Server.drafting.publish(thread_id, draft.id, Seen.of(draft.newest), form)
+      await Server.drafting.publish(
+        thread_id,
+        draft.id,
+        Seen.of(draft.newest),
+        draft.replaces,
+        form,
+      )
       toasts.show("Your summary has been published.", kind: :success)
       router.replace("/threads/{thread_id}/summaries")
     }
@@ -118,7 +168,9 @@ view SummaryForm(thread_id: Text, draft: OpenDraft) {
       >
         "Discard"
       </button>
-      <button class="primary" disabled={not draft.edited.is_empty()}>"Publish"</button>
+      <button class="primary" disabled={not draft.edited.is_empty() or draft.clash is not none}>
+        "Publish"
+      </button>
     </footer>
   </form>
 }
