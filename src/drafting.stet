@@ -48,6 +48,21 @@ export query open(user: User, db: State, thread_id: Text, draft_id: Text) -> Ope
       }
   }
 
+  // The writer is warned just when their summary has gone, and is shown what has taken its place.
+  claim if succeeds
+      and consistency.is_valid(db)
+      and db.drafts.row((thread_id, draft_id))?.replaces is some(id) {
+    result.replaces == id and match result.clash {
+      none => db.summaries.row((thread_id, id)) is not none
+      some(:replaced(shown)) => db.summaries.row((thread_id, id)) is none
+        and db.summaries.row((thread_id, shown.id)) is some(saved)
+        and saved.replaced_ids.has(id)
+        and saved.author_id == shown.author.id
+        and consistency.text_inside(saved.text) == shown.text
+      some(:withdrawn) => was_withdrawn(db, thread_id, id)
+    }
+  }
+
   visit = access.staff_visit(db, user, thread_id)
   draft = visit.own_draft(db, draft_id)
   covered = visit.stretch(db, draft.basis.first, draft.basis.last)
@@ -118,6 +133,7 @@ export mutation revise(
   claim if succeeds {
     db.drafts.row((thread_id, result)) is some(draft)
       and (old db).summaries.row((thread_id, summary_id))?.basis == draft.basis
+      and (old db).summaries.row((thread_id, summary_id))?.id == draft.replaces
   }
 
   visit = access.staff_visit(db, user, thread_id)
@@ -154,6 +170,7 @@ export mutation accept_edits(
       and (old db).drafts.row((thread_id, draft_id)) is some(was)
       and db.drafts.row((thread_id, draft_id))?.basis
         == Basis { ..was.basis, as_of: max(was.basis.as_of, seen.value) }
+      and db.drafts.row((thread_id, draft_id))?.replaces == was.replaces
   }
 
   visit = access.staff_visit(db, user, thread_id)
@@ -172,6 +189,21 @@ export mutation accept_clash(
   draft_id: Text,
   seen: Seen<Text?>,
 ) {
+  // It confirms no edit, and nothing but what the screen showed. That has to be the latest.
+  claim if succeeds and consistency.is_valid(old db) {
+    db.drafts.differs_only_at(old db.drafts, (thread_id, draft_id))
+      and (old db).drafts.row((thread_id, draft_id)) is some(was)
+      and db.drafts.row((thread_id, draft_id)) is some(now)
+      and now.basis == was.basis
+      and now.replaces == seen.value
+      and match (was.replaces, seen.value) {
+        (some(id), some(seen_id)) => db.summaries.row((thread_id, seen_id)) is some(saved)
+          and (seen_id == id or saved.replaced_ids.has(id))
+        (some(id), none) => was_withdrawn(db, thread_id, id)
+        (none, _) => seen.value is none
+      }
+  }
+
   visit = access.staff_visit(db, user, thread_id)
   var draft = visit.own_draft(db, draft_id)
   if seen.value != visit.summary_to_replace(db, draft)?.id {
@@ -203,6 +235,21 @@ export mutation publish(
       }
   }
 
+  // The other harm: a colleague's summary is lost, though the writer's screen never had it.
+  claim if succeeds {
+    every id: Text {
+      if (old db).summaries.row((thread_id, id)) is not none {
+        (db.summaries.row((thread_id, id)) is none) == (replaces == id)
+      }
+    }
+  }
+
+  // Whoever is revising the summary that it replaces, or an earlier one, will be led to this.
+  claim if succeeds and consistency.is_valid(old db) and replaces is some(id) {
+    (old db).summaries.row((thread_id, id)) is some(was)
+      and db.summaries.row((thread_id, draft_id))?.replaced_ids == was.replaced_ids + [id]
+  }
+
   // Its writer is only refused if the draft or their screen has missed an edit, a replacement or a
   // withdrawal.
   claim if consistency.is_valid(old db) {
@@ -226,9 +273,9 @@ export mutation publish(
     fail calls.invalid("Not published, because a message has been edited. Check the edit first.")
   }
 
-  // So may a replacement or a withdrawal.
-  replaced = visit.summary_to_replace(db, draft)
-  if replaces != draft.replaces or replaced?.id != draft.replaces {
+  // So may a replacement or a withdrawal, and the two ids then differ.
+  replaced = if replaces is some(id) { visit.summary(db, id) } else { none }
+  if replaces != draft.replaces or (replaces is not none and replaced is none) {
     fail calls.invalid(
       "Not published, because the summary has been replaced or withdrawn. Check that first."
     )
@@ -252,4 +299,13 @@ export mutation publish(
 export mutation discard(user: User, edit db: State, thread_id: Text, draft_id: Text) {
   _ = access.staff_visit(db, user, thread_id).own_draft(db, draft_id)
   db.drafts.remove((thread_id, draft_id))
+}
+
+// Whether a summary has gone, and so have any that replaced it.
+spec fn was_withdrawn(db: State, thread_id: Text, summary_id: Text) -> Bool {
+  every id: Text {
+    if db.summaries.row((thread_id, id)) is some(summary) {
+      id != summary_id and not summary.replaced_ids.has(summary_id)
+    }
+  }
 }
