@@ -11,6 +11,7 @@ import ./messages { SeenMessage }
 import ./projects
 import ./threads
 import ./catch_up
+import ./drafting
 
 // This fails if a user can see or change what's another's, or use what's only for staff. It finds
 // each export by itself, so it also covers those that are added later.
@@ -70,6 +71,27 @@ test "a client can't tell how far anyone else has read" with scenarios {
       outsiders: [team.kenji],
       () => team.tom.post_call(Server.catch_up.finish(team.thread, Seen.of(1))),
     )
+  })
+}
+
+test "nobody who joins later can tell what was edited out of a message" with scenarios {
+  set_time_limit(5m)
+  two_worlds.run(play, worlds => {
+    (team, (sam, sam_id)) = (Team(), invited("Sam", :staff))
+    first = Edit.of(saying("Hello"), saying("Our cost is 4,000"))
+    second = Edit.of(saying("Hello"), saying("Our cost is 5,000"))
+    _ = worlds.secretly_either(
+      owner: team.kenji,
+      outsiders: [copy sam],
+      () => team.maya.post_call(Server.messages.reword(team.thread, 1, first)),
+      () => team.maya.post_call(Server.messages.reword(team.thread, 1, second)),
+    )
+
+    team.catch_up(team.kenji)
+    team.reword(team.maya, 1, "Quote 9,000")
+    team.maya.send(Server.projects.add_member(team.project, sam_id))
+    sam.send(Server.catch_up.finish(team.thread, Seen.of(2)))
+    _ = sam.send(Server.drafting.begin(team.thread, 1, 1, 2))
   })
 }
 

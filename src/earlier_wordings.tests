@@ -6,7 +6,8 @@ import ./drafting
 import ./main { play }
 import ./people { invited }
 import ./projects
-import ./team { Team }
+import ./team { Team, opening }
+import ./threads
 
 with scenarios
 
@@ -77,4 +78,65 @@ test "for someone who was removed and added again, the latest joining counts" {
     expect draft.messages[0].text_before == "Ask me for the code."
     expect compared_with(team, team.kenji) is none
   })
+}
+
+// ## Any order of edits, joinings and removals
+
+// Maya writes in either of two threads, and Tom comes and goes.
+type Step = edit_first_message(in_other_thread: Bool) | post(in_other_thread: Bool) | add | remove
+
+test "someone gets just the wordings that have stood since they last joined" (steps: [Step; 12]) {
+  set_time_limit(5m)
+  play(() => {
+    team = Team("Wording 0")
+    other = team.maya.send(Server.threads.start(team.project, opening("Other", "Wording 0")))
+    teams = [copy team, Team { ..team, thread: other }]
+
+    // For each thread, what its first message said at each version, and which of those he may see.
+    var pasts: List<List<Text>> = List.filled(2, ["Wording 0"])
+    var knowable: List<List<Text>> = copy pasts, is_member = true
+    for number, step in steps.list() + [Step.add] {
+      match step {
+        :edit_first_message(is_other) => {
+          at = if is_other { 1 } else { 0 }
+          text: Text = "Wording {number + 1}"
+          teams[at].reword(team.maya, 1, text)
+          pasts[at].push(text)
+          knowable[at].push(text)
+        }
+        :post(is_other) => {
+          at = if is_other { 1 } else { 0 }
+          teams[at].post(team.maya, "More")
+          pasts[at].push(latest(pasts[at]))
+        }
+        :add => {
+          team.maya.send(Server.projects.add_member(team.project, team.tom_id))
+          if not is_member { knowable = pasts.map(past => List.filled(1, latest(past))) }
+          is_member = true
+        }
+        :remove => {
+          team.maya.send(Server.projects.remove_member(team.project, team.tom_id))
+          is_member = false
+        }
+      }
+    }
+
+    for at, past in pasts {
+      for before, text in past {
+        is_shown = text != latest(past) and knowable[at].has(text)
+        expect_compared_with(teams[at], before + 1, if is_shown { text } else { none })
+      }
+    }
+  })
+}
+
+fn latest(past: [Text]) -> Text { copy past[past.size - 1] }
+
+// Tom says that he has read up to this version, as a reader and as the writer of a draft.
+fn expect_compared_with(team: Team, version: Size, expected: Text?) {
+  mark_at(team, team.tom, version)
+  expect team.shown_to(team.tom, 1).text_before.map(text => Text(text)) == expected
+  draft_id = team.tom.send(Server.drafting.begin(team.thread, 1, 1, version))
+  draft = team.tom.send(Server.drafting.open(team.thread, draft_id))
+  expect draft.messages[0].text_before.map(text => Text(text)) == expected
 }
