@@ -1,8 +1,6 @@
 # Notes
 
 ## Open questions about the spec
-The first two can do harm as they stand, so decide them before a release.
-- **Can a message be deleted, or an earlier wording erased?** The spec only has editing, so no. Any member can fetch every earlier wording by calling the server, even a client who joins after a price or a password was edited out. The alternative is to keep from each person the wordings from before they joined, or to let authors erase them.
 - **How much may one person write?** The spec has no limit, and ours is under Other rules. Someone who used all of it in one thread for about two weeks could still make its catch-up too large to load, and after a month its members' inboxes. Staff can disable them, but can't remove what they wrote.
 - **Is a reader told if a summary that they caught up by is later corrected or withdrawn?** Here they aren't. The alternative is that its messages become unread again.
 - **Can two people have the same name?** Here anyone can take any name, and it then shows on all that they've written. Only the Client badge tells a client's message from staff's.
@@ -27,6 +25,7 @@ The first two can do harm as they stand, so decide them before a release.
 - Only a project's members can read or write in it. A client can't tell that another project exists.
 - Nobody writes in someone else's name, and only its author can edit a message.
 - A question is for another member of the project.
+- Nobody, staff included, gets a wording that was replaced before they last joined the project. Adding a present member changes nothing.
 
 ### Catching up
 - Every message that I haven't read is either shown to me or covered by a current summary.
@@ -53,7 +52,9 @@ The first two can do harm as they stand, so decide them before a release.
 - Someone who joins a project has all of its messages to catch up on.
 - A summary is only picked if it saves words, and it may also cover messages that I've read.
 - Saving a message unchanged isn't an edit. Changing whom it asks is one, and so is changing it back.
-- The edit form of an answered question says that saving will ask it again.
+- The edit form says who can still see the earlier wording, and for an answered question, that saving will ask it again.
+- Where the wording that I last read is withheld from me, the message shows as it is now, marked as edited, without "What changed".
+- No message can be deleted, and no earlier wording erased.
 - A reply to a question that has just been edited is still sent, but doesn't answer it.
 - If my catch-up gains a message, an edit or a summary while it's open, that's marked "Just in", and my first press of "I'm caught up" is stopped. I can undo being caught up until I leave that screen.
 - The text of an unpublished summary is kept only on its writer's device. Colleagues see that it's being written, for its first day.

@@ -44,7 +44,7 @@ const no_such_project = "There's no such project, or you aren't a member of it."
 // The threads in a project that the user may visit.
 pub fn thread_ids(db: State, user: User, project_id: Str) -> List<Text> {
   if not db.is_member(project_id, user.id) { return [] }
-  db.threads.all_with_key(it => it.project, project_id).keys()
+  db.thread_ids_in(project_id)
 }
 
 // A member's leave to use one thread. Nothing else can open the text of what's written there.
@@ -136,13 +136,50 @@ pub fn Visit.stretch(self, db: State, first: Int, last: Int) -> List<Message> {
 }
 
 // What a message said at an earlier version of the thread, if it was there and has changed since.
+// Callers choose that version, so a wording that was replaced before the reader joined is withheld.
 pub fn Visit.text_at(self, db: State, message: Message, version: Version) -> Body? {
-  if message.version <= version { return none }
+  claim if result is some(text) {
+    any written: Int {
+      db.earlier_texts.row((@thread_id, message.number, written)) is some(saved)
+        and consistency.text_inside(saved) == text
+        and not was_replaced_before_joining(db, @thread_id, message, written, @reader.id)
+    }
+  }
+
   (thread_id, number) = (@thread_id, message.number)
+  if message.version <= version { return none }
   earlier =
     db.earlier_texts.all().from((thread_id, number, 0)).through((thread_id, number, version))
-  text = @read(try earlier.reversed().limit(1).values().first())
+  (_, _, written_at) = try earlier.reversed().limit(1).keys().first()
+  if not @was_there_for(db, message, written_at) { return none }
+  text = @read(try db.earlier_texts.get((thread_id, number, written_at)))
   if text == @read(message.text) { none } else { text }
+}
+
+// Whether the reader had joined before the wording from version `written` was replaced.
+fn Visit.was_there_for(self, db: State, message: Message, written: Int) -> Bool {
+  claim result == not was_replaced_before_joining(db, @thread_id, message, written, @reader.id)
+
+  joined = db.joined_at(@thread_id, @reader.id)
+  if message.version <= joined { return false }
+  written >= joined
+    or not db.earlier_texts.keys_in(:under((@thread_id, message.number)))
+      .any(key => written < key.2 <= joined)
+}
+
+// Whether the message had a newer wording than the one from version `written` when they joined.
+spec fn was_replaced_before_joining(
+  db: State,
+  thread_id: Text,
+  message: Message,
+  written: Int,
+  person_id: Text,
+) -> Bool {
+  joined = db.joinings.row((thread_id, person_id)) else 0
+  message.version <= joined or any newer: Int {
+    written < newer <= joined
+      and db.earlier_texts.row((thread_id, message.number, newer)) is not none
+  }
 }
 
 pub fn Visit.is_asked(self, db: State, number: Int) -> Bool {

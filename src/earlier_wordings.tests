@@ -1,5 +1,6 @@
 // Who is shown what a message said before an edit.
 import calls { Seen }
+import test_tabs { css }
 import server/scenarios { TestClient, kill, start }
 import ./catch_up
 import ./drafting
@@ -77,6 +78,30 @@ test "for someone who was removed and added again, the latest joining counts" {
     draft = team.maya.send(Server.drafting.open(team.thread, draft_id))
     expect draft.messages[0].text_before == "Ask me for the code."
     expect compared_with(team, team.kenji) is none
+  })
+}
+
+test "a withheld wording leaves the message marked as edited, and the edit form says who sees it"
+    with test_tabs {
+  play(() => {
+    team = Team("The code is 1234.")
+    team.catch_up(team.kenji)
+    team.catch_up(team.tom)
+    team.maya.send(Server.projects.remove_member(team.project, team.kenji_id))
+    office = team.maya.open_tab("/threads/{team.thread}/all")
+    office.click("Edit #1")
+    expect office.has_text(
+      css(".message"),
+      "in the project now can still see it, but nobody who joins later.",
+    )
+    office.type("Edited message", "Ask me for the code.")
+    office.click("Save edit")
+    team.maya.send(Server.projects.add_member(team.project, team.kenji_id))
+
+    tab = team.kenji.open_tab("/threads/{team.thread}")
+    expect tab.texts(css(".unread .text")) == ["Ask me for the code."]
+    expect tab.has_text(css(".message header"), "edited") and not tab.is_visible("What changed")
+    expect team.tom.open_tab("/threads/{team.thread}").is_visible("What changed")
   })
 }
 

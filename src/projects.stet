@@ -55,8 +55,17 @@ export mutation rename(staff: Staff, edit db: State, id: Text, name: Edit<Title>
 export mutation add_member(staff: Staff, edit db: State, id: Text, person_id: Text) {
   var project = access.project(db, User.of_staff(staff), id)
   if not db.names.has(person_id) { fail calls.invalid("That person no longer has an account.") }
-  if not project.member_ids.has(person_id) { project.member_ids.push(person_id) }
+  if project.member_ids.has(person_id) { return }
+  project.member_ids.push(person_id)
   db.projects.put(id, project)
+  thread_ids = db.thread_ids_in(id)
+  for done, thread_id in thread_ids {
+    invariant every earlier in thread_ids[..done] {
+      db.joinings.row((earlier, person_id)) == db.version_of(earlier)
+    }
+
+    db.joinings.put((thread_id, person_id), db.version_of(thread_id))
+  }
 }
 
 // What they wrote stays, and so does their place in each thread, in case they come back.
@@ -68,6 +77,13 @@ export mutation remove_member(staff: Staff, edit db: State, id: Text, person_id:
 
 pub fn remove_from_all(edit db: State, person_id: Str) {
   for id in db.projects.all_with_key(it => it.member, person_id).keys() {
+    invariant every key: Text {
+      if db.projects.row(key) is some(now) {
+        (old db).projects.row(key) is some(was)
+          and every member_id in now.member_ids { was.member_ids.has(member_id) }
+      }
+    }
+
     _ = db.projects.update(id, project => project.member_ids.retain(it => it != person_id))
   }
 }

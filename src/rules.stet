@@ -55,6 +55,31 @@ pub fn earlier_texts_are_true(before: State, after: State) -> Bool {
   })
 }
 
+// With one missing, the wording before it would seem to have stood for longer than it did.
+pub fn edits_save_earlier_texts(before: State, after: State) -> Bool {
+  after.messages.all_changes(before.messages, ((thread_id, number), old_message, _) => {
+    message = old_message else return true
+    after.earlier_texts.has((thread_id, number, message.version))
+  })
+}
+
+// What's kept from a newcomer goes by these. A new project has no threads.
+pub fn joinings_are_saved(before: State, after: State) -> Bool {
+  are_saved = after.projects.all_changes(before.projects, (project_id, was, now) => {
+    (some(old_project), some(project)) = (was, now) else return true
+    project.member_ids.all(person_id => {
+      old_project.member_ids.has(person_id)
+        or after.thread_ids_in(project_id)
+          .all(id => after.joined_at(id, person_id) == after.version_of(id))
+    })
+  })
+
+  are_saved
+    and after.joinings.all_changes(before.joinings, ((thread_id, person_id), _, version) => {
+      version == after.version_of(thread_id) and not before.admits(thread_id, person_id)
+    })
+}
+
 pub fn questions_are_for_other_members(before: State, after: State) -> Bool {
   after.messages.all_changes(before.messages, ((thread_id, _), old_message, new_message) => {
     message = new_message else return true

@@ -38,6 +38,9 @@ pub type State {
   pub summaries: store.Table<(Text, Text), Summary> = store.Table(),    // by thread and id
   pub places: store.Table<(Text, Text), Place> = store.Table(),         // by thread and reader
   pub tallies: store.Table<Text, Tally> = store.Table(),                // by user id
+
+  // The version that a thread had when someone last joined its project, by thread and person.
+  pub joinings: store.Table<(Text, Text), Version> = store.Table(),
 }
 
 pub State is store.Tables
@@ -58,6 +61,15 @@ pub fn State.count_of(self, thread_id: Str) -> Size {
 
 pub fn State.place_of(self, thread_id: Str, person_id: Str) -> Place {
   @places.get((thread_id, person_id)) else Place {}
+}
+
+// It's 0 for someone who was there before the thread was, or before joinings were saved.
+pub fn State.joined_at(self, thread_id: Str, person_id: Str) -> Version {
+  @joinings.get((thread_id, person_id)) else 0
+}
+
+pub fn State.thread_ids_in(self, project_id: Str) -> List<Text> {
+  @threads.all_with_key(it => it.project, project_id).keys()
 }
 
 pub const database = saved_state.Database<State>.new()
@@ -92,6 +104,7 @@ pub State is saved_state.Stored {
       summaries,
       places: _,
       tallies: _,
+      joinings: _,
     } = after
 
     is_staff = tx.role >= Role.staff.rank()
@@ -187,6 +200,18 @@ pub State is saved_state.Stored {
       rules.edited_questions_are_open(before, after),
     )
     proved require kept_open
+
+    kept_joinings = tx.keeps_rule(
+      "each thread's version is saved when someone joins, and only then",
+      rules.joinings_are_saved(before, after),
+    )
+    proved require kept_joinings
+
+    kept_wordings = tx.keeps_rule(
+      "an edit saves the wording that it replaces",
+      rules.edits_save_earlier_texts(before, after),
+    )
+    proved require kept_wordings
 
     is_allowed = rules.writing_is_within_the_allowance(before, after, tx.user_id, tx.now)
     tx.guard_rule("messages and edits come out of their author's daily allowance", is_allowed)

@@ -35,6 +35,10 @@ fn summary_by(author_id: Str, as_of: Version = 1) -> Summary {
 // Adds a message or replaces one, as a mutation would.
 fn write(edit db: State, number: Size, author_id: Str, asked_id: Text? = none) {
   charge(edit db, author_id, 2_000)
+  if db.messages.get(("t", number)) is some(was) {
+    db.earlier_texts.put(("t", number, was.version), was.text)
+  }
+
   _ = db.threads.update("t", thread => {
     thread.version += 1
     thread.message_count = max(thread.message_count, number)
@@ -76,9 +80,24 @@ test "only staff can set someone else's name" {
   expect broken_by("kenji", db => db.names.put("maya", "M")).contains("someone else's name")
 }
 
+// Leaves only Kenji in the project, and adds Mal, who's said to have joined at this version.
+fn add_mal(edit db: State, joined_at: Version?) {
+  db.projects.put("p", Project { name: "Website", member_ids: ["kenji", "mal"] })
+  if joined_at is some(version) { db.joinings.put(("t", "mal"), version) }
+}
+
+test "each thread's version is saved when someone joins, and only then" {
+  expect broken_by("sam", db => add_mal(edit db, each(none, 0, 2))).contains("when someone joins")
+  expect broken_by("sam", db => db.joinings.put(("t", "kenji"), 1)).contains("when someone joins")
+
+  var before = starting_state()
+  add_mal(edit before, 1)
+  expect broken_from(before, "sam", db => db.joinings.remove(("t", "mal"))).contains("joins")
+}
+
 test "only staff can change a project" {
   project = Project { name: "Website", member_ids: ["kenji", "mal"] }
-  expect broken_by("sam", db => db.projects.put("p", project)) == ""
+  expect broken_by("sam", db => add_mal(edit db, 1)) == ""
   expect broken_by("kenji", db => db.projects.put(each("p", "q"), project)).contains("only staff")
 }
 
@@ -219,6 +238,15 @@ test "an earlier text is what the message really said" {
   expect broken_by("kenji", db => db.earlier_texts.put(("t", 1, 1), made_up))
     .contains("really said")
   expect broken_by("kenji", db => db.earlier_texts.put(("t", 1, 0), real)).contains("really said")
+}
+
+test "an edit saves the wording that it replaces" {
+  forgets_it = broken_by("kenji", db => {
+    write(edit db, 1, "kenji")
+    db.earlier_texts.remove(("t", 1, 1))
+  })
+
+  expect forgets_it.contains("saves the wording")
 }
 
 test "text is sealed for its own project" {

@@ -91,7 +91,7 @@ pub view EditForm(thread: ThreadDetails, message: ShownMessage, on.close) {
       <small>"This question has been answered. Saving an edit will ask it again."</small>
     }
     <small class="muted">
-      "An edit makes every summary of this message stale. People who've read it will be shown what changed, and the earlier wording isn't erased."
+      "An edit makes every summary of this message stale. People who've read it will be shown what changed. The earlier wording isn't erased: everyone who's in the project now can still see it, but nobody who joins later."
     </small>
   </form>
 }
