@@ -2,10 +2,10 @@ import calls { Edit }
 import tasks
 import test_tabs { css, open_blank_tab }
 import server/scenarios { anonymous, becomes_true, kill, start, wait }
-import ./account { sign_in_by_form }
+import ./account { sign_in_by_form, signed_in }
 import ./main { play }
 import ./people { invited }
-import ./team { Team, opening, saying }
+import ./team { Team, opening, questions_in_inbox, saying }
 import ./projects
 import ./threads
 
@@ -125,6 +125,29 @@ test "an edit can't put a question to someone outside the project" {
   play(() => {
     team = Team()
     expect team.reword(team.maya, 1, "Hello?", to: invited("Mal").1) fails e and e.kind is :invalid
+  })
+}
+
+// Ingrid has been added and asked "Approved?" in message 2, and her account is then disabled.
+fn team_with_disabled_ingrid() -> (Team, Text) {
+  team = Team()
+  (_, ingrid_id) = team.add_ingrid()
+  team.post(team.maya, "Approved?", to: ingrid_id)
+  team.maya.send(Server.people.set_disabled(ingrid_id, true))
+  (team, ingrid_id)
+}
+
+const cant_be_asked = "Ingrid's account is disabled, so they can't be asked a question."
+
+test "a disabled person gets no new question, but keeps those that they had" {
+  play(() => {
+    (team, ingrid_id) = team_with_disabled_ingrid()
+    expect team.post(team.maya, "And this?", to: ingrid_id) fails e and e.message == cant_be_asked
+    team.reword(team.maya, 2, "Approved now?", to: ingrid_id)
+
+    team.maya.send(Server.people.set_disabled(ingrid_id, false))
+    team.post(team.maya, "And this?", to: ingrid_id)
+    expect questions_in_inbox(signed_in("Ingrid")) == ["Approved now?", "And this?"]
   })
 }
 
