@@ -7,7 +7,7 @@ import ./main { play }
 import ./people { invited }
 import ./team { Team, opening, questions_in_inbox, saying }
 import ./projects
-import ./threads
+import ./threads { Opening }
 
 with scenarios
 
@@ -151,7 +151,49 @@ test "a disabled person gets no new question, but keeps those that they had" {
   })
 }
 
+type Asking = in_a_message | in_a_reply | in_a_new_thread | by_editing_a_message | by_editing_a_question
+
+test "each way of asking someone is refused with the reason, just while they're disabled" {
+  play(() => {
+    ((team, ingrid_id), way) = (team_with_disabled_ingrid(), each(Asking.all))
+    team.post(team.maya, "Is Friday good?", to: team.kenji_id)
+    expect ask(team, way, ingrid_id) fails e and e.message == cant_be_asked
+
+    team.maya.send(Server.people.set_disabled(ingrid_id, false))
+    ask(team, way, ingrid_id)
+    expect questions_in_inbox(signed_in("Ingrid")).sorted() == ["Approved?", "Well?"]
+  })
+}
+
+fn ask(team: Team, way: Asking, asked_id: Text) {
+  wording = saying("Well?", asked_id)
+  match way {
+    :in_a_message => team.post(team.maya, "Well?", to: asked_id)
+    :in_a_reply => team.kenji.send(Server.messages.post(team.thread, team.seen(3), wording))
+    :in_a_new_thread => {
+      _ = team.tom.send(Server.threads.start(team.project, Opening { title: "Logo", wording }))
+    }
+    :by_editing_a_message => team.reword(team.maya, 1, "Well?", to: asked_id)
+    :by_editing_a_question => team.reword(team.maya, 3, "Well?", to: asked_id)
+  }
+}
+
 // ## Through the page
+
+test "no form offers a disabled person, except to edit a question that they have" with test_tabs {
+  play(() => {
+    (team, ingrid_id) = team_with_disabled_ingrid()
+    tab = team.maya.open_tab("/threads/{team.thread}/all")
+    form = each("Your message", "Reply to #1", "Edit #1", "Edit #2", "New thread")
+    if form == "New thread" { tab.visit("/projects/{team.project}") }
+    if form != "Your message" { tab.click(form) }
+    offers = css("option", text: "Question for Ingrid")
+    expect tab.count(offers) == (if form == "Edit #2" { 1 } else { 0 })
+
+    team.tom.send(Server.people.set_disabled(ingrid_id, false))
+    expect becomes_true(5s, () => tab.count(offers) == tab.count(css("select")))
+  })
+}
 
 test "a client starts a thread with a question, and sees the reply arrive" with test_tabs {
   play(() => {

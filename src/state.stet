@@ -146,6 +146,11 @@ pub State is saved_state.Stored {
     )
     proved require kept_questions
 
+    can_be_read =
+      rules.new_questions_can_be_read(before, after, id => tx.members.get(id)?.disabled == true)
+    kept_askable = tx.keeps_rule("no question is put to a disabled person", can_be_read)
+    proved require kept_askable
+
     kept_versions = tx.keeps_rule(
       "a new or edited message is newer than all that came before",
       rules.changed_messages_get_new_versions(before, after),

@@ -126,6 +126,16 @@ test "a question is for another member" {
     .contains("another member")
 }
 
+test "no question is put to a disabled person, but one that they have can be edited" {
+  before = with_questions()
+  for (number, is_allowed) in [(2, true), (4, false), (5, false)] {
+    var after = copy before
+    write(edit after, number, "tom", "kenji")
+    expect rules.new_questions_can_be_read(before, after, id => id == "kenji") == is_allowed
+    expect rules.new_questions_can_be_read(before, after, id => id == "maya")
+  }
+}
+
 test "a message can't change without a new version, and versions never go back" {
   quiet_edit = broken_by("kenji", db => {
     _ = db.messages.update(("t", 1), it => { it.words = 9 })
