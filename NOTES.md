@@ -24,7 +24,7 @@
 - Nobody gets an account without an invitation.
 - Only a project's members can read or write in it. A client can't tell that another project exists.
 - Nobody writes in someone else's name, and only its author can edit a message.
-- A question is for another member of the project.
+- A question is for another member of the project. A new one for a disabled person, or an edit that turns a message to them, is refused with the reason.
 - Nobody, staff included, gets a wording that was replaced before they last joined the project. Adding a present member changes nothing.
 
 ### Catching up
@@ -58,7 +58,7 @@
 - A reply to a question that has just been edited is still sent, but doesn't answer it.
 - If my catch-up gains a message, an edit or a summary while it's open, that's marked "Just in", and my first press of "I'm caught up" is stopped. I can undo being caught up until I leave that screen.
 - The text of an unpublished summary is kept only on its writer's device. Colleagues see that it's being written, for its first day.
-- Someone whose account is disabled stays in their projects, and can be asked questions, until staff remove them. Whoever asks isn't told.
+- Someone whose account is disabled stays in their projects until staff remove them, and isn't offered as someone to ask. The questions that they already have stay, and can still be edited.
 - Any of a project's staff can revise or withdraw a colleague's summary. A revision is in the reviser's name, and covers the same stretch.
 - If the summary that I'm revising is replaced or withdrawn, my form keeps its text, and I'm shown the latest replacement and its writer, or told of the withdrawal. Once I've confirmed that, mine takes the place of that replacement, or stands as a new summary.
 - Summaries that were begun separately may overlap freely. So may revisions of a withdrawn summary, since each stands as a new one.

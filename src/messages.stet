@@ -111,7 +111,7 @@ export mutation post(
   }
 
   visit = access.visit(db, user, thread_id)
-  append(edit db, visit, tx.now, reply_to?.number, wording)
+  append(edit db, tx, visit, reply_to?.number, wording)
   if reply_to is some(seen) and visit.is_asked(db, seen.number) and is_unchanged(db, visit, seen) {
     note_answer(edit db, visit, seen.number)
   }
@@ -157,22 +157,22 @@ fn note_answer(edit db: State, visit: Visit, number: Size) {
   db.places.put((visit.thread_id, visit.reader.id), place)
 }
 
-pub fn append(edit db: State, visit: Visit, now: Moment, reply_to: Size?, wording: Wording) {
+pub fn append(edit db: State, tx: Tx, visit: Visit, reply_to: Size?, wording: Wording) {
   var thread = copy visit.thread
   if reply_to is some(number) and not (1 <= number <= thread.message_count) {
     fail calls.invalid("The message that you're replying to isn't in this thread.")
   }
 
-  check_asked(db, visit, wording.asked_id)
-  allowance.spend(edit db, visit.reader.id, now, wording.text)
+  check_asked(db, tx, visit, wording.asked_id)
+  allowance.spend(edit db, visit.reader.id, tx.now, wording.text)
   thread.message_count += 1
   thread.version += 1
-  thread.active_at = now
+  thread.active_at = tx.now
   message = Message {
     number: thread.message_count,
     author_id: visit.reader.id,
     is_from_staff: visit.is_staff,
-    written_at: now,
+    written_at: tx.now,
     reply_to,
     asked_id: wording.asked_id,
     text: visit.seal(wording.text),
@@ -199,7 +199,7 @@ export mutation reword(
   saved = Wording { text: visit.read(message.text), asked_id: message.asked_id }
   wording = change.over(saved)
   if wording == saved { return wording }
-  if wording.asked_id != saved.asked_id { check_asked(db, visit, wording.asked_id) }
+  if wording.asked_id != saved.asked_id { check_asked(db, tx, visit, wording.asked_id) }
 
   allowance.spend(edit db, user.id, tx.now, wording.text)
   db.earlier_texts.put((thread_id, number, message.version), message.text)
@@ -226,10 +226,15 @@ fn reopen(edit db: State, thread_id: Str, asked_id: Str, number: Size) {
   db.places.put((thread_id, asked_id), Place { ..place, answered })
 }
 
-fn check_asked(db: State, visit: Visit, asked_id: Text?) {
+fn check_asked(db: State, tx: Tx, visit: Visit, asked_id: Text?) {
   id = asked_id else return
   if id == visit.reader.id { fail calls.invalid("You can't put a question to yourself.") }
   if not db.is_member(visit.thread.project_id, id) {
     fail calls.invalid("The person you're asking isn't a member of this project.")
+  }
+
+  if tx.members.get(id)?.disabled == true {
+    name = account.name_of(db, id)
+    fail calls.invalid("{name}'s account is disabled, so they can't be asked a question.")
   }
 }

@@ -151,7 +151,12 @@ test "a disabled person gets no new question, but keeps those that they had" {
   })
 }
 
-type Asking = in_a_message | in_a_reply | in_a_new_thread | by_editing_a_message | by_editing_a_question
+type Asking =
+  | in_a_message
+  | in_a_reply
+  | in_a_new_thread
+  | by_editing_a_message
+  | by_editing_a_question
 
 test "each way of asking someone is refused with the reason, just while they're disabled" {
   play(() => {
@@ -192,6 +197,26 @@ test "no form offers a disabled person, except to edit a question that they have
 
     team.tom.send(Server.people.set_disabled(ingrid_id, false))
     expect becomes_true(5s, () => tab.count(offers) == tab.count(css("select")))
+  })
+}
+
+test "someone who's writing to a person as they're disabled is told why, and keeps their text"
+    with test_tabs {
+  play(() => {
+    team = Team()
+    (_, ingrid_id) = team.add_ingrid()
+    tab = team.maya.open_tab("/threads/{team.thread}/all")
+    tab.type("Your message", "Approved?")
+    tab.type("Your message is a question for", "Question for Ingrid")
+    team.tom.send(Server.people.set_disabled(ingrid_id, true))
+    wait(5s)
+    tab.click("Send")
+    expect tab.has_text(css(".composer"), cant_be_asked) and team.texts() == ["Hello"]
+
+    tab.type("Your message is a question for", "Question for Kenji")
+    expect tab.texts(css("option")) == ["Not a question", "Question for Tom", "Question for Kenji"]
+    tab.click("Send")
+    expect questions_in_inbox(team.kenji) == ["Approved?"]
   })
 }
 

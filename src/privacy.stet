@@ -1,6 +1,8 @@
 // Proves that these queries' replies, and their refusals, don't depend on what the caller may not
 // see. Nothing calls this code. access.tests has the lists, such as the inbox, and the mutations.
 import server/backend { Now, User }
+import server/members { Members }
+import ./account { Person }
 import ./catch_up
 import ./catch_up { CatchUp }
 import ./coverage
@@ -28,12 +30,13 @@ pub type ThreadQuery =
   | draft(id: Text)
   | coverage
 
-pub type ProjectQuery = details | threads
+pub type ProjectQuery = details | threads | askable
 
 // Someone who isn't a member, even staff, gets what they would if nothing had ever been saved.
 pub fn thread_is_hidden(
   query: ThreadQuery,
   user: User,
+  accounts: Members,
   now: Now,
   db: State,
   id: Text,
@@ -44,22 +47,23 @@ pub fn thread_is_hidden(
     return proof_only(true)
   }
 
-  real = outcome(() => ask_thread(query, user, now, db, id))
-  empty = outcome(() => ask_thread(query, user, now, State {}, id))
+  real = outcome(() => ask_thread(query, user, accounts, now, db, id))
+  empty = outcome(() => ask_thread(query, user, accounts, now, State {}, id))
   proof_only(identical(real, empty))
 }
 
 pub fn project_is_hidden_from_other_clients(
   query: ProjectQuery,
   user: User,
+  accounts: Members,
   db: State,
   id: Text,
 ) -> ProofOnly<Bool> fails nothing {
   claim result
 
   if user.role > Role.client.rank() or is_listed(db, id, user) { return proof_only(true) }
-  real = outcome(() => ask_project(query, user, db, id))
-  empty = outcome(() => ask_project(query, user, State {}, id))
+  real = outcome(() => ask_project(query, user, accounts, db, id))
+  empty = outcome(() => ask_project(query, user, accounts, State {}, id))
   proof_only(identical(real, empty))
 }
 
@@ -67,6 +71,7 @@ pub fn project_is_hidden_from_other_clients(
 pub fn place_is_hidden_from_clients(
   query: ThreadQuery,
   user: User,
+  accounts: Members,
   now: Now,
   edit db: State,
   id: Text,
@@ -79,9 +84,9 @@ pub fn place_is_hidden_from_clients(
     return proof_only(true)
   }
 
-  before = outcome(() => ask_thread(query, user, now, db, id))
+  before = outcome(() => ask_thread(query, user, accounts, now, db, id))
   db.places.put((id, reader_id), Place { ..db.place_of(id, reader_id), caught_up_to })
-  after = outcome(() => ask_thread(query, user, now, db, id))
+  after = outcome(() => ask_thread(query, user, accounts, now, db, id))
   proof_only(identical(before, after))
 }
 
@@ -99,6 +104,7 @@ type Reply =
   | coverage(Coverage)
   | project(ProjectDetails)
   | threads(List<ListedThread>)
+  | people(List<Person>)
 
 type Outcome<E> = replied(Reply) | refused(E)
 
@@ -106,9 +112,16 @@ fn outcome<E>(ask: fn() -> Reply fails E) -> Outcome<E> {
   :replied(ask() catch refusal { return :refused(refusal) })
 }
 
-fn ask_thread(query: ThreadQuery, user: User, now: Now, db: State, id: Text) -> Reply {
+fn ask_thread(
+  query: ThreadQuery,
+  user: User,
+  accounts: Members,
+  now: Now,
+  db: State,
+  id: Text,
+) -> Reply {
   match query {
-    :details => :thread(threads.one(user, db, id))
+    :details => :thread(threads.details(db, accounts, user, id))
     :catch_up => :catch_up(catch_up.open(user, db, id))
     :page(from) => :page(messages.page(user, db, id, from))
     :stretch(first, last) => :stretch(messages.stretch(user, db, id, first, last))
@@ -117,9 +130,10 @@ fn ask_thread(query: ThreadQuery, user: User, now: Now, db: State, id: Text) -> 
   }
 }
 
-fn ask_project(query: ProjectQuery, user: User, db: State, id: Text) -> Reply {
+fn ask_project(query: ProjectQuery, user: User, accounts: Members, db: State, id: Text) -> Reply {
   match query {
     :details => :project(projects.one(user, db, id))
     :threads => :threads(inbox.in_project(user, db, id))
+    :askable => :people(projects.askable_in(db, accounts, user, id))
   }
 }

@@ -1,11 +1,12 @@
 // Projects, and who their members are.
 import calls { Edit }
 import server/backend { Staff, Tx, User }
+import server/members { Members }
 import ./access
 import ./account
 import ./account { Person }
 import ./rows { Project, Title }
-import ./state { State }
+import ./state { database, State }
 
 pub data ProjectLink { key id: Text, name: Text }
 
@@ -36,6 +37,16 @@ fn details(db: State, user: User, id: Str) -> ProjectDetails {
     is_member: db.is_member(id, user.id),
     may_manage: access.is_staff(user),
   }
+}
+
+// The members to whom the user can put a question. A query that takes `db` can't read the accounts.
+export query askable(user: User, id: Text) -> List<Person> {
+  askable_in(database.state(), database.members(), user, id)
+}
+
+pub fn askable_in(db: State, accounts: Members, user: User, project_id: Str) -> List<Person> {
+  others = access.project(db, user, project_id).member_ids.filter(id => id != user.id)
+  others.filter(id => accounts.get(id)?.disabled != true).map(id => account.person(db, id))
 }
 
 // Returns the project's id. Whoever creates it is its first member.

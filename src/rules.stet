@@ -81,7 +81,11 @@ pub fn joinings_are_saved(before: State, after: State) -> Bool {
 }
 
 // `is_disabled` is asked about each person to whom the change puts a question.
-pub fn new_questions_can_be_read(before: State, after: State, is_disabled: fn(Str) -> Bool) -> Bool {
+pub fn new_questions_can_be_read(
+  before: State,
+  after: State,
+  is_disabled: fn(Str) -> Bool,
+) -> Bool {
   after.messages.all_changes(before.messages, (_, old_message, new_message) => {
     asked_id = new_message?.asked_id else return true
     old_message?.asked_id == asked_id or not is_disabled(asked_id)

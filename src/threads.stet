@@ -1,13 +1,14 @@
 // Starting a thread, and what's shown at the top of one.
 import server/backend { Tx, User }
+import server/members { Members }
 import ./access
-import ./account
 import ./account { Person }
 import ./messages
 import ./messages { Wording }
+import ./projects
 import ./projects { ProjectLink }
 import ./rows { Thread, Title }
-import ./state { State }
+import ./state { database, State }
 
 pub data Opening { title: Title, wording: Wording }
 
@@ -21,7 +22,11 @@ pub data ThreadDetails {
   others: List<Person>,  // the members whom the user can ask
 }
 
-export query one(user: User, db: State, id: Text) -> ThreadDetails {
+export query one(user: User, id: Text) -> ThreadDetails {
+  details(database.state(), database.members(), user, id)
+}
+
+pub fn details(db: State, accounts: Members, user: User, id: Str) -> ThreadDetails {
   visit = access.visit(db, user, id)
   thread = visit.thread
   project = access.project(db, user, thread.project_id)
@@ -32,7 +37,7 @@ export query one(user: User, db: State, id: Text) -> ThreadDetails {
     message_count: thread.message_count,
     version: thread.version,
     may_summarize: visit.is_staff,
-    others: project.member_ids.filter(it => it != user.id).map(it => account.person(db, it)),
+    others: projects.askable_in(db, accounts, user, thread.project_id),
   }
 }
 
@@ -47,6 +52,6 @@ export mutation start(
   access.check_member(db, user, project_id)
   id = tx.new_id()
   db.threads.insert(id, Thread { project_id, title: opening.title, active_at: tx.now })
-  messages.append(edit db, access.visit(db, user, id), tx.now, none, opening.wording)
+  messages.append(edit db, tx, access.visit(db, user, id), none, opening.wording)
   id
 }

@@ -68,7 +68,7 @@ pub view ReplyForm(thread: ThreadDetails, message: ShownMessage, place: Str, on.
 pub view EditForm(thread: ThreadDetails, message: ShownMessage, on.close) {
   var draft = Draft.of(Wording { text: message.text, asked_id: message.asked?.id })
 
-  // The person who was asked stays on offer, even if they've left the project.
+  // The person who was asked stays on offer, even if they've left the project or been disabled.
   live others = match message.asked {
     some(asked) if not thread.others.has(asked) => thread.others + [asked]
     else => thread.others
@@ -138,6 +138,7 @@ view WordingFields(
   ...textarea,
 ) {
   live words = word_count(@wording.text.text())
+  live chosen_id = @wording.asked_id.text()
 
   <div>
     <textarea
@@ -153,6 +154,11 @@ view WordingFields(
       <option value="">"Not a question"</option>
       for person in others {
         <option value={person.id}>"Question for {person.name}"</option>
+      }
+
+      // If they're disabled or removed after being chosen, the server says why they can't be asked.
+      if @chosen_id != "" and not others.any(person => person.id == @chosen_id) {
+        <option value={@chosen_id}>"Question for someone who can't be asked"</option>
       }
     </select>
     if @words > 0 { <small class="muted">{phrases.words(@words)}</small> }

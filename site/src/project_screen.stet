@@ -15,6 +15,7 @@ view ProjectScreen(id: Text) at "/projects/{id}" in Shell {
   live me = await Server.account.me()
   live project = await Server.projects.one(id)
   live threads = await Server.inbox.in_project(id)
+  live askable = await Server.projects.askable(id)
   var is_renaming = false
   var is_starting = false
 
@@ -50,11 +51,7 @@ view ProjectScreen(id: Text) at "/projects/{id}" in Shell {
     <Members project={@project}/>
   </div>
   if @is_starting {
-    <NewThreadDialog
-      project_id={id}
-      others={@project.members.filter(member => member.id != @me.id)}
-      on.close={@is_starting = false}
-    />
+    <NewThreadDialog project_id={id} others={@askable} on.close={@is_starting = false}/>
   }
   if @is_renaming {
     <RenameDialog project={@project} on.close={@is_renaming = false}/>
