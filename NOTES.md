@@ -55,7 +55,7 @@
 - The edit form says who can still see the earlier wording, and for an answered question, that saving will ask it again.
 - Where the wording that I last read is withheld from me, the message shows as it is now, marked as edited, without "What changed".
 - No message can be deleted, and no earlier wording erased.
-- A reply to a question that has just been edited is still sent, but doesn't answer it.
+- A reply to a question that has just been edited is still sent, but doesn't answer it. If the edit reaches my screen while I'm typing the reply, my first press of Send is stopped.
 - If my catch-up gains a message, an edit or a summary while it's open, that's marked "Just in", and my first press of "I'm caught up" is stopped. I can undo being caught up until I leave that screen.
 - The text of an unpublished summary is kept only on its writer's device. Colleagues see that it's being written, for its first day.
 - Someone whose account is disabled stays in their projects until staff remove them, and isn't offered as someone to ask. The questions that they already have stay, and can still be edited.

@@ -10,6 +10,7 @@ import ../../src/account { Person }
 import ../../src/messages { SeenMessage, ShownMessage, Wording }
 import ../../src/threads { Opening, ThreadDetails }
 import ./layout { Field }
+import ./noticing { noticing, stamp_of }
 import ./phrases
 
 pub view Composer(thread: ThreadDetails, on.sent) {
@@ -35,12 +36,14 @@ pub view Composer(thread: ThreadDetails, on.sent) {
 // A message may be on the screen more than once, so `place` tells its forms' drafts apart.
 pub view ReplyForm(thread: ThreadDetails, message: ShownMessage, place: Str, on.close) {
   var draft = Draft<Wording>.blank()
+  live writer = noticing(if message.is_for_me { [stamp_of(message)] } else { [] })
 
   <form
     class="composer"
     edits={edit @draft}
     key={message.number}
     on.submit={
+      @writer.check_nothing_new(edited_meanwhile)
       seen = SeenMessage { number: message.number, version: message.version }
       await Server.messages.post(thread.id, seen, form)
       form.reset()
@@ -64,6 +67,8 @@ pub view ReplyForm(thread: ThreadDetails, message: ShownMessage, place: Str, on.
     <drafts.Autosave name="reply to {message.number} in {place}"/>
   </form>
 }
+
+const edited_meanwhile = "This question has been edited since you began. Read it, and press again."
 
 pub view EditForm(thread: ThreadDetails, message: ShownMessage, on.close) {
   var draft = Draft.of(Wording { text: message.text, asked_id: message.asked?.id })
