@@ -1,13 +1,7 @@
 # Notes
 
 ## Open questions about the spec
-- **How much may one person write?** The spec has no limit, and ours is under Other rules. Someone who used all of it in one thread for about two weeks could still make its catch-up too large to load, and after a month its members' inboxes. Staff can disable them, but can't remove what they wrote.
 - **Is a reader told if a summary that they caught up by is later corrected or withdrawn?** Here they aren't. The alternative is that its messages become unread again.
-- **Can two people have the same name?** Here anyone can take any name, and it then shows on all that they've written. Only the Client badge tells a client's message from staff's.
-- **Is an edited message unread again?** The spec doesn't say. Here it is, since a reader who saw "Friday" would otherwise never learn that it became "Monday".
-- **What happens to a summary that goes stale while it's being written?** Here it can't be published until its writer has confirmed that they've read the edits. What they typed stays in the form.
-- **Does "a question for the reader always appears in full" cover a question that they've already read?** Here it covers any that's unread or unanswered, so marking yourself caught up doesn't put a question away.
-- **What's a word in a language without spaces?** Each Chinese or Japanese character counts as one. Other such scripts, like Thai, are counted by their spaces, so a whole sentence may count as one word, and a summary of it is seldom picked.
 
 ## Rules that must always hold
 
@@ -29,16 +23,17 @@
 
 ### Catching up
 - Every message that I haven't read is either shown to me or covered by a current summary.
-- A question for me is always shown in full, even if a summary covers it.
+- A question for me is shown in full while it's unread or unanswered, even if a summary covers it. Marking myself caught up doesn't put it away.
+- An edited message is unread again.
 - No other mix of summaries and messages would do that in fewer words.
 - Marking myself caught up covers only what my screen had. Whatever was written or edited since stays unread.
 - A question only counts as answered once the person who was asked replies to it, or marks it as answered, from a screen that has its latest wording.
-- An answer is only to the wording that was answered. Any edit reopens the question, even a typo's, or changing whom it asks and changing it back.
+- An answer is only to the wording that was answered. Any edit reopens the question, even a typo's, or changing whom it asks and changing it back. An answer that an older release saved stands until the next edit.
 - Nobody else can mark me caught up, and only the project's staff can see how far I've read.
 
 ### Summaries
 - Editing a message makes every summary of it stale, including one that's still being written, even by the editor.
-- A stale draft can't be published, and nor can text that was sent from a screen that had missed an edit.
+- A stale draft can't be published until its writer has confirmed that they've read the edits, and what they typed stays in the form. Text that was sent from a screen that had missed an edit is refused too.
 - A stale summary is never shown in a catch-up, and never becomes current again. It can only be replaced.
 - A revision is never published over a replacement or a withdrawal that its writer hasn't seen, even their own. Nor is text that was sent from a screen that had missed one.
 - Confirming a replacement or a withdrawal confirms no edit to a message, nor the reverse.
@@ -57,11 +52,13 @@
 - No message can be deleted, and no earlier wording erased.
 - A reply to a question that has just been edited is still sent, but doesn't answer it. If the edit reaches my screen while I'm typing the reply, my first press of Send is stopped.
 - If my catch-up gains a message, an edit or a summary while it's open, that's marked "Just in", and my first press of "I'm caught up" is stopped. I can undo being caught up until I leave that screen.
-- The text of an unpublished summary is kept only on its writer's device. Colleagues see that it's being written, for its first day.
+- What's typed for an unpublished summary is kept only on its writer's device. A revision's draft keeps the text that it began with, even if that summary is withdrawn. Colleagues see that a summary is being written, for its first day.
 - Someone whose account is disabled stays in their projects until staff remove them, and isn't offered as someone to ask. The questions that they already have stay, and can still be edited.
 - Any of a project's staff can revise or withdraw a colleague's summary. A revision is in the reviser's name, and covers the same stretch.
 - If the summary that I'm revising is replaced or withdrawn, my form keeps its text, and I'm shown the latest replacement and its writer, or told of the withdrawal. Once I've confirmed that, mine takes the place of that replacement, or stands as a new summary.
 - Summaries that were begun separately may overlap freely. So may revisions of a withdrawn summary, since each stands as a new one.
 - If an older release replaced the summary that a draft revises, it counts as withdrawn.
 - Each person can write 5 MB of messages and edits in a day, which ends at midnight UTC. Each counts as its text and 1,000 bytes more, so that's about 3,800 ordinary messages, or 121 of the largest.
+- Anyone can take any name, even someone else's.
+- Each Chinese or Japanese character counts as a word. Other scripts are counted by their spaces.
 - A message or a summary has up to 10,000 characters, and a title or a name up to 100.

@@ -1,6 +1,6 @@
 # Catch Up
 
-A project discussion board for an agency and its overseas clients. Staff summarize any stretch of a thread, and each returning reader gets the mix of summaries and original messages that covers what they missed in the fewest words. SPEC.md is the brief, and NOTES.md has the rules and the open questions.
+A project discussion board for an agency and its overseas clients. Staff summarize any stretch of a thread, and each returning reader gets the mix of summaries and original messages that covers what they missed in the fewest words. SPEC.md is the brief, and NOTES.md has the rules and the open question.
 
     ADMIN_EMAIL=you@example.com ADMIN_PASSWORD=… stet run    # at http://127.0.0.1:8080
 
@@ -10,11 +10,17 @@ Sign in as that admin, invite people from People, and add them to a project. `st
     stet test --thorough --scripts
 
 ## How it works
-Each thread has a version, which goes up whenever a message is written or edited. A message, a summary, a draft and a reader's place each record one. A message is unread if it's newer than the reader's place, and a summary is stale if one of its messages is newer than it is.
+Each thread has a version, which goes up whenever a message is written or edited. A message, a summary, a draft and a reader's place each record one. A message is unread if it's newer than the reader's place, and a summary is stale if one of its messages is newer than it is. Joining a project records each thread's version too, which says what had been edited out by then. A revision's draft names the summary that its writer saw, and a summary lists those that it replaced.
 
 - src/rows.stet has the saved rows, src/rules.stet how they may change, and src/consistency.stet how they agree with one another. src/state.stet applies those to every change.
 - src/plan.stet and src/cover.stet choose a catch-up, and src/catch_up.stet sends it. Their lemmas are in src/proofs/.
 - src/access.stet says who may see and do what. The page is in site/, and calls the exports in src/.
+
+## Limits
+- **Earlier wordings.** Older releases didn't save when people joined. So whoever was in a project at the upgrade counts as there from the start, and can get all of its earlier wordings, until they're removed and added again. A summary or a reply that repeats what was edited out isn't withheld from anyone.
+- **The daily allowance** of 5 MB slows a flood, but doesn't end it. By our estimate, someone who used all of it in one thread for two weeks could make its catch-up too large to load, and after a month its members' inboxes. Staff can disable them, but can't remove what they wrote.
+- **Names** needn't be unique. Anyone can take another's, and it then shows on all that they've written. Only the Client badge tells a client's message from staff's.
+- **Thai** is counted by its spaces, as is any script but Chinese and Japanese. So a whole sentence may count as one word, and a summary of it is seldom picked.
 
 ## What's proved
 **Of the catch-up that the server sends** (`catch_up.open`), going by the saved rows:
@@ -33,18 +39,25 @@ Each thread has a version, which goes up whenever a message is written or edited
 - A message that's written or edited is newer than every summary, draft and reader's place in its thread, its author's own included. That's what makes them stale, or makes it unread. The same change moves none of them forward.
 - A stale draft can't be published. A stale summary stays stale.
 - A summary has the stretch, the version and the writer of its draft, and never changes once it's published.
-- Only the person who was asked can answer a question, and it then stays answered. They do so by replying to it, or by a change that neither writes in the thread nor moves their place.
-- Only a project's members write in it, and only staff change projects, drafts and summaries. Only its author edits a message, only its writer changes a draft, and nobody moves someone else's place.
-- A question is put to another member of the project, and an earlier wording is what the message really said.
+- A revision is only published while the summary that its draft names is still there, and that one is then removed.
+- Only the person who was asked can answer a question. They do so by replying to it, or by a change that neither writes in the thread nor moves their place. Any edit of it leaves it unanswered, and nothing else takes an answer away.
+- Only a project's members write in it, and only staff change projects, drafts and summaries. Only its author edits a message, only its writer changes a draft, and nobody changes how far someone else has read.
+- A question is put to another member of the project, whose account isn't disabled at the time.
+- Each edit saves the wording that it replaces, and an earlier wording is what the message really said.
+- Adding someone to a project saves the version that each of its threads is at, and that doesn't change while they're a member.
 
 **Of today's mutations,** and not of any that's added later:
-- A draft begins at the version that the page sent, or at that of the summary which it revises. Confirming edits moves it no further than the version that was sent. Its writer, while they're staff in the project, can always publish one that's current, from a screen that has its messages as they are.
+- A draft begins at the version that the page sent, or at that of the summary which it revises. Confirming edits moves it no further than the version that was sent. Its writer, while they're staff in the project, can always publish one that's current, unless the summary that it names has gone, from a screen that has the draft and its messages as they are.
 - A summary that's published has the text that was sent, and none of its messages is newer than the version that was sent with that text.
+- A revision's draft begins by naming the summary that it revises. Its writer is sent a warning just when that has gone, with the text and writer of a summary that has replaced it, or as a withdrawal if there's none.
+- Confirming that makes the draft name the replacement that the page sent, which has to be there still, or none if it was withdrawn. It confirms no edit, and confirming an edit doesn't change which summary is named.
+- Publishing removes the summary that the page sent with the text, and no other in that thread. It's refused unless the draft names the same one.
 - A reply from the person asked answers that question and no other, and so does marking it as answered. Neither does if it has been edited since the version that the page sent.
 
 **Of who can see what:**
 - The text of a message or a summary can only be opened for a member of its project, or by the rules that check a change, which return nothing. Titles and names aren't sealed in that way.
-- Someone outside a project gets the same refusal from a query about one of its threads as if nothing had ever been saved. So does a client from a query about the project. src/privacy.stet lists those queries, and a new one has to be added there.
+- The function that opens earlier wordings (`Visit.text_at`) gives none that had been replaced when the reader last joined. That no export gets one in another way is only tested.
+- Someone outside a project gets the same refusal from a query about one of its threads as if nothing had ever been saved. So does a client from a query about the project. src/privacy.stet lists those queries, and a new one has to be added there. For the two that read the accounts, `threads.one` and `projects.askable`, it's proved of the function that each passes them to.
 - What a client gets from a thread's queries, other than the catch-up, doesn't depend on how far anyone else has read in it.
 
 The proofs stop at the server's exports, and take the store and the sign-in on trust. They say nothing of timing, or of a call that panics, runs out of room or is turned away by the server's own limits.
@@ -54,22 +67,23 @@ The proofs stop at the server's exports, and take the store and the sign-in on t
 - So is that each message and edit comes out of its author's daily allowance, in src/allowance.stet.
 
 ## What's only tested
-- The page: that it draws the entries that it's sent, and sends back the version that the person saw when they begin or publish a summary, confirm an edit, answer a question or mark themselves caught up. So is stopping their first press after something new has come in.
+- The page: that it draws the entries that it's sent, and sends back the version that the person saw when they begin or publish a summary, confirm an edit, answer a question or mark themselves caught up. So are sending back the replacement that they saw, keeping what they typed, and stopping their first press after something new has come in.
 - The versions that the server gives the page for beginning a summary and for answering a question.
 - Which characters part words, and which are words by themselves. The counting is proved, given those.
-- That a message or an edit is accepted, and saved with the text that was sent. So are which summary a revision or a withdrawal removes, and that a tie goes to the original messages.
-- All that's shown beside a message's text: its author, whom it asks, whether it's answered and its earlier wording.
+- That a message or an edit is accepted, and saved with the text that was sent. So are which summary a withdrawal removes, and that a tie goes to the original messages.
+- All that's shown beside a message's text: its author, whom it asks, whether it's answered and which earlier wording it's compared with.
+- Who is offered as someone to ask.
 - The other figures, such as the words that a catch-up saves, and those in the inbox and the staff's view.
 - That outsiders learn nothing from lists, such as the inbox, or from mutations, and that a client's catch-up and inbox don't show how far others have read.
 - Accounts and the screens, including with lost replies, restarts and people acting at once.
 
-src/model.tests compares the server with a plain model that has no versions, on generated posts, edits, drafts and catch-ups.
+src/model.tests compares the server with a plain model that has no versions, on generated posts, edits, answers, drafts, revisions and catch-ups. src/earlier_wordings.tests does the same for edits, joinings and removals.
 
 All the data is in memory. On our machine a catch-up on 3,000 messages and 300 summaries takes about 15 ms (test/long_thread.py). The inbox reads every message in a person's projects after each change, which took 35 to 65 ms for 40,000.
 
 ## Stet's parts
 It uses the starter's look, data_table, diff_view, tabs, dialog, menus, toasts, tooltips, combobox, relative_time, avatar and icons. We left three that might have fitted:
-- calls.deciding_on, for "I'm caught up" and "I've read the edits". It lets through a change that arrives during the person's own save, so site/src/noticing.stet takes its place.
+- calls.deciding_on, for "I'm caught up", a reply to a question, and confirming an edit, a replacement or a withdrawal. It lets through a change that arrives during the person's own save, so site/src/noticing.stet takes its place.
 - MultiSelect, for a project's members. Removing one asks first, and clients see the same list without its controls.
 - panes, for the summary editor. The page scrolls past a form that stays in view, and the two stack on a phone.
 
