@@ -273,7 +273,7 @@ export mutation publish(
     fail calls.invalid("Not published, because a message has been edited. Check the edit first.")
   }
 
-  // So may a replacement or a withdrawal, and the two ids then differ.
+  // So may a replacement or a withdrawal, and the draft then names another summary than was sent.
   replaced = if replaces is some(id) { visit.summary(db, id) } else { none }
   if replaces != draft.replaces or (replaces is not none and replaced is none) {
     fail calls.invalid(

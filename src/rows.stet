@@ -77,8 +77,7 @@ pub data SummaryDraft {
   begun_at: Moment,
   replaces: Text?,  // the id of the summary that it revises, as far as its writer knows
 
-  // The text that a revision began with. The form only puts back what was typed if this is the
-  // same.
+  // What a revision's form began with. If that changed, a reload wouldn't put back what was typed.
   starting_text: Private<Body>? = none,
 }
 
@@ -90,14 +89,13 @@ pub data Summary {
   published_at: Moment,
   text: Private<Body>,
   words: Size,
-  replaced_ids: List<Text> = [],  // the summary that it revised, and all that that one had replaced
+  replaced_ids: List<Text> = [],  // the summary that it replaced, and those before that one
 }
 
 // How far one person has got in one thread.
 pub data Place {
   caught_up_to: Version = 0,
-  // the questions that they've dealt with, until an edit asks them again
-  answered: List<Size> = [],
+  answered: List<Size> = [],  // the numbers of the questions that they've answered, until an edit
 }
 
 // How much of their allowance someone used, on the last day that they wrote or edited a message.

@@ -135,19 +135,19 @@ pub fn answers_are_deliberate(before: State, after: State) -> Bool {
   })
 }
 
+// Whether the change writes a message in reply to this one.
+fn adds_reply(before: State, after: State, thread_id: Str, number: Size) -> Bool {
+  next = (thread_id, before.count_of(thread_id) + 1)
+  after.count_of(thread_id) > before.count_of(thread_id)
+    and after.messages.get(next)?.reply_to == number
+}
+
 // Whoever answered it, and whomever it asked in between, nobody has answered the new wording.
 pub fn edited_questions_are_open(before: State, after: State) -> Bool {
   after.messages.all_changes(before.messages, ((thread_id, number), old_message, new_message) => {
     asked_id = new_message?.asked_id else return true
     old_message is none or after.place_of(thread_id, asked_id).answered.all(it => it != number)
   })
-}
-
-// Whether the change writes a message in reply to this one.
-fn adds_reply(before: State, after: State, thread_id: Str, number: Size) -> Bool {
-  next = (thread_id, before.count_of(thread_id) + 1)
-  after.count_of(thread_id) > before.count_of(thread_id)
-    and after.messages.get(next)?.reply_to == number
 }
 
 // This is what makes an edit stand out from all that anyone had read or summarized before it.

@@ -128,7 +128,7 @@ view SummaryForm(thread_id: Text, draft: OpenDraft) {
     edits={edit @text}
     key={draft.id}
     on.submit={
-      // allow(unchecked-edit): an edit disables Publish until the writer has confirmed it
+      // allow(unchecked-edit): an edit or a clash disables Publish until it's been confirmed
       await Server.drafting.publish(
         thread_id,
         draft.id,

@@ -1,4 +1,4 @@
-// For a button by which someone says that they've read what's on the screen.
+// For a button by which someone says that they've read what's on the screen, or answers it.
 //
 // calls.deciding_on won't do for that. It takes whatever comes with the answer to a save for the
 // person's own change, so it would let through a colleague's edit that arrived during a reply.
