@@ -24,8 +24,8 @@
 ### Catching up
 - Every message that I haven't read is either shown to me or covered by a current summary.
 - A question for me is shown in full while it's unread or unanswered, even if a summary covers it. Marking myself caught up doesn't put it away.
-- An edited message is unread again.
 - No other mix of summaries and messages would do that in fewer words.
+- An edited message is unread again.
 - Marking myself caught up covers only what my screen had. Whatever was written or edited since stays unread.
 - A question only counts as answered once the person who was asked replies to it, or marks it as answered, from a screen that has its latest wording.
 - An answer is only to the wording that was answered. Any edit reopens the question, even a typo's, or changing whom it asks and changing it back. An answer that an older release saved stands until the next edit.

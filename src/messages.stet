@@ -212,6 +212,7 @@ export mutation reword(
   message.edited_at = tx.now
   message.version = thread.version
   prove message.words == consistency.words_inside(message.text)
+  prove db.messages.row((thread_id, number)) != some(message)
   db.messages.put((thread_id, number), message)
   db.threads.put(thread_id, thread)
   if wording.asked_id is some(asked_id) { reopen(edit db, thread_id, asked_id, number) }

@@ -109,12 +109,15 @@ pub fn only_readers_move_their_places(before: State, after: State, user_id: Str)
   })
 }
 
-// Whether a place only loses its answer to a message that the change edits.
+// Whether a place only loses answers, to messages that the change edits.
 fn only_reopens(before: State, after: State, thread_id: Str, was: Place, now: Place) -> Bool {
-  now.caught_up_to == was.caught_up_to and was.answered.any(number => {
-    after.messages.get((thread_id, number)) != before.messages.get((thread_id, number))
-      and now.answered == was.answered.filter(it => it != number)
-  })
+  now.caught_up_to == was.caught_up_to
+    and now.answered.size <= was.answered.size
+    and now.answered.all(number => was.answered.has(number))
+    and was.answered.all(number => {
+      now.answered.has(number)
+        or after.messages.get((thread_id, number)) != before.messages.get((thread_id, number))
+    })
 }
 
 // A question leaves the catch-up once it's answered, so a change may only add one answer, to a
