@@ -1,7 +1,7 @@
 # Notes
 
 ## Open questions about the spec
-- **Is a reader told if a summary that they caught up by is later corrected or withdrawn?** Here they aren't. The alternative is that its messages become unread again.
+- **May staff read a summary that's still published, but went stale before they joined?** Here they can't, since it may repeat what was edited out. They can withdraw it, or revise it from a blank form. The alternative is to withhold it only from corrections and notices.
 
 ## Rules that must always hold
 
@@ -10,7 +10,7 @@
 |-|-|-|-|
 | Read a project's threads, start one, write, ask and answer | if a member | if a member | if a member |
 | Edit a message | their own | their own | their own |
-| Write, revise and withdraw summaries, and see who is behind | no | if a member | if a member |
+| Write, revise and withdraw summaries, and see who is behind, who caught up by each and who is owed corrections | no | if a member | if a member |
 | See every project's name and members, create one, choose its members | no | yes | yes |
 | Invite and disable people | no | clients | anyone else |
 | Give roles | no | no | yes |
@@ -20,16 +20,27 @@
 - Nobody writes in someone else's name, and only its author can edit a message.
 - A question is for another member of the project. A new one for a disabled person, or an edit that turns a message to them, is refused with the reason.
 - Nobody, staff included, gets a wording that was replaced before they last joined the project. Adding a present member changes nothing.
+- Nor does anybody get the text of a summary that was replaced, withdrawn or made stale before they last joined, by any screen or call.
 
 ### Catching up
 - Every message that I haven't read is either shown to me or covered by a current summary.
 - A question for me is shown in full while it's unread or unanswered, even if a summary covers it. Marking myself caught up doesn't put it away.
-- No other mix of summaries and messages would do that in fewer words.
+- No other mix of summaries and messages that includes my corrections would do that in fewer words.
 - An edited message is unread again.
 - Marking myself caught up covers only what my screen had. Whatever was written or edited since stays unread.
 - A question only counts as answered once the person who was asked replies to it, or marks it as answered, from a screen that has its latest wording.
 - An answer is only to the wording that was answered. Any edit reopens the question, even a typo's, or changing whom it asks and changing it back. An answer that an older release saved stands until the next edit.
-- Nobody else can mark me caught up, and only the project's staff can see how far I've read.
+- Nobody else can mark me caught up, and only the project's staff can see how far I've read, what I caught up by or what I'm owed.
+
+### Corrections
+- Marking myself caught up records the summaries that my screen had, opened or not, even if they've gone by the time that the press arrives.
+- Publishing a revision or withdrawing a summary marks it wrong if the box is left ticked, unless the revision's text is unchanged. Going stale marks nothing.
+- If I caught up by a summary, and it or a later revision of it is marked wrong, my catch-up has one entry for it. That stays until I catch up from a screen that had it, or revise or withdraw the summary myself. Unticked changes don't cancel it, and nor does being removed and added again.
+- If the latest revision is current, that entry is a correction, in full, even if it saves no words. It covers its stretch, and its words count in both totals.
+- Otherwise it's a notice, which counts as no words. While it is, the stretch is unread again, except my own messages. Answered questions stay Answered.
+- The text that I read is only for comparison, and covers nothing.
+- Catching up by a correction counts as relying on it, and a notice ends the matter. Undo puts back what I was owed and what I'd relied on.
+- No screen says that I'm caught up while I'm owed a correction or a notice.
 
 ### Summaries
 - Editing a message makes every summary of it stale, including one that's still being written, even by the editor.
@@ -45,18 +56,23 @@
 ## Other rules
 - My own messages are never unread. Writing one doesn't mark the others as read.
 - Someone who joins a project has all of its messages to catch up on.
-- A summary is only picked if it saves words, and it may also cover messages that I've read.
+- A summary that isn't a correction for me is only picked if it saves words, and it may also cover messages that I've read.
 - Saving a message unchanged isn't an edit. Changing whom it asks is one, and so is changing it back.
 - The edit form says who can still see the earlier wording, and for an answered question, that saving will ask it again.
 - Where the wording that I last read is withheld from me, the message shows as it is now, marked as edited, without "What changed".
 - No message can be deleted, and no earlier wording erased.
 - A reply to a question that has just been edited is still sent, but doesn't answer it. If the edit reaches my screen while I'm typing the reply, my first press of Send is stopped.
-- If my catch-up gains a message, an edit or a summary while it's open, that's marked "Just in", and my first press of "I'm caught up" is stopped. I can undo being caught up until I leave that screen.
-- What's typed for an unpublished summary is kept only on its writer's device. A revision's draft keeps the text that it began with, even if that summary is withdrawn. Colleagues see that a summary is being written, for its first day.
+- If my catch-up gains a message, an edit, a summary, a correction or a notice while it's open, that's marked "Just in", and my first press of "I'm caught up" is stopped. I can undo being caught up until I leave that screen.
+- If a summary is marked wrong again while my press on its notice is on its way, I'm still owed that. An unticked change in that time doesn't keep the matter open.
+- If I revise a summary that I'd caught up by, and it's marked wrong after that, I'm told, and the text that I last read is my own revision.
+- An answered question that a notice makes unread is shown in full in the catch-up, but isn't listed or counted as a question for me again.
+- Threads with corrections come first in the inbox and in the project's list. A notice counts as a correction there.
+- The box names the present members who would be told, including any who are owed a correction of that summary already. Staff see who caught up by an earlier revision apart from who caught up by the latest.
+- What's typed for an unpublished summary is kept only on its writer's device. A revision's draft keeps the text that it began with, even if that summary is withdrawn, unless it's withheld from its writer. Colleagues see that a summary is being written, for its first day.
 - Someone whose account is disabled stays in their projects until staff remove them, and isn't offered as someone to ask. The questions that they already have stay, and can still be edited.
 - Any of a project's staff can revise or withdraw a colleague's summary. A revision is in the reviser's name, and covers the same stretch.
 - If the summary that I'm revising is replaced or withdrawn, my form keeps its text, and I'm shown the latest replacement and its writer, or told of the withdrawal. Once I've confirmed that, mine takes the place of that replacement, or stands as a new summary.
-- Summaries that were begun separately may overlap freely. So may revisions of a withdrawn summary, since each stands as a new one.
+- Summaries that were begun separately may overlap freely. So may revisions of a withdrawn summary, since each stands as a new one. Such a revision marks nothing wrong, and doesn't take the place of anyone's notice.
 - If an older release replaced the summary that a draft revises, it counts as withdrawn.
 - Each person can write 5 MB of messages and edits in a day, which ends at midnight UTC. Each counts as its text and 1,000 bytes more, so that's about 3,800 ordinary messages, or 121 of the largest.
 - Anyone can take any name, even someone else's.
