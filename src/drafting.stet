@@ -11,9 +11,10 @@ import ./account { Person }
 import ./consistency
 import ./messages
 import ./messages { ShownMessage }
-import ./rows { Basis, Body, Summary, SummaryDraft, Version }
+import ./rows { Basis, Body, Removal, Summary, SummaryDraft, Version }
 import ./rules
 import ./state { State }
+import ./summaries
 
 pub type SummaryText = Body
 
@@ -215,6 +216,7 @@ export mutation accept_clash(
 }
 
 // `seen` and `replaces` are the `newest` and `replaces` that the screen had when it sent the text.
+// `is_wrong` is said of the summary that it replaces.
 export mutation publish(
   user: User,
   edit db: State,
@@ -224,6 +226,7 @@ export mutation publish(
   seen: Seen<Version>,
   replaces: Text?,
   text: Body,
+  is_wrong: Bool = false,
 ) {
   // The harm to rule out: readers rely on text that was sent before an edit to its messages.
   claim if succeeds
@@ -292,7 +295,12 @@ export mutation publish(
   }
 
   db.summaries.insert((thread_id, draft_id), summary)
-  if draft.replaces is some(old_id) { db.summaries.remove((thread_id, old_id)) }
+  if (replaces, replaced) is (some(summary_id), some(was)) {
+    is_changed = visit.read(was.text) != text
+    removal = Removal { summary_id, by_id: user.id, is_wrong: is_wrong and is_changed }
+    summaries.remove(edit db, thread_id, was, removal, draft_id)
+  }
+
   db.drafts.remove((thread_id, draft_id))
 }
 

@@ -92,6 +92,24 @@ pub data Summary {
   replaced_ids: List<Text> = [],  // the summary that it replaced, and those before that one
 }
 
+// The id of the summary that this is a revision of, however many have come between, or else its own.
+pub fn Summary.first_id(self) -> Text { copy (@replaced_ids.first() else @id) }
+
+// A summary that has been replaced or withdrawn. They're numbered from 0, across all projects, in
+// the order that they went.
+pub data PastSummary { number: Size, basis: Basis, text: Private<Body> }
+
+// Someone's replacing or withdrawing a summary.
+pub data Removal { summary_id: Text, by_id: Text, is_wrong: Bool }
+
+// What has become of a summary and its revisions, which all cover the same stretch.
+pub data History {
+  first: Size,
+  last: Size,
+  removals: List<Removal>,  // the oldest first
+  latest_id: Text?,         // none once it's withdrawn
+}
+
 // How far one person has got in one thread.
 pub data Place {
   caught_up_to: Version = 0,

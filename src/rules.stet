@@ -209,6 +209,38 @@ pub fn revisions_replace_what_was_seen(before: State, after: State) -> Bool {
   })
 }
 
+pub fn past_summaries_are_kept(before: State, after: State) -> Bool {
+  are_kept = after.summaries.all_changes(before.summaries, (key, _, summary) => {
+    summary is not none or after.past_summaries.has(key)
+  })
+
+  are_kept and after.past_summaries.all_changes(before.past_summaries, (key, _, row) => {
+    (some(past), some(summary)) = (row, before.summaries.get(key)) else return false
+    not after.summaries.has(key)
+      and (past.basis, past.text) == (summary.basis, summary.text)
+      and past.number >= before.past_summaries.size()
+  })
+}
+
+// Who is owed a correction goes by these, so no later change can take back a mark.
+pub fn histories_are_true(before: State, after: State, user_id: Str) -> Bool {
+  are_recorded = after.summaries.all_changes(before.summaries, (key, was, now) => {
+    (some(summary), none) = (was, now) else return true
+    after.histories.get((key.0, summary.first_id()))?.removals.last()?.summary_id == key.1
+  })
+
+  are_recorded and after.histories.all_changes(before.histories, (key, was, now) => {
+    history = now else return false
+    removal = history.removals.last() else return false
+    removed = before.summaries.get((key.0, removal.summary_id)) else return false
+    history.removals == (was?.removals else []) + [copy removal]
+      and removal.by_id == user_id
+      and not after.summaries.has((key.0, removal.summary_id))
+      and (history.first, history.last) == (removed.basis.first, removed.basis.last)
+      and history.latest_id.map(id => after.summaries.get((key.0, id))?.first_id() == key.1) != false
+  })
+}
+
 pub fn summaries_are_published_current(before: State, after: State) -> Bool {
   after.summaries.all_changes(before.summaries, (key, _, new_summary) => {
     summary = new_summary else return true

@@ -7,7 +7,8 @@ import server/store
 import ./consistency
 import ./roles { Role }
 import ./rows {
-  Body, Message, Place, Project, Summary, SummaryDraft, Tally, Thread, UserName, Version,
+  Body, History, Message, PastSummary, Place, Project, Summary, SummaryDraft, Tally, Thread,
+  UserName, Version,
 }
 import ./rules
 
@@ -41,6 +42,8 @@ pub type State {
 
   // The version that a thread had when someone last joined its project, by thread and person.
   pub joinings: store.Table<(Text, Text), Version> = store.Table(),
+  pub past_summaries: store.Table<(Text, Text), PastSummary> = store.Table(),  // by thread and id
+  pub histories: store.Table<(Text, Text), History> = store.Table(),  // by thread and first id
 }
 
 pub State is store.Tables
@@ -105,6 +108,8 @@ pub State is saved_state.Stored {
       places: _,
       tallies: _,
       joinings: _,
+      past_summaries: _,
+      histories: _,
     } = after
 
     is_staff = tx.role >= Role.staff.rank()
@@ -185,6 +190,18 @@ pub State is saved_state.Stored {
       rules.revisions_replace_what_was_seen(before, after),
     )
     proved require kept_revisions
+
+    kept_past = tx.keeps_rule(
+      "a summary that goes is kept as it was",
+      rules.past_summaries_are_kept(before, after),
+    )
+    proved require kept_past
+
+    kept_removals = tx.keeps_rule(
+      "a summary's history gains each removal, and loses nothing",
+      rules.histories_are_true(before, after, tx.user_id),
+    )
+    proved require kept_removals
 
     // The proof of this one needs valid rows, so it's below.
     are_current = rules.summaries_are_published_current(before, after)

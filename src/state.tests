@@ -2,7 +2,8 @@
 // would notice if a rule were weakened or removed.
 import time
 import ./allowance
-import ./rows { Basis }
+import ./rows { Basis, Removal }
+import ./summaries
 
 // Maya and Tom are staff in Kenji's project, and Sam is staff who isn't in it. Its thread has one
 // message, from Kenji. Maya has published a summary of it, and is drafting another.
@@ -167,8 +168,14 @@ test "writing or editing a message moves no draft, summary or reader forward" {
   expect [with_own_draft, with_summary, with_own_place].all(it => it.contains("moves no draft"))
 }
 
+// Withdraws a summary as wrong, as a mutation would.
+fn withdraw(edit db: State, by_id: Str, summary_id: Str = "published") {
+  summary = db.summaries.get(("t", summary_id)) else return
+  summaries.remove(edit db, "t", summary, Removal { summary_id, by_id, is_wrong: true }, none)
+}
+
 test "only a project's staff write or withdraw summaries" {
-  expect broken_by("tom", db => db.summaries.remove(("t", "published"))) == ""
+  expect broken_by("tom", db => withdraw(edit db, "tom")) == ""
   expect broken_by("kenji", db => db.summaries.remove(("t", "published"))).contains("only staff")
   expect broken_by("sam", db => db.summaries.remove(("t", "published"))).contains("members")
   toms_draft = SummaryDraft { ..draft_by("tom"), id: "new" }
@@ -197,7 +204,7 @@ fn may_revise(seen_id: Str, removed_id: Str) -> Bool {
   var before = starting_state()
   before.drafts.put(("t", "begun"), SummaryDraft { ..draft_by("maya"), replaces: Text(seen_id) })
   broken = broken_from(before, "maya", db => {
-    db.summaries.remove(("t", removed_id))
+    withdraw(edit db, "maya", removed_id)
     db.summaries.put(("t", "begun"), summary_by("maya"))
   })
 
@@ -209,6 +216,50 @@ test "a revision takes the place of the summary that its writer saw" {
   expect may_revise("published", "published")
   expect not may_revise("published", "gone")
   expect not may_revise("gone", each("gone", "published"))
+}
+
+// Returns the rule that Tom breaks if he withdraws the summary, and then does this.
+fn broken_by_withdrawal(also: fn(edit State)) -> Text {
+  broken_by("tom", db => {
+    withdraw(edit db, "tom")
+    also(edit db)
+  })
+}
+
+test "a summary that goes is kept as it was" {
+  key = ("t", "published")
+  forgets_it = broken_by_withdrawal(db => db.past_summaries.remove(key))
+  rewords_it = broken_by_withdrawal(db => {
+    _ = db.past_summaries.update(key, it => { it.text = Private<Body>("p", "Bye") })
+  })
+
+  var before = starting_state()
+  withdraw(edit before, "maya")
+  before.summaries.put(("t", "begun"), summary_by("maya"))
+  erases_it = broken_from(before, "tom", db => db.past_summaries.remove(key))
+  backdates_it = broken_from(before, "tom", db => {
+    withdraw(edit db, "tom", "begun")
+    _ = db.past_summaries.update(("t", "begun"), it => { it.number = 0 })
+  })
+
+  expect [forgets_it, rewords_it, erases_it, backdates_it].all(it => it.contains("kept as it was"))
+}
+
+test "a summary's history gains each removal, and loses nothing" {
+  key = ("t", "published")
+  forgets_it = broken_by_withdrawal(db => db.histories.remove(key))
+  blames_maya = broken_by("tom", db => withdraw(edit db, "maya"))
+  invents_a_revision = broken_by_withdrawal(db => {
+    _ = db.histories.update(key, it => { it.latest_id = "begun" })
+  })
+
+  var before = starting_state()
+  withdraw(edit before, "tom")
+  unmarks_it = broken_from(before, "tom", db => {
+    _ = db.histories.update(key, it => { it.removals[0].is_wrong = false })
+  })
+
+  expect [forgets_it, blames_maya, invents_a_revision, unmarks_it].all(it => it.contains("history"))
 }
 
 test "a stale draft can't be published, whichever of its messages was edited" {

@@ -6,7 +6,7 @@ import ./access { Visit }
 import ./account
 import ./account { Person }
 import ./consistency
-import ./rows { Message, Summary }
+import ./rows { History, Message, PastSummary, Removal, Summary }
 import ./state { State }
 
 pub data ShownSummary {
@@ -42,11 +42,36 @@ pub fn shown(db: State, visit: Visit, messages: [Message], summary: Summary) -> 
 }
 
 // A published summary never changes, so its id is enough to say what the person saw.
-export mutation withdraw(user: User, edit db: State, thread_id: Text, summary_id: Text) {
+export mutation withdraw(
+  user: User,
+  edit db: State,
+  thread_id: Text,
+  summary_id: Text,
+  is_wrong: Bool = false,
+) {
   visit = access.staff_visit(db, user, thread_id)
-  if visit.summary(db, summary_id) is none {
-    fail calls.invalid("That summary has already been revised or withdrawn.")
-  }
+  summary = visit.summary(db, summary_id)
+    else fail calls.invalid("That summary has already been revised or withdrawn.")
+  remove(edit db, thread_id, summary, Removal { summary_id, by_id: user.id, is_wrong }, none)
+}
 
-  db.summaries.remove((thread_id, summary_id))
+// Takes a summary away, but keeps it and what became of it, for those who caught up by it.
+pub fn remove(
+  edit db: State,
+  thread_id: Str,
+  summary: Summary,
+  removal: Removal,
+  replacement_id: Text?,
+) {
+  past = PastSummary { number: db.past_summaries.size(), basis: summary.basis, text: summary.text }
+  db.past_summaries.put((thread_id, removal.summary_id), past)
+  earlier = db.histories.get((thread_id, summary.first_id()))?.removals else []
+  db.histories.put((thread_id, summary.first_id()), History {
+    first: summary.basis.first,
+    last: summary.basis.last,
+    removals: earlier + [copy removal],
+    latest_id: replacement_id,
+  })
+
+  db.summaries.remove((thread_id, removal.summary_id))
 }
