@@ -8,7 +8,7 @@ import server/private_rows { Private }
 import ./consistency
 import ./plan { Reader }
 import ./roles { Role }
-import ./rows { Body, Message, Project, Summary, SummaryDraft, Thread, Version }
+import ./rows { Basis, Body, Message, Project, Summary, SummaryDraft, Thread, Version }
 import ./state { State }
 
 pub fn is_staff(user: User) -> Bool { user.role >= Role.staff.rank() }
@@ -217,6 +217,36 @@ pub fn Visit.summaries(self, db: State) -> List<Summary> {
 }
 
 pub fn Visit.summary(self, db: State, id: Str) -> Summary? { db.summaries.get((@thread_id, id)) }
+
+// The text of a summary, which may have gone. Callers choose the id, so it's withheld if the
+// summary was replaced, withdrawn or made stale before the reader joined.
+pub fn Visit.summary_text(self, db: State, id: Str) -> Body? {
+  if @summary(db, id) is some(summary) {
+    return if @came_after_an_edit(db, summary.basis) { none } else { @read(summary.text) }
+  }
+
+  past = try db.past_summaries.get((@thread_id, id))
+  if past.number < (@arrival(db) else 0) or @came_after_an_edit(db, past.basis) { return none }
+  @read(past.text)
+}
+
+// Whether an edit had made a summary stale by the time that the reader joined.
+fn Visit.came_after_an_edit(self, db: State, basis: Basis) -> Bool {
+  if db.joined_at(@thread_id, @reader.id) <= basis.as_of { return false }
+  @stretch(db, basis.first, basis.last)
+    .any(message => message.version > basis.as_of and not @was_there_for(db, message, basis.as_of))
+}
+
+// It's none for someone who hasn't been added since these were first saved.
+fn Visit.arrival(self, db: State) -> Size? { db.arrivals.get((@thread.project_id, @reader.id)) }
+
+// What a revision's form begins with. An older release's draft doesn't say whose text it saved, so
+// that's withheld from a writer who has joined again since.
+pub fn Visit.starting_text(self, db: State, draft: SummaryDraft) -> Body? {
+  if draft.started_from is some(id) { return @summary_text(db, id) }
+  if draft.starting_text is some(text) and @arrival(db) is none { return @read(text) }
+  @summary_text(db, try @summary_to_replace(db, draft)?.id)
+}
 
 // The summary that a draft revises, or else its latest replacement. None if that was withdrawn.
 pub fn Visit.summary_to_replace(self, db: State, draft: SummaryDraft) -> Summary? {

@@ -281,7 +281,7 @@ spec fn would_do(other: Plan, db: State, thread_id: Text, reader_id: Text) -> Bo
 spec fn length(entry: Entry) -> Int {
   match entry.reading {
     :message(shown) => words_in(shown.text)
-    :summary(shown) => words_in(shown.text)
+    :summary(shown) => if shown.text is some(text) { words_in(text) } else { 0 }
   }
 }
 

@@ -18,7 +18,8 @@ import ./summaries
 
 pub type SummaryText = Body
 
-pub data Replacement { id: Text, author: Person, text: Body }
+// Its text is none if it went stale before the writer joined.
+pub data Replacement { id: Text, author: Person, text: Body? }
 
 // What has become of the summary that a draft revises.
 pub type Clash = replaced(Replacement) | withdrawn
@@ -30,7 +31,7 @@ pub data OpenDraft {
   messages: List<ShownMessage>,
   edited: List<Size>,    // the messages whose edits have made it stale, if any
   newest: Version,       // of its messages
-  starting_text: Body?,  // that of the summary which it began from
+  starting_text: Body?,  // that of the summary which it began from, unless that's withheld
   replaces: Text?,       // the id of the summary that its writer means to replace
   clash: Clash?,         // until its writer has confirmed it
 }
@@ -59,7 +60,7 @@ export query open(user: User, db: State, thread_id: Text, draft_id: Text) -> Ope
         and db.summaries.row((thread_id, shown.id)) is some(saved)
         and saved.replaced_ids.has(id)
         and saved.author_id == shown.author.id
-        and consistency.text_inside(saved.text) == shown.text
+        and (shown.text is none or consistency.text_inside(saved.text) == shown.text)
       some(:withdrawn) => was_withdrawn(db, thread_id, id)
     }
   }
@@ -68,9 +69,6 @@ export query open(user: User, db: State, thread_id: Text, draft_id: Text) -> Ope
   draft = visit.own_draft(db, draft_id)
   covered = visit.stretch(db, draft.basis.first, draft.basis.last)
   replaced = visit.summary_to_replace(db, draft)
-
-  // A revision that an older release saved has no starting text of its own.
-  starting_text = if draft.starting_text is none { replaced?.text } else { draft.starting_text }
   OpenDraft {
     id: draft_id,
     first: draft.basis.first,
@@ -81,7 +79,7 @@ export query open(user: User, db: State, thread_id: Text, draft_id: Text) -> Ope
     }),
     edited: draft.basis.edited_among(covered),
     newest: covered.map(message => message.version).max() else draft.basis.as_of,
-    starting_text: starting_text.map(text => visit.read(text)),
+    starting_text: visit.starting_text(db, draft),
     replaces: draft.replaces,
     clash: if replaced?.id == draft.replaces { none } else { clash_with(db, visit, replaced) },
   }
@@ -90,7 +88,7 @@ export query open(user: User, db: State, thread_id: Text, draft_id: Text) -> Ope
 fn clash_with(db: State, visit: Visit, replacement: Summary?) -> Clash {
   summary = replacement else return :withdrawn
   author = account.person(db, summary.author_id)
-  :replaced(Replacement { id: summary.id, author, text: visit.read(summary.text) })
+  :replaced(Replacement { id: summary.id, author, text: visit.summary_text(db, summary.id) })
 }
 
 // Returns the draft's id. `as_of` is the version that the writer's screen showed, which may be
@@ -151,7 +149,7 @@ fn add_draft(edit db: State, edit tx: Tx, visit: Visit, basis: Basis, revised: S
     basis,
     begun_at: tx.now,
     replaces: revised?.id,
-    starting_text: revised.map(summary => visit.seal(visit.read(summary.text))),
+    started_from: revised?.id,
   }
 
   db.drafts.insert((visit.thread_id, id), draft)

@@ -225,7 +225,7 @@ fn revise_as_maya(team: Team, text: Str) {
 }
 
 fn published(team: Team) -> List<Text> {
-  team.summaries().map(it => Text("{it.author.name}: {it.text}"))
+  team.summaries().map(it => Text("{it.author.name}: {it.text else "withheld"}"))
 }
 
 fn kenjis_words(team: Team) -> Int {

@@ -69,6 +69,7 @@ export mutation add_member(staff: Staff, edit db: State, id: Text, person_id: Te
   if project.member_ids.has(person_id) { return }
   project.member_ids.push(person_id)
   db.projects.put(id, project)
+  db.arrivals.put((id, person_id), db.past_summaries.size())
   thread_ids = db.thread_ids_in(id)
   for done, thread_id in thread_ids {
     invariant every earlier in thread_ids[..done] {

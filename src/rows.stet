@@ -77,8 +77,10 @@ pub data SummaryDraft {
   begun_at: Moment,
   replaces: Text?,  // the id of the summary that it revises, as far as its writer knows
 
-  // What a revision's form began with. If that changed, a reload wouldn't put back what was typed.
-  starting_text: Private<Body>? = none,
+  // The id of the summary whose text a revision's form began with. If that text changed, a reload
+  // wouldn't put back what was typed.
+  started_from: Text? = none,
+  starting_text: Private<Body>? = none,  // what older releases saved in place of that id
 }
 
 // It has the id of the draft that it came from.
@@ -92,7 +94,8 @@ pub data Summary {
   replaced_ids: List<Text> = [],  // the summary that it replaced, and those before that one
 }
 
-// The id of the summary that this is a revision of, however many have come between, or else its own.
+// The id of the summary that this is a revision of, however many have come between, or else its
+// own.
 pub fn Summary.first_id(self) -> Text { copy (@replaced_ids.first() else @id) }
 
 // A summary that has been replaced or withdrawn. They're numbered from 0, across all projects, in

@@ -80,6 +80,21 @@ pub fn joinings_are_saved(before: State, after: State) -> Bool {
     })
 }
 
+// A summary can go while its thread's version stays the same, so a joining records this as well.
+pub fn arrivals_are_saved(before: State, after: State) -> Bool {
+  are_saved = after.projects.all_changes(before.projects, (project_id, was, now) => {
+    (some(old_project), some(project)) = (was, now) else return true
+    project.member_ids.all(person_id => {
+      old_project.member_ids.has(person_id)
+        or after.arrivals.get((project_id, person_id)) == after.past_summaries.size()
+    })
+  })
+
+  are_saved and after.arrivals.all_changes(before.arrivals, ((project_id, person_id), _, count) => {
+    count == after.past_summaries.size() and not before.is_member(project_id, person_id)
+  })
+}
+
 // `is_disabled` is asked about each person to whom the change puts a question.
 pub fn new_questions_can_be_read(
   before: State,
@@ -237,7 +252,8 @@ pub fn histories_are_true(before: State, after: State, user_id: Str) -> Bool {
       and removal.by_id == user_id
       and not after.summaries.has((key.0, removal.summary_id))
       and (history.first, history.last) == (removed.basis.first, removed.basis.last)
-      and history.latest_id.map(id => after.summaries.get((key.0, id))?.first_id() == key.1) != false
+      and history.latest_id.map(id => after.summaries.get((key.0, id))?.first_id() == key.1)
+        != false
   })
 }
 

@@ -44,6 +44,9 @@ pub type State {
   pub joinings: store.Table<(Text, Text), Version> = store.Table(),
   pub past_summaries: store.Table<(Text, Text), PastSummary> = store.Table(),  // by thread and id
   pub histories: store.Table<(Text, Text), History> = store.Table(),  // by thread and first id
+
+  // How many past summaries there were when someone last joined a project, by project and person.
+  pub arrivals: store.Table<(Text, Text), Size> = store.Table(),
 }
 
 pub State is store.Tables
@@ -110,6 +113,7 @@ pub State is saved_state.Stored {
       joinings: _,
       past_summaries: _,
       histories: _,
+      arrivals: _,
     } = after
 
     is_staff = tx.role >= Role.staff.rank()
@@ -228,6 +232,12 @@ pub State is saved_state.Stored {
       rules.joinings_are_saved(before, after),
     )
     proved require kept_joinings
+
+    kept_arrivals = tx.keeps_rule(
+      "the number of past summaries is saved when someone joins, and only then",
+      rules.arrivals_are_saved(before, after),
+    )
+    proved require kept_arrivals
 
     kept_wordings = tx.keeps_rule(
       "an edit saves the wording that it replaces",

@@ -84,6 +84,7 @@ test "only staff can set someone else's name" {
 // Leaves only Kenji in the project, and adds Mal, who's said to have joined at this version.
 fn add_mal(edit db: State, joined_at: Version?) {
   db.projects.put("p", Project { name: "Website", member_ids: ["kenji", "mal"] })
+  db.arrivals.put(("p", "mal"), db.past_summaries.size())
   if joined_at is some(version) { db.joinings.put(("t", "mal"), version) }
 }
 
@@ -94,6 +95,20 @@ test "each thread's version is saved when someone joins, and only then" {
   var before = starting_state()
   add_mal(edit before, 1)
   expect broken_from(before, "sam", db => db.joinings.remove(("t", "mal"))).contains("joins")
+}
+
+test "the number of past summaries is saved when someone joins, and only then" {
+  var before = starting_state()
+  withdraw(edit before, "maya")
+  count: Size? = each(none, 0, 2)
+  miscounts = broken_from(before, "sam", db => {
+    add_mal(edit db, 1)
+    db.arrivals.remove(("p", "mal"))
+    if count is some(wrong) { db.arrivals.put(("p", "mal"), wrong) }
+  })
+
+  moves_kenji = broken_from(before, "sam", db => db.arrivals.put(("p", "kenji"), 1))
+  expect [miscounts, moves_kenji].all(it => it.contains("number of past summaries"))
 }
 
 test "only staff can change a project" {

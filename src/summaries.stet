@@ -6,7 +6,7 @@ import ./access { Visit }
 import ./account
 import ./account { Person }
 import ./consistency
-import ./rows { History, Message, PastSummary, Removal, Summary }
+import ./rows { Body, History, Message, PastSummary, Removal, Summary }
 import ./state { State }
 
 pub data ShownSummary {
@@ -15,7 +15,7 @@ pub data ShownSummary {
   first: Size,
   last: Size,
   published_at: Moment,
-  text: Text,
+  text: Body?,  // none if it went stale before the reader joined
   words: Int,
   words_replaced: Int,
   edited: List<Size>,  // the messages whose edits have made it stale, if any
@@ -23,21 +23,30 @@ pub data ShownSummary {
 
 // `messages` are all of the thread's.
 pub fn shown(db: State, visit: Visit, messages: [Message], summary: Summary) -> ShownSummary {
-  claim result.id == summary.id and consistency.text_inside(summary.text) == result.text
+  claim result.id == summary.id
+  claim if summary.basis.is_current(messages) {
+    result.text is not none and consistency.text_inside(summary.text) == result.text
+  }
+
   claim result.first == summary.basis.first and result.last == summary.basis.last
 
   basis = summary.basis
   covered = messages[basis.first - 1..basis.last]
+  edited = basis.edited_among(covered)
   ShownSummary {
     id: summary.id,
     author: account.person(db, summary.author_id),
     first: basis.first,
     last: basis.last,
     published_at: summary.published_at,
-    text: visit.read(summary.text),
+    text: if edited.is_empty() {
+      visit.read(summary.text)
+    } else {
+      visit.summary_text(db, summary.id)
+    },
     words: summary.words,
     words_replaced: covered.sum(message => message.words),
-    edited: basis.edited_among(covered),
+    edited,
   }
 }
 

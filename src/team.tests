@@ -83,6 +83,22 @@ pub fn Team.summarize(self, writer: TestClient, first: Size, last: Size, text: S
   writer.send(Server.drafting.publish(@thread, draft, Seen.of(version), none, body(text)))
 }
 
+// Revises a summary from a screen that's up to date, and confirms any edits on the way.
+pub fn Team.revise(self, writer: TestClient, summary_id: Str, text: Str, is_wrong: Bool) {
+  draft = writer.send(Server.drafting.revise(@thread, summary_id))
+  seen = Seen.of(writer.send(Server.drafting.open(@thread, draft)).newest)
+  writer.send(Server.drafting.accept_edits(@thread, draft, seen))
+  writer.send(Server.drafting.publish(@thread, draft, seen, Text(summary_id), body(text), is_wrong))
+}
+
+pub fn Team.remove(self, person_id: Str) {
+  @maya.send(Server.projects.remove_member(@project, person_id))
+}
+
+pub fn Team.add(self, person_id: Str) {
+  @maya.send(Server.projects.add_member(@project, person_id))
+}
+
 pub fn Team.summaries(self) -> List<ShownSummary> {
   @maya.send(Server.coverage.of_thread(@thread)).summaries
 }

@@ -9,11 +9,11 @@ import widgets/toasts
 import ../../share/words { word_count }
 import ../../src/drafting { Clash, OpenDraft, SummaryText }
 import ../../src/threads
-import ./linked_text { LinkedText }
 import ./message_card { MessageCard }
 import ./noticing { noticing, stamp_of }
 import ./phrases
 import ./shell { Shell }
+import ./summary_card
 
 view DraftScreen(id: Text, draft_id: Text) at "/threads/{id}/drafts/{draft_id}" in Shell {
   live thread = await Server.threads.one(id)
@@ -90,7 +90,7 @@ view ClashWarning(thread_id: Text, draft_id: Text, clash: Clash) {
           <strong>"{replacement.author.name} has replaced this summary. "</strong>
           "If you publish, yours will take the place of this one:"
         </p>
-        <blockquote><LinkedText text={replacement.text}/></blockquote>
+        <blockquote><summary_card.SummaryText text={replacement.text}/></blockquote>
       }
       :withdrawn => <p>
         <strong>"This summary has been withdrawn. "</strong>

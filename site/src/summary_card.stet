@@ -34,7 +34,7 @@ pub view SummaryCard(
         <small>"{phrases.were_edited(summary.edited)}, so readers aren't shown this."</small>
       </p>
     }
-    <LinkedText text={summary.text}/>
+    <SummaryText text={summary.text}/>
     <footer class="row">
       <button
         class="ghost small opener"
@@ -51,6 +51,14 @@ pub view SummaryCard(
       <Originals thread={thread} summary={summary}/>
     }
   </article>
+}
+
+pub view SummaryText(text: Str?) {
+  if text is some(shown) {
+    <LinkedText text={shown}/>
+  } else {
+    <p class="muted withheld">"Its text isn't shown, since it was out of date when you joined."</p>
+  }
 }
 
 view Originals(thread: ThreadDetails, summary: ShownSummary) {
