@@ -141,6 +141,7 @@ h1, h2, h3 { overflow-wrap: anywhere }
   color: var(--primary-text);
 }
 .summary > footer { --gap: .125rem; margin-inline-start: -.5rem }
+.read-by { flex-basis: 100%; padding: 0 .5rem .25rem }
 .opener[aria-expanded=true] svg { rotate: 90deg }
 .originals {
   display: grid;

@@ -8,7 +8,7 @@ import server/private_rows { Private }
 import ./consistency
 import ./plan { Reader }
 import ./roles { Role }
-import ./rows { Basis, Body, Message, Project, Summary, SummaryDraft, Thread, Version }
+import ./rows { Basis, Body, Message, Project, Receipts, Summary, SummaryDraft, Thread, Version }
 import ./state { State }
 
 pub fn is_staff(user: User) -> Bool { user.role >= Role.staff.rank() }
@@ -218,6 +218,10 @@ pub fn Visit.summaries(self, db: State) -> List<Summary> {
 
 pub fn Visit.summary(self, db: State, id: Str) -> Summary? { db.summaries.get((@thread_id, id)) }
 
+pub fn Visit.has_had_summary(self, db: State, id: Str) -> Bool {
+  db.summaries.has((@thread_id, id)) or db.past_summaries.has((@thread_id, id))
+}
+
 // The text of a summary, which may have gone. Callers choose the id, so it's withheld if the
 // summary was replaced, withdrawn or made stale before the reader joined.
 pub fn Visit.summary_text(self, db: State, id: Str) -> Body? {
@@ -269,7 +273,15 @@ pub fn Visit.own_draft(self, db: State, id: Str) -> SummaryDraft {
 
 // Only staff may see how far the others have read.
 pub fn Visit.all_readers(self, db: State) -> List<Reader> {
-  if not @is_staff { return [@reader] }
-  member_ids = db.projects.get(@thread.project_id)?.member_ids else []
-  member_ids.map(id => Reader { id, place: db.place_of(@thread_id, id) })
+  @visible_reader_ids(db).map(id => Reader { id, place: db.place_of(@thread_id, id) })
+}
+
+// Or what they caught up by. This gives each member's id with theirs.
+pub fn Visit.all_receipts(self, db: State) -> List<(Text, Receipts)> {
+  @visible_reader_ids(db).map(id => (copy id, db.receipts_of(@thread_id, id)))
+}
+
+fn Visit.visible_reader_ids(self, db: State) -> List<Text> {
+  if not @is_staff { return [copy @reader.id] }
+  db.projects.get(@thread.project_id)?.member_ids else []
 }

@@ -90,7 +90,7 @@ test "nobody who joins later can tell what was edited out of a message" with sce
     team.catch_up(team.kenji)
     team.reword(team.maya, 1, "Quote 9,000")
     team.maya.send(Server.projects.add_member(team.project, sam_id))
-    sam.send(Server.catch_up.finish(team.thread, Seen.of(2)))
+    _ = sam.send(Server.catch_up.finish(team.thread, Seen.of(2)))
     _ = sam.send(Server.drafting.begin(team.thread, 1, 1, 2))
   })
 }

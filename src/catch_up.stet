@@ -34,7 +34,14 @@ pub data CatchUp {
   backlog: Backlog,
   caught_up_to: Version,
   newest: Version,  // what the reader will be caught up to, once they've read the entries
+  noted: Noted,     // and what they'll have caught up by
 }
+
+// What a press of "I'm caught up" covers, besides messages.
+pub data Noted { summary_ids: List<Text> = [] }
+
+// Where a reader was before they pressed, and what the press noted that no earlier one had.
+pub data Undo { caught_up_to: Version, added: Noted }
 
 export query open(user: User, db: State, thread_id: Text) -> CatchUp {
   claim succeeds == db.admits(thread_id, user.id)
@@ -92,6 +99,7 @@ export query open(user: User, db: State, thread_id: Text) -> CatchUp {
     backlog: Backlog(reader, all_messages, shortest),
     caught_up_to: reader.place.caught_up_to,
     newest,
+    noted: Noted { summary_ids: shortest.summaries.map(summary => summary.id) },
   }
 }
 
@@ -149,8 +157,15 @@ pub fn Backlog.new(reader: Reader, all_messages: [Message], shortest: Plan) -> B
   }
 }
 
-// `seen` is the `newest` that the reader's screen had, so whatever came later stays unread.
-export mutation finish(user: User, edit db: State, thread_id: Text, seen: Seen<Version>) {
+// `seen` and `noted` are the `newest` and `noted` that the reader's screen had, so whatever came
+// later stays unread.
+export mutation finish(
+  user: User,
+  edit db: State,
+  thread_id: Text,
+  seen: Seen<Version>,
+  noted: Noted = Noted {},
+) -> Undo {
   spec was = (old db).place_of(thread_id, user.id)
   claim succeeds
     == ((old db).admits(thread_id, user.id) and seen.value <= (old db).version_of(thread_id))
@@ -163,10 +178,27 @@ export mutation finish(user: User, edit db: State, thread_id: Text, seen: Seen<V
   place = visit.reader.place
   caught_up_to = max(place.caught_up_to, seen.value)
   db.places.put((thread_id, user.id), Place { ..place, caught_up_to })
+
+  var receipts = db.receipts_of(thread_id, user.id)
+  added = Noted {
+    summary_ids: noted.summary_ids.filter(
+      id => visit.has_had_summary(db, id) and not receipts.relied_on.has(id)
+    ),
+  }
+
+  receipts.relied_on.extend(added.summary_ids)
+  db.receipts.put((thread_id, user.id), receipts)
+  Undo { caught_up_to: place.caught_up_to, added }
 }
 
-// Undoes `finish`. It can only make more messages unread.
-export mutation go_back(user: User, edit db: State, thread_id: Text, version: Version) {
+// Undoes `finish`, given what that returned. It can only make more messages unread.
+export mutation go_back(
+  user: User,
+  edit db: State,
+  thread_id: Text,
+  version: Version,
+  added: Noted = Noted {},
+) {
   spec was = (old db).place_of(thread_id, user.id)
   claim succeeds == (old db).admits(thread_id, user.id)
   claim if succeeds {
@@ -176,6 +208,10 @@ export mutation go_back(user: User, edit db: State, thread_id: Text, version: Ve
   place = access.visit(db, user, thread_id).reader.place
   caught_up_to = min(place.caught_up_to, version)
   db.places.put((thread_id, user.id), Place { ..place, caught_up_to })
+
+  var receipts = db.receipts_of(thread_id, user.id)
+  receipts.relied_on.remove_all(Set.of(added.summary_ids))
+  db.receipts.put((thread_id, user.id), receipts)
 }
 
 // ## What the claims mean

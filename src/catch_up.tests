@@ -61,7 +61,7 @@ test "catching up covers only what the screen had, and lasts through a restart" 
     seen = team.maya.send(Server.catch_up.open(team.thread)).newest
     team.post(team.kenji, "One more thing")
     team.reword(team.tom, 2, "Changed")
-    team.maya.send(Server.catch_up.finish(team.thread, Seen.of(seen)))
+    _ = team.maya.send(Server.catch_up.finish(team.thread, Seen.of(seen)))
     kill()
     start([])
     expect outline(team, team.maya) == ["2", "7"]
@@ -75,7 +75,7 @@ test "a late request can't move a reader back, and none can move them ahead of t
     team.maya.send(Server.catch_up.go_back(team.thread, 6))
     expect outline(team, team.maya).size == 5
     team.catch_up(team.maya)
-    team.maya.send(Server.catch_up.finish(team.thread, Seen.of(2)))
+    _ = team.maya.send(Server.catch_up.finish(team.thread, Seen.of(2)))
     expect outline(team, team.maya).is_empty()
     expect team.maya.send(Server.catch_up.finish(team.thread, Seen.of(7))) fails e
       and e.kind is :invalid

@@ -5,7 +5,7 @@ import ./account
 import ./account { Person }
 import ./catch_up { Backlog }
 import ./plan
-import ./rows { Basis, Message }
+import ./rows { Basis, Message, Receipts, Summary }
 import ./state { State }
 import ./summaries
 import ./summaries { ShownSummary }
@@ -25,8 +25,12 @@ pub data Gap { key first: Size, last: Size, words: Int }
 
 pub data MemberBacklog { member: Person, backlog: Backlog }
 
+// The members who caught up by one summary, and the others who did by one that it replaced.
+pub data Readership { summary_id: Text, readers: List<Person>, earlier_readers: List<Person> }
+
 pub data Coverage {
   summaries: List<ShownSummary>,
+  readerships: List<Readership>,
   drafts: List<ListedDraft>,
   gaps: List<Gap>,
   readers: List<MemberBacklog>,
@@ -49,8 +53,10 @@ export query of_thread(user: User, now: Now, db: State, thread_id: Text) -> Cove
     is_stale: not draft.basis.is_current(messages),
   })
 
+  receipts = visit.all_receipts(db)
   Coverage {
     summaries: shown.sorted_by(summary => (summary.first, summary.last)),
+    readerships: published.map(summary => readership(db, receipts, summary)),
     drafts: drafts.filter(draft => draft.is_mine or now - draft.begun_at < draft_patience),
     gaps: gaps(messages, published.map(it => it.basis).filter(it => it.is_current(messages))),
     readers: visit.all_readers(db).map(reader => MemberBacklog {
@@ -58,6 +64,19 @@ export query of_thread(user: User, now: Now, db: State, thread_id: Text) -> Cove
       backlog: Backlog(reader, messages, plan.shortest(reader, messages, published)),
     }),
   }
+}
+
+fn readership(db: State, receipts: [(Text, Receipts)], summary: Summary) -> Readership {
+  var found = Readership { summary_id: summary.id, readers: [], earlier_readers: [] }
+  for (member_id, theirs) in receipts {
+    if theirs.relied_on.has(summary.id) {
+      found.readers.push(account.person(db, member_id))
+    } else if summary.replaced_ids.any(id => theirs.relied_on.has(id)) {
+      found.earlier_readers.push(account.person(db, member_id))
+    }
+  }
+
+  found
 }
 
 fn gaps(messages: [Message], current: [Basis]) -> List<Gap> {

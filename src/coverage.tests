@@ -1,5 +1,5 @@
 import test_tabs { css }
-import server/scenarios { wait }
+import server/scenarios { becomes_true, wait }
 import ./main { play }
 import ./team { Team }
 import ./drafting
@@ -96,5 +96,37 @@ test "staff see how much each member has to read, with the most first" {
     tab = team.tom.open_tab("/threads/{team.thread}/summaries")
     expect tab.texts(css("tbody td, tbody th")).chunks(5).map(cells => cells.join(" "))
       == ["Kenji 11 1 34 10", "Tom 2 0 7 7", "Maya 0 0 0 0"]
+  })
+}
+
+test "staff see who caught up by each summary, opened or not, unless they undid it" {
+  play(() => {
+    team = long_thread()
+    (ingrid, _) = team.add_ingrid()
+    team.catch_up(team.maya)
+    team.summarize(team.maya, 2, 5, "First half")
+    team.catch_up(team.kenji)
+    team.revise(team.maya, team.summaries()[0].id, "The first half", is_wrong: false)
+    team.summarize(team.maya, 6, 10, "Second half")
+    office = team.maya.open_tab("/threads/{team.thread}/summaries")
+    before: List<Text> = [
+      "Nobody has caught up by this. Kenji caught up by an earlier version.",
+      "Nobody has caught up by this.",
+    ]
+
+    expect office.texts(css(".read-by")) == before
+
+    tab = ingrid.open_tab("/threads/{team.thread}")
+    tab.click("I'm caught up")
+    expect becomes_true(
+      5s,
+      () => office.texts(css(".read-by")) == [
+        "Ingrid caught up by this. Kenji caught up by an earlier version.",
+        "Ingrid caught up by this.",
+      ],
+    )
+
+    tab.click("Undo")
+    expect becomes_true(5s, () => office.texts(css(".read-by")) == before)
   })
 }

@@ -24,7 +24,7 @@ fn compared_with(team: Team, reader: TestClient) -> Text? {
 
 fn mark_at(team: Team, reader: TestClient, version: Size) {
   reader.send(Server.catch_up.go_back(team.thread, 0))
-  reader.send(Server.catch_up.finish(team.thread, Seen.of(version)))
+  _ = reader.send(Server.catch_up.finish(team.thread, Seen.of(version)))
 }
 
 test "a newcomer can't get what was edited out before she joined, but can what's edited later" {

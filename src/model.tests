@@ -118,7 +118,7 @@ fn Model.take_step(edit self, team: Team, step: Step) {
     }
     :finish(who) => {
       screen = copy @screens[Int(who)]
-      client(team, who).send(Server.catch_up.finish(team.thread, Seen.of(screen.newest)))
+      _ = client(team, who).send(Server.catch_up.finish(team.thread, Seen.of(screen.newest)))
       for number in screen.numbers { @messages[number - 1].unread_by.retain(it => it != who) }
     }
     :begin(one, other) => {

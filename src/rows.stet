@@ -119,5 +119,10 @@ pub data Place {
   answered: List<Size> = [],  // the numbers of the questions that they've answered, until an edit
 }
 
+// What one person's screens had in one thread, whenever they marked themselves caught up.
+pub data Receipts {
+  relied_on: Set<Text> = Set(),  // the ids of the summaries, which may have gone since
+}
+
 // How much of their allowance someone used, on the last day that they wrote or edited a message.
 pub data Tally { day: time.Date, bytes: Int }

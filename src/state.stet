@@ -7,8 +7,8 @@ import server/store
 import ./consistency
 import ./roles { Role }
 import ./rows {
-  Body, History, Message, PastSummary, Place, Project, Summary, SummaryDraft, Tally, Thread,
-  UserName, Version,
+  Body, History, Message, PastSummary, Place, Project, Receipts, Summary, SummaryDraft, Tally,
+  Thread, UserName, Version,
 }
 import ./rules
 
@@ -44,6 +44,7 @@ pub type State {
   pub joinings: store.Table<(Text, Text), Version> = store.Table(),
   pub past_summaries: store.Table<(Text, Text), PastSummary> = store.Table(),  // by thread and id
   pub histories: store.Table<(Text, Text), History> = store.Table(),  // by thread and first id
+  pub receipts: store.Table<(Text, Text), Receipts> = store.Table(),  // by thread and reader
 
   // How many past summaries there were when someone last joined a project, by project and person.
   pub arrivals: store.Table<(Text, Text), Size> = store.Table(),
@@ -67,6 +68,10 @@ pub fn State.count_of(self, thread_id: Str) -> Size {
 
 pub fn State.place_of(self, thread_id: Str, person_id: Str) -> Place {
   @places.get((thread_id, person_id)) else Place {}
+}
+
+pub fn State.receipts_of(self, thread_id: Str, person_id: Str) -> Receipts {
+  @receipts.get((thread_id, person_id)) else Receipts {}
 }
 
 // It's 0 for someone who was there before the thread was, or before joinings were saved.
@@ -113,6 +118,7 @@ pub State is saved_state.Stored {
       joinings: _,
       past_summaries: _,
       histories: _,
+      receipts,
       arrivals: _,
     } = after
 
@@ -214,6 +220,13 @@ pub State is saved_state.Stored {
     only_own_place = rules.only_readers_move_their_places(before, after, tx.user_id)
     kept_places = tx.keeps_rule("nobody marks someone else caught up", only_own_place)
     proved require kept_places
+
+    only_own_receipts = receipts.all_changes(before.receipts, (key, _, _) => {
+      key.1 == tx.user_id and after.admits(key.0, tx.user_id)
+    })
+
+    kept_receipts = tx.keeps_rule("only a member says what they caught up by", only_own_receipts)
+    proved require kept_receipts
 
     kept_answers = tx.keeps_rule(
       "a question is only answered by a reply or a mark from the person asked",

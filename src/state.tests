@@ -303,6 +303,13 @@ test "a reader moves only their own place, and not past the thread" {
   expect broken_by("tom", db => db.places.put(("t", "tom"), ahead)).contains("ahead of its thread")
 }
 
+test "only a member says what they caught up by" {
+  receipts = Receipts { relied_on: Set.of([Text("published")]) }
+  expect broken_by("tom", db => db.receipts.put(("t", "tom"), receipts)) == ""
+  expect broken_by("tom", db => db.receipts.put(("t", "kenji"), receipts)).contains("caught up by")
+  expect broken_by("sam", db => db.receipts.put(("t", "sam"), receipts)).contains("caught up by")
+}
+
 test "an earlier text is what the message really said" {
   (real, made_up) = (Private<Body>("p", "Hello"), Private<Body>("p", "Goodbye"))
   keeps_real = broken_by("kenji", db => {

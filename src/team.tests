@@ -9,6 +9,7 @@ import ./summaries { ShownSummary }
 import ./threads { Opening }
 import ./drafting
 import ./catch_up
+import ./catch_up { CatchUp, Undo }
 import ./coverage
 import ./inbox
 
@@ -104,6 +105,10 @@ pub fn Team.summaries(self) -> List<ShownSummary> {
 }
 
 pub fn Team.catch_up(self, reader: TestClient) {
-  seen = Seen.of(reader.send(Server.catch_up.open(@thread)).newest)
-  reader.send(Server.catch_up.finish(@thread, seen))
+  _ = @press(reader, reader.send(Server.catch_up.open(@thread)))
+}
+
+// Presses "I'm caught up" on a screen that may be behind.
+pub fn Team.press(self, reader: TestClient, screen: CatchUp) -> Undo {
+  reader.send(Server.catch_up.finish(@thread, Seen.of(screen.newest), screen.noted))
 }

@@ -1,7 +1,7 @@
 // What a returning reader has missed in one thread, in as few words as possible.
 import calls { Seen }
 import icons { Icon }
-import ../../src/catch_up { Backlog, CatchUp, Entry }
+import ../../src/catch_up { Backlog, CatchUp, Entry, Undo }
 import ../../src/threads { ThreadDetails }
 import ./message_card { MessageCard }
 import ./noticing { noticing, stamp_of }
@@ -12,17 +12,17 @@ import ./thread_layout { ThreadLayout }
 view CatchUpScreen(id: Text) at "/threads/{id}" in ThreadLayout {
   live thread = await Server.threads.one(id)
   live missed = await Server.catch_up.open(id)
-  var undo_to: Size? = none
+  var undo: Undo? = none
 
   <div class="reading">
     if @missed.backlog.unread > 0 {
       <Overview backlog={@missed.backlog}/>
     } else {
-      <CaughtUp thread_id={id} questions={@missed.backlog.questions} undo_to={@undo_to}/>
+      <CaughtUp thread_id={id} questions={@missed.backlog.questions} undo={@undo}/>
     }
     <Entries thread={@thread} missed={@missed}/>
     if @missed.backlog.unread > 0 {
-      <FinishButton thread_id={id} missed={@missed} on.press={@undo_to = @missed.caught_up_to}/>
+      <FinishButton thread_id={id} missed={@missed} on.finish={@undo = value}/>
     }
   </div>
 }
@@ -53,8 +53,8 @@ view Overview(backlog: Backlog) {
   </div>
 }
 
-// `undo_to` is where the reader was, if they've just caught up.
-view CaughtUp(thread_id: Text, questions: Int, undo_to: Size?) {
+// There's an `undo` if the reader has just caught up.
+view CaughtUp(thread_id: Text, questions: Int, undo: Undo?) {
   <div class="overview done">
     <h2><Icon name={icons.circle_check}/>"You're caught up"</h2>
     if questions > 0 {
@@ -63,8 +63,11 @@ view CaughtUp(thread_id: Text, questions: Int, undo_to: Size?) {
     <div class="row">
       <a class="button" href="/">"Back to your inbox"</a>
       <a class="button ghost" href="/threads/{thread_id}/all">"Write a message"</a>
-      if undo_to is some(version) {
-        <button class="ghost" on.click={await Server.catch_up.go_back(thread_id, version)}>
+      if undo is some(press) {
+        <button
+          class="ghost"
+          on.click={await Server.catch_up.go_back(thread_id, press.caught_up_to, press.added)}
+        >
           "Undo"
         </button>
       }
@@ -94,7 +97,7 @@ fn stamp(entry: Entry) -> Text {
 
 // If an entry arrives while they're reading, their first press is stopped, so that it isn't marked
 // as read before they've noticed it.
-view FinishButton(thread_id: Text, missed: CatchUp, on.press) {
+view FinishButton(thread_id: Text, missed: CatchUp, on.finish: Undo) {
   live reader = noticing(missed.entries.map(stamp))
 
   <div class="finish">
@@ -102,9 +105,9 @@ view FinishButton(thread_id: Text, missed: CatchUp, on.press) {
       class="primary"
       on.click={
         @reader.check_nothing_new(something_new)
-        on.press()
         // allow(unchecked-edit): the check above takes the place of deciding_on
-        await Server.catch_up.finish(thread_id, Seen.of(missed.newest))
+        undo = await Server.catch_up.finish(thread_id, Seen.of(missed.newest), missed.noted)
+        await on.finish(undo)
       }
     >
       <Icon name={icons.check_check}/>

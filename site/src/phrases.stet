@@ -1,5 +1,6 @@
 // Counts and ranges, worded in the same way on every screen.
 import locale
+import ../../src/account { Person }
 
 pub fn words(count: Int) -> Text { counted(count, "word", "words") }
 
@@ -15,6 +16,8 @@ pub fn were_edited(numbers: [Size]) -> Text {
   verb = if numbers.size == 1 { "has" } else { "have" }
   "{locale.list(numbers.map(number => Text("#{number}")))} {verb} been edited"
 }
+
+pub fn names(people: [Person]) -> Text { locale.list(people.map(person => person.name)) }
 
 pub fn counted(count: Int, one: Str, many: Str) -> Text {
   "{count.with_commas()} {if count == 1 { one } else { many }}"

@@ -3,7 +3,7 @@ import icons { Icon }
 import router
 import widgets/dialog
 import widgets/relative_time { RelativeTime }
-import ../../src/coverage { Gap, ListedDraft }
+import ../../src/coverage { Gap, ListedDraft, Readership }
 import ../../src/drafting
 import ../../src/summaries { ShownSummary }
 import ../../src/threads { ThreadDetails }
@@ -36,8 +36,10 @@ view SummariesScreen(id: Text) at "/threads/{id}/summaries" in ThreadLayout {
       <p class="empty">"There are no summaries yet. To choose any stretch, go to All messages."</p>
     }
     for summary in @found.summaries {
+      readership = @found.readerships.first_where(it => it.summary_id == summary.id) else continue
       <SummaryCard thread={@thread} summary={summary}>
         <div class="row end"><SummaryButtons thread_id={id} summary={summary}/></div>
+        <ReadBy readership={readership}/>
       </SummaryCard>
     }
   </div>
@@ -86,6 +88,19 @@ view GapRow(thread: ThreadDetails, gap: Gap) {
       "Summarize"
     </button>
   </li>
+}
+
+view ReadBy(readership: Readership) {
+  <small class="muted read-by">
+    if readership.readers.is_empty() {
+      "Nobody has caught up by this."
+    } else {
+      "{phrases.names(readership.readers)} caught up by this."
+    }
+    if not readership.earlier_readers.is_empty() {
+      " {phrases.names(readership.earlier_readers)} caught up by an earlier version."
+    }
+  </small>
 }
 
 view SummaryButtons(thread_id: Text, summary: ShownSummary) {
