@@ -6,9 +6,12 @@ import calls
 import server/backend { User }
 import server/private_rows { Private }
 import ./consistency
-import ./plan { Reader }
+import ./corrections
+import ./corrections { Debt }
+import ./plan { Owed, Reader }
 import ./roles { Role }
 import ./rows { Basis, Body, Message, Project, Receipts, Summary, SummaryDraft, Thread, Version }
+import ./rules
 import ./state { State }
 
 pub fn is_staff(user: User) -> Bool { user.role >= Role.staff.rank() }
@@ -65,7 +68,7 @@ pub fn visit(db: State, user: User, thread_id: Str) -> Visit {
 
   if db.threads.get(thread_id) is some(thread) and db.is_member(thread.project_id, user.id) {
     return Visit {
-      reader: Reader { id: user.id, place: db.place_of(thread_id, user.id) },
+      reader: reader_of(db, thread_id, user.id),
       is_staff: is_staff(user),
       thread_id,
       thread,
@@ -74,6 +77,22 @@ pub fn visit(db: State, user: User, thread_id: Str) -> Visit {
   }
 
   fail calls.not_found("There's no such thread, or you aren't a member of its project.")
+}
+
+fn reader_of(db: State, thread_id: Str, id: Str) -> Reader {
+  receipts = db.receipts_of(thread_id, id)
+  histories = db.histories.all().under(thread_id).values()
+  debts = histories.filter_map(history => corrections.debt(history, id, receipts))
+  Reader {
+    id,
+    place: db.place_of(thread_id, id),
+    owed: debts.map(debt => Owed { debt, correction: correction_for(db, thread_id, debt) }),
+  }
+}
+
+fn correction_for(db: State, thread_id: Str, debt: Debt) -> Summary? {
+  latest = try db.summaries.get((thread_id, try debt.latest_id))
+  if rules.has_no_edits_since(db, thread_id, latest.basis) { latest } else { none }
 }
 
 pub fn Visit.read(self, text: Private<Body>) -> Body {
@@ -273,7 +292,7 @@ pub fn Visit.own_draft(self, db: State, id: Str) -> SummaryDraft {
 
 // Only staff may see how far the others have read.
 pub fn Visit.all_readers(self, db: State) -> List<Reader> {
-  @visible_reader_ids(db).map(id => Reader { id, place: db.place_of(@thread_id, id) })
+  @visible_reader_ids(db).map(id => reader_of(db, @thread_id, id))
 }
 
 // Or what they caught up by. This gives each member's id with theirs.

@@ -6,18 +6,37 @@ import server/backend { User }
 import ../share/words { words_in }
 import ./access
 import ./access { Visit }
+import ./account
+import ./account { Person }
 import ./consistency
 import ./messages
 import ./messages { ShownMessage }
 import ./plan
-import ./plan { Plan, Reader }
-import ./rows { Message, Place, Summary, Version }
+import ./plan { Owed, Plan, Reader }
+import ./rows { Body, Message, Place, Summary, Version }
 import ./rules
 import ./state { State }
 import ./summaries
 import ./summaries { ShownSummary }
 
-pub type Reading = message(ShownMessage) | summary(ShownSummary)
+// `text_read` is the revision that the reader last read, unless that's withheld from them.
+pub data Correction { summary: ShownSummary, text_read: Body? }
+
+// Says that a summary was wrong, when there's no current revision to put in its place.
+pub data Notice {
+  id: Text,  // that of the revision which was last marked wrong
+  first: Size,
+  last: Size,
+  marked_by: Person,
+  is_withdrawn: Bool,
+  text_read: Body?,
+}
+
+pub type Reading =
+  | message(ShownMessage)
+  | summary(ShownSummary)
+  | correction(Correction)
+  | notice(Notice)
 
 pub data Entry { key id: Text, reading: Reading }
 
@@ -25,7 +44,8 @@ pub data Entry { key id: Text, reading: Reading }
 pub data Backlog {
   unread: Int,
   questions: Int,
-  words_in_full: Int,  // what it would take with no summaries
+  corrections: Int = 0,  // notices included
+  words_in_full: Int,    // what it would take with no summaries but the corrections
   words_to_read: Int,
 }
 
@@ -38,7 +58,7 @@ pub data CatchUp {
 }
 
 // What a press of "I'm caught up" covers, besides messages.
-pub data Noted { summary_ids: List<Text> = [] }
+pub data Noted { summary_ids: List<Text> = [], notice_ids: List<Text> = [] }
 
 // Where a reader was before they pressed, and what the press noted that no earlier one had.
 pub data Undo { caught_up_to: Version, added: Noted }
@@ -95,11 +115,25 @@ export query open(user: User, db: State, thread_id: Text) -> CatchUp {
   proof carries_over(entries, shortest, db, thread_id, reader, all_messages, published)
   prove if consistency.is_valid(db) { newest <= db.version_of(thread_id) }
   CatchUp {
+    noted: noted_in(entries),
     entries,
     backlog: Backlog(reader, all_messages, shortest),
     caught_up_to: reader.place.caught_up_to,
     newest,
-    noted: Noted { summary_ids: shortest.summaries.map(summary => summary.id) },
+  }
+}
+
+fn noted_in(entries: [Entry]) -> Noted {
+  Noted {
+    summary_ids: entries.filter_map(entry => match entry.reading {
+      :summary(summary) => some(copy summary.id)
+      :correction(correction) => some(copy correction.summary.id)
+      else => none
+    }),
+    notice_ids: entries.filter_map(entry => match entry.reading {
+      :notice(notice) => some(copy notice.id)
+      else => none
+    }),
   }
 }
 
@@ -119,6 +153,7 @@ fn entries_for(db: State, visit: Visit, all_messages: [Message], chosen: Plan) -
   claim presents(result, chosen) and result.sum(length) == full_length(chosen)
   claim is_in_order(result)
 
+  told = visit.reader.owed.map(owed => entry_for(db, visit, all_messages, owed))
   summarized = chosen.summaries.map(summary => Entry {
     id: summary.id,
     reading: :summary(summaries.shown(db, visit, all_messages, summary)),
@@ -131,16 +166,38 @@ fn entries_for(db: State, visit: Visit, all_messages: [Message], chosen: Plan) -
 
   spec unsorted = (summarized, originals)
 
-  // The sort is stable, so a summary comes before a question that it begins with.
-  entries = (summarized + originals).sorted_by(first_number)
+  // The sort is stable, so a notice or a summary comes before a message that it begins with.
+  entries = (told + summarized + originals).sorted_by(first_number)
   proof sorting_loses_nothing(entries, unsorted.0, unsorted.1, chosen)
   entries
+}
+
+fn entry_for(db: State, visit: Visit, all_messages: [Message], owed: Owed) -> Entry {
+  debt = owed.debt
+  text_read = visit.summary_text(db, debt.read_id)
+  if owed.correction is some(latest) {
+    summary = summaries.shown(db, visit, all_messages, latest)
+    return Entry { id: latest.id, reading: :correction(Correction { summary, text_read }) }
+  }
+
+  notice = Notice {
+    id: debt.mark.summary_id,
+    first: debt.first,
+    last: debt.last,
+    marked_by: account.person(db, debt.mark.by_id),
+    is_withdrawn: debt.latest_id is none,
+    text_read,
+  }
+
+  Entry { id: notice.id, reading: :notice(notice) }
 }
 
 fn first_number(entry: Entry) -> Int {
   match entry.reading {
     :message(message) => message.number
     :summary(summary) => summary.first
+    :correction(correction) => correction.summary.first
+    :notice(notice) => notice.first
   }
 }
 
@@ -148,12 +205,16 @@ pub fn Backlog.new(reader: Reader, all_messages: [Message], shortest: Plan) -> B
   claim result.words_to_read == plan.length(shortest)
   claim (result.unread > 0) == any message in all_messages { reader.has_missed(message) }
 
-  owed = all_messages.filter(it => reader.has_missed(it) or reader.is_asked_by(it))
+  waiting = all_messages.filter(it => reader.has_missed(it) or reader.is_asked_by(it))
+  corrected_words = reader.owed.sum(it => it.correction?.words else 0)
   Backlog {
-    unread: owed.count(message => reader.has_missed(message)),
-    questions: owed.count(message => reader.is_asked_by(message)),
-    words_in_full: owed.sum(message => message.words),
-    words_to_read: shortest.summaries.sum(it => it.words) + shortest.messages.sum(it => it.words),
+    unread: waiting.count(message => reader.has_missed(message)),
+    questions: waiting.count(message => reader.is_awaited_by(message)),
+    corrections: reader.owed.size,
+    words_in_full: corrected_words + waiting.sum(message => message.words),
+    words_to_read: corrected_words
+      + shortest.summaries.sum(it => it.words)
+      + shortest.messages.sum(it => it.words),
   }
 }
 
@@ -184,14 +245,20 @@ export mutation finish(
     summary_ids: noted.summary_ids.filter(
       id => visit.has_had_summary(db, id) and not receipts.relied_on.has(id)
     ),
+
+    // A notice is out of date if its summary has been marked wrong again.
+    notice_ids: visit.reader.owed
+      .map(it => it.debt.mark.summary_id)
+      .filter(id => noted.notice_ids.has(id)),
   }
 
   receipts.relied_on.extend(added.summary_ids)
+  receipts.notices.extend(added.notice_ids)
   db.receipts.put((thread_id, user.id), receipts)
   Undo { caught_up_to: place.caught_up_to, added }
 }
 
-// Undoes `finish`, given what that returned. It can only make more messages unread.
+// Undoes `finish`, given what that returned. It can only move the reader back.
 export mutation go_back(
   user: User,
   edit db: State,
@@ -211,6 +278,7 @@ export mutation go_back(
 
   var receipts = db.receipts_of(thread_id, user.id)
   receipts.relied_on.remove_all(Set.of(added.summary_ids))
+  receipts.notices.remove_all(Set.of(added.notice_ids))
   db.receipts.put((thread_id, user.id), receipts)
 }
 
@@ -225,6 +293,7 @@ spec fn is_real(entry: Entry, db: State, thread_id: Text) -> Bool {
       and consistency.text_inside(summary.text) == shown.text
       and (shown.first, shown.last) == (summary.basis.first, summary.basis.last)
       and is_current(summary, db, thread_id)
+    :correction(_) | :notice(_) => true
   }
 }
 
@@ -289,6 +358,8 @@ spec fn is_in_order(entries: [Entry]) -> Bool {
   starts = entries.map(entry => match entry.reading {
     :message(shown) => shown.number
     :summary(shown) => shown.first
+    :correction(shown) => shown.summary.first
+    :notice(shown) => shown.first
   })
 
   every at in 1..starts.size { starts[at - 1] <= starts[at] }
@@ -318,6 +389,8 @@ spec fn length(entry: Entry) -> Int {
   match entry.reading {
     :message(shown) => words_in(shown.text)
     :summary(shown) => if shown.text is some(text) { words_in(text) } else { 0 }
+    :correction(shown) => if shown.summary.text is some(text) { words_in(text) } else { 0 }
+    :notice(_) => 0
   }
 }
 

@@ -25,6 +25,7 @@ fn outline(team: Team, reader: TestClient) -> List<Text> {
   reader.send(Server.catch_up.open(team.thread)).entries.map(entry => match entry.reading {
     :message(message) => Text("{message.number}")
     :summary(summary) => Text("{summary.first}-{summary.last}")
+    else => panic("nothing is marked wrong in these tests")
   })
 }
 

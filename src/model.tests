@@ -297,6 +297,7 @@ fn Model.compare_catch_up(self, team: Team, who: Who) {
   for entry in missed.entries {
     match entry.reading {
       :summary(summary) => chosen.append(@summaries.filter(it => it.id == summary.id))
+      :correction(_) | :notice(_) => panic("the model marks nothing wrong")
       :message(message) => {
         expect message.text == @messages[message.number - 1].text
         expect message.is_answered == @messages[message.number - 1].is_answered()

@@ -2,15 +2,31 @@
 // and never opens any text.
 part proofs/plan
 
+import ./corrections { Debt }
 import ./cover
 import ./rows { Message, Place, Summary }
 
-pub data Reader { id: Text, place: Place }
+// The correction is the summary's latest revision, if that's current. Otherwise they get a notice.
+pub data Owed { debt: Debt, correction: Summary? }
+
+pub data Reader { id: Text, place: Place, owed: List<Owed> = [] }
 
 pub fn Reader.has_missed(self, message: Message) -> Bool {
-  claim result == (message.author_id != @id and message.version > @place.caught_up_to)
+  claim result == is_unread(message, self)
 
-  message.version > @place.caught_up_to and message.author_id != @id
+  (@is_new(message) or @has_notice_of(message.number)) and message.author_id != @id
+}
+
+fn Reader.is_new(self, message: Message) -> Bool { message.version > @place.caught_up_to }
+
+fn Reader.has_notice_of(self, number: Int) -> Bool {
+  @owed.any(it => it.correction is none and it.debt.first <= number <= it.debt.last)
+}
+
+// Whether it's unread, and none of the reader's corrections covers it.
+fn Reader.needs(self, message: Message) -> Bool {
+  @has_missed(message)
+    and not @owed.any(it => it.correction is some(summary) and summary.basis.covers(message.number))
 }
 
 // Whether it's a question for the reader that they haven't read, or haven't answered.
@@ -18,7 +34,12 @@ pub fn Reader.is_asked_by(self, message: Message) -> Bool {
   message.asked_id == @id and (@has_missed(message) or not @place.answered.has(message.number))
 }
 
-// The summaries to read, and the messages to read in full.
+// A notice has an answered question read again, but doesn't ask it again.
+pub fn Reader.is_awaited_by(self, message: Message) -> Bool {
+  @is_asked_by(message) and (@is_new(message) or not @place.answered.has(message.number))
+}
+
+// The summaries to read, and the messages to read in full, besides the reader's corrections.
 pub data Plan { summaries: List<Summary>, messages: List<Message> }
 
 // `messages` are all of the thread's, in order. `summaries` may include stale ones.
@@ -58,12 +79,12 @@ pub fn shortest(reader: Reader, messages: [Message], summaries: [Summary]) -> Pl
 
 // What a summary would save by covering this message. A question is shown either way.
 fn price(reader: Reader, message: Message) -> Size {
-  if reader.has_missed(message) and not reader.is_asked_by(message) { message.words } else { 0 }
+  if reader.needs(message) and not reader.is_asked_by(message) { message.words } else { 0 }
 }
 
 fn is_shown(reader: Reader, chosen: [Summary], message: Message) -> Bool {
   reader.is_asked_by(message)
-    or (reader.has_missed(message) and not chosen.any(it => it.basis.covers(message.number)))
+    or (reader.needs(message) and not chosen.any(it => it.basis.covers(message.number)))
 }
 
 // ## What the claims mean
@@ -81,15 +102,26 @@ pub spec fn catches_up(
 }
 
 spec fn is_dealt_with(message: Message, plan: Plan, reader: Reader) -> Bool {
-  is_unread = message.author_id != reader.id and message.version > reader.place.caught_up_to
   is_unanswered = not reader.place.answered.has(message.number)
-  if message.asked_id == some(reader.id) and (is_unread or is_unanswered) {
+  if message.asked_id == some(reader.id) and (is_unread(message, reader) or is_unanswered) {
     return plan.messages.has(message)
   }
 
-  not is_unread
+  not is_unread(message, reader)
     or plan.messages.has(message)
-    or any summary in plan.summaries { is_about(summary, message) }
+    or (any summary in plan.summaries { is_about(summary, message) })
+    or any owed in reader.owed {
+      owed.correction is some(summary) and is_about(summary, message)
+    }
+}
+
+spec fn is_unread(message: Message, reader: Reader) -> Bool {
+  is_under_notice = any owed in reader.owed {
+    owed.correction is none and owed.debt.first <= message.number <= owed.debt.last
+  }
+
+  message.author_id != reader.id
+    and (message.version > reader.place.caught_up_to or is_under_notice)
 }
 
 spec fn is_about(summary: Summary, message: Message) -> Bool {

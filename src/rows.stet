@@ -122,6 +122,7 @@ pub data Place {
 // What one person's screens had in one thread, whenever they marked themselves caught up.
 pub data Receipts {
   relied_on: Set<Text> = Set(),  // the ids of the summaries, which may have gone since
+  notices: Set<Text> = Set(),    // for each notice, the id of the revision last marked wrong
 }
 
 // How much of their allowance someone used, on the last day that they wrote or edited a message.

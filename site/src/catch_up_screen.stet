@@ -6,22 +6,23 @@ import ../../src/threads { ThreadDetails }
 import ./message_card { MessageCard }
 import ./noticing { noticing, stamp_of }
 import ./phrases
-import ./summary_card { SummaryCard }
+import ./summary_card { NoticeCard, SummaryCard }
 import ./thread_layout { ThreadLayout }
 
 view CatchUpScreen(id: Text) at "/threads/{id}" in ThreadLayout {
   live thread = await Server.threads.one(id)
   live missed = await Server.catch_up.open(id)
+  live is_behind = @missed.backlog.unread + @missed.backlog.corrections > 0
   var undo: Undo? = none
 
   <div class="reading">
-    if @missed.backlog.unread > 0 {
+    if @is_behind {
       <Overview backlog={@missed.backlog}/>
     } else {
       <CaughtUp thread_id={id} questions={@missed.backlog.questions} undo={@undo}/>
     }
     <Entries thread={@thread} missed={@missed}/>
-    if @missed.backlog.unread > 0 {
+    if @is_behind {
       <FinishButton thread_id={id} missed={@missed} on.finish={@undo = value}/>
     }
   </div>
@@ -31,10 +32,15 @@ view Overview(backlog: Backlog) {
   live is_shorter = backlog.words_to_read < backlog.words_in_full
 
   <div class="overview">
-    <h2>"You missed {phrases.messages(backlog.unread)}"</h2>
+    <h2>{phrases.missed(backlog.unread, backlog.corrections)}</h2>
     <p>
       if @is_shorter {
         "Read {phrases.words(backlog.words_to_read)} instead of {backlog.words_in_full.with_commas()}."
+      } else if backlog.unread == 0 {
+        "There are no unread messages."
+        if backlog.words_to_read > 0 {
+          " That leaves {phrases.words(backlog.words_to_read)} to read."
+        }
       } else {
         "That's {phrases.words(backlog.words_to_read)}, and no summary would make it shorter."
       }
@@ -82,6 +88,14 @@ view Entries(thread: ThreadDetails, missed: CatchUp) {
     is_just_in = not @at_first.has(stamp(entry))
     match entry.reading {
       :summary(summary) => <SummaryCard thread={thread} summary={summary} is_just_in={is_just_in}/>
+      :correction(correction) => <SummaryCard
+        thread={thread}
+        summary={correction.summary}
+        is_correction={true}
+        text_read={correction.text_read}
+        is_just_in={is_just_in}
+      />
+      :notice(notice) => <NoticeCard notice={notice} is_just_in={is_just_in}/>
       :message(message) => <MessageCard thread={thread} message={message} is_just_in={is_just_in}/>
     }
   }
@@ -91,6 +105,8 @@ view Entries(thread: ThreadDetails, missed: CatchUp) {
 fn stamp(entry: Entry) -> Text {
   match entry.reading {
     :summary(summary) => summary.id
+    :correction(correction) => "correction {correction.summary.id}"
+    :notice(notice) => "notice {notice.id}"
     :message(message) => stamp_of(message)
   }
 }

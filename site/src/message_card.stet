@@ -52,15 +52,14 @@ pub view MessageCard(
 // Someone who saw an earlier wording gets the message as it is now, and can then compare the two.
 view MessageText(message: ShownMessage) {
   <LinkedText text={message.text}/>
-  if message.text_before is some(before) {
-    <details class="changes">
-      <summary>"What changed"</summary>
-      <diff_view.Prose
-        before={prose_diff.from_text(before)}
-        after={prose_diff.from_text(message.text)}
-      />
-    </details>
-  }
+  if message.text_before is some(before) { <WhatChanged before={before} after={message.text}/> }
+}
+
+pub view WhatChanged(before: Str, after: Str) {
+  <details class="changes">
+    <summary>"What changed"</summary>
+    <diff_view.Prose before={prose_diff.from_text(before)} after={prose_diff.from_text(after)}/>
+  </details>
 }
 
 fn awaits_my_answer(message: ShownMessage) -> Bool { message.is_for_me and not message.is_answered }

@@ -8,6 +8,15 @@ pub fn messages(count: Int) -> Text { counted(count, "message", "messages") }
 
 pub fn questions(count: Int) -> Text { counted(count, "question", "questions") }
 
+pub fn corrections(count: Int) -> Text { counted(count, "correction", "corrections") }
+
+// What there is to catch up on, when there's something.
+pub fn missed(unread: Int, owed: Int) -> Text {
+  if owed == 0 { return "You missed {messages(unread)}" }
+  if unread == 0 { return "You have {corrections(owed)}" }
+  "You have {corrections(owed)}, and missed {messages(unread)}"
+}
+
 pub fn stretch(first: Int, last: Int) -> Text {
   if first == last { "#{first}" } else { "#{first}–{last}" }
 }

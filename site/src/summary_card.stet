@@ -1,17 +1,20 @@
 // One summary, which opens to show the messages that it replaces.
 import icons { Icon }
 import locale
+import ../../src/catch_up { Notice }
 import ../../src/messages
 import ../../src/summaries { ShownSummary }
 import ../../src/threads { ThreadDetails }
 import ./linked_text { LinkedText }
-import ./message_card { MessageCard }
+import ./message_card { MessageCard, WhatChanged }
 import ./phrases
 
-// `children` are any further buttons.
+// `text_read` is what a correction is compared with. `children` are any further buttons.
 pub view SummaryCard(
   thread: ThreadDetails,
   summary: ShownSummary,
+  is_correction: Bool = false,
+  text_read: Str? = none,
   is_just_in: Bool = false,
   children: view(),
   ...article,
@@ -20,12 +23,18 @@ pub view SummaryCard(
   live stretch = phrases.stretch(summary.first, summary.last)
   live originals = phrases.messages(summary.last - summary.first + 1)
 
-  <article class="summary" class.stale={not summary.edited.is_empty()} ...>
+  <article
+    class="summary"
+    class.stale={not summary.edited.is_empty()}
+    class.correction={is_correction}
+    ...
+  >
     <header>
       <strong><Icon name={icons.layers}/>"Summary of {@stretch}"</strong>
       <small class="muted">
         "{summary.author.name} · {locale.date_time(summary.published_at)}"
       </small>
+      if is_correction { <span class="badge danger">"Correction"</span> }
       if is_just_in { <span class="badge primary">"Just in"</span> }
     </header>
     if not summary.edited.is_empty() {
@@ -35,6 +44,9 @@ pub view SummaryCard(
       </p>
     }
     <SummaryText text={summary.text}/>
+    if (text_read, summary.text) is (some(before), some(after)) {
+      <WhatChanged before={before} after={after}/>
+    }
     <footer class="row">
       <button
         class="ghost small opener"
@@ -49,6 +61,26 @@ pub view SummaryCard(
     </footer>
     if @is_open {
       <Originals thread={thread} summary={summary}/>
+    }
+  </article>
+}
+
+pub view NoticeCard(notice: Notice, is_just_in: Bool) {
+  <article class="summary retraction">
+    <header>
+      <strong>
+        <Icon name={icons.triangle_alert}/>
+        "The summary of {phrases.stretch(notice.first, notice.last)} was wrong"
+      </strong>
+      if is_just_in { <span class="badge primary">"Just in"</span> }
+    </header>
+    <p>
+      "{notice.marked_by.name} marked it wrong. "
+      if notice.is_withdrawn { "It has been withdrawn" } else { "Its revision is out of date" }
+      ", so the messages that it covered are unread again."
+    </p>
+    if notice.text_read is some(text) {
+      <blockquote><small class="muted">"You read:"</small><LinkedText text={text}/></blockquote>
     }
   </article>
 }
