@@ -234,7 +234,7 @@ test "a reader sees who marked a summary wrong, what they read, and its messages
     (team, _, _) = misled_team()
     withdraw(team, team.maya)
     tab = team.kenji.open_tab("/threads/{team.thread}")
-    expect tab.is_visible("You have 1 correction, and missed 2 messages")
+    expect tab.is_visible("You have 1 correction and missed 2 messages")
     expect tab.has_text(css(".retraction"), "Maya marked it wrong. It has been withdrawn")
     expect tab.texts(css(".text")) == [friday, dates, courier]
     tab.click("I'm caught up")

@@ -1,5 +1,6 @@
-import test_tabs { css }
+import test_tabs { BrowserTab, css }
 import server/scenarios { becomes_true, wait }
+import ./corrections { correct, misled_team, monday }
 import ./main { play }
 import ./team { Team }
 import ./drafting
@@ -94,8 +95,8 @@ test "staff see how much each member has to read, with the most first" {
     team.post(team.maya, "Is that all right?", to: team.kenji_id)
     team.summarize(team.maya, 1, 9, "All is well")
     tab = team.tom.open_tab("/threads/{team.thread}/summaries")
-    expect tab.texts(css("tbody td, tbody th")).chunks(5).map(cells => cells.join(" "))
-      == ["Kenji 11 1 34 10", "Tom 2 0 7 7", "Maya 0 0 0 0"]
+    expect tab.texts(css("tbody td, tbody th")).chunks(6).map(cells => cells.join(" "))
+      == ["Kenji 11 1 34 10 0", "Tom 2 0 7 7 0", "Maya 0 0 0 0 0"]
   })
 }
 
@@ -129,4 +130,19 @@ test "staff see who caught up by each summary, opened or not, unless they undid 
     tab.click("Undo")
     expect becomes_true(5s, () => office.texts(css(".read-by")) == before)
   })
+}
+
+test "staff see how many corrections each member is still owed" {
+  play(() => {
+    (team, _, _) = misled_team()
+    correct(team, team.tom, monday)
+    tab = team.maya.open_tab("/threads/{team.thread}/summaries")
+    expect owed_in(tab) == ["Ingrid 0", "Kenji 1", "Maya 0", "Tom 0"]
+    team.catch_up(team.kenji)
+    expect becomes_true(5s, () => owed_in(tab) == ["Ingrid 0", "Kenji 0", "Maya 0", "Tom 0"])
+  })
+}
+
+fn owed_in(tab: BrowserTab) -> List<Text> {
+  tab.texts(css("tbody td, tbody th")).chunks(6).map(row => Text("{row[0]} {row[5]}")).sorted()
 }

@@ -21,7 +21,7 @@ pub data ListedThread {
 
 pub data OpenQuestion { thread_id: Text, thread_title: Text, message: ShownMessage }
 
-// `questions` has the oldest first, and `threads` the most recently active.
+// `questions` has the oldest first, and `threads` is in the order of `urgency`.
 pub data Inbox { questions: List<OpenQuestion>, threads: List<ListedThread> }
 
 export query open(user: User, db: State) -> Inbox {
@@ -36,7 +36,7 @@ export query open(user: User, db: State) -> Inbox {
   }
 
   inbox.questions.sort_by(question => question.message.written_at)
-  inbox.threads.sort_by(thread => -thread.active_at.ms())
+  inbox.threads.sort_by(urgency)
   inbox
 }
 
@@ -48,7 +48,12 @@ export query in_project(user: User, db: State, project_id: Text) -> List<ListedT
     listed(db, visit, visit.messages(db), name)
   })
 
-  found.sorted_by(thread => -thread.active_at.ms())
+  found.sorted_by(urgency)
+}
+
+// Threads with corrections come first, and then the most recently active.
+fn urgency(thread: ListedThread) -> (Bool, Int) {
+  (thread.backlog.corrections == 0, -thread.active_at.ms())
 }
 
 fn listed(db: State, visit: Visit, all_messages: [Message], project_name: Str) -> ListedThread {

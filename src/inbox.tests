@@ -1,5 +1,6 @@
 import test_tabs { css }
 import server/scenarios { becomes_true, wait }
+import ./corrections { correct, misled_team, monday, withdraw }
 import ./main { play }
 import ./people { invited }
 import ./team { Team, opening, saying }
@@ -84,5 +85,47 @@ test "a newcomer's inbox is empty" {
     tab = invited("Ingrid").0.open_tab("/")
     expect tab.is_visible("You're caught up on everything.")
       and tab.is_visible("Go to your projects")
+  })
+}
+
+test "a thread with a correction isn't caught up on, and comes before one with newer messages" {
+  play(() => {
+    (team, _, _) = misled_team()
+    tab = team.kenji.open_tab("/")
+    expect tab.is_visible("You're caught up on everything.")
+    correct(team, team.tom, monday)
+    expect becomes_true(
+      5s,
+      () => tab.is_visible("You have 1 correction in 1 thread. That's 6 words."),
+    )
+    expect tab.count(css(".quiet")) == 0
+
+    wait(1m)
+    _ = team.maya.send(Server.threads.start(team.project, opening("Logo", "Here it is.")))
+    for address in [Text("/"), "/projects/{team.project}"] {
+      tab.visit(address)
+      expect tab.texts(css(".threads h3")) == ["Launch", "Logo"]
+      expect tab.texts(css(".needs .badge")) == ["1 correction", "1 unread"]
+    }
+
+    tab.click("Launch")
+    expect tab.is_visible("You have 1 correction")
+  })
+}
+
+test "a notice counts as a correction, and each summary counts once" {
+  play(() => {
+    (team, _, _) = misled_team()
+    team.post(team.maya, "The artwork is due on Thursday.")
+    team.summarize(team.maya, 3, 3, "Artwork Friday.")
+    team.catch_up(team.kenji)
+    correct(team, team.tom, monday)
+    withdraw(team, team.maya)
+    correct(team, team.tom, "Artwork Thursday.")
+    tab = team.kenji.open_tab("/")
+    expect tab.texts(css(".needs .badge")) == ["2 corrections", "2 unread"]
+    expect tab.is_visible(
+      "You have 2 corrections and missed 2 messages in 1 thread. That's 30 words."
+    )
   })
 }

@@ -8,21 +8,21 @@ import ./noticing { noticing, stamp_of }
 import ./phrases
 import ./summary_card { NoticeCard, SummaryCard }
 import ./thread_layout { ThreadLayout }
+import ./thread_list { is_behind }
 
 view CatchUpScreen(id: Text) at "/threads/{id}" in ThreadLayout {
   live thread = await Server.threads.one(id)
   live missed = await Server.catch_up.open(id)
-  live is_behind = @missed.backlog.unread + @missed.backlog.corrections > 0
   var undo: Undo? = none
 
   <div class="reading">
-    if @is_behind {
+    if is_behind(@missed.backlog) {
       <Overview backlog={@missed.backlog}/>
     } else {
       <CaughtUp thread_id={id} questions={@missed.backlog.questions} undo={@undo}/>
     }
     <Entries thread={@thread} missed={@missed}/>
-    if @is_behind {
+    if is_behind(@missed.backlog) {
       <FinishButton thread_id={id} missed={@missed} on.finish={@undo = value}/>
     }
   </div>

@@ -5,15 +5,15 @@ import ../../src/account
 import ../../src/inbox { ListedThread, OpenQuestion }
 import ./phrases
 import ./shell { Shell }
-import ./thread_list { ThreadList }
+import ./thread_list { ThreadList, is_behind }
 
 const quiet_threads_shown = 8
 
 view HomeScreen() at "/" in Shell {
   live me = await Server.account.me()
   live waiting = await Server.inbox.open()
-  live behind = @waiting.threads.filter(thread => thread.backlog.unread > 0)
-  live quiet = @waiting.threads.filter(thread => thread.backlog.unread == 0)
+  live behind = @waiting.threads.filter(thread => is_behind(thread.backlog))
+  live quiet = @waiting.threads.filter(thread => not is_behind(thread.backlog))
 
   <title>"Inbox"</title>
   <div class="dawn">
@@ -50,8 +50,10 @@ view HomeScreen() at "/" in Shell {
 
 fn headline(behind: [ListedThread]) -> Text {
   if behind.is_empty() { return "You're caught up on everything." }
-  unread = phrases.messages(behind.sum(thread => thread.backlog.unread))
-  missed = "You missed {unread} in {phrases.counted(behind.size, "thread", "threads")}."
+  unread = behind.sum(thread => thread.backlog.unread)
+  corrections = behind.sum(thread => thread.backlog.corrections)
+  missed =
+    "{phrases.missed(unread, corrections)} in {phrases.counted(behind.size, "thread", "threads")}."
   to_read = behind.sum(thread => thread.backlog.words_to_read)
   in_full = behind.sum(thread => thread.backlog.words_in_full)
   if to_read == in_full { return "{missed} That's {phrases.words(to_read)}." }

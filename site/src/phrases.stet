@@ -14,7 +14,7 @@ pub fn corrections(count: Int) -> Text { counted(count, "correction", "correctio
 pub fn missed(unread: Int, owed: Int) -> Text {
   if owed == 0 { return "You missed {messages(unread)}" }
   if unread == 0 { return "You have {corrections(owed)}" }
-  "You have {corrections(owed)}, and missed {messages(unread)}"
+  "You have {corrections(owed)} and missed {messages(unread)}"
 }
 
 pub fn stretch(first: Int, last: Int) -> Text {

@@ -8,6 +8,7 @@ data ReaderRow {
   name: Text,
   unread: Int,
   questions: Int,
+  corrections: Int,
   words_in_full: Int,
   words_to_read: Int,
 }
@@ -20,6 +21,7 @@ pub view ReadersTable(readers: [MemberBacklog]) {
     name: reader.member.name,
     unread: reader.backlog.unread,
     questions: reader.backlog.questions,
+    corrections: reader.backlog.corrections,
     words_in_full: reader.backlog.words_in_full,
     words_to_read: reader.backlog.words_to_read,
   })
@@ -30,6 +32,7 @@ pub view ReadersTable(readers: [MemberBacklog]) {
     data_table.column("questions", "To answer"),
     data_table.column("words_in_full", "Words in full"),
     data_table.column("words_to_read", "With summaries"),
+    data_table.column("corrections", "Corrections owed"),
   ]
 
   live table = data_table.table(

@@ -29,12 +29,19 @@ pub view ThreadList(threads: [ListedThread], shows_project: Bool = false, ...ul)
   </ul>
 }
 
+pub fn is_behind(backlog: Backlog) -> Bool { backlog.unread > 0 or backlog.corrections > 0 }
+
 view Needs(backlog: Backlog) {
+  if backlog.corrections > 0 {
+    <span class="badge danger">{phrases.corrections(backlog.corrections)}</span>
+  }
   if backlog.questions > 0 {
     <span class="badge warning">"{phrases.questions(backlog.questions)} for you"</span>
   }
   if backlog.unread > 0 {
     <span class="badge primary">"{backlog.unread.with_commas()} unread"</span>
+  }
+  if is_behind(backlog) {
     <small class="to-read">
       <strong>{phrases.words(backlog.words_to_read)}</strong>
       if backlog.words_to_read < backlog.words_in_full {
@@ -46,6 +53,6 @@ view Needs(backlog: Backlog) {
 
 // A thread opens at its catch-up if there's anything in that, and otherwise at its last message.
 fn address(thread: ListedThread) -> Href {
-  if thread.backlog.unread + thread.backlog.questions > 0 { return "/threads/{thread.id}" }
+  if is_behind(thread.backlog) or thread.backlog.questions > 0 { return "/threads/{thread.id}" }
   "/threads/{thread.id}/all#message-{thread.message_count}"
 }
