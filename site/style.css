@@ -202,6 +202,7 @@ dialog .composer textarea { min-height: 8rem }
 }
 .desk { display: grid; gap: 1.5rem; align-items: start }
 .notepad textarea { min-height: 10rem }
+.wrong-box { display: grid; gap: .125rem }
 .clash blockquote { margin: 0; max-height: 12rem; overflow: auto }
 @media (min-width: 64rem) {
   .selection-bar { bottom: 1rem }

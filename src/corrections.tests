@@ -1,5 +1,5 @@
 import test_tabs { css }
-import server/scenarios { TestClient, kill, start }
+import server/scenarios { TestClient, becomes_true, kill, start }
 import ./catch_up
 import ./catch_up { CatchUp, Undo }
 import ./main { play }
@@ -241,5 +241,53 @@ test "a reader sees who marked a summary wrong, what they read, and its messages
     expect tab.is_visible("You're caught up") and tab.count(css(".text")) == 0
     tab.click("Undo")
     expect tab.texts(css(".text")) == [friday, dates, courier]
+  })
+}
+
+const box = "It was wrong: tell those who read it"
+
+test "a revision names who would be told, and tells them unless it's unticked" with test_tabs {
+  play(() => {
+    ((team, _, _), is_wrong) = (misled_team(), each(true, false))
+    tab = team.tom.open_tab("/threads/{team.thread}/summaries")
+    tab.click("Revise the summary of #1–2")
+    expect tab.is_checked(box)
+    expect tab.texts(css("#to-tell")) == ["Kenji would be told, unless the text is unchanged."]
+    tab.type("Summary", monday)
+    if not is_wrong { tab.click(box) }
+    tab.click("Publish")
+    expect team.summaries()[0].text == monday
+    expect outline(team, team.kenji) == if is_wrong { [correction(monday, friday)] } else { [] }
+  })
+}
+
+test "so does a withdrawal, and it never names whoever is withdrawing" with test_tabs {
+  play(() => {
+    ((team, ingrid, _), is_wrong) = (misled_team(), each(true, false))
+    team.catch_up(team.maya)
+    tab = team.maya.open_tab("/threads/{team.thread}/summaries")
+    tab.click("Withdraw the summary of #1–2")
+    expect tab.is_checked(box) and tab.texts(css("#to-tell")) == ["Kenji would be told."]
+    team.catch_up(ingrid)
+    expect becomes_true(5s, () => tab.is_visible("Kenji and Ingrid would be told."))
+    if not is_wrong { tab.click(box) }
+    tab.click("Withdraw it")
+    expect team.summaries().is_empty() and not tab.is_visible(box)
+    expect outline(team, team.kenji).has(notice("Maya", friday)) == is_wrong
+    expect outline(team, team.maya).is_empty()
+  })
+}
+
+test "a summary that replaces none has no box, even if it began as a revision" with test_tabs {
+  play(() => {
+    (team, _, _) = misled_team()
+    tab = team.tom.open_tab("/threads/{team.thread}/summaries")
+    tab.click("Revise the summary of #1–2")
+    withdraw(team, team.maya, is_wrong: false)
+    expect becomes_true(5s, () => not tab.is_visible(box))
+    tab.click("I've seen that it's withdrawn")
+    tab.type("Summary", monday)
+    tab.click("Publish")
+    expect team.summaries()[0].text == monday and outline(team, team.kenji).is_empty()
   })
 }

@@ -1,6 +1,7 @@
 // What a thread's staff need in order to keep it well summarized.
 import server/backend { Now, User }
 import ./access
+import ./access { Visit }
 import ./account
 import ./account { Person }
 import ./catch_up { Backlog }
@@ -25,8 +26,13 @@ pub data Gap { key first: Size, last: Size, words: Int }
 
 pub data MemberBacklog { member: Person, backlog: Backlog }
 
-// The members who caught up by one summary, and the others who did by one that it replaced.
-pub data Readership { summary_id: Text, readers: List<Person>, earlier_readers: List<Person> }
+// The members who caught up by one summary.
+pub data Readership {
+  summary_id: Text,
+  readers: List<Person> = [],
+  earlier_readers: List<Person> = [],  // the others, who did by one that it replaced
+  to_tell: List<Person>,               // if the user marked it wrong
+}
 
 pub data Coverage {
   summaries: List<ShownSummary>,
@@ -56,7 +62,7 @@ export query of_thread(user: User, now: Now, db: State, thread_id: Text) -> Cove
   receipts = visit.all_receipts(db)
   Coverage {
     summaries: shown.sorted_by(summary => (summary.first, summary.last)),
-    readerships: published.map(summary => readership(db, receipts, summary)),
+    readerships: published.map(summary => readership(db, visit, receipts, summary)),
     drafts: drafts.filter(draft => draft.is_mine or now - draft.begun_at < draft_patience),
     gaps: gaps(messages, published.map(it => it.basis).filter(it => it.is_current(messages))),
     readers: visit.all_readers(db).map(reader => MemberBacklog {
@@ -66,8 +72,14 @@ export query of_thread(user: User, now: Now, db: State, thread_id: Text) -> Cove
   }
 }
 
-fn readership(db: State, receipts: [(Text, Receipts)], summary: Summary) -> Readership {
-  var found = Readership { summary_id: summary.id, readers: [], earlier_readers: [] }
+fn readership(
+  db: State,
+  visit: Visit,
+  receipts: [(Text, Receipts)],
+  summary: Summary,
+) -> Readership {
+  to_tell = summaries.to_tell(db, visit, receipts, summary)
+  var found = Readership { summary_id: summary.id, to_tell }
   for (member_id, theirs) in receipts {
     if theirs.relied_on.has(summary.id) {
       found.readers.push(account.person(db, member_id))

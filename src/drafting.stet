@@ -34,6 +34,8 @@ pub data OpenDraft {
   starting_text: Body?,  // that of the summary which it began from, unless that's withheld
   replaces: Text?,       // the id of the summary that its writer means to replace
   clash: Clash?,         // until its writer has confirmed it
+  // if it's published as a correction. It's none with no summary to replace.
+  to_tell: List<Person>?,
 }
 
 export query open(user: User, db: State, thread_id: Text, draft_id: Text) -> OpenDraft {
@@ -82,6 +84,7 @@ export query open(user: User, db: State, thread_id: Text, draft_id: Text) -> Ope
     starting_text: visit.starting_text(db, draft),
     replaces: draft.replaces,
     clash: if replaced?.id == draft.replaces { none } else { clash_with(db, visit, replaced) },
+    to_tell: replaced.map(summary => summaries.to_tell(db, visit, visit.all_receipts(db), summary)),
   }
 }
 

@@ -6,7 +6,8 @@ import ./access { Visit }
 import ./account
 import ./account { Person }
 import ./consistency
-import ./rows { Body, History, Message, PastSummary, Removal, Summary }
+import ./corrections
+import ./rows { Body, History, Message, PastSummary, Receipts, Removal, Summary }
 import ./state { State }
 
 pub data ShownSummary {
@@ -74,13 +75,36 @@ pub fn remove(
 ) {
   past = PastSummary { number: db.past_summaries.size(), basis: summary.basis, text: summary.text }
   db.past_summaries.put((thread_id, removal.summary_id), past)
+  history = history_after(db, thread_id, summary, removal, replacement_id)
+  db.histories.put((thread_id, summary.first_id()), history)
+  db.summaries.remove((thread_id, removal.summary_id))
+}
+
+fn history_after(
+  db: State,
+  thread_id: Str,
+  summary: Summary,
+  removal: Removal,
+  replacement_id: Text?,
+) -> History {
   earlier = db.histories.get((thread_id, summary.first_id()))?.removals else []
-  db.histories.put((thread_id, summary.first_id()), History {
+  History {
     first: summary.basis.first,
     last: summary.basis.last,
     removals: earlier + [copy removal],
     latest_id: replacement_id,
-  })
+  }
+}
 
-  db.summaries.remove((thread_id, removal.summary_id))
+// The members who would be owed a correction, if the visitor marked this summary wrong.
+pub fn to_tell(
+  db: State,
+  visit: Visit,
+  receipts: [(Text, Receipts)],
+  summary: Summary,
+) -> List<Person> {
+  mark = Removal { summary_id: summary.id, by_id: visit.reader.id, is_wrong: true }
+  history = history_after(db, visit.thread_id, summary, mark, none)
+  misled = receipts.filter(((id, theirs)) => corrections.debt(history, id, theirs) is not none)
+  misled.map(((id, _)) => account.person(db, id))
 }

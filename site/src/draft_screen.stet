@@ -14,6 +14,7 @@ import ./noticing { noticing, stamp_of }
 import ./phrases
 import ./shell { Shell }
 import ./summary_card
+import ./wrong_box { WrongBox }
 
 view DraftScreen(id: Text, draft_id: Text) at "/threads/{id}/drafts/{draft_id}" in Shell {
   live thread = await Server.threads.one(id)
@@ -149,6 +150,9 @@ view SummaryForm(thread_id: Text, draft: OpenDraft) {
       ></textarea>
     </div>
     <Length words={word_count(@text.text())} draft={draft}/>
+    if draft.to_tell is some(people) {
+      <WrongBox to_tell={people}>", unless the text is unchanged"</WrongBox>
+    }
     <drafts.Autosave name="summary"/>
     <footer>
       <button

@@ -3,6 +3,7 @@ import icons { Icon }
 import router
 import widgets/dialog
 import widgets/relative_time { RelativeTime }
+import ../../src/account { Person }
 import ../../src/coverage { Gap, ListedDraft, Readership }
 import ../../src/drafting
 import ../../src/summaries { ShownSummary }
@@ -13,10 +14,12 @@ import ./readers_table { ReadersTable }
 import ./selecting { begin_summary }
 import ./summary_card { SummaryCard }
 import ./thread_layout { ThreadLayout }
+import ./wrong_box { WrongBox }
 
 view SummariesScreen(id: Text) at "/threads/{id}/summaries" in ThreadLayout {
   live thread = await Server.threads.one(id)
   live found = await Server.coverage.of_thread(id)
+  var withdrawing: ShownSummary? = none
 
   <div class="reading">
     if not (@found.summaries.is_empty() and @found.drafts.is_empty()) {
@@ -38,11 +41,22 @@ view SummariesScreen(id: Text) at "/threads/{id}/summaries" in ThreadLayout {
     for summary in @found.summaries {
       readership = @found.readerships.first_where(it => it.summary_id == summary.id) else continue
       <SummaryCard thread={@thread} summary={summary}>
-        <div class="row end"><SummaryButtons thread_id={id} summary={summary}/></div>
+        <div class="row end">
+          <SummaryButtons thread_id={id} summary={summary} on.withdraw={@withdrawing = summary}/>
+        </div>
         <ReadBy readership={readership}/>
       </SummaryCard>
     }
   </div>
+  if @withdrawing is some(summary) {
+    to_tell = @found.readerships.first_where(it => it.summary_id == summary.id)?.to_tell else []
+    <WithdrawDialog
+      thread_id={id}
+      summary={summary}
+      to_tell={to_tell}
+      on.close={@withdrawing = none}
+    />
+  }
 }
 
 view DraftRow(thread_id: Text, draft: ListedDraft) {
@@ -103,7 +117,7 @@ view ReadBy(readership: Readership) {
   </small>
 }
 
-view SummaryButtons(thread_id: Text, summary: ShownSummary) {
+view SummaryButtons(thread_id: Text, summary: ShownSummary, on.withdraw) {
   live name = "the summary of {phrases.stretch(summary.first, summary.last)}"
 
   <button
@@ -117,20 +131,28 @@ view SummaryButtons(thread_id: Text, summary: ShownSummary) {
   >
     "Revise"
   </button>
-  <button
-    class="ghost small"
-    aria-label="Withdraw {@name}"
-    on.click={
-      if await dialog.confirm(
-        "Withdraw {@name}?",
-        detail: "It will be deleted. Readers will get other summaries, or the messages themselves.",
-        accept: "Withdraw it",
-        is_destructive: true,
-      ) {
-        await Server.summaries.withdraw(thread_id, summary.id)
-      }
-    }
-  >
+  <button class="ghost small" aria-label="Withdraw {@name}" on.click={on.withdraw()}>
     "Withdraw"
   </button>
+}
+
+view WithdrawDialog(thread_id: Text, summary: ShownSummary, to_tell: [Person], on.close) {
+  live title = "Withdraw the summary of {phrases.stretch(summary.first, summary.last)}?"
+
+  <dialog.AlertDialog aria-label={@title} on.close={on.close()}>
+    <form
+      on.submit={
+        await Server.summaries.withdraw(thread_id, summary.id, form)
+        on.close()
+      }
+    >
+      <h2>{@title}</h2>
+      <p>"Readers will get other summaries, or the messages themselves."</p>
+      <WrongBox to_tell={to_tell}/>
+      <footer>
+        <button type="button" autofocus on.click={on.close()}>"Cancel"</button>
+        <button class="danger">"Withdraw it"</button>
+      </footer>
+    </form>
+  </dialog.AlertDialog>
 }
