@@ -1,7 +1,10 @@
+import calls { Seen }
+import tasks
 import test_tabs { css }
-import server/scenarios { TestClient, becomes_true, kill, start }
+import server/scenarios { TestClient, becomes_true, kill, start, wait }
 import ./catch_up
 import ./catch_up { CatchUp, Undo }
+import ./drafting
 import ./main { play }
 import ./messages
 import ./summaries
@@ -203,6 +206,69 @@ test "someone who's added again is still owed it, but without the text that has 
   })
 }
 
+test "whoever changes a summary is owed nothing so far, but is told of a later correction" {
+  play(() => {
+    (team, _, _) = misled_team()
+    team.catch_up(team.maya)
+    correct(team, team.tom, monday)
+    expect outline(team, team.maya) == [correction(monday, friday)]
+    correct(team, team.maya, "Launch is on Monday.", is_wrong: each(true, false))
+    expect outline(team, team.maya).is_empty()
+    correct(team, team.tom, "Launch is at noon.")
+    expect outline(team, team.maya) == [correction("Launch is at noon.", "Launch is on Monday.")]
+    withdraw(team, team.maya, is_wrong: each(true, false))
+    expect outline(team, team.maya).is_empty()
+  })
+}
+
+test "a notice ends the matter, unless the summary was marked wrong again before the press came" {
+  play(() => {
+    ((team, _, _), is_overtaken) = (misled_team(), each(true, false))
+    correct(team, team.tom, monday)
+    team.reword(team.maya, 1, "Tuesday.")
+    with_notice = screen(team, team.kenji)
+    if not is_overtaken { _ = team.press(team.kenji, with_notice) }
+    correct(team, team.tom, "Launch is on Tuesday.")
+    _ = team.press(team.kenji, with_notice)
+    expect outline(team, team.kenji)
+      == if is_overtaken { [correction("Launch is on Tuesday.", friday)] } else { [] }
+  })
+}
+
+test "a press from an old screen clears no correction, and nor does undoing it" {
+  play(() => {
+    (team, ingrid, _) = misled_team()
+    old_screen = screen(team, ingrid)
+    team.catch_up(ingrid)
+    correct(team, team.tom, monday)
+    undo(team, ingrid, team.press(ingrid, old_screen))
+    expect outline(team, ingrid) == [correction(monday, friday)]
+
+    team.catch_up(ingrid)
+    _ = team.press(ingrid, old_screen)
+    expect outline(team, ingrid).is_empty()
+  })
+}
+
+test "when presses race with a correction, each reader is owed it" {
+  set_time_limit(2m)
+  play(() => {
+    (team, ingrid, _) = misled_team()
+    (readers, delays) = ([copy ingrid, copy team.maya], [1ms * each(0..=20), 10ms])
+    (id, screens) = (copy team.summaries()[0].id, readers.map(it => screen(team, it)))
+    draft = team.tom.send(Server.drafting.revise(team.thread, id))
+    publishing = Server.drafting.publish(team.thread, draft, Seen.of(2), id, "Monday", true)
+    _ = simulate(only: [], () => tasks.map_index(3, i => {
+      wait(delays[min(i, 1)])
+      if i == 2 { team.tom.send(publishing) } else { _ = team.press(readers[i], screens[i]) }
+    }))
+
+    for reader in readers {
+      expect outline(team, reader) == [correction("Monday", friday)]
+    }
+  })
+}
+
 // ## Through the page
 
 test "a reader sees what changed in a correction, puts it away, and undoes that" with test_tabs {
@@ -241,6 +307,48 @@ test "a reader sees who marked a summary wrong, what they read, and its messages
     expect tab.is_visible("You're caught up") and tab.count(css(".text")) == 0
     tab.click("Undo")
     expect tab.texts(css(".text")) == [friday, dates, courier]
+  })
+}
+
+test "a correction or a notice that arrives is Just in, and stops the first press" with test_tabs {
+  play(() => {
+    (team, _, _) = misled_team()
+    if each(false, true) { team.post(team.tom, "One more thing") }
+    tab = team.kenji.open_tab("/threads/{team.thread}")
+    if each(false, true) { withdraw(team, team.maya) } else { correct(team, team.tom, monday) }
+    expect becomes_true(5s, () => tab.has_text(css(".summary header"), "Just in"))
+    expect not tab.is_visible("You're caught up")
+
+    tab.click("I'm caught up")
+    expect tab.has_text(css("body"), "Something new came in while you were reading.")
+    expect screen(team, team.kenji).backlog.corrections == 1
+    for _ in 0..2 {
+      tab.click("I'm caught up")
+      expect tab.is_visible("You're caught up")
+      tab.click("Undo")
+    }
+  })
+}
+
+test "a press that's overtaken leaves the correction, and one that's sent twice can be undone"
+    with test_tabs {
+  play(() => {
+    (team, ingrid, _) = misled_team()
+    tab = ingrid.open_tab("/threads/{team.thread}")
+    tab.set_network(:late_request(2s))
+    tab.click("I'm caught up")
+    correct(team, team.tom, monday)
+    expect becomes_true(10s, () => tab.is_visible("You have 1 correction"))
+    expect outline(team, ingrid) == [correction(monday, friday)]
+
+    tab.set_network(:ok)
+    wait(5s)
+    tab.click("I'm caught up")
+    tab.set_network(:lost_reply(1))
+    tab.click("I'm caught up")
+    expect becomes_true(30s, () => tab.is_visible("Undo"))
+    tab.click("Undo")
+    expect outline(team, ingrid) == [correction(monday, friday)]
   })
 }
 

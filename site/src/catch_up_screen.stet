@@ -13,6 +13,8 @@ import ./thread_list { is_behind }
 view CatchUpScreen(id: Text) at "/threads/{id}" in ThreadLayout {
   live thread = await Server.threads.one(id)
   live missed = await Server.catch_up.open(id)
+  live owed = @missed.entries.filter(it => it.reading is :correction(_) | :notice(_)).map(stamp)
+  var known = Set.of(@owed)  // those that the screen opened with, or that were just put away
   var undo: Undo? = none
 
   <div class="reading">
@@ -23,7 +25,13 @@ view CatchUpScreen(id: Text) at "/threads/{id}" in ThreadLayout {
     }
     <Entries thread={@thread} missed={@missed}/>
     if is_behind(@missed.backlog) {
-      <FinishButton thread_id={id} missed={@missed} on.finish={@undo = value}/>
+      <FinishButton
+        thread_id={id}
+        missed={@missed}
+        arrived={@owed.filter(it => not @known.has(it))}
+        on.press={@known = Set.of(@owed)}
+        on.finish={@undo = value}
+      />
     }
   </div>
 }
@@ -112,15 +120,23 @@ fn stamp(entry: Entry) -> Text {
 }
 
 // If an entry arrives while they're reading, their first press is stopped, so that it isn't marked
-// as read before they've noticed it.
-view FinishButton(thread_id: Text, missed: CatchUp, on.finish: Undo) {
-  live reader = noticing(missed.entries.map(stamp))
+// as read before they've noticed it. So it is for the corrections that `arrived` on a screen which
+// had no button until then.
+view FinishButton(
+  thread_id: Text,
+  missed: CatchUp,
+  arrived: List<Text>,
+  on.press,
+  on.finish: Undo,
+) {
+  live reader = noticing(missed.entries.map(stamp), arrived)
 
   <div class="finish">
     <button
       class="primary"
       on.click={
         @reader.check_nothing_new(something_new)
+        on.press()
         // allow(unchecked-edit): the check above takes the place of deciding_on
         undo = await Server.catch_up.finish(thread_id, Seen.of(missed.newest), missed.noted)
         await on.finish(undo)

@@ -5,9 +5,10 @@
 import calls
 import ../../src/messages { ShownMessage }
 
-// `shown` has a stamp for each thing that there is to read.
-pub helper noticing(shown: List<Text>) {
-  var noticed = Set.of(shown)
+// `shown` has a stamp for each thing that there is to read. `arrived` are those that count as added
+// already, since they came before the button did.
+pub helper noticing(shown: List<Text>, arrived: List<Text> = []) {
+  var noticed = Set.of(shown).difference(Set.of(arrived))
 
   // Fails once each time that something has been added.
   pub fn check_nothing_new(warning: Str) {

@@ -142,6 +142,7 @@ view WithdrawDialog(thread_id: Text, summary: ShownSummary, to_tell: [Person], o
   <dialog.AlertDialog aria-label={@title} on.close={on.close()}>
     <form
       on.submit={
+        // allow(unchecked-edit): the box starts from no saved value, and a summary never changes
         await Server.summaries.withdraw(thread_id, summary.id, form)
         on.close()
       }
