@@ -1,8 +1,11 @@
 // Runs generated steps on the server and on a plain model of NOTES.md, and compares the two after
 // each. The model has no versions: an edit goes round and marks what it has made unread or stale.
+// Nor does it keep histories: a change to a summary goes round and tells whoever relied on it.
 import calls { Seen }
 import server/scenarios { TestClient, kill, start }
 import ./catch_up
+import ./catch_up { CatchUp, Noted, Undo }
+import ./coverage
 import ./drafting
 import ./main { play }
 import ./messages
@@ -28,12 +31,25 @@ type Step =
   | open_draft(Pick)
   | accept_edits(Pick)
   | accept_edits_in_another_tab(Pick)
-  | publish(Pick, Words)
+  | publish(Pick, Words, is_wrong: Bool)
   | revise(Pick)
-  | withdraw(Pick)
+  | withdraw(Pick, is_wrong: Bool)
   | revise_too_late(Pick, correction: Words?)
   | accept_clash(Pick)
   | accept_clash_in_another_tab(Pick)
+
+// The steps above seldom get far enough into a correction.
+type CorrectionStep =
+  | edit_message(Pick, Words)
+  | summarize(Pick, Pick, Words)
+  | open_catch_up(Who)
+  | finish(Who)
+  | catch_up(Who)
+  | undo(Who)
+  | correct(Pick, Words, is_by_tom: Bool)
+  | revise(Pick, Words, is_by_tom: Bool)
+  | withdraw(Pick, is_wrong: Bool)
+  | add_kenji_again
 
 data PlainMessage {
   author: Who,
@@ -45,7 +61,21 @@ data PlainMessage {
 }
 
 // What a screen had when it was opened, less whatever has been edited since.
-data Screen { newest: Size = 0, numbers: List<Int> = [] }
+data Screen {
+  newest: Size = 0,
+  numbers: List<Int> = [],
+  noted: Noted = Noted {},
+  summaries: List<Reliance> = [],
+  notices: List<Text> = [],  // by origin
+}
+
+// Someone's having read a summary. Its origin is the id that it had before any revision.
+data Reliance { origin: Text, read: Stretch, marked_by: Who? = none }
+
+// What Undo would put back.
+data Press { undo: Undo, unread: List<Int>, relied_on: List<Reliance> }
+
+data PlainReader { relied_on: List<Reliance> = [], press: Press? = none }
 
 // The summary that publishing a draft would remove, and whether its writer has yet to confirm that.
 data Target { id: Text? = none, is_unconfirmed: Bool = false }
@@ -57,6 +87,7 @@ data Stretch {
   last: Int,
   edited: List<Int> = [],
   words: Int = 0,
+  origin: Text = "",
   target: Target = Target {},
   screen: Screen = Screen {},
   target_on_screen: Target = Target {},
@@ -68,17 +99,24 @@ data Model {
   drafts: List<Stretch> = [],
   summaries: List<Stretch> = [],
   screens: List<Screen>,
+  readers: List<PlainReader> = List.filled(3, PlainReader {}),
+  gone_ids: List<Text> = [],
+  withheld_from_kenji: List<Text> = [],
+}
+
+fn Model.new(team: Team) -> Model {
+  var model = Model { messages: [written(:maya, 5, none)], screens: Who.all.map(_ => Screen {}) }
+  for words in [7, 8, 9] { model.post(team, :tom, words, none, none) }
+  model.post(team, :tom, 3, :kenji, none)
+  for step in [Step.begin(1, 2), :publish(0, 9, false)] { model.take_step(team, step) }
+  model
 }
 
 test "the server agrees with a model that has no versions" (steps: [Step; 40]) with scenarios {
   set_time_limit(5m)
   play(() => {
     team = Team(filler(5))
-    var model = Model { messages: [written(:maya, 5, none)], screens: Who.all.map(_ => Screen {}) }
-    for words in [7, 8, 9] { model.post(team, :tom, words, none, none) }
-    model.post(team, :tom, 3, :kenji, none)
-    for step in [Step.begin(1, 2), :publish(0, 9)] { model.take_step(team, step) }
-
+    var model = Model(team)
     for step in steps {
       model.take_step(team, step)
       model.compare(team)
@@ -88,6 +126,52 @@ test "the server agrees with a model that has no versions" (steps: [Step; 40]) w
     start([])
     model.compare(team)
   })
+}
+
+test "it agrees about who is owed which corrections" (steps: [CorrectionStep; 40]) with scenarios {
+  set_time_limit(5m)
+  play(() => {
+    team = Team(filler(5))
+    var model = Model(team)
+    for step in [CorrectionStep.summarize(3, 4, 2), :catch_up(:kenji), :catch_up(:maya)] {
+      model.take_correction_step(team, step)
+    }
+
+    for step in steps {
+      model.take_correction_step(team, step)
+      model.compare(team)
+    }
+  })
+}
+
+fn Model.take_correction_step(edit self, team: Team, step: CorrectionStep) {
+  match step {
+    :edit_message(pick, words) => {
+      number = @number(pick)
+      @reword(team, number, words, copy @messages[number - 1].asked)
+    }
+    // The model tries every subset of the summaries, so there can't be many.
+    :summarize(one, other, words) => if @summaries.size < 6 {
+      @take_step(team, :begin(one, other))
+      @publish(team, @drafts.size - 1, words, false)
+    }
+    :open_catch_up(who) => @open_catch_up(team, who)
+    :finish(who) => @finish(team, who)
+    :catch_up(who) => {
+      @open_catch_up(team, who)
+      @finish(team, who)
+    }
+    :undo(who) => @undo(team, who)
+    :correct(pick, words, is_by_tom) => @revise(team, pick, words, is_by_tom, true)
+    :revise(pick, words, is_by_tom) => @revise(team, pick, words, is_by_tom, false)
+    :withdraw(pick, is_wrong) => @take_step(team, :withdraw(pick, is_wrong))
+    :add_kenji_again => {
+      team.remove(team.kenji_id)
+      team.add(team.kenji_id)
+      stale = @summaries.filter(it => not it.edited.is_empty())
+      @withheld_from_kenji = @gone_ids + stale.map(it => it.id)
+    }
+  }
 }
 
 fn Model.take_step(edit self, team: Team, step: Step) {
@@ -112,15 +196,8 @@ fn Model.take_step(edit self, team: Team, step: Step) {
       @reword(team, @number(pick), words, asked else was_asked)
     }
     :answer_too_late(who, pick, is_reply) => @answer_too_late(team, who, @number(pick), is_reply)
-    :open_catch_up(who) => {
-      newest = client(team, who).send(Server.catch_up.open(team.thread)).newest
-      @screens[Int(who)] = Screen { newest, numbers: @numbers() }
-    }
-    :finish(who) => {
-      screen = copy @screens[Int(who)]
-      _ = client(team, who).send(Server.catch_up.finish(team.thread, Seen.of(screen.newest)))
-      for number in screen.numbers { @messages[number - 1].unread_by.retain(it => it != who) }
-    }
+    :open_catch_up(who) => @open_catch_up(team, who)
+    :finish(who) => @finish(team, who)
     :begin(one, other) => {
       (first, last) = (min(@number(one), @number(other)), max(@number(one), @number(other)))
       version = team.maya.send(Server.threads.one(team.thread)).version
@@ -144,24 +221,26 @@ fn Model.take_step(edit self, team: Team, step: Step) {
       team.maya.send(Server.drafting.accept_edits(team.thread, id, Seen.of(newest)))
       @drafts[at].edited.clear()
     }
-    :publish(pick, words) => if choose(@drafts, pick) is some(at) { @publish(team, at, words) }
+    :publish(pick, words, is_wrong) => if choose(@drafts, pick) is some(at) {
+      @publish(team, at, words, is_wrong)
+    }
     :revise(pick) => if choose(@summaries, pick) is some(at) {
       Stretch { id: old_id, first, last, edited, .. } = copy @summaries[at]
       id = team.maya.send(Server.drafting.revise(team.thread, old_id))
       @drafts.push(Stretch { id, first, last, edited, target: Target { id: old_id } })
       @open_draft(team, @drafts.size - 1)
     }
-    :withdraw(pick) => if choose(@summaries, pick) is some(at) {
+    :withdraw(pick, is_wrong) => if choose(@summaries, pick) is some(at) {
       id = copy @summaries[at].id
-      team.tom.send(Server.summaries.withdraw(team.thread, id))
-      @remove_summary(id, none)
+      team.tom.send(Server.summaries.withdraw(team.thread, id, is_wrong))
+      @remove_summary(id, :tom, is_wrong, none)
     }
     // A revision is begun, and its summary is then corrected or withdrawn.
     :revise_too_late(pick, correction) => if not @summaries.is_empty() {
       @take_step(team, :revise(pick))
-      words = correction else return @take_step(team, :withdraw(pick))
+      words = correction else return @take_step(team, :withdraw(pick, true))
       @take_step(team, :revise(pick))
-      @publish(team, @drafts.size - 1, words)
+      @publish(team, @drafts.size - 1, words, true)
     }
     :accept_clash(pick) => if choose(@drafts, pick) is some(at) {
       if @accept_clash(team, at, copy @drafts[at].target_on_screen.id) { @open_draft(team, at) }
@@ -170,6 +249,53 @@ fn Model.take_step(edit self, team: Team, step: Step) {
       _ = @accept_clash(team, at, copy @drafts[at].target.id)
     }
   }
+}
+
+fn Model.open_catch_up(edit self, team: Team, who: Who) {
+  missed = client(team, who).send(Server.catch_up.open(team.thread))
+  shown = @ordinary_summaries(missed) + @corrections(who)
+  @screens[Int(who)] = Screen {
+    newest: missed.newest,
+    numbers: @numbers(),
+    noted: missed.noted,
+    summaries: shown.map(summary => Reliance { origin: summary.origin, read: summary }),
+    notices: @notices(who).map(it => it.origin),
+  }
+}
+
+fn Model.finish(edit self, team: Team, who: Who) {
+  screen = copy @screens[Int(who)]
+  finishing = Server.catch_up.finish(team.thread, Seen.of(screen.newest), screen.noted)
+  undo = client(team, who).send(finishing)
+  unread = @numbers().filter(number => @messages[number - 1].unread_by.has(who))
+  for number in screen.numbers { @messages[number - 1].unread_by.retain(it => it != who) }
+
+  edit reader = @readers[Int(who)]
+  reader.press = Press { undo, unread, relied_on: reader.relied_on }
+  reader.relied_on.retain(mine => {
+    not screen.notices.has(mine.origin) and screen.summaries.all(it => it.origin != mine.origin)
+  })
+
+  reader.relied_on.append(screen.summaries)
+}
+
+fn Model.undo(edit self, team: Team, who: Who) {
+  Press { undo, unread, relied_on } = @readers[Int(who)].press.take() else return
+  client(team, who).send(Server.catch_up.go_back(team.thread, undo.caught_up_to, undo.added))
+  for number in unread { @messages[number - 1].unread_by.push(who) }
+  @readers[Int(who)].relied_on = relied_on
+  @open_catch_up(team, who)
+}
+
+// Revises a summary all at once, and confirms any edits.
+fn Model.revise(edit self, team: Team, pick: Pick, words: Size, is_by_tom: Bool, is_ticked: Bool) {
+  at = choose(@summaries, pick) else return
+  (was, who) = (copy @summaries[at], if is_by_tom { Who.tom } else { Who.maya })
+  team.revise(client(team, who), was.id, filler(words), is_ticked)
+  added = team.summaries().filter(listed => @summaries.all(it => it.id != listed.id))
+  revision = Stretch { ..was, id: added[0].id, words, edited: [] }
+  @remove_summary(was.id, who, is_ticked, revision)
+  @summaries.push(revision)
 }
 
 fn Model.post(edit self, team: Team, who: Who, words: Size, asked: Who?, reply_to: Size?) {
@@ -246,17 +372,49 @@ fn Model.accept_clash(edit self, team: Team, at: Int, seen_id: Text?) -> Bool {
   true
 }
 
-// Takes a summary away, and tells each draft of it what has taken its place.
-fn Model.remove_summary(edit self, id: Str, replacement_id: Text?) {
+// Takes a summary away, and tells each draft and reader of it what has taken its place.
+fn Model.remove_summary(edit self, id: Str, by: Who, is_ticked: Bool, replacement: Stretch?) {
+  was = copy (@summaries.first_where(summary => summary.id == id) else panic("it has gone"))
+  change = Change {
+    origin: was.origin,
+    by,
+    is_wrong: is_ticked and replacement?.words != was.words,
+    replacement,
+  }
+
+  for who in Who.all {
+    edit reader = @readers[Int(who)]
+    change.tell(who, edit reader.relied_on)
+    if edit reader.press is some(press) { change.tell(who, edit press.relied_on) }
+    edit screen = @screens[Int(who)]
+    change.tell(who, edit screen.summaries)
+    if change.is_wrong or who == by { screen.notices.retain(origin => origin != was.origin) }
+  }
+
+  @gone_ids.push(was.id)
   @summaries.retain(summary => summary.id != id)
   for edit draft in @drafts {
     if draft.target.id == id {
-      draft.target = Target { id: replacement_id, is_unconfirmed: true }
+      draft.target = Target { id: replacement?.id, is_unconfirmed: true }
     }
   }
 }
 
-fn Model.publish(edit self, team: Team, at: Int, words: Size) {
+data Change { origin: Text, by: Who, is_wrong: Bool, replacement: Stretch? }
+
+fn Change.tell(self, who: Who, edit reliances: List<Reliance>) {
+  for edit reliance in reliances {
+    if reliance.origin != @origin { continue }
+    if who == @by {
+      reliance.marked_by = none
+      if @replacement is some(own) { reliance.read = own }
+    } else if @is_wrong {
+      reliance.marked_by = @by
+    }
+  }
+}
+
+fn Model.publish(edit self, team: Team, at: Int, words: Size, is_ticked: Bool) {
   draft = copy @drafts[at]
   seen = Seen.of(draft.screen.newest)
   publishing = Server.drafting.publish(
@@ -265,6 +423,7 @@ fn Model.publish(edit self, team: Team, at: Int, words: Size) {
     seen,
     draft.replaces_on_screen,
     body(filler(words)),
+    is_ticked,
   )
   is_screen_behind = @numbers().any(it => draft.has(it) and not draft.screen.numbers.has(it))
   if is_screen_behind or not draft.edited.is_empty() {
@@ -279,8 +438,10 @@ fn Model.publish(edit self, team: Team, at: Int, words: Size) {
 
   team.maya.send(publishing)
   @drafts.remove(at)
-  if draft.target.id is some(id) { @remove_summary(id, draft.id) }
-  @summaries.push(Stretch { ..draft, words })
+  origin = copy (@summaries.first_where(it => draft.target.id == it.id)?.origin else draft.id)
+  summary = Stretch { ..draft, words, origin }
+  if draft.target.id is some(id) { @remove_summary(id, :maya, is_ticked, summary) }
+  @summaries.push(summary)
 }
 
 // ## Comparing
@@ -289,15 +450,30 @@ fn Model.compare(self, team: Team) {
   expect team.summaries().map(it => (it.id, it.edited.map(number => Int(number)))).sorted()
     == @summaries.map(it => (it.id, it.edited.sorted())).sorted()
   for who in Who.all { @compare_catch_up(team, who) }
+
+  coverage = team.maya.send(Server.coverage.of_thread(team.thread))
+  expect coverage.readers.map(it => it.backlog.corrections) == Who.all.map(who => @owed(who).size)
+  for summary in @summaries {
+    told = [Who.tom, :kenji].filter(who => {
+      @readers[Int(who)].relied_on.any(it => it.origin == summary.origin)
+    })
+
+    listed = coverage.readerships.filter(it => it.summary_id == summary.id)
+    expect listed[0].to_tell.map(it => it.name.lower_ascii()) == told.map(who => Text(who.name))
+  }
 }
 
 fn Model.compare_catch_up(self, team: Team, who: Who) {
   missed = client(team, who).send(Server.catch_up.open(team.thread))
-  var chosen = List<Stretch>(), shown = List<Int>()
+  chosen = @ordinary_summaries(missed)
+  var shown = List<Int>(), told = List<Text>()
   for entry in missed.entries {
     match entry.reading {
-      :summary(summary) => chosen.append(@summaries.filter(it => it.id == summary.id))
-      :correction(_) | :notice(_) => panic("the model marks nothing wrong")
+      :summary(_) => {}
+      :correction(it) => told.push("{it.summary.id} after {it.text_read else "?"}")
+      :notice(it) => told.push(
+        "{it.first}-{it.last} by {it.marked_by.name.lower_ascii()} after {it.text_read else "?"}"
+      )
       :message(message) => {
         expect message.text == @messages[message.number - 1].text
         expect message.is_answered == @messages[message.number - 1].is_answered()
@@ -306,14 +482,54 @@ fn Model.compare_catch_up(self, team: Team, who: Who) {
     }
   }
 
+  expect told.sorted() == @owed(who).map(it => @to_tell(who, it)).sorted()
+  expect missed.backlog.corrections == told.size
   expect chosen.all(summary => summary.edited.is_empty())
   expect shown == @to_show(who, chosen)
   expect @length(who, chosen)
     == @least_length(who, [], @summaries.filter(it => it.edited.is_empty()))
   expect missed.backlog.words_to_read == @length(who, chosen)
-  expect missed.backlog.words_in_full == @length(who, [])
-  expect missed.backlog.unread == @messages.count(message => message.unread_by.has(who))
+  in_full =
+    @numbers().filter(it => @is_unread(who, it) or @messages[it - 1].is_open_question_for(who))
+  expect missed.backlog.words_in_full
+    == @corrections(who).sum(it => it.words) + in_full.sum(number => @messages[number - 1].words)
+  expect missed.backlog.unread == @numbers().count(number => @is_unread(who, number))
   expect missed.backlog.questions == @messages.count(message => message.is_open_question_for(who))
+}
+
+fn Model.ordinary_summaries(self, missed: CatchUp) -> List<Stretch> {
+  @summaries.filter(summary => {
+    missed.entries.any(entry => entry.reading is :summary(shown) and shown.id == summary.id)
+  })
+}
+
+fn Model.owed(self, who: Who) -> List<Reliance> {
+  @readers[Int(who)].relied_on.filter(it => it.marked_by is not none)
+}
+
+fn Model.correction_of(self, owed: Reliance) -> Stretch? {
+  copy @summaries.first_where(it => it.origin == owed.origin and it.edited.is_empty())
+}
+
+fn Model.corrections(self, who: Who) -> List<Stretch> {
+  @owed(who).filter_map(it => @correction_of(it))
+}
+
+fn Model.notices(self, who: Who) -> List<Reliance> {
+  @owed(who).filter(it => @correction_of(it) is none)
+}
+
+fn Model.to_tell(self, who: Who, owed: Reliance) -> Text {
+  is_withheld = who is :kenji and @withheld_from_kenji.has(owed.read.id)
+  text_read = if is_withheld { Text("?") } else { filler(Size(owed.read.words)) }
+  if @correction_of(owed) is some(latest) { return "{latest.id} after {text_read}" }
+  "{owed.read.first}-{owed.read.last} by {owed.marked_by?.name else "?"} after {text_read}"
+}
+
+fn Model.is_unread(self, who: Who, number: Int) -> Bool {
+  message = @messages[number - 1]
+  message.unread_by.has(who)
+    or (message.author != who and @notices(who).any(it => it.read.has(number)))
 }
 
 fn PlainMessage.is_answered(self) -> Bool { @asked is some(who) and @answered_by.has(who) }
@@ -323,15 +539,17 @@ fn PlainMessage.is_open_question_for(self, who: Who) -> Bool {
 }
 
 fn Model.to_show(self, who: Who, chosen: [Stretch]) -> List<Int> {
+  summaries = @corrections(who) + chosen
   @numbers().filter(number => {
     message = @messages[number - 1]
-    message.is_open_question_for(who)
-      or (message.unread_by.has(who) and not chosen.any(it => it.has(number)))
+    is_covered = message.asked != who and summaries.any(it => it.has(number))
+    message.is_open_question_for(who) or (@is_unread(who, number) and not is_covered)
   })
 }
 
 fn Model.length(self, who: Who, chosen: [Stretch]) -> Int {
-  chosen.sum(it => it.words) + @to_show(who, chosen).sum(number => @messages[number - 1].words)
+  (@corrections(who) + chosen).sum(it => it.words)
+    + @to_show(who, chosen).sum(number => @messages[number - 1].words)
 }
 
 // Tries every subset of `offers`.
