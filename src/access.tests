@@ -11,6 +11,9 @@ import ./messages { SeenMessage }
 import ./projects
 import ./threads
 import ./catch_up
+import ./catch_up { Noted }
+import ./corrections { correct, misled_team, monday, withdraw }
+import ./summaries
 import ./drafting
 
 // This fails if a user can see or change what's another's, or use what's only for staff. It finds
@@ -92,6 +95,56 @@ test "nobody who joins later can tell what was edited out of a message" with sce
     team.maya.send(Server.projects.add_member(team.project, sam_id))
     _ = sam.send(Server.catch_up.finish(team.thread, Seen.of(2)))
     _ = sam.send(Server.drafting.begin(team.thread, 1, 1, 2))
+  })
+}
+
+test "a client can't tell what anyone else caught up by, or is owed" with scenarios {
+  set_time_limit(5m)
+  two_worlds.run(play, worlds => {
+    (team, ingrid, _) = misled_team()
+    hers = ingrid.send(Server.catch_up.open(team.thread))
+    _ = worlds.secretly(
+      owner: ingrid,
+      outsiders: [team.kenji],
+      () => ingrid.post_call(Server.catch_up.finish(team.thread, Seen.of(2), hers.noted)),
+    )
+
+    correct(team, team.tom, monday)
+  })
+}
+
+// The summary is corrected, withdrawn or made stale while Kenji and Tom are away.
+test "nobody who joins later can tell what an earlier summary said" with scenarios {
+  set_time_limit(5m)
+  fate = each("corrected", "withdrawn", "stale")
+  two_worlds.run(play, worlds => {
+    team = Team("We looked at both dates, and the launch is on Monday.")
+    draft = team.maya.send(Server.drafting.begin(team.thread, 1, 1, 1))
+    _ = worlds.secretly_either(
+      owner: team.maya,
+      outsiders: [team.kenji, team.tom],
+      () => team.maya.post_call(
+        Server.drafting.publish(team.thread, draft, Seen.of(1), none, "On Friday")
+      ),
+      () => team.maya.post_call(
+        Server.drafting.publish(team.thread, draft, Seen.of(1), none, "On Sunday")
+      ),
+    )
+
+    noted = Noted { summary_ids: [copy draft] }
+    for reader in [copy team.kenji, copy team.tom] {
+      _ = reader.send(Server.catch_up.finish(team.thread, Seen.of(1), noted))
+    }
+
+    _ = team.tom.send(Server.drafting.revise(team.thread, draft))
+    for id in [copy team.kenji_id, copy team.tom_id] { team.remove(id) }
+    match fate {
+      "corrected" => correct(team, team.maya, "On Monday")
+      "withdrawn" => withdraw(team, team.maya)
+      else => team.reword(team.maya, 1, "The launch is on Tuesday.")
+    }
+
+    for id in [copy team.kenji_id, copy team.tom_id] { team.add(id) }
   })
 }
 
