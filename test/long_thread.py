@@ -2,7 +2,8 @@
 """Runs the built server with a very long thread, and checks a client's catch-up on it.
 
 The fewest words are worked out here in another way, from the end of the thread backward.
-Then the client floods the thread, and the staff's screens still have to load.
+The client catches up, and every summary that he relied on is corrected or withdrawn.
+Then he floods the thread, and the staff's screens still have to load.
 """
 import http.client
 import json
@@ -102,6 +103,41 @@ def timed(person, export, **arguments):
     return result
 
 
+def retract(admin, client, thread, lengths):
+    """The client catches up. Every other summary that he had is corrected, and the rest withdrawn."""
+    screen = client.call("catch_up/open", thread_id=thread)
+    timed(client, "catch_up/finish", thread_id=thread, seen=screen["newest"], noted=screen["noted"])
+    relied_on = set(screen["noted"]["summary_ids"])
+    published = admin.call("coverage/of_thread", thread_id=thread)["summaries"]
+    wrong = [it for it in published if it["id"] in relied_on]
+    others = [it for it in published if it["id"] not in relied_on and not it["edited"]]
+    assert len(wrong) > 50, len(wrong)
+
+    for summary in wrong[::2]:
+        draft = admin.call("drafting/revise", thread_id=thread, summary_id=summary["id"])
+        admin.call(
+            "drafting/publish",
+            thread_id=thread,
+            draft_id=draft,
+            seen=screen["newest"],
+            replaces=summary["id"],
+            text="true " * 2000,
+            is_wrong=True,
+        )
+    for summary in wrong[1::2]:
+        admin.call("summaries/withdraw", thread_id=thread, summary_id=summary["id"], is_wrong=True)
+
+    corrected, unread = (
+        {number for it in part for number in range(it["first"], it["last"] + 1)}
+        for part in (wrong[::2], wrong[1::2])
+    )
+    left = [words if number in unread - corrected else 0 for number, words in enumerate(lengths, 1)]
+    rest = fewest_words(left, [(it["first"], it["last"], it["words"]) for it in others])
+    backlog = timed(client, "catch_up/open", thread_id=thread)["backlog"]
+    assert (backlog["corrections"], backlog["unread"]) == (len(wrong), len(unread)), backlog
+    assert backlog["words_to_read"] == 2000 * len(wrong[::2]) + rest, backlog
+
+
 def flood(client, thread, asked_id):
     """Asks the largest question that there can be, until it's refused or there are 160 MB of it."""
     largest = {"text": "🙂" * 10_000, "asked_id": asked_id}
@@ -126,6 +162,7 @@ def check():
     assert timed(client, "inbox/open")["threads"][0]["backlog"] == backlog
     assert timed(admin, "coverage/of_thread", thread_id=thread)["readers"][1]["backlog"] == backlog
 
+    retract(admin, client, thread, lengths)
     flood(client, thread, admin.call("account/me")["id"])
     timed(admin, "inbox/open")
     timed(admin, "inbox/in_project", project_id=project)
