@@ -7,11 +7,9 @@ import server/backend { User }
 import server/private_rows { Private }
 import ./consistency
 import ./corrections
-import ./corrections { Debt }
-import ./plan { Owed, Reader }
+import ./plan { Reader }
 import ./roles { Role }
 import ./rows { Basis, Body, Message, Project, Receipts, Summary, SummaryDraft, Thread, Version }
-import ./rules
 import ./state { State }
 
 pub fn is_staff(user: User) -> Bool { user.role >= Role.staff.rank() }
@@ -80,19 +78,7 @@ pub fn visit(db: State, user: User, thread_id: Str) -> Visit {
 }
 
 fn reader_of(db: State, thread_id: Str, id: Str) -> Reader {
-  receipts = db.receipts_of(thread_id, id)
-  histories = db.histories.all().under(thread_id).values()
-  debts = histories.filter_map(history => corrections.debt(history, id, receipts))
-  Reader {
-    id,
-    place: db.place_of(thread_id, id),
-    owed: debts.map(debt => Owed { debt, correction: correction_for(db, thread_id, debt) }),
-  }
-}
-
-fn correction_for(db: State, thread_id: Str, debt: Debt) -> Summary? {
-  latest = try db.summaries.get((thread_id, try debt.latest_id))
-  if rules.has_no_edits_since(db, thread_id, latest.basis) { latest } else { none }
+  Reader { id, place: db.place_of(thread_id, id), owed: corrections.owed_to(db, thread_id, id) }
 }
 
 pub fn Visit.read(self, text: Private<Body>) -> Body {
@@ -244,6 +230,10 @@ pub fn Visit.has_had_summary(self, db: State, id: Str) -> Bool {
 // The text of a summary, which may have gone. Callers choose the id, so it's withheld if the
 // summary was replaced, withdrawn or made stale before the reader joined.
 pub fn Visit.summary_text(self, db: State, id: Str) -> Body? {
+  claim if consistency.is_numbered(db) {
+    result == readable_text(db, @thread.project_id, @thread_id, id, @reader.id)
+  }
+
   if @summary(db, id) is some(summary) {
     return if @came_after_an_edit(db, summary.basis) { none } else { @read(summary.text) }
   }
@@ -255,9 +245,45 @@ pub fn Visit.summary_text(self, db: State, id: Str) -> Body? {
 
 // Whether an edit had made a summary stale by the time that the reader joined.
 fn Visit.came_after_an_edit(self, db: State, basis: Basis) -> Bool {
+  claim if consistency.is_numbered(db) {
+    result == was_stale_before_joining(db, @thread_id, basis, @reader.id)
+  }
+
   if db.joined_at(@thread_id, @reader.id) <= basis.as_of { return false }
   @stretch(db, basis.first, basis.last)
     .any(message => message.version > basis.as_of and not @was_there_for(db, message, basis.as_of))
+}
+
+// What one person may have of a summary's text, going by the saved rows.
+pub spec fn readable_text(
+  db: State,
+  project_id: Text,
+  thread_id: Text,
+  id: Text,
+  person_id: Text,
+) -> Body? {
+  if db.summaries.row((thread_id, id)) is some(summary) {
+    if was_stale_before_joining(db, thread_id, summary.basis, person_id) { return none }
+    return consistency.text_inside(summary.text)
+  }
+
+  past = db.past_summaries.row((thread_id, id)) else return none
+  had_gone = db.arrivals.row((project_id, person_id)) is some(count) and past.number < count
+  if had_gone or was_stale_before_joining(db, thread_id, past.basis, person_id) { return none }
+  consistency.text_inside(past.text)
+}
+
+spec fn was_stale_before_joining(
+  db: State,
+  thread_id: Text,
+  basis: Basis,
+  person_id: Text,
+) -> Bool {
+  any number in basis.first..=basis.last {
+    db.messages.row((thread_id, number)) is some(message)
+      and message.version > basis.as_of
+      and was_replaced_before_joining(db, thread_id, message, basis.as_of, person_id)
+  }
 }
 
 // It's none for someone who hasn't been added since these were first saved.

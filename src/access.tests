@@ -13,7 +13,6 @@ import ./threads
 import ./catch_up
 import ./catch_up { Noted }
 import ./corrections { correct, misled_team, monday, withdraw }
-import ./summaries
 import ./drafting
 
 // This fails if a user can see or change what's another's, or use what's only for staff. It finds

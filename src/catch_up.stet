@@ -9,11 +9,13 @@ import ./access { Visit }
 import ./account
 import ./account { Person }
 import ./consistency
+import ./corrections
+import ./corrections { Owed }
 import ./messages
 import ./messages { ShownMessage }
 import ./plan
-import ./plan { Owed, Plan, Reader }
-import ./rows { Body, Message, Place, Summary, Version }
+import ./plan { Plan, Reader }
+import ./rows { Body, History, Message, Place, Summary, Version }
 import ./rules
 import ./state { State }
 import ./summaries
@@ -68,15 +70,20 @@ export query open(user: User, db: State, thread_id: Text) -> CatchUp {
 
   // It shows only saved messages and current summaries, whole, and they cover all that they must.
   claim if succeeds and consistency.is_valid(db) {
-    (every entry in result.entries { is_real(entry, db, thread_id) })
+    (every entry in result.entries { is_real(entry, db, thread_id, user.id) })
       and leaves_nothing_out(result.entries, db, thread_id, user.id)
   }
 
-  // No other mix that did so would have fewer words in its text.
+  // Whoever was misled is told, by the summary's current revision or else by a notice.
+  claim if succeeds and consistency.is_valid(db) {
+    tells_all_that_is_owed(result.entries, db, thread_id, user.id)
+  }
+
+  // No other mix that did so would have fewer words in its text, besides those same corrections.
   claim if succeeds and consistency.is_valid(db) {
     every other: Plan {
       if would_do(other, db, thread_id, user.id) {
-        result.entries.sum(length) <= full_length(other)
+        result.entries.sum(length_unless_owed) <= full_length(other)
       }
     }
   }
@@ -98,10 +105,19 @@ export query open(user: User, db: State, thread_id: Text) -> CatchUp {
       }
   }
 
-  // The page says "You're caught up" if this count is 0.
+  // The page says "You're caught up" if these counts are 0.
   claim if succeeds and consistency.is_valid(db) {
     (result.backlog.unread > 0) == any number: Int { is_unread(db, thread_id, number, user.id) }
   }
+
+  claim if succeeds {
+    (result.backlog.corrections > 0) == any first_id: Text {
+      corrections.owed_history(db, thread_id, first_id, user.id) is not none
+    }
+  }
+
+  // A press will record just the summaries and notices that these entries are.
+  claim if succeeds { notes_just(result.noted, result.entries) }
 
   claim if succeeds and consistency.is_valid(db) {
     result.backlog.words_to_read == result.entries.sum(length)
@@ -113,6 +129,7 @@ export query open(user: User, db: State, thread_id: Text) -> CatchUp {
   entries = entries_for(db, visit, all_messages, shortest)
   newest = newest_missed(reader, all_messages)
   proof carries_over(entries, shortest, db, thread_id, reader, all_messages, published)
+  proof owed_of_the_rows(db, thread_id, reader)
   prove if consistency.is_valid(db) { newest <= db.version_of(thread_id) }
   CatchUp {
     noted: noted_in(entries),
@@ -124,6 +141,8 @@ export query open(user: User, db: State, thread_id: Text) -> CatchUp {
 }
 
 fn noted_in(entries: [Entry]) -> Noted {
+  claim notes_just(result, entries)
+
   Noted {
     summary_ids: entries.filter_map(entry => match entry.reading {
       :summary(summary) => some(copy summary.id)
@@ -150,10 +169,15 @@ fn newest_missed(reader: Reader, all_messages: [Message]) -> Version {
 }
 
 fn entries_for(db: State, visit: Visit, all_messages: [Message], chosen: Plan) -> List<Entry> {
-  claim presents(result, chosen) and result.sum(length) == full_length(chosen)
+  proved require every summary in chosen.summaries { summary.basis.is_current(all_messages) }
+  spec owed = visit.reader.owed
+  claim if are_current(owed, all_messages) {
+    presents(result, chosen, owed) and adds_up(result, chosen, owed)
+  }
+
   claim is_in_order(result)
 
-  told = visit.reader.owed.map(owed => entry_for(db, visit, all_messages, owed))
+  told = visit.reader.owed.map(it => entry_for(db, visit, all_messages, it))
   summarized = chosen.summaries.map(summary => Entry {
     id: summary.id,
     reading: :summary(summaries.shown(db, visit, all_messages, summary)),
@@ -164,15 +188,19 @@ fn entries_for(db: State, visit: Visit, all_messages: [Message], chosen: Plan) -
     reading: :message(messages.shown(db, visit, message)),
   })
 
-  spec unsorted = (summarized, originals)
+  spec unsorted = (told, summarized, originals)
 
   // The sort is stable, so a notice or a summary comes before a message that it begins with.
   entries = (told + summarized + originals).sorted_by(first_number)
-  proof sorting_loses_nothing(entries, unsorted.0, unsorted.1, chosen)
+  proof sorting_loses_nothing(
+    entries, unsorted.0, unsorted.1, unsorted.2, chosen, owed, all_messages,
+  )
   entries
 }
 
 fn entry_for(db: State, visit: Visit, all_messages: [Message], owed: Owed) -> Entry {
+  claim if is_still_current(owed, all_messages) { is_of_owed(result, owed) }
+
   debt = owed.debt
   text_read = visit.summary_text(db, debt.read_id)
   if owed.correction is some(latest) {
@@ -202,7 +230,9 @@ fn first_number(entry: Entry) -> Int {
 }
 
 pub fn Backlog.new(reader: Reader, all_messages: [Message], shortest: Plan) -> Backlog {
-  claim result.words_to_read == plan.length(shortest)
+  claim result.words_to_read
+    == reader.owed.sum(it => it.correction?.words else 0) + plan.length(shortest)
+  claim result.corrections == reader.owed.size
   claim (result.unread > 0) == any message in all_messages { reader.has_missed(message) }
 
   waiting = all_messages.filter(it => reader.has_missed(it) or reader.is_asked_by(it))
@@ -234,6 +264,20 @@ export mutation finish(
     only_moves(old db, db, (thread_id, user.id), max(was.caught_up_to, seen.value))
   }
 
+  // It records each real summary that the screen had, and no summary or notice that it didn't.
+  claim if succeeds {
+    adds_just(old db, db, (thread_id, user.id), result.added)
+      and result.caught_up_to == was.caught_up_to
+      and (every id in result.added.summary_ids { noted.summary_ids.has(id) })
+      and (every id in result.added.notice_ids { noted.notice_ids.has(id) })
+      and every id in noted.summary_ids {
+        if db.summaries.row((thread_id, id)) is not none
+            or db.past_summaries.row((thread_id, id)) is not none {
+          db.receipts_of(thread_id, user.id).relied_on.has(id)
+        }
+      }
+  }
+
   visit = access.visit(db, user, thread_id)
   visit.thread.check_has_reached(seen.value)
   place = visit.reader.place
@@ -241,6 +285,7 @@ export mutation finish(
   db.places.put((thread_id, user.id), Place { ..place, caught_up_to })
 
   var receipts = db.receipts_of(thread_id, user.id)
+  notices_seen = Set.of(noted.notice_ids)
   added = Noted {
     summary_ids: noted.summary_ids.filter(
       id => visit.has_had_summary(db, id) and not receipts.relied_on.has(id)
@@ -249,7 +294,7 @@ export mutation finish(
     // A notice is out of date if its summary has been marked wrong again.
     notice_ids: visit.reader.owed
       .map(it => it.debt.mark.summary_id)
-      .filter(id => noted.notice_ids.has(id)),
+      .filter(id => notices_seen.has(id) and not receipts.notices.has(id)),
   }
 
   receipts.relied_on.extend(added.summary_ids)
@@ -272,6 +317,15 @@ export mutation go_back(
     only_moves(old db, db, (thread_id, user.id), min(was.caught_up_to, version))
   }
 
+  // Straight after a press, it puts back the receipts that the reader had before it.
+  claim if succeeds {
+    every earlier: State {
+      if adds_just(earlier, old db, (thread_id, user.id), added) {
+        adds_just(earlier, db, (thread_id, user.id), Noted {})
+      }
+    }
+  }
+
   place = access.visit(db, user, thread_id).reader.place
   caught_up_to = min(place.caught_up_to, version)
   db.places.put((thread_id, user.id), Place { ..place, caught_up_to })
@@ -285,15 +339,55 @@ export mutation go_back(
 // ## What the claims mean
 // These read the saved rows themselves, and share no helper with the code above.
 
-spec fn is_real(entry: Entry, db: State, thread_id: Text) -> Bool {
+spec fn is_real(entry: Entry, db: State, thread_id: Text, reader_id: Text) -> Bool {
   match entry.reading {
     :message(shown) => db.messages.row((thread_id, shown.number)) is some(message)
       and consistency.text_inside(message.text) == shown.text
     :summary(shown) => db.summaries.row((thread_id, shown.id)) is some(summary)
-      and consistency.text_inside(summary.text) == shown.text
-      and (shown.first, shown.last) == (summary.basis.first, summary.basis.last)
+      and is_whole(shown, summary)
       and is_current(summary, db, thread_id)
-    :correction(_) | :notice(_) => true
+    :correction(_) | :notice(_) => any first_id: Text {
+      corrections.owed_history(db, thread_id, first_id, reader_id) is some(history)
+        and tells(entry, history, db, thread_id)
+    }
+  }
+}
+
+spec fn is_whole(shown: ShownSummary, summary: Summary) -> Bool {
+  (shown.id, shown.first, shown.last) == (summary.id, summary.basis.first, summary.basis.last)
+    and shown.text == consistency.text_inside(summary.text)
+}
+
+spec fn tells_all_that_is_owed(
+  entries: [Entry],
+  db: State,
+  thread_id: Text,
+  reader_id: Text,
+) -> Bool {
+  every first_id: Text {
+    if corrections.owed_history(db, thread_id, first_id, reader_id) is some(history) {
+      any entry in entries { tells(entry, history, db, thread_id) }
+    }
+  }
+}
+
+spec fn tells(entry: Entry, history: History, db: State, thread_id: Text) -> Bool {
+  match corrections.current_revision(db, thread_id, history.latest_id) {
+    some(latest) => entry.reading is :correction(shown) and is_whole(shown.summary, latest)
+    none =>
+      entry.reading is :notice(shown) and (shown.first, shown.last) == (history.first, history.last)
+  }
+}
+
+spec fn notes_just(noted: Noted, entries: [Entry]) -> Bool {
+  every id: Text {
+    is_summary = any entry in entries {
+      (entry.reading is :summary(shown) and shown.id == id)
+        or (entry.reading is :correction(corrected) and corrected.summary.id == id)
+    }
+
+    is_notice = any entry in entries { entry.reading is :notice(shown) and shown.id == id }
+    noted.summary_ids.has(id) == is_summary and noted.notice_ids.has(id) == is_notice
   }
 }
 
@@ -338,13 +432,34 @@ spec fn shows(entry: Entry, number: Int) -> Bool {
 }
 
 spec fn summarizes(entry: Entry, number: Int) -> Bool {
-  entry.reading is :summary(shown) and shown.first <= number <= shown.last
+  match entry.reading {
+    :summary(shown) => shown.first <= number <= shown.last
+    :correction(shown) => shown.summary.first <= number <= shown.summary.last
+    :message(_) | :notice(_) => false
+  }
 }
 
 spec fn is_unread(db: State, thread_id: Text, number: Int, reader_id: Text) -> Bool {
   db.messages.row((thread_id, number)) is some(message)
     and message.author_id != reader_id
-    and message.version > (db.places.row((thread_id, reader_id))?.caught_up_to else 0)
+    and (message.version > (db.places.row((thread_id, reader_id))?.caught_up_to else 0)
+      or is_under_notice(db, thread_id, number, reader_id))
+}
+
+spec fn is_under_notice(db: State, thread_id: Text, number: Int, reader_id: Text) -> Bool {
+  any first_id: Text {
+    corrections.owed_history(db, thread_id, first_id, reader_id) is some(history)
+      and corrections.current_revision(db, thread_id, history.latest_id) is none
+      and history.first <= number <= history.last
+  }
+}
+
+spec fn is_corrected(db: State, thread_id: Text, number: Int, reader_id: Text) -> Bool {
+  any first_id: Text {
+    corrections.owed_history(db, thread_id, first_id, reader_id) is some(history)
+      and corrections.current_revision(db, thread_id, history.latest_id) is some(latest)
+      and latest.basis.first <= number <= latest.basis.last
+  }
 }
 
 spec fn is_open_question(db: State, thread_id: Text, number: Int, reader_id: Text) -> Bool {
@@ -365,7 +480,7 @@ spec fn is_in_order(entries: [Entry]) -> Bool {
   every at in 1..starts.size { starts[at - 1] <= starts[at] }
 }
 
-// Whether these saved rows would catch the reader up as well.
+// Whether these saved rows would catch the reader up as well, along with their corrections.
 spec fn would_do(other: Plan, db: State, thread_id: Text, reader_id: Text) -> Bool {
   (every message in other.messages {
     db.messages.row((thread_id, message.number)) == some(message)
@@ -381,7 +496,9 @@ spec fn would_do(other: Plan, db: State, thread_id: Text, reader_id: Text) -> Bo
       }
 
       (if is_open_question(db, thread_id, number, reader_id) { is_shown })
-        and (if is_unread(db, thread_id, number, reader_id) { is_shown or is_summarized })
+        and (if is_unread(db, thread_id, number, reader_id) {
+          is_shown or is_summarized or is_corrected(db, thread_id, number, reader_id)
+        })
     }
 }
 
@@ -392,6 +509,10 @@ spec fn length(entry: Entry) -> Int {
     :correction(shown) => if shown.summary.text is some(text) { words_in(text) } else { 0 }
     :notice(_) => 0
   }
+}
+
+spec fn length_unless_owed(entry: Entry) -> Int {
+  if entry.reading is :correction(_) { 0 } else { length(entry) }
 }
 
 spec fn full_length(other: Plan) -> Int {
@@ -406,4 +527,15 @@ spec fn only_moves(before: State, after: State, key: (Text, Text), version: Int)
     and after.places.row(key) is some(place)
     and place.caught_up_to == version
     and place.answered == (before.places.row(key) else Place {}).answered
+}
+
+// Whether one reader's receipts have gained these, which they lacked, and are otherwise the same.
+spec fn adds_just(before: State, after: State, key: (Text, Text), added: Noted) -> Bool {
+  (was, now) = (before.receipts_of(key.0, key.1), after.receipts_of(key.0, key.1))
+  every id: Text {
+    now.relied_on.has(id) == (was.relied_on.has(id) or added.summary_ids.has(id))
+      and now.notices.has(id) == (was.notices.has(id) or added.notice_ids.has(id))
+      and not (was.relied_on.has(id) and added.summary_ids.has(id))
+      and not (was.notices.has(id) and added.notice_ids.has(id))
+  }
 }

@@ -62,7 +62,8 @@ export query open(user: User, db: State, thread_id: Text, draft_id: Text) -> Ope
         and db.summaries.row((thread_id, shown.id)) is some(saved)
         and saved.replaced_ids.has(id)
         and saved.author_id == shown.author.id
-        and (shown.text is none or consistency.text_inside(saved.text) == shown.text)
+        and db.threads.row(thread_id) is some(thread)
+        and shown.text == access.readable_text(db, thread.project_id, thread_id, shown.id, user.id)
       some(:withdrawn) => was_withdrawn(db, thread_id, id)
     }
   }
@@ -252,6 +253,15 @@ export mutation publish(
   claim if succeeds and consistency.is_valid(old db) and replaces is some(id) {
     (old db).summaries.row((thread_id, id)) is some(was)
       and db.summaries.row((thread_id, draft_id))?.replaced_ids == was.replaced_ids + [id]
+  }
+
+  // The summary that it replaces is marked wrong just when that was asked, and the text is new.
+  claim if succeeds
+      and replaces is some(summary_id)
+      and (old db).summaries.row((thread_id, summary_id)) is some(was) {
+    is_marked = is_wrong and consistency.text_inside(was.text) != text
+    removal = Removal { summary_id, by_id: user.id, is_wrong: is_marked }
+    summaries.records(old db, db, thread_id, removal, draft_id)
   }
 
   // Its writer is only refused if the draft or their screen has missed an edit, a replacement or a

@@ -2,12 +2,9 @@
 // and never opens any text.
 part proofs/plan
 
-import ./corrections { Debt }
+import ./corrections { Owed }
 import ./cover
 import ./rows { Message, Place, Summary }
-
-// The correction is the summary's latest revision, if that's current. Otherwise they get a notice.
-pub data Owed { debt: Debt, correction: Summary? }
 
 pub data Reader { id: Text, place: Place, owed: List<Owed> = [] }
 

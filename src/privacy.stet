@@ -16,7 +16,7 @@ import ./messages { MessagePage, ShownMessage }
 import ./projects
 import ./projects { ProjectDetails }
 import ./roles { Role }
-import ./rows { Place, Version }
+import ./rows { Place, Receipts, Version }
 import ./state { State }
 import ./threads
 import ./threads { ThreadDetails }
@@ -77,6 +77,7 @@ pub fn place_is_hidden_from_clients(
   id: Text,
   reader_id: Text,
   caught_up_to: Version,
+  receipts: Receipts,
 ) -> ProofOnly<Bool> fails nothing {
   claim result
 
@@ -86,6 +87,7 @@ pub fn place_is_hidden_from_clients(
 
   before = outcome(() => ask_thread(query, user, accounts, now, db, id))
   db.places.put((id, reader_id), Place { ..db.place_of(id, reader_id), caught_up_to })
+  db.receipts.put((id, reader_id), receipts)
   after = outcome(() => ask_thread(query, user, accounts, now, db, id))
   proof_only(identical(before, after))
 }

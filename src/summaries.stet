@@ -59,6 +59,11 @@ export mutation withdraw(
   summary_id: Text,
   is_wrong: Bool = false,
 ) {
+  claim if succeeds {
+    db.summaries.row((thread_id, summary_id)) is none
+      and records(old db, db, thread_id, Removal { summary_id, by_id: user.id, is_wrong }, none)
+  }
+
   visit = access.staff_visit(db, user, thread_id)
   summary = visit.summary(db, summary_id)
     else fail calls.invalid("That summary has already been revised or withdrawn.")
@@ -107,4 +112,20 @@ pub fn to_tell(
   history = history_after(db, visit.thread_id, summary, mark, none)
   misled = receipts.filter(((id, theirs)) => corrections.debt(history, id, theirs) is not none)
   misled.map(((id, _)) => account.person(db, id))
+}
+
+// Whether the history of the summary that was removed has gained just this, and no other changed.
+pub spec fn records(
+  before: State,
+  after: State,
+  thread_id: Text,
+  removal: Removal,
+  latest_id: Text?,
+) -> Bool {
+  summary = before.summaries.row((thread_id, removal.summary_id)) else return false
+  key = (thread_id, summary.first_id())
+  after.histories.differs_only_at(before.histories, key)
+    and after.histories.row(key) is some(history)
+    and history.removals == (before.histories.row(key)?.removals else []) + [removal]
+    and history.latest_id == latest_id
 }

@@ -11,11 +11,15 @@ proof fn carries_over(
   published: [Summary],
 ) {
   require if consistency.is_valid(db) { are_loaded(db, thread_id, reader, thread, published) }
-  require is_shortest(chosen, reader, thread, published) and presents(entries, chosen)
+  require is_shortest(chosen, reader, thread, published)
+  require if are_current(reader.owed, thread) { presents(entries, chosen, reader.owed) }
   claim if consistency.is_valid(db) {
     is_best(chosen, db, thread_id, reader.id)
+      and are_current(reader.owed, thread)
       and full_length(chosen) == plan.length(chosen)
-      and (every entry in entries { is_real(entry, db, thread_id) })
+      and reader.owed.sum(owed_length) == reader.owed.sum(it => it.correction?.words else 0)
+      and (every entry in entries { is_real(entry, db, thread_id, reader.id) })
+      and tells_all_that_is_owed(entries, db, thread_id, reader.id)
       and leaves_nothing_out(entries, db, thread_id, reader.id)
       and unread_are_missed(db, thread_id, reader, thread)
   }
@@ -23,6 +27,8 @@ proof fn carries_over(
   if not consistency.is_valid(db) { return }
   best_of_the_rows(chosen, db, thread_id, reader, thread, published)
   counts_are_true(chosen, db, thread_id, reader.id)
+  owed_of_the_rows(db, thread_id, reader)
+  prove are_current(reader.owed, thread)
 }
 
 // ## From the lists to the rows
@@ -49,12 +55,34 @@ spec fn are_loaded(
   published: [Summary],
 ) -> Bool {
   reader.place == db.place_of(thread_id, reader.id)
+    and corrections.lists_what_is_owed(reader.owed, db, thread_id, reader.id)
     and thread.size == db.count_of(thread_id)
     and (every at, message in thread { db.messages.row((thread_id, at + 1)) == some(message) })
     and (every summary in published { db.summaries.row((thread_id, summary.id)) == some(summary) })
     and every id: Text {
       if db.summaries.row((thread_id, id)) is some(summary) { published.has(summary) }
     }
+}
+
+proof fn owed_of_the_rows(db: State, thread_id: Text, reader: Reader) {
+  require corrections.lists_what_is_owed(reader.owed, db, thread_id, reader.id)
+  claim every number: Int {
+    is_under_notice(db, thread_id, number, reader.id) == any owed in reader.owed {
+      owed.correction is none and owed.debt.first <= number <= owed.debt.last
+    }
+  }
+
+  claim every number: Int {
+    is_corrected(db, thread_id, number, reader.id) == any owed in reader.owed {
+      owed.correction is some(summary) and summary.basis.first <= number <= summary.basis.last
+    }
+  }
+
+  claim (reader.owed.size > 0) == any first_id: Text {
+    corrections.owed_history(db, thread_id, first_id, reader.id) is not none
+  }
+
+  if reader.owed.first() is some(first) { prove reader.owed.has(first) }
 }
 
 proof fn best_of_the_rows(
@@ -91,6 +119,7 @@ proof fn true_of_the_rows(
   require plan.catches_up(mix, reader, thread, published)
   claim would_do(mix, db, thread_id, reader.id)
 
+  owed_of_the_rows(db, thread_id, reader)
   prove every number in 1..=thread.size {
     db.messages.row((thread_id, number)) == some(thread[number - 1])
   }
@@ -108,6 +137,7 @@ proof fn true_of_the_lists(
   require would_do(mix, db, thread_id, reader.id)
   claim plan.catches_up(mix, reader, thread, published)
 
+  owed_of_the_rows(db, thread_id, reader)
   prove every message in mix.messages {
     1 <= message.number <= thread.size and thread[message.number - 1] == message
   }
@@ -133,23 +163,50 @@ spec fn unread_are_missed(db: State, thread_id: Text, reader: Reader, thread: [M
 
 // ## From the plan to the entries
 
-spec fn presents(entries: [Entry], chosen: Plan) -> Bool {
-  (every summary in chosen.summaries {
-    any entry in entries { is_of_summary(entry, summary) }
+spec fn presents(entries: [Entry], chosen: Plan, owed: [Owed]) -> Bool {
+  (every it in owed {
+    any entry in entries { is_of_owed(entry, it) }
   })
+    and (every summary in chosen.summaries {
+      any entry in entries { is_of_summary(entry, summary) }
+    })
     and (every message in chosen.messages {
       any entry in entries { is_of_message(entry, message) }
     })
     and every entry in entries {
-      (any summary in chosen.summaries { is_of_summary(entry, summary) })
+      (any it in owed { is_of_owed(entry, it) })
+        or (any summary in chosen.summaries { is_of_summary(entry, summary) })
         or any message in chosen.messages { is_of_message(entry, message) }
     }
 }
 
+spec fn adds_up(entries: [Entry], chosen: Plan, owed: [Owed]) -> Bool {
+  entries.sum(length_unless_owed) == full_length(chosen)
+    and entries.sum(length) == owed.sum(owed_length) + full_length(chosen)
+}
+
+spec fn are_current(owed: [Owed], thread: [Message]) -> Bool {
+  every it in owed { is_still_current(it, thread) }
+}
+
+spec fn is_still_current(owed: Owed, thread: [Message]) -> Bool {
+  if owed.correction is some(summary) { summary.basis.is_current(thread) } else { true }
+}
+
+spec fn owed_length(owed: Owed) -> Int {
+  if owed.correction is some(summary) { consistency.words_inside(summary.text) } else { 0 }
+}
+
+spec fn is_of_owed(entry: Entry, owed: Owed) -> Bool {
+  match owed.correction {
+    some(summary) => entry.reading is :correction(shown) and is_whole(shown.summary, summary)
+    none => entry.reading is :notice(shown)
+      and (shown.first, shown.last) == (owed.debt.first, owed.debt.last)
+  }
+}
+
 spec fn is_of_summary(entry: Entry, summary: Summary) -> Bool {
-  entry.reading is :summary(shown)
-    and (shown.id, shown.first, shown.last) == (summary.id, summary.basis.first, summary.basis.last)
-    and consistency.text_inside(summary.text) == shown.text
+  entry.reading is :summary(shown) and is_whole(shown, summary)
 }
 
 spec fn is_of_message(entry: Entry, message: Message) -> Bool {
@@ -160,16 +217,32 @@ spec fn is_of_message(entry: Entry, message: Message) -> Bool {
 
 proof fn sorting_loses_nothing(
   entries: [Entry],
+  told: [Entry],
   summarized: [Entry],
   originals: [Entry],
   chosen: Plan,
+  owed: [Owed],
+  thread: [Message],
 ) {
-  require is_permutation(entries, summarized + originals)
+  require is_permutation(entries, told + summarized + originals)
+  require told.size == owed.size
+  require if are_current(owed, thread) {
+    every at, entry in told { is_of_owed(entry, owed[at]) }
+  }
+
   require summarized.size == chosen.summaries.size and originals.size == chosen.messages.size
   require every at, entry in summarized { is_of_summary(entry, chosen.summaries[at]) }
   require every at, entry in originals { is_of_message(entry, chosen.messages[at]) }
-  claim presents(entries, chosen) and entries.sum(length) == full_length(chosen)
+  claim if are_current(owed, thread) {
+    presents(entries, chosen, owed) and adds_up(entries, chosen, owed)
+  }
 
+  if not are_current(owed, thread) { return }
+  prove every entry in told { entries.has(entry) }
+  prove every entry in originals { entries.has(entry) }
+  prove told.map(length) == owed.map(owed_length)
+  prove summarized.map(length_unless_owed) == summarized.map(length)
+  prove originals.map(length_unless_owed) == originals.map(length)
   prove every entry in summarized { entries.has(entry) }
   prove summarized.map(length) == chosen.summaries.map(it => consistency.words_inside(it.text))
 }
