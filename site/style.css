@@ -156,11 +156,11 @@ h1, h2, h3 { overflow-wrap: anywhere }
 
 /* Catching up */
 .summary:is(.correction, .retraction) {
-  border-color: color-mix(in oklab, var(--danger) 45%, transparent);
-  background: color-mix(in oklab, var(--danger) 5%, var(--card));
+  border-color: color-mix(in oklab, var(--destructive) 45%, transparent);
+  background: color-mix(in oklab, var(--destructive) 5%, var(--card));
 }
 .summary.retraction { padding-block-end: .875rem }
-.summary.retraction > header strong { color: var(--danger) }
+.summary.retraction > header strong { color: var(--destructive) }
 .retraction blockquote { margin: 0; color: var(--muted-foreground) }
 .overview { display: grid; gap: .5rem; margin-block: .25rem .75rem }
 .overview h2 { display: flex; gap: .5rem; align-items: center; font-size: 1.25rem }

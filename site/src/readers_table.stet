@@ -28,11 +28,11 @@ pub view ReadersTable(readers: [MemberBacklog]) {
 
   live columns = [
     data_table.column("name", "Member"),
-    data_table.column("unread", "Unread"),
-    data_table.column("questions", "To answer"),
-    data_table.column("words_in_full", "Words in full"),
-    data_table.column("words_to_read", "With summaries"),
-    data_table.column("corrections", "Corrections owed"),
+    data_table.column("unread", "Unread", width: 90),
+    data_table.column("questions", "To answer", width: 105),
+    data_table.column("words_in_full", "Words in full", width: 120),
+    data_table.column("words_to_read", "With summaries", width: 150),
+    data_table.column("corrections", "Corrections owed", width: 155),
   ]
 
   live table = data_table.table(
