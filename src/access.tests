@@ -135,7 +135,7 @@ test "nobody who joins later can tell what an earlier summary said" with scenari
       _ = reader.send(Server.catch_up.finish(team.thread, Seen.of(1), noted))
     }
 
-    _ = team.tom.send(Server.drafting.revise(team.thread, draft))
+    revision = team.tom.send(Server.drafting.revise(team.thread, draft))
     for id in [copy team.kenji_id, copy team.tom_id] { team.remove(id) }
     match fate {
       "corrected" => correct(team, team.maya, "On Monday")
@@ -144,6 +144,8 @@ test "nobody who joins later can tell what an earlier summary said" with scenari
     }
 
     for id in [copy team.kenji_id, copy team.tom_id] { team.add(id) }
+    latest = Seen.of(team.summaries().first()?.id)
+    team.tom.send(Server.drafting.accept_clash(team.thread, revision, latest))
   })
 }
 
