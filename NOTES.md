@@ -67,6 +67,7 @@
 - If I revise a summary that I'd caught up by, and it's marked wrong after that, I'm told, and the text that I last read is my own revision.
 - An answered question that a notice makes unread is shown in full in the catch-up, but isn't listed or counted as a question for me again.
 - Threads with corrections come first in the inbox and in the project's list. A notice counts as a correction there.
+- A withdrawn or replaced summary's text is kept, and can't be erased.
 - The box names the present members who would be told, including any who are owed a correction of that summary already. Staff see who caught up by an earlier revision apart from who caught up by the latest.
 - What's typed for an unpublished summary is kept only on its writer's device. A revision's draft keeps the text that it began with, even if that summary is withdrawn, unless it's withheld from its writer. Colleagues see that a summary is being written, for its first day.
 - Someone whose account is disabled stays in their projects until staff remove them, and isn't offered as someone to ask. The questions that they already have stay, and can still be edited.

@@ -1,6 +1,6 @@
 # Catch Up
 
-A project discussion board for an agency and its overseas clients. Staff summarize any stretch of a thread, and each returning reader gets the mix of summaries and original messages that covers what they missed in the fewest words. SPEC.md is the brief, and NOTES.md has the rules and the open question.
+A project discussion board for an agency and its overseas clients. Staff summarize any stretch of a thread, and each returning reader gets the mix of summaries and original messages that covers what they missed in the fewest words. If a summary turns out to be wrong, whoever caught up by it is told. SPEC.md is the brief, and NOTES.md has the rules and the open question.
 
     ADMIN_EMAIL=you@example.com ADMIN_PASSWORD=… stet run    # at http://127.0.0.1:8080
 
@@ -12,12 +12,17 @@ Sign in as that admin, invite people from People, and add them to a project. `st
 ## How it works
 Each thread has a version, which goes up whenever a message is written or edited. A message, a summary, a draft and a reader's place each record one. A message is unread if it's newer than the reader's place, and a summary is stale if one of its messages is newer than it is. Joining a project records each thread's version too, which says what had been edited out by then. A revision's draft names the summary that its writer saw, and a summary lists those that it replaced.
 
+A summary that's replaced or withdrawn is kept, and its history says who removed each revision, and whether it was wrong. A reader's receipts list the summaries and notices that they've caught up by. What they're owed is worked out from those two whenever it's needed, so a press and a correction can arrive in either order. Joining a project records how many summaries had gone by then.
+
 - src/rows.stet has the saved rows, src/rules.stet how they may change, and src/consistency.stet how they agree with one another. src/state.stet applies those to every change.
 - src/plan.stet and src/cover.stet choose a catch-up, and src/catch_up.stet sends it. Their lemmas are in src/proofs/.
+- src/corrections.stet says who is owed a correction or a notice.
 - src/access.stet says who may see and do what. The page is in site/, and calls the exports in src/.
 
 ## Limits
-- **Earlier wordings.** Older releases didn't save when people joined. So whoever was in a project at the upgrade counts as there from the start, and can get all of its earlier wordings, until they're removed and added again. A summary or a reply that repeats what was edited out isn't withheld from anyone.
+- **Earlier wordings.** Older releases didn't save when people joined. So whoever was in a project at the upgrade counts as there from the start, and can get all of its earlier wordings, until they're removed and added again. A reply or a current summary that repeats what was edited out isn't withheld from anyone.
+- **Corrections.** Catch-ups before this release recorded no summaries, so nobody is told if one that they read then is marked wrong. A page that was opened before the upgrade records none and marks nothing wrong, until it's reloaded.
+- **Earlier summaries.** A revision that was begun before the upgrade keeps the text that it began with, even if that summary went while its writer was out of the project. It's withheld once they're next added again.
 - **The daily allowance** of 5 MB slows a flood, but doesn't end it. By our estimate, someone who used all of it in one thread for two weeks could make its catch-up too large to load, and after a month its members' inboxes. Staff can disable them, but can't remove what they wrote.
 - **Names** needn't be unique. Anyone can take another's, and it then shows on all that they've written. Only the Client badge tells a client's message from staff's.
 - **Thai** is counted by its spaces, as is any script but Chinese and Japanese. So a whole sentence may count as one word, and a summary of it is seldom picked.
@@ -25,10 +30,16 @@ Each thread has a version, which goes up whenever a message is written or edited
 ## What's proved
 **Of the catch-up that the server sends** (`catch_up.open`), going by the saved rows:
 - A member always gets one, and nobody else does.
-- Every unread message is shown, or covered by a summary that's shown. A question for the reader is shown in full while it's unread or unanswered.
-- Each entry has the whole saved text of a message or a summary, and they're in the thread's order. No summary is older than an edit to a message that it covers.
-- No other mix that does all that has fewer words in its text. The total that's sent with it is right, and the count of unread messages is 0 only if there are none.
-- Being caught up to the version that it gives leaves none of it unread. That marks nothing else as read, whatever has been written or edited in between. Catching up and undoing it answer no question.
+- Every unread message is shown, or covered by a summary or a correction that's shown. That includes the stretch of a notice. A question for the reader is shown in full while it's unread or unanswered.
+- For each summary that the reader is owed a correction of, it has the latest revision if that's current, and otherwise a notice. It has no other corrections or notices, and their count is 0 only if there are none.
+- Each entry but a notice has the whole saved text of a message or a summary, and they're all in the thread's order. No summary is older than an edit to a message that it covers.
+- No other mix that does all that, with the same corrections, has fewer words in its text. The total that's sent with it is right, and the count of unread messages is 0 only if there are none.
+- Being caught up to the version that it gives leaves none of it unread. That marks no other new or edited message as read, whatever has been written or edited in between. Catching up and undoing it answer no question.
+- What it gives the page to send back with "I'm caught up" lists just the summaries, corrections and notices that it has.
+
+**Of who is owed a correction,** going by a summary's history and a reader's receipts:
+- It's whoever caught up by a revision, if that or a later one was marked wrong. That's unless they've since had a notice, caught up by a revision after the mark, or revised or withdrawn it themselves.
+- Someone else's revision or withdrawal cancels nothing that they're owed. Catching up only settles it by a notice, or by a revision that hasn't been marked wrong since.
 
 **Of the saved rows,** after every change. A release also tests these on the rows that it finds, and won't start if one is false:
 - A thread's messages are numbered from 1 to its count, with no gaps, and each summary or draft is of messages among them.
@@ -44,21 +55,25 @@ Each thread has a version, which goes up whenever a message is written or edited
 - Only a project's members write in it, and only staff change projects, drafts and summaries. Only its author edits a message, only its writer changes a draft, and nobody changes how far someone else has read.
 - A question is put to another member of the project, whose account isn't disabled at the time.
 - Each edit saves the wording that it replaces, and an earlier wording is what the message really said.
-- Adding someone to a project saves the version that each of its threads is at, and that doesn't change while they're a member.
+- Adding someone to a project saves the version that each of its threads is at, and how many summaries have gone. Neither changes while they're a member.
+- A summary that's removed is kept as it was, and its history says who removed it. Nothing in a history is taken back, and nobody changes someone else's receipts.
 
 **Of today's mutations,** and not of any that's added later:
 - A draft begins at the version that the page sent, or at that of the summary which it revises. Confirming edits moves it no further than the version that was sent. Its writer, while they're staff in the project, can always publish one that's current, unless the summary that it names has gone, from a screen that has the draft and its messages as they are.
 - A summary that's published has the text that was sent, and none of its messages is newer than the version that was sent with that text.
-- A revision's draft begins by naming the summary that it revises. Its writer is sent a warning just when that has gone, with the text and writer of a summary that has replaced it, or as a withdrawal if there's none.
+- A revision's draft begins by naming the summary that it revises. Its writer is sent a warning just when that has gone, with the writer of a summary that has replaced it, and its text unless that's withheld, or as a withdrawal if there's none.
 - Confirming that makes the draft name the replacement that the page sent, which has to be there still, or none if it was withdrawn. It confirms no edit, and confirming an edit doesn't change which summary is named.
 - Publishing removes the summary that the page sent with the text, and no other in that thread. It's refused unless the draft names the same one.
+- Withdrawing a summary marks it wrong just when the page asked for that. So does publishing a revision, unless the text is unchanged.
+- Catching up records each of the thread's summaries that the page sent, even one that has gone, and no summary or notice that it didn't send. Undo, given what that returned, puts the receipts back as they were.
 - A reply from the person asked answers that question and no other, and so does marking it as answered. Neither does if it has been edited since the version that the page sent.
 
 **Of who can see what:**
 - The text of a message or a summary can only be opened for a member of its project, or by the rules that check a change, which return nothing. Titles and names aren't sealed in that way.
 - The function that opens earlier wordings (`Visit.text_at`) gives none that had been replaced when the reader last joined. That no export gets one in another way is only tested.
+- The function that opens a stale or earlier summary (`Visit.summary_text`) withholds just those that had been replaced, withdrawn or made stale when the reader last joined. That no export gets one in another way is only tested.
 - Someone outside a project gets the same refusal from a query about one of its threads as if nothing had ever been saved. So does a client from a query about the project. src/privacy.stet lists those queries, and a new one has to be added there. For the two that read the accounts, `threads.one` and `projects.askable`, it's proved of the function that each passes them to.
-- What a client gets from a thread's queries, other than the catch-up, doesn't depend on how far anyone else has read in it.
+- What a client gets from a thread's queries, other than the catch-up, doesn't depend on how far anyone else has read in it, or what they caught up by.
 
 The proofs stop at the server's exports, and take the store and the sign-in on trust. They say nothing of timing, or of a call that panics, runs out of room or is turned away by the server's own limits.
 
@@ -67,19 +82,20 @@ The proofs stop at the server's exports, and take the store and the sign-in on t
 - So is that each message and edit comes out of its author's daily allowance, in src/allowance.stet.
 
 ## What's only tested
-- The page: that it draws the entries that it's sent, and sends back the version that the person saw when they begin or publish a summary, confirm an edit, answer a question or mark themselves caught up. So are sending back the replacement that they saw, keeping what they typed, and stopping their first press after something new has come in.
+- The page: that it draws the entries that it's sent, and sends back the version that the person saw when they begin or publish a summary, confirm an edit, answer a question or mark themselves caught up. So are sending back the replacement, summaries and notices that they saw, the box that marks a summary wrong, keeping what they typed, and stopping their first press after something new has come in.
 - The versions that the server gives the page for beginning a summary and for answering a question.
 - Which characters part words, and which are words by themselves. The counting is proved, given those.
 - That a message or an edit is accepted, and saved with the text that was sent. So are which summary a withdrawal removes, and that a tie goes to the original messages.
 - All that's shown beside a message's text: its author, whom it asks, whether it's answered and which earlier wording it's compared with.
+- That a summary has just one correction or notice, which text that's compared with, and whom a notice names. So are that catching up puts a notice away, but not one that was marked wrong again meanwhile, and who is named as having caught up by a summary, or as someone to tell.
 - Who is offered as someone to ask.
 - The other figures, such as the words that a catch-up saves, and those in the inbox and the staff's view.
-- That outsiders learn nothing from lists, such as the inbox, or from mutations, and that a client's catch-up and inbox don't show how far others have read.
+- That outsiders learn nothing from lists, such as the inbox, or from mutations, and that a client's catch-up and inbox don't show how far others have read, or what they're owed.
 - Accounts and the screens, including with lost replies, restarts and people acting at once.
 
-src/model.tests compares the server with a plain model that has no versions, on generated posts, edits, answers, drafts, revisions and catch-ups. src/earlier_wordings.tests does the same for edits, joinings and removals.
+src/model.tests compares the server with a plain model that has no versions, on generated posts, edits, answers, drafts, revisions, corrections, catch-ups, undoings and rejoinings. src/earlier_wordings.tests does the same for edits, joinings and removals.
 
-All the data is in memory. On our machine a catch-up on 3,000 messages and 300 summaries takes about 15 ms (test/long_thread.py). The inbox reads every message in a person's projects after each change, which took 35 to 65 ms for 40,000.
+All the data is in memory. On our machine a catch-up on 3,000 messages and 300 summaries takes about 15 ms (test/long_thread.py). The inbox reads every message in a person's projects after each change, which took 35 to 65 ms for 40,000. Each call about a thread also reads the stretch of each correction that its caller is owed there, which took 200 ms for 300 corrections of 3,000 messages each.
 
 ## Stet's parts
 It uses the starter's look, data_table, diff_view, tabs, dialog, menus, toasts, tooltips, combobox, relative_time, avatar and icons. We left three that might have fitted:
