@@ -15,7 +15,7 @@ import ./messages
 import ./messages { ShownMessage }
 import ./plan
 import ./plan { Plan, Reader }
-import ./rows { Body, History, Message, Place, Summary, Version }
+import ./rows { Body, History, Message, Place, Receipts, Summary, Version }
 import ./rules
 import ./state { State }
 import ./summaries
@@ -531,7 +531,7 @@ spec fn only_moves(before: State, after: State, key: (Text, Text), version: Int)
 
 // Whether one reader's receipts have gained these, which they lacked, and are otherwise the same.
 spec fn adds_just(before: State, after: State, key: (Text, Text), added: Noted) -> Bool {
-  (was, now) = (before.receipts_of(key.0, key.1), after.receipts_of(key.0, key.1))
+  (was, now) = (before.receipts.row(key) else Receipts {}, after.receipts.row(key) else Receipts {})
   every id: Text {
     now.relied_on.has(id) == (was.relied_on.has(id) or added.summary_ids.has(id))
       and now.notices.has(id) == (was.notices.has(id) or added.notice_ids.has(id))

@@ -114,7 +114,8 @@ spec fn is_for(owed: Owed, history: History, db: State, thread_id: Text) -> Bool
 // The history that's saved under this id, if the reader is owed a correction of it.
 pub spec fn owed_history(db: State, thread_id: Text, first_id: Text, reader_id: Text) -> History? {
   history = db.histories.row((thread_id, first_id)) else return none
-  if is_owed(history, reader_id, db.receipts_of(thread_id, reader_id)) { history } else { none }
+  receipts = db.receipts.row((thread_id, reader_id)) else Receipts {}
+  if is_owed(history, reader_id, receipts) { history } else { none }
 }
 
 pub spec fn current_revision(db: State, thread_id: Text, latest_id: Text?) -> Summary? {
