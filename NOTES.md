@@ -1,7 +1,7 @@
 # Notes
 
 ## Open questions about the spec
-- **May staff read a summary that's still published, but went stale before they joined?** Here they can't, since it may repeat what was edited out. They can withdraw it, or revise it from a blank form. The alternative is to withhold it only from corrections and notices.
+- **May a client see whether their own question has been seen?** Here they can't, since only a project's staff may see how far someone has read. A client's "Waiting on others" has the same rows, but with neither "Seen" nor "Not seen yet", and their order doesn't depend on it. The alternative is to make an exception to that rule for whoever asked.
 
 ## Rules that must always hold
 
@@ -20,7 +20,7 @@
 - Nobody writes in someone else's name, and only its author can edit a message.
 - A question is for another member of the project. A new one for a disabled person, or an edit that turns a message to them, is refused with the reason.
 - Nobody, staff included, gets a wording that was replaced before they last joined the project. Adding a present member changes nothing.
-- Nor does anybody get the text of a summary that was replaced, withdrawn or made stale before they last joined, by any screen or call.
+- Nor does anybody, staff included, get the text of a summary that was replaced, withdrawn or made stale before they last joined, by any screen or call.
 
 ### Catching up
 - Every message that I haven't read is either shown to me or covered by a current summary.
@@ -31,6 +31,10 @@
 - A question only counts as answered once the person who was asked replies to it, or marks it as answered, from a screen that has its latest wording.
 - An answer is only to the wording that was answered. Any edit reopens the question, even a typo's, or changing whom it asks and changing it back. An answer that an older release saved stands until the next edit.
 - Nobody else can mark me caught up, and only the project's staff can see how far I've read, what I caught up by or what I'm owed.
+
+### Waiting on others
+- My list has each of my unanswered questions in my projects, once, and nothing else.
+- A question is never marked "Seen" unless the person asked has caught up on its latest wording.
 
 ### Corrections
 - Marking myself caught up records the summaries that my screen had, opened or not, even if they've gone by the time that the press arrives.
@@ -67,12 +71,17 @@
 - If I revise a summary that I'd caught up by, and it's marked wrong after that, I'm told, and the text that I last read is my own revision.
 - An answered question that a notice makes unread is shown in full in the catch-up, but isn't listed or counted as a question for me again.
 - Threads with corrections come first in the inbox and in the project's list. A notice counts as a correction there.
+- "Waiting on others" is in the inbox, below "To catch up on", unless it's empty. Each row has whom I asked, the thread's title, when I wrote it and its present text, and leads to that message. It changes none of the inbox's counts, nor its headline, and marks nothing as read.
+- For staff, a row there says "Seen" once the person asked has marked themselves caught up from a screen that had its latest wording, and otherwise "Not seen yet". Their Undo takes that back, but a notice doesn't.
+- While the person asked is out of the project, the row says "No longer in the project" instead, to clients too. Disabling their account doesn't change the row.
+- Rows that say "Seen" or "No longer in the project" come after the others. Within each of the two groups the oldest is first, by when it was written, not edited.
 - A withdrawn or replaced summary's text is kept, and can't be erased.
 - The box names the present members who would be told, including any who are owed a correction of that summary already. Staff see who caught up by an earlier revision apart from who caught up by the latest.
 - What's typed for an unpublished summary is kept only on its writer's device. A revision's draft keeps the text that it began with, even if that summary is withdrawn, unless it's withheld from its writer. Colleagues see that a summary is being written, for its first day.
 - Someone whose account is disabled stays in their projects until staff remove them, and isn't offered as someone to ask. The questions that they already have stay, and can still be edited.
 - Any of a project's staff can revise or withdraw a colleague's summary. A revision is in the reviser's name, and covers the same stretch.
 - If the summary that I'm revising is replaced or withdrawn, my form keeps its text, and I'm shown the latest replacement and its writer, or told of the withdrawal. Once I've confirmed that, mine takes the place of that replacement, or stands as a new summary.
+- Staff can withdraw a summary that went stale before they joined, or revise it from a blank form.
 - Summaries that were begun separately may overlap freely. So may revisions of a withdrawn summary, since each stands as a new one. Such a revision marks nothing wrong, and doesn't take the place of anyone's notice.
 - If an older release replaced the summary that a draft revises, it counts as withdrawn.
 - Each person can write 5 MB of messages and edits in a day, which ends at midnight UTC. Each counts as its text and 1,000 bytes more, so that's about 3,800 ordinary messages, or 121 of the largest.
