@@ -191,7 +191,9 @@ pub fn Visit.is_asked(self, db: State, number: Int) -> Bool {
   db.messages.get((@thread_id, number))?.asked_id == @reader.id
 }
 
-pub fn Visit.may_edit(self, message: Message) -> Bool { message.author_id == @reader.id }
+pub fn Visit.is_author_of(self, message: Message) -> Bool { message.author_id == @reader.id }
+
+pub fn Visit.may_edit(self, message: Message) -> Bool { @is_author_of(message) }
 
 pub fn Visit.message_to_edit(self, db: State, number: Int) -> Message {
   message = db.messages.get((@thread_id, number)) else fail calls.not_found()

@@ -8,6 +8,8 @@ import ./messages { ShownMessage }
 import ./plan
 import ./rows { Message }
 import ./state { State }
+import ./waiting
+import ./waiting { OwnQuestion }
 
 pub data ListedThread {
   key id: Text,
@@ -21,22 +23,27 @@ pub data ListedThread {
 
 pub data OpenQuestion { thread_id: Text, thread_title: Text, message: ShownMessage }
 
-// `questions` has the oldest first, and `threads` is in the order of `urgency`.
-pub data Inbox { questions: List<OpenQuestion>, threads: List<ListedThread> }
+pub data Inbox {
+  questions: List<OpenQuestion>,  // the oldest first
+  threads: List<ListedThread>,    // in the order of `urgency`
+  waiting_on: List<OwnQuestion>,  // the oldest first
+}
 
 export query open(user: User, db: State) -> Inbox {
-  var inbox = Inbox { questions: [], threads: [] }
+  var inbox = Inbox { questions: [], threads: [], waiting_on: [] }
   for (project_id, project) in access.own_projects(db, user) {
     for thread_id in access.thread_ids(db, user, project_id) {
       visit = access.visit(db, user, thread_id)
       all_messages = visit.messages(db)
       inbox.threads.push(listed(db, visit, all_messages, project.name))
       inbox.questions.append(open_questions(db, visit, all_messages))
+      inbox.waiting_on.append(waiting.in_thread(db, visit, all_messages))
     }
   }
 
   inbox.questions.sort_by(question => question.message.written_at)
   inbox.threads.sort_by(urgency)
+  inbox.waiting_on.sort_by(question => question.written_at)
   inbox
 }
 

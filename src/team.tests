@@ -26,12 +26,13 @@ pub data Team {
 }
 
 // Their thread is called "Launch", and Maya has written its first message.
-pub fn Team.new(first_message: Str = "Hello") -> Team {
+pub fn Team.new(first_message: Str = "Hello", asks_kenji: Bool = false) -> Team {
   ((maya, maya_id), (tom, tom_id)) = (invited("Maya", :staff), invited("Tom", :staff))
   (kenji, kenji_id) = invited("Kenji")
   project = maya.send(Server.projects.create("Website"))
   for id in [copy tom_id, copy kenji_id] { maya.send(Server.projects.add_member(project, id)) }
-  thread = maya.send(Server.threads.start(project, opening("Launch", first_message)))
+  first = opening("Launch", first_message, to: if asks_kenji { kenji_id } else { none })
+  thread = maya.send(Server.threads.start(project, first))
   Team { maya, tom, kenji, maya_id, tom_id, kenji_id, project, thread }
 }
 
@@ -46,8 +47,8 @@ pub fn body(text: Str) -> Body { Body.of(text) else panic("that can't be a messa
 
 pub fn saying(text: Str, to: Text? = none) -> Wording { Wording { text: body(text), asked_id: to } }
 
-pub fn opening(title: Str, text: Str) -> Opening {
-  Opening { title: Title.of(title) else panic("that can't be a title"), wording: saying(text) }
+pub fn opening(title: Str, text: Str, to: Text? = none) -> Opening {
+  Opening { title: Title.of(title) else panic("that can't be a title"), wording: saying(text, to) }
 }
 
 pub fn Team.post(self, author: TestClient, text: Str, to: Text? = none) {

@@ -3,6 +3,8 @@ import avatar { Avatar }
 import widgets/relative_time { RelativeTime }
 import ../../src/account
 import ../../src/inbox { ListedThread, OpenQuestion }
+import ../../src/waiting { OwnQuestion }
+import ./message_card { MessageLink }
 import ./phrases
 import ./shell { Shell }
 import ./thread_list { ThreadList, is_behind }
@@ -38,6 +40,14 @@ view HomeScreen() at "/" in Shell {
     <h2>"To catch up on"</h2>
     <ThreadList class="behind" threads={@behind} shows_project={true}/>
   }
+  if not @waiting.waiting_on.is_empty() {
+    <h2>"Waiting on others"</h2>
+    <ul class="threads waiting-on">
+      for question in @waiting.waiting_on key (question.thread_id, question.number) {
+        <OwnQuestionRow question={question}/>
+      }
+    </ul>
+  }
   if not @quiet.is_empty() {
     <h2>"Recently read"</h2>
     <ThreadList
@@ -72,6 +82,20 @@ view QuestionRow(question: OpenQuestion) {
         <small class="muted">" · " <RelativeTime at={@message.written_at} is_past={true}/></small>
       </a>
       <p class="text">{@message.text}</p>
+    </div>
+  </li>
+}
+
+view OwnQuestionRow(question: OwnQuestion) {
+  <li class="card message">
+    <Avatar name={question.asked.name}/>
+    <div class="content">
+      <MessageLink class="cover" thread_id={question.thread_id} number={question.number}>
+        <strong>{question.asked.name}</strong>
+        " in {question.thread_title}"
+        <small class="muted">" · " <RelativeTime at={question.written_at} is_past={true}/></small>
+      </MessageLink>
+      <p class="text">{question.text}</p>
     </div>
   </li>
 }

@@ -126,6 +126,6 @@ view Byline(thread_id: Str, message: ShownMessage, is_just_in: Bool) {
 }
 
 // Opens the whole thread at one message.
-pub view MessageLink(thread_id: Str, number: Int, children: view()) {
-  <a href="/threads/{thread_id}/all?from={max(1, number - 10)}#message-{number}">children()</a>
+pub view MessageLink(thread_id: Str, number: Int, children: view(), ...a) {
+  <a href="/threads/{thread_id}/all?from={max(1, number - 10)}#message-{number}" ...>children()</a>
 }
