@@ -74,6 +74,12 @@ h1, h2, h3 { overflow-wrap: anywhere }
   color: #fff;
 }
 .dawn p { max-width: 40rem; font-size: 1.0625rem }
+.waiting-on > .message { border-color: var(--border) }
+.waiting-on .cover { overflow-wrap: anywhere }
+.waiting-on .badge { place-self: start }
+@media (min-width: 64rem) {
+  .waiting-on .badge { grid-area: 1 / 2 / 3; margin-inline-start: 1rem }
+}
 
 /* A thread */
 .crumb {

@@ -323,6 +323,13 @@ pub fn Visit.all_readers(self, db: State) -> List<Reader> {
   @visible_reader_ids(db).map(id => reader_of(db, @thread_id, id))
 }
 
+// Or whether one of them has caught up on a message as it is now. It's none for a client. A notice
+// doesn't move anyone's place, so it makes no difference here.
+pub fn Visit.has_caught_up_on(self, db: State, person_id: Str, message: Message) -> Bool? {
+  if not @is_staff { return none }
+  message.version <= db.place_of(@thread_id, person_id).caught_up_to
+}
+
 // Or what they caught up by. This gives each member's id with theirs.
 pub fn Visit.all_receipts(self, db: State) -> List<(Text, Receipts)> {
   @visible_reader_ids(db).map(id => (copy id, db.receipts_of(@thread_id, id)))

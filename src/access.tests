@@ -76,6 +76,19 @@ test "a client can't tell how far anyone else has read" with scenarios {
   })
 }
 
+test "a client can't tell whether their own question has been seen" with scenarios {
+  set_time_limit(5m)
+  two_worlds.run(play, worlds => {
+    team = Team()
+    for id in [copy team.tom_id, copy team.maya_id] { team.post(team.kenji, "When?", to: id) }
+    _ = worlds.secretly(
+      owner: team.tom,
+      outsiders: [team.kenji],
+      () => team.tom.post_call(Server.catch_up.finish(team.thread, Seen.of(3))),
+    )
+  })
+}
+
 test "nobody who joins later can tell what was edited out of a message" with scenarios {
   set_time_limit(5m)
   two_worlds.run(play, worlds => {

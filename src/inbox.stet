@@ -26,7 +26,7 @@ pub data OpenQuestion { thread_id: Text, thread_title: Text, message: ShownMessa
 pub data Inbox {
   questions: List<OpenQuestion>,  // the oldest first
   threads: List<ListedThread>,    // in the order of `urgency`
-  waiting_on: List<OwnQuestion>,  // the oldest first
+  waiting_on: List<OwnQuestion>,  // in `waiting.order`
 }
 
 export query open(user: User, db: State) -> Inbox {
@@ -43,7 +43,7 @@ export query open(user: User, db: State) -> Inbox {
 
   inbox.questions.sort_by(question => question.message.written_at)
   inbox.threads.sort_by(urgency)
-  inbox.waiting_on.sort_by(question => question.written_at)
+  inbox.waiting_on.sort_by(waiting.order)
   inbox
 }
 

@@ -5,6 +5,9 @@ import ./account { Person }
 import ./rows { Body, Message }
 import ./state { State }
 
+// What the asker is told of the person asked. Whether they've seen it is withheld from a client.
+pub type Status = not_seen | seen | withheld | left_project
+
 pub data OwnQuestion {
   thread_id: Text,
   thread_title: Text,
@@ -12,6 +15,7 @@ pub data OwnQuestion {
   asked: Person,
   written_at: Moment,
   text: Body,
+  status: Status,
 }
 
 pub fn in_thread(db: State, visit: Visit, all_messages: [Message]) -> List<OwnQuestion> {
@@ -29,5 +33,18 @@ fn own_question(db: State, visit: Visit, message: Message) -> OwnQuestion? {
     asked: account.person(db, asked_id),
     written_at: message.written_at,
     text: visit.read(message.text),
+    status: status_of(db, visit, asked_id, message),
   }
+}
+
+fn status_of(db: State, visit: Visit, asked_id: Str, message: Message) -> Status {
+  if not db.is_member(visit.thread.project_id, asked_id) { return :left_project }
+  has_seen = visit.has_caught_up_on(db, asked_id, message) else return :withheld
+  if has_seen { :seen } else { :not_seen }
+}
+
+// Those that aren't known to have been seen come first, unless the person asked has left. Within
+// each group, the oldest does.
+pub fn order(question: OwnQuestion) -> (Bool, Moment) {
+  (question.status is :seen | :left_project, question.written_at)
 }

@@ -91,11 +91,18 @@ view OwnQuestionRow(question: OwnQuestion) {
     <Avatar name={question.asked.name}/>
     <div class="content">
       <MessageLink class="cover" thread_id={question.thread_id} number={question.number}>
+        "You asked "
         <strong>{question.asked.name}</strong>
         " in {question.thread_title}"
         <small class="muted">" · " <RelativeTime at={question.written_at} is_past={true}/></small>
       </MessageLink>
       <p class="text">{question.text}</p>
+      match question.status {
+        :not_seen => <span class="badge">"Not seen yet"</span>
+        :seen => <span class="badge success">"Seen"</span>
+        :left_project => <span class="badge warning">"No longer in the project"</span>
+        :withheld => {}
+      }
     </div>
   </li>
 }
