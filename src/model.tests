@@ -7,11 +7,13 @@ import ./catch_up
 import ./catch_up { CatchUp, Noted, Undo }
 import ./coverage
 import ./drafting
+import ./inbox
 import ./main { play }
 import ./messages
 import ./summaries
 import ./team { Team, body, saying }
 import ./threads
+import ./waiting { Status }
 
 type Who = maya | tom | kenji
 
@@ -449,7 +451,12 @@ fn Model.publish(edit self, team: Team, at: Int, words: Size, is_ticked: Bool) {
 fn Model.compare(self, team: Team) {
   expect team.summaries().map(it => (it.id, it.edited.map(number => Int(number)))).sorted()
     == @summaries.map(it => (it.id, it.edited.sorted())).sorted()
-  for who in Who.all { @compare_catch_up(team, who) }
+  for who in Who.all {
+    @compare_catch_up(team, who)
+    listed = client(team, who).send(Server.inbox.open()).waiting_on
+    expect listed.map(it => (Int(it.number), it.asked.id, Text(it.text), it.status))
+      == @waiting_on(team, who)
+  }
 
   coverage = team.maya.send(Server.coverage.of_thread(team.thread))
   expect coverage.readers.map(it => it.backlog.corrections) == Who.all.map(who => @owed(who).size)
@@ -495,6 +502,19 @@ fn Model.compare_catch_up(self, team: Team, who: Who) {
     == @corrections(who).sum(it => it.words) + in_full.sum(number => @messages[number - 1].words)
   expect missed.backlog.unread == @numbers().count(number => @is_unread(who, number))
   expect missed.backlog.questions == @messages.count(message => message.is_open_question_for(who))
+}
+
+// A message leaves `unread_by` when they press on a screen that has it, and no notice puts it back.
+fn Model.waiting_on(self, team: Team, who: Who) -> List<(Int, Text, Text, Status)> {
+  var rows = List<(Int, Text, Text, Status)>()
+  for at, message in @messages {
+    if message.author != who or message.is_answered() { continue }
+    (some(asked), some(id)) = (message.asked, id_of(team, message.asked)) else continue
+    for_staff: Status = if message.unread_by.has(asked) { :not_seen } else { :seen }
+    rows.push((at + 1, id, message.text, if who is :kenji { :withheld } else { for_staff }))
+  }
+
+  rows.filter(it => it.3 is not :seen) + rows.filter(it => it.3 is :seen)
 }
 
 fn Model.ordinary_summaries(self, missed: CatchUp) -> List<Stretch> {
