@@ -3,7 +3,8 @@
 
 The fewest words are worked out here in another way, from the end of the thread backward.
 The client catches up, and every summary that he relied on is corrected or withdrawn.
-Then he floods the thread, and the staff's screens still have to load.
+He's asked many questions, and sees or answers some of them.
+Then he floods the thread, and the staff's screens and his own inbox still have to load.
 """
 import http.client
 import json
@@ -13,7 +14,7 @@ import re
 import subprocess
 import time
 
-MESSAGES, SUMMARIES, EDITS = 3000, 300, 20
+MESSAGES, SUMMARIES, EDITS, QUESTIONS = 3000, 300, 20, 600
 PORT = int(os.environ["PORT"])
 PASSWORD = "a-long-password"
 
@@ -138,14 +139,34 @@ def retract(admin, client, thread, lengths):
     assert backlog["words_to_read"] == 2000 * len(wrong[::2]) + rest, backlog
 
 
+def ask(admin, client, thread):
+    """The client answers every third question, and catches up on the first half of them."""
+    question = {"text": "Well?", "asked_id": client.call("account/me")["id"]}
+    numbers = range(MESSAGES + 1, MESSAGES + QUESTIONS + 1)
+    for _ in numbers:
+        admin.call("messages/post", thread_id=thread, wording=question)
+    for number in numbers[::3]:
+        client.call("messages/mark_answered", thread_id=thread, seen={"number": number, "version": number + EDITS})
+    last_seen = MESSAGES + QUESTIONS // 2
+    client.call("catch_up/finish", thread_id=thread, seen=last_seen + EDITS)
+
+    left = [number for number in numbers if number not in numbers[::3]]
+    expected = [(it, "not_seen") for it in left if it > last_seen] + [(it, "seen") for it in left if it <= last_seen]
+    assert [(it["number"], it["status"]) for it in timed(admin, "inbox/open")["waiting_on"]] == expected
+
+
 def flood(client, thread, asked_id):
-    """Asks the largest question that there can be, until it's refused or there are 160 MB of it."""
+    """Asks the largest question that there can be, until it's refused or there are 160 MB of it.
+
+    Returns how many were accepted.
+    """
     largest = {"text": "🙂" * 10_000, "asked_id": asked_id}
-    for _ in range(4000):
+    for sent in range(4000):
         reply, body = client.send("messages/post", thread_id=thread, wording=largest)
         if reply.status != 200:
             assert reply.status == 400 and b"in one day" in body, (reply.status, body)
-            return
+            return sent
+    return 4000
 
 
 def check():
@@ -163,7 +184,9 @@ def check():
     assert timed(admin, "coverage/of_thread", thread_id=thread)["readers"][1]["backlog"] == backlog
 
     retract(admin, client, thread, lengths)
-    flood(client, thread, admin.call("account/me")["id"])
+    ask(admin, client, thread)
+    sent = flood(client, thread, admin.call("account/me")["id"])
+    assert [it["status"] for it in timed(client, "inbox/open")["waiting_on"]] == ["withheld"] * sent
     timed(admin, "inbox/open")
     timed(admin, "inbox/in_project", project_id=project)
     timed(admin, "catch_up/open", thread_id=thread)
