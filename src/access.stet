@@ -18,6 +18,9 @@ pub fn is_staff(user: User) -> Bool { user.role >= Role.staff.rank() }
 
 // The projects that the user is a member of, by id.
 pub fn own_projects(db: State, user: User) -> List<(Text, Project)> {
+  claim result.all_distinct(it => it.0)
+  claim every id: Text { result.any(it => it.0 == id) == db.is_member(id, user.id) }
+
   db.projects.all_with_key(it => it.member, user.id).to_list()
 }
 
@@ -44,6 +47,12 @@ const no_such_project = "There's no such project, or you aren't a member of it."
 
 // The threads in a project that the user may visit.
 pub fn thread_ids(db: State, user: User, project_id: Str) -> List<Text> {
+  claim result.all_distinct(id => id)
+  claim every id: Text {
+    result.has(id)
+      == (db.threads.row(id)?.project_id == project_id and db.is_member(project_id, user.id))
+  }
+
   if not db.is_member(project_id, user.id) { return [] }
   db.thread_ids_in(project_id)
 }

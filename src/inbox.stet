@@ -3,10 +3,12 @@ import server/backend { User }
 import ./access
 import ./access { Visit }
 import ./catch_up { Backlog }
+import ./consistency
 import ./messages
 import ./messages { ShownMessage }
 import ./plan
-import ./rows { Message }
+import ./roles { Role }
+import ./rows { Message, Project }
 import ./state { State }
 import ./waiting
 import ./waiting { OwnQuestion }
@@ -30,9 +32,26 @@ pub data Inbox {
 }
 
 export query open(user: User, db: State) -> Inbox {
+  claim succeeds
+
+  // It has each of the user's unanswered questions in their projects, once, and nothing else.
+  claim if succeeds {
+    has_own_questions(result, db, user, id => waiting.is_in_project(db, id, user.id))
+  }
+
+  claim if succeeds { waiting.is_in_order(result.waiting_on) }
+
   var inbox = Inbox { questions: [], threads: [], waiting_on: [] }
-  for (project_id, project) in access.own_projects(db, user) {
-    for thread_id in access.thread_ids(db, user, project_id) {
+  projects = access.own_projects(db, user)
+  for projects_done, (project_id, project) in projects {
+    invariant has_own_questions(inbox, db, user, id => is_in_any(db, id, projects[..projects_done]))
+
+    thread_ids = access.thread_ids(db, user, project_id)
+    for threads_done, thread_id in thread_ids {
+      invariant has_own_questions(inbox, db, user, id => {
+        is_in_any(db, id, projects[..projects_done]) or thread_ids[..threads_done].has(id)
+      })
+
       visit = access.visit(db, user, thread_id)
       all_messages = visit.messages(db)
       inbox.threads.push(listed(db, visit, all_messages, project.name))
@@ -86,4 +105,18 @@ fn open_questions(db: State, visit: Visit, all_messages: [Message]) -> List<Open
     thread_title: visit.thread.title,
     message: messages.shown(db, visit, message),
   })
+}
+
+// ## What the claims mean
+
+// Whether `waiting_on` is right for the threads that `includes` picks, and has nothing of others.
+spec fn has_own_questions(inbox: Inbox, db: State, user: User, includes: fn(Text) -> Bool) -> Bool {
+  is_staff = user.role > Role.client.rank()
+  if consistency.is_numbered(db) {
+    waiting.are_right_for(inbox.waiting_on, db, user.id, is_staff, (id, _) => includes(id))
+  }
+}
+
+spec fn is_in_any(db: State, thread_id: Text, projects: [(Text, Project)]) -> Bool {
+  projects.any(it => db.threads.row(thread_id)?.project_id == it.0)
 }

@@ -16,6 +16,10 @@ pub data ProjectIndexes { member: store.Index<Text> }
 
 pub ProjectIndexes is store.Indexes<Text, Project> {
   fn add_keys(edit self, _id: Text, project: Project) {
+    claim every id: Text {
+      @member.has(id) == ((old @member).has(id) or project.member_ids.has(id))
+    }
+
     for member_id in project.member_ids { @member.add(member_id) }
   }
 }
