@@ -105,6 +105,16 @@ export query open(user: User, db: State, thread_id: Text) -> CatchUp {
       }
   }
 
+  // The harm to rule out: a press tells whoever asked that a question has been seen, when this
+  // screen had an earlier wording of it, a summary, or nothing.
+  claim if succeeds and consistency.is_valid(db) {
+    every later: State {
+      if rules.leads_to(db, later) {
+        has_what_it_marks_seen(result, db, later, thread_id, user.id)
+      }
+    }
+  }
+
   // The page says "You're caught up" if these counts are 0.
   claim if succeeds and consistency.is_valid(db) {
     (result.backlog.unread > 0) == any number: Int { is_unread(db, thread_id, number, user.id) }
@@ -423,6 +433,30 @@ spec fn marks_only_what_it_had(
         and from < message.version <= screen.newest {
       db.messages.row((thread_id, number)) == some(message)
         and any entry in screen.entries { shows(entry, number) or summarizes(entry, number) }
+    }
+  }
+}
+
+// Likewise. It has the latest wording of each question for them that's no newer than their press,
+// unless they'd already answered it.
+spec fn has_what_it_marks_seen(
+  screen: CatchUp,
+  db: State,
+  later: State,
+  thread_id: Text,
+  reader_id: Text,
+) -> Bool {
+  place = db.places.row((thread_id, reader_id)) else Place {}
+  every number: Int {
+    if later.messages.row((thread_id, number)) is some(message)
+        and message.asked_id == reader_id
+        and message.version <= screen.newest
+        and not place.answered.has(message.number) {
+      any entry in screen.entries {
+        entry.reading is :message(shown)
+          and shown.number == number
+          and consistency.text_inside(message.text) == shown.text
+      }
     }
   }
 }
