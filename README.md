@@ -1,6 +1,6 @@
 # Catch Up
 
-A project discussion board for an agency and its overseas clients. Staff summarize any stretch of a thread, and each returning reader gets the mix of summaries and original messages that covers what they missed in the fewest words. If a summary turns out to be wrong, whoever caught up by it is told. SPEC.md is the brief, and NOTES.md has the rules and the open question.
+A project discussion board for an agency and its overseas clients. Staff summarize any stretch of a thread, and each returning reader gets the mix of summaries and original messages that covers what they missed in the fewest words. If a summary turns out to be wrong, whoever caught up by it is told. The inbox lists the questions that you're waiting on, and tells staff whether theirs have been seen. SPEC.md is the brief, and NOTES.md has the rules and the open question.
 
     ADMIN_EMAIL=you@example.com ADMIN_PASSWORD=… stet run    # at http://127.0.0.1:8080
 
@@ -10,13 +10,14 @@ Sign in as that admin, invite people from People, and add them to a project. `st
     stet test --thorough --scripts
 
 ## How it works
-Each thread has a version, which goes up whenever a message is written or edited. A message, a summary, a draft and a reader's place each record one. A message is unread if it's newer than the reader's place, and a summary is stale if one of its messages is newer than it is. Joining a project records each thread's version too, which says what had been edited out by then. A revision's draft names the summary that its writer saw, and a summary lists those that it replaced.
+Each thread has a version, which goes up whenever a message is written or edited. A message, a summary, a draft and a reader's place each record one. A message is unread if it's newer than the reader's place, and a summary is stale if one of its messages is newer than it is. Joining a project records each thread's version too, which says what had been edited out by then. A question has been seen if it's no newer than the place of the person asked. A revision's draft names the summary that its writer saw, and a summary lists those that it replaced.
 
 A summary that's replaced or withdrawn is kept, and its history says who removed each revision, and whether it was wrong. A reader's receipts list the summaries and notices that they've caught up by. What they're owed is worked out from those two whenever it's needed, so a press and a correction can arrive in either order. Joining a project records how many summaries had gone by then.
 
 - src/rows.stet has the saved rows, src/rules.stet how they may change, and src/consistency.stet how they agree with one another. src/state.stet applies those to every change.
 - src/plan.stet and src/cover.stet choose a catch-up, and src/catch_up.stet sends it. Their lemmas are in src/proofs/.
 - src/corrections.stet says who is owed a correction or a notice.
+- src/waiting.stet says which questions someone is waiting on.
 - src/access.stet says who may see and do what. The page is in site/, and calls the exports in src/.
 
 ## Limits
@@ -35,7 +36,14 @@ A summary that's replaced or withdrawn is kept, and its history says who removed
 - Each entry but a notice has the whole saved text of a message or a summary, and they're all in the thread's order. No summary is older than an edit to a message that it covers.
 - No other mix that does all that, with the same corrections, has fewer words in its text. The total that's sent with it is right, and the count of unread messages is 0 only if there are none.
 - Being caught up to the version that it gives leaves none of it unread. That marks no other new or edited message as read, whatever has been written or edited in between. Catching up and undoing it answer no question.
+- It has the latest wording, in full, of each unanswered question for the reader that catching up to that version would mark "Seen".
 - What it gives the page to send back with "I'm caught up" lists just the summaries, corrections and notices that it has.
+
+**Of the "Waiting on others" that the server sends** (`inbox.open`), going by the saved rows:
+- It has each of the user's unanswered questions in their projects, once, and nothing else.
+- Each row has the id of the person asked, the thread's title, when it was written and its present text.
+- A row says "No longer in the project" just when that person isn't a member. Otherwise it tells staff "Seen" if they're caught up to its latest wording, and "Not seen yet" if they aren't. It tells a client neither.
+- Rows that say "Seen" or "No longer in the project" come after the others, and within each of the two groups the oldest is first.
 
 **Of who is owed a correction,** going by a summary's history and a reader's receipts:
 - It's whoever caught up by a revision, if that or a later one was marked wrong. That's unless they've since had a notice, caught up by a revision after the mark, or revised or withdrawn it themselves.
@@ -89,13 +97,14 @@ The proofs stop at the server's exports, and take the store and the sign-in on t
 - All that's shown beside a message's text: its author, whom it asks, whether it's answered and which earlier wording it's compared with.
 - That a summary has just one correction or notice, which text that's compared with, and whom a notice names. So are that catching up puts a notice away, but not one that was marked wrong again meanwhile, and who is named as having caught up by a summary, or as someone to tell.
 - Who is offered as someone to ask.
+- In "Waiting on others": the name of the person asked, the words that the page has for each status, where a row leads, and that the list keeps up without a reload.
 - The other figures, such as the words that a catch-up saves, and those in the inbox and the staff's view.
-- That outsiders learn nothing from lists, such as the inbox, or from mutations, and that a client's catch-up and inbox don't show how far others have read, or what they're owed.
+- That outsiders learn nothing from lists, such as the rest of the inbox, or from mutations, and that a client's catch-up and inbox don't show how far others have read, or what they're owed.
 - Accounts and the screens, including with lost replies, restarts and people acting at once.
 
 src/model.tests compares the server with a plain model that has no versions, on generated posts, edits, answers, drafts, revisions, corrections, catch-ups, undoings and rejoinings. src/earlier_wordings.tests does the same for edits, joinings and removals.
 
-All the data is in memory. On our machine a catch-up on 3,000 messages and 300 summaries takes about 15 ms (test/long_thread.py). The inbox reads every message in a person's projects after each change, which took 35 to 65 ms for 40,000. Each call about a thread also reads the stretch of each correction that its caller is owed there, which took 200 ms for 300 corrections of 3,000 messages each.
+All the data is in memory. On our machine a catch-up on 3,000 messages and 300 summaries takes about 15 ms (test/long_thread.py). The inbox reads every message in a person's projects after each change, which took 35 to 65 ms for 40,000. A person's own questions add to that, by 6 ms for 4,900 answered ones in one thread, and that grows with the square of their number. Each call about a thread also reads the stretch of each correction that its caller is owed there, which took 200 ms for 300 corrections of 3,000 messages each.
 
 ## Stet's parts
 It uses the starter's look, data_table, diff_view, tabs, dialog, menus, toasts, tooltips, combobox, relative_time, avatar and icons. We left three that might have fitted:
