@@ -1,0 +1,49 @@
+# Reviews
+
+## 2027-01-09, of cab0cb2
+I found five bugs, none of them grave. No saved data was lost, no text reached the wrong person, and no catch-up was incomplete or longer than it had to be.
+
+### What I tried
+- The built server against a model that I wrote from NOTES.md: 151 random histories of posts, edits, answers, drafts, revisions, withdrawals, late presses, Undo and rejoining, with 16 kills. All 48,000 catch-ups and inboxes agreed with it, and no reply had withheld text.
+- A press, a reply, two revisions and an edit at once, 150 times. A kill while three people wrote, a second server on the same data, a journal cut short, and data from an older release.
+- Strangers, disabled people, staff inviting or withdrawing those above them, odd ids and ranges, and the largest text.
+- The page in Chromium: 3,000 messages (1.6 s), odd names, "What changed", links, and forms whose message leaves the screen, whose text is always quoted back. In scenes, lost replies and an outage.
+
+### Bugs, worst first
+1. **Undo is lost as soon as anything new arrives.**
+   - Input: Kenji has three unread messages, and presses "I'm caught up" by mistake. While he's still on that screen, Maya posts #4.
+   - Right: he can still undo it. NOTES.md says "I can undo being caught up until I leave that screen."
+   - Seen: Undo disappears. If he catches up on #4 it returns, but only undoes that second press. No screen can make #1–3 unread again. If #4 arrives while his press is on its way, Undo is never offered.
+2. **Some web addresses link to the wrong place.**
+   - Input and what it links to:
+
+     | In a message | The link |
+     |-|-|
+     | `https://en.wikipedia.org/wiki/Mercury_(planet)` | `https://en.wikipedia.org/wiki/Mercury_(planet` |
+     | `https://example.com/café/menu` | `https://example.com/caf` |
+     | `https://ja.wikipedia.org/wiki/東京` | `https://ja.wikipedia.org/wiki/` |
+     | `https://münchen.de/x` | `https://m/` |
+   - Right: the link leads to the address that was written, or there's no link. A comment in the code explains ending one where Japanese begins, so the third may be meant, but the others aren't that case.
+   - Seen: the whole address is shown, and clicking it opens another page or another host.
+3. **An answered question is counted under "To answer".**
+   - Input: Maya asks Kenji #1. He presses Answer in All messages and sends "Yes", without marking himself caught up. Tom opens the Summaries tab.
+   - Right: Kenji has 1 unread and 0 to answer, since he has answered it.
+   - Seen: "To answer" is 1. Kenji's inbox also still lists it under "Questions for you", with nothing to say that it's answered. That may be meant, since it's unread.
+4. **On a screen that says "You're caught up", a new message or an edit doesn't stop the first press.**
+   - Input: Kenji's catch-up is open, with only his unanswered question "Print five hundred?". Maya edits it to "Print six hundred?". He presses "I'm caught up" once. A new message does the same.
+   - Right: that press is stopped, as it is for a correction on the same screen. NOTES.md says so of any message or edit that a catch-up gains while it's open.
+   - Seen: it's marked "Just in", but the press goes through. The harm is small, since the button only appears with it, so the rule could be narrowed instead.
+5. **Half-width katakana isn't counted by its characters.**
+   - Input: the message `ｽｹｼﾞｭｰﾙｦｶｸﾆﾝｼﾃｸﾀﾞｻｲ`, with the summary `要確認`.
+   - Right: the summary is picked, at 3 words against at least 17. NOTES.md says "Each Chinese or Japanese character counts as a word."
+   - Seen: the message counts as 1 word, and the summary isn't picked.
+
+### Known gaps that could hurt, for the owner to decide
+README.md or NOTES.md names each of these, and I reproduced them.
+- **One client can break others' inboxes for good, and sooner than README.md estimated.** I used a new account for each day's allowance. With questions of 10,000 control characters, the catch-up and the inbox of the person asked were both refused (507) on day 8. With 10,000 emoji, the catch-up was on day 14, and the inbox of a member who wasn't asked on day 19. One day of questions with 5,000 lines each made the inbox take 8 s to draw. Nothing can be deleted. Should staff be able to remove a message?
+- **A client can pass for staff.** Ingrid renames herself "Maya", and asks Kenji to pay a new account. His inbox shows "Maya in Invoice" and her text, with no Client badge. The members' list has no badge either, and the list of whom to ask has two identical "Question for Maya".
+- **A reader is only told of a wrong summary if they pressed the button.** Kenji reads "Friday launch." and goes back to his inbox. Tom withdraws it as wrong. Kenji later gets the original message, but nothing says that what he read was wrong.
+- **What's edited out can still reach a newcomer,** through a current summary of other messages that repeats it. So it can for someone who joined after the edit but before the upgrade, who got "Our cost is 4,000" by calling the server.
+- **Data from older releases.** A question that was answered as "Friday?" and then edited to "Approve 8,000?" is still Answered, so it isn't in "Waiting on others". Someone who caught up before the upgrade isn't told when that summary is withdrawn as wrong.
+- **A question for someone whose account is then disabled** says "Not seen yet", with no sign that they can't see it.
+- **Thai.** A message of 1,200 characters with no spaces counts as 1 word, so its three-word summary isn't picked.
