@@ -24,19 +24,22 @@ A summary that's replaced or withdrawn is kept, and its history says who removed
 - **Earlier wordings.** Older releases didn't save when people joined. So whoever was in a project at the upgrade counts as there from the start, and can get all of its earlier wordings, until they're removed and added again. A reply or a current summary that repeats what was edited out isn't withheld from anyone.
 - **Corrections.** Catch-ups before this release recorded no summaries, so nobody is told if one that they read then is marked wrong. A page that was opened before the upgrade records none and marks nothing wrong, until it's reloaded.
 - **Earlier summaries.** A revision that was begun before the upgrade keeps the text that it began with, even if that summary went while its writer was out of the project. It's withheld once they're next added again.
-- **The daily allowance** of 5 MB slows a flood, but doesn't end it. By our estimate, someone who used all of it in one thread for two weeks could make its catch-up too large to load, and after a month its members' inboxes. Staff can disable them, but can't remove what they wrote.
+- **The daily allowance** of 5 MB slows a flood, but doesn't end it. Someone who uses all of it in one thread can make its catch-up too large to load in 8 days, along with the inbox of whoever they ask. In 19 days they can do that to every member's inbox. Staff can disable them, but can't remove what they wrote.
 - **Names** needn't be unique. Anyone can take another's, and it then shows on all that they've written. Only the Client badge tells a client's message from staff's.
 - **Thai** is counted by its spaces, as is any script but Chinese and Japanese. So a whole sentence may count as one word, and a summary of it is seldom picked.
 
 ## What's proved
+A reader's *place* is how far they've caught up in a thread, and their *receipts* are the summaries and notices that they caught up by. The proofs are of the server, so where a rule goes by what the page sent, it's only tested that the page sends what the person saw.
+
 **Of the catch-up that the server sends** (`catch_up.open`), going by the saved rows:
 - A member always gets one, and nobody else does.
 - Every unread message is shown, or covered by a summary or a correction that's shown. That includes the stretch of a notice. A question for the reader is shown in full while it's unread or unanswered.
-- For each summary that the reader is owed a correction of, it has the latest revision if that's current, and otherwise a notice. It has no other corrections or notices, and their count is 0 only if there are none.
+- For each summary that the reader is owed a correction of, it has the latest revision if that's current, and otherwise a notice. It has no other corrections or notices.
 - Each entry but a notice has the whole saved text of a message or a summary, and they're all in the thread's order. No summary is older than an edit to a message that it covers.
-- No other mix that does all that, with the same corrections, has fewer words in its text. The total that's sent with it is right, and the count of unread messages is 0 only if there are none.
-- Being caught up to the version that it gives leaves none of it unread. That marks no other new or edited message as read, whatever has been written or edited in between. Catching up and undoing it answer no question.
-- It has the latest wording, in full, of each unanswered question for the reader that catching up to that version would mark "Seen".
+- No other mix that does all that, with the same corrections, has fewer words in its text. The total of words that's sent with it is right. Its counts of unread messages and of corrections are each 0 just when there are none.
+- Catching up from it marks its new and edited messages as read, and no others, whatever has been written or edited in between. That it also puts a notice away, so that the notice's stretch is no longer unread, is only tested.
+- Catching up from it only marks an unanswered question "Seen" if it had that question's latest wording, in full.
+- Catching up and undoing it answer no question.
 - What it gives the page to send back with "I'm caught up" lists just the summaries, corrections and notices that it has.
 
 **Of the "Waiting on others" that the server sends** (`inbox.open`), going by the saved rows:
@@ -46,7 +49,7 @@ A summary that's replaced or withdrawn is kept, and its history says who removed
 - Rows that say "Seen" or "No longer in the project" come after the others, and within each of the two groups the oldest is first.
 
 **Of who is owed a correction,** going by a summary's history and a reader's receipts:
-- It's whoever caught up by a revision, if that or a later one was marked wrong. That's unless they've since had a notice, caught up by a revision after the mark, or revised or withdrawn it themselves.
+- A reader is owed one if they caught up by a summary, and it or a later revision of it was marked wrong. That ends once they've caught up by a notice or by a revision after the mark, or have revised or withdrawn it themselves.
 - Someone else's revision or withdrawal cancels nothing that they're owed. Catching up only settles it by a notice, or by a revision that hasn't been marked wrong since.
 
 **Of the saved rows,** after every change. A release also tests these on the rows that it finds, and won't start if one is false:
@@ -59,28 +62,29 @@ A summary that's replaced or withdrawn is kept, and its history says who removed
 - A stale draft can't be published. A stale summary stays stale.
 - A summary has the stretch, the version and the writer of its draft, and never changes once it's published.
 - A revision is only published while the summary that its draft names is still there, and that one is then removed.
-- Only the person who was asked can answer a question. They do so by replying to it, or by a change that neither writes in the thread nor moves their place. Any edit of it leaves it unanswered, and nothing else takes an answer away.
+- Only the person who was asked can answer a question. Catching up, or writing anything but a reply to it, doesn't answer it. Any edit of it leaves it unanswered, and nothing else takes an answer away.
 - Only a project's members write in it, and only staff change projects, drafts and summaries. Only its author edits a message, only its writer changes a draft, and nobody changes how far someone else has read.
 - A question is put to another member of the project, whose account isn't disabled at the time.
 - Each edit saves the wording that it replaces, and an earlier wording is what the message really said.
 - Adding someone to a project saves the version that each of its threads is at, and how many summaries have gone. Neither changes while they're a member.
-- A summary that's removed is kept as it was, and its history says who removed it. Nothing in a history is taken back, and nobody changes someone else's receipts.
+- A summary that's replaced or withdrawn has its text and its stretch kept, and its history says who removed it. Nothing in a history is taken back, and nobody changes someone else's receipts.
 
 **Of today's mutations,** and not of any that's added later:
-- A draft begins at the version that the page sent, or at that of the summary which it revises. Confirming edits moves it no further than the version that was sent. Its writer, while they're staff in the project, can always publish one that's current, unless the summary that it names has gone, from a screen that has the draft and its messages as they are.
-- A summary that's published has the text that was sent, and none of its messages is newer than the version that was sent with that text.
-- A revision's draft begins by naming the summary that it revises. Its writer is sent a warning just when that has gone, with the writer of a summary that has replaced it, and its text unless that's withheld, or as a withdrawal if there's none.
-- Confirming that makes the draft name the replacement that the page sent, which has to be there still, or none if it was withdrawn. It confirms no edit, and confirming an edit doesn't change which summary is named.
+- A draft begins at the version that the page sent, or at that of the summary which it revises. Confirming edits moves it no further than the version that was sent.
+- Publishing is only refused to a draft's writer if they're no longer staff in the project, or if the draft or their screen has missed an edit, a replacement or a withdrawal.
+- If publishing saves a summary, that has the text that was sent, and none of its messages is newer than the version that was sent with it. That it does save one is proved of a revision, and only tested of a new summary.
+- A revision's draft begins by naming the summary that it revises. Its writer is sent a warning just when that has gone. If it was replaced, the warning has the replacement's writer, and its text unless that's withheld. Otherwise it says that it was withdrawn.
+- Confirming that warning makes the draft name the replacement that the page sent, which has to be there still, or none if it was withdrawn. It confirms no edit, and confirming an edit doesn't change which summary is named.
 - Publishing removes the summary that the page sent with the text, and no other in that thread. It's refused unless the draft names the same one.
 - Withdrawing a summary marks it wrong just when the page asked for that. So does publishing a revision, unless the text is unchanged.
-- Catching up records each of the thread's summaries that the page sent, even one that has gone, and no summary or notice that it didn't send. Undo, given what that returned, puts the receipts back as they were.
+- Catching up records each of the thread's summaries that the page sent, even one that has gone, and no summary or notice that it didn't send. Undo, straight afterward, puts the reader's place and receipts back as they were.
 - A reply from the person asked answers that question and no other, and so does marking it as answered. Neither does if it has been edited since the version that the page sent.
 
 **Of who can see what:**
 - The text of a message or a summary can only be opened for a member of its project, or by the rules that check a change, which return nothing. Titles and names aren't sealed in that way.
 - The function that opens earlier wordings (`Visit.text_at`) gives none that had been replaced when the reader last joined. That no export gets one in another way is only tested.
 - The function that opens a stale or earlier summary (`Visit.summary_text`) withholds just those that had been replaced, withdrawn or made stale when the reader last joined. That no export gets one in another way is only tested.
-- Someone outside a project gets the same refusal from a query about one of its threads as if nothing had ever been saved. So does a client from a query about the project. src/privacy.stet lists those queries, and a new one has to be added there. For the two that read the accounts, `threads.one` and `projects.askable`, it's proved of the function that each passes them to.
+- Someone outside a project gets the same refusal from a query about one of its threads as if nothing had ever been saved. So does a client outside it, from a query about the project. src/privacy.stet lists those queries, and a new one has to be added there. For the two that read the accounts, `threads.one` and `projects.askable`, it's proved of the function that each passes them to.
 - What a client gets from a thread's queries, other than the catch-up, doesn't depend on how far anyone else has read in it, or what they caught up by.
 
 The proofs stop at the server's exports, and take the store and the sign-in on trust. They say nothing of timing, or of a call that panics, runs out of room or is turned away by the server's own limits.
@@ -93,10 +97,10 @@ The proofs stop at the server's exports, and take the store and the sign-in on t
 - The page: that it draws the entries that it's sent, and sends back the version that the person saw when they begin or publish a summary, confirm an edit, answer a question or mark themselves caught up. So are sending back the replacement, summaries and notices that they saw, the box that marks a summary wrong, keeping what they typed, and stopping their first press after something new has come in.
 - The versions that the server gives the page for beginning a summary and for answering a question.
 - Which characters part words, and which are words by themselves. The counting is proved, given those.
-- That a message or an edit is accepted, and saved with the text that was sent. So are which summary a withdrawal removes, and that a tie goes to the original messages.
+- That a message or an edit is accepted, and saved with the text that was sent and as a question for the person who was chosen. So are which summary a withdrawal removes, and that a tie goes to the original messages.
 - All that's shown beside a message's text: its author, whom it asks, whether it's answered and which earlier wording it's compared with.
 - That a summary has just one correction or notice, which text that's compared with, and whom a notice names. So are that catching up puts a notice away, but not one that was marked wrong again meanwhile, and who is named as having caught up by a summary, or as someone to tell.
-- Who is offered as someone to ask.
+- Who is offered as someone to ask, and that adding or removing someone changes the project's members. The proofs go by the members that are saved.
 - In "Waiting on others": the name of the person asked, the words that the page has for each status, where a row leads, and that the list keeps up without a reload.
 - The other figures, such as the words that a catch-up saves, and those in the inbox and the staff's view.
 - That outsiders learn nothing from lists, such as the rest of the inbox, or from mutations, and that a client's catch-up and inbox don't show how far others have read, or what they're owed.
