@@ -1,0 +1,71 @@
+// A reply that was typed for one wording of a question doesn't answer another unnoticed.
+import test_tabs { BrowserTab, css }
+import server/scenarios { wait }
+import ./main { play }
+import ./team { Team }
+
+with scenarios, test_tabs
+
+// Kenji has typed a reply to Maya's question in his catch-up, and hasn't sent it.
+fn begun_reply() -> (Team, BrowserTab) {
+  team = Team("Print 500?", asks_kenji: true)
+  tab = team.kenji.open_tab("/threads/{team.thread}")
+  tab.click("Answer #1")
+  tab.type("Your reply", "Yes, go ahead")
+  (team, tab)
+}
+
+// Maya edits the question, and that reaches Kenji's screen.
+fn ask_instead(team: Team, text: Str) {
+  team.reword(team.maya, 1, text, to: team.kenji_id)
+  wait(5s)
+}
+
+fn expect_stopped(team: Team, tab: BrowserTab, text: Str) {
+  before = team.texts()
+  tab.click("Send reply")
+  expect team.texts() == before and not team.shown_to(team.maya, 1).is_answered
+  expect tab.has_text(css(".composer"), "This question has been edited since you began.")
+  expect tab.value("Your reply") == text
+}
+
+fn expect_sent(team: Team, tab: BrowserTab, text: Str) {
+  before = team.texts()
+  tab.click("Send reply")
+  expect team.texts() == before + [Text(text)] and team.shown_to(team.maya, 1).is_answered
+}
+
+test "a reply that's put back after an edit is stopped once" {
+  play(() => {
+    ((team, tab), is_reload, is_edited) = (begun_reply(), each(true, false), each(true, false))
+    if not is_reload { tab.click("All messages") }
+    if is_edited { ask_instead(team, "Print 5000?") }
+    if is_reload { tab.reload() } else { tab.click("Catch up") }
+    tab.click("Answer #1")
+    if is_edited { expect_stopped(team, tab, "Yes, go ahead") }
+    expect_sent(team, tab, "Yes, go ahead")
+  })
+}
+
+test "a further edit stops it again, but doesn't stop a reply that's begun afresh" {
+  play(() => {
+    (team, tab) = begun_reply()
+    ask_instead(team, "Print 5000?")
+    tab.reload()
+    tab.click("Answer #1")
+    expect_stopped(team, tab, "Yes, go ahead")
+
+    ask_instead(team, "Print 6000?")
+    if each(true, false) {
+      tab.reload()
+      tab.click("Answer #1")
+      expect_stopped(team, tab, "Yes, go ahead")
+      expect_sent(team, tab, "Yes, go ahead")
+    } else {
+      tab.click("Cancel")
+      tab.click("Answer #1")
+      tab.type("Your reply", "No")
+      expect_sent(team, tab, "No")
+    }
+  })
+}
