@@ -69,3 +69,77 @@ test "a further edit stops it again, but doesn't stop a reply that's begun afres
     }
   })
 }
+
+// ## Any order of edits, typing and moving about
+
+type Step = edit_question | open | type | erase | cancel | reload | change_tabs | send
+
+// What Kenji knows of his reply. He has begun one if its form is open or it has text.
+data Replier {
+  is_open: Bool = true,
+  text: Text = "Yes, go ahead",
+  has_missed_an_edit: Bool = false,
+}
+
+test "a press is stopped just if there's been an edit since the reply began, or was last stopped" (
+  steps: [Step; 14],
+) {
+  set_time_limit(5m)
+  play(() => {
+    (team, tab) = begun_reply()
+    var kenji = Replier {}
+    for at, step in steps.list() + [Step.send] { kenji.take_step(team, tab, step, at) }
+  })
+}
+
+fn Replier.take_step(edit self, team: Team, tab: BrowserTab, step: Step, at: Int) {
+  match step {
+    :edit_question => {
+      ask_instead(team, "Print {at}?")
+      @has_missed_an_edit = true
+    }
+    :open => @open(team, tab)
+    :type | :erase => {
+      @open(team, tab)
+      @text = if step is :type { "Yes, {at}" } else { "" }
+      tab.type("Your reply", @text)
+    }
+    :cancel => {
+      @open(team, tab)
+      tab.click("Cancel")
+      (@is_open, @text) = (false, "")
+    }
+    :reload => {
+      tab.reload()
+      @is_open = false
+    }
+    :change_tabs => {
+      for label in ["All messages", "Catch up"] { tab.click(label) }
+      @is_open = false
+    }
+    :send => @send(team, tab, at)
+  }
+}
+
+fn Replier.open(edit self, team: Team, tab: BrowserTab) {
+  if not @is_open {
+    tab.click(if team.shown_to(team.maya, 1).is_answered { "Reply to #1" } else { "Answer #1" })
+    if @text == "" { @has_missed_an_edit = false }
+    @is_open = true
+  }
+
+  expect tab.value("Your reply") == @text
+}
+
+fn Replier.send(edit self, team: Team, tab: BrowserTab, at: Int) {
+  if @text == "" { @take_step(team, tab, :type, at) } else { @open(team, tab) }
+  if @has_missed_an_edit {
+    expect_stopped(team, tab, @text)
+    @has_missed_an_edit = false
+  } else {
+    expect_sent(team, tab, @text)
+    (@is_open, @text) = (false, "")
+  }
+
+  wait(1s)  // or the next press would be taken for half of a double click
+}
