@@ -17,6 +17,10 @@ pub data Wording { text: Body, asked_id: Text? = none }
 // A message as someone's screen had it, which may be from before an edit.
 pub data SeenMessage { number: Size, version: Version }
 
+// A reply as its form keeps it, with the version of the message that it was written for. That's 0
+// until it's begun, and in what an older release kept.
+pub data Reply { text: Body, asked_id: Text? = none, written_for: Version = 0 }
+
 pub data ShownMessage {
   key number: Size,
   author: Person,
@@ -115,6 +119,30 @@ export mutation post(
   if reply_to is some(seen) and visit.is_asked(db, seen.number) and is_unchanged(db, visit, seen) {
     note_answer(edit db, visit, seen.number)
   }
+}
+
+// Posts what the reply form kept.
+export mutation send_reply(
+  user: User,
+  edit db: State,
+  edit tx: Tx,
+  thread_id: Text,
+  number: Size,
+  reply: Reply,
+) {
+  // It answers a question for its writer just when that has the wording that it was written for.
+  claim if succeeds and not has_answered(old db, thread_id, user.id, number) {
+    has_answered(db, thread_id, user.id, number)
+      == ((old db).messages.row((thread_id, number)) is some(message)
+        and message.asked_id == user.id
+        and message.version == reply.written_for)
+  }
+
+  seen = SeenMessage { number, version: reply.written_for }
+  post(user, edit db, edit tx, thread_id, seen, Wording {
+    text: reply.text,
+    asked_id: reply.asked_id,
+  })
 }
 
 // For a question that was answered in some other way, such as on a call.

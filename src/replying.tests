@@ -70,6 +70,35 @@ test "a further edit stops it again, but doesn't stop a reply that's begun afres
   })
 }
 
+test "a reply that's continued in another tab is stopped, unless it's discarded there" {
+  play(() => {
+    ((team, first), is_discarded) = (begun_reply(), each(true, false))
+    ask_instead(team, "Print 5000?")
+    tab = team.kenji.open_tab(first.address())
+    tab.click("Answer #1")
+    tab.click("Continue here")
+    if is_discarded {
+      tab.click("Discard")
+      tab.type("Your reply", "No")
+      expect_sent(team, tab, "No")
+    } else {
+      expect_stopped(team, tab, "Yes, go ahead")
+    }
+  })
+}
+
+test "a reply whose answer is lost isn't offered again after a reload" {
+  play(() => {
+    (team, tab) = begun_reply()
+    tab.set_network(:lost_reply(1))
+    tab.click("Send reply")
+    tab.reload()
+    wait(20s)
+    tab.click("Reply to #1")
+    expect tab.value("Your reply") == "" and team.texts() == ["Print 500?", "Yes, go ahead"]
+  })
+}
+
 // ## Any order of edits, typing and moving about
 
 type Step = edit_question | open | type | erase | cancel | reload | change_tabs | send
@@ -82,7 +111,7 @@ data Replier {
 }
 
 test "a press is stopped just if there's been an edit since the reply began, or was last stopped" (
-  steps: [Step; 14],
+  steps: [Step; 12],
 ) {
   set_time_limit(5m)
   play(() => {

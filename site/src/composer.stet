@@ -1,4 +1,5 @@
 // The forms in which a message is written.
+import calls
 import drafts
 import editing { Draft }
 import icons { Icon }
@@ -7,10 +8,10 @@ import widgets/dialog
 import widgets/toasts
 import ../../share/words { word_count }
 import ../../src/account { Person }
-import ../../src/messages { SeenMessage, ShownMessage, Wording }
+import ../../src/messages { Reply, ShownMessage, Wording }
+import ../../src/rows { Body }
 import ../../src/threads { Opening, ThreadDetails }
 import ./layout { Field }
-import ./noticing { noticing, stamp_of }
 import ./phrases
 
 pub view Composer(thread: ThreadDetails, on.sent) {
@@ -26,7 +27,12 @@ pub view Composer(thread: ThreadDetails, on.sent) {
       await on.sent()
     }
   >
-    <WordingFields label="Your message" wording={edit @draft} others={thread.others}>
+    <WordingFields
+      label="Your message"
+      text={edit @draft.text}
+      asked_id={edit @draft.asked_id}
+      others={thread.others}
+    >
       <button class="primary"><Icon name={icons.send}/>"Send"</button>
     </WordingFields>
     <drafts.Autosave name="message"/>
@@ -35,23 +41,50 @@ pub view Composer(thread: ThreadDetails, on.sent) {
 
 // A message may be on the screen more than once, so `place` tells its forms' drafts apart.
 pub view ReplyForm(thread: ThreadDetails, message: ShownMessage, place: Str, on.close) {
-  var draft = Draft<Wording>.blank()
-  live writer = noticing(if message.is_for_me { [stamp_of(message)] } else { [] })
+  var draft = Draft<Reply>.blank()
+
+  // The version of the message that the reply was begun for, or that last stopped it.
+  var written_for = message.version
+  var is_erased = false  // by hand, which doesn't begin it afresh
+  live is_blank = @draft.text.text() == "" and @draft.asked_id.text() == ""
+
+  // It's kept in the draft, so that it goes wherever the text does. A blank form keeps nothing.
+  fn keep_version() {
+    @is_erased = @is_blank
+    @draft.written_for.set(if @is_blank { 0 } else { @written_for })
+  }
+
+  // No handler runs when Autosave puts a draft back, or discards one.
+  task follow_draft {
+    restart on @draft
+
+    if not @is_blank and @draft.written_for.value() is some(kept) { @written_for = kept }
+    if @is_blank and not @is_erased { @written_for = message.version }
+  }
 
   <form
     class="composer"
     edits={edit @draft}
     key={message.number}
+    on.input={keep_version()}
     on.submit={
-      @writer.check_nothing_new(edited_meanwhile)
-      seen = SeenMessage { number: message.number, version: message.version }
-      await Server.messages.post(thread.id, seen, form)
+      is_edited = message.edited_at is not none and message.version != @written_for
+      @written_for = message.version
+      keep_version()
+      if is_edited and message.is_for_me { fail calls.invalid(edited_meanwhile) }
+      await Server.messages.send_reply(thread.id, message.number, form)
       form.reset()
       toasts.show("Your reply has been sent.", kind: :success)
       await on.close()
     }
   >
-    <WordingFields label="Your reply" wording={edit @draft} others={thread.others} autofocus>
+    <WordingFields
+      label="Your reply"
+      text={edit @draft.text}
+      asked_id={edit @draft.asked_id}
+      others={thread.others}
+      autofocus
+    >
       <button
         type="button"
         class="ghost"
@@ -88,7 +121,13 @@ pub view EditForm(thread: ThreadDetails, message: ShownMessage, on.close) {
       await on.close()
     }
   >
-    <WordingFields label="Edited message" wording={edit @draft} others={@others} autofocus>
+    <WordingFields
+      label="Edited message"
+      text={edit @draft.text}
+      asked_id={edit @draft.asked_id}
+      others={@others}
+      autofocus
+    >
       <button type="button" class="ghost" on.click={on.close()}>"Cancel"</button>
       <button class="primary">"Save edit"</button>
     </WordingFields>
@@ -116,7 +155,12 @@ pub view NewThreadDialog(project_id: Text, others: [Person], on.close) {
     >
       <h2>"New thread"</h2>
       <Field label="Title" value={edit @draft.title} required autofocus autocomplete="off"/>
-      <WordingFields label="First message" wording={edit @draft.wording} others={others}>
+      <WordingFields
+        label="First message"
+        text={edit @draft.wording.text}
+        asked_id={edit @draft.wording.asked_id}
+        others={others}
+      >
         <button
           type="button"
           class="ghost"
@@ -137,25 +181,20 @@ pub view NewThreadDialog(project_id: Text, others: [Person], on.close) {
 // `children` are the form's buttons.
 view WordingFields(
   label: Str,
-  edit wording: Draft<Wording>,
+  edit text: Draft<Body>,
+  edit asked_id: Draft<Text?>,
   others: [Person],
   children: view(),
   ...textarea,
 ) {
-  live words = word_count(@wording.text.text())
-  live chosen_id = @wording.asked_id.text()
+  live words = word_count(@text.text())
+  live chosen_id = @asked_id.text()
 
   <div>
-    <textarea
-      aria-label={label}
-      placeholder={label}
-      value={edit @wording.text}
-      required
-      ...
-    ></textarea>
+    <textarea aria-label={label} placeholder={label} value={edit @text} required ...></textarea>
   </div>
   <div class="row">
-    <select aria-label="{label} is a question for" value={edit @wording.asked_id}>
+    <select aria-label="{label} is a question for" value={edit @asked_id}>
       <option value="">"Not a question"</option>
       for person in others {
         <option value={person.id}>"Question for {person.name}"</option>
