@@ -5,9 +5,10 @@ import server/scenarios { TestClient, kill, start }
 import ./catch_up
 import ./drafting
 import ./main { play }
+import ./messages
 import ./people { invited }
 import ./projects
-import ./team { Team, opening }
+import ./team { Team, opening, saying }
 import ./threads
 
 with scenarios
@@ -102,6 +103,60 @@ test "a withheld wording leaves the message marked as edited, and the edit form 
     expect tab.texts(css(".unread .text")) == ["Ask me for the code."]
     expect tab.has_text(css(".message header"), "edited") and not tab.is_visible("What changed")
     expect team.tom.open_tab("/threads/{team.thread}").is_visible("What changed")
+  })
+}
+
+// ## Wordings that were answered
+
+// The words that "What changed" marks as removed, and as added.
+fn marked_for(team: Team, reader: TestClient) -> (List<Text>, List<Text>) {
+  tab = reader.open_tab("/threads/{team.thread}")
+  tab.click("What changed")
+  (tab.texts(css("del")), tab.texts(css("ins")))
+}
+
+test "a question is compared with the wording that was answered, if that's the later one"
+    with test_tabs {
+  play(() => {
+    team = Team("Print 500 in blue?", asks_kenji: true)
+    for reader in [copy team.kenji, copy team.tom] { team.catch_up(reader) }
+    team.reword(team.maya, 1, "Print 500 in red?", to: team.kenji_id)
+    team.kenji.send(Server.messages.post(team.thread, team.seen(1), saying("Yes")))
+    expect team.kenji.send(Server.catch_up.open(team.thread)).backlog.unread == 1
+
+    is_back = each(false, true)
+    text = if is_back { "Print 500 in blue?" } else { "Print 600 in blue?" }
+    team.reword(team.maya, 1, text, to: team.kenji_id)
+    kill()
+    start([])
+    if is_back {
+      expect marked_for(team, team.kenji) == (["red"], ["blue"])
+      expect compared_with(team, team.tom) is none
+    } else {
+      expect marked_for(team, team.kenji) == (["500", "red"], ["600", "blue"])
+      expect marked_for(team, team.tom) == (["500"], ["600"])
+    }
+  })
+}
+
+test "a wording that was only marked as answered counts too, until it's withheld" with test_tabs {
+  play(() => {
+    team = Team("Print 500?", asks_kenji: true)
+    team.kenji.send(Server.messages.mark_answered(team.thread, team.seen(1)))
+    team.reword(team.maya, 1, "Print 5000?", to: team.kenji_id)
+    expect marked_for(team, team.kenji) == (["500"], ["5000"])
+    expect team.maya.open_tab("/").texts(css(".waiting-on .badge")) == ["Not seen yet"]
+
+    team.remove(team.kenji_id)
+    team.add(team.kenji_id)
+    tab = team.kenji.open_tab("/", browser: "phone")
+    for address in [Text("/threads/{team.thread}"), "/threads/{team.thread}/all"] {
+      tab.visit(address)
+      expect tab.texts(css(".text")) == ["Print 5000?"] and not tab.is_visible("What changed")
+    }
+
+    expect tab.received_text().contains("Print 5000?")
+    expect not tab.received_text().contains("Print 500?")
   })
 }
 
