@@ -3,6 +3,7 @@ import calls { Seen }
 import test_tabs { css }
 import server/scenarios { TestClient, kill, start }
 import ./catch_up
+import ./catch_up { CatchUp, Undo }
 import ./drafting
 import ./main { play }
 import ./messages
@@ -219,4 +220,97 @@ fn expect_compared_with(team: Team, version: Size, expected: Text?) {
   draft_id = team.tom.send(Server.drafting.begin(team.thread, 1, 1, version))
   draft = team.tom.send(Server.drafting.open(team.thread, draft_id))
   expect draft.messages[0].text_before.map(text => Text(text)) == expected
+}
+
+// ## Any order of edits, answers and catch-ups
+
+type Color = red | blue | green
+
+type Move =
+  | reword(Color, asks_kenji: Bool)
+  | post
+  | open_catch_up
+  | press
+  | undo
+  | answer(is_reply: Bool)
+  | answer_then_reword(Color, is_reply: Bool)
+  | reply_too_late(Color)
+  | rejoin
+
+// What Kenji knows of the first message. Its wordings go by their positions in `texts`.
+data Knowledge {
+  texts: List<Text> = ["red"],
+  asks_kenji: Bool = true,
+  earliest_allowed: Int = 0,
+  caught_up_on: List<Int> = [],  // one for each press that hasn't been undone
+  answered: List<Int> = [],
+  undos: List<Undo> = [],
+  screen: (CatchUp, Int)? = none,
+}
+
+test "a message is compared with the latest wording that was caught up on or answered" (
+  moves: [Move; 24],
+) {
+  set_time_limit(5m)
+  play(() => {
+    team = Team("red", asks_kenji: true)
+    var kenji = Knowledge {}
+    for move in moves {
+      kenji.make_move(team, move)
+      expect team.shown_to(team.kenji, 1).text_before.map(text => Text(text)) == kenji.to_compare()
+    }
+  })
+}
+
+fn Knowledge.to_compare(self) -> Text? {
+  at = try (@caught_up_on + @answered).max()
+  if at < @earliest_allowed or @texts[at] == latest(@texts) { none } else { copy @texts[at] }
+}
+
+fn Knowledge.make_move(edit self, team: Team, move: Move) {
+  present = @texts.size - 1
+  match move {
+    :reword(color, asks_kenji) => @reword(team, color, asks_kenji)
+    :post => team.post(team.tom, "More")
+    :open_catch_up => @screen = (team.kenji.send(Server.catch_up.open(team.thread)), present)
+    :press => {
+      if @screen is none { @make_move(team, :open_catch_up) }
+      (screen, shown) = @screen.take() else never
+      @undos.push(team.press(team.kenji, screen))
+      @caught_up_on.push(shown)
+    }
+    :undo => if @undos.pop() is some(undo) {
+      team.kenji.send(Server.catch_up.go_back(team.thread, undo.caught_up_to, undo.added))
+      _ = @caught_up_on.pop()
+    }
+    :answer(is_reply) => {
+      if is_reply {
+        team.kenji.send(Server.messages.post(team.thread, team.seen(1), saying("Yes")))
+      } else if @asks_kenji {
+        team.kenji.send(Server.messages.mark_answered(team.thread, team.seen(1)))
+      }
+
+      if @asks_kenji { @answered.push(present) }
+    }
+    :answer_then_reword(color, is_reply) => {
+      @make_move(team, :answer(is_reply))
+      @reword(team, color, true)
+    }
+    :reply_too_late(color) => if color.name != latest(@texts) {
+      seen = team.seen(1)
+      @reword(team, color, true)
+      team.kenji.send(Server.messages.post(team.thread, seen, saying("Yes")))
+    }
+    :rejoin => {
+      team.remove(team.kenji_id)
+      team.add(team.kenji_id)
+      @earliest_allowed = present
+    }
+  }
+}
+
+fn Knowledge.reword(edit self, team: Team, color: Color, asks_kenji: Bool) {
+  team.reword(team.maya, 1, color.name, to: if asks_kenji { team.kenji_id } else { none })
+  if color.name != latest(@texts) or asks_kenji != @asks_kenji { @texts.push(color.name) }
+  @asks_kenji = asks_kenji
 }
