@@ -1,6 +1,7 @@
 # Notes
 
 ## Open questions about the spec
+- **Should a reply that an edit overtook count for "What changed"?** Here it doesn't, since it answered nothing. So if Maya's edit reaches the server just before Kenji's yes, the question stays open, and is compared with what he had caught up on or answered before. The alternative is to compare it with the wording that he was replying to.
 - **May a client see whether their own question has been seen?** Here they can't, since only a project's staff may see how far someone has read. A client's "Waiting on others" has the same rows, but with neither "Seen" nor "Not seen yet", and their order doesn't depend on it. The alternative is to make an exception to that rule for whoever asked.
 
 ## Rules that must always hold
@@ -31,6 +32,7 @@
 - A question only counts as answered once the person who was asked replies to it, or marks it as answered, from a screen that has its latest wording.
 - An answer is only to the wording that was answered. Any edit reopens the question, even a typo's, or changing whom it asks and changing it back. An answer that an older release saved stands until the next edit.
 - A reply that I began before a question was edited never answers it without my first being stopped.
+- "What changed" compares with the latest wording that I caught up on or answered, and never gives one that's withheld from me.
 - Nobody else can mark me caught up, and only the project's staff can see how far I've read, what I caught up by or what I'm owed.
 
 ### Waiting on others
@@ -64,7 +66,8 @@
 - A summary that isn't a correction for me is only picked if it saves words, and it may also cover messages that I've read.
 - Saving a message unchanged isn't an edit. Changing whom it asks is one, and so is changing it back.
 - The edit form says who can still see the earlier wording, and for an answered question, that saving will ask it again.
-- Where the wording that I last read is withheld from me, the message shows as it is now, marked as edited, without "What changed".
+- Where the wording that I last caught up on or answered is withheld from me, the message shows as it is now, marked as edited, without "What changed".
+- A reply and "Mark as answered" both count for "What changed", unless an older release saved them. Neither marks anything as read, or as "Seen". Beside a summary's draft, "What changed" shows the edits that its writer has yet to confirm.
 - No message can be deleted, and no earlier wording erased.
 - If a question for me has been edited since I began my reply, my first press of Send is stopped and my text stays, wherever I've been in between. A further edit stops me again. After Cancel or Discard, a reply is begun afresh. One that an older release kept is stopped if the question was ever edited.
 - If the edit hasn't reached my screen when I press, the reply is still sent, but doesn't answer the question.

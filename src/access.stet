@@ -149,6 +149,11 @@ pub fn Visit.stretch(self, db: State, first: Int, last: Int) -> List<Message> {
   db.messages.all().from((@thread_id, first)).through((@thread_id, last)).values()
 }
 
+// The latest version at which the reader caught up on this message, or answered it.
+pub fn Visit.last_seen(self, db: State, number: Int) -> Version {
+  max(@reader.place.caught_up_to, db.answered_at(@thread_id, @reader.id, number))
+}
+
 // What a message said at an earlier version of the thread, if it was there and has changed since.
 // Callers choose that version, so a wording that was replaced before the reader joined is withheld.
 pub fn Visit.text_at(self, db: State, message: Message, version: Version) -> Body? {

@@ -28,7 +28,7 @@ pub data ShownMessage {
   written_at: Moment,
   edited_at: Moment?,
   text: Body,
-  text_before: Body?,  // what the person last saw of it, if it has been edited since
+  text_before: Body?,  // what the person last caught up on or answered, if it's since been edited
   words: Int,
   version: Size,
   reply_to: Int?,
@@ -48,7 +48,7 @@ pub fn shown(db: State, visit: Visit, message: Message) -> ShownMessage {
   claim result.number == message.number and consistency.text_inside(message.text) == result.text
 
   is_unread = visit.reader.has_missed(message)
-  last_seen = if is_unread { visit.reader.place.caught_up_to } else { message.version }
+  last_seen = if is_unread { visit.last_seen(db, message.number) } else { message.version }
   ShownMessage {
     number: message.number,
     author: account.person(db, message.author_id),
@@ -117,7 +117,7 @@ export mutation post(
   visit = access.visit(db, user, thread_id)
   append(edit db, tx, visit, reply_to?.number, wording)
   if reply_to is some(seen) and visit.is_asked(db, seen.number) and is_unchanged(db, visit, seen) {
-    note_answer(edit db, visit, seen.number)
+    note_answer(edit db, visit, seen)
   }
 }
 
@@ -162,7 +162,7 @@ export mutation mark_answered(user: User, edit db: State, thread_id: Text, seen:
     fail calls.invalid("That question has been edited. Read it again before you mark it.")
   }
 
-  note_answer(edit db, visit, seen.number)
+  note_answer(edit db, visit, seen)
 }
 
 fn is_unchanged(db: State, visit: Visit, seen: SeenMessage) -> Bool {
@@ -179,10 +179,11 @@ spec fn has_answered(db: State, thread_id: Text, person_id: Text, number: Size) 
   db.places.row((thread_id, person_id)) is some(place) and place.answered.has(number)
 }
 
-fn note_answer(edit db: State, visit: Visit, number: Size) {
+fn note_answer(edit db: State, visit: Visit, seen: SeenMessage) {
   var place = copy visit.reader.place
-  if not place.answered.has(number) { place.answered.push(number) }
+  if not place.answered.has(seen.number) { place.answered.push(seen.number) }
   db.places.put((visit.thread_id, visit.reader.id), place)
+  db.answers.put((visit.thread_id, visit.reader.id, seen.number), seen.version)
 }
 
 pub fn append(edit db: State, tx: Tx, visit: Visit, reply_to: Size?, wording: Wording) {

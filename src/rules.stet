@@ -160,6 +160,25 @@ fn adds_reply(before: State, after: State, thread_id: Str, number: Size) -> Bool
     and after.messages.get(next)?.reply_to == number
 }
 
+// "What changed" goes by these, so a new way of answering can't leave one out.
+pub fn answered_versions_are_saved(before: State, after: State, user_id: Str) -> Bool {
+  are_saved = after.places.all_changes(before.places, ((thread_id, person_id), was, now) => {
+    number = now?.answered.last() else return true  // A new answer goes at the end.
+    was?.answered.has(number) == true
+      or after.answers.get((thread_id, person_id, number))
+        == before.messages.get((thread_id, number))?.version
+  })
+
+  are_saved
+    and after.answers.all_changes(before.answers, ((thread_id, person_id, number), _, version) => {
+      question = before.messages.get((thread_id, number)) else return false
+      person_id == user_id
+        and question.asked_id == user_id
+        and version == question.version
+        and after.place_of(thread_id, person_id).answered.has(question.number)
+    })
+}
+
 // Whoever answered it, and whomever it asked in between, nobody has answered the new wording.
 pub fn edited_questions_are_open(before: State, after: State) -> Bool {
   after.messages.all_changes(before.messages, ((thread_id, number), old_message, new_message) => {

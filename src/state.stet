@@ -52,6 +52,10 @@ pub type State {
 
   // How many past summaries there were when someone last joined a project, by project and person.
   pub arrivals: store.Table<(Text, Text), Size> = store.Table(),
+
+  // The version of a question that someone last answered, by thread, person and number. An edit
+  // takes the answer out of their place, but leaves this.
+  pub answers: store.Table<(Text, Text, Int), Version> = store.Table(),
 }
 
 pub State is store.Tables
@@ -81,6 +85,11 @@ pub fn State.receipts_of(self, thread_id: Str, person_id: Str) -> Receipts {
 // It's 0 for someone who was there before the thread was, or before joinings were saved.
 pub fn State.joined_at(self, thread_id: Str, person_id: Str) -> Version {
   @joinings.get((thread_id, person_id)) else 0
+}
+
+// It's 0 if they never have, or only before answers' versions were saved.
+pub fn State.answered_at(self, thread_id: Str, person_id: Str, number: Int) -> Version {
+  @answers.get((thread_id, person_id, number)) else 0
 }
 
 pub fn State.thread_ids_in(self, project_id: Str) -> List<Text> {
@@ -124,6 +133,7 @@ pub State is saved_state.Stored {
       histories: _,
       receipts,
       arrivals: _,
+      answers: _,
     } = after
 
     is_staff = tx.role >= Role.staff.rank()
@@ -237,6 +247,12 @@ pub State is saved_state.Stored {
       rules.answers_are_deliberate(before, after),
     )
     proved require kept_answers
+
+    kept_answered = tx.keeps_rule(
+      "the version of a question is saved when it's answered, and only then",
+      rules.answered_versions_are_saved(before, after, tx.user_id),
+    )
+    proved require kept_answered
 
     kept_open = tx.keeps_rule(
       "an edit leaves a question unanswered",

@@ -427,6 +427,7 @@ fn may_answer(place: Place, also: fn(edit State)) -> Bool {
   broken = broken_from(with_questions(), "kenji", db => {
     also(edit db)
     db.places.put(("t", "kenji"), place)
+    db.answers.put(("t", "kenji", 2), 2)
   })
 
   expect broken == "" or broken.contains("is only answered")
@@ -450,6 +451,23 @@ test "only a question for that person can be answered, and it stays so without a
   expect not may_answer(
     Place { answered: each([3, 1], [3, 4], [3, 5], [3, 1, 2], [2], []) },
     _ => {},
+  )
+}
+
+test "the version of a question is saved when it's answered, and only then" {
+  version: Version? = each(none, 1, 3)
+  misstates_it = broken_from(with_questions(), "kenji", db => {
+    db.places.put(("t", "kenji"), Place { answered: [3, 2] })
+    if version is some(wrong) { db.answers.put(("t", "kenji", 2), wrong) }
+  })
+
+  invents_one = broken_from(with_questions(), "kenji", db => db.answers.put(("t", "kenji", 2), 2))
+  speaks_for_him = broken_from(with_questions(), "tom", db => db.answers.put(("t", "kenji", 3), 3))
+  var before = with_questions()
+  before.answers.put(("t", "kenji", 3), 3)
+  erases_it = broken_from(before, "kenji", db => db.answers.remove(("t", "kenji", 3)))
+  expect [misstates_it, invents_one, speaks_for_him, erases_it].all(
+    it => it.contains("saved when it's answered")
   )
 }
 
