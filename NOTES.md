@@ -90,6 +90,7 @@
 - Summaries that were begun separately may overlap freely. So may revisions of a withdrawn summary, since each stands as a new one. Such a revision marks nothing wrong, and doesn't take the place of anyone's notice.
 - If an older release replaced the summary that a draft revises, it counts as withdrawn.
 - Each person can write 5 MB of messages and edits in a day, which ends at midnight UTC. Each counts as its text and 1,000 bytes more, so that's about 3,800 ordinary messages, or 121 of the largest.
-- Anyone can take any name, even someone else's.
+- Anyone can take any name, even someone else's. So every reader sees a client marked as one in "Questions for you", the members' list and the list of whom to ask, where no name can hide it.
+- "Questions for you" agrees with the message's own Client badge, which goes by its author's role when it was written. The two lists go by the person's present role.
 - Each Chinese or Japanese character counts as a word. Other scripts are counted by their spaces.
 - A message or a summary has up to 10,000 characters, and a title or a name up to 100.

@@ -33,6 +33,10 @@ h1, h2, h3 { overflow-wrap: anywhere }
 .cover::after { content: ""; position: absolute; inset: 0 }
 .card:has(.cover):hover { border-color: var(--primary) }
 
+/* No name may push away a Client badge or paint over one, even a name that can't be wrapped. */
+.members .name, .questions .cover { min-width: 0; overflow: clip; overflow-wrap: anywhere }
+:is(.members, .questions) .badge { isolation: isolate }
+
 /* Projects */
 .project-cards {
   display: grid;
@@ -44,8 +48,10 @@ h1, h2, h3 { overflow-wrap: anywhere }
 .faces { display: flex }
 .faces > * { margin-inline-end: -.25rem; outline: 2px solid var(--card) }
 .members ul { display: grid; gap: .5rem; margin: 0; padding: 0; list-style: none }
-.members li { display: flex; gap: .5rem; align-items: center }
-.members .name { flex: 1; overflow-wrap: anywhere }
+.members li { display: flex; gap: .5rem; align-items: baseline; min-width: 0 }
+.members .name { flex: 1 }
+.members .badge { flex: none }
+.members li > button { align-self: start }
 .who { flex-wrap: nowrap }
 .offered { --gap: 0 }
 

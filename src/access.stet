@@ -4,6 +4,7 @@ part proofs/access
 
 import calls
 import server/backend { User }
+import server/members { Members }
 import server/private_rows { Private }
 import ./consistency
 import ./corrections
@@ -13,6 +14,12 @@ import ./rows { Basis, Body, Message, Project, Receipts, Summary, SummaryDraft, 
 import ./state { State }
 
 pub fn is_staff(user: User) -> Bool { user.role >= Role.staff.rank() }
+
+// By their present role. Someone whose invitation was withdrawn has none, so they aren't staff.
+pub fn is_client(accounts: Members, person_id: Str) -> Bool {
+  account = accounts.get(person_id) else return true
+  account.role < Role.staff.rank()
+}
 
 // ## Projects
 

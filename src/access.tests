@@ -178,7 +178,7 @@ fn set_up_users(name: Str) -> Customer {
   project = clerk.send(Server.projects.create("{name}'s project"))
   for member in [copy user, copy leaver, copy admin] { add_to_project(clerk, project, member) }
   thread = user.send(Server.threads.start(project, opening("{name}'s thread", "Hello from {name}")))
-  rewording = Edit.of(saying("Hello from {name}"), saying("Greetings from {name}"))
+  rewording = Edit.of(saying("Hello from {name}"), saying("Greetings from {name}", leaver_id))
   _ = user.send(Server.messages.reword(thread, 1, rewording))
   user_id = user.send(Server.account.me()).id
   admin.send(Server.messages.post(thread, none, saying("Is {name} there?", to: user_id)))

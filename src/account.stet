@@ -1,6 +1,7 @@
 // Joining, signing in, and a user's own account.
 import calls { Edit }
 import server/backend { Password, Session, User }
+import server/members { Members }
 import ../share/joining { anyone_may_join }
 import ./access
 import ./account_mail
@@ -13,12 +14,19 @@ pub type UserName = rows.UserName
 // Someone as the other members of a project see them.
 pub data Person { key id: Text, name: Text }
 
+// Someone in a list of people. Anyone can take any name, so this also says if they're a client.
+pub data Member { key id: Text, name: Text, is_client: Bool }
+
 pub data Me { id: Text, name: UserName, is_staff: Bool, is_admin: Bool }
 
 // An account has a name unless its invitation was withdrawn.
 pub fn name_of(db: State, user_id: Str) -> UserName { db.names.get(user_id) else "Someone" }
 
 pub fn person(db: State, id: Str) -> Person { Person { id, name: name_of(db, id) } }
+
+pub fn member(db: State, accounts: Members, id: Str) -> Member {
+  Member { id, name: name_of(db, id), is_client: access.is_client(accounts, id) }
+}
 
 export query me(user: User, db: State) -> Me {
   Me {

@@ -116,6 +116,7 @@ fn awkward_names() -> List<Text> {
     "Maya" + "\u{2800}".repeat(96),
     "Maya" + "\n".repeat(96),
     "Maya" + "\u{0336}\u{030D}\u{0329}".repeat(32),
+    "\u{0489}\u{0338}\u{20DD}".repeat(32) + "Maya",
     "\u{202E}" + "ayaM ".repeat(19) + "ayaM",
   ]
 }

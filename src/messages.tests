@@ -192,7 +192,7 @@ test "no form offers a disabled person, except to edit a question that they have
     form = each("Your message", "Reply to #1", "Edit #1", "Edit #2", "New thread")
     if form == "New thread" { tab.visit("/projects/{team.project}") }
     if form != "Your message" { tab.click(form) }
-    offers = css("option", text: "Question for Ingrid")
+    offers = css("option", text: "Client · Question for Ingrid")
     expect tab.count(offers) == (if form == "Edit #2" { 1 } else { 0 })
 
     team.tom.send(Server.people.set_disabled(ingrid_id, false))
@@ -207,14 +207,15 @@ test "someone who's writing to a person as they're disabled is told why, and kee
     (_, ingrid_id) = team.add_ingrid()
     tab = team.maya.open_tab("/threads/{team.thread}/all")
     tab.type("Your message", "Approved?")
-    tab.type("Your message is a question for", "Question for Ingrid")
+    tab.type("Your message is a question for", "Client · Question for Ingrid")
     team.tom.send(Server.people.set_disabled(ingrid_id, true))
     wait(5s)
     tab.click("Send")
     expect tab.has_text(css(".composer"), cant_be_asked) and team.texts() == ["Hello"]
 
-    tab.type("Your message is a question for", "Question for Kenji")
-    expect tab.texts(css("option")) == ["Not a question", "Question for Tom", "Question for Kenji"]
+    tab.type("Your message is a question for", "Client · Question for Kenji")
+    expect tab.texts(css("option"))
+      == ["Not a question", "Question for Tom", "Client · Question for Kenji"]
     tab.click("Send")
     expect questions_in_inbox(team.kenji) == ["Approved?"]
   })
@@ -237,7 +238,7 @@ test "a client starts a thread with a question, and sees the reply arrive" with 
     office.visit(client.address())
     expect office.texts(css(".message .question")) == ["Question for you"]
     expect office.texts(css("option"))
-      == ["Not a question", "Question for Maya", "Question for Kenji"]
+      == ["Not a question", "Question for Maya", "Client · Question for Kenji"]
     office.click("Answer #1")
     office.type("Your reply", "It can.")
     office.click("Send reply")

@@ -2,7 +2,7 @@
 // see. Nothing calls this code. access.tests has the lists, such as the inbox, and the mutations.
 import server/backend { Now, User }
 import server/members { Members }
-import ./account { Person }
+import ./account { Member }
 import ./catch_up
 import ./catch_up { CatchUp }
 import ./coverage
@@ -24,6 +24,7 @@ import ./threads { ThreadDetails }
 // Each query about one thread or one project, with its other arguments. Add a case for a new one.
 pub type ThreadQuery =
   | details
+  | asked(number: Size)
   | catch_up
   | page(from: Size?)
   | stretch(first: Size, last: Size)
@@ -99,6 +100,7 @@ fn is_listed(db: State, project_id: Str, user: User) -> Bool {
 
 type Reply =
   | thread(ThreadDetails)
+  | asked(Member?)
   | catch_up(CatchUp)
   | page(MessagePage)
   | stretch(List<ShownMessage>)
@@ -106,7 +108,7 @@ type Reply =
   | coverage(Coverage)
   | project(ProjectDetails)
   | threads(List<ListedThread>)
-  | people(List<Person>)
+  | people(List<Member>)
 
 type Outcome<E> = replied(Reply) | refused(E)
 
@@ -124,6 +126,7 @@ fn ask_thread(
 ) -> Reply {
   match query {
     :details => :thread(threads.details(db, accounts, user, id))
+    :asked(number) => :asked(threads.asked_by(db, accounts, user, id, number))
     :catch_up => :catch_up(catch_up.open(user, db, id))
     :page(from) => :page(messages.page(user, db, id, from))
     :stretch(first, last) => :stretch(messages.stretch(user, db, id, first, last))
@@ -134,7 +137,7 @@ fn ask_thread(
 
 fn ask_project(query: ProjectQuery, user: User, accounts: Members, db: State, id: Text) -> Reply {
   match query {
-    :details => :project(projects.one(user, db, id))
+    :details => :project(projects.details(db, accounts, user, id))
     :threads => :threads(inbox.in_project(user, db, id))
     :askable => :people(projects.askable_in(db, accounts, user, id))
   }

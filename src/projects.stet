@@ -4,7 +4,7 @@ import server/backend { Staff, Tx, User }
 import server/members { Members }
 import ./access
 import ./account
-import ./account { Person }
+import ./account { Member }
 import ./rows { Project, Title }
 import ./state { database, State }
 
@@ -13,7 +13,7 @@ pub data ProjectLink { key id: Text, name: Text }
 pub data ProjectDetails {
   key id: Text,
   name: Title,
-  members: List<Person>,
+  members: List<Member>,
   is_member: Bool,
   may_manage: Bool,
 }
@@ -22,31 +22,37 @@ export query mine(user: User, db: State) -> List<ProjectLink> {
   access.own_projects(db, user).map(((id, project)) => ProjectLink { id, name: project.name })
 }
 
-export query all(user: User, db: State) -> List<ProjectDetails> {
-  access.visible_project_ids(db, user).map(id => details(db, user, id))
+// A query that takes `db` can't read the accounts, which have the members' roles.
+export query all(user: User) -> List<ProjectDetails> {
+  (db, accounts) = (database.state(), database.members())
+  access.visible_project_ids(db, user).map(id => details(db, accounts, user, id))
 }
 
-export query one(user: User, db: State, id: Text) -> ProjectDetails { details(db, user, id) }
+export query one(user: User, id: Text) -> ProjectDetails {
+  details(database.state(), database.members(), user, id)
+}
 
-fn details(db: State, user: User, id: Str) -> ProjectDetails {
+pub fn details(db: State, accounts: Members, user: User, id: Str) -> ProjectDetails {
   project = access.project(db, user, id)
   ProjectDetails {
     id,
     name: project.name,
-    members: project.member_ids.map(member_id => account.person(db, member_id)),
+    members: project.member_ids.map(member_id => account.member(db, accounts, member_id)),
     is_member: db.is_member(id, user.id),
     may_manage: access.is_staff(user),
   }
 }
 
-// The members to whom the user can put a question. A query that takes `db` can't read the accounts.
-export query askable(user: User, id: Text) -> List<Person> {
+// The members to whom the user can put a question.
+export query askable(user: User, id: Text) -> List<Member> {
   askable_in(database.state(), database.members(), user, id)
 }
 
-pub fn askable_in(db: State, accounts: Members, user: User, project_id: Str) -> List<Person> {
+pub fn askable_in(db: State, accounts: Members, user: User, project_id: Str) -> List<Member> {
   others = access.project(db, user, project_id).member_ids.filter(id => id != user.id)
-  others.filter(id => accounts.get(id)?.disabled != true).map(id => account.person(db, id))
+  others
+    .filter(id => accounts.get(id)?.disabled != true)
+    .map(id => account.member(db, accounts, id))
 }
 
 // Returns the project's id. Whoever creates it is its first member.

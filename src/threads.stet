@@ -2,7 +2,8 @@
 import server/backend { Tx, User }
 import server/members { Members }
 import ./access
-import ./account { Person }
+import ./account
+import ./account { Member }
 import ./messages
 import ./messages { Wording }
 import ./projects
@@ -19,7 +20,7 @@ pub data ThreadDetails {
   message_count: Size,
   version: Size,
   may_summarize: Bool,
-  others: List<Person>,  // the members whom the user can ask
+  others: List<Member>,  // the members whom the user can ask
 }
 
 export query one(user: User, id: Text) -> ThreadDetails {
@@ -39,6 +40,16 @@ pub fn details(db: State, accounts: Members, user: User, id: Str) -> ThreadDetai
     may_summarize: visit.is_staff,
     others: projects.askable_in(db, accounts, user, thread.project_id),
   }
+}
+
+// Whom one of the user's own messages asks, even if they can no longer be asked anything new.
+export query asked(user: User, id: Text, number: Size) -> Member? {
+  asked_by(database.state(), database.members(), user, id, number)
+}
+
+pub fn asked_by(db: State, accounts: Members, user: User, id: Str, number: Size) -> Member? {
+  message = access.visit(db, user, id).message_to_edit(db, number)
+  account.member(db, accounts, try message.asked_id)
 }
 
 // Returns the thread's id.

@@ -7,7 +7,7 @@ import router
 import widgets/dialog
 import widgets/toasts
 import ../../share/words { word_count }
-import ../../src/account { Person }
+import ../../src/account { Member }
 import ../../src/messages { Reply, ShownMessage, Wording }
 import ../../src/rows { Body }
 import ../../src/threads { Opening, ThreadDetails }
@@ -107,8 +107,9 @@ pub view EditForm(thread: ThreadDetails, message: ShownMessage, on.close) {
   var draft = Draft.of(Wording { text: message.text, asked_id: message.asked?.id })
 
   // The person who was asked stays on offer, even if they've left the project or been disabled.
-  live others = match message.asked {
-    some(asked) if not thread.others.has(asked) => thread.others + [asked]
+  live asked = Server.threads.asked(thread.id, message.number)
+  live others = match @asked {
+    some(some(asked)) if thread.others.all(it => it.id != asked.id) => thread.others + [asked]
     else => thread.others
   }
 
@@ -140,7 +141,7 @@ pub view EditForm(thread: ThreadDetails, message: ShownMessage, on.close) {
   </form>
 }
 
-pub view NewThreadDialog(project_id: Text, others: [Person], on.close) {
+pub view NewThreadDialog(project_id: Text, others: [Member], on.close) {
   var draft = Draft<Opening>.blank()
 
   <dialog.AlertDialog aria-label="New thread" class="roomy" on.close={on.close()}>
@@ -183,7 +184,7 @@ view WordingFields(
   label: Str,
   edit text: Draft<Body>,
   edit asked_id: Draft<Text?>,
-  others: [Person],
+  others: [Member],
   children: view(),
   ...textarea,
 ) {
@@ -197,7 +198,9 @@ view WordingFields(
     <select aria-label="{label} is a question for" value={edit @asked_id}>
       <option value="">"Not a question"</option>
       for person in others {
-        <option value={person.id}>"Question for {person.name}"</option>
+        // The mark comes first, since a select cuts off the end of a long name.
+        mark = if person.is_client { "Client · " } else { "" }
+        <option value={person.id}>"{mark}Question for {person.name}"</option>
       }
 
       // If they're disabled or removed after being chosen, the server says why they can't be asked.

@@ -77,6 +77,8 @@ view QuestionRow(question: OpenQuestion) {
     <Avatar name={@message.author.name}/>
     <div class="content">
       <a class="cover" href="/threads/{question.thread_id}">
+        // The badge comes first, so that no name can push it away.
+        if not @message.is_from_staff { <span class="badge">"Client"</span> " " }
         <strong>{@message.author.name}</strong>
         " in {question.thread_title}"
         <small class="muted">" · " <RelativeTime at={@message.written_at} is_past={true}/></small>

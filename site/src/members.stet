@@ -4,7 +4,7 @@ import icons { Icon }
 import text_search
 import widgets/combobox
 import widgets/dialog
-import ../../src/account { Person }
+import ../../src/account { Member }
 import ../../src/people
 import ../../src/projects { ProjectDetails }
 
@@ -16,6 +16,7 @@ pub view Members(project: ProjectDetails) {
         <li>
           <Avatar name={member.name}/>
           <span class="name">{member.name}</span>
+          if member.is_client { <span class="badge">"Client"</span> }
           if project.may_manage { <RemoveButton project={project} member={member}/> }
         </li>
       }
@@ -24,7 +25,7 @@ pub view Members(project: ProjectDetails) {
   </aside>
 }
 
-view RemoveButton(project: ProjectDetails, member: Person) {
+view RemoveButton(project: ProjectDetails, member: Member) {
   <button
     class="ghost icon small"
     aria-label="Remove {member.name}"
