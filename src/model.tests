@@ -77,7 +77,7 @@ data Reliance { origin: Text, read: Stretch, marked_by: Who? = none }
 // What Undo would put back.
 data Press { undo: Undo, unread: List<Int>, relied_on: List<Reliance> }
 
-data PlainReader { relied_on: List<Reliance> = [], press: Press? = none }
+data PlainReader { relied_on: List<Reliance> = [], presses: List<Press> = [] }
 
 // The summary that publishing a draft would remove, and whether its writer has yet to confirm that.
 data Target { id: Text? = none, is_unconfirmed: Bool = false }
@@ -273,7 +273,7 @@ fn Model.finish(edit self, team: Team, who: Who) {
   for number in screen.numbers { @messages[number - 1].unread_by.retain(it => it != who) }
 
   edit reader = @readers[Int(who)]
-  reader.press = Press { undo, unread, relied_on: reader.relied_on }
+  reader.presses.push(Press { undo, unread, relied_on: reader.relied_on })
   reader.relied_on.retain(mine => {
     not screen.notices.has(mine.origin) and screen.summaries.all(it => it.origin != mine.origin)
   })
@@ -282,7 +282,7 @@ fn Model.finish(edit self, team: Team, who: Who) {
 }
 
 fn Model.undo(edit self, team: Team, who: Who) {
-  Press { undo, unread, relied_on } = @readers[Int(who)].press.take() else return
+  Press { undo, unread, relied_on } = @readers[Int(who)].presses.pop() else return
   client(team, who).send(Server.catch_up.go_back(team.thread, undo.caught_up_to, undo.added))
   for number in unread { @messages[number - 1].unread_by.push(who) }
   @readers[Int(who)].relied_on = relied_on
@@ -387,7 +387,7 @@ fn Model.remove_summary(edit self, id: Str, by: Who, is_ticked: Bool, replacemen
   for who in Who.all {
     edit reader = @readers[Int(who)]
     change.tell(who, edit reader.relied_on)
-    if edit reader.press is some(press) { change.tell(who, edit press.relied_on) }
+    for edit press in reader.presses { change.tell(who, edit press.relied_on) }
     edit screen = @screens[Int(who)]
     change.tell(who, edit screen.summaries)
     if change.is_wrong or who == by { screen.notices.retain(origin => origin != was.origin) }

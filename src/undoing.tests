@@ -81,3 +81,86 @@ test "Undo stays when a correction arrives, and then none is owed" {
     expect tab.is_visible("You missed 3 messages") and backlog(team).corrections == 0
   })
 }
+
+// ## Any order of presses and arrivals
+
+type Step =
+  | post
+  | edit_first
+  | press
+  | overtaken_press
+  | press_and_undo_at_once
+  | undo
+  | catch_up_elsewhere
+  | leave_and_return
+
+// Kenji's unread messages, and what each of his presses on this screen would put back.
+data Unread {
+  count: Int = 3,
+  now: Set<Int> = Set.of([1, 2, 3]),
+  before_presses: List<Set<Int>> = [],
+}
+
+test "there's an Undo for each press on the screen, which puts back what was unread" (
+  steps: [Step; 16],
+) {
+  set_time_limit(5m)
+  play(() => {
+    team = three_unread()
+    tab = team.kenji.open_tab("/threads/{team.thread}")
+    var unread = Unread {}
+    for at, step in steps {
+      unread.take_step(team, tab, step, at)
+      wait(5s)
+      expect tab.is_visible("Undo") == not unread.before_presses.is_empty()
+      expect tab.texts(css(".unread .text"))
+        == unread.now.keys().sorted().map(it => team.texts()[it - 1])
+    }
+  })
+}
+
+fn Unread.take_step(edit self, team: Team, tab: BrowserTab, step: Step, at: Int) {
+  match step {
+    :post => @post(team)
+    :edit_first => {
+      team.reword(team.maya, 1, "Wording {at}")
+      @gain(1)
+    }
+    :press | :overtaken_press | :press_and_undo_at_once => if not @now.is_empty() {
+      tab.set_network(:late_request(2s))
+      tab.click("I'm caught up")
+      if tab.has_text(css("body"), "Something new came in") { tab.click("I'm caught up") }
+      has_undo = not @before_presses.is_empty()
+      @before_presses.push(replace(edit @now, Set()))
+      if step is :overtaken_press { @post(team) }
+      if step is :press_and_undo_at_once and has_undo { @undo(tab) }
+      wait(5s)
+      tab.set_network(:ok)
+    }
+    :undo => @undo(tab)
+    :catch_up_elsewhere => {
+      team.catch_up(team.kenji)
+      @now = Set()
+    }
+    :leave_and_return => {
+      for label in ["All messages", "Catch up"] { tab.click(label) }
+      @before_presses = []
+    }
+  }
+}
+
+fn Unread.post(edit self, team: Team) {
+  @count += 1
+  team.post(team.maya, "Message {@count}")
+  @gain(@count)
+}
+
+fn Unread.gain(edit self, number: Int) {
+  @now.add(number)
+  for edit earlier in @before_presses { earlier.add(number) }
+}
+
+fn Unread.undo(edit self, tab: BrowserTab) {
+  @now = @before_presses.pop() else return
+  tab.click("Undo")
+}
