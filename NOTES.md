@@ -29,6 +29,7 @@
 - No other mix of summaries and messages that includes my corrections would do that in fewer words.
 - An edited message is unread again.
 - Marking myself caught up covers only what my screen had. Whatever was written or edited since stays unread.
+- Until I leave the screen, I can undo each "I'm caught up" that I pressed on it.
 - A question only counts as answered once the person who was asked replies to it, or marks it as answered, from a screen that has its latest wording.
 - An answer is only to the wording that was answered. Any edit reopens the question, even a typo's, or changing whom it asks and changing it back. An answer that an older release saved stands until the next edit.
 - A reply that I began before a question was edited never answers it without my first being stopped.
@@ -71,7 +72,8 @@
 - No message can be deleted, and no earlier wording erased.
 - If a question for me has been edited since I began my reply, my first press of Send is stopped and my text stays, wherever I've been in between. A further edit stops me again. After Cancel or Discard, a reply is begun afresh. One that an older release kept is stopped if the question was ever edited.
 - If the edit hasn't reached my screen when I press, the reply is still sent, but doesn't answer the question.
-- If my catch-up gains a message, an edit, a summary, a correction or a notice while it's open, that's marked "Just in", and my first press of "I'm caught up" is stopped. I can undo being caught up until I leave that screen.
+- If my catch-up gains a message, an edit, a summary, a correction or a notice while it's open, that's marked "Just in", and my first press of "I'm caught up" is stopped.
+- Undo stays whatever arrives. Each takes back the latest press on that screen that I haven't yet undone, even one that's still on its way. Messages that I've since caught up on elsewhere become unread too.
 - If a summary is marked wrong again while my press on its notice is on its way, I'm still owed that. An unticked change in that time doesn't keep the matter open.
 - If I revise a summary that I'd caught up by, and it's marked wrong after that, I'm told, and the text that I last read is my own revision.
 - An answered question that a notice makes unread is shown in full in the catch-up, but isn't listed or counted as a question for me again.

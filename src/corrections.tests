@@ -346,7 +346,7 @@ test "a press that's overtaken leaves the correction, and one that's sent twice 
     tab.click("I'm caught up")
     tab.set_network(:lost_reply(1))
     tab.click("I'm caught up")
-    expect becomes_true(30s, () => tab.is_visible("Undo"))
+    expect becomes_true(30s, () => tab.is_visible("You're caught up"))
     tab.click("Undo")
     expect outline(team, ingrid) == [correction(monday, friday)]
   })

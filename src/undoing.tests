@@ -82,6 +82,55 @@ test "Undo stays when a correction arrives, and then none is owed" {
   })
 }
 
+test "what Undo brings back doesn't stop the next press, but what has just come in does" {
+  play(() => {
+    (team, has_news) = (three_unread(), each(false, true))
+    tab = team.kenji.open_tab("/threads/{team.thread}")
+    tab.click("I'm caught up")
+    for _ in 0..(if has_news { 2 } else { 1 }) {
+      team.post(team.maya, "One more thing")
+      wait(5s)
+    }
+
+    press(tab, "Undo")
+    press(tab, "I'm caught up")
+    expect backlog(team).unread == if has_news { 5 } else { 0 }
+  })
+}
+
+test "an Undo that fails can be pressed again, and no press can follow one that's on its way" {
+  play(() => {
+    team = three_unread()
+    tab = team.kenji.open_tab("/threads/{team.thread}")
+    overtake_press(team, tab)
+    tab.set_network(:offline)
+    tab.click("Undo")
+    expect tab.is_disabled("I'm caught up")
+    wait(1m)
+    tab.set_network(:ok)
+    wait(5s)
+    expect backlog(team).unread == 1
+    press(tab, "Undo")
+    expect backlog(team).unread == 4 and tab.is_enabled("I'm caught up")
+  })
+}
+
+test "an Undo that's meant for a press which then fails takes back no other" {
+  play(() => {
+    team = three_unread()
+    tab = team.kenji.open_tab("/threads/{team.thread}")
+    tab.click("I'm caught up")
+    team.post(team.maya, "One more thing")
+    wait(5s)
+    tab.set_network(:offline)
+    for label in ["I'm caught up", "Undo"] { tab.click(label) }
+    wait(40s)
+    tab.set_network(:ok)
+    wait(1m)
+    expect backlog(team).unread == 1 and tab.is_visible("Undo")
+  })
+}
+
 // ## Any order of presses and arrivals
 
 type Step =

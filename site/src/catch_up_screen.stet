@@ -14,23 +14,52 @@ view CatchUpScreen(id: Text) at "/threads/{id}" in ThreadLayout {
   live thread = await Server.threads.one(id)
   live missed = await Server.catch_up.open(id)
   live owed = @missed.entries.filter(it => it.reading is :correction(_) | :notice(_)).map(stamp)
-  var known = Set.of(@owed)  // those that the screen opened with, or that were just put away
-  var undo: Undo? = none
+  var known = Set.of(@owed)  // those that the screen opened with, and all that was put away here
+  var undos = List<Undo>()  // for each press here that hasn't been undone, the latest last
+
+  action finish(screen: CatchUp) {
+    skip if running
+
+    @known.extend(screen.entries.map(stamp))
+    // allow(unchecked-edit): FinishButton's check takes the place of deciding_on
+    press = await Server.catch_up.finish(id, Seen.of(screen.newest), screen.noted)
+    @undos.push(press)
+  }
+
+  action undo() {
+    skip if running
+
+    // A press that's on its way is the latest. If that fails, there's nothing to take back.
+    count = @undos.size + (if finish.running { 1 } else { 0 })
+    await until not finish.running
+    press = @undos.get(count - 1) else return
+    await Server.catch_up.go_back(id, press.caught_up_to, press.added)
+    _ = @undos.pop()
+  }
 
   <div class="reading">
     if is_behind(@missed.backlog) {
       <Overview backlog={@missed.backlog}/>
+      if not @undos.is_empty() {
+        <div class="row">
+          <small class="muted">"You marked yourself caught up earlier."</small>
+          <button class="small" on.click={undo()}>"Undo"</button>
+        </div>
+      }
     } else {
-      <CaughtUp thread_id={id} questions={@missed.backlog.questions} undo={@undo}/>
+      <CaughtUp thread_id={id} questions={@missed.backlog.questions}>
+        if not @undos.is_empty() { <button class="ghost" on.click={undo()}>"Undo"</button> }
+      </CaughtUp>
     }
     <Entries thread={@thread} missed={@missed}/>
     if is_behind(@missed.backlog) {
+      // A press that followed an Undo would cover what that's about to bring back.
       <FinishButton
-        thread_id={id}
         missed={@missed}
-        arrived={@owed.filter(it => not @known.has(it))}
-        on.press={@known = Set.of(@owed)}
-        on.finish={@undo = value}
+        known={@known}
+        owed={@owed}
+        disabled={undo.running}
+        on.press={finish(value)}
       />
     }
   </div>
@@ -67,8 +96,8 @@ view Overview(backlog: Backlog) {
   </div>
 }
 
-// There's an `undo` if the reader has just caught up.
-view CaughtUp(thread_id: Text, questions: Int, undo: Undo?) {
+// `children` are any further buttons.
+view CaughtUp(thread_id: Text, questions: Int, children: view()) {
   <div class="overview done">
     <h2><Icon name={icons.circle_check}/>"You're caught up"</h2>
     if questions > 0 {
@@ -77,14 +106,7 @@ view CaughtUp(thread_id: Text, questions: Int, undo: Undo?) {
     <div class="row">
       <a class="button" href="/">"Back to your inbox"</a>
       <a class="button ghost" href="/threads/{thread_id}/all">"Write a message"</a>
-      if undo is some(press) {
-        <button
-          class="ghost"
-          on.click={await Server.catch_up.go_back(thread_id, press.caught_up_to, press.added)}
-        >
-          "Undo"
-        </button>
-      }
+      children()
     </div>
   </div>
 }
@@ -120,26 +142,18 @@ fn stamp(entry: Entry) -> Text {
 }
 
 // If an entry arrives while they're reading, their first press is stopped, so that it isn't marked
-// as read before they've noticed it. So it is for the corrections that `arrived` on a screen which
-// had no button until then.
-view FinishButton(
-  thread_id: Text,
-  missed: CatchUp,
-  arrived: List<Text>,
-  on.press,
-  on.finish: Undo,
-) {
-  live reader = noticing(missed.entries.map(stamp), arrived)
+// as read before they've noticed it. So it is for what they're `owed` on a screen which had no
+// button until then. What's `known` stops nothing, so nor does what Undo brings back.
+view FinishButton(missed: CatchUp, known: Set<Text>, owed: List<Text>, disabled: Bool, on.press: CatchUp) {
+  live reader = noticing(missed.entries.map(stamp).filter(it => not known.has(it)), arrived: owed)
 
   <div class="finish">
     <button
       class="primary"
+      disabled={disabled}
       on.click={
         @reader.check_nothing_new(something_new)
-        on.press()
-        // allow(unchecked-edit): the check above takes the place of deciding_on
-        undo = await Server.catch_up.finish(thread_id, Seen.of(missed.newest), missed.noted)
-        await on.finish(undo)
+        await on.press(missed)
       }
     >
       <Icon name={icons.check_check}/>
