@@ -59,3 +59,81 @@ test "what was kept doesn't replace an edit from another device without her bein
     expect saved(team) == ("Tuesday.", "") and tab.has_text(css("#message-1"), "Tuesday.")
   })
 }
+
+// ## Any order of typing, moving about and editing elsewhere
+
+type Step =
+  | type
+  | ask_kenji
+  | reword_elsewhere
+  | turn_elsewhere
+  | leave(is_reload: Bool)
+  | cancel
+  | save
+
+// What Maya has changed in the form, and whether she has edited the message elsewhere since.
+data Unsaved { text: Text? = none, asked_id: Text? = none, is_overtaken: Bool = false }
+
+test "an edit has what was last entered, and says if it has been overtaken" (steps: [Step; 12]) {
+  set_time_limit(5m)
+  play(() => {
+    (team, tab) = begun_edit()
+    var unsaved = Unsaved { text: "Is Monday good?", asked_id: team.kenji_id }
+    for at, step in steps {
+      unsaved.take_step(team, tab, step, at)
+      wait(5s)
+      if tab.is_visible("Edit #1") { tab.click("Edit #1") }
+      (text, asked_id) = saved(team)
+      expect in_form(tab) == (unsaved.text else text, unsaved.asked_id else asked_id)
+      warnings = tab.texts(css("#message-1 .alert"))
+      expect warnings.any(it => it.contains("elsewhere") and it.contains(text))
+        == unsaved.is_overtaken
+    }
+  })
+}
+
+fn Unsaved.take_step(edit self, team: Team, tab: BrowserTab, step: Step, at: Int) {
+  (text, asked_id) = saved(team)
+  match step {
+    :type => {
+      tab.type(text_field, "Typed {at}")
+      @text = "Typed {at}"
+    }
+    :ask_kenji => if asked_id != team.kenji_id {
+      tab.type(asked_field, "Client · Question for Kenji")
+      @asked_id = team.kenji_id
+    }
+    :reword_elsewhere | :turn_elsewhere => {
+      if step is :reword_elsewhere {
+        team.reword(team.maya, 1, "Saved {at}", to: team.shown_to(team.maya, 1).asked?.id)
+      } else {
+        team.reword(team.maya, 1, text, to: if asked_id == "" { team.tom_id } else { none })
+      }
+
+      @is_overtaken = @text is not none or @asked_id is not none
+    }
+    :leave(is_reload) => leave_and_return(tab, is_reload)
+    :cancel => {
+      tab.click("Cancel")
+      expect saved(team) == (text, asked_id)
+      self = Unsaved {}
+    }
+    :save => {
+      entered = in_form(tab)
+      tab.click("Save edit")
+      if @is_overtaken and tab.is_visible("Save edit") { insist(tab) }
+      expect saved(team) == entered
+      self = Unsaved {}
+    }
+  }
+}
+
+fn insist(tab: BrowserTab) {
+  wait(1s)
+  for field in ["textarea", "select"] {
+    choice = css("div:has(> {field}) button", text: "Keep mine")
+    if tab.count(choice) > 0 { tab.click(choice) }
+  }
+
+  tab.click("Save edit")
+}
