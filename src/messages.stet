@@ -12,14 +12,17 @@ import ./rows { Body, Message, Place, Version }
 import ./state { State }
 
 // What its author chooses about a message.
-pub data Wording { text: Body, asked_id: Text? = none }
+pub data Wording {
+  text: Body,
+  asked_id: Text? = none,
+
+  // A form keeps this with its unsent text, and the server ignores it. It's the version of the
+  // message that the text was written for, or 0 if there's none.
+  written_for: Version = 0,
+}
 
 // A message as someone's screen had it, which may be from before an edit.
 pub data SeenMessage { number: Size, version: Version }
-
-// A reply as its form keeps it, with the version of the message that it was written for. That's 0
-// until it's begun, and in what an older release kept.
-pub data Reply { text: Body, asked_id: Text? = none, written_for: Version = 0 }
 
 pub data ShownMessage {
   key number: Size,
@@ -121,30 +124,6 @@ export mutation post(
   }
 }
 
-// Posts what the reply form kept.
-export mutation send_reply(
-  user: User,
-  edit db: State,
-  edit tx: Tx,
-  thread_id: Text,
-  number: Size,
-  reply: Reply,
-) {
-  // It answers a question for its writer just when that has the wording that it was written for.
-  claim if succeeds and not has_answered(old db, thread_id, user.id, number) {
-    has_answered(db, thread_id, user.id, number)
-      == ((old db).messages.row((thread_id, number)) is some(message)
-        and message.asked_id == user.id
-        and message.version == reply.written_for)
-  }
-
-  seen = SeenMessage { number, version: reply.written_for }
-  post(user, edit db, edit tx, thread_id, seen, Wording {
-    text: reply.text,
-    asked_id: reply.asked_id,
-  })
-}
-
 // For a question that was answered in some other way, such as on a call.
 export mutation mark_answered(user: User, edit db: State, thread_id: Text, seen: SeenMessage) {
   claim succeeds
@@ -226,7 +205,7 @@ export mutation reword(
   visit = access.visit(db, user, thread_id)
   var message = visit.message_to_edit(db, number)
   saved = Wording { text: visit.read(message.text), asked_id: message.asked_id }
-  wording = change.over(saved)
+  wording = Wording { ..change.over(saved), written_for: 0 }
   if wording == saved { return wording }
   if wording.asked_id != saved.asked_id { check_asked(db, tx, visit, wording.asked_id) }
 

@@ -8,8 +8,7 @@ import widgets/dialog
 import widgets/toasts
 import ../../share/words { word_count }
 import ../../src/account { Member }
-import ../../src/messages { Reply, ShownMessage, Wording }
-import ../../src/rows { Body }
+import ../../src/messages { SeenMessage, ShownMessage, Wording }
 import ../../src/threads { Opening, ThreadDetails }
 import ./layout { Field }
 import ./phrases
@@ -27,12 +26,7 @@ pub view Composer(thread: ThreadDetails, on.sent) {
       await on.sent()
     }
   >
-    <WordingFields
-      label="Your message"
-      text={edit @draft.text}
-      asked_id={edit @draft.asked_id}
-      others={thread.others}
-    >
+    <WordingFields label="Your message" wording={edit @draft} others={thread.others}>
       <button class="primary"><Icon name={icons.send}/>"Send"</button>
     </WordingFields>
     <drafts.Autosave name="message"/>
@@ -41,7 +35,7 @@ pub view Composer(thread: ThreadDetails, on.sent) {
 
 // A message may be on the screen more than once, so `place` tells its forms' drafts apart.
 pub view ReplyForm(thread: ThreadDetails, message: ShownMessage, place: Str, on.close) {
-  var draft = Draft<Reply>.blank()
+  var draft = Draft<Wording>.blank()
 
   // The version of the message that the reply was begun for, or that last stopped it.
   var written_for = message.version
@@ -68,23 +62,19 @@ pub view ReplyForm(thread: ThreadDetails, message: ShownMessage, place: Str, on.
     key={message.number}
     on.input={keep_version()}
     on.submit={
+      // What an older release kept has no version, so any edit stops that.
       is_edited = message.edited_at is not none and message.version != @written_for
       @written_for = message.version
       keep_version()
       if is_edited and message.is_for_me { fail calls.invalid(edited_meanwhile) }
-      await Server.messages.send_reply(thread.id, message.number, form)
+      seen = SeenMessage { number: message.number, version: message.version }
+      await Server.messages.post(thread.id, seen, form)
       form.reset()
       toasts.show("Your reply has been sent.", kind: :success)
       await on.close()
     }
   >
-    <WordingFields
-      label="Your reply"
-      text={edit @draft.text}
-      asked_id={edit @draft.asked_id}
-      others={thread.others}
-      autofocus
-    >
+    <WordingFields label="Your reply" wording={edit @draft} others={thread.others} autofocus>
       <button
         type="button"
         class="ghost"
@@ -122,13 +112,7 @@ pub view EditForm(thread: ThreadDetails, message: ShownMessage, on.close) {
       await on.close()
     }
   >
-    <WordingFields
-      label="Edited message"
-      text={edit @draft.text}
-      asked_id={edit @draft.asked_id}
-      others={@others}
-      autofocus
-    >
+    <WordingFields label="Edited message" wording={edit @draft} others={@others} autofocus>
       <button type="button" class="ghost" on.click={on.close()}>"Cancel"</button>
       <button class="primary">"Save edit"</button>
     </WordingFields>
@@ -156,12 +140,7 @@ pub view NewThreadDialog(project_id: Text, others: [Member], on.close) {
     >
       <h2>"New thread"</h2>
       <Field label="Title" value={edit @draft.title} required autofocus autocomplete="off"/>
-      <WordingFields
-        label="First message"
-        text={edit @draft.wording.text}
-        asked_id={edit @draft.wording.asked_id}
-        others={others}
-      >
+      <WordingFields label="First message" wording={edit @draft.wording} others={others}>
         <button
           type="button"
           class="ghost"
@@ -182,20 +161,25 @@ pub view NewThreadDialog(project_id: Text, others: [Member], on.close) {
 // `children` are the form's buttons.
 view WordingFields(
   label: Str,
-  edit text: Draft<Body>,
-  edit asked_id: Draft<Text?>,
+  edit wording: Draft<Wording>,
   others: [Member],
   children: view(),
   ...textarea,
 ) {
-  live words = word_count(@text.text())
-  live chosen_id = @asked_id.text()
+  live words = word_count(@wording.text.text())
+  live chosen_id = @wording.asked_id.text()
 
   <div>
-    <textarea aria-label={label} placeholder={label} value={edit @text} required ...></textarea>
+    <textarea
+      aria-label={label}
+      placeholder={label}
+      value={edit @wording.text}
+      required
+      ...
+    ></textarea>
   </div>
   <div class="row">
-    <select aria-label="{label} is a question for" value={edit @asked_id}>
+    <select aria-label="{label} is a question for" value={edit @wording.asked_id}>
       <option value="">"Not a question"</option>
       for person in others {
         // The mark comes first, since a select cuts off the end of a long name.
