@@ -65,6 +65,8 @@
 - My own messages are never unread. Writing one doesn't mark the others as read.
 - Someone who joins a project has all of its messages to catch up on.
 - A summary that isn't a correction for me is only picked if it saves words, and it may also cover messages that I've read.
+- What's typed in an edit is kept on the device with whom it asks, for the place where it was typed, as a reply's is. Pressing Edit there brings it back, until I save or cancel.
+- If I've meanwhile edited that message elsewhere, the form says so and shows its present text. If I changed the same part in both places, saving asks which to keep. A part that I only changed elsewhere stays as it was saved.
 - Saving a message unchanged isn't an edit. Changing whom it asks is one, and so is changing it back.
 - The edit form says who can still see the earlier wording, and for an answered question, that saving will ask it again.
 - Where the wording that I last caught up on or answered is withheld from me, the message shows as it is now, marked as edited, without "What changed".

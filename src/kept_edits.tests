@@ -1,8 +1,11 @@
 // What's typed in an edit is kept until it's saved or canceled.
+import calls { Edit }
 import test_tabs { BrowserTab, css }
 import server/scenarios { wait }
 import ./main { play }
-import ./team { Team }
+import ./messages
+import ./messages { Wording }
+import ./team { Team, saying }
 
 with scenarios, test_tabs
 
@@ -57,6 +60,20 @@ test "what was kept doesn't replace an edit from another device without her bein
     expect in_form(tab) == ("Is Monday good?", team.kenji_id)
     tab.click("Save edit")
     expect saved(team) == ("Tuesday.", "") and tab.has_text(css("#message-1"), "Tuesday.")
+  })
+}
+
+test "an edit that's typed and then taken back by hand saves and keeps nothing" {
+  play(() => {
+    (team, tab) = begun_edit()
+    tab.type(text_field, "Friday.")
+    tab.type(asked_field, "Not a question")
+    tab.reload()
+    expect not tab.has_text(css("body"), "hasn't been saved")
+
+    unchanged = Edit.of(saying("Friday."), Wording { ..saying("Friday."), written_for: 1 })
+    _ = team.maya.send(Server.messages.reword(team.thread, 1, unchanged))
+    expect team.shown_to(team.kenji, 1).edited_at is none
   })
 }
 

@@ -11,6 +11,7 @@ import ../../src/account { Member }
 import ../../src/messages { SeenMessage, ShownMessage, Wording }
 import ../../src/threads { Opening, ThreadDetails }
 import ./layout { Field }
+import ./linked_text { LinkedText }
 import ./phrases
 
 pub view Composer(thread: ThreadDetails, on.sent) {
@@ -93,8 +94,23 @@ pub view ReplyForm(thread: ThreadDetails, message: ShownMessage, place: Str, on.
 
 const edited_meanwhile = "This question has been edited since you began. Read it, and press again."
 
-pub view EditForm(thread: ThreadDetails, message: ShownMessage, on.close) {
+// `place` is as for a reply.
+pub view EditForm(thread: ThreadDetails, message: ShownMessage, place: Str, on.close) {
   var draft = Draft.of(Wording { text: message.text, asked_id: message.asked?.id })
+
+  // A draft that's put back only stops a save for a part that was changed in both places. This
+  // tells of any other edit too.
+  live is_overtaken = @draft.written_for.value() is some(kept) and 0 < kept < message.version
+
+  // An unchanged form keeps nothing.
+  fn keep_version() {
+    entered = (@draft.text.text(), @draft.asked_id.text())
+    if entered == (message.text, message.asked?.id else "") {
+      @draft.written_for.set(0)
+    } else if not @is_overtaken {
+      @draft.written_for.set(message.version)
+    }
+  }
 
   // The person who was asked stays on offer, even if they've left the project or been disabled.
   live asked = Server.threads.asked(thread.id, message.number)
@@ -107,15 +123,32 @@ pub view EditForm(thread: ThreadDetails, message: ShownMessage, on.close) {
     class="composer"
     edits={edit @draft}
     key={message.number}
+    on.input={keep_version()}
     on.submit={
       await Server.messages.reword(thread.id, message.number, form)
       await on.close()
     }
   >
+    if @is_overtaken {
+      <div class="alert warning stack clash" role="alert">
+        <p><strong>"You've edited this elsewhere since you began. "</strong> "It now says:"</p>
+        <blockquote><LinkedText text={message.text}/></blockquote>
+      </div>
+    }
     <WordingFields label="Edited message" wording={edit @draft} others={@others} autofocus>
-      <button type="button" class="ghost" on.click={on.close()}>"Cancel"</button>
+      <button
+        type="button"
+        class="ghost"
+        on.click={
+          form.reset()
+          on.close()
+        }
+      >
+        "Cancel"
+      </button>
       <button class="primary">"Save edit"</button>
     </WordingFields>
+    <drafts.Autosave name="edit of {message.number} in {place}"/>
     if message.is_answered {
       <small>"This question has been answered. Saving an edit will ask it again."</small>
     }
