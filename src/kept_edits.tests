@@ -63,6 +63,18 @@ test "what was kept doesn't replace an edit from another device without her bein
   })
 }
 
+test "an edit that's brought back can be saved at once, even on a poor connection" {
+  play(() => {
+    (team, tab) = begun_edit()
+    tab.reload()
+    tab.set_network(:offline)
+    for label in ["Edit #1", "Save edit"] { tab.click(label) }
+    tab.set_network(:ok)
+    wait(20s)
+    expect saved(team) == ("Is Monday good?", team.kenji_id)
+  })
+}
+
 test "an edit that's typed and then taken back by hand saves and keeps nothing" {
   play(() => {
     (team, tab) = begun_edit()

@@ -113,10 +113,19 @@ pub view EditForm(thread: ThreadDetails, message: ShownMessage, place: Str, on.c
   }
 
   // The person who was asked stays on offer, even if they've left the project or been disabled.
-  live asked = Server.threads.asked(thread.id, message.number)
-  live others = match @asked {
-    some(some(asked)) if thread.others.all(it => it.id != asked.id) => thread.others + [asked]
+  live is_unlisted = message.asked is some(asked) and thread.others.all(it => it.id != asked.id)
+  var unlisted: Member? = none
+  live others = match @unlisted {
+    some(asked) if @is_unlisted and asked.id == message.asked?.id => thread.others + [asked]
     else => thread.others
+  }
+
+  // A live query would hold up every edit's save until it had loaded.
+  task find_unlisted {
+    run while @is_unlisted
+    restart on message.asked
+
+    @unlisted = await Server.threads.asked(thread.id, message.number)
   }
 
   <form
