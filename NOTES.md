@@ -2,7 +2,6 @@
 
 ## Open questions about the spec
 - **Should a reply that an edit overtook count for "What changed"?** Here it doesn't, since it answered nothing. So if Maya's edit reaches the server just before Kenji's yes, the question stays open, and is compared with what he had caught up on or answered before. The alternative is to compare it with the wording that he was replying to.
-- **May a client see whether their own question has been seen?** Here they can't, since only a project's staff may see how far someone has read. A client's "Waiting on others" has the same rows, but with neither "Seen" nor "Not seen yet", and their order doesn't depend on it. The alternative is to make an exception to that rule for whoever asked.
 
 ## Rules that must always hold
 
@@ -74,7 +73,7 @@
 - No message can be deleted, and no earlier wording erased.
 - If a question for me has been edited since I began my reply, my first press of Send is stopped and my text stays, wherever I've been in between. A further edit stops me again. After Cancel or Discard, a reply is begun afresh. One that an older release kept is stopped if the question was ever edited.
 - If the edit hasn't reached my screen when I press, the reply is still sent, but doesn't answer the question.
-- If my catch-up gains a message, an edit, a summary, a correction or a notice while it's open, that's marked "Just in", and my first press of "I'm caught up" is stopped.
+- If my catch-up gains a message, an edit, a summary, a correction or a notice while it's open, that's marked "Just in", and my first press of "I'm caught up" is stopped. On a screen that had no such button until something arrived, only a correction or a notice has to stop it.
 - Undo stays whatever arrives. Each takes back the latest press on that screen that I haven't yet undone, even one that's still on its way. Messages that I've since caught up on elsewhere become unread too.
 - If a summary is marked wrong again while my press on its notice is on its way, I'm still owed that. An unticked change in that time doesn't keep the matter open.
 - If I revise a summary that I'd caught up by, and it's marked wrong after that, I'm told, and the text that I last read is my own revision.
@@ -82,6 +81,7 @@
 - Threads with corrections come first in the inbox and in the project's list. A notice counts as a correction there.
 - "Waiting on others" is in the inbox, below "To catch up on", unless it's empty. Each row has whom I asked, the thread's title, when I wrote it and its present text, and leads to that message. It changes none of the inbox's counts, nor its headline, and marks nothing as read.
 - For staff, a row there says "Seen" once the person asked has marked themselves caught up from a screen that had its latest wording, and otherwise "Not seen yet". Their Undo takes that back, but a notice doesn't.
+- A client isn't told whether their question has been seen. Their rows say neither, and their order doesn't depend on it.
 - While the person asked is out of the project, the row says "No longer in the project" instead, to clients too. Disabling their account doesn't change the row.
 - Rows that say "Seen" or "No longer in the project" come after the others. Within each of the two groups the oldest is first, by when it was written, not edited.
 - A withdrawn or replaced summary's text is kept, and can't be erased.
