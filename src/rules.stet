@@ -175,7 +175,7 @@ pub fn answered_versions_are_saved(before: State, after: State, user_id: Str) ->
       person_id == user_id
         and question.asked_id == user_id
         and version == question.version
-        and after.place_of(thread_id, person_id).answered.has(question.number)
+        and after.place_of(thread_id, person_id).answered.any(it => it == number)
     })
 }
 
