@@ -15,12 +15,13 @@ view CatchUpScreen(id: Text) at "/threads/{id}" in ThreadLayout {
   live missed = await Server.catch_up.open(id)
   live owed = @missed.entries.filter(it => it.reading is :correction(_) | :notice(_)).map(stamp)
   var known = Set.of(@owed)  // those that the screen opened with, and all that was put away here
-  var undos = List<Undo>()  // for each press here that hasn't been undone, the latest last
+  var undos = List<Undo>()   // for each press here that hasn't been undone, the latest last
 
   action finish(screen: CatchUp) {
     skip if running
 
     @known.extend(screen.entries.map(stamp))
+
     // allow(unchecked-edit): FinishButton's check takes the place of deciding_on
     press = await Server.catch_up.finish(id, Seen.of(screen.newest), screen.noted)
     @undos.push(press)
@@ -144,7 +145,13 @@ fn stamp(entry: Entry) -> Text {
 // If an entry arrives while they're reading, their first press is stopped, so that it isn't marked
 // as read before they've noticed it. So it is for what they're `owed` on a screen which had no
 // button until then. What's `known` stops nothing, so nor does what Undo brings back.
-view FinishButton(missed: CatchUp, known: Set<Text>, owed: List<Text>, disabled: Bool, on.press: CatchUp) {
+view FinishButton(
+  missed: CatchUp,
+  known: Set<Text>,
+  owed: List<Text>,
+  disabled: Bool,
+  on.press: CatchUp,
+) {
   live reader = noticing(missed.entries.map(stamp).filter(it => not known.has(it)), arrived: owed)
 
   <div class="finish">

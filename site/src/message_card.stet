@@ -43,7 +43,12 @@ pub view MessageCard(
           place={place}
           on.close={@activity = :reading}
         />
-        :editing => <EditForm thread={thread} message={message} place={place} on.close={@activity = :reading}/>
+        :editing => <EditForm
+          thread={thread}
+          message={message}
+          place={place}
+          on.close={@activity = :reading}
+        />
       }
     </div>
   </article>
