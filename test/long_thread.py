@@ -3,7 +3,7 @@
 
 The fewest words are worked out here in another way, from the end of the thread backward.
 The client catches up, and every summary that he relied on is corrected or withdrawn.
-He's asked many questions, and sees or answers some of them.
+He's asked many questions, and sees or answers some of them. Those that he answered are edited.
 Then he floods the thread, and the staff's screens and his own inbox still have to load.
 """
 import http.client
@@ -155,6 +155,19 @@ def ask(admin, client, thread):
     assert [(it["number"], it["status"]) for it in timed(admin, "inbox/open")["waiting_on"]] == expected
 
 
+def ask_again(admin, client, thread):
+    """Edits each question that the client answered, with most of the allowance that is left."""
+    was = {"text": "Well?", "asked_id": client.call("account/me")["id"]}
+    answered = range(MESSAGES + 1, MESSAGES + QUESTIONS + 1, 3)
+    for number in answered:
+        change = {"was": was, "now": was | wording(100)}
+        admin.call("messages/reword", thread_id=thread, number=number, change=change)
+
+    timed(client, "catch_up/open", thread_id=thread)
+    asked = [it["message"] for it in timed(client, "inbox/open")["questions"]]
+    assert [it["number"] for it in asked if it.get("text_before") == "Well?"] == list(answered)
+
+
 def flood(client, thread, asked_id):
     """Asks the largest question that there can be, until it's refused or there are 160 MB of it.
 
@@ -185,6 +198,7 @@ def check():
 
     retract(admin, client, thread, lengths)
     ask(admin, client, thread)
+    ask_again(admin, client, thread)
     sent = flood(client, thread, admin.call("account/me")["id"])
     assert [it["status"] for it in timed(client, "inbox/open")["waiting_on"]] == ["withheld"] * sent
     timed(admin, "inbox/open")
