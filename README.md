@@ -10,7 +10,7 @@ Sign in as that admin, invite people from People, and add them to a project. `st
     stet test --thorough --scripts
 
 ## How it works
-Each thread has a version, which goes up whenever a message is written or edited. A message, a summary, a draft and a reader's place each record one. A message is unread if it's newer than the reader's place, and a summary is stale if one of its messages is newer than it is. Joining a project records each thread's version too, which says what had been edited out by then. A question has been seen if it's no newer than the place of the person asked. A revision's draft names the summary that its writer saw, and a summary lists those that it replaced.
+Each thread has a version, which goes up whenever a message is written or edited. A message, a summary, a draft and a reader's place each record one. A message is unread if it's newer than the reader's place, and a summary is stale if one of its messages is newer than it is. Joining a project records each thread's version too, which says what had been edited out by then. A question has been seen if it's no newer than the place of the person asked. Answering one records its version, and "What changed" goes by the later of that and the reader's place. An unsent reply or edit keeps the version that it was written for with its text, on the device. A revision's draft names the summary that its writer saw, and a summary lists those that it replaced.
 
 A summary that's replaced or withdrawn is kept, and its history says who removed each revision, and whether it was wrong. A reader's receipts list the summaries and notices that they've caught up by. What they're owed is worked out from those two whenever it's needed, so a press and a correction can arrive in either order. Joining a project records how many summaries had gone by then.
 
@@ -22,10 +22,11 @@ A summary that's replaced or withdrawn is kept, and its history says who removed
 
 ## Limits
 - **Earlier wordings.** Older releases didn't save when people joined. So whoever was in a project at the upgrade counts as there from the start, and can get all of its earlier wordings, until they're removed and added again. A reply or a current summary that repeats what was edited out isn't withheld from anyone.
-- **Corrections.** Catch-ups before this release recorded no summaries, so nobody is told if one that they read then is marked wrong. A page that was opened before the upgrade records none and marks nothing wrong, until it's reloaded.
+- **Answers.** Older releases didn't save which wording was answered, so their answers don't count for "What changed". They also refuse data that has those, so going back to one takes a backup.
+- **Corrections.** Catch-ups before there were corrections recorded no summaries, so nobody is told if one that they read then is marked wrong. A page that was opened before the upgrade records none and marks nothing wrong, until it's reloaded.
 - **Earlier summaries.** A revision that was begun before the upgrade keeps the text that it began with, even if that summary went while its writer was out of the project. It's withheld once they're next added again.
 - **The daily allowance** of 5 MB slows a flood, but doesn't end it. Someone who uses all of it in one thread can make its catch-up too large to load in 8 days, along with the inbox of whoever they ask. In 19 days they can do that to every member's inbox. Staff can disable them, but can't remove what they wrote.
-- **Names** needn't be unique. Anyone can take another's, and it then shows on all that they've written. Only the Client badge tells a client's message from staff's.
+- **Names** needn't be unique. Anyone can take another's, and it then shows on all that they've written. A client is marked on their messages, in "Questions for you", in the members' list and in the list of whom to ask. Elsewhere, as in "Waiting on others", there's only the name, and nothing tells two clients or two staff apart.
 - **Thai** is counted by its spaces, as is any script but Chinese and Japanese. So a whole sentence may count as one word, and a summary of it is seldom picked.
 
 ## What's proved
@@ -63,6 +64,7 @@ A reader's *place* is how far they've caught up in a thread, and their *receipts
 - A summary has the stretch, the version and the writer of its draft, and never changes once it's published.
 - A revision is only published while the summary that its draft names is still there, and that one is then removed.
 - Only the person who was asked can answer a question. Catching up, or writing anything but a reply to it, doesn't answer it. Any edit of it leaves it unanswered, and nothing else takes an answer away.
+- When a question becomes answered, its version is saved. Only the person asked can change that record, to the present version of a question that counts as answered, and nothing removes it.
 - Only a project's members write in it, and only staff change projects, drafts and summaries. Only its author edits a message, only its writer changes a draft, and nobody changes how far someone else has read.
 - A question is put to another member of the project, whose account isn't disabled at the time.
 - Each edit saves the wording that it replaces, and an earlier wording is what the message really said.
@@ -84,7 +86,7 @@ A reader's *place* is how far they've caught up in a thread, and their *receipts
 - The text of a message or a summary can only be opened for a member of its project, or by the rules that check a change, which return nothing. Titles and names aren't sealed in that way.
 - The function that opens earlier wordings (`Visit.text_at`) gives none that had been replaced when the reader last joined. That no export gets one in another way is only tested.
 - The function that opens a stale or earlier summary (`Visit.summary_text`) withholds just those that had been replaced, withdrawn or made stale when the reader last joined. That no export gets one in another way is only tested.
-- Someone outside a project gets the same refusal from a query about one of its threads as if nothing had ever been saved. So does a client outside it, from a query about the project. src/privacy.stet lists those queries, and a new one has to be added there. For the two that read the accounts, `threads.one` and `projects.askable`, it's proved of the function that each passes them to.
+- Someone outside a project gets the same refusal from a query about one of its threads as if nothing had ever been saved. So does a client outside it, from a query about the project. src/privacy.stet lists those queries, and a new one has to be added there. For those that read the accounts (`threads.one`, `threads.asked`, `projects.one` and `projects.askable`), it's proved of the function that each passes them to.
 - What a client gets from a thread's queries, other than the catch-up, doesn't depend on how far anyone else has read in it, or what they caught up by.
 
 The proofs stop at the server's exports, and take the store and the sign-in on trust. They say nothing of timing, or of a call that panics, runs out of room or is turned away by the server's own limits.
@@ -95,6 +97,8 @@ The proofs stop at the server's exports, and take the store and the sign-in on t
 
 ## What's only tested
 - The page: that it draws the entries that it's sent, and sends back the version that the person saw when they begin or publish a summary, confirm an edit, answer a question or mark themselves caught up. So are sending back the replacement, summaries and notices that they saw, the box that marks a summary wrong, keeping what they typed, and stopping their first press after something new has come in.
+- That a reply is stopped after an edit wherever its writer has been, that an unsaved edit is kept and warns of one made elsewhere, and that each press on a screen can be undone there.
+- Who is marked as a client, and that no name hides the mark on a phone.
 - The versions that the server gives the page for beginning a summary and for answering a question.
 - Which characters part words, and which are words by themselves. The counting is proved, given those.
 - That a message or an edit is accepted, and saved with the text that was sent and as a question for the person who was chosen. So are which summary a withdrawal removes, and that a tie goes to the original messages.
@@ -106,13 +110,13 @@ The proofs stop at the server's exports, and take the store and the sign-in on t
 - That outsiders learn nothing from lists, such as the rest of the inbox, or from mutations, and that a client's catch-up and inbox don't show how far others have read, or what they're owed.
 - Accounts and the screens, including with lost replies, restarts and people acting at once.
 
-src/model.tests compares the server with a plain model that has no versions, on generated posts, edits, answers, drafts, revisions, corrections, catch-ups, undoings and rejoinings. src/earlier_wordings.tests does the same for edits, joinings and removals.
+src/model.tests compares the server with a plain model that has no versions, on generated posts, edits, answers, drafts, revisions, corrections, catch-ups, undoings and rejoinings. src/earlier_wordings.tests does the same for which wording a message is compared with. In the page, src/replying.tests, src/kept_edits.tests and src/undoing.tests do it for what's typed and pressed, with reloads and changes of tab.
 
 All the data is in memory. On our machine a catch-up on 3,000 messages and 300 summaries takes about 15 ms (test/long_thread.py). The inbox reads every message in a person's projects after each change, which took 35 to 65 ms for 40,000. A person's own questions add to that, by 6 ms for 4,900 answered ones in one thread, and that grows with the square of their number. Each call about a thread also reads the stretch of each correction that its caller is owed there, which took 200 ms for 300 corrections of 3,000 messages each.
 
 ## Stet's parts
 It uses the starter's look, data_table, diff_view, tabs, dialog, menus, toasts, tooltips, combobox, relative_time, avatar and icons. We left three that might have fitted:
-- calls.deciding_on, for "I'm caught up", a reply to a question, and confirming an edit, a replacement or a withdrawal. It lets through a change that arrives during the person's own save, so site/src/noticing.stet takes its place.
+- calls.deciding_on, for "I'm caught up", a reply to a question, and confirming an edit, a replacement or a withdrawal. It lets through a change that arrives during the person's own save, so site/src/noticing.stet takes its place. A reply's check is in its form, since that has to outlast a reload.
 - MultiSelect, for a project's members. Removing one asks first, and clients see the same list without its controls.
 - panes, for the summary editor. The page scrolls past a form that stays in view, and the two stack on a phone.
 
