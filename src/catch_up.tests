@@ -222,6 +222,25 @@ test "a message that arrives during a catch-up isn't marked as read unnoticed" w
   })
 }
 
+test "on a screen that had nothing unread, a second message stops the first press" with test_tabs {
+  play(() => {
+    team = Team()
+    team.catch_up(team.kenji)
+    tab = team.kenji.open_tab("/threads/{team.thread}")
+    for text in ["One more thing", "And another"] {
+      team.post(team.maya, text)
+      expect becomes_true(5s, () => tab.is_visible(text))
+    }
+
+    expect tab.texts(css(".message .badge")) == ["Just in", "Just in"]
+    tab.click("I'm caught up")
+    expect tab.has_text(css("body"), "Something new came in while you were reading.")
+    expect outline(team, team.kenji) == ["2", "3"]
+    tab.click("I'm caught up")
+    expect tab.is_visible("You're caught up")
+  })
+}
+
 test "an edit that arrives while the reader is answering isn't marked as read unnoticed"
     with test_tabs {
   play(() => {

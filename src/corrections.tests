@@ -310,6 +310,21 @@ test "a reader sees who marked a summary wrong, what they read, and its messages
   })
 }
 
+test "a notice says so if the summary's revision is out of date" with test_tabs {
+  play(() => {
+    (team, _, _) = misled_team()
+    correct(team, team.tom, monday)
+    team.reword(team.maya, 1, dates.replace("Monday", "Tuesday"))
+    tab = team.kenji.open_tab("/threads/{team.thread}")
+    expect tab.is_visible("You have 1 correction and missed 2 messages")
+    expect tab.texts(css(".retraction > p")) == [
+      "Tom marked it wrong. Its revision is out of date, so the messages that it covered are unread again.",
+    ]
+
+    expect tab.texts(css(".retraction blockquote .text")) == [friday]
+  })
+}
+
 test "a correction or a notice that arrives is Just in, and stops the first press" with test_tabs {
   play(() => {
     (team, _, _) = misled_team()

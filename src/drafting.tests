@@ -411,6 +411,23 @@ test "an edit stops a writer, and reloading keeps their text but doesn't clear t
   })
 }
 
+test "a writer who never caught up is shown an edit until they confirm it, and it stays unread"
+    with test_tabs {
+  play(() => {
+    team = Team("We launch on Friday.")
+    team.post(team.maya, "The courier comes at nine.")
+    tab = team.tom.open_tab("/threads/{team.thread}/summaries")
+    tab.click("Summarize #1–2")
+    team.reword(team.maya, 1, "We launch on Monday.")
+    expect becomes_true(5s, () => tab.is_visible("What changed"))
+    tab.click("What changed")
+    expect (tab.texts(css("del")), tab.texts(css("ins"))) == (["Friday"], ["Monday"])
+
+    tab.click("I've read the edits")
+    expect not tab.is_visible("What changed") and team.shown_to(team.tom, 1).is_unread
+  })
+}
+
 test "an edit that overtakes Publish is explained, and the text stays" with test_tabs {
   play(() => {
     team = team_of_three_messages()

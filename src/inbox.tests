@@ -68,6 +68,25 @@ test "the oldest question comes first, and so does the thread with the newest me
   })
 }
 
+test "the inbox has the eight latest threads that are read, and the project's list has them all" {
+  play(() => {
+    team = Team()
+    team.catch_up(team.kenji)
+    for number in 1..=9 {
+      wait(1m)
+      _ = team.kenji.send(Server.threads.start(team.project, opening("T{number}", "Hello")))
+    }
+
+    newest_first = List.filled_by(9, at => Text("T{9 - at}"))
+    tab = team.kenji.open_tab("/projects/{team.project}")
+    expect tab.texts(css(".threads h3")) == newest_first + [Text("Launch")]
+    tab.click("Inbox")
+    expect tab.texts(css(".quiet h3")) == newest_first[..8]
+    tab.click("T9")
+    expect tab.texts(css("h1")) == ["T9"] and tab.address().ends_with("/all#message-1")
+  })
+}
+
 test "staff are told of a stale summary, and clients aren't" {
   play(() => {
     team = Team()

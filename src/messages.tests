@@ -316,6 +316,41 @@ test "a message is sent once whatever the network does, and a blank one isn't" w
   })
 }
 
+test "a new message comes back with whom it asks, until it's sent" with test_tabs {
+  play(() => {
+    team = Team()
+    tab = team.kenji.open_tab("/threads/{team.thread}/all")
+    fields = ["Your message", "Your message is a question for"]
+    tab.type(fields[0], "Is Friday good?")
+    tab.type(fields[1], "Question for Tom")
+    tab.reload()
+    expect fields.map(field => tab.value(field)) == ["Is Friday good?", team.tom_id]
+
+    tab.click("Send")
+    tab.reload()
+    expect fields.map(field => tab.value(field)) == ["", ""]
+    expect questions_in_inbox(team.tom) == ["Is Friday good?"]
+  })
+}
+
+test "so does a new thread, with its title, until it's canceled" with test_tabs {
+  play(() => {
+    team = Team()
+    tab = team.kenji.open_tab("/projects/{team.project}")
+    fields = ["Title", "First message", "First message is a question for"]
+    tab.click("New thread")
+    for at, text in ["Logo", "Which one?", "Question for Tom"] { tab.type(fields[at], text) }
+    tab.reload()
+    tab.click("New thread")
+    expect fields.map(field => tab.value(field)) == ["Logo", "Which one?", team.tom_id]
+
+    tab.click("Cancel")
+    tab.reload()
+    tab.click("New thread")
+    expect fields.map(field => tab.value(field)) == ["", "", ""]
+  })
+}
+
 test "a full-width question mark is a message, as a plain one is" with test_tabs {
   play(() => {
     (team, text) = (Team(), each("?", "？", "。。。"))

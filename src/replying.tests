@@ -47,6 +47,43 @@ test "a reply that's put back after an edit is stopped once" {
   })
 }
 
+test "so is one to a message that has become a question for its writer" {
+  play(() => {
+    team = Team("Print 500?")
+    tab = team.kenji.open_tab("/threads/{team.thread}")
+    tab.click("Reply to #1")
+    tab.type("Your reply", "Sounds fine")
+    ask_instead(team, "Print 5000?")
+    tab.reload()
+    tab.click("Answer #1")
+    expect_stopped(team, tab, "Sounds fine")
+    expect_sent(team, tab, "Sounds fine")
+  })
+}
+
+test "so is one to a question that was edited and then edited back" {
+  play(() => {
+    (team, tab) = begun_reply()
+    for text in ["Print 5000?", "Print 500?"] { ask_instead(team, text) }
+    tab.reload()
+    tab.click("Answer #1")
+    expect_stopped(team, tab, "Yes, go ahead")
+    expect_sent(team, tab, "Yes, go ahead")
+  })
+}
+
+test "one to a question that has been turned to someone else is sent, and answers nothing" {
+  play(() => {
+    (team, tab) = begun_reply()
+    team.reword(team.maya, 1, "Print 500?", to: team.tom_id)
+    tab.reload()
+    tab.click("Reply to #1")
+    tab.click("Send reply")
+    expect team.texts() == ["Print 500?", "Yes, go ahead"]
+    expect not team.shown_to(team.maya, 1).is_answered
+  })
+}
+
 test "a further edit stops it again, but doesn't stop a reply that's begun afresh" {
   play(() => {
     (team, tab) = begun_reply()
@@ -96,6 +133,67 @@ test "a reply whose answer is lost isn't offered again after a reload" {
     wait(20s)
     tab.click("Reply to #1")
     expect tab.value("Your reply") == "" and team.texts() == ["Print 500?", "Yes, go ahead"]
+  })
+}
+
+test "a reply is kept just for the form that it was typed in" {
+  play(() => {
+    team = Team("Shall we print five hundred of the large posters?", asks_kenji: true)
+    team.post(team.maya, "The printer needs the final artwork by Thursday evening.")
+    team.summarize(team.tom, 1, 2, "Posters.")
+    tab = team.kenji.open_tab("/threads/{team.thread}")
+    tab.click("Answer #1")
+    tab.type("Your reply", "Yes")
+    tab.reload()
+
+    tab.click("What the summary of #1–2 replaces")
+    tab.click(css(".originals button", text: "Answer"))
+    expect tab.value("Your reply") == ""
+    tab.click("Cancel")
+    tab.click(css(".reading > .message button", text: "Answer"))
+    expect tab.value("Your reply") == "Yes"
+
+    for label in ["All messages", "Answer #1"] { tab.click(label) }
+    expect tab.value("Your reply") == ""
+  })
+}
+
+// ## Replies that earlier releases kept
+
+// Puts "Yes" on the device as a reply to #1, just as the page has stored one. The first releases
+// stored no version with it.
+fn store_reply(tab: BrowserTab, has_version: Bool) {
+  text = stored_part("text", "text", "", "Yes")
+  version = stored_part("written_for", "number", "0", "1")
+  (id, path) = ("b32f26fa-86b5-48e2-9b7c-7b255bb876df", tab.address())
+  stored = `{"id":"ID","place":"PATH#reply to 1 in the thread","path":"PATH","key":"1[]","presets":[],"changes":[PARTS],"fields":{"text":[{"label":"Your reply","text":"Yes"}]},"changedAt":1803891600000}`
+  parts = if has_version { Text("{text},{version}") } else { text }
+  filled = stored.replace("ID", id).replace("PATH", path).replace("PARTS", parts)
+  tab.store(:unsent, "stet-draft/{id}", filled)
+  tab.reload()
+}
+
+fn stored_part(name: Str, kind: Str, was: Str, now: Str) -> Text {
+  part = `[["NAME"],"{\"kind\":\"KIND\",\"isOptional\":false,\"names\":[],\"parts\":[],\"rowKey\":null,\"hasPassword\":false}",[0,"WAS","WAS",null,false,[]],[0,"NOW","NOW",null,false,[]]]`
+  part.replace("NAME", name).replace("KIND", kind).replace("WAS", was).replace("NOW", now)
+}
+
+test "a reply that an earlier release kept comes back, and is stopped just if there was an edit" {
+  play(() => {
+    (team, is_edited) = (Team("Print 500?", asks_kenji: true), each(true, false))
+    tab = team.kenji.open_tab("/threads/{team.thread}")
+    store_reply(tab, has_version: each(true, false))
+    if is_edited { ask_instead(team, "Print 5000?") }
+    tab.click("Answer #1")
+    expect tab.value("Your reply") == "Yes"
+
+    // Erasing it by hand doesn't begin it afresh.
+    if each(false, true) {
+      for text in ["", "Yes"] { tab.type("Your reply", text) }
+    }
+
+    if is_edited { expect_stopped(team, tab, "Yes") }
+    expect_sent(team, tab, "Yes")
   })
 }
 

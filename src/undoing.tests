@@ -98,6 +98,26 @@ test "what Undo brings back doesn't stop the next press, but what has just come 
   })
 }
 
+test "what Undo brings back is only Just in if it came while the screen was open" {
+  play(() => {
+    team = Team()
+    tab = team.kenji.open_tab("/threads/{team.thread}")
+    press(tab, "I'm caught up")
+    team.post(team.maya, "One more thing")
+    wait(5s)
+    just_in = css(".message:has(.badge.primary) .text")
+    expect tab.is_visible("Just in") and tab.texts(just_in) == ["One more thing"]
+    press(tab, "I'm caught up")
+    expect tab.is_visible("You're caught up")
+
+    for _ in 0..2 { press(tab, "Undo") }
+    expect tab.texts(css(".text")) == ["Hello", "One more thing"]
+    expect tab.texts(just_in) == ["One more thing"]
+    press(tab, "I'm caught up")
+    expect tab.is_visible("You're caught up")
+  })
+}
+
 test "an Undo that fails can be pressed again, and no press can follow one that's on its way" {
   play(() => {
     team = three_unread()
