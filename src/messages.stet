@@ -1,6 +1,7 @@
 // Reading and writing a thread's messages.
 import calls { Edit }
 import server/backend { Tx, User }
+import ../share/versions { no_version }
 import ../share/words { word_count }
 import ./access
 import ./access { Visit }
@@ -16,9 +17,9 @@ pub data Wording {
   text: Body,
   asked_id: Text? = none,
 
-  // A form keeps this with its unsent text, and the server ignores it. It's the version of the
-  // message that the text was written for, or 0 if there's none.
-  written_for: Version = 0,
+  // Only the page uses this, in site/src/kept_version.stet. It isn't optional, since the drafts
+  // that people's devices have kept go by its type.
+  written_for: Version = no_version,
 }
 
 // A message as someone's screen had it, which may be from before an edit.
@@ -205,7 +206,10 @@ export mutation reword(
   visit = access.visit(db, user, thread_id)
   var message = visit.message_to_edit(db, number)
   saved = Wording { text: visit.read(message.text), asked_id: message.asked_id }
-  wording = Wording { ..change.over(saved), written_for: 0 }
+
+  // The form's version is no part of the message. Left in, it would make an unchanged save count as
+  // an edit, and would go back to the form as if it had been saved.
+  wording = Wording { ..change.over(saved), written_for: no_version }
   if wording == saved { return wording }
   if wording.asked_id != saved.asked_id { check_asked(db, tx, visit, wording.asked_id) }
 

@@ -113,6 +113,10 @@ test "a reply that's continued in another tab is stopped, unless it's discarded 
     ask_instead(team, "Print 5000?")
     tab = team.kenji.open_tab(first.address())
     tab.click("Answer #1")
+    if each(false, true) {
+      for text in ["Hm", ""] { tab.type("Your reply", text) }
+    }
+
     tab.click("Continue here")
     if is_discarded {
       tab.click("Discard")

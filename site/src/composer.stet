@@ -6,10 +6,12 @@ import icons { Icon }
 import router
 import widgets/dialog
 import widgets/toasts
+import ../../share/versions { no_version }
 import ../../share/words { word_count }
 import ../../src/account { Member }
 import ../../src/messages { SeenMessage, ShownMessage, Wording }
 import ../../src/threads { Opening, ThreadDetails }
+import ./kept_version { keep_version, kept_version }
 import ./layout { Field }
 import ./linked_text { LinkedText }
 import ./phrases
@@ -37,36 +39,37 @@ pub view Composer(thread: ThreadDetails, on.sent) {
 // A message may be on the screen more than once, so `place` tells its forms' drafts apart.
 pub view ReplyForm(thread: ThreadDetails, message: ShownMessage, place: Str, on.close) {
   var draft = Draft<Wording>.blank()
+  live is_blank = says(@draft, "", none)
 
-  // The version of the message that the reply was begun for, or that last stopped it.
-  var written_for = message.version
-  var is_erased = false  // by hand, which doesn't begin it afresh
-  live is_blank = @draft.text.text() == "" and @draft.asked_id.text() == ""
+  // A reply is begun when its form opens, and erasing it doesn't begin it afresh. So its version
+  // moves here whenever there's no draft to keep it in.
+  var version_while_blank: Size? = message.version
 
-  // It's kept in the draft, so that it goes wherever the text does. A blank form keeps nothing.
-  fn keep_version() {
-    @is_erased = @is_blank
-    @draft.written_for.set(if @is_blank { 0 } else { @written_for })
+  // The version that the reply was begun for, or that last stopped it. What an older release kept
+  // has none, so any edit stops that.
+  live written_for = @version_while_blank else kept_version(@draft) else no_version
+
+  fn set_written_for(version: Size) {
+    keep_version(edit @draft, version, is_untouched: @is_blank)
+    @version_while_blank = if @is_blank { version } else { none }
   }
 
-  // No handler runs when Autosave puts a draft back, or discards one.
-  task follow_draft {
-    restart on @draft
+  // Autosave runs no handler. A draft that it puts back has its own version, and discarding one
+  // begins the reply afresh.
+  task follow_autosave {
+    restart on @is_blank
 
-    if not @is_blank and @draft.written_for.value() is some(kept) { @written_for = kept }
-    if @is_blank and not @is_erased { @written_for = message.version }
+    @version_while_blank = if @is_blank { @version_while_blank else message.version } else { none }
   }
 
   <form
     class="composer"
     edits={edit @draft}
     key={message.number}
-    on.input={keep_version()}
+    on.input={set_written_for(@written_for)}
     on.submit={
-      // What an older release kept has no version, so any edit stops that.
       is_edited = message.edited_at is not none and message.version != @written_for
-      @written_for = message.version
-      keep_version()
+      set_written_for(message.version)
       if is_edited and message.is_for_me { fail calls.invalid(edited_meanwhile) }
       seen = SeenMessage { number: message.number, version: message.version }
       await Server.messages.post(thread.id, seen, form)
@@ -76,16 +79,7 @@ pub view ReplyForm(thread: ThreadDetails, message: ShownMessage, place: Str, on.
     }
   >
     <WordingFields label="Your reply" wording={edit @draft} others={thread.others} autofocus>
-      <button
-        type="button"
-        class="ghost"
-        on.click={
-          form.reset()
-          on.close()
-        }
-      >
-        "Cancel"
-      </button>
+      <CancelButton on.cancel={on.close()}/>
       <button class="primary">"Send reply"</button>
     </WordingFields>
     <drafts.Autosave name="reply to {message.number} in {place}"/>
@@ -97,25 +91,50 @@ const edited_meanwhile = "This question has been edited since you began. Read it
 // `place` is as for a reply.
 pub view EditForm(thread: ThreadDetails, message: ShownMessage, place: Str, on.close) {
   var draft = Draft.of(Wording { text: message.text, asked_id: message.asked?.id })
+  live is_unchanged = says(@draft, message.text, message.asked?.id)
+  live offers = offers_for_edit(thread, message)
 
-  // A draft that's put back only stops a save for a part that was changed in both places. This
-  // tells of any other edit too.
-  live is_overtaken = @draft.written_for.value() is some(kept) and 0 < kept < message.version
+  // An unchanged form follows the message, and so is for its latest version on this screen.
+  live written_for = min(kept_version(@draft) else message.version, message.version)
 
-  // An unchanged form keeps nothing.
-  fn keep_version() {
-    entered = (@draft.text.text(), @draft.asked_id.text())
-    if entered == (message.text, message.asked?.id else "") {
-      @draft.written_for.set(0)
-    } else if not @is_overtaken {
-      @draft.written_for.set(message.version)
+  <form
+    class="composer"
+    edits={edit @draft}
+    key={message.number}
+    on.input={keep_version(edit @draft, @written_for, is_untouched: @is_unchanged)}
+    on.submit={
+      await Server.messages.reword(thread.id, message.number, form)
+      await on.close()
     }
-  }
+  >
+    // Autosave only tells of a part that was changed in both places, and this of any edit.
+    if @written_for < message.version {
+      <div class="alert warning stack clash" role="alert">
+        <p><strong>"You've edited this elsewhere since you began. "</strong> "It now says:"</p>
+        <blockquote><LinkedText text={message.text}/></blockquote>
+      </div>
+    }
+    <WordingFields label="Edited message" wording={edit @draft} others={@offers.people} autofocus>
+      <CancelButton on.cancel={on.close()}/>
+      <button class="primary">"Save edit"</button>
+    </WordingFields>
+    <drafts.Autosave name="edit of {message.number} in {place}"/>
+    if message.is_answered {
+      <small>"This question has been answered. Saving an edit will ask it again."</small>
+    }
+    <small class="muted">
+      "An edit makes every summary of this message stale. People who've read it will be shown what changed. The earlier wording isn't erased: everyone who's in the project now can still see it, but nobody who joins later."
+    </small>
+  </form>
+}
 
-  // The person who was asked stays on offer, even if they've left the project or been disabled.
+// Whom an edited message can ask. The person whom it asks now stays on offer, even if they've left
+// the project or been disabled.
+helper offers_for_edit(thread: ThreadDetails, message: ShownMessage) {
   live is_unlisted = message.asked is some(asked) and thread.others.all(it => it.id != asked.id)
   var unlisted: Member? = none
-  live others = match @unlisted {
+
+  pub live people = match @unlisted {
     some(asked) if @is_unlisted and asked.id == message.asked?.id => thread.others + [asked]
     else => thread.others
   }
@@ -127,44 +146,6 @@ pub view EditForm(thread: ThreadDetails, message: ShownMessage, place: Str, on.c
 
     @unlisted = await Server.threads.asked(thread.id, message.number)
   }
-
-  <form
-    class="composer"
-    edits={edit @draft}
-    key={message.number}
-    on.input={keep_version()}
-    on.submit={
-      await Server.messages.reword(thread.id, message.number, form)
-      await on.close()
-    }
-  >
-    if @is_overtaken {
-      <div class="alert warning stack clash" role="alert">
-        <p><strong>"You've edited this elsewhere since you began. "</strong> "It now says:"</p>
-        <blockquote><LinkedText text={message.text}/></blockquote>
-      </div>
-    }
-    <WordingFields label="Edited message" wording={edit @draft} others={@others} autofocus>
-      <button
-        type="button"
-        class="ghost"
-        on.click={
-          form.reset()
-          on.close()
-        }
-      >
-        "Cancel"
-      </button>
-      <button class="primary">"Save edit"</button>
-    </WordingFields>
-    <drafts.Autosave name="edit of {message.number} in {place}"/>
-    if message.is_answered {
-      <small>"This question has been answered. Saving an edit will ask it again."</small>
-    }
-    <small class="muted">
-      "An edit makes every summary of this message stale. People who've read it will be shown what changed. The earlier wording isn't erased: everyone who's in the project now can still see it, but nobody who joins later."
-    </small>
-  </form>
 }
 
 pub view NewThreadDialog(project_id: Text, others: [Member], on.close) {
@@ -183,21 +164,31 @@ pub view NewThreadDialog(project_id: Text, others: [Member], on.close) {
       <h2>"New thread"</h2>
       <Field label="Title" value={edit @draft.title} required autofocus autocomplete="off"/>
       <WordingFields label="First message" wording={edit @draft.wording} others={others}>
-        <button
-          type="button"
-          class="ghost"
-          on.click={
-            form.reset()
-            on.close()
-          }
-        >
-          "Cancel"
-        </button>
+        <CancelButton on.cancel={on.close()}/>
         <button class="primary">"Start thread"</button>
       </WordingFields>
       <drafts.Autosave name="new thread"/>
     </form>
   </dialog.AlertDialog>
+}
+
+// Whether a form's fields have just this text, and ask just this person.
+fn says(draft: Draft<Wording>, text: Str, asked_id: Text?) -> Bool {
+  draft.text.text() == text and draft.asked_id.text() == (asked_id else "")
+}
+
+// Closing a form without resetting it would keep its draft.
+view CancelButton(on.cancel) {
+  <button
+    type="button"
+    class="ghost"
+    on.click={
+      form.reset()
+      on.cancel()
+    }
+  >
+    "Cancel"
+  </button>
 }
 
 // `children` are the form's buttons.

@@ -1,0 +1,2 @@
+// A thread's first message has version 1, so this is older than any message's.
+pub const no_version = 0
