@@ -271,6 +271,22 @@ test "a reader whose summary is withdrawn is told before its messages are marked
   })
 }
 
+test "so is one whose messages come back, after a summary had taken their place" with test_tabs {
+  play(() => {
+    team = Team("We launch on Friday.")
+    tab = team.kenji.open_tab("/threads/{team.thread}")
+    team.summarize(team.tom, 1, 1, "Thursday")
+    wait(5s)
+    tab.click("I'm caught up")
+    team.tom.send(Server.summaries.withdraw(team.thread, team.summaries()[0].id))
+    wait(5s)
+    tab.click("I'm caught up")
+    expect outline(team, team.kenji) == ["1"] and not tab.is_visible("Just in")
+    tab.click("I'm caught up")
+    expect tab.is_visible("You're caught up")
+  })
+}
+
 type Arrival = nothing | message | rewording | summary | revision | withdrawal
 type Timing = while_idle | before_answering | while_answering
 

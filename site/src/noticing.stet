@@ -1,14 +1,14 @@
-// For a button by which someone says that they've read what's on the screen, or answers it.
+// For a button by which a summary's writer confirms that they've read an edit, a replacement or a
+// withdrawal. "I'm caught up" has a rule of its own, in whats_new.stet.
 //
-// calls.deciding_on won't do for that. It takes whatever comes with the answer to a save for the
+// calls.deciding_on won't do for either. It takes whatever comes with the answer to a save for the
 // person's own change, so it would let through a colleague's edit that arrived during a reply.
 import calls
 import ../../src/messages { ShownMessage }
 
-// `shown` has a stamp for each thing that there is to read. `arrived` are those that count as added
-// already, since they came before the button did.
-pub helper noticing(shown: List<Text>, arrived: List<Text> = []) {
-  var noticed = Set.of(shown).difference(Set.of(arrived))
+// `shown` has a stamp for each thing that there is to read.
+pub helper noticing(shown: List<Text>) {
+  var noticed = Set.of(shown)
 
   // Fails once each time that something has been added.
   pub fn check_nothing_new(warning: Str) {
