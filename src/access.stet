@@ -1,6 +1,6 @@
 // Who may see and do what. Queries and mutations get their rows from these functions, and don't
-// test the user themselves.
-part proofs/access
+// test the user themselves. withholding.stet has what's kept from someone who joined later.
+part withholding, proofs/access
 
 import calls
 import server/backend { User }
@@ -12,6 +12,8 @@ import ./plan { Reader }
 import ./roles { Role }
 import ./rows { Basis, Body, Message, Project, Receipts, Summary, SummaryDraft, Thread, Version }
 import ./state { State }
+
+// ## Roles
 
 pub fn is_staff(user: User) -> Bool { user.role >= Role.staff.rank() }
 
@@ -105,6 +107,8 @@ pub fn Visit.read(self, text: Private<Body>) -> Body {
 
 pub fn Visit.seal(self, text: Body) -> Private<Body> { Private(@thread.project_id, text) }
 
+// ## Messages
+
 pub fn Visit.messages(self, db: State) -> List<Message> {
   claim if consistency.is_numbered(db) { result.size == db.count_of(@thread_id) }
   claim if consistency.is_numbered(db) {
@@ -161,64 +165,15 @@ pub fn Visit.last_seen(self, db: State, number: Int) -> Version {
   max(@reader.place.caught_up_to, db.answered_at(@thread_id, @reader.id, number))
 }
 
-// What a message said at an earlier version of the thread, if it was there and has changed since.
-// Callers choose that version, so a wording that was replaced before the reader joined is withheld.
-pub fn Visit.text_at(self, db: State, message: Message, version: Version) -> Body? {
-  claim if result is some(text) {
-    any written: Int {
-      db.earlier_texts.row((@thread_id, message.number, written)) is some(saved)
-        and consistency.text_inside(saved) == text
-        and not was_replaced_before_joining(db, @thread_id, message, written, @reader.id)
-    }
-  }
-
-  (thread_id, number) = (@thread_id, message.number)
-  if message.version <= version { return none }
-  earlier =
-    db.earlier_texts.all().from((thread_id, number, 0)).through((thread_id, number, version))
-  (_, _, written_at) = try earlier.reversed().limit(1).keys().first()
-  if not @was_there_for(db, message, written_at) { return none }
-  text = @read(try db.earlier_texts.get((thread_id, number, written_at)))
-  if text == @read(message.text) { none } else { text }
-}
-
-// Whether the reader had joined before the wording from version `written` was replaced.
-fn Visit.was_there_for(self, db: State, message: Message, written: Int) -> Bool {
-  claim result == not was_replaced_before_joining(db, @thread_id, message, written, @reader.id)
-
-  joined = db.joined_at(@thread_id, @reader.id)
-  if message.version <= joined { return false }
-  written >= joined
-    or not db.earlier_texts.keys_in(:under((@thread_id, message.number)))
-      .any(key => written < key.2 <= joined)
-}
-
-// Whether the message had a newer wording than the one from version `written` when they joined.
-spec fn was_replaced_before_joining(
-  db: State,
-  thread_id: Text,
-  message: Message,
-  written: Int,
-  person_id: Text,
-) -> Bool {
-  joined = db.joinings.row((thread_id, person_id)) else 0
-  message.version <= joined or any newer: Int {
-    written < newer <= joined
-      and db.earlier_texts.row((thread_id, message.number, newer)) is not none
-  }
-}
-
 pub fn Visit.is_asked(self, db: State, number: Int) -> Bool {
   db.messages.get((@thread_id, number))?.asked_id == @reader.id
 }
 
 pub fn Visit.is_author_of(self, message: Message) -> Bool { message.author_id == @reader.id }
 
-pub fn Visit.may_edit(self, message: Message) -> Bool { @is_author_of(message) }
-
 pub fn Visit.message_to_edit(self, db: State, number: Int) -> Message {
   message = db.messages.get((@thread_id, number)) else fail calls.not_found()
-  if not @may_edit(message) { fail calls.forbidden("Only its author can edit a message.") }
+  if not @is_author_of(message) { fail calls.forbidden("Only its author can edit a message.") }
   message
 }
 
@@ -250,76 +205,6 @@ pub fn Visit.has_had_summary(self, db: State, id: Str) -> Bool {
   db.summaries.has((@thread_id, id)) or db.past_summaries.has((@thread_id, id))
 }
 
-// The text of a summary, which may have gone. Callers choose the id, so it's withheld if the
-// summary was replaced, withdrawn or made stale before the reader joined.
-pub fn Visit.summary_text(self, db: State, id: Str) -> Body? {
-  claim if consistency.is_numbered(db) {
-    result == readable_text(db, @thread.project_id, @thread_id, id, @reader.id)
-  }
-
-  if @summary(db, id) is some(summary) {
-    return if @came_after_an_edit(db, summary.basis) { none } else { @read(summary.text) }
-  }
-
-  past = try db.past_summaries.get((@thread_id, id))
-  if past.number < (@arrival(db) else 0) or @came_after_an_edit(db, past.basis) { return none }
-  @read(past.text)
-}
-
-// Whether an edit had made a summary stale by the time that the reader joined.
-fn Visit.came_after_an_edit(self, db: State, basis: Basis) -> Bool {
-  claim if consistency.is_numbered(db) {
-    result == was_stale_before_joining(db, @thread_id, basis, @reader.id)
-  }
-
-  if db.joined_at(@thread_id, @reader.id) <= basis.as_of { return false }
-  @stretch(db, basis.first, basis.last)
-    .any(message => message.version > basis.as_of and not @was_there_for(db, message, basis.as_of))
-}
-
-// What one person may have of a summary's text, going by the saved rows.
-pub spec fn readable_text(
-  db: State,
-  project_id: Text,
-  thread_id: Text,
-  id: Text,
-  person_id: Text,
-) -> Body? {
-  if db.summaries.row((thread_id, id)) is some(summary) {
-    if was_stale_before_joining(db, thread_id, summary.basis, person_id) { return none }
-    return consistency.text_inside(summary.text)
-  }
-
-  past = db.past_summaries.row((thread_id, id)) else return none
-  had_gone = db.arrivals.row((project_id, person_id)) is some(count) and past.number < count
-  if had_gone or was_stale_before_joining(db, thread_id, past.basis, person_id) { return none }
-  consistency.text_inside(past.text)
-}
-
-spec fn was_stale_before_joining(
-  db: State,
-  thread_id: Text,
-  basis: Basis,
-  person_id: Text,
-) -> Bool {
-  any number in basis.first..=basis.last {
-    db.messages.row((thread_id, number)) is some(message)
-      and message.version > basis.as_of
-      and was_replaced_before_joining(db, thread_id, message, basis.as_of, person_id)
-  }
-}
-
-// It's none for someone who hasn't been added since these were first saved.
-fn Visit.arrival(self, db: State) -> Size? { db.arrivals.get((@thread.project_id, @reader.id)) }
-
-// What a revision's form begins with. An older release's draft doesn't say whose text it saved, so
-// that's withheld from a writer who has joined again since.
-pub fn Visit.starting_text(self, db: State, draft: SummaryDraft) -> Body? {
-  if draft.started_from is some(id) { return @summary_text(db, id) }
-  if draft.starting_text is some(text) and @arrival(db) is none { return @read(text) }
-  @summary_text(db, try @summary_to_replace(db, draft)?.id)
-}
-
 // The summary that a draft revises, or else its latest replacement. None if that was withdrawn.
 pub fn Visit.summary_to_replace(self, db: State, draft: SummaryDraft) -> Summary? {
   id = try draft.replaces
@@ -339,19 +224,21 @@ pub fn Visit.own_draft(self, db: State, id: Str) -> SummaryDraft {
   fail calls.not_found("That draft has been published or discarded, or isn't yours.")
 }
 
-// Only staff may see how far the others have read.
+// ## How far others have got
+
+// Staff get each member's place and what they're owed. A client gets only their own.
 pub fn Visit.all_readers(self, db: State) -> List<Reader> {
   @visible_reader_ids(db).map(id => reader_of(db, @thread_id, id))
 }
 
-// Or whether one of them has caught up on a message as it is now. It's none for a client. A notice
-// doesn't move anyone's place, so it makes no difference here.
+// Tells staff whether someone has caught up on a message as it is now, and is none for a client. A
+// notice doesn't move anyone's place, so it makes no difference here.
 pub fn Visit.has_caught_up_on(self, db: State, person_id: Str, message: Message) -> Bool? {
   if not @is_staff { return none }
   message.version <= db.place_of(@thread_id, person_id).caught_up_to
 }
 
-// Or what they caught up by. This gives each member's id with theirs.
+// Staff get each member's id, with what they caught up by. A client gets only their own.
 pub fn Visit.all_receipts(self, db: State) -> List<(Text, Receipts)> {
   @visible_reader_ids(db).map(id => (copy id, db.receipts_of(@thread_id, id)))
 }

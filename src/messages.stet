@@ -69,7 +69,7 @@ pub fn shown(db: State, visit: Visit, message: Message) -> ShownMessage {
     is_answered: message.asked_id is some(id)
       and db.place_of(visit.thread_id, id).answered.has(message.number),
     is_unread,
-    may_edit: visit.may_edit(message),
+    may_edit: visit.is_author_of(message),
   }
 }
 

@@ -75,14 +75,14 @@ export mutation add_member(staff: Staff, edit db: State, id: Text, person_id: Te
   if project.member_ids.has(person_id) { return }
   project.member_ids.push(person_id)
   db.projects.put(id, project)
-  db.arrivals.put((id, person_id), db.past_summaries.size())
+  db.past_summaries_at_joining.put((id, person_id), db.past_summaries.size())
   thread_ids = db.thread_ids_in(id)
   for done, thread_id in thread_ids {
     invariant every earlier in thread_ids[..done] {
-      db.joinings.row((earlier, person_id)) == db.version_of(earlier)
+      db.versions_at_joining.row((earlier, person_id)) == db.version_of(earlier)
     }
 
-    db.joinings.put((thread_id, person_id), db.version_of(thread_id))
+    db.versions_at_joining.put((thread_id, person_id), db.version_of(thread_id))
   }
 }
 

@@ -64,7 +64,7 @@ pub fn edits_save_earlier_texts(before: State, after: State) -> Bool {
 }
 
 // What's kept from a newcomer goes by these. A new project has no threads.
-pub fn joinings_are_saved(before: State, after: State) -> Bool {
+pub fn joining_saves_versions(before: State, after: State) -> Bool {
   are_saved = after.projects.all_changes(before.projects, (project_id, was, now) => {
     (some(old_project), some(project)) = (was, now) else return true
     project.member_ids.all(person_id => {
@@ -75,24 +75,32 @@ pub fn joinings_are_saved(before: State, after: State) -> Bool {
   })
 
   are_saved
-    and after.joinings.all_changes(before.joinings, ((thread_id, person_id), _, version) => {
-      version == after.version_of(thread_id) and not before.admits(thread_id, person_id)
-    })
+    and after.versions_at_joining.all_changes(
+      before.versions_at_joining,
+      ((thread_id, person_id), _, version) => {
+        version == after.version_of(thread_id) and not before.admits(thread_id, person_id)
+      },
+    )
 }
 
 // A summary can go while its thread's version stays the same, so a joining records this as well.
-pub fn arrivals_are_saved(before: State, after: State) -> Bool {
+pub fn joining_saves_past_summary_count(before: State, after: State) -> Bool {
   are_saved = after.projects.all_changes(before.projects, (project_id, was, now) => {
     (some(old_project), some(project)) = (was, now) else return true
     project.member_ids.all(person_id => {
       old_project.member_ids.has(person_id)
-        or after.arrivals.get((project_id, person_id)) == after.past_summaries.size()
+        or after.past_summaries_at_joining.get((project_id, person_id))
+          == after.past_summaries.size()
     })
   })
 
-  are_saved and after.arrivals.all_changes(before.arrivals, ((project_id, person_id), _, count) => {
-    count == after.past_summaries.size() and not before.is_member(project_id, person_id)
-  })
+  are_saved
+    and after.past_summaries_at_joining.all_changes(
+      before.past_summaries_at_joining,
+      ((project_id, person_id), _, count) => {
+        count == after.past_summaries.size() and not before.is_member(project_id, person_id)
+      },
+    )
 }
 
 // `is_disabled` is asked about each person to whom the change puts a question.

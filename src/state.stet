@@ -40,25 +40,29 @@ pub type State {
   // What each message said before an edit, by thread, number and the version that it had then.
   pub earlier_texts: store.Table<(Text, Int, Int), Private<Body>> = store.Table(),
   pub drafts: store.Table<(Text, Text), SummaryDraft> = store.Table(),  // by thread and id
-  pub summaries: store.Table<(Text, Text), Summary> = store.Table(),    // by thread and id
-  pub places: store.Table<(Text, Text), Place> = store.Table(),         // by thread and reader
-  pub tallies: store.Table<Text, Tally> = store.Table(),                // by user id
-
-  // The version that a thread had when someone last joined its project, by thread and person.
-  pub joinings: store.Table<(Text, Text), Version> = store.Table(),
+  pub summaries: store.Table<(Text, Text), Summary> = store.Table(),  // by thread and id
+  pub places: store.Table<(Text, Text), Place> = store.Table(),  // by thread and reader
+  pub tallies: store.Table<Text, Tally> = store.Table(),  // by user id
   pub past_summaries: store.Table<(Text, Text), PastSummary> = store.Table(),  // by thread and id
   pub histories: store.Table<(Text, Text), History> = store.Table(),  // by thread and first id
   pub receipts: store.Table<(Text, Text), Receipts> = store.Table(),  // by thread and reader
 
+  // The version that a thread had when someone last joined its project, by thread and person.
+  pub versions_at_joining: store.Table<(Text, Text), Version> = store.Table(),
+
   // How many past summaries there were when someone last joined a project, by project and person.
-  pub arrivals: store.Table<(Text, Text), Size> = store.Table(),
+  pub past_summaries_at_joining: store.Table<(Text, Text), Size> = store.Table(),
 
   // The version of a question that someone last answered, by thread, person and number. An edit
   // takes the answer out of their place, but leaves this.
   pub answers: store.Table<(Text, Text, Int), Version> = store.Table(),
 }
 
-pub State is store.Tables
+pub State is store.Tables {
+  // These are the names that they're saved under.
+  versions_at_joining as "joinings"
+  past_summaries_at_joining as "arrivals"
+}
 
 pub fn State.is_member(self, project_id: Str, person_id: Str) -> Bool {
   @projects.get(project_id) is some(project) and project.member_ids.has(person_id)
@@ -84,7 +88,7 @@ pub fn State.receipts_of(self, thread_id: Str, person_id: Str) -> Receipts {
 
 // It's 0 for someone who was there before the thread was, or before joinings were saved.
 pub fn State.joined_at(self, thread_id: Str, person_id: Str) -> Version {
-  @joinings.get((thread_id, person_id)) else 0
+  @versions_at_joining.get((thread_id, person_id)) else 0
 }
 
 // It's 0 if they never have, or only before answers' versions were saved.
@@ -128,11 +132,11 @@ pub State is saved_state.Stored {
       summaries,
       places: _,
       tallies: _,
-      joinings: _,
       past_summaries: _,
       histories: _,
       receipts,
-      arrivals: _,
+      versions_at_joining: _,
+      past_summaries_at_joining: _,
       answers: _,
     } = after
 
@@ -260,17 +264,17 @@ pub State is saved_state.Stored {
     )
     proved require kept_open
 
-    kept_joinings = tx.keeps_rule(
+    kept_versions_at_joining = tx.keeps_rule(
       "each thread's version is saved when someone joins, and only then",
-      rules.joinings_are_saved(before, after),
+      rules.joining_saves_versions(before, after),
     )
-    proved require kept_joinings
+    proved require kept_versions_at_joining
 
-    kept_arrivals = tx.keeps_rule(
+    kept_counts_at_joining = tx.keeps_rule(
       "the number of past summaries is saved when someone joins, and only then",
-      rules.arrivals_are_saved(before, after),
+      rules.joining_saves_past_summary_count(before, after),
     )
-    proved require kept_arrivals
+    proved require kept_counts_at_joining
 
     kept_wordings = tx.keeps_rule(
       "an edit saves the wording that it replaces",

@@ -84,17 +84,19 @@ test "only staff can set someone else's name" {
 // Leaves only Kenji in the project, and adds Mal, who's said to have joined at this version.
 fn add_mal(edit db: State, joined_at: Version?) {
   db.projects.put("p", Project { name: "Website", member_ids: ["kenji", "mal"] })
-  db.arrivals.put(("p", "mal"), db.past_summaries.size())
-  if joined_at is some(version) { db.joinings.put(("t", "mal"), version) }
+  db.past_summaries_at_joining.put(("p", "mal"), db.past_summaries.size())
+  if joined_at is some(version) { db.versions_at_joining.put(("t", "mal"), version) }
 }
 
 test "each thread's version is saved when someone joins, and only then" {
   expect broken_by("sam", db => add_mal(edit db, each(none, 0, 2))).contains("when someone joins")
-  expect broken_by("sam", db => db.joinings.put(("t", "kenji"), 1)).contains("when someone joins")
+  expect broken_by("sam", db => db.versions_at_joining.put(("t", "kenji"), 1))
+    .contains("when someone joins")
 
   var before = starting_state()
   add_mal(edit before, 1)
-  expect broken_from(before, "sam", db => db.joinings.remove(("t", "mal"))).contains("joins")
+  expect broken_from(before, "sam", db => db.versions_at_joining.remove(("t", "mal")))
+    .contains("joins")
 }
 
 test "the number of past summaries is saved when someone joins, and only then" {
@@ -103,11 +105,12 @@ test "the number of past summaries is saved when someone joins, and only then" {
   count: Size? = each(none, 0, 2)
   miscounts = broken_from(before, "sam", db => {
     add_mal(edit db, 1)
-    db.arrivals.remove(("p", "mal"))
-    if count is some(wrong) { db.arrivals.put(("p", "mal"), wrong) }
+    db.past_summaries_at_joining.remove(("p", "mal"))
+    if count is some(wrong) { db.past_summaries_at_joining.put(("p", "mal"), wrong) }
   })
 
-  moves_kenji = broken_from(before, "sam", db => db.arrivals.put(("p", "kenji"), 1))
+  moves_kenji =
+    broken_from(before, "sam", db => db.past_summaries_at_joining.put(("p", "kenji"), 1))
   expect [miscounts, moves_kenji].all(it => it.contains("number of past summaries"))
 }
 
