@@ -1,10 +1,20 @@
 // The rules about how rows may change. Each compares the state before a change with the one after
-// it, and state.stet applies them to every change.
+// it, and state.stet applies them to every change, in these same groups.
 import server/private_rows { Private }
 import ./allowance
 import ./consistency { latest_seen }
 import ./rows { Basis, Body, Place }
 import ./state { State }
+
+// ## People and projects
+
+pub fn only_staff_rename_others(before: State, after: State, user_id: Str, is_staff: Bool) -> Bool {
+  after.names.all_changes(before.names, (member_id, _, _) => member_id == user_id) or is_staff
+}
+
+pub fn only_staff_change_projects(before: State, after: State, is_staff: Bool) -> Bool {
+  after.projects.all_changes(before.projects, (_, _, _) => is_staff)
+}
 
 pub fn only_members_write(before: State, after: State, user_id: Str) -> Bool {
   in_own_projects = after.threads.all_changes(before.threads, (_, old_thread, new_thread) => {
@@ -24,12 +34,6 @@ pub fn only_members_write(before: State, after: State, user_id: Str) -> Bool {
     and after.places.all_changes(before.places, (key, _, _) => after.admits(key.0, user_id))
 }
 
-pub fn only_authors_change_messages(before: State, after: State, user_id: Str) -> Bool {
-  after.messages.all_changes(before.messages, (_, old_message, new_message) => {
-    new_message?.author_id == user_id and (old_message is none or old_message?.author_id == user_id)
-  })
-}
-
 // Otherwise another project's members could open it.
 pub fn text_is_sealed_for_its_project(before: State, after: State) -> Bool {
   messages_are = after.messages.all_changes(before.messages, (key, _, message) => {
@@ -46,21 +50,6 @@ pub fn text_is_sealed_for_its_project(before: State, after: State) -> Bool {
   })
 
   messages_are and summaries_are and drafts_are
-}
-
-pub fn earlier_texts_are_true(before: State, after: State) -> Bool {
-  after.earlier_texts.all_changes(before.earlier_texts, ((thread_id, number, version), _, text) => {
-    message = before.messages.get((thread_id, number)) else return false
-    message.version == version and text == message.text
-  })
-}
-
-// With one missing, the wording before it would seem to have stood for longer than it did.
-pub fn edits_save_earlier_texts(before: State, after: State) -> Bool {
-  after.messages.all_changes(before.messages, ((thread_id, number), old_message, _) => {
-    message = old_message else return true
-    after.earlier_texts.has((thread_id, number, message.version))
-  })
 }
 
 // What's kept from a newcomer goes by these. A new project has no threads.
@@ -103,95 +92,11 @@ pub fn joining_saves_past_summary_count(before: State, after: State) -> Bool {
     )
 }
 
-// `is_disabled` is asked about each person to whom the change puts a question.
-pub fn new_questions_can_be_read(
-  before: State,
-  after: State,
-  is_disabled: fn(Str) -> Bool,
-) -> Bool {
+// ## Messages
+
+pub fn only_authors_change_messages(before: State, after: State, user_id: Str) -> Bool {
   after.messages.all_changes(before.messages, (_, old_message, new_message) => {
-    asked_id = new_message?.asked_id else return true
-    old_message?.asked_id == asked_id or not is_disabled(asked_id)
-  })
-}
-
-pub fn questions_are_for_other_members(before: State, after: State) -> Bool {
-  after.messages.all_changes(before.messages, ((thread_id, _), old_message, new_message) => {
-    message = new_message else return true
-    asked_id = message.asked_id else return true
-    if old_message?.asked_id == asked_id { return true }
-    thread = after.threads.get(thread_id) else return false
-    asked_id != message.author_id and after.is_member(thread.project_id, asked_id)
-  })
-}
-
-pub fn only_readers_move_their_places(before: State, after: State, user_id: Str) -> Bool {
-  after.places.all_changes(before.places, ((thread_id, person_id), was, now) => {
-    person_id == user_id
-      or only_reopens(before, after, thread_id, was else Place {}, now else Place {})
-  })
-}
-
-// Whether a place only loses answers, to messages that the change edits.
-fn only_reopens(before: State, after: State, thread_id: Str, was: Place, now: Place) -> Bool {
-  now.caught_up_to == was.caught_up_to
-    and now.answered.size <= was.answered.size
-    and now.answered.all(number => was.answered.has(number))
-    and was.answered.all(number => {
-      now.answered.has(number)
-        or after.messages.get((thread_id, number)) != before.messages.get((thread_id, number))
-    })
-}
-
-// A question leaves the catch-up once it's answered, so a change may only add one answer, to a
-// question for that person. It has to be their reply, or else all that they did in the thread. So
-// catching up or writing something else answers nothing. Only an edit takes an answer away.
-pub fn answers_are_deliberate(before: State, after: State) -> Bool {
-  after.places.all_changes(before.places, ((thread_id, person_id), old_place, new_place) => {
-    (was, now) = (old_place else Place {}, new_place else Place {})
-    if now.answered == was.answered or only_reopens(before, after, thread_id, was, now) {
-      return true
-    }
-
-    number = now.answered.last() else return false
-    is_only_marked = is_quiet(before, after, thread_id) and now.caught_up_to == was.caught_up_to
-    now.answered == was.answered + [number]
-      and before.messages.get((thread_id, number))?.asked_id == person_id
-      and (is_only_marked or adds_reply(before, after, thread_id, number))
-  })
-}
-
-// Whether the change writes a message in reply to this one.
-fn adds_reply(before: State, after: State, thread_id: Str, number: Size) -> Bool {
-  next = (thread_id, before.count_of(thread_id) + 1)
-  after.count_of(thread_id) > before.count_of(thread_id)
-    and after.messages.get(next)?.reply_to == number
-}
-
-// "What changed" goes by these, so a new way of answering can't leave one out.
-pub fn answered_versions_are_saved(before: State, after: State, user_id: Str) -> Bool {
-  are_saved = after.places.all_changes(before.places, ((thread_id, person_id), was, now) => {
-    number = now?.answered.last() else return true  // A new answer goes at the end.
-    was?.answered.has(number) == true
-      or after.answers.get((thread_id, person_id, number))
-        == before.messages.get((thread_id, number))?.version
-  })
-
-  are_saved
-    and after.answers.all_changes(before.answers, ((thread_id, person_id, number), _, version) => {
-      question = before.messages.get((thread_id, number)) else return false
-      person_id == user_id
-        and question.asked_id == user_id
-        and version == question.version
-        and after.place_of(thread_id, person_id).answered.any(it => it == number)
-    })
-}
-
-// Whoever answered it, and whomever it asked in between, nobody has answered the new wording.
-pub fn edited_questions_are_open(before: State, after: State) -> Bool {
-  after.messages.all_changes(before.messages, ((thread_id, number), old_message, new_message) => {
-    asked_id = new_message?.asked_id else return true
-    old_message is none or after.place_of(thread_id, asked_id).answered.all(it => it != number)
+    new_message?.author_id == user_id and (old_message is none or old_message?.author_id == user_id)
   })
 }
 
@@ -223,6 +128,47 @@ pub fn writing_moves_nobody_forward(before: State, after: State) -> Bool {
 // Whether the change writes and edits nothing in this thread.
 fn is_quiet(before: State, after: State, thread_id: Str) -> Bool {
   after.version_of(thread_id) == before.version_of(thread_id)
+}
+
+pub fn earlier_texts_are_true(before: State, after: State) -> Bool {
+  after.earlier_texts.all_changes(before.earlier_texts, ((thread_id, number, version), _, text) => {
+    message = before.messages.get((thread_id, number)) else return false
+    message.version == version and text == message.text
+  })
+}
+
+// With one missing, the wording before it would seem to have stood for longer than it did.
+pub fn edits_save_earlier_texts(before: State, after: State) -> Bool {
+  after.messages.all_changes(before.messages, ((thread_id, number), old_message, _) => {
+    message = old_message else return true
+    after.earlier_texts.has((thread_id, number, message.version))
+  })
+}
+
+// This measures what the change has saved, so a new way of writing can't forget to count itself.
+pub fn writing_is_within_the_allowance(
+  before: State,
+  after: State,
+  user_id: Str,
+  now: Moment,
+) -> Bool {
+  added = after.messages.total_change(before.messages, message => cost_of(message.text))
+    + after.earlier_texts.total_change(before.earlier_texts, cost_of)
+  used = allowance.used(after, user_id, now)
+  added <= used - allowance.used(before, user_id, now)
+    and (added == 0 or used <= allowance.bytes_per_day)
+    and after.tallies.all_changes(before.tallies, (person_id, _, _) => person_id == user_id)
+}
+
+fn cost_of(text: Private<Body>) -> Int {
+  allowance.cost(text.read(private_rows.read_as(text.owner)) else panic("its owner can open it"))
+}
+
+// ## Summaries
+
+pub fn only_staff_summarize(before: State, after: State, is_staff: Bool) -> Bool {
+  after.drafts.all_changes(before.drafts, (_, _, _) => is_staff)
+    and after.summaries.all_changes(before.summaries, (_, _, _) => is_staff)
 }
 
 pub fn only_writers_change_drafts(before: State, after: State, user_id: Str) -> Bool {
@@ -302,23 +248,106 @@ pub fn has_no_edits_since(db: State, thread_id: Str, basis: Basis) -> Bool {
   }
 }
 
-// This measures what the change has saved, so a new way of writing can't forget to count itself.
-pub fn writing_is_within_the_allowance(
-  before: State,
-  after: State,
-  user_id: Str,
-  now: Moment,
-) -> Bool {
-  added = after.messages.total_change(before.messages, message => cost_of(message.text))
-    + after.earlier_texts.total_change(before.earlier_texts, cost_of)
-  used = allowance.used(after, user_id, now)
-  added <= used - allowance.used(before, user_id, now)
-    and (added == 0 or used <= allowance.bytes_per_day)
-    and after.tallies.all_changes(before.tallies, (person_id, _, _) => person_id == user_id)
+// ## Readers
+
+pub fn only_readers_move_their_places(before: State, after: State, user_id: Str) -> Bool {
+  after.places.all_changes(before.places, ((thread_id, person_id), was, now) => {
+    person_id == user_id
+      or only_reopens(before, after, thread_id, was else Place {}, now else Place {})
+  })
 }
 
-fn cost_of(text: Private<Body>) -> Int {
-  allowance.cost(text.read(private_rows.read_as(text.owner)) else panic("its owner can open it"))
+// Whether a place only loses answers, to messages that the change edits.
+fn only_reopens(before: State, after: State, thread_id: Str, was: Place, now: Place) -> Bool {
+  now.caught_up_to == was.caught_up_to
+    and now.answered.size <= was.answered.size
+    and now.answered.all(number => was.answered.has(number))
+    and was.answered.all(number => {
+      now.answered.has(number)
+        or after.messages.get((thread_id, number)) != before.messages.get((thread_id, number))
+    })
+}
+
+pub fn only_readers_change_their_receipts(before: State, after: State, user_id: Str) -> Bool {
+  after.receipts.all_changes(before.receipts, (key, _, _) => {
+    key.1 == user_id and after.admits(key.0, user_id)
+  })
+}
+
+// ## Questions
+
+pub fn questions_are_for_other_members(before: State, after: State) -> Bool {
+  after.messages.all_changes(before.messages, ((thread_id, _), old_message, new_message) => {
+    message = new_message else return true
+    asked_id = message.asked_id else return true
+    if old_message?.asked_id == asked_id { return true }
+    thread = after.threads.get(thread_id) else return false
+    asked_id != message.author_id and after.is_member(thread.project_id, asked_id)
+  })
+}
+
+// `is_disabled` is asked about each person to whom the change puts a question.
+pub fn new_questions_can_be_read(
+  before: State,
+  after: State,
+  is_disabled: fn(Str) -> Bool,
+) -> Bool {
+  after.messages.all_changes(before.messages, (_, old_message, new_message) => {
+    asked_id = new_message?.asked_id else return true
+    old_message?.asked_id == asked_id or not is_disabled(asked_id)
+  })
+}
+
+// A question leaves the catch-up once it's answered, so a change may only add one answer, to a
+// question for that person. It has to be their reply, or else all that they did in the thread. So
+// catching up or writing something else answers nothing. Only an edit takes an answer away.
+pub fn answers_are_deliberate(before: State, after: State) -> Bool {
+  after.places.all_changes(before.places, ((thread_id, person_id), old_place, new_place) => {
+    (was, now) = (old_place else Place {}, new_place else Place {})
+    if now.answered == was.answered or only_reopens(before, after, thread_id, was, now) {
+      return true
+    }
+
+    number = now.answered.last() else return false
+    is_only_marked = is_quiet(before, after, thread_id) and now.caught_up_to == was.caught_up_to
+    now.answered == was.answered + [number]
+      and before.messages.get((thread_id, number))?.asked_id == person_id
+      and (is_only_marked or adds_reply(before, after, thread_id, number))
+  })
+}
+
+// Whether the change writes a message in reply to this one.
+fn adds_reply(before: State, after: State, thread_id: Str, number: Size) -> Bool {
+  next = (thread_id, before.count_of(thread_id) + 1)
+  after.count_of(thread_id) > before.count_of(thread_id)
+    and after.messages.get(next)?.reply_to == number
+}
+
+// "What changed" goes by these, so a new way of answering can't leave one out.
+pub fn answered_versions_are_saved(before: State, after: State, user_id: Str) -> Bool {
+  are_saved = after.places.all_changes(before.places, ((thread_id, person_id), was, now) => {
+    number = now?.answered.last() else return true  // A new answer goes at the end.
+    was?.answered.has(number) == true
+      or after.answers.get((thread_id, person_id, number))
+        == before.messages.get((thread_id, number))?.version
+  })
+
+  are_saved
+    and after.answers.all_changes(before.answers, ((thread_id, person_id, number), _, version) => {
+      question = before.messages.get((thread_id, number)) else return false
+      person_id == user_id
+        and question.asked_id == user_id
+        and version == question.version
+        and after.place_of(thread_id, person_id).answered.any(it => it == number)
+    })
+}
+
+// Whoever answered it, and whomever it asked in between, nobody has answered the new wording.
+pub fn edited_questions_are_open(before: State, after: State) -> Bool {
+  after.messages.all_changes(before.messages, ((thread_id, number), old_message, new_message) => {
+    asked_id = new_message?.asked_id else return true
+    old_message is none or after.place_of(thread_id, asked_id).answered.all(it => it != number)
+  })
 }
 
 // ## The spec's rules, which follow from the ones above

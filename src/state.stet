@@ -118,177 +118,37 @@ pub State is saved_state.Stored {
   keeps_jobs = true
   staff_role = Role.staff.rank()  // The lowest rank for an export that takes `Staff`.
 
-  // This runs after every change, whichever mutation, job or sign-up made it. If a rule is broken,
+  // This runs after every change, whichever mutation or job made it. If a rule is broken,
   // nothing is saved.
   fn rules(before: State, after: State, edit tx: saved_state.Tx) {
     // A new table won't compile until it's listed here.
     State {
-      names,
-      projects,
+      names: _,
+      projects: _,
       threads: _,
       messages: _,
       earlier_texts: _,
-      drafts,
-      summaries,
+      drafts: _,
+      summaries: _,
       places: _,
       tallies: _,
       past_summaries: _,
       histories: _,
-      receipts,
+      receipts: _,
       versions_at_joining: _,
       past_summaries_at_joining: _,
       answers: _,
     } = after
 
-    is_staff = tx.role >= Role.staff.rank()
-
-    only_own_name = names.all_changes(before.names, (member_id, _, _) => member_id == tx.user_id)
-    tx.guard_rule("only staff can set someone else's name", only_own_name or is_staff)
-
-    staff_run_projects = projects.all_changes(before.projects, (_, _, _) => is_staff)
-    kept_projects = tx.keeps_rule("only staff can change a project", staff_run_projects)
-    proved require kept_projects
-
-    kept_members = tx.keeps_rule(
-      "only a project's members write in it",
-      rules.only_members_write(before, after, tx.user_id),
-    )
-    proved require kept_members
-
-    kept_authors = tx.keeps_rule(
-      "only its author writes or edits a message",
-      rules.only_authors_change_messages(before, after, tx.user_id),
-    )
-    proved require kept_authors
-
-    kept_seals = tx.keeps_rule(
-      "text is sealed for its own project",
-      rules.text_is_sealed_for_its_project(before, after),
-    )
-    proved require kept_seals
-
-    kept_history = tx.keeps_rule(
-      "an earlier text is what the message really said",
-      rules.earlier_texts_are_true(before, after),
-    )
-    proved require kept_history
-
-    kept_questions = tx.keeps_rule(
-      "a question is for another member",
-      rules.questions_are_for_other_members(before, after),
-    )
-    proved require kept_questions
-
-    can_be_read =
-      rules.new_questions_can_be_read(before, after, id => tx.members.get(id)?.disabled == true)
-    kept_askable = tx.keeps_rule("no question is put to a disabled person", can_be_read)
-    proved require kept_askable
-
-    kept_versions = tx.keeps_rule(
-      "a new or edited message is newer than all that came before",
-      rules.changed_messages_get_new_versions(before, after),
-    )
-    proved require kept_versions
-
-    kept_still = tx.keeps_rule(
-      "writing or editing a message moves no draft, summary or reader forward",
-      rules.writing_moves_nobody_forward(before, after),
-    )
-    proved require kept_still
-
-    staff_summarize = drafts.all_changes(before.drafts, (_, _, _) => is_staff)
-      and summaries.all_changes(before.summaries, (_, _, _) => is_staff)
-    kept_staff = tx.keeps_rule("only staff write or withdraw summaries", staff_summarize)
-    proved require kept_staff
-
-    kept_drafts = tx.keeps_rule(
-      "only its writer changes a draft",
-      rules.only_writers_change_drafts(before, after, tx.user_id),
-    )
-    proved require kept_drafts
-
-    kept_summaries = tx.keeps_rule(
-      "a summary comes from its writer's draft, and never changes",
-      rules.summaries_come_from_drafts(before, after, tx.user_id),
-    )
-    proved require kept_summaries
-
-    kept_revisions = tx.keeps_rule(
-      "a revision takes the place of the summary that its writer saw",
-      rules.revisions_replace_what_was_seen(before, after),
-    )
-    proved require kept_revisions
-
-    kept_past = tx.keeps_rule(
-      "a summary that goes is kept as it was",
-      rules.past_summaries_are_kept(before, after),
-    )
-    proved require kept_past
-
-    kept_removals = tx.keeps_rule(
-      "a summary's history gains each removal, and loses nothing",
-      rules.histories_are_true(before, after, tx.user_id),
-    )
-    proved require kept_removals
-
-    // The proof of this one needs valid rows, so it's below.
-    are_current = rules.summaries_are_published_current(before, after)
-    tx.guard_rule("a stale draft can't be published", are_current)
-
-    only_own_place = rules.only_readers_move_their_places(before, after, tx.user_id)
-    kept_places = tx.keeps_rule("nobody marks someone else caught up", only_own_place)
-    proved require kept_places
-
-    only_own_receipts = receipts.all_changes(before.receipts, (key, _, _) => {
-      key.1 == tx.user_id and after.admits(key.0, tx.user_id)
-    })
-
-    kept_receipts = tx.keeps_rule("only a member says what they caught up by", only_own_receipts)
-    proved require kept_receipts
-
-    kept_answers = tx.keeps_rule(
-      "a question is only answered by a reply or a mark from the person asked",
-      rules.answers_are_deliberate(before, after),
-    )
-    proved require kept_answers
-
-    kept_answered = tx.keeps_rule(
-      "the version of a question is saved when it's answered, and only then",
-      rules.answered_versions_are_saved(before, after, tx.user_id),
-    )
-    proved require kept_answered
-
-    kept_open = tx.keeps_rule(
-      "an edit leaves a question unanswered",
-      rules.edited_questions_are_open(before, after),
-    )
-    proved require kept_open
-
-    kept_versions_at_joining = tx.keeps_rule(
-      "each thread's version is saved when someone joins, and only then",
-      rules.joining_saves_versions(before, after),
-    )
-    proved require kept_versions_at_joining
-
-    kept_counts_at_joining = tx.keeps_rule(
-      "the number of past summaries is saved when someone joins, and only then",
-      rules.joining_saves_past_summary_count(before, after),
-    )
-    proved require kept_counts_at_joining
-
-    kept_wordings = tx.keeps_rule(
-      "an edit saves the wording that it replaces",
-      rules.edits_save_earlier_texts(before, after),
-    )
-    proved require kept_wordings
-
-    is_allowed = rules.writing_is_within_the_allowance(before, after, tx.user_id, tx.now)
-    tx.guard_rule("messages and edits come out of their author's daily allowance", is_allowed)
+    keep_people_and_project_rules(before, after, edit tx)
+    keep_message_rules(before, after, edit tx)
+    keep_summary_rules(before, after, edit tx)
+    keep_reader_rules(before, after, edit tx)
+    keep_question_rules(before, after, edit tx)
 
     if not tx.skips_proof {
       // Every change keeps the rows valid by itself, with no help from the guards below.
       proved require if consistency.is_valid(before) { consistency.is_valid(after) }
-      proved require if consistency.is_valid(before) { are_current }
       proved require rules.leads_to(before, after)
       proved require if consistency.is_valid(before) {
         rules.edits_outdate_everything(before, after)
@@ -331,3 +191,168 @@ pub State is saved_state.Stored {
     }
   }
 }
+
+// ## The rules, by subject
+// Each is tested on every change. One with a `proved require` is also proved of every mutation.
+
+fn keep_people_and_project_rules(before: State, after: State, edit tx: saved_state.Tx) {
+  may_rename = rules.only_staff_rename_others(before, after, tx.user_id, is_by_staff(tx))
+  tx.guard_rule("only staff can set someone else's name", may_rename)
+
+  staff_run_projects = tx.keeps_rule(
+    "only staff can change a project",
+    rules.only_staff_change_projects(before, after, is_by_staff(tx)),
+  )
+  proved require staff_run_projects
+
+  only_members_write = tx.keeps_rule(
+    "only a project's members write in it",
+    rules.only_members_write(before, after, tx.user_id),
+  )
+  proved require only_members_write
+
+  text_is_sealed = tx.keeps_rule(
+    "text is sealed for its own project",
+    rules.text_is_sealed_for_its_project(before, after),
+  )
+  proved require text_is_sealed
+
+  joining_saves_versions = tx.keeps_rule(
+    "each thread's version is saved when someone joins, and only then",
+    rules.joining_saves_versions(before, after),
+  )
+  proved require joining_saves_versions
+
+  joining_saves_count = tx.keeps_rule(
+    "the number of past summaries is saved when someone joins, and only then",
+    rules.joining_saves_past_summary_count(before, after),
+  )
+  proved require joining_saves_count
+}
+
+fn keep_message_rules(before: State, after: State, edit tx: saved_state.Tx) {
+  only_authors_edit = tx.keeps_rule(
+    "only its author writes or edits a message",
+    rules.only_authors_change_messages(before, after, tx.user_id),
+  )
+  proved require only_authors_edit
+
+  versions_are_new = tx.keeps_rule(
+    "a new or edited message is newer than all that came before",
+    rules.changed_messages_get_new_versions(before, after),
+  )
+  proved require versions_are_new
+
+  nobody_moves_forward = tx.keeps_rule(
+    "writing or editing a message moves no draft, summary or reader forward",
+    rules.writing_moves_nobody_forward(before, after),
+  )
+  proved require nobody_moves_forward
+
+  earlier_texts_are_true = tx.keeps_rule(
+    "an earlier text is what the message really said",
+    rules.earlier_texts_are_true(before, after),
+  )
+  proved require earlier_texts_are_true
+
+  earlier_texts_are_saved = tx.keeps_rule(
+    "an edit saves the wording that it replaces",
+    rules.edits_save_earlier_texts(before, after),
+  )
+  proved require earlier_texts_are_saved
+
+  is_allowed = rules.writing_is_within_the_allowance(before, after, tx.user_id, tx.now)
+  tx.guard_rule("messages and edits come out of their author's daily allowance", is_allowed)
+}
+
+fn keep_summary_rules(before: State, after: State, edit tx: saved_state.Tx) {
+  only_staff_summarize = tx.keeps_rule(
+    "only staff write or withdraw summaries",
+    rules.only_staff_summarize(before, after, is_by_staff(tx)),
+  )
+  proved require only_staff_summarize
+
+  drafts_are_their_writers = tx.keeps_rule(
+    "only its writer changes a draft",
+    rules.only_writers_change_drafts(before, after, tx.user_id),
+  )
+  proved require drafts_are_their_writers
+
+  summaries_come_from_drafts = tx.keeps_rule(
+    "a summary comes from its writer's draft, and never changes",
+    rules.summaries_come_from_drafts(before, after, tx.user_id),
+  )
+  proved require summaries_come_from_drafts
+
+  revisions_replace_what_was_seen = tx.keeps_rule(
+    "a revision takes the place of the summary that its writer saw",
+    rules.revisions_replace_what_was_seen(before, after),
+  )
+  proved require revisions_replace_what_was_seen
+
+  past_summaries_are_kept = tx.keeps_rule(
+    "a summary that goes is kept as it was",
+    rules.past_summaries_are_kept(before, after),
+  )
+  proved require past_summaries_are_kept
+
+  histories_are_true = tx.keeps_rule(
+    "a summary's history gains each removal, and loses nothing",
+    rules.histories_are_true(before, after, tx.user_id),
+  )
+  proved require histories_are_true
+
+  // The proof of this one needs valid rows.
+  are_current = rules.summaries_are_published_current(before, after)
+  tx.guard_rule("a stale draft can't be published", are_current)
+  if not tx.skips_proof {
+    proved require if consistency.is_valid(before) { are_current }
+  }
+}
+
+fn keep_reader_rules(before: State, after: State, edit tx: saved_state.Tx) {
+  only_own_place = tx.keeps_rule(
+    "nobody marks someone else caught up",
+    rules.only_readers_move_their_places(before, after, tx.user_id),
+  )
+  proved require only_own_place
+
+  only_own_receipts = tx.keeps_rule(
+    "only a member says what they caught up by",
+    rules.only_readers_change_their_receipts(before, after, tx.user_id),
+  )
+  proved require only_own_receipts
+}
+
+fn keep_question_rules(before: State, after: State, edit tx: saved_state.Tx) {
+  asks_another_member = tx.keeps_rule(
+    "a question is for another member",
+    rules.questions_are_for_other_members(before, after),
+  )
+  proved require asks_another_member
+
+  can_be_read =
+    rules.new_questions_can_be_read(before, after, id => tx.members.get(id)?.disabled == true)
+  asks_nobody_disabled = tx.keeps_rule("no question is put to a disabled person", can_be_read)
+  proved require asks_nobody_disabled
+
+  answers_are_deliberate = tx.keeps_rule(
+    "a question is only answered by a reply or a mark from the person asked",
+    rules.answers_are_deliberate(before, after),
+  )
+  proved require answers_are_deliberate
+
+  answered_versions_are_saved = tx.keeps_rule(
+    "the version of a question is saved when it's answered, and only then",
+    rules.answered_versions_are_saved(before, after, tx.user_id),
+  )
+  proved require answered_versions_are_saved
+
+  edits_reopen_questions = tx.keeps_rule(
+    "an edit leaves a question unanswered",
+    rules.edited_questions_are_open(before, after),
+  )
+  proved require edits_reopen_questions
+}
+
+fn is_by_staff(tx: saved_state.Tx) -> Bool { tx.role >= Role.staff.rank() }
