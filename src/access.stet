@@ -161,11 +161,12 @@ pub fn Visit.stretch(self, db: State, first: Int, last: Int) -> List<Message> {
 }
 
 // The latest version at which the reader caught up on this message, or answered it.
-pub fn Visit.last_seen(self, db: State, number: Int) -> Version {
+pub fn Visit.last_read_or_answered(self, db: State, number: Int) -> Version {
   max(@reader.place.caught_up_to, db.answered_at(@thread_id, @reader.id, number))
 }
 
-pub fn Visit.is_asked(self, db: State, number: Int) -> Bool {
+// Whether this message is a question for the reader, even one that they've read and answered.
+pub fn Visit.is_person_asked(self, db: State, number: Int) -> Bool {
   db.messages.get((@thread_id, number))?.asked_id == @reader.id
 }
 

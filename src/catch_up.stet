@@ -245,13 +245,13 @@ pub fn Backlog.new(reader: Reader, all_messages: [Message], shortest: Plan) -> B
   claim result.corrections == reader.owed.size
   claim (result.unread > 0) == any message in all_messages { reader.has_missed(message) }
 
-  waiting = all_messages.filter(it => reader.has_missed(it) or reader.is_asked_by(it))
+  in_full = all_messages.filter(it => reader.has_missed(it) or reader.gets_in_full(it))
   corrected_words = reader.owed.sum(it => it.correction?.words else 0)
   Backlog {
-    unread: waiting.count(message => reader.has_missed(message)),
-    questions: waiting.count(message => reader.is_awaited_by(message)),
+    unread: in_full.count(message => reader.has_missed(message)),
+    questions: in_full.count(message => reader.counts_as_question(message)),
     corrections: reader.owed.size,
-    words_in_full: corrected_words + waiting.sum(message => message.words),
+    words_in_full: corrected_words + in_full.sum(message => message.words),
     words_to_read: corrected_words
       + shortest.summaries.sum(it => it.words)
       + shortest.messages.sum(it => it.words),

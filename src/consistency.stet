@@ -122,7 +122,7 @@ pub spec fn has_real_stretches(db: State) -> Bool {
 }
 
 pub spec fn has_nothing_ahead(db: State) -> Bool {
-  (every key: (Text, Text) { latest_seen(db, key) <= db.version_of(key.0) })
+  (every key: (Text, Text) { newest_version_recorded(db, key) <= db.version_of(key.0) })
     and (every key: (Text, Int) {
       (db.messages.row(key)?.version else 0) <= db.version_of(key.0)
     })
@@ -152,8 +152,8 @@ pub spec fn text_inside(text: Private<Body>) -> Body? {
   text.read(private_rows.read_as(text.owner))
 }
 
-// The latest version that a summary, a draft or a reader with this key has taken in.
-pub spec fn latest_seen(db: State, key: (Text, Text)) -> Int {
+// The newest version that a summary, a draft or a reader's place with this key records.
+pub spec fn newest_version_recorded(db: State, key: (Text, Text)) -> Int {
   summarized = db.summaries.row(key)?.basis.as_of else 0
   drafted = db.drafts.row(key)?.basis.as_of else 0
   max(max(summarized, drafted), db.places.row(key)?.caught_up_to else 0)

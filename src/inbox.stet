@@ -99,7 +99,7 @@ fn listed(db: State, visit: Visit, all_messages: [Message], project_name: Str) -
 }
 
 fn open_questions(db: State, visit: Visit, all_messages: [Message]) -> List<OpenQuestion> {
-  asked = all_messages.filter(message => visit.reader.is_awaited_by(message))
+  asked = all_messages.filter(message => visit.reader.counts_as_question(message))
   asked.map(message => OpenQuestion {
     thread_id: visit.thread_id,
     thread_title: visit.thread.title,

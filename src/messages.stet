@@ -52,7 +52,12 @@ pub fn shown(db: State, visit: Visit, message: Message) -> ShownMessage {
   claim result.number == message.number and consistency.text_inside(message.text) == result.text
 
   is_unread = visit.reader.has_missed(message)
-  last_seen = if is_unread { visit.last_seen(db, message.number) } else { message.version }
+  compared_with = if is_unread {
+    visit.last_read_or_answered(db, message.number)
+  } else {
+    message.version
+  }
+
   ShownMessage {
     number: message.number,
     author: account.person(db, message.author_id),
@@ -60,7 +65,7 @@ pub fn shown(db: State, visit: Visit, message: Message) -> ShownMessage {
     written_at: message.written_at,
     edited_at: message.edited_at,
     text: visit.read(message.text),
-    text_before: visit.text_at(db, message, last_seen),
+    text_before: visit.text_at(db, message, compared_with),
     words: message.words,
     version: message.version,
     reply_to: message.reply_to,
@@ -120,7 +125,9 @@ export mutation post(
 
   visit = access.visit(db, user, thread_id)
   append(edit db, tx, visit, reply_to?.number, wording)
-  if reply_to is some(seen) and visit.is_asked(db, seen.number) and is_unchanged(db, visit, seen) {
+  if reply_to is some(seen)
+      and visit.is_person_asked(db, seen.number)
+      and is_unchanged(db, visit, seen) {
     note_answer(edit db, visit, seen)
   }
 }
@@ -137,7 +144,10 @@ export mutation mark_answered(user: User, edit db: State, thread_id: Text, seen:
   }
 
   visit = access.visit(db, user, thread_id)
-  if not visit.is_asked(db, seen.number) { fail calls.forbidden("That isn't a question for you.") }
+  if not visit.is_person_asked(db, seen.number) {
+    fail calls.forbidden("That isn't a question for you.")
+  }
+
   if not is_unchanged(db, visit, seen) {
     fail calls.invalid("That question has been edited. Read it again before you mark it.")
   }

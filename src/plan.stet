@@ -26,14 +26,16 @@ fn Reader.needs(self, message: Message) -> Bool {
     and not @owed.any(it => it.correction is some(summary) and summary.basis.covers(message.number))
 }
 
-// Whether it's a question for the reader that they haven't read, or haven't answered.
-pub fn Reader.is_asked_by(self, message: Message) -> Bool {
+// Whether the catch-up has to show it in full: it's a question for the reader that they haven't
+// read, or haven't answered.
+pub fn Reader.gets_in_full(self, message: Message) -> Bool {
   message.asked_id == @id and (@has_missed(message) or not @place.answered.has(message.number))
 }
 
-// A notice has an answered question read again, but doesn't ask it again.
-pub fn Reader.is_awaited_by(self, message: Message) -> Bool {
-  @is_asked_by(message) and (@is_new(message) or not @place.answered.has(message.number))
+// Whether it's listed and counted among the reader's questions. Those are the ones that they get
+// in full, except an answered one that only a notice has made unread.
+pub fn Reader.counts_as_question(self, message: Message) -> Bool {
+  @gets_in_full(message) and (@is_new(message) or not @place.answered.has(message.number))
 }
 
 // The summaries to read, and the messages to read in full, besides the reader's corrections.
@@ -76,11 +78,11 @@ pub fn shortest(reader: Reader, messages: [Message], summaries: [Summary]) -> Pl
 
 // What a summary would save by covering this message. A question is shown either way.
 fn price(reader: Reader, message: Message) -> Size {
-  if reader.needs(message) and not reader.is_asked_by(message) { message.words } else { 0 }
+  if reader.needs(message) and not reader.gets_in_full(message) { message.words } else { 0 }
 }
 
 fn is_shown(reader: Reader, chosen: [Summary], message: Message) -> Bool {
-  reader.is_asked_by(message)
+  reader.gets_in_full(message)
     or (reader.needs(message) and not chosen.any(it => it.basis.covers(message.number)))
 }
 

@@ -126,7 +126,7 @@ fn ask_thread(
 ) -> Reply {
   match query {
     :details => :thread(threads.details(db, accounts, user, id))
-    :asked(number) => :asked(threads.asked_by(db, accounts, user, id, number))
+    :asked(number) => :asked(threads.person_asked(db, accounts, user, id, number))
     :catch_up => :catch_up(catch_up.open(user, db, id))
     :page(from) => :page(messages.page(user, db, id, from))
     :stretch(first, last) => :stretch(messages.stretch(user, db, id, first, last))

@@ -2,7 +2,7 @@
 // it, and state.stet applies them to every change, in these same groups.
 import server/private_rows { Private }
 import ./allowance
-import ./consistency { latest_seen }
+import ./consistency { newest_version_recorded }
 import ./rows { Basis, Body, Place }
 import ./state { State }
 
@@ -359,8 +359,8 @@ pub spec fn edits_outdate_everything(before: State, after: State) -> Bool {
   every thread_id: Text, number: Int, id: Text {
     if after.messages.row((thread_id, number)) is some(message) {
       before.messages.row((thread_id, number)) == some(message)
-        or (latest_seen(before, (thread_id, id)) < message.version
-          and latest_seen(after, (thread_id, id)) < message.version)
+        or (newest_version_recorded(before, (thread_id, id)) < message.version
+          and newest_version_recorded(after, (thread_id, id)) < message.version)
     }
   }
 }

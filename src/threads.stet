@@ -44,10 +44,10 @@ pub fn details(db: State, accounts: Members, user: User, id: Str) -> ThreadDetai
 
 // Whom one of the user's own messages asks, even if they can no longer be asked anything new.
 export query asked(user: User, id: Text, number: Size) -> Member? {
-  asked_by(database.state(), database.members(), user, id, number)
+  person_asked(database.state(), database.members(), user, id, number)
 }
 
-pub fn asked_by(db: State, accounts: Members, user: User, id: Str, number: Size) -> Member? {
+pub fn person_asked(db: State, accounts: Members, user: User, id: Str, number: Size) -> Member? {
   message = access.visit(db, user, id).message_to_edit(db, number)
   account.member(db, accounts, try message.asked_id)
 }

@@ -36,8 +36,8 @@ pub view Composer(thread: ThreadDetails, on.sent) {
   </form>
 }
 
-// A message may be on the screen more than once, so `place` tells its forms' drafts apart.
-pub view ReplyForm(thread: ThreadDetails, message: ShownMessage, place: Str, on.close) {
+// A message may be on the screen more than once, so `shown_in` tells its forms' drafts apart.
+pub view ReplyForm(thread: ThreadDetails, message: ShownMessage, shown_in: Str, on.close) {
   var draft = Draft<Wording>.blank()
   live is_blank = says(@draft, "", none)
 
@@ -82,14 +82,14 @@ pub view ReplyForm(thread: ThreadDetails, message: ShownMessage, place: Str, on.
       <CancelButton on.cancel={on.close()}/>
       <button class="primary">"Send reply"</button>
     </WordingFields>
-    <drafts.Autosave name="reply to {message.number} in {place}"/>
+    <drafts.Autosave name="reply to {message.number} in {shown_in}"/>
   </form>
 }
 
 const edited_meanwhile = "This question has been edited since you began. Read it, and press again."
 
-// `place` is as for a reply.
-pub view EditForm(thread: ThreadDetails, message: ShownMessage, place: Str, on.close) {
+// `shown_in` is as for a reply.
+pub view EditForm(thread: ThreadDetails, message: ShownMessage, shown_in: Str, on.close) {
   var draft = Draft.of(Wording { text: message.text, asked_id: message.asked?.id })
   live is_unchanged = says(@draft, message.text, message.asked?.id)
   live offers = offers_for_edit(thread, message)
@@ -118,7 +118,7 @@ pub view EditForm(thread: ThreadDetails, message: ShownMessage, place: Str, on.c
       <CancelButton on.cancel={on.close()}/>
       <button class="primary">"Save edit"</button>
     </WordingFields>
-    <drafts.Autosave name="edit of {message.number} in {place}"/>
+    <drafts.Autosave name="edit of {message.number} in {shown_in}"/>
     if message.is_answered {
       <small>"This question has been answered. Saving an edit will ask it again."</small>
     }

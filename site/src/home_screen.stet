@@ -13,25 +13,25 @@ const quiet_threads_shown = 8
 
 view HomeScreen() at "/" in Shell {
   live me = await Server.account.me()
-  live waiting = await Server.inbox.open()
-  live behind = @waiting.threads.filter(thread => is_behind(thread.backlog))
-  live quiet = @waiting.threads.filter(thread => not is_behind(thread.backlog))
+  live inbox = await Server.inbox.open()
+  live behind = @inbox.threads.filter(thread => is_behind(thread.backlog))
+  live quiet = @inbox.threads.filter(thread => not is_behind(thread.backlog))
 
   <title>"Inbox"</title>
   <div class="dawn">
     <h1>"Hello, {@me.name}"</h1>
     <p>{headline(@behind)}</p>
   </div>
-  if @waiting.threads.is_empty() {
+  if @inbox.threads.is_empty() {
     <div class="empty">
       <p>"Your projects' threads will be listed here."</p>
       <a class="button" href="/projects">"Go to your projects"</a>
     </div>
   }
-  if not @waiting.questions.is_empty() {
+  if not @inbox.questions.is_empty() {
     <h2>"Questions for you"</h2>
     <ul class="threads questions">
-      for question in @waiting.questions key (question.thread_id, question.message.number) {
+      for question in @inbox.questions key (question.thread_id, question.message.number) {
         <QuestionRow question={question}/>
       }
     </ul>
@@ -40,10 +40,10 @@ view HomeScreen() at "/" in Shell {
     <h2>"To catch up on"</h2>
     <ThreadList class="behind" threads={@behind} shows_project={true}/>
   }
-  if not @waiting.waiting_on.is_empty() {
+  if not @inbox.waiting_on.is_empty() {
     <h2>"Waiting on others"</h2>
     <ul class="threads waiting-on">
-      for question in @waiting.waiting_on key (question.thread_id, question.number) {
+      for question in @inbox.waiting_on key (question.thread_id, question.number) {
         <OwnQuestionRow question={question}/>
       }
     </ul>

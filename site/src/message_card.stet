@@ -11,12 +11,12 @@ import ./linked_text { LinkedText }
 
 type Activity = reading | replying | editing
 
-// `place` is the id of the summary that it's drawn inside, if any. `children` are any further
-// buttons.
+// `shown_in` is the id of the summary that it's drawn inside, if any. Unsent text is kept on the
+// device under that, so its default mustn't change. `children` are any further buttons.
 pub view MessageCard(
   thread: ThreadDetails,
   message: ShownMessage,
-  place: Str = "the thread",
+  shown_in: Str = "the thread",
   is_just_in: Bool = false,
   children: view(),
   ...article,
@@ -40,13 +40,13 @@ pub view MessageCard(
         :replying => <ReplyForm
           thread={thread}
           message={message}
-          place={place}
+          shown_in={shown_in}
           on.close={@activity = :reading}
         />
         :editing => <EditForm
           thread={thread}
           message={message}
-          place={place}
+          shown_in={shown_in}
           on.close={@activity = :reading}
         />
       }

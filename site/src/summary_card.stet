@@ -99,7 +99,7 @@ view Originals(thread: ThreadDetails, summary: ShownSummary) {
   <div class="originals">
     if @originals is some(loaded) {
       for message in loaded {
-        <MessageCard thread={thread} message={message} place={summary.id}/>
+        <MessageCard thread={thread} message={message} shown_in={summary.id}/>
       }
     } else if @originals.failure is some(failure) {
       <p class="alert danger">{failure.message}</p>

@@ -11,7 +11,7 @@ proof fn length_of_shown(reader: Reader, messages: [Message], chosen: [Summary],
   require every at, message in messages { message.number == at + 1 }
   require 0 <= count <= messages.size
   claim words_shown(reader, messages, chosen, count)
-    == messages[..count].sum(it => if reader.is_asked_by(it) { it.words } else { 0 })
+    == messages[..count].sum(it => if reader.gets_in_full(it) { it.words } else { 0 })
       + cover.left_over(messages.map(message => price(reader, message)), chosen, 0, count)
 
   if count > 0 { length_of_shown(reader, messages, chosen, count - 1) }
