@@ -4,6 +4,7 @@ import server/scenarios { anonymous }
 import server/two_worlds
 import ./account { joined, signed_in }
 import ./main { play }
+import ./misled { misled_team, monday }
 import ./people { invited }
 import ./projects { add_to_project }
 import ./team { Team, opening, saying }
@@ -12,7 +13,6 @@ import ./projects
 import ./threads
 import ./catch_up
 import ./catch_up { Noted }
-import ./corrections { correct, misled_team, monday, withdraw }
 import ./drafting
 
 // This fails if a user can see or change what's another's, or use what's only for staff. It finds
@@ -104,7 +104,7 @@ test "nobody who joins later can tell what was edited out of a message" with sce
 
     team.catch_up(team.kenji)
     team.reword(team.maya, 1, "Quote 9,000")
-    team.maya.send(Server.projects.add_member(team.project, sam_id))
+    team.add(sam_id)
     _ = sam.send(Server.catch_up.finish(team.thread, Seen.of(2)))
     _ = sam.send(Server.drafting.begin(team.thread, 1, 1, 2))
   })
@@ -114,14 +114,14 @@ test "a client can't tell what anyone else caught up by, or is owed" with scenar
   set_time_limit(5m)
   two_worlds.run(play, worlds => {
     (team, ingrid, _) = misled_team()
-    hers = ingrid.send(Server.catch_up.open(team.thread))
+    hers = team.screen(ingrid)
     _ = worlds.secretly(
       owner: ingrid,
       outsiders: [team.kenji],
       () => ingrid.post_call(Server.catch_up.finish(team.thread, Seen.of(2), hers.noted)),
     )
 
-    correct(team, team.tom, monday)
+    team.revise_first_summary(team.tom, monday, is_wrong: true)
   })
 }
 
@@ -151,8 +151,8 @@ test "nobody who joins later can tell what an earlier summary said" with scenari
     revision = team.tom.send(Server.drafting.revise(team.thread, draft))
     for id in [copy team.kenji_id, copy team.tom_id] { team.remove(id) }
     match fate {
-      "corrected" => correct(team, team.maya, "On Monday")
-      "withdrawn" => withdraw(team, team.maya)
+      "corrected" => team.revise_first_summary(team.maya, "On Monday", is_wrong: true)
+      "withdrawn" => team.withdraw_first_summary(team.maya, is_wrong: true)
       else => team.reword(team.maya, 1, "The launch is on Tuesday.")
     }
 

@@ -1,15 +1,11 @@
 import calls { Seen }
 import test_tabs { css }
 import server/scenarios { TestClient, becomes_true, kill, start, wait }
-import ./drafting
 import ./main { play }
 import ./messages
-import ./summaries
-import ./team { Team, questions_in_inbox, saying }
+import ./team { Team, filler, questions_in_inbox, saying, summary_of }
 
 with scenarios
-
-fn filler(words: Size) -> Text { "word ".repeat(words) }
 
 // Messages 1 to 6 have ten words each, and the fourth is a question for Kenji.
 fn busy_team() -> Team {
@@ -21,27 +17,20 @@ fn busy_team() -> Team {
   team
 }
 
-fn outline(team: Team, reader: TestClient) -> List<Text> {
-  reader.send(Server.catch_up.open(team.thread)).entries.map(entry => match entry.reading {
-    :message(message) => Text("{message.number}")
-    :summary(summary) => Text("{summary.first}-{summary.last}")
-    else => panic("nothing is marked wrong in these tests")
-  })
-}
-
 test "each reader gets their own shortest mix, in the thread's order" {
   play(() => {
     team = busy_team()
     team.summarize(team.maya, 1, 2, filler(9))
     team.summarize(team.maya, 4, 6, filler(8))
     team.summarize(team.tom, 1, 6, filler(30))
-    expect outline(team, team.kenji) == ["1-2", "3", "4-6", "4"]
-    expect team.kenji.send(Server.catch_up.open(team.thread)).backlog
+    (early, late) = (summary_of(1, 2, filler(9)), summary_of(4, 6, filler(8)))
+    expect team.outline(team.kenji) == [early, "#3", late, "#4"]
+    expect team.backlog(team.kenji)
       == Backlog { unread: 6, questions: 1, words_in_full: 60, words_to_read: 37 }
 
     // Maya wrote the first message, and Tom all the others.
-    expect outline(team, team.maya) == ["1-2", "3", "4-6"]
-    expect outline(team, team.tom) == ["1-2"]
+    expect team.outline(team.maya) == [early, "#3", late]
+    expect team.outline(team.tom) == [early]
   })
 }
 
@@ -51,22 +40,22 @@ test "an edit takes a summary out of the mix, and is unread for those who'd caug
     team.summarize(team.maya, 1, 6, filler(5))
     team.catch_up(team.maya)
     team.reword(team.tom, 2, "Changed")
-    expect outline(team, team.kenji) == ["1", "2", "3", "4", "5", "6"]
-    expect outline(team, team.maya) == ["2"]
+    expect team.outline(team.kenji) == ["#1", "#2", "#3", "#4", "#5", "#6"]
+    expect team.outline(team.maya) == ["#2"]
   })
 }
 
 test "catching up covers only what the screen had, and lasts through a restart" {
   play(() => {
     team = busy_team()
-    seen = team.maya.send(Server.catch_up.open(team.thread)).newest
+    seen = team.screen(team.maya).newest
     team.post(team.kenji, "One more thing")
     team.reword(team.tom, 2, "Changed")
     _ = team.maya.send(Server.catch_up.finish(team.thread, Seen.of(seen)))
     kill()
     start([])
-    expect outline(team, team.maya) == ["2", "7"]
-    expect outline(team, team.kenji).size == 6
+    expect team.outline(team.maya) == ["#2", "#7"]
+    expect team.outline(team.kenji) == ["#1", "#2", "#3", "#4", "#5", "#6"]
   })
 }
 
@@ -74,10 +63,10 @@ test "a late request can't move a reader back, and none can move them ahead of t
   play(() => {
     team = busy_team()
     team.maya.send(Server.catch_up.go_back(team.thread, 6))
-    expect outline(team, team.maya).size == 5
+    expect team.outline(team.maya) == ["#2", "#3", "#4", "#5", "#6"]
     team.catch_up(team.maya)
     _ = team.maya.send(Server.catch_up.finish(team.thread, Seen.of(2)))
-    expect outline(team, team.maya).is_empty()
+    expect team.outline(team.maya).is_empty()
     expect team.maya.send(Server.catch_up.finish(team.thread, Seen.of(7))) fails e
       and e.kind is :invalid
   })
@@ -90,7 +79,7 @@ test "a question stays until the person who was asked replies to it, or says it'
     team.maya.send(Server.messages.post(team.thread, team.seen(4), saying("I think so")))
     team.post(team.kenji, "Good morning")
     team.catch_up(team.kenji)
-    expect outline(team, team.kenji) == ["4"]
+    expect team.outline(team.kenji) == ["#4"]
     expect team.maya.send(Server.messages.mark_answered(team.thread, team.seen(4))) fails e
       and e.message == "That isn't a question for you."
 
@@ -100,7 +89,7 @@ test "a question stays until the person who was asked replies to it, or says it'
       team.kenji.send(Server.messages.mark_answered(team.thread, team.seen(4)))
     }
 
-    expect outline(team, team.kenji).is_empty()
+    expect team.outline(team.kenji).is_empty()
     expect team.tom.send(Server.messages.stretch(team.thread, 4, 4))[0].is_answered
   })
 }
@@ -125,10 +114,10 @@ test "an edit reopens an answered question, until the new wording is answered" {
     }
 
     expect questions_in_inbox(team.kenji) == ["Do you approve 8,000 more?"]
-    expect outline(team, team.kenji) == ["2"]
+    expect team.outline(team.kenji) == ["#2"]
 
     team.kenji.send(Server.messages.mark_answered(team.thread, team.seen(2)))
-    expect questions_in_inbox(team.kenji).is_empty() and outline(team, team.kenji).is_empty()
+    expect questions_in_inbox(team.kenji).is_empty() and team.outline(team.kenji).is_empty()
   })
 }
 
@@ -154,7 +143,7 @@ test "a message that an edit turns into a question is shown in full, even under 
     team = busy_team()
     team.reword(team.tom, 2, filler(10), to: team.maya_id)
     team.summarize(team.tom, 1, 6, filler(5))
-    expect outline(team, team.maya) == ["1-6", "2"]
+    expect team.outline(team.maya) == [summary_of(1, 6, filler(5)), "#2"]
   })
 }
 
@@ -212,7 +201,7 @@ test "a message that arrives during a catch-up isn't marked as read unnoticed" w
     expect becomes_true(5s, () => tab.is_visible("Just in"))
     tab.click("I'm caught up")
     expect tab.has_text(css("body"), "Something new came in while you were reading.")
-    expect outline(team, team.kenji) == ["1", "2"]
+    expect team.outline(team.kenji) == ["#1", "#2"]
 
     // This press is slow to arrive, and another message overtakes it.
     tab.set_network(:late_request(2s))
@@ -235,7 +224,7 @@ test "on a screen that had nothing unread, a second message stops the first pres
     expect tab.texts(css(".message .badge")) == ["Just in", "Just in"]
     tab.click("I'm caught up")
     expect tab.has_text(css("body"), "Something new came in while you were reading.")
-    expect outline(team, team.kenji) == ["2", "3"]
+    expect team.outline(team.kenji) == ["#2", "#3"]
     tab.click("I'm caught up")
     expect tab.is_visible("You're caught up")
   })
@@ -253,7 +242,7 @@ test "an edit that arrives while the reader is answering isn't marked as read un
     wait(5s)
     tab.set_network(:ok)
     tab.click("I'm caught up")
-    expect outline(team, team.kenji) == ["1", "2"]
+    expect team.outline(team.kenji) == ["#1", "#2"]
   })
 }
 
@@ -263,10 +252,10 @@ test "a reader whose summary is withdrawn is told before its messages are marked
     team = Team("We launch on Friday.")
     team.summarize(team.tom, 1, 1, "Thursday")
     tab = team.kenji.open_tab("/threads/{team.thread}")
-    team.tom.send(Server.summaries.withdraw(team.thread, team.summaries()[0].id))
+    team.withdraw_first_summary(team.tom, is_wrong: false)
     wait(5s)
     tab.click("I'm caught up")
-    expect outline(team, team.kenji) == ["1"]
+    expect team.outline(team.kenji) == ["#1"]
     expect tab.is_visible("Just in")
   })
 }
@@ -278,10 +267,10 @@ test "so is one whose messages come back, after a summary had taken their place"
     team.summarize(team.tom, 1, 1, "Thursday")
     wait(5s)
     tab.click("I'm caught up")
-    team.tom.send(Server.summaries.withdraw(team.thread, team.summaries()[0].id))
+    team.withdraw_first_summary(team.tom, is_wrong: false)
     wait(5s)
     tab.click("I'm caught up")
-    expect outline(team, team.kenji) == ["1"] and not tab.is_visible("Just in")
+    expect team.outline(team.kenji) == ["#1"] and not tab.is_visible("Just in")
     tab.click("I'm caught up")
     expect tab.is_visible("You're caught up")
   })
@@ -311,7 +300,7 @@ test "the first press is stopped just when the catch-up has gained something" wi
     tab.click("I'm caught up")
     if arrival is not :nothing {
       expect tab.has_text(css("body"), "Something new came in while you were reading.")
-      expect team.kenji.send(Server.catch_up.open(team.thread)).caught_up_to == 0
+      expect team.screen(team.kenji).caught_up_to == 0
       tab.click("I'm caught up")
     }
 
@@ -320,19 +309,13 @@ test "the first press is stopped just when the catch-up has gained something" wi
 }
 
 fn arrive(team: Team, arrival: Arrival) {
-  summary_id = copy team.summaries()[0].id
   match arrival {
     :nothing => {}
     :message => team.post(team.tom, "One more thing")
     :rewording => team.reword(team.tom, 3, "Changed")
     :summary => team.summarize(team.tom, 5, 6, "Short")
-    :revision => {
-      draft = team.tom.send(Server.drafting.revise(team.thread, summary_id))
-      team.tom.send(
-        Server.drafting.publish(team.thread, draft, Seen.of(6), summary_id, "Corrected")
-      )
-    }
-    :withdrawal => team.tom.send(Server.summaries.withdraw(team.thread, summary_id))
+    :revision => team.revise_first_summary(team.tom, "Corrected", is_wrong: false)
+    :withdrawal => team.withdraw_first_summary(team.tom, is_wrong: false)
   }
 }
 

@@ -1,7 +1,7 @@
 import test_tabs { BrowserTab, css }
 import server/scenarios { becomes_true, wait }
-import ./corrections { correct, misled_team, monday }
 import ./main { play }
+import ./misled { misled_team, monday }
 import ./team { Team }
 import ./drafting
 
@@ -107,7 +107,7 @@ test "staff see who caught up by each summary, opened or not, unless they undid 
     team.catch_up(team.maya)
     team.summarize(team.maya, 2, 5, "First half")
     team.catch_up(team.kenji)
-    team.revise(team.maya, team.summaries()[0].id, "The first half", is_wrong: false)
+    team.revise_first_summary(team.maya, "The first half", is_wrong: false)
     team.summarize(team.maya, 6, 10, "Second half")
     office = team.maya.open_tab("/threads/{team.thread}/summaries")
     before: List<Text> = [
@@ -135,7 +135,7 @@ test "staff see who caught up by each summary, opened or not, unless they undid 
 test "staff see how many corrections each member is still owed" {
   play(() => {
     (team, _, _) = misled_team()
-    correct(team, team.tom, monday)
+    team.revise_first_summary(team.tom, monday, is_wrong: true)
     tab = team.maya.open_tab("/threads/{team.thread}/summaries")
     expect owed_in(tab) == ["Ingrid 0", "Kenji 1", "Maya 0", "Tom 0"]
     team.catch_up(team.kenji)

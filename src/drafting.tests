@@ -7,7 +7,6 @@ import ./messages
 import ./people { invited }
 import ./summaries
 import ./team { Team, body, saying }
-import ./catch_up
 import ./coverage
 
 with scenarios
@@ -74,7 +73,7 @@ test "a writer's own edit makes their draft stale, and doesn't catch them up" {
     expect team.maya.send(
       Server.drafting.publish(team.thread, draft, Seen.of(4), none, "This Friday")
     ) fails e and e.message.contains("has been edited")
-    expect team.maya.send(Server.catch_up.open(team.thread)).backlog.unread == 2
+    expect team.backlog(team.maya).unread == 2
   })
 }
 
@@ -220,16 +219,8 @@ fn confirm(team: Team, draft_id: Str, shown: Clash?) {
   team.tom.send(Server.drafting.accept_clash(team.thread, draft_id, Seen.of(seen)))
 }
 
-fn revise_as_maya(team: Team, text: Str) {
-  publish_draft(team, team.maya, begin_revising(team, team.maya), text)
-}
-
 fn published(team: Team) -> List<Text> {
   team.summaries().map(it => Text("{it.author.name}: {it.text else "withheld"}"))
-}
-
-fn kenjis_words(team: Team) -> Int {
-  team.kenji.send(Server.catch_up.open(team.thread)).backlog.words_to_read
 }
 
 test "a revision is refused if its summary has been replaced, even by the same person" {
@@ -239,7 +230,8 @@ test "a revision is refused if its summary has been replaced, even by the same p
     (first, second) = (begin_revising(team, team.maya), begin_revising(team, writer))
     publish_draft(team, team.maya, first, "Launch is on Monday, not Friday.")
     expect publish_draft(team, writer, second, "Launch on Friday.") fails e and e.kind is :invalid
-    expect published(team) == ["Maya: Launch is on Monday, not Friday."] and kenjis_words(team) == 6
+    expect published(team) == ["Maya: Launch is on Monday, not Friday."]
+      and team.backlog(team.kenji).words_to_read == 6
   })
 }
 
@@ -247,9 +239,9 @@ test "a revision doesn't bring back a summary that was withdrawn" {
   play(() => {
     team = team_with_a_summary()
     draft = begin_revising(team, team.tom)
-    team.maya.send(Server.summaries.withdraw(team.thread, team.summaries()[0].id))
+    team.withdraw_first_summary(team.maya, is_wrong: false)
     expect publish_draft(team, team.tom, draft, "Launch on Friday.") fails e and e.kind is :invalid
-    expect published(team).is_empty() and kenjis_words(team) == 15
+    expect published(team).is_empty() and team.backlog(team.kenji).words_to_read == 15
   })
 }
 
@@ -257,8 +249,11 @@ test "a writer is shown the latest replacement, and once they've confirmed it, t
   play(() => {
     team = team_with_a_summary()
     draft = begin_revising(team, team.tom)
-    for _ in 0..each(0, 2) { revise_as_maya(team, "Launch is on Sunday.") }
-    revise_as_maya(team, "Launch is on Monday, not Friday.")
+    for _ in 0..each(0, 2) {
+      team.revise_first_summary(team.maya, "Launch is on Sunday.", is_wrong: false)
+    }
+
+    team.revise_first_summary(team.maya, "Launch is on Monday, not Friday.", is_wrong: false)
     kill()
     start([])
     expect clash_of(team, draft) is some(:replaced(shown))
@@ -266,7 +261,8 @@ test "a writer is shown the latest replacement, and once they've confirmed it, t
 
     confirm(team, draft, clash_of(team, draft))
     publish_draft(team, team.tom, draft, "Launch on Monday.")
-    expect published(team) == ["Tom: Launch on Monday."] and kenjis_words(team) == 3
+    expect published(team) == ["Tom: Launch on Monday."]
+      and team.backlog(team.kenji).words_to_read == 3
   })
 }
 
@@ -274,14 +270,14 @@ test "a further replacement or a withdrawal stops them again, until they've seen
   play(() => {
     (team, is_withdrawn) = (team_with_a_summary(), each(false, true))
     draft = begin_revising(team, team.tom)
-    revise_as_maya(team, "Launch is on Monday, not Friday.")
+    team.revise_first_summary(team.maya, "Launch is on Monday, not Friday.", is_wrong: false)
     first_clash = clash_of(team, draft)
     confirm(team, draft, first_clash)
     if is_withdrawn {
-      team.maya.send(Server.summaries.withdraw(team.thread, team.summaries()[0].id))
+      team.withdraw_first_summary(team.maya, is_wrong: false)
       expect clash_of(team, draft) is some(:withdrawn)
     } else {
-      revise_as_maya(team, "Launch is on Monday at noon.")
+      team.revise_first_summary(team.maya, "Launch is on Monday at noon.", is_wrong: false)
       expect clash_of(team, draft) is some(:replaced(shown))
         and shown.text == "Launch is on Monday at noon."
       expect confirm(team, draft, Clash.withdrawn) fails e and e.kind is :invalid
@@ -301,7 +297,7 @@ test "confirming an edit doesn't confirm a withdrawal, nor the reverse" {
   play(() => {
     (team, is_edit_first) = (team_with_a_summary(), each(true, false))
     draft = begin_revising(team, team.tom)
-    team.maya.send(Server.summaries.withdraw(team.thread, team.summaries()[0].id))
+    team.withdraw_first_summary(team.maya, is_wrong: false)
     team.reword(team.maya, 1, "The launch is now on Tuesday.")
     accepting_edit = Server.drafting.accept_edits(team.thread, draft, Seen.of(2))
     if is_edit_first {
@@ -312,7 +308,7 @@ test "confirming an edit doesn't confirm a withdrawal, nor the reverse" {
 
     expect publish_draft(team, team.tom, draft, "Tuesday") fails e
       and e.message.contains(if is_edit_first { "withdrawn" } else { "edited" })
-    expect published(team).is_empty() and kenjis_words(team) == 6
+    expect published(team).is_empty() and team.backlog(team.kenji).words_to_read == 6
 
     if is_edit_first {
       confirm(team, draft, Clash.withdrawn)
@@ -329,7 +325,7 @@ test "a summary that was begun separately is no replacement, even of the same me
   play(() => {
     team = team_with_a_summary()
     draft = begin_revising(team, team.tom)
-    team.maya.send(Server.summaries.withdraw(team.thread, team.summaries()[0].id))
+    team.withdraw_first_summary(team.maya, is_wrong: false)
     team.summarize(team.maya, 1, 1, "Monday")
     expect clash_of(team, draft) is some(:withdrawn)
     confirm(team, draft, Clash.withdrawn)
@@ -503,7 +499,7 @@ test "a correction stops a reviser, who's shown it and keeps their text through 
     tab.type("Summary", "Launch on Friday.")
     tab.set_network(:late_request(2s))
     tab.click("Publish")
-    revise_as_maya(team, "Launch is on Monday, not Friday.")
+    team.revise_first_summary(team.maya, "Launch is on Monday, not Friday.", is_wrong: false)
     expect becomes_true(10s, () => tab.has_text(css(".notepad"), "Not published, because"))
     tab.set_network(:ok)
     wait(5s)
@@ -525,7 +521,7 @@ test "a reviser confirms a withdrawal and an edit separately, and their form sta
   play(() => {
     team = team_with_a_summary()
     tab = open_revision(team)
-    team.maya.send(Server.summaries.withdraw(team.thread, team.summaries()[0].id))
+    team.withdraw_first_summary(team.maya, is_wrong: false)
     team.reword(team.maya, 1, "The launch is on Friday after all.")
     wait(5s)
     tab.click("I've read the edits")
@@ -542,7 +538,7 @@ test "a second replacement isn't confirmed along with the one that the writer ha
     team = team_with_a_summary()
     tab = open_revision(team)
     for text in ["Launch is on Monday, not Friday.", "Launch is on Monday at noon."] {
-      revise_as_maya(team, text)
+      team.revise_first_summary(team.maya, text, is_wrong: false)
       expect becomes_true(5s, () => tab.texts(css(".clash .text")) == [text])
     }
 
@@ -561,7 +557,7 @@ test "confirming a replacement in one tab doesn't vouch for text that another ha
     other_tab = team.tom.open_tab(tab.address())
     tab.set_network(:late_request(10s))
     tab.click("Publish")
-    revise_as_maya(team, "Launch is on Monday, not Friday.")
+    team.revise_first_summary(team.maya, "Launch is on Monday, not Friday.", is_wrong: false)
     wait(1s)
     other_tab.click("I've read the replacement")
     wait(20s)

@@ -18,7 +18,7 @@ const with_cost = "Our cost is 4,000, so quote 9,000."
 
 // What "What changed" compares the first message with, in the reader's catch-up.
 fn compared_with(team: Team, reader: TestClient) -> Text? {
-  entries = reader.send(Server.catch_up.open(team.thread)).entries
+  entries = team.screen(reader).entries
   :message(message) = entries[0].reading else panic("there's no summary")
   expect message.text_before == team.shown_to(reader, 1).text_before
   message.text_before.map(text => Text(text))
@@ -35,7 +35,7 @@ test "a newcomer can't get what was edited out before she joined, but can what's
     team.catch_up(team.kenji)
     team.reword(team.maya, 1, "The quote is 9,000.")
     (ingrid, _) = team.add_ingrid()
-    team.maya.send(Server.projects.add_member(team.project, team.kenji_id))
+    team.add(team.kenji_id)
     kill()
     start([])
     for version in 0..=1 {
@@ -68,9 +68,9 @@ test "for someone who was removed and added again, the latest joining counts" {
   play(() => {
     team = Team("The code is 1234.")
     team.catch_up(team.kenji)
-    team.maya.send(Server.projects.remove_member(team.project, team.kenji_id))
+    team.remove(team.kenji_id)
     team.reword(team.maya, 1, "Ask me for the code.")
-    team.maya.send(Server.projects.add_member(team.project, team.kenji_id))
+    team.add(team.kenji_id)
     shown = team.shown_to(team.kenji, 1)
     expect shown.is_unread and shown.edited_at is not none
     expect compared_with(team, team.kenji) is none
@@ -89,7 +89,7 @@ test "a withheld wording leaves the message marked as edited, and the edit form 
     team = Team("The code is 1234.")
     team.catch_up(team.kenji)
     team.catch_up(team.tom)
-    team.maya.send(Server.projects.remove_member(team.project, team.kenji_id))
+    team.remove(team.kenji_id)
     office = team.maya.open_tab("/threads/{team.thread}/all")
     office.click("Edit #1")
     expect office.has_text(
@@ -98,7 +98,7 @@ test "a withheld wording leaves the message marked as edited, and the edit form 
     )
     office.type("Edited message", "Ask me for the code.")
     office.click("Save edit")
-    team.maya.send(Server.projects.add_member(team.project, team.kenji_id))
+    team.add(team.kenji_id)
 
     tab = team.kenji.open_tab("/threads/{team.thread}")
     expect tab.texts(css(".unread .text")) == ["Ask me for the code."]
@@ -123,7 +123,7 @@ test "a question is compared with the wording that was answered, if that's the l
     for reader in [copy team.kenji, copy team.tom] { team.catch_up(reader) }
     team.reword(team.maya, 1, "Print 500 in red?", to: team.kenji_id)
     team.kenji.send(Server.messages.post(team.thread, team.seen(1), saying("Yes")))
-    expect team.kenji.send(Server.catch_up.open(team.thread)).backlog.unread == 1
+    expect team.backlog(team.kenji).unread == 1
 
     is_back = each(false, true)
     text = if is_back { "Print 500 in blue?" } else { "Print 600 in blue?" }
@@ -191,12 +191,12 @@ test "someone gets just the wordings that have stood since they last joined" (st
           pasts[at].push(latest(pasts[at]))
         }
         :add => {
-          team.maya.send(Server.projects.add_member(team.project, team.tom_id))
+          team.add(team.tom_id)
           if not is_member { knowable = pasts.map(past => List.filled(1, latest(past))) }
           is_member = true
         }
         :remove => {
-          team.maya.send(Server.projects.remove_member(team.project, team.tom_id))
+          team.remove(team.tom_id)
           is_member = false
         }
       }
@@ -272,7 +272,7 @@ fn Knowledge.make_move(edit self, team: Team, move: Move) {
   match move {
     :reword(color, asks_kenji) => @reword(team, color, asks_kenji)
     :post => team.post(team.tom, "More")
-    :open_catch_up => @screen = (team.kenji.send(Server.catch_up.open(team.thread)), present)
+    :open_catch_up => @screen = (team.screen(team.kenji), present)
     :press => {
       if @screen is none { @make_move(team, :open_catch_up) }
       (screen, shown) = @screen.take() else never
@@ -280,7 +280,7 @@ fn Knowledge.make_move(edit self, team: Team, move: Move) {
       @caught_up_on.push(shown)
     }
     :undo => if @undos.pop() is some(undo) {
-      team.kenji.send(Server.catch_up.go_back(team.thread, undo.caught_up_to, undo.added))
+      team.undo(team.kenji, undo)
       _ = @caught_up_on.pop()
     }
     :answer(is_reply) => {

@@ -1,7 +1,7 @@
 import test_tabs { css }
 import server/scenarios { becomes_true, wait }
-import ./corrections { correct, misled_team, monday, withdraw }
 import ./main { play }
+import ./misled { misled_team, monday }
 import ./people { invited }
 import ./team { Team, opening, saying }
 import ./projects
@@ -112,7 +112,7 @@ test "a thread with a correction isn't caught up on, and comes before one with n
     (team, _, _) = misled_team()
     tab = team.kenji.open_tab("/")
     expect tab.is_visible("You're caught up on everything.")
-    correct(team, team.tom, monday)
+    team.revise_first_summary(team.tom, monday, is_wrong: true)
     expect becomes_true(
       5s,
       () => tab.is_visible("You have 1 correction in 1 thread. That's 6 words."),
@@ -138,9 +138,9 @@ test "a notice counts as a correction, and each summary counts once" {
     team.post(team.maya, "The artwork is due on Thursday.")
     team.summarize(team.maya, 3, 3, "Artwork Friday.")
     team.catch_up(team.kenji)
-    correct(team, team.tom, monday)
-    withdraw(team, team.maya)
-    correct(team, team.tom, "Artwork Thursday.")
+    team.revise_first_summary(team.tom, monday, is_wrong: true)
+    team.withdraw_first_summary(team.maya, is_wrong: true)
+    team.revise_first_summary(team.tom, "Artwork Thursday.", is_wrong: true)
     tab = team.kenji.open_tab("/")
     expect tab.texts(css(".needs .badge")) == ["2 corrections", "2 unread"]
     expect tab.is_visible(

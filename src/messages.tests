@@ -6,7 +6,6 @@ import ./account { sign_in_by_form, signed_in }
 import ./main { play }
 import ./people { invited }
 import ./team { Team, opening, questions_in_inbox, saying }
-import ./projects
 import ./threads { Opening }
 
 with scenarios
@@ -39,7 +38,7 @@ test "a question is for another member, and a reply is to a message that exists"
 test "a stranger, other staff and someone who was removed can neither read nor write" {
   play(() => {
     team = Team()
-    team.maya.send(Server.projects.remove_member(team.project, team.kenji_id))
+    team.remove(team.kenji_id)
     for outsider in [invited("Mal").0, invited("Sam", :staff).0, copy team.kenji] {
       expect outsider.send(Server.threads.one(team.thread)) fails e and e.kind is :not_found
       expect outsider.send(Server.messages.stretch(team.thread, 1, 1)) fails e
@@ -389,7 +388,7 @@ test "an author edits their question, even after the person asked has left" with
   play(() => {
     team = Team()
     team.post(team.tom, "Is Firday good?", to: team.kenji_id)
-    team.maya.send(Server.projects.remove_member(team.project, team.kenji_id))
+    team.remove(team.kenji_id)
     tab = team.tom.open_tab("/threads/{team.thread}/all")
     expect not tab.is_visible("Edit #1")
 

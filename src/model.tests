@@ -11,7 +11,7 @@ import ./inbox
 import ./main { play }
 import ./messages
 import ./summaries
-import ./team { Team, body, saying }
+import ./team { Team, body, filler, saying }
 import ./threads
 import ./waiting { Status }
 
@@ -254,7 +254,7 @@ fn Model.take_step(edit self, team: Team, step: Step) {
 }
 
 fn Model.open_catch_up(edit self, team: Team, who: Who) {
-  missed = client(team, who).send(Server.catch_up.open(team.thread))
+  missed = team.screen(client(team, who))
   shown = @ordinary_summaries(missed) + @corrections(who)
   @screens[Int(who)] = Screen {
     newest: missed.newest,
@@ -283,7 +283,7 @@ fn Model.finish(edit self, team: Team, who: Who) {
 
 fn Model.undo(edit self, team: Team, who: Who) {
   Press { undo, unread, relied_on } = @readers[Int(who)].presses.pop() else return
-  client(team, who).send(Server.catch_up.go_back(team.thread, undo.caught_up_to, undo.added))
+  team.undo(client(team, who), undo)
   for number in unread { @messages[number - 1].unread_by.push(who) }
   @readers[Int(who)].relied_on = relied_on
   @open_catch_up(team, who)
@@ -471,7 +471,7 @@ fn Model.compare(self, team: Team) {
 }
 
 fn Model.compare_catch_up(self, team: Team, who: Who) {
-  missed = client(team, who).send(Server.catch_up.open(team.thread))
+  missed = team.screen(client(team, who))
   chosen = @ordinary_summaries(missed)
   var shown = List<Int>(), told = List<Text>()
   for entry in missed.entries {
@@ -590,8 +590,6 @@ fn Model.number(self, pick: Pick) -> Size { 1 + pick % @messages.size }
 fn choose(among: [Stretch], pick: Pick) -> Int? {
   if among.is_empty() { none } else { pick % among.size }
 }
-
-fn filler(words: Size) -> Text { "word ".repeat(words) }
 
 // Nobody can ask themselves, so that stands for a message that's no question.
 fn written(author: Who, words: Size, asked: Who?) -> PlainMessage {

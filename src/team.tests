@@ -5,11 +5,12 @@ import ./messages { SeenMessage, ShownMessage, Wording }
 import ./people { invited }
 import ./projects
 import ./rows { Body, Title }
+import ./summaries
 import ./summaries { ShownSummary }
 import ./threads { Opening }
 import ./drafting
 import ./catch_up
-import ./catch_up { CatchUp, Undo }
+import ./catch_up { Backlog, CatchUp, Undo }
 import ./coverage
 import ./inbox
 
@@ -36,14 +37,26 @@ pub fn Team.new(first_message: Str = "Hello", asks_kenji: Bool = false) -> Team 
   Team { maya, tom, kenji, maya_id, tom_id, kenji_id, project, thread }
 }
 
+pub fn Team.add(self, person_id: Str) {
+  @maya.send(Server.projects.add_member(@project, person_id))
+}
+
+pub fn Team.remove(self, person_id: Str) {
+  @maya.send(Server.projects.remove_member(@project, person_id))
+}
+
 // Invites a second client, and adds her to the project. Also returns her id.
 pub fn Team.add_ingrid(self) -> (TestClient, Text) {
   (ingrid, id) = invited("Ingrid")
-  @maya.send(Server.projects.add_member(@project, id))
+  @add(id)
   (ingrid, id)
 }
 
+// ## Messages
+
 pub fn body(text: Str) -> Body { Body.of(text) else panic("that can't be a message") }
+
+pub fn filler(words: Size) -> Text { "word ".repeat(words) }
 
 pub fn saying(text: Str, to: Text? = none) -> Wording { Wording { text: body(text), asked_id: to } }
 
@@ -79,6 +92,8 @@ pub fn questions_in_inbox(reader: TestClient) -> List<Text> {
   reader.send(Server.inbox.open()).questions.map(question => Text(question.message.text))
 }
 
+// ## Summaries
+
 pub fn Team.summarize(self, writer: TestClient, first: Size, last: Size, text: Str) {
   version = writer.send(Server.threads.one(@thread)).version
   draft = writer.send(Server.drafting.begin(@thread, first, last, version))
@@ -93,23 +108,51 @@ pub fn Team.revise(self, writer: TestClient, summary_id: Str, text: Str, is_wron
   writer.send(Server.drafting.publish(@thread, draft, seen, Text(summary_id), body(text), is_wrong))
 }
 
-pub fn Team.remove(self, person_id: Str) {
-  @maya.send(Server.projects.remove_member(@project, person_id))
-}
-
-pub fn Team.add(self, person_id: Str) {
-  @maya.send(Server.projects.add_member(@project, person_id))
-}
-
 pub fn Team.summaries(self) -> List<ShownSummary> {
   @maya.send(Server.coverage.of_thread(@thread)).summaries
 }
 
-pub fn Team.catch_up(self, reader: TestClient) {
-  _ = @press(reader, reader.send(Server.catch_up.open(@thread)))
+// The first summary is the one whose stretch begins first.
+pub fn Team.revise_first_summary(self, writer: TestClient, text: Str, is_wrong: Bool) {
+  @revise(writer, @summaries()[0].id, text, is_wrong)
 }
+
+pub fn Team.withdraw_first_summary(self, writer: TestClient, is_wrong: Bool) {
+  writer.send(Server.summaries.withdraw(@thread, @summaries()[0].id, is_wrong))
+}
+
+// ## Catching up
+
+pub fn Team.screen(self, reader: TestClient) -> CatchUp {
+  reader.send(Server.catch_up.open(@thread))
+}
+
+pub fn Team.backlog(self, reader: TestClient) -> Backlog { @screen(reader).backlog }
+
+pub fn Team.catch_up(self, reader: TestClient) { _ = @press(reader, @screen(reader)) }
 
 // Presses "I'm caught up" on a screen that may be behind.
 pub fn Team.press(self, reader: TestClient, screen: CatchUp) -> Undo {
   reader.send(Server.catch_up.finish(@thread, Seen.of(screen.newest), screen.noted))
 }
+
+pub fn Team.undo(self, reader: TestClient, press: Undo) {
+  reader.send(Server.catch_up.go_back(@thread, press.caught_up_to, press.added))
+}
+
+// A line for each entry in a catch-up. A message's is its number, as in "#2", and the functions
+// below give the others'.
+pub fn Team.outline(self, reader: TestClient) -> List<Text> {
+  @screen(reader).entries.map(entry => match entry.reading {
+    :message(message) => Text("#{message.number}")
+    :summary(it) => summary_of(it.first, it.last, it.text else "?")
+    :correction(it) => correction(it.summary.text else "?", it.text_read else "withheld")
+    :notice(it) => notice(it.marked_by.name, it.text_read else "withheld")
+  })
+}
+
+pub fn summary_of(first: Int, last: Int, text: Str) -> Text { "#{first}-{last}: {text}" }
+
+pub fn correction(text: Str, text_read: Str) -> Text { "{text} corrects {text_read}" }
+
+pub fn notice(name: Str, text_read: Str) -> Text { "{name} retracts {text_read}" }

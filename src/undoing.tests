@@ -1,10 +1,8 @@
 // Each "I'm caught up" can be undone, for as long as the reader stays on that screen.
 import test_tabs { BrowserTab, css }
 import server/scenarios { wait }
-import ./catch_up
-import ./catch_up { Backlog }
-import ./corrections { correct, friday, monday }
 import ./main { play }
+import ./misled { friday, monday }
 import ./team { Team }
 
 with scenarios, test_tabs
@@ -17,8 +15,6 @@ fn three_unread() -> Team {
 
   team
 }
-
-fn backlog(team: Team) -> Backlog { team.kenji.send(Server.catch_up.open(team.thread)).backlog }
 
 // This waits for a slow call, and so that the next press isn't taken for half of a double click.
 fn press(tab: BrowserTab, label: Str) {
@@ -74,11 +70,11 @@ test "Undo stays when a correction arrives, and then none is owed" {
     team.summarize(team.tom, 1, 3, friday)
     tab = team.kenji.open_tab("/threads/{team.thread}")
     tab.click("I'm caught up")
-    correct(team, team.tom, monday)
+    team.revise_first_summary(team.tom, monday, is_wrong: true)
     wait(5s)
     expect tab.is_visible("You have 1 correction")
     press(tab, "Undo")
-    expect tab.is_visible("You missed 3 messages") and backlog(team).corrections == 0
+    expect tab.is_visible("You missed 3 messages") and team.backlog(team.kenji).corrections == 0
   })
 }
 
@@ -94,7 +90,7 @@ test "what Undo brings back doesn't stop the next press, but what has just come 
 
     press(tab, "Undo")
     press(tab, "I'm caught up")
-    expect backlog(team).unread == if has_news { 5 } else { 0 }
+    expect team.backlog(team.kenji).unread == if has_news { 5 } else { 0 }
   })
 }
 
@@ -129,9 +125,9 @@ test "an Undo that fails can be pressed again, and no press can follow one that'
     wait(1m)
     tab.set_network(:ok)
     wait(5s)
-    expect backlog(team).unread == 1
+    expect team.backlog(team.kenji).unread == 1
     press(tab, "Undo")
-    expect backlog(team).unread == 4 and tab.is_enabled("I'm caught up")
+    expect team.backlog(team.kenji).unread == 4 and tab.is_enabled("I'm caught up")
   })
 }
 
@@ -147,7 +143,7 @@ test "an Undo that's meant for a press which then fails takes back no other" {
     wait(40s)
     tab.set_network(:ok)
     wait(1m)
-    expect backlog(team).unread == 1 and tab.is_visible("Undo")
+    expect team.backlog(team.kenji).unread == 1 and tab.is_visible("Undo")
   })
 }
 

@@ -1,14 +1,12 @@
 import tasks
 import test_tabs { BrowserTab, css }
 import server/scenarios { TestClient, becomes_true, consistently, kill, start, wait }
-import ./catch_up
-import ./corrections { outline, withdraw }
 import ./inbox
 import ./main { play }
 import ./messages
 import ./people
 import ./projects
-import ./team { Team, opening, saying }
+import ./team { Team, opening, saying, summary_of }
 import ./threads
 
 with scenarios, test_tabs
@@ -136,7 +134,7 @@ test "a press that an edit overtakes doesn't mark the new wording as seen" {
     his.click("I'm caught up")
     team.reword(team.maya, 1, six, to: team.kenji_id)
     expect consistently(10s, () => badges(hers) == ["Not seen yet"])
-    expect team.kenji.send(Server.catch_up.open(team.thread)).caught_up_to == 1
+    expect team.screen(team.kenji).caught_up_to == 1
     expect hers.texts(css(".waiting-on .text")) == [six]
   })
 }
@@ -145,7 +143,7 @@ test "however a press and an edit race, the new wording isn't seen" {
   set_time_limit(2m)
   play(() => {
     (team, _, _) = asking_team()
-    (screen, delay) = (team.kenji.send(Server.catch_up.open(team.thread)), 2ms * each(0..=10))
+    (screen, delay) = (team.screen(team.kenji), 2ms * each(0..=10))
     _ = simulate(only: [], () => tasks.map_index(2, i => {
       if i == 0 { return team.reword(team.maya, 1, six, to: team.kenji_id) }
       wait(delay)
@@ -183,10 +181,10 @@ test "a notice that makes the question unread again leaves it seen" {
     (team, _, _) = asking_team()
     team.post(team.tom, "The courier can collect the boxes at any time after nine that morning.")
     team.summarize(team.tom, 1, 2, "Collection after nine.")
-    expect outline(team, team.kenji) == ["Collection after nine.", "#1"]
+    expect team.outline(team.kenji) == [summary_of(1, 2, "Collection after nine."), "#1"]
     team.catch_up(team.kenji)
-    withdraw(team, team.tom)
-    backlog = team.kenji.send(Server.catch_up.open(team.thread)).backlog
+    team.withdraw_first_summary(team.tom, is_wrong: true)
+    backlog = team.backlog(team.kenji)
     expect (backlog.corrections, backlog.unread) == (1, 2)
     expect badges(team.maya.open_tab("/")) == ["Seen"]
   })
