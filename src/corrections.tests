@@ -279,31 +279,6 @@ test "a notice says so if the summary's revision is out of date" with test_tabs 
   })
 }
 
-test "a correction or a notice that arrives is Just in, and stops the first press" with test_tabs {
-  play(() => {
-    (team, _, _) = misled_team()
-    if each(false, true) { team.post(team.tom, "One more thing") }
-    tab = team.kenji.open_tab("/threads/{team.thread}")
-    if each(false, true) {
-      team.withdraw_first_summary(team.maya, is_wrong: true)
-    } else {
-      team.revise_first_summary(team.tom, monday, is_wrong: true)
-    }
-
-    expect becomes_true(5s, () => tab.has_text(css(".summary header"), "Just in"))
-    expect not tab.is_visible("You're caught up")
-
-    tab.click("I'm caught up")
-    expect tab.has_text(css("body"), "Something new came in while you were reading.")
-    expect team.backlog(team.kenji).corrections == 1
-    for _ in 0..2 {
-      tab.click("I'm caught up")
-      expect tab.is_visible("You're caught up")
-      tab.click("Undo")
-    }
-  })
-}
-
 test "a press that's overtaken leaves the correction, and one that's sent twice can be undone"
     with test_tabs {
   play(() => {

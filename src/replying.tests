@@ -3,6 +3,7 @@ import test_tabs { BrowserTab, css }
 import server/scenarios { wait }
 import ./main { play }
 import ./team { Team }
+import ./messages
 
 with scenarios, test_tabs
 
@@ -33,6 +34,33 @@ fn expect_sent(team: Team, tab: BrowserTab, text: Str) {
   before = team.texts()
   tab.click("Send reply")
   expect team.texts() == before + [Text(text)] and team.shown_to(team.maya, 1).is_answered
+}
+
+test "a reply is stopped once, just if it would answer a wording that came while it was being typed" {
+  play(() => {
+    team = Team()
+    choices: List<Text?> = [none, copy team.kenji_id, copy team.maya_id]
+    (was_for, is_for, is_edited) = (each(choices), each(choices), each(true, false))
+    if not is_edited and was_for != is_for { return }
+    team.post(team.tom, "Is Friday good?", to: was_for)
+    tab = team.kenji.open_tab("/threads/{team.thread}")
+    tab.click(if was_for == team.kenji_id { "Answer #2" } else { "Reply to #2" })
+    tab.type("Your reply", "Yes")
+    if is_edited {
+      team.reword(team.tom, 2, "Do you approve 8,000 more?", to: is_for)
+    }
+
+    wait(5s)
+    tab.click("Send reply")
+    if is_edited and is_for == team.kenji_id {
+      expect not team.shown_to(team.tom, 2).is_answered and tab.value("Your reply") == "Yes"
+      expect tab.has_text(css(".composer"), "This question has been edited")
+      tab.click("Send reply")
+    }
+
+    expect team.texts().last() == "Yes"
+    expect team.shown_to(team.tom, 2).is_answered == (is_for == team.kenji_id)
+  })
 }
 
 test "a reply that's put back after an edit is stopped once" {
@@ -124,6 +152,30 @@ test "a reply that's continued in another tab is stopped, unless it's discarded 
       expect_sent(team, tab, "No")
     } else {
       expect_stopped(team, tab, "Yes, go ahead")
+    }
+  })
+}
+
+test "a reply or a mark that an edit overtakes doesn't answer the new question" {
+  play(() => {
+    (team, is_reply) = (Team(), each(true, false))
+    team.post(team.tom, "Is Friday good?", to: team.kenji_id)
+    tab = team.kenji.open_tab("/threads/{team.thread}/all")
+    if is_reply {
+      tab.click("Answer #2")
+      tab.type("Your reply", "Yes")
+    }
+
+    tab.set_network(:late_request(2s))
+    tab.click(if is_reply { "Send reply" } else { "Mark #2 as answered" })
+    team.reword(team.tom, 2, "Do you approve 8,000 more?", to: team.kenji_id)
+    wait(5s)
+    expect not team.tom.send(Server.messages.stretch(team.thread, 2, 2))[0].is_answered
+    expect tab.is_visible("Answer #2")
+    if is_reply {
+      expect team.texts().last() == "Yes"
+    } else {
+      expect tab.has_text(css("body"), "That question has been edited.")
     }
   })
 }

@@ -37,6 +37,16 @@ pub fn Team.new(first_message: Str = "Hello", asks_kenji: Bool = false) -> Team 
   Team { maya, tom, kenji, maya_id, tom_id, kenji_id, project, thread }
 }
 
+// Messages 1 to 6 have ten words each, and the fourth is a question for Kenji.
+pub fn busy_team() -> Team {
+  team = Team(filler(10))
+  for number in 2..=6 {
+    team.post(team.tom, filler(10), to: if number == 4 { team.kenji_id } else { none })
+  }
+
+  team
+}
+
 pub fn Team.add(self, person_id: Str) {
   @maya.send(Server.projects.add_member(@project, person_id))
 }

@@ -31,6 +31,21 @@ fn overtake_press(team: Team, tab: BrowserTab) {
   tab.set_network(:ok)
 }
 
+test "a reader undoes being caught up, back to where they were" {
+  play(() => {
+    team = Team()
+    team.catch_up(team.kenji)
+    team.post(team.tom, "News")
+    tab = team.kenji.open_tab("/threads/{team.thread}")
+    tab.click("I'm caught up")
+    tab.click("Undo")
+    expect tab.texts(css(".text")) == ["News"]
+    tab.click("All messages")
+    expect tab.texts(css(".text")) == ["Hello", "News"]
+    expect tab.texts(css(".unread .text")) == ["News"]
+  })
+}
+
 test "Undo stays when a message arrives, even while the press is on its way" {
   play(() => {
     team = three_unread()
