@@ -42,7 +42,7 @@ export mutation rename(user: User, edit db: State, name: Edit<UserName>) -> User
 }
 
 // People only get an account by invitation, in people.stet. This just tells a caller so.
-// allow(unread): callers still send these, and a call with any others would get another refusal
+// allow(unread): the call keeps its arguments, so that it refuses each caller as it always has
 export mutation join(name: UserName, email: Text, password: Password, code: Text?) by anyone {
   fail calls.forbidden("You need an invitation to join.")
 }

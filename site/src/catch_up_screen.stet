@@ -13,8 +13,7 @@ import ./whats_new { whats_new }
 view CatchUpScreen(id: Text) at "/threads/{id}" in ThreadLayout {
   live thread = await Server.threads.one(id)
   live missed = await Server.catch_up.open(id)
-  live has_button = is_behind(@missed.backlog)
-  live news = whats_new(@missed, @has_button)
+  live news = whats_new(@missed, has_button: is_behind(@missed.backlog))
   live pressed = presses(id, on.send: @news.note_press(value))
 
   <div class="reading">
@@ -34,7 +33,7 @@ view CatchUpScreen(id: Text) at "/threads/{id}" in ThreadLayout {
       </CaughtUp>
     }
     <Entries thread={@thread} missed={@missed} news={@news}/>
-    if @has_button {
+    if is_behind(@missed.backlog) {
       // A press that followed an Undo would cover what that's about to bring back.
       <FinishButton
         missed={@missed}
